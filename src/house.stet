@@ -1,0 +1,61 @@
+// A house's plumbing, as its owner describes it. The units are those of the friction module, and
+// temperatures are in °C.
+import ./friction { Loss, Material }
+
+// A combination of running fixtures has to fit in a vector's lane, with a bit for each.
+pub const max_fixtures = 30
+
+pub type Money = Decimal(2)
+pub type Price = Money where 0 < it <= 1_000_000_000
+pub type Budget = Money where 0 <= it <= 1_000_000_000
+
+// The pipes form a tree. Each is known by its position, and comes after the one that feeds it. A
+// hot pipe that leaves the heater is fed by the cold pipe that enters it.
+pub data House {
+  supply: Supply,
+  hot_temperature: F64,
+  pipes: List<Pipe>,
+  shower: Shower,
+  fixtures: List<Fixture>,
+}
+
+// Heights are measured from the place where this pressure is.
+pub data Supply { pressure: F64, temperature: F64 }
+
+pub data Pipe {
+  name: Text,
+  feed: Size?,  // This is none for a pipe that starts at the supply.
+  is_hot: Bool,
+  length: F64,
+  bore: F64,
+  material: Material,
+  bends: Int,
+  quote: Quote?,
+}
+
+// What it would cost to replace a pipe with new copper of this bore.
+pub data Quote { bore: F64, cost: Price }
+
+// A cold and a hot valve feed one head. `valve_flow` is each one's rating when it's wide open.
+pub data Shower {
+  cold: Size,
+  hot: Size,
+  height: F64,
+  head_flow: F64,
+  valve_flow: F64,
+  temperature: F64,
+  scald_temperature: F64,
+}
+
+// A fixture has a tap at the end of each of its pipes, and they share its rated flow equally.
+// `busy` is the chance that it's running at any one moment of a shower.
+pub data Fixture { name: Text, pipes: List<Size>, height: F64, flow: F64, busy: F64 }
+
+pub fn Pipe.loss(self) -> Loss { friction.pipe(@length, @bore, @material, @bends) }
+
+pub fn Fixture.tap_loss(self) -> Loss { friction.opening(@flow / F64(@pipes.size)) }
+
+// The pressure at this height while nothing runs. It's negative where the water can't reach.
+pub fn House.pressure_at(self, height: F64) -> F64 {
+  @supply.pressure - height * friction.bar_per_meter
+}

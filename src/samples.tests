@@ -1,0 +1,21 @@
+// Houses that several modules' tests use.
+import ./house { House }
+import ./house_file
+
+const old_house_bytes: [u8] = embed "../examples/old-house.txt"
+
+pub fn old_house_text() -> Text { old_house_bytes.utf8_lossy() }
+
+pub fn old_house() -> House { house_file.parse(old_house_text()) }
+
+// The least that a house can have. It's six lines long, and each pipe is named for its use.
+pub const bare_house_text = """
+  supply pressure=3
+  pipe main from=supply length=10 bore=12 material=steel
+  pipe cold from=main length=5 bore=10 material=rusty
+  heater from=main
+  pipe hot from=heater length=5 bore=10 material=rusty
+  shower cold=cold hot=hot height=4 flow=9
+  """
+
+pub fn bare_house_with(lines: Str) -> House { house_file.parse("{bare_house_text}\n{lines}") }
