@@ -59,3 +59,14 @@ pub fn Fixture.tap_loss(self) -> Loss { friction.opening(@flow / F64(@pipes.size
 pub fn House.pressure_at(self, height: F64) -> F64 {
   @supply.pressure - height * friction.bar_per_meter
 }
+
+// This pipe, and each one that its water has passed through.
+pub fn House.route_to(self, last: Size) -> List<Size> {
+  var route: List<Size> = [last], at = last
+  while @pipes[at].feed is some(feed) {
+    route.push(feed)
+    at = feed
+  }
+
+  route
+}

@@ -1,0 +1,49 @@
+// Sets the shower's valves as a person would: with nothing else running, they open both wide, and
+// then turn one down until the temperature is right. They don't touch them again.
+import ./friction { Loss }
+import ./house { House }
+
+// With less flow than this, a shower counts as dry, and has no temperature.
+pub const trickle = 0.5
+
+// `flow` is what the shower gives by itself.
+pub data Mixer { cold_valve: Loss, hot_valve: Loss, flow: F64 }
+
+// Returns none if the shower is dry even by itself.
+pub fn adjust(house: House) -> Mixer? {
+  shower = house.shower
+  cold_temperature = house.supply.temperature
+  hot_share = (shower.temperature - cold_temperature) / (house.hot_temperature - cold_temperature)
+  cold_share = 1.0 - hot_share
+
+  // Each loss here is in terms of the shower's whole flow.
+  cold_route = Set.of(house.route_to(shower.cold))
+  hot_route = Set.of(house.route_to(shower.hot))
+  common =
+    loss_along(house, cold_route.intersection(hot_route)).plus(friction.opening(shower.head_flow))
+  cold = common.plus(loss_along(house, cold_route.difference(hot_route)).for_share(cold_share))
+  hot = common.plus(loss_along(house, hot_route.difference(cold_route)).for_share(hot_share))
+
+  // The weaker side stays wide open, and so decides the flow.
+  wide_open = friction.opening(shower.valve_flow)
+  pressure = house.pressure_at(shower.height)
+  flow = min(
+    cold.plus(wide_open.for_share(cold_share)).flow_under(pressure),
+    hot.plus(wide_open.for_share(hot_share)).flow_under(pressure),
+  )
+
+  if flow < trickle { return none }
+
+  // Each valve takes up all the pressure that the rest of its side leaves.
+  Mixer {
+    cold_valve: wide_open.times((pressure - cold.at(flow)) / wide_open.at(flow * cold_share)),
+    hot_valve: wide_open.times((pressure - hot.at(flow)) / wide_open.at(flow * hot_share)),
+    flow,
+  }
+}
+
+fn loss_along(house: House, pipes: Set<Size>) -> Loss {
+  var total = Loss {}
+  for position in pipes { total = total.plus(house.pipes[position].loss()) }
+  total
+}
