@@ -18,6 +18,10 @@ pub const shower_hot = 1
 // A Loss, at the solver's precision.
 pub data Drag { linear: F32, square: F32 }
 
+// Near this flow, a flow q loses `slope * q - offset`.
+pub inline fn Drag.slope(self, flow: F32) -> F32 { @linear + 2.0 * @square * flow }
+pub inline fn Drag.offset(self, flow: F32) -> F32 { @square * flow * flow }
+
 // A junction, and the pipes that lead to it from an earlier one.
 pub data Junction { upstream: Size, drag: Drag }
 

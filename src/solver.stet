@@ -1,0 +1,227 @@
+// Balances a network's pressures and flows for several combinations at once, one in each SIMD lane.
+//
+// The unknowns are the taps' flows. A pipe carries the sum of those beyond it, so every junction is
+// in balance after every pass. A pass is one step of Newton's method: it replaces each loss by its
+// tangent at the present flow, and solves that linear network exactly, in one sweep from the taps
+// in to the supply and one back out.
+import ./network { Combination, Drag, Network, Tap, shower_bit, shower_cold, shower_hot }
+
+pub const lane_count = 16
+
+// A lane has settled once a pass would move no tap's flow by more than this, in L/min.
+const tolerance: F32 = 0.004
+
+pub type Batch = [Combination; lane_count]
+pub type Passes = Int where it >= 1
+
+type Row = [F32; lane_count]
+const zeros: Row = [0.0; lane_count]
+
+// All that's beyond a junction, as one tangent. Its next flow will be
+// `demand - by_drop * drop - by_back_pressure * back_pressure`, where the drop is the pressure
+// that's lost between the supply and here, and the back pressure is that behind the shower's head.
+data Load { flow: Row, demand: Row, by_drop: Row, by_back_pressure: Row }
+const no_load = Load { flow: zeros, demand: zeros, by_drop: zeros, by_back_pressure: zeros }
+
+// A junction's drop will be `own + of_upstream * upstream_drop - relief * back_pressure`.
+data DropRule { own: Row, of_upstream: Row, relief: Row }
+
+// The shower's next flow will be `demand - by_back_pressure * back_pressure`, less a term for each
+// junction that the inward sweep hasn't reached.
+data ShowerLoad { flow: Row, demand: Row, by_back_pressure: Row }
+
+// A closed tap keeps its last flow, as the first guess for when it's next open. So a batch that's
+// like the one before it settles in few passes.
+data TapState { flow: Row, conductance: Row }
+
+pub type Solver {
+  network: read Network,
+  max_passes: Passes,
+  taps: List<TapState>,
+  loads: List<Load>,
+  rules: List<DropRule>,
+  drops: List<Row>,
+  running: Batch,
+  open_taps: List<Size>,  // Each of these is open in at least one lane.
+  is_moving: [u32; lane_count],
+}
+
+pub fn Solver.new(network: Network, max_passes: Passes) -> Solver {
+  count = network.junctions.size
+  Solver {
+    network,
+    max_passes,
+    taps: network.taps.map(tap => TapState {
+      flow: [tap.flow_alone; lane_count],
+      conductance: zeros,
+    }),
+    loads: List.filled(count, no_load),
+    rules: List.filled(count, DropRule { own: zeros, of_upstream: zeros, relief: zeros }),
+    drops: List.filled(count, zeros),
+    running: [0; lane_count],
+    open_taps: [],
+    is_moving: [1; lane_count],
+  }
+}
+
+// Repeats passes until every lane has settled, or the passes run out.
+pub simd fn Solver.solve(edit self, batch: Batch) {
+  @open(batch)
+  for _ in 0..@max_passes {
+    var shower = @gather_taps()
+    @sweep_inward(edit shower)
+    back_pressure = back_pressure_of(@network.shower_head, shower)
+    @sweep_outward(back_pressure)
+    @update_taps(back_pressure)
+
+    var any_moving: u32 = 0
+    for k in 0..lane_count { any_moving |= @is_moving[k] }
+    if any_moving == 0 { return }
+  }
+}
+
+pub fn Solver.has_settled(self, lane: Int) -> Bool { @is_moving[lane] == 0 }
+
+pub fn Solver.flow(self, tap: Int, lane: Int) -> F64 {
+  if (@running[lane] & @network.taps[tap].bit) != 0 { @taps[tap].flow[lane] } else { 0.0 }
+}
+
+inline fn Solver.open(edit self, batch: Batch) {
+  var anywhere: Combination = 0
+  for k in 0..lane_count {
+    @running[k] = batch[k] | shower_bit
+    anywhere |= batch[k] | shower_bit
+  }
+
+  @open_taps.clear()
+  for index, tap in @network.taps {
+    if (tap.bit & anywhere) != 0 { @open_taps.push(index) }
+  }
+}
+
+fn is_shower(tap: Size) -> Bool { tap == shower_cold or tap == shower_hot }
+
+// Adds each tap's tangent to its junction's load. A dry tap adds nothing.
+inline fn Solver.gather_taps(edit self) -> ShowerLoad {
+  for edit load in @loads { load = no_load }
+  var shower = ShowerLoad { flow: zeros, demand: zeros, by_back_pressure: zeros }
+  running = @running
+  for index in @open_taps {
+    tap = @network.taps[index]
+    edit state = @taps[index]
+    var flow = copy state.flow, conductance = zeros, demand = zeros, by_drop = zeros
+    for k in 0..lane_count {
+      flow[k] = if (running[k] & tap.bit) != 0 { flow[k] } else { 0.0 }
+      conductance[k] = 1.0 / tap.drag.slope(flow[k])
+      by_drop[k] = if flow[k] > 0.0 { conductance[k] } else { 0.0 }
+      demand[k] = by_drop[k] * (tap.still_pressure + tap.drag.offset(flow[k]))
+    }
+
+    state.conductance = conductance
+    edit load = @loads[tap.junction]
+    add(edit load.flow, flow)
+    add(edit load.demand, demand)
+    add(edit load.by_drop, by_drop)
+    if is_shower(index) {
+      add(edit load.by_back_pressure, by_drop)
+      add(edit shower.flow, flow)
+      add(edit shower.demand, demand)
+      add(edit shower.by_back_pressure, by_drop)
+    }
+  }
+
+  shower
+}
+
+// Folds each junction into the one upstream, and keeps the rule that will give its drop.
+inline fn Solver.sweep_inward(edit self, edit shower: ShowerLoad) {
+  for index in reverse 1..@loads.size {
+    junction = @network.junctions[index]
+    var load = copy @loads[index]
+    var own = zeros, of_upstream = zeros, relief = zeros
+    for k in 0..lane_count {
+      slope = junction.drag.slope(load.flow[k])
+      offset = junction.drag.offset(load.flow[k])
+      share = 1.0 / (1.0 + load.by_drop[k] * slope)
+      own[k] = share * (slope * load.demand[k] - offset)
+      of_upstream[k] = share
+      relief[k] = share * slope * load.by_back_pressure[k]
+
+      shower.demand[k] -= load.by_back_pressure[k] * own[k]
+      shower.by_back_pressure[k] -= load.by_back_pressure[k] * relief[k]
+      load.demand[k] = share * (load.demand[k] + load.by_drop[k] * offset)
+      load.by_drop[k] *= share
+      load.by_back_pressure[k] *= share
+    }
+
+    @rules[index] = DropRule { own, of_upstream, relief }
+    edit upstream = @loads[junction.upstream]
+    add(edit upstream.flow, load.flow)
+    add(edit upstream.demand, load.demand)
+    add(edit upstream.by_drop, load.by_drop)
+    add(edit upstream.by_back_pressure, load.by_back_pressure)
+  }
+}
+
+inline fn back_pressure_of(head: Drag, shower: ShowerLoad) -> Row {
+  var pressure = zeros
+  for k in 0..lane_count {
+    slope = head.slope(shower.flow[k])
+    pressure[k] = (slope * shower.demand[k] - head.offset(shower.flow[k]))
+      / (1.0 + slope * shower.by_back_pressure[k])
+  }
+
+  pressure
+}
+
+inline fn Solver.sweep_outward(edit self, back_pressure: Row) {
+  for index in 1..@drops.size {
+    rule = @rules[index]
+    var drop = @drops[@network.junctions[index].upstream]
+    for k in 0..lane_count {
+      drop[k] = rule.own[k] + rule.of_upstream[k] * drop[k] - rule.relief[k] * back_pressure[k]
+    }
+
+    @drops[index] = drop
+  }
+}
+
+// Moves each open tap to the flow that its new pressure gives, and notes the lanes that moved.
+inline fn Solver.update_taps(edit self, back_pressure: Row) {
+  var is_moving = [u32(0); lane_count]
+  running = @running
+  for index in @open_taps {
+    tap = @network.taps[index]
+    var drop = copy @drops[tap.junction]
+    if is_shower(index) { add(edit drop, back_pressure) }
+
+    edit state = @taps[index]
+    var flow = state.flow
+    conductance = state.conductance
+    for k in 0..lane_count {
+      wanted = conductance[k] * (tap.still_pressure + tap.drag.offset(flow[k]) - drop[k])
+
+      // A NaN fails both tests, so it never counts as settled.
+      stays_dry = (flow[k] == 0.0) & (wanted <= 0.0)
+      is_still = stays_dry | ((wanted - flow[k]).abs() <= tolerance)
+      is_open = (running[k] & tap.bit) != 0
+      is_moving[k] |= if is_open & (not is_still) { u32(1) } else { 0 }
+      flow[k] = if is_open { limit_step(tap, flow[k], wanted) } else { flow[k] }
+    }
+
+    state.flow = flow
+  }
+
+  @is_moving = is_moving
+}
+
+// Water can't run backward. And a tangent at a small flow promises far too much, so a flow that
+// grows has to do it by stages.
+inline fn limit_step(tap: Tap, flow: F32, wanted: F32) -> F32 {
+  most = 2.0 * flow + 0.125 * tap.flow_alone
+  if wanted > most { most } else if wanted > 0.0 { wanted } else { 0.0 }
+}
+
+inline fn add(edit total: Row, more: Row) {
+  for k in 0..lane_count { total[k] += more[k] }
+}

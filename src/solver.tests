@@ -1,0 +1,79 @@
+import random
+import ./house { House }
+import ./mixer
+import ./plain_solver { plain_flows }
+import ./samples { Style, bare_house_with, old_house, random_house }
+
+fn network_of(home: House) -> Network {
+  Network.new(home, mixer.adjust(home) else panic("this shower has water"))
+}
+
+fn random_batch(edit rng: random.Rng, fixture_count: Int) -> Batch {
+  var batch: Batch = [0; lane_count]
+  for edit combination in batch { combination = u32(rng.below(1 << fixture_count)) }
+  batch
+}
+
+// The largest gap between one of a lane's flows and the plain solver's.
+fn error_in(solver: Solver, home: House, batch: Batch, lane: Int) -> F64 {
+  var largest = 0.0
+  for tap, expected in plain_flows(home, batch[lane]) {
+    gap = (solver.flow(tap, lane) - expected).abs()
+    if not gap <= largest { largest = gap }
+    if gap.is_nan() { return gap }
+  }
+
+  largest
+}
+
+// Solves two batches in turn, so that the second starts from the flows of the first.
+fn expect_to_match_plain(home: House, seed: Int) {
+  merged = network_of(home)
+  var solver = Solver.new(merged, 50), rng = random.new(seed)
+  for _ in 0..2 {
+    batch = random_batch(edit rng, home.fixtures.size)
+    solver.solve(batch)
+    for lane in 0..lane_count {
+      expect solver.has_settled(lane)
+      expect error_in(solver, home, batch, lane) <= 0.01
+    }
+  }
+}
+
+test "the example settles, at the plain solver's flows" { expect_to_match_plain(old_house(), 1) }
+
+test "a random house settles, at the plain solver's flows" (seed: u32, style: Style, size: u8) {
+  set_time_limit(120s)
+  expect_to_match_plain(random_house(seed, style, size % 7), seed)
+}
+
+test "a lane that settles before the passes run out is right" (seed: u32, passes: u8) {
+  home = random_house(seed, :ordinary, 4)
+  merged = network_of(home)
+  var solver = Solver.new(merged, 1 + passes % 6), rng = random.new(seed)
+  batch = random_batch(edit rng, 4)
+  solver.solve(batch)
+  for lane in 0..lane_count {
+    expect not solver.has_settled(lane) or error_in(solver, home, batch, lane) <= 0.01
+  }
+}
+
+test "a hose in the cellar can starve the shower's cold side, which then recovers" {
+  home = bare_house_with("fixture hose cold=cold height=-3 flow=60")
+  merged = network_of(home)
+  var solver = Solver.new(merged, 50)
+  solver.solve([1; lane_count])
+  expect solver.has_settled(0) and solver.flow(shower_cold, 0) == 0.0
+  expect solver.flow(shower_hot, 0) > 1.0
+
+  solver.solve([0; lane_count])
+  expect solver.has_settled(0) and error_in(solver, home, [0; lane_count], 0) <= 0.01
+}
+
+test "flows that aren't numbers never settle" {
+  var merged = network_of(old_house())
+  merged.junctions[1].drag.square = F32.nan()
+  var solver = Solver.new(merged, 50)
+  solver.solve([5; lane_count])
+  expect not solver.has_settled(0)
+}
