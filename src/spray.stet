@@ -1,0 +1,49 @@
+// What comes out of the shower, and how far that is from what was set.
+import ./house { House }
+import ./mixer { Mixer, trickle }
+
+pub type Tenths = Decimal(1)
+
+// Losing all of the flow is as bad as a change of this many degrees.
+const degrees_for_all_flow = 10.0
+
+// The flow and the temperature are rounded as the report shows them, so that the solver's last
+// digits don't choose between two combinations. The swing isn't rounded.
+pub data Spray { flow: Tenths, temperature: Tenths?, scalds: Bool, swing: F64 }
+
+// What a spray is judged against.
+pub data Comfort { cold: F64, hot: F64, set: F64, scald: F64, full_flow: F64 }
+
+pub fn Comfort.new(home: House, setting: Mixer) -> Comfort {
+  Comfort {
+    cold: home.supply.temperature,
+    hot: home.hot_temperature,
+    set: home.shower.temperature,
+    scald: home.shower.scald_temperature,
+    full_flow: setting.flow,
+  }
+}
+
+pub inline fn Comfort.judge(self, cold_flow: F64, hot_flow: F64) -> Spray {
+  flow = cold_flow + hot_flow
+  if flow < trickle {
+    // This is worse than any spray, or starving the shower could pass for steadying it.
+    swing = max(@hot - @set, @set - @cold) + degrees_for_all_flow
+    return Spray { flow: to_tenths(flow), temperature: none, scalds: false, swing }
+  }
+
+  temperature = @cold + (@hot - @cold) * hot_flow / flow
+  shown = to_tenths(temperature)
+  Spray {
+    flow: to_tenths(flow),
+    temperature: shown,
+    scalds: F64(shown.units) >= 10.0 * @scald,
+    swing: (temperature - @set).abs() + degrees_for_all_flow * (1.0 - flow / @full_flow).abs(),
+  }
+}
+
+pub inline fn to_tenths(amount: F64) -> Tenths {
+  require amount >= 0.0
+
+  Tenths.units((10.0 * amount + 0.5).to_int() else panic("flows and temperatures are finite"))
+}

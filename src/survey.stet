@@ -1,0 +1,102 @@
+// Solves a house for every combination of its fixtures, on all cores.
+import parallel
+import ./house { Fixture, House, max_fixtures }
+import ./mixer
+import ./network { Combination, Network, shower_cold, shower_hot }
+import ./solver { Batch, Passes, Solver, lane_count }
+import ./spray { Comfort, Spray }
+import ./tally { Case, Tally }
+
+// A batch's lanes hold each combination of this many fixtures, and share the rest.
+const lane_bits = 4
+
+// The work is cut up the same way on every machine, so that the sums come out the same.
+const max_parts = 256
+const min_batches_per_part = 32
+
+// A house that's ready to be solved.
+pub type Survey {
+  network: Network,
+  pub readonly comfort: Comfort,
+  busy: List<F64>,
+  max_passes: Passes,
+} where busy.size <= max_fixtures
+
+// Returns none if the shower is dry even by itself.
+pub fn Survey.new(home: House, max_passes: Passes) -> Survey? {
+  setting = try mixer.adjust(home)
+  Survey {
+    network: Network.new(home, setting),
+    comfort: Comfort.new(home, setting),
+    busy: home.fixtures.map(fixture => fixture.busy),
+    max_passes,
+  }
+}
+
+pub fn Survey.combination_count(self) -> Int { 1 << @busy.size }
+
+// The order in which combinations are solved. The fixtures that a batch's lanes share follow a Gray
+// code, so each batch differs from the last by one fixture, and starts close to its answer.
+fn combination_at(position: u32) -> Combination {
+  position ^ ((position >> (lane_bits + 1)) << lane_bits)
+}
+
+pub fn Survey.tally_all(self) -> Tally {
+  count = @combination_count()
+  part_size = max(count / max_parts, min_batches_per_part * lane_count)
+  parts = parallel.filled_by(count.ceil_div(part_size), part => {
+    @tally_range(part * part_size, min((part + 1) * part_size, count))
+  })
+
+  var total = Tally.new()
+  for part in parts { total.merge(part) }
+  total
+}
+
+fn Survey.tally_range(self, start: Int, end: Int) -> Tally {
+  require start % lane_count == 0
+
+  (in_lanes, shared) = (@busy.first_items(lane_bits), @busy[min(lane_bits, @busy.size)..])
+  lane_chances = List.filled_by(lane_count, lane => chance_of(in_lanes, u32(lane)))
+  var solver = Solver.new(@network, @max_passes), total = Tally.new()
+  for first in start..end by lane_count {
+    var batch: Batch = [0; lane_count]
+    for lane in 0..lane_count { batch[lane] = combination_at(u32(first + lane)) }
+    solver.solve(batch)
+
+    // A house with few fixtures leaves some lanes spare.
+    shared_chance = chance_of(shared, batch[0] >> lane_bits)
+    for lane in 0..min(lane_count, end - first) {
+      if @spray_in(solver, lane) is some(spray) {
+        chance = shared_chance * lane_chances[lane]
+        total.add_settled(Case { running: batch[lane], chance, spray })
+      } else {
+        total.add_unsettled()
+      }
+    }
+  }
+
+  total
+}
+
+// Returns none if the combination doesn't settle.
+pub fn Survey.spray_with(self, running: Combination) -> Spray? {
+  var solver = Solver.new(@network, @max_passes)
+  solver.solve([running; lane_count])
+  @spray_in(solver, 0)
+}
+
+inline fn Survey.spray_in(self, solver: Solver, lane: Int) -> Spray? {
+  if not solver.has_settled(lane) { return none }
+  @comfort.judge(solver.flow(shower_cold, lane), solver.flow(shower_hot, lane))
+}
+
+// The chance that just these fixtures run, if each runs independently.
+fn chance_of(busy: [F64], running: Combination) -> F64 {
+  var chance = 1.0
+  for index, own in busy {
+    chance *= if ((running >> index) & 1) == 1 { own } else { 1.0 - own }
+  }
+
+  chance
+}

@@ -1,0 +1,75 @@
+import ./plain_solver { plain_flows }
+import ./samples { Style, bare_house_with, old_house, random_house }
+
+fn survey_of(home: House, max_passes: Passes = 50) -> Survey {
+  Survey.new(home, max_passes) else panic("this shower has water")
+}
+
+// Solves each combination in turn with the plain solver, and applies README.md's definitions.
+fn expect_to_match_plain(home: House) {
+  (cold, hot, set) = (home.supply.temperature, home.hot_temperature, home.shower.temperature)
+  alone = plain_flows(home, 0)
+  var swing = 0.0, hottest = set, coldest = set, weakest = F64.infinity()
+  var surely_scalding = 0, maybe_scalding = 0
+  for running in 0..1 << home.fixtures.size {
+    var chance = 1.0
+    for index, fixture in home.fixtures {
+      chance *= if running / (1 << index) % 2 == 1 { fixture.busy } else { 1.0 - fixture.busy }
+    }
+
+    flows = plain_flows(home, u32(running))
+    flow = flows[0] + flows[1]
+    weakest = min(weakest, flow)
+    if flow < 0.5 {
+      swing += chance * (max(hot - set, set - cold) + 10.0)
+      continue
+    }
+
+    temperature = (flows[0] * cold + flows[1] * hot) / flow
+    swing += chance * ((temperature - set).abs() + 10.0 * (1.0 - flow / (alone[0] + alone[1])))
+    (hottest, coldest) = (max(hottest, temperature), min(coldest, temperature))
+    if temperature >= 43.96 { surely_scalding += 1 }
+    if temperature >= 43.94 { maybe_scalding += 1 }
+  }
+
+  total = survey_of(home).tally_all()
+  expect total.settled == 1 << home.fixtures.size and total.unsettled == 0
+  expect total.average_swing.is_near(swing, 0.01)
+  expect surely_scalding <= total.scalding <= maybe_scalding
+  expect rounds_to(hottest, total.hottest.case?.spray.temperature)
+  expect rounds_to(coldest, total.coldest.case?.spray.temperature)
+  expect rounds_to(weakest, total.weakest.case?.spray.flow)
+}
+
+fn rounds_to(exact: F64, shown: spray.Tenths?) -> Bool {
+  shown is some(tenths) and (F64(tenths.units) / 10.0).is_near(exact, 0.06)
+}
+
+test "the example's tally is the plain one" { expect_to_match_plain(old_house()) }
+
+test "a random house's tally is the plain one" (seed: u32, is_weak: Bool, size: u8) {
+  set_time_limit(120s)
+  expect_to_match_plain(random_house(seed, if is_weak { :weak } else { :ordinary }, size % 7))
+}
+
+// No two of these combinations have the same chance, so one that was missed or repeated would show.
+test "the chances of all combinations add up to one, however the work is cut" {
+  count = each(0, 1, 3, 4, 5, 9, 10, 12)
+  lines =
+    List.filled_by(count, i => "fixture f{i} cold=cold height=0 flow=2 busy={20.0 + F64(i).sqrt()}")
+  total = survey_of(bare_house_with(lines.join("\n"))).tally_all()
+  expect total.settled == 1 << count and total.settled_chance.is_near(1.0, 1.0e-12)
+}
+
+test "a combination that runs out of passes is counted, and adds no figures" {
+  total = survey_of(old_house(), each(1, 2, 3)).tally_all()
+  expect total.settled + total.unsettled == 128 and total.unsettled > 0
+  expect total.settled_chance < 1.0 and total.scalding <= total.settled
+  expect survey_of(old_house(), 1).spray_with(1) is none
+}
+
+test "a fixture above the water's reach changes nothing" {
+  attic = survey_of(bare_house_with("fixture attic cold=cold height=40 flow=20"))
+  expect attic.spray_with(1)?.temperature == 38.0
+  expect attic.tally_all().hottest.case?.running == 0
+}
