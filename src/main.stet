@@ -6,11 +6,14 @@ import io
 import system
 import ./entry { Mistake }
 import ./house_file
-import ./mixer
+import ./report
+import ./solver { Passes }
+import ./survey { Survey }
 
 // Finds how far the shower weakens or heats up when other taps run.
 data Options {
-  file: cli.File?,  // the house, which is otherwise read from standard input
+  file: cli.File?,       // the house, which is otherwise read from standard input
+  passes: Passes = 100,  // give up on a combination that hasn't settled in N passes
 }
 
 Options is cli.Cli { file as "FILE" }
@@ -19,10 +22,11 @@ fn run(options: Options) -> u8 {
   bytes = io.reader_or_stdin(options.file?.path()).read_all()
   text = bytes.utf8() else return refuse("the house file isn't UTF-8 text")
   house = house_file.parse(text)
-  setting =
-    mixer.adjust(house) else return refuse("the shower is dry even with nothing else running")
-  Console.print("By itself, the shower gives {setting.flow.to_fixed(1)} L/min.")
-  0
+  study = Survey.new(house, options.passes)
+    else return refuse("the shower is dry even with nothing else running")
+  total = study.tally_all()
+  io.write_stdout(report.today(house, study, total))
+  if total.unsettled > 0 { 1 } else { 0 }
 }
 
 fn refuse(message: Str) -> u8 { io.report(2, "scald: {system.unquoted_line(message)}") }

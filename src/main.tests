@@ -2,6 +2,8 @@
 import server/scenarios { CommandResult, run_command }
 import ./samples { bare_house_text, old_house_text }
 
+const example_report: [u8] = embed "../examples/old-house.report.txt"
+
 fn with_tool(scene: fn()) {
   scenarios.run(main, autostart: false, files: [("house", old_house_text())], scene)
 }
@@ -12,7 +14,7 @@ fn refusal(message: Str) -> CommandResult {
 
 test "reads a file or standard input" with scenarios {
   with_tool(() => {
-    expect run_command("house").stdout.starts_with("By itself, the shower gives 7.8 L/min")
+    expect run_command("house") == CommandResult { stdout: example_report.utf8_lossy() }
     expect run_command("", input: old_house_text()) == run_command("house")
   })
 }
@@ -24,5 +26,36 @@ test "refuses what it can't work with" with scenarios {
     expect run_command("", input: "\nsupply") == refusal("line 2: this supply needs pressure=")
     expect run_command("", input: bare_house_text.replace("pressure=3", "pressure=0.3"))
       == refusal("the shower is dry even with nothing else running")
+  })
+}
+
+fn report_on(lines: Str, arguments: Str = "") -> CommandResult {
+  run_command(arguments, input: "{bare_house_text}\n{lines}")
+}
+
+test "a house with only a shower has one combination" with scenarios {
+  with_tool(() => {
+    expect report_on("").stdout.contains("0 other fixtures: 1 settled, 0 unsettled.\n")
+  })
+}
+
+test "says when the shower is safe, when it rarely scalds, and when it runs dry" with scenarios {
+  with_tool(() => {
+    expect report_on("fixture drip cold=main height=0 flow=1").stdout.contains("No, it won't scald")
+    expect report_on("fixture hose cold=cold height=0 flow=30 busy=0.01").stdout
+      .contains("reaches 44 °C in 1 combination.\nIt scalds <0.1% of the time")
+    expect report_on("fixture hydrant cold=main height=-9 flow=200").stdout
+      .contains("It runs dry in 1 combination.")
+  })
+}
+
+test "unsettled combinations are owned up to, and the shower isn't called safe" with scenarios {
+  with_tool(() => {
+    hurried = run_command("house --passes 3")
+    expect hurried.exit_code == 1 and hurried.stdout.contains("19 settled, 109 unsettled")
+    expect not hurried.stdout.contains("average swing")
+
+    unknown = report_on("fixture hose cold=cold height=0 flow=30", "--passes 3")
+    expect unknown.exit_code == 1 and unknown.stdout.contains("It may scald")
   })
 }

@@ -1,0 +1,110 @@
+// Puts the results into words and tables.
+import unicode { Align }
+import ./house { House }
+import ./network { Combination }
+import ./spray { Comfort, Spray, to_tenths }
+import ./survey { Survey }
+import ./tally { Tally }
+
+const spray_headings: List<Text> = ["L/min", "change", "°C", "change", ""]
+const spray_alignments: List<Align> = [:left, :right, :right, :right, :right]
+
+// How the shower behaves with the pipes that it has.
+pub fn today(home: House, study: Survey, total: Tally) -> Text {
+  comfort = study.comfort
+  var text = "By itself, the shower gives {to_tenths(comfort.full_flow)} L/min"
+  text.add(" at {to_tenths(comfort.set)} °C.\n")
+  text.add("Combinations of {home.fixtures.size.with_noun("other fixture", "other fixtures")}: ")
+  text.add("{total.settled.with_commas()} settled, {total.unsettled.with_commas()} unsettled.\n")
+  if not home.fixtures.is_empty() and total.settled > 0 {
+    text.add("\n{one_at_a_time(home, study)}\n{worst_cases(home, comfort, total)}")
+  }
+
+  text.add("\n{verdict(comfort, total)}")
+  text
+}
+
+fn one_at_a_time(home: House, study: Survey) -> Text {
+  var rows: List<List<Text>> = [row("With just this running", spray_headings)]
+  for index, fixture in home.fixtures {
+    cells = if study.spray_with(u32(1) << index) is some(spray) {
+      spray_cells(study.comfort, spray)
+    } else {
+      ["-", "-", "-", "-", "unsettled"]
+    }
+
+    rows.push(row("  {fixture.name}", cells))
+  }
+
+  unicode.format_table(rows, spray_alignments)
+}
+
+fn worst_cases(home: House, comfort: Comfort, total: Tally) -> Text {
+  var rows: List<List<Text>> = [row("Of all that settled", spray_headings + ["with"])]
+  for (label, worst) in [
+    ("hottest", total.hottest),
+    ("coldest", total.coldest),
+    ("weakest", total.weakest),
+    ("likeliest scald", total.likeliest_scald),
+  ] {
+    case = worst.case else continue
+    rows.push(row("  {label}", spray_cells(comfort, case.spray) + [names_in(home, case.running)]))
+  }
+
+  unicode.format_table(rows, spray_alignments)
+}
+
+fn verdict(comfort: Comfort, total: Tally) -> Text {
+  limit = "{comfort.scald} °C"
+  var text = if total.scalding > 0 {
+    "Yes, it can scald: it reaches {limit} in {combinations(total.scalding)}.\n"
+  } else if total.unsettled > 0 {
+    "It may scald: no settled combination reaches {limit}, but the rest are unknown.\n"
+  } else {
+    "No, it won't scald: it stays under {limit} in every combination.\n"
+  }
+
+  if total.dry > 0 { text.add("It runs dry in {combinations(total.dry)}.\n") }
+  if total.unsettled == 0 {
+    text.add("It scalds {share_of_time(total)} of the time, ")
+    text.add("and its average swing is {total.average_swing.to_fixed(2)}.\n")
+  }
+
+  text
+}
+
+// A scald that's possible is never shown as 0.0%.
+fn share_of_time(total: Tally) -> Text {
+  if total.scalding == 0 { return "0%" }
+  if total.scald_chance < 0.001 { "<0.1%" } else { "{to_tenths(100.0 * total.scald_chance)}%" }
+}
+
+fn spray_cells(comfort: Comfort, spray: Spray) -> List<Text> {
+  full = to_tenths(comfort.full_flow).units
+  percent = (spray.flow.units - full).mul_div(100, full, :half_up) else panic("flows are small")
+  (flow, weakening) = ("{spray.flow}", "{percent}%")
+  temperature = spray.temperature else return [flow, weakening, "-", "-", "dry"]
+  warming = temperature - to_tenths(comfort.set)
+  sign = if warming > 0 { "+" } else { "" }
+  [flow, weakening, "{temperature}", "{sign}{warming}", if spray.scalds { "scalds" } else { "" }]
+}
+
+fn names_in(home: House, running: Combination) -> Text {
+  if running == 0 { return "nothing" }
+  var names = List<Str>()
+  for index, fixture in home.fixtures {
+    if ((running >> index) & 1) == 1 { names.push(fixture.name) }
+  }
+
+  names.join(", ")
+}
+
+fn combinations(count: Int) -> Text {
+  "{count.with_commas()} {if count == 1 { "combination" } else { "combinations" }}"
+}
+
+fn row(label: Str, cells: [Text]) -> List<Text> {
+  var all: List<Text> = [label]
+  all.extend(cells)
+  all
+}
