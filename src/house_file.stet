@@ -122,7 +122,7 @@ fn Draft.add_shower(edit self, edit entry: Entry) {
 
 fn Draft.add_fixture(edit self, edit entry: Entry) {
   name = entry.take_name()
-  if @fixtures.any(other => other.name == name) {
+  if name == "shower" or @fixtures.any(other => other.name == name) {
     fail entry.mistake("the name \"{name}\" is taken")
   }
 

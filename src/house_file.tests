@@ -56,6 +56,7 @@ test complaint_about_line {
   "{stub} new_bore=20"                 => "7: this pipe needs cost="
   "{stub} new_bore=20 cost=0"          => "7: cost= has to be an amount from 0.01 to 1000000000"
   "fixture f height=0 flow=5"          => "7: this fixture needs cold=, hot= or both"
+  "fixture shower"                     => "7: the name \"shower\" is taken"
   "fixture f cold=hot"                 => "7: cold= needs a cold pipe, unlike \"hot\""
   "fixture f hot=main"                 => "7: hot= needs a hot pipe, unlike \"main\""
 }

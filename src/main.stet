@@ -6,6 +6,7 @@ import io
 import system
 import ./entry { Mistake }
 import ./house_file
+import ./network { Combination }
 import ./report
 import ./solver { Passes }
 import ./survey { Survey }
@@ -13,10 +14,11 @@ import ./survey { Survey }
 // Finds how far the shower weakens or heats up when other taps run.
 data Options {
   file: cli.File?,       // the house, which is otherwise read from standard input
+  running: List<Text>,   // just show each pipe's flow while this fixture runs
   passes: Passes = 100,  // give up on a combination that hasn't settled in N passes
 }
 
-Options is cli.Cli { file as "FILE" }
+Options is cli.Cli { file as "FILE", running as "--running NAME" }
 
 fn run(options: Options) -> u8 {
   bytes = io.reader_or_stdin(options.file?.path()).read_all()
@@ -24,9 +26,26 @@ fn run(options: Options) -> u8 {
   house = house_file.parse(text)
   study = Survey.new(house, options.passes)
     else return refuse("the shower is dry even with nothing else running")
+  if not options.running.is_empty() { return show_combination(study, options.running) }
+
   total = study.tally_all()
-  io.write_stdout(report.today(house, study, total))
+  io.write_stdout(report.today(study, total))
   if total.unsettled > 0 { 1 } else { 0 }
+}
+
+fn show_combination(study: Survey, names: [Text]) -> u8 {
+  var running: Combination = 0
+  for name in names {
+    if name == "shower" { continue }
+    index = study.home.fixtures.find_where(fixture => fixture.name == name)
+      else return refuse("the house has no fixture \"{name}\"")
+    running |= u32(1) << index
+  }
+
+  text = report.combination(study, running)
+    else return io.report(1, "scald: that combination didn't settle")
+  io.write_stdout(text)
+  0
 }
 
 fn refuse(message: Str) -> u8 { io.report(2, "scald: {system.unquoted_line(message)}") }

@@ -59,3 +59,16 @@ test "unsettled combinations are owned up to, and the shower isn't called safe" 
     expect unknown.exit_code == 1 and unknown.stdout.contains("It may scald")
   })
 }
+
+test "shows the flows of one combination" with scenarios {
+  with_tool(() => {
+    shown = run_command("house --running toilet --running kitchen-sink").stdout
+    expect shown.contains("  toilet, kitchen-sink    5.5    -29%  60.0   +22.0  scalds\n")
+    expect shown.contains("  kitchen-sink  kitchen-hot    3.69\n")
+    expect shown.contains("  cellar        service      18.07      0.51\n")
+    expect run_command("house --running shower").stdout.contains("  nothing    7.8      0%  38.0")
+    expect run_command("house --running sauna") == refusal("the house has no fixture \"sauna\"")
+    expect run_command("house --running toilet --passes 1")
+      == CommandResult { exit_code: 1, stderr: "scald: that combination didn't settle\n" }
+  })
+}

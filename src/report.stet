@@ -1,32 +1,33 @@
 // Puts the results into words and tables.
 import unicode { Align }
 import ./house { House }
-import ./network { Combination }
+import ./network { Combination, shower_cold, shower_hot }
 import ./spray { Comfort, Spray, to_tenths }
 import ./survey { Survey }
 import ./tally { Tally }
+import ./water { Flow }
 
 const spray_headings: List<Text> = ["L/min", "change", "°C", "change", ""]
 const spray_alignments: List<Align> = [:left, :right, :right, :right, :right]
 
 // How the shower behaves with the pipes that it has.
-pub fn today(home: House, study: Survey, total: Tally) -> Text {
-  comfort = study.comfort
+pub fn today(study: Survey, total: Tally) -> Text {
+  (home, comfort) = (study.home, study.comfort)
   var text = "By itself, the shower gives {to_tenths(comfort.full_flow)} L/min"
   text.add(" at {to_tenths(comfort.set)} °C.\n")
   text.add("Combinations of {home.fixtures.size.with_noun("other fixture", "other fixtures")}: ")
   text.add("{total.settled.with_commas()} settled, {total.unsettled.with_commas()} unsettled.\n")
   if not home.fixtures.is_empty() and total.settled > 0 {
-    text.add("\n{one_at_a_time(home, study)}\n{worst_cases(home, comfort, total)}")
+    text.add("\n{one_at_a_time(study)}\n{worst_cases(home, comfort, total)}")
   }
 
   text.add("\n{verdict(comfort, total)}")
   text
 }
 
-fn one_at_a_time(home: House, study: Survey) -> Text {
+fn one_at_a_time(study: Survey) -> Text {
   var rows: List<List<Text>> = [row("With just this running", spray_headings)]
-  for index, fixture in home.fixtures {
+  for index, fixture in study.home.fixtures {
     cells = if study.spray_with(u32(1) << index) is some(spray) {
       spray_cells(study.comfort, spray)
     } else {
@@ -77,6 +78,50 @@ fn verdict(comfort: Comfort, total: Tally) -> Text {
 fn share_of_time(total: Tally) -> Text {
   if total.scalding == 0 { return "0%" }
   if total.scald_chance < 0.001 { "<0.1%" } else { "{to_tenths(100.0 * total.scald_chance)}%" }
+}
+
+// Every tap's and pipe's flow in one combination. Returns none if it doesn't settle.
+pub fn combination(study: Survey, running: Combination) -> Text? {
+  flows = try study.flows_with(running)
+  cells = spray_cells(study.comfort, try study.spray_with(running))
+  summary = unicode.format_table(
+    [row("With", spray_headings), row("  {names_in(study.home, running)}", cells)],
+    spray_alignments,
+  )
+
+  "{summary}\n{tap_flows(study.home, flows.by_tap)}\n{pipe_flows(study.home, flows.by_pipe)}"
+}
+
+fn tap_flows(home: House, flows: [Flow]) -> Text {
+  var rows: List<List<Text>> = [
+    ["Tap", "on", "L/min"],
+    ["  shower", home.pipes[home.shower.cold].name, "{flows[shower_cold]}"],
+    ["  shower", home.pipes[home.shower.hot].name, "{flows[shower_hot]}"],
+  ]
+
+  var tap = shower_hot
+  for fixture in home.fixtures {
+    for pipe in fixture.pipes {
+      tap += 1
+      if flows[tap] > 0 {
+        rows.push(["  {fixture.name}", home.pipes[pipe].name, "{flows[tap]}"])
+      }
+    }
+  }
+
+  unicode.format_table(rows, [:left, :left, :right])
+}
+
+fn pipe_flows(home: House, flows: [Flow]) -> Text {
+  var rows: List<List<Text>> = [["Pipe", "fed by", "L/min", "bar lost"]]
+  for position, pipe in home.pipes {
+    if flows[position] == 0 { continue }
+    source = if pipe.feed is some(feed) { home.pipes[feed].name[..] } else { "supply" }
+    lost = pipe.loss().at(F64(flows[position].units) / 100.0)
+    rows.push(["  {pipe.name}", source, "{flows[position]}", lost.to_fixed(2)])
+  }
+
+  unicode.format_table(rows, [:left, :left, :right, :right])
 }
 
 fn spray_cells(comfort: Comfort, spray: Spray) -> List<Text> {

@@ -6,6 +6,7 @@ import ./network { Combination, Network, shower_cold, shower_hot }
 import ./solver { Batch, Passes, Solver, lane_count }
 import ./spray { Comfort, Spray }
 import ./tally { Case, Tally }
+import ./water { Flows }
 
 // A batch's lanes hold each combination of this many fixtures, and share the rest.
 const lane_bits = 4
@@ -16,6 +17,7 @@ const min_batches_per_part = 32
 
 // A house that's ready to be solved.
 pub type Survey {
+  pub readonly home: House,
   network: Network,
   pub readonly comfort: Comfort,
   busy: List<F64>,
@@ -26,6 +28,7 @@ pub type Survey {
 pub fn Survey.new(home: House, max_passes: Passes) -> Survey? {
   setting = try mixer.adjust(home)
   Survey {
+    home,
     network: Network.new(home, setting),
     comfort: Comfort.new(home, setting),
     busy: home.fixtures.map(fixture => fixture.busy),
@@ -80,10 +83,20 @@ fn Survey.tally_range(self, start: Int, end: Int) -> Tally {
 }
 
 // Returns none if the combination doesn't settle.
-pub fn Survey.spray_with(self, running: Combination) -> Spray? {
+pub fn Survey.spray_with(self, running: Combination) -> Spray? { @spray_in(@solve_one(running), 0) }
+
+// Returns none if the combination doesn't settle.
+pub fn Survey.flows_with(self, running: Combination) -> Flows? {
+  solver = @solve_one(running)
+  if not solver.has_settled(0) { return none }
+  taps = List.filled_by(@network.taps.size, tap => (@network.taps[tap].pipe, solver.flow(tap, 0)))
+  Flows.new(@home.pipes, taps)
+}
+
+fn Survey.solve_one(self, running: Combination) -> Solver {
   var solver = Solver.new(@network, @max_passes)
   solver.solve([running; lane_count])
-  @spray_in(solver, 0)
+  solver
 }
 
 inline fn Survey.spray_in(self, solver: Solver, lane: Int) -> Spray? {

@@ -73,3 +73,29 @@ test "a fixture above the water's reach changes nothing" {
   expect attic.spray_with(1)?.temperature == 38.0
   expect attic.tally_all().hottest.case?.running == 0
 }
+
+test "the water that enters a junction leaves it" (seed: u32, style: Style, running: u8) {
+  home = random_house(seed, style, 8)
+  flows = survey_of(home).flows_with(running) else panic("this settles")
+  tap_pipes = [home.shower.cold, home.shower.hot][..] + home.fixtures.flat_map(each => each.pipes)
+  for junction, entering in flows.by_pipe {
+    var leaving = 0
+    for tap, pipe in tap_pipes {
+      if pipe == junction { leaving += flows.by_tap[tap].units }
+    }
+
+    for position, pipe in home.pipes {
+      if pipe.feed == junction { leaving += flows.by_pipe[position].units }
+    }
+
+    expect entering.units == leaving
+  }
+}
+
+test "the flows that are shown are the plain solver's" {
+  running = u32(each(0, 1, 6, 127))
+  flows = survey_of(old_house()).flows_with(running) else panic("this settles")
+  for tap, expected in plain_flows(old_house(), running) {
+    expect (F64(flows.by_tap[tap].units) / 100.0).is_near(expected, 0.006)
+  }
+}
