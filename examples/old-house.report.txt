@@ -18,3 +18,14 @@ Of all that settled  L/min  change    °C  change          with
 
 Yes, it can scald: it reaches 44 °C in 112 combinations.
 It scalds 21.3% of the time, and its average swing is 4.97.
+
+Replacing one pipe     cost  steadier  per 100  L/min  hottest  scalds
+  cold-trunk         320.00     38.5%   12.04%    7.8     60.0   10.0%
+  cold-riser         780.00     25.1%    3.22%    7.8     60.0   20.2%
+  cellar             260.00      5.5%    2.12%    7.9     60.0   21.2%
+  service           2400.00      3.7%    0.16%    7.9     60.0   21.3%
+  shower-cold        350.00     -0.4%   -0.10%    7.8     60.0   21.3%  doesn't help
+  toilet-cold        180.00     -1.5%   -0.83%    7.8     60.0   21.3%  doesn't help
+  shower-hot         350.00     -3.6%   -1.04%    7.9     60.0   21.3%  doesn't help
+  hot-riser          740.00    -11.9%   -1.61%    7.9     60.0   28.8%  scalds more often
+  hot-trunk          300.00     -6.9%   -2.31%    7.9     60.0   22.5%  scalds more often

@@ -5,13 +5,15 @@ import cli
 import io
 import system
 import ./entry { Mistake }
+import ./house { House }
 import ./house_file
 import ./network { Combination }
+import ./replacement { Outcome }
 import ./report
 import ./solver { Passes }
 import ./survey { Survey }
 
-// Finds how far the shower weakens or heats up when other taps run.
+// Finds how far the shower weakens or heats up when other taps run, and which pipes to replace.
 data Options {
   file: cli.File?,       // the house, which is otherwise read from standard input
   running: List<Text>,   // just show each pipe's flow while this fixture runs
@@ -23,14 +25,29 @@ Options is cli.Cli { file as "FILE", running as "--running NAME" }
 fn run(options: Options) -> u8 {
   bytes = io.reader_or_stdin(options.file?.path()).read_all()
   text = bytes.utf8() else return refuse("the house file isn't UTF-8 text")
-  house = house_file.parse(text)
-  study = Survey.new(house, options.passes)
+  home = house_file.parse(text)
+  study = Survey.new(home, options.passes)
     else return refuse("the shower is dry even with nothing else running")
   if not options.running.is_empty() { return show_combination(study, options.running) }
 
   total = study.tally_all()
-  io.write_stdout(report.today(study, total))
+  io.write_stdout(report.behavior(study, total))
+  io.write_stdout("\n{advice(home, Outcome.of(study, total), options)}")
   if total.unsettled > 0 { 1 } else { 0 }
+}
+
+fn advice(home: House, outcome: Outcome?, options: Options) -> Text {
+  today = outcome else return "No replacements are ranked until every combination settles.\n"
+  if today.is_steady() {
+    return "The shower is steady already, so no replacements are ranked.\n"
+  }
+
+  ranked = replacement.rank(home, today, options.passes)
+  if ranked.is_empty() {
+    return "To rank replacements, give some pipes new_bore= and cost=.\n"
+  }
+
+  report.ranking(home, today, ranked)
 }
 
 fn show_combination(study: Survey, names: [Text]) -> u8 {

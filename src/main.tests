@@ -72,3 +72,19 @@ test "shows the flows of one combination" with scenarios {
       == CommandResult { exit_code: 1, stderr: "scald: that combination didn't settle\n" }
   })
 }
+
+test "says why there's no ranking" with scenarios {
+  with_tool(() => {
+    expect run_command("house --passes 3").stdout.ends_with("until every combination settles.\n")
+    expect report_on("").stdout.ends_with("steady already, so no replacements are ranked.\n")
+    expect report_on("fixture hose cold=cold height=0 flow=30").stdout
+      .ends_with("give some pipes new_bore= and cost=.\n")
+  })
+}
+
+test "a replacement that would choke the shower gets no figures" with scenarios {
+  choked = old_house_text().replace("length=14", "length=40").replace("new_bore=25", "new_bore=2")
+  with_tool(() => {
+    expect run_command("", input: choked).stdout.ends_with("-  dry by itself, or unsettled\n")
+  })
+}

@@ -2,6 +2,7 @@
 import unicode { Align }
 import ./house { House }
 import ./network { Combination, shower_cold, shower_hot }
+import ./replacement { Outcome, Replacement }
 import ./spray { Comfort, Spray, to_tenths }
 import ./survey { Survey }
 import ./tally { Tally }
@@ -11,7 +12,7 @@ const spray_headings: List<Text> = ["L/min", "change", "°C", "change", ""]
 const spray_alignments: List<Align> = [:left, :right, :right, :right, :right]
 
 // How the shower behaves with the pipes that it has.
-pub fn today(study: Survey, total: Tally) -> Text {
+pub fn behavior(study: Survey, total: Tally) -> Text {
   (home, comfort) = (study.home, study.comfort)
   var text = "By itself, the shower gives {to_tenths(comfort.full_flow)} L/min"
   text.add(" at {to_tenths(comfort.set)} °C.\n")
@@ -67,7 +68,7 @@ fn verdict(comfort: Comfort, total: Tally) -> Text {
 
   if total.dry > 0 { text.add("It runs dry in {combinations(total.dry)}.\n") }
   if total.unsettled == 0 {
-    text.add("It scalds {share_of_time(total)} of the time, ")
+    text.add("It scalds {share_of_time(total.scalding > 0, total.scald_chance)} of the time, ")
     text.add("and its average swing is {total.average_swing.to_fixed(2)}.\n")
   }
 
@@ -75,9 +76,40 @@ fn verdict(comfort: Comfort, total: Tally) -> Text {
 }
 
 // A scald that's possible is never shown as 0.0%.
-fn share_of_time(total: Tally) -> Text {
-  if total.scalding == 0 { return "0%" }
-  if total.scald_chance < 0.001 { "<0.1%" } else { "{to_tenths(100.0 * total.scald_chance)}%" }
+fn share_of_time(can_scald: Bool, chance: F64) -> Text {
+  if not can_scald { return "0%" }
+  if chance < 0.001 { "<0.1%" } else { "{to_tenths(100.0 * chance)}%" }
+}
+
+pub fn ranking(home: House, today: Outcome, ranked: [Replacement]) -> Text {
+  var rows: List<List<Text>> = [
+    ["Replacing one pipe", "cost", "steadier", "per 100", "L/min", "hottest", "scalds"],
+  ]
+
+  for each in ranked {
+    var cells = row("  {home.pipes[each.pipe].name}", ["{each.cost}"])
+    if each.outcome is some(after) {
+      cells.extend([
+        "{signless_zero(replacement.gain(today, after), 1)}%",
+        "{signless_zero(replacement.value_for_money(today, after, each.cost), 2)}%",
+        "{after.flow}",
+        "{after.hottest}",
+        share_of_time(after.can_scald, after.scald_chance),
+        replacement.objection(today, after)?.reason else "",
+      ])
+    } else {
+      cells.extend(["-", "-", "-", "-", "-", "dry by itself, or unsettled"])
+    }
+
+    rows.push(cells)
+  }
+
+  unicode.format_table(rows, [:left, :right, :right, :right, :right, :right, :right])
+}
+
+// Adding zero turns -0.0 into 0.0.
+fn signless_zero(number: F64, places: Int) -> Text {
+  (number.round_to(places) + 0.0).to_fixed(places)
 }
 
 // Every tap's and pipe's flow in one combination. Returns none if it doesn't settle.

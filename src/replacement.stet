@@ -1,0 +1,88 @@
+// What replacing pipes would do for the shower, and which single pipes are the best value.
+import parallel
+import ./house { House, Price }
+import ./solver { Passes }
+import ./spray { Tenths, to_tenths }
+import ./survey { Survey }
+import ./tally { Tally }
+
+// Below this average swing, there's nothing to steady, and rounding would decide the ranking.
+const negligible_swing = 0.005
+
+// How a shower behaves over all combinations. `flow` is what it gives by itself.
+pub data Outcome { flow: Tenths, hottest: Tenths, scald_chance: F64, can_scald: Bool, swing: F64 }
+
+// Returns none unless every combination has settled, since the worst could be among the rest.
+pub fn Outcome.of(study: Survey, total: Tally) -> Outcome? {
+  if total.unsettled > 0 { return none }
+  Outcome {
+    flow: to_tenths(study.comfort.full_flow),
+    hottest: try total.hottest.case?.spray.temperature,
+    scald_chance: total.scald_chance,
+    can_scald: total.scalding > 0,
+    swing: total.average_swing,
+  }
+}
+
+// The shower's valves are set afresh for the new pipes. Returns none if the shower would be dry by
+// itself, or a combination doesn't settle.
+pub fn outcome_after(home: House, replaced: [Size], max_passes: Passes) -> Outcome? {
+  var renewed = copy home
+  for position in replaced {
+    edit pipe = renewed.pipes[position]
+    quote = pipe.quote else panic("only a pipe with a quote is replaced")
+    (pipe.bore, pipe.material) = (quote.bore, :copper)
+  }
+
+  study = try Survey.new(renewed, max_passes)
+  Outcome.of(study, study.tally_all())
+}
+
+pub fn Outcome.is_steady(self) -> Bool { @swing < negligible_swing }
+
+// The percentage of today's swing that would go. It's negative if the swing would grow.
+pub fn gain(today: Outcome, after: Outcome) -> F64 { 100.0 * (1.0 - after.swing / today.swing) }
+
+pub table Objection | reason: Str {
+  weaker            | "weakens the shower"
+  hotter            | "scalds hotter"
+  more_often        | "scalds more often"
+  no_gain           | "doesn't help"
+}
+
+// Why this change isn't worth paying for, or none if it is.
+pub fn objection(today: Outcome, after: Outcome) -> Objection? {
+  if after.flow < today.flow { return :weaker }
+  if after.can_scald and after.hottest > today.hottest { return :hotter }
+  if not after.scald_chance <= today.scald_chance { return :more_often }
+  if not (after.swing < today.swing and gain(today, after) >= 1.0) { return :no_gain }
+  none
+}
+
+// One pipe, replaced by itself.
+pub data Replacement { pipe: Size, cost: Price, outcome: Outcome? }
+
+// The gain for each 100 that's spent.
+pub fn value_for_money(today: Outcome, after: Outcome, cost: Price) -> F64 {
+  gain(today, after) * 10_000.0 / F64(cost.units)
+}
+
+// Every pipe that has a quote. Those that are worth replacing come first, with the best value at
+// the top.
+pub fn rank(home: House, today: Outcome, max_passes: Passes) -> List<Replacement> {
+  var quoted = List<(Size, Price)>()
+  for position, pipe in home.pipes {
+    if pipe.quote is some(quote) { quoted.push((position, quote.cost)) }
+  }
+
+  var ranking = parallel.map(quoted, ((pipe, cost)) => {
+    Replacement { pipe, cost, outcome: outcome_after(home, [pipe], max_passes) }
+  })
+
+  ranking.sort_by(each => {
+    after = each.outcome else return (2, 0.0)
+    (Int(objection(today, after) is not none), -value_for_money(today, after, each.cost))
+  })
+
+  ranking
+}

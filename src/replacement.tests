@@ -1,0 +1,64 @@
+import ./house_file
+import ./samples { bare_house_with, old_house, old_house_text, random_house }
+
+const before = Outcome { flow: 7.0, hottest: 50.0, scald_chance: 0.1, can_scald: true, swing: 4.0 }
+const better = Outcome { ..before, swing: 3.0 }
+
+test "a change has to steady the shower, and harm it in no way" {
+  expect objection(before, better) is none and gain(before, better) == 25.0
+  expect objection(before, Outcome { ..better, flow: 6.9 }) == :weaker
+  expect objection(before, Outcome { ..better, hottest: 50.1 }) == :hotter
+  expect objection(before, Outcome { ..better, scald_chance: 0.11 }) == :more_often
+  expect objection(before, Outcome { ..better, swing: each(3.97, 4.0, 9.0, F64.nan()) }) == :no_gain
+}
+
+test "a little more warmth is allowed if it never scalds" {
+  mild = Outcome { ..before, hottest: 39.0, scald_chance: 0.0, can_scald: false }
+  expect objection(mild, Outcome { ..mild, hottest: 39.5, swing: 2.0 }) is none
+}
+
+fn today_in(home: House) -> Outcome { outcome_after(home, [], 100) else panic("this settles") }
+
+test "replacing a pipe is the same as describing the house with the new one" {
+  rebuilt = old_house_text().replace("bore=9  material=rusty", "bore=20 material=copper")
+  expect outcome_after(old_house(), [3], 100) == today_in(house_file.parse(rebuilt))
+  expect outcome_after(old_house(), [3], 100) != today_in(old_house())
+}
+
+test "nothing is known about a house with an unsettled combination" {
+  expect outcome_after(old_house(), [], 3) is none
+}
+
+test "the shared pipe ranks first, and one that feeds only the toilet makes things worse" {
+  home = bare_house_with("""
+    pipe to-toilet from=cold length=3 bore=7 material=rusty new_bore=13 cost=10
+    fixture toilet cold=to-toilet height=3 flow=6
+    """)
+  var quoted = copy home
+  quoted.pipes[1].quote = house.Quote { bore: 20.0, cost: 900 }
+  today = today_in(quoted)
+  ranking = rank(quoted, today, 100)
+  expect ranking.map(each => each.pipe) == [1, 3]
+  expect ranking[0].outcome is some(helped) and gain(today, helped) > 30.0
+  expect ranking[1].outcome is some(harmed) and gain(today, harmed) < 0.0
+}
+
+test "every quote is ranked once, and the helpful ones by gain for the money" (seed: u32) {
+  home = random_house(seed, :ordinary, 4)
+  today = today_in(home)
+  ranking = rank(home, today, 100)
+  expect ranking.size == home.pipes.count(pipe => pipe.quote is not none)
+  expect Set.of(ranking.map(each => each.pipe)).size == ranking.size
+
+  var last_value = F64.infinity()
+  for entry in ranking {
+    expect home.pipes[entry.pipe].quote?.cost == entry.cost
+    var value = 0.0
+    if entry.outcome is some(after) and objection(today, after) is none {
+      value = (today.swing - after.swing) / F64(entry.cost.units)
+    }
+
+    expect value <= last_value
+    last_value = value
+  }
+}
