@@ -5,9 +5,10 @@ import cli
 import io
 import system
 import ./entry { Mistake }
-import ./house { House }
+import ./house { Budget, House }
 import ./house_file
 import ./network { Combination }
+import ./plan
 import ./replacement { Outcome }
 import ./report
 import ./solver { Passes }
@@ -16,11 +17,14 @@ import ./survey { Survey }
 // Finds how far the shower weakens or heats up when other taps run, and which pipes to replace.
 data Options {
   file: cli.File?,       // the house, which is otherwise read from standard input
+  budget: Budget?,       // recommend a set of replacements that costs no more than this
   running: List<Text>,   // just show each pipe's flow while this fixture runs
   passes: Passes = 100,  // give up on a combination that hasn't settled in N passes
-}
+} where budget is none or running.is_empty(), "--budget can't be used with --running"
 
-Options is cli.Cli { file as "FILE", running as "--running NAME" }
+Options is cli.Cli {
+  file as "FILE", budget as "--budget AMOUNT", running as "--running NAME"
+}
 
 fn run(options: Options) -> u8 {
   bytes = io.reader_or_stdin(options.file?.path()).read_all()
@@ -47,7 +51,10 @@ fn advice(home: House, outcome: Outcome?, options: Options) -> Text {
     return "To rank replacements, give some pipes new_bore= and cost=.\n"
   }
 
-  report.ranking(home, today, ranked)
+  ranking = report.ranking(home, today, ranked)
+  budget = options.budget else return ranking
+  chosen = plan.best_within(home, today, ranked, budget, options.passes)
+  "{ranking}\n{report.recommendation(home, today, budget, chosen)}"
 }
 
 fn show_combination(study: Survey, names: [Text]) -> u8 {

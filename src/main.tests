@@ -14,7 +14,8 @@ fn refusal(message: Str) -> CommandResult {
 
 test "reads a file or standard input" with scenarios {
   with_tool(() => {
-    expect run_command("house") == CommandResult { stdout: example_report.utf8_lossy() }
+    expect run_command("house --budget 1500")
+      == CommandResult { stdout: example_report.utf8_lossy() }
     expect run_command("", input: old_house_text()) == run_command("house")
   })
 }
@@ -86,5 +87,14 @@ test "a replacement that would choke the shower gets no figures" with scenarios 
   choked = old_house_text().replace("length=14", "length=40").replace("new_bore=25", "new_bore=2")
   with_tool(() => {
     expect run_command("", input: choked).stdout.ends_with("-  dry by itself, or unsettled\n")
+  })
+}
+
+test "says when the budget buys nothing, and refuses one that makes no sense" with scenarios {
+  with_tool(() => {
+    expect run_command("house --budget 200").stdout
+      .ends_with("\nNothing that helps was found within 200.00.\n")
+    expect run_command("house --budget=-1").exit_code == 2
+    expect run_command("house --budget 500 --running toilet").stderr.contains("can't be used with")
   })
 }

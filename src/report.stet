@@ -1,7 +1,8 @@
 // Puts the results into words and tables.
 import unicode { Align }
-import ./house { House }
+import ./house { Budget, House }
 import ./network { Combination, shower_cold, shower_hot }
+import ./plan { Plan }
 import ./replacement { Outcome, Replacement }
 import ./spray { Comfort, Spray, to_tenths }
 import ./survey { Survey }
@@ -105,6 +106,20 @@ pub fn ranking(home: House, today: Outcome, ranked: [Replacement]) -> Text {
   }
 
   unicode.format_table(rows, [:left, :right, :right, :right, :right, :right, :right])
+}
+
+pub fn recommendation(home: House, today: Outcome, budget: Budget, chosen: Plan) -> Text {
+  if chosen.pipes.is_empty() { return "Nothing that helps was found within {budget}.\n" }
+  names = chosen.pipes.map(pipe => home.pipes[pipe].name).join(", ")
+  steadier = replacement.gain(today, chosen.outcome).to_fixed(1)
+  var rows: List<List<Text>> = [["", "swing", "L/min", "hottest", "scalds"]]
+  for (label, outcome) in [("  today", today), ("  after", chosen.outcome)] {
+    scalds = share_of_time(outcome.can_scald, outcome.scald_chance)
+    rows.push([label, outcome.swing.to_fixed(2), "{outcome.flow}", "{outcome.hottest}", scalds])
+  }
+
+  "Within {budget}, replace {names}. That costs {chosen.cost}, and is {steadier}% steadier.\n"
+    + unicode.format_table(rows, [:left, :right, :right, :right, :right])
 }
 
 // Adding zero turns -0.0 into 0.0.
