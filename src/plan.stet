@@ -1,12 +1,14 @@
 // Chooses a set of replacements within a budget.
 //
-// Gains don't add up, since one narrow pipe can hide another, so each set is solved as a whole. And
-// there are too many sets to solve them all. So the search keeps a shortlist of sets that are each
-// steadier than all the cheaper ones, and tries adding each pipe in turn to every set on it.
+// Gains don't add up, since one narrow pipe can hide another, so each set is solved as a whole. The
+// search tries adding each pipe in turn to every set that it has so far. That doubles their number,
+// so when there are many, it keeps just those that are steadier than all the cheaper ones.
 import parallel
 import ./house { Budget, House, Money }
 import ./replacement { Outcome, Replacement, gain, objection, outcome_after }
 import ./solver { Passes }
+
+const max_unpruned = 64
 
 pub data Plan { pipes: List<Size>, cost: Money, outcome: Outcome }
 
@@ -18,44 +20,39 @@ pub fn best_within(
   budget: Budget,
   max_passes: Passes,
 ) -> Plan {
-  var shortlist: List<Plan> = [Plan { pipes: [], cost: 0, outcome: today }]
+  var plans: List<Plan> = [Plan { pipes: [], cost: 0, outcome: today }]
   for next in ranked {
-    extended = parallel.map(shortlist, base => extend(home, today, base, next, budget, max_passes))
-    for attempt in extended {
-      if attempt is some(plan) { shortlist.push(plan) }
+    if plans.size > max_unpruned {
+      // A set that does harm may stop doing it with one more pipe, so the best of those stay too.
+      plans = worth_their_cost(today, plans.filter(plan => is_advisable(today, plan)))
+        + worth_their_cost(today, plans.filter(plan => not is_advisable(today, plan)))
     }
 
-    shortlist = worth_their_cost(today, shortlist)
+    extended = parallel.map(plans, base => extend(home, base, next, budget, max_passes))
+    for attempt in extended {
+      if attempt is some(plan) { plans.push(plan) }
+    }
   }
 
-  shortlist[shortlist.size - 1]
+  finalists = worth_their_cost(today, plans.filter(plan => is_advisable(today, plan)))
+  finalists.last() else panic("doing nothing is always advisable")
 }
 
-// Returns none if the larger set costs too much, or isn't worth doing.
-fn extend(
-  home: House,
-  today: Outcome,
-  base: Plan,
-  next: Replacement,
-  budget: Budget,
-  max_passes: Passes,
-) -> Plan? {
+fn is_advisable(today: Outcome, plan: Plan) -> Bool {
+  plan.pipes.is_empty() or objection(today, plan.outcome) is none
+}
+
+// Returns none if the larger set costs too much, or its outcome isn't known.
+fn extend(home: House, base: Plan, next: Replacement, budget: Budget, max_passes: Passes) -> Plan? {
   cost = base.cost + next.cost
   if cost > budget { return none }
   pipes = base.pipes + [next.pipe]
-  outcome = try if base.pipes.is_empty() {
-    next.outcome
-  } else {
-    outcome_after(home, pipes, max_passes)
-  }
-
-  if objection(today, outcome) is not none { return none }
-  Plan { pipes, cost, outcome }
+  if base.pipes.is_empty() { return Plan { pipes, cost, outcome: try next.outcome } }
+  Plan { pipes, cost, outcome: try outcome_after(home, pipes, max_passes) }
 }
 
-// Keeps the plans that gain a whole percent more than any cheaper one that's kept, from the
-// cheapest up. So nobody opens a wall for a sliver, and the shortlist never has more than 101
-// plans.
+// Keeps the plans that gain a whole percent more than any cheaper one that's kept, cheapest first.
+// So nobody opens a wall for a sliver, and few plans remain.
 fn worth_their_cost(today: Outcome, plans: [Plan]) -> List<Plan> {
   var kept = List<Plan>()
   for plan in plans.sorted_by(each => (each.cost, each.outcome.swing)) {

@@ -68,3 +68,10 @@ test "a plan is affordable, and does what it says without harm" (seed: u32, fift
   expect after.flow >= today.flow and after.scald_chance <= today.scald_chance
   expect after.hottest <= today.hottest or after.hottest < 44
 }
+
+// In each of these houses, a pipe of the best set does harm or nothing by itself.
+test "finds pipes that only help together" {
+  home = random_house(each(390, 774, 816, 951, 1858), :ordinary, 5)
+  found = gain(today_in(home), plan_for(home, 2100).outcome)
+  expect found >= best_gain(home, 2100) - 1.0 and found > 40.0
+}
