@@ -22,7 +22,7 @@ pub type Survey {
   pub readonly comfort: Comfort,
   busy: List<F64>,
   max_passes: Passes,
-} where busy.size <= max_fixtures
+} where busy.size == home.fixtures.size and busy.size <= max_fixtures
 
 // Returns none if the shower is dry even by itself.
 pub fn Survey.new(home: House, max_passes: Passes) -> Survey? {
@@ -44,7 +44,17 @@ fn combination_at(position: u32) -> Combination {
   position ^ ((position >> (lane_bits + 1)) << lane_bits)
 }
 
+// No combination comes twice, and none has a fixture that the house lacks. There are as many
+// positions as combinations, so each combination comes exactly once.
+pub proof fn each_combination_comes_once(fixtures: Int, first: u32, second: u32) {
+  require 0 <= fixtures <= max_fixtures
+  claim if first != second { combination_at(first) != combination_at(second) } by bits
+  claim (first < (u32(1) << fixtures)) == (combination_at(first) < (u32(1) << fixtures)) by bits
+}
+
 pub fn Survey.tally_all(self) -> Tally {
+  claim result.settled + result.unsettled == 1 << @home.fixtures.size
+
   count = @combination_count()
   part_size = max(count / max_parts, min_batches_per_part * lane_count)
   parts = parallel.filled_by(count.ceil_div(part_size), part => {
@@ -52,17 +62,25 @@ pub fn Survey.tally_all(self) -> Tally {
   })
 
   var total = Tally.new()
-  for part in parts { total.merge(part) }
+  for at, part in parts {
+    invariant total.settled + total.unsettled == min(at * part_size, count)
+
+    total.merge(part)
+  }
+
   total
 }
 
 fn Survey.tally_range(self, start: Int, end: Int) -> Tally {
-  require start % lane_count == 0
+  require start % lane_count == 0, 0 <= start <= end
+  claim result.settled + result.unsettled == end - start
 
   (in_lanes, shared) = (@busy.first_items(lane_bits), @busy[min(lane_bits, @busy.size)..])
   lane_chances = List.filled_by(lane_count, lane => chance_of(in_lanes, u32(lane)))
   var solver = Solver.new(@network, @max_passes), total = Tally.new()
   for first in start..end by lane_count {
+    invariant total.settled + total.unsettled == first - start
+
     var batch: Batch = [0; lane_count]
     for lane in 0..lane_count { batch[lane] = combination_at(u32(first + lane)) }
     solver.solve(batch)
@@ -70,6 +88,8 @@ fn Survey.tally_range(self, start: Int, end: Int) -> Tally {
     // A house with few fixtures leaves some lanes spare.
     shared_chance = chance_of(shared, batch[0] >> lane_bits)
     for lane in 0..min(lane_count, end - first) {
+      invariant total.settled + total.unsettled == first - start + lane
+
       if @spray_in(solver, lane) is some(spray) {
         chance = shared_chance * lane_chances[lane]
         total.add_settled(Case { running: batch[lane], chance, spray })
