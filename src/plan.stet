@@ -20,8 +20,20 @@ pub fn best_within(
   budget: Budget,
   max_passes: Passes,
 ) -> Plan {
+  require every each in ranked { is_quoted(home, each.pipe, each.cost) }
+
+  // The quotes for the plan's pipes add up to what it says, and that's within the budget.
+  claim bill(home, result.pipes) == result.cost.units and result.cost <= budget
+
+  // Nobody pays to make their shower worse.
+  claim result.pipes.is_empty() or is_improvement(today, result.outcome)
+
   var plans: List<Plan> = [Plan { pipes: [], cost: 0, outcome: today }]
   for next in ranked {
+    invariant every plan in plans {
+      bill(home, plan.pipes) == plan.cost.units and plan.cost <= budget
+    }
+
     if plans.size > max_unpruned {
       // A set that does harm may stop doing it with one more pipe, so the best of those stay too.
       plans = worth_their_cost(today, plans.filter(plan => is_advisable(today, plan)))
@@ -36,6 +48,22 @@ pub fn best_within(
 
   finalists = worth_their_cost(today, plans.filter(plan => is_advisable(today, plan)))
   finalists.last() else panic("doing nothing is always advisable")
+}
+
+// The total of the quotes for these pipes, in hundredths.
+spec fn bill(home: House, pipes: [Size]) -> Int {
+  pipes.sum(pipe => home.pipes.get(pipe)?.quote?.cost.units else 0)
+}
+
+spec fn is_improvement(today: Outcome, after: Outcome) -> Bool {
+  after.swing < today.swing
+    and after.flow >= today.flow
+    and after.scald_chance <= today.scald_chance
+    and (after.hottest <= today.hottest or not after.can_scald)
+}
+
+fn is_quoted(home: House, pipe: Size, cost: Money) -> Bool {
+  pipe < home.pipes.size and home.pipes[pipe].quote is some(quote) and quote.cost == cost
 }
 
 fn is_advisable(today: Outcome, plan: Plan) -> Bool {
@@ -54,6 +82,10 @@ fn extend(home: House, base: Plan, next: Replacement, budget: Budget, max_passes
 // Keeps the plans that gain a whole percent more than any cheaper one that's kept, cheapest first.
 // So nobody opens a wall for a sliver, and few plans remain.
 fn worth_their_cost(today: Outcome, plans: [Plan]) -> List<Plan> {
+  claim every plan in result {
+    any given in plans { identical(plan, given) }
+  }
+
   var kept = List<Plan>()
   for plan in plans.sorted_by(each => (each.cost, each.outcome.swing)) {
     if kept.last() is some(cheaper) {

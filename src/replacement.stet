@@ -14,6 +14,8 @@ pub data Outcome { flow: Tenths, hottest: Tenths, scald_chance: F64, can_scald: 
 
 // Returns none unless every combination has settled, since the worst could be among the rest.
 pub fn Outcome.of(study: Survey, total: Tally) -> Outcome? {
+  claim if total.unsettled > 0 { result is none }
+
   if total.unsettled > 0 { return none }
   Outcome {
     flow: to_tenths(study.comfort.full_flow),
