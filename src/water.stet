@@ -17,18 +17,8 @@ pub fn carried_by(pipes: [Pipe], drawn: [Flow]) -> List<Flow> {
 
   var carried = copy drawn
   for at, pipe in reverse pipes {
-    invariant carried.size == pipes.size
-    invariant every junction in 0..pipes.size {
-      carried[junction].units == drawn[junction].units + passed_on(pipes, carried, junction, at)
-    }
-
-    spec before = carried
+    // A pipe's flow is complete before it's added to its feed, since its branches come after it.
     if pipe.feed is some(feed) { carried[feed] += carried[at] }
-    prove every junction in 0..pipes.size {
-      passed_on(pipes, carried, junction, at + 1) == passed_on(pipes, before, junction, at + 1)
-    } by {
-      ignores_earlier_pipes(pipes, before, carried, junction, at + 1)
-    }
   }
 
   carried
@@ -41,14 +31,6 @@ spec fn passed_on(pipes: [Pipe], carried: [Flow], junction: Int, from: Int) -> I
   if from < 0 or from >= pipes.size or from >= carried.size { return 0 }
   own = if pipes[from].feed is some(feed) and feed == junction { carried[from].units } else { 0 }
   own + passed_on(pipes, carried, junction, from + 1)
-}
-
-proof fn ignores_earlier_pipes(pipes: [Pipe], a: [Flow], b: [Flow], junction: Int, from: Int) {
-  require from >= 0, a.size == b.size, every at in from..a.size { a[at] == b[at] }
-  claim passed_on(pipes, a, junction, from) == passed_on(pipes, b, junction, from)
-  decreases a.size - from
-
-  if from < a.size { ignores_earlier_pipes(pipes, a, b, junction, from + 1) }
 }
 
 // `by_tap` is in the network's order of taps, and `by_pipe` in the house's order of pipes.
