@@ -46,7 +46,7 @@ test "says when the shower is safe, when it rarely scalds, and when it runs dry"
     expect report_on("fixture hose cold=cold height=0 flow=30 busy=0.01").stdout
       .contains("reaches 44 °C in 1 combination.\nIt scalds <0.1% of the time")
     expect report_on("fixture hydrant cold=main height=-9 flow=200").stdout
-      .contains("It runs dry in 1 combination.")
+      .contains("It runs dry in 1 combination, and what trickles out then may be any temperature.")
   })
 }
 

@@ -64,10 +64,14 @@ fn verdict(comfort: Comfort, total: Tally) -> Text {
   } else if total.unsettled > 0 {
     "It may scald: no settled combination reaches {limit}, but the rest are unknown.\n"
   } else {
-    "No, it won't scald: it stays under {limit} in every combination.\n"
+    "No, it won't scald: its spray stays under {limit} in every combination.\n"
   }
 
-  if total.dry > 0 { text.add("It runs dry in {combinations(total.dry)}.\n") }
+  if total.dry > 0 {
+    text.add("It runs dry in {combinations(total.dry)}, ")
+    text.add("and what trickles out then may be any temperature.\n")
+  }
+
   if total.unsettled == 0 {
     text.add("It scalds {share_of_time(total.scalding > 0, total.scald_chance)} of the time, ")
     text.add("and its average swing is {total.average_swing.to_fixed(2)}.\n")
