@@ -20,8 +20,12 @@ expect_text() {
   grep -qF -- "$2" "$1" || { echo "expected '$2' in $1, but got: $(cat "$1")"; exit 1; }
 }
 
-expect_exit 0 "$PROGRAM" "$example"
-expect_text out 'By itself, the shower gives'
+# The other tests check this same report with no vector instructions.
+expect_exit 0 "$PROGRAM" "$example" --budget 1500
+diff "${example%.txt}.report.txt" out
+
+expect_exit 1 "$PROGRAM" "$example" --passes 1
+expect_text out '0 settled, 128 unsettled'
 
 expect_exit 2 "$PROGRAM" missing
 expect_text err 'no such file or folder'

@@ -1,0 +1,7 @@
+#!/bin/sh
+# Solves a house with the most fixtures that are allowed, using the built program, $PROGRAM.
+set -eu
+
+top="$(dirname "$0")/.."
+awk -v fixtures=30 -v quotes=0 -f "$top/test/mansion.awk" "$top/examples/old-house.txt" \
+  | "$PROGRAM" | grep -F '1,073,741,824 settled, 0 unsettled'
