@@ -13,5 +13,21 @@
 2. The flows of a settled combination match a plain solver's, within 0.01 L/min.
 3. The water that enters a junction equals the water that leaves it.
 4. The replacements that I'm told to buy never cost more than my budget.
-5. I'm never told to pay for work that leaves the shower less steady, or makes its worst scald hotter.
+5. I'm never told to pay for work that leaves the shower less steady or weaker, or makes it scald
+   hotter or more often.
 6. No figure or advice comes from a combination that didn't settle.
+
+## Other rules
+- A shower with under 0.5 L/min is dry. It has no temperature, so it doesn't count as scalding, and its
+  swing is the worst possible. A house whose shower is dry by itself is refused.
+- Water never runs backward, through a tap or from one side of the mixer to the other.
+- The heater loses no pressure and never runs out. To describe one that resists the flow, narrow its feed.
+- Scalding is judged on the temperature as it's shown, to a tenth. Of two combinations that are equally
+  bad to a tenth, the report names the one with fewer fixtures.
+- If any combination is unsettled, nothing is ranked. Nor is it if the average swing is under 0.005.
+- A replacement has to be 1% steadier to count as helping. A dearer set is recommended only if it
+  gains a whole percent more than a cheaper one.
+- The shower is set at least 1 °C above the supply, and 1 °C below both the heater and `scald`.
+- A house has one supply, one heater, one shower and at most 30 fixtures. A second shower is a fixture.
+- A number outside these ranges is refused: pressure 0 to 16, length 0.01 to 1000, bore 2 to 200, bends
+  0 to 1000, height -100 to 100, flow 0.5 to 200, temperature and busy 0 to 100, and money up to a billion.
