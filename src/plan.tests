@@ -1,5 +1,5 @@
 import ./replacement { rank }
-import ./samples { old_house, random_house }
+import ./samples { old_house, random_house, three_baths, two_baths }
 
 fn today_in(home: House) -> Outcome { outcome_after(home, [], 100) else panic("this settles") }
 
@@ -20,6 +20,37 @@ test names_for {
   320     => "cold-trunk"
   1099.99 => "cold-trunk cellar hot-trunk"
   1100    => "cold-trunk cold-riser"
+}
+
+fn advice_for(home: House, budget: Budget) -> Text {
+  chosen = plan_for(home, budget)
+  names = chosen.pipes.map(pipe => home.pipes[pipe].name).join(" ")
+  "{names}: {chosen.cost}, {gain(today_in(home), chosen.outcome).to_fixed(1)}%"
+}
+
+test "the example's nine quotes get the best set" {
+  expect advice_for(old_house(), 2200)
+    == "cold-trunk cold-riser hot-riser hot-trunk: 2140.00, 82.6%"
+}
+
+test "two bathrooms' seventeen quotes get the best set" {
+  expect advice_for(two_baths(), 2200)
+    == "cold-bath1 cold-riser cellar cold-trunk heater-feed hot-trunk: 2110.00, 59.8%"
+}
+
+test "three bathrooms' twenty-two quotes get the best set" {
+  set_time_limit(120s)
+  cold = "cold-bath1 cold-riser cold-trunk"
+  cases: List<(Budget, Text)> = [
+    (1000, "cold-bath1 cold-trunk hot-trunk: 920.00, 26.4%"),
+    (2000, "{cold} heater-feed hot-trunk: 1830.00, 50.6%"),
+    (2839.99, "{cold} hot-riser heater-feed hot-bath1 hot-trunk: 2835.00, 69.2%"),
+    (3000, "{cold} cellar hot-riser heater-feed hot-trunk: 2840.00, 72.1%"),
+    (5000, "{cold} cellar hot-riser heater-feed hot-bath1 hot-trunk: 3115.00, 75.8%"),
+  ]
+
+  (budget, expected) = cases[each(0..5)]
+  expect advice_for(three_baths(), budget) == expected
 }
 
 // The most that any affordable set gains, by trying them all.

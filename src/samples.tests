@@ -6,10 +6,16 @@ import ./house_file
 import ./mixer
 
 const old_house_bytes: [u8] = embed "../examples/old-house.txt"
+const two_baths_bytes: [u8] = embed "../examples/two-baths.txt"
+const three_baths_bytes: [u8] = embed "../examples/three-baths.txt"
 
 pub fn old_house_text() -> Text { old_house_bytes.utf8_lossy() }
 
 pub fn old_house() -> House { house_file.parse(old_house_text()) }
+
+pub fn two_baths() -> House { house_file.parse(two_baths_bytes.utf8_lossy()) }
+
+pub fn three_baths() -> House { house_file.parse(three_baths_bytes.utf8_lossy()) }
 
 // The least that a house can have. It's six lines long, and each pipe is named for its use.
 pub const bare_house_text = """

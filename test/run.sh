@@ -24,6 +24,10 @@ expect_text() {
 expect_exit 0 "$PROGRAM" "$example" --budget 1500
 diff "${example%.txt}.report.txt" out
 
+three_baths="$(dirname "$example")/three-baths"
+expect_exit 0 "$PROGRAM" "$three_baths.txt" --budget 3000
+diff "$three_baths.report.txt" out
+
 expect_exit 1 "$PROGRAM" "$example" --passes 1
 expect_text out '0 settled, 128 unsettled'
 
