@@ -1,3 +1,5 @@
+import random
+import /test/drawn
 import ./replacement { rank }
 import ./samples { old_house, random_house, three_baths, two_baths }
 
@@ -53,24 +55,88 @@ test "three bathrooms' twenty-two quotes get the best set" {
   expect advice_for(three_baths(), budget) == expected
 }
 
-// The most that any affordable set gains, by trying them all.
-fn best_gain(home: House, budget: Budget) -> F64 {
+// Solves every affordable set, and returns those that help and do no harm.
+fn every_helpful_plan(home: House, budget: Budget) -> List<Plan> {
+  today = today_in(home)
   var sets: List<(List<Size>, Money)> = [([], 0)]
-  for position, pipe in home.pipes {
-    quote = pipe.quote else continue
+  for next in rank(home, today, 100) {
     for (pipes, cost) in copy sets {
-      if cost + quote.cost <= budget { sets.push((pipes + [position], cost + quote.cost)) }
+      if cost + next.cost <= budget { sets.push((pipes + [next.pipe], cost + next.cost)) }
     }
   }
 
+  sets.filter_map(((pipes, cost)) => {
+    outcome = try outcome_after(home, pipes, 100)
+    if objection(today, outcome) is not none { return none }
+    Plan { pipes, cost, outcome }
+  })
+}
+
+// The most that any affordable set gains.
+fn best_gain(home: House, budget: Budget) -> F64 {
   today = today_in(home)
-  var best = 0.0
-  for (pipes, _) in sets {
-    after = outcome_after(home, pipes, 100) else continue
-    if objection(today, after) is none { best = max(best, gain(today, after)) }
+  every_helpful_plan(home, budget).map(plan => gain(today, plan.outcome)).max() else 0.0
+}
+
+// Keeps a few of a house's fixtures, so that it's quick to solve many times.
+fn with_fixtures(home: House, count: Size, seed: Int) -> House {
+  var rng = random.new(seed)
+  House { ..home, fixtures: rng.sample(home.fixtures, count) }
+}
+
+fn budget_of(amount: Int) -> Budget {
+  Budget.of(Money.units(100 * amount)) else panic("that's in range")
+}
+
+test "with up to ten quotes, the plan is the one that trying every set gives" (seed: u32) {
+  set_time_limit(120s)
+  var rng = random.new(seed), home = with_fixtures(drawn.house_with(seed, 2, 16), 5, seed)
+  quotes = 10 - rng.below(3)
+  while home.pipes.count(pipe => pipe.quote is not none) > quotes {
+    home.pipes[rng.below(home.pipes.size)].quote = none
   }
 
-  best
+  (today, budget) = (today_in(home), budget_of(rng.between(1000, 6000)))
+  helpful = every_helpful_plan(home, budget)
+  var expected = Plan { pipes: [], cost: 0, outcome: today }
+  for plan in helpful.sorted_by(plan => (plan.cost, plan.outcome.swing)) {
+    if gain(today, plan.outcome) >= gain(today, expected.outcome) + 1.0 { expected = plan }
+  }
+
+  chosen = plan_for(home, budget)
+  expect chosen == expected
+  expect helpful.all(plan => gain(today, plan.outcome) < gain(today, chosen.outcome) + 1.0)
+}
+
+test "with more, no pipe added, dropped or swapped gains a whole point" (seed: u32) {
+  set_time_limit(120s)
+  var rng = random.new(seed)
+  home = with_fixtures(drawn.house_with(seed, 3, rng.between(18, 26)), 4, seed)
+  (today, budget) = (today_in(home), budget_of(rng.between(500, 3500)))
+  chosen = plan_for(home, budget)
+  quoted = rank(home, today, 100).map(each => each.pipe)
+  expect chosen.pipes == quoted.filter(pipe => chosen.pipes.has(pipe))
+  expect chosen.cost <= budget and chosen.outcome == outcome_after(home, chosen.pipes, 100)
+
+  var smaller: List<List<Size>> = [chosen.pipes]
+  for dropped in chosen.pipes { smaller.push(chosen.pipes.filter(pipe => pipe != dropped)) }
+  unused = quoted.filter(pipe => not chosen.pipes.has(pipe))
+  for pipes in smaller + smaller.flat_map(kept => unused.map(added => kept + [added])) {
+    bill = pipes.sum(pipe => home.pipes[pipe].quote?.cost.units else panic("it has a quote"))
+    after = outcome_after(home, pipes, 100) else continue
+    if bill <= budget.units and objection(today, after) is none {
+      expect gain(today, after) < gain(today, chosen.outcome) + 1.0
+    }
+  }
+}
+
+// The seeds are fixed, since the search is allowed a rare miss.
+test "in ordinary houses with many quotes, no set at all gains a whole point" {
+  set_time_limit(120s)
+  seed = each(0..8)
+  home = with_fixtures(drawn.house_with(seed, 2, 15 + seed % 4), 7, seed)
+  found = gain(today_in(home), plan_for(home, 2000).outcome)
+  expect best_gain(home, 2000) < found + 1.0
 }
 
 test "the example's plan is within a percent of the best of all sets" {
@@ -83,7 +149,7 @@ test "the example's plan is within a percent of the best of all sets" {
 test "a plan is affordable, and does what it says without harm" (seed: u32, fifties: u8) {
   home = random_house(seed, :ordinary, 3)
   today = today_in(home)
-  budget = Budget.of(Money.units(5000 * (fifties % 40))) else panic("that's in range")
+  budget = budget_of(50 * Int(fifties % 40))
   chosen = plan_for(home, budget)
   var bill: Money = 0
   for pipe in chosen.pipes {
