@@ -1,16 +1,18 @@
 // Chooses a set of replacements within a budget.
 //
-// Gains don't add up, since one narrow pipe can hide another, so each set is solved as a whole. The
-// search tries adding each pipe in turn to every set that it has so far. That doubles their number,
-// so when there are many, it keeps just those that are steadier than all the cheaper ones.
+// Gains don't add up, since one narrow pipe can hide another, and a hot pipe may do harm until a
+// cold one is wide too. So each set is solved as a whole, and none is ruled out by how its parts
+// do.
 import parallel
 import ./house { Budget, House, Money }
 import ./replacement { Outcome, Replacement, gain, objection, outcome_after }
+import ./sets { PipeSet }
 import ./solver { Passes }
 
-const max_unpruned = 64
+// With up to this many quotes, every affordable set is solved.
+const max_exhaustive = 10
 
-pub data Plan { pipes: List<Size>, cost: Money, outcome: Outcome }
+pub data Plan { pipes: PipeSet, cost: Money, outcome: Outcome }
 
 // The plan is empty if nothing that's affordable is worth doing.
 pub fn best_within(
@@ -20,34 +22,28 @@ pub fn best_within(
   budget: Budget,
   max_passes: Passes,
 ) -> Plan {
-  require every each in ranked { is_quoted(home, each.pipe, each.cost) }
-
   // The quotes for the plan's pipes add up to what it says, and that's within the budget.
   claim bill(home, result.pipes) == result.cost.units and result.cost <= budget
 
   // Nobody pays to make their shower worse.
   claim result.pipes.is_empty() or is_improvement(today, result.outcome)
 
-  var plans: List<Plan> = [Plan { pipes: [], cost: 0, outcome: today }]
-  for next in ranked {
-    invariant every plan in plans {
-      bill(home, plan.pipes) == plan.cost.units and plan.cost <= budget
+  quoted = ranked.map(each => each.pipe)
+  var fresh = sets.subsets(quoted.first_items(max_exhaustive))
+  var tried = Set<PipeSet>(), helpful = List<Plan>()
+  loop {
+    tried.extend(fresh)
+    attempts =
+      parallel.map(fresh, pipes => appraise(home, today, ranked, pipes, budget, max_passes))
+    for attempt in attempts {
+      if attempt is some(plan) { helpful.push(plan) }
     }
 
-    if plans.size > max_unpruned {
-      // A set that does harm may stop doing it with one more pipe, so the best of those stay too.
-      plans = worth_their_cost(today, plans.filter(plan => is_advisable(today, plan)))
-        + worth_their_cost(today, plans.filter(plan => not is_advisable(today, plan)))
-    }
-
-    extended = parallel.map(plans, base => extend(home, base, next, budget, max_passes))
-    for attempt in extended {
-      if attempt is some(plan) { plans.push(plan) }
-    }
+    // A plan stands once every set that's one pipe away from it has been tried too.
+    best = worth_its_cost(today, helpful)
+    fresh = sets.neighbors(quoted, best.pipes).filter(pipes => not tried.has(pipes))
+    if fresh.is_empty() { return best }
   }
-
-  finalists = worth_their_cost(today, plans.filter(plan => is_advisable(today, plan)))
-  finalists.last() else panic("doing nothing is always advisable")
 }
 
 // The total of the quotes for these pipes, in hundredths.
@@ -62,38 +58,36 @@ spec fn is_improvement(today: Outcome, after: Outcome) -> Bool {
     and (after.hottest <= today.hottest or not after.can_scald)
 }
 
-fn is_quoted(home: House, pipe: Size, cost: Money) -> Bool {
-  pipe < home.pipes.size and home.pipes[pipe].quote is some(quote) and quote.cost == cost
-}
+// Solves a set for every combination. Returns none unless it's affordable, helps and does no harm.
+fn appraise(
+  home: House,
+  today: Outcome,
+  ranked: [Replacement],
+  pipes: PipeSet,
+  budget: Budget,
+  max_passes: Passes,
+) -> Plan? {
+  cost = replacement.cost_of(home, pipes)
+  if pipes.is_empty() or cost > budget { return none }
 
-fn is_advisable(today: Outcome, plan: Plan) -> Bool {
-  plan.pipes.is_empty() or objection(today, plan.outcome) is none
-}
-
-// Returns none if the larger set costs too much, or its outcome isn't known.
-fn extend(home: House, base: Plan, next: Replacement, budget: Budget, max_passes: Passes) -> Plan? {
-  cost = base.cost + next.cost
-  if cost > budget { return none }
-  pipes = base.pipes + [next.pipe]
-  if base.pipes.is_empty() { return Plan { pipes, cost, outcome: try next.outcome } }
-  Plan { pipes, cost, outcome: try outcome_after(home, pipes, max_passes) }
-}
-
-// Keeps the plans that gain a whole percent more than any cheaper one that's kept, cheapest first.
-// So nobody opens a wall for a sliver, and few plans remain.
-fn worth_their_cost(today: Outcome, plans: [Plan]) -> List<Plan> {
-  claim every plan in result {
-    any given in plans { identical(plan, given) }
+  // The ranking has solved each pipe by itself.
+  outcome = try if ranked.first_where(each => pipes == [each.pipe]) is some(single) {
+    single.outcome
+  } else {
+    outcome_after(home, pipes, max_passes)
   }
 
-  var kept = List<Plan>()
+  if objection(today, outcome) is not none { return none }
+  Plan { pipes, cost, outcome }
+}
+
+// Starts from doing nothing, and moves on to a dearer plan only if that gains a whole percent more.
+// So nobody opens a wall for a sliver.
+fn worth_its_cost(today: Outcome, plans: [Plan]) -> Plan {
+  var best = Plan { pipes: [], cost: 0, outcome: today }
   for plan in plans.sorted_by(each => (each.cost, each.outcome.swing)) {
-    if kept.last() is some(cheaper) {
-      if gain(today, plan.outcome) < gain(today, cheaper.outcome) + 1.0 { continue }
-    }
-
-    kept.push(plan)
+    if gain(today, plan.outcome) >= gain(today, best.outcome) + 1.0 { best = plan }
   }
 
-  kept
+  best
 }

@@ -1,6 +1,6 @@
 // What replacing pipes would do for the shower, and which single pipes are the best value.
 import parallel
-import ./house { House, Price }
+import ./house { House, Money, Price }
 import ./solver { Passes }
 import ./spray { Tenths, to_tenths }
 import ./survey { Survey }
@@ -38,6 +38,15 @@ pub fn outcome_after(home: House, replaced: [Size], max_passes: Passes) -> Outco
 
   study = try Survey.new(renewed, max_passes)
   Outcome.of(study, study.tally_all())
+}
+
+pub fn cost_of(home: House, replaced: [Size]) -> Money {
+  var total: Money = 0
+  for position in replaced {
+    total += home.pipes[position].quote?.cost else panic("only a pipe with a quote is replaced")
+  }
+
+  total
 }
 
 pub fn Outcome.is_steady(self) -> Bool { @swing < negligible_swing }
