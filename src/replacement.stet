@@ -1,6 +1,7 @@
 // What replacing pipes would do for the shower, and which single pipes are the best value.
 import parallel
 import ./house { House, Money, Price }
+import ./network { Combination }
 import ./solver { Passes }
 import ./spray { Tenths, to_tenths }
 import ./survey { Survey }
@@ -29,6 +30,23 @@ pub fn Outcome.of(study: Survey, total: Tally) -> Outcome? {
 // The shower's valves are set afresh for the new pipes. Returns none if the shower would be dry by
 // itself, or a combination doesn't settle.
 pub fn outcome_after(home: House, replaced: [Size], max_passes: Passes) -> Outcome? {
+  study = try survey_after(home, replaced, max_passes)
+  Outcome.of(study, study.tally_all())
+}
+
+// A quick and hopeful guess at `outcome_after`, since the combinations outside the sample can only
+// add to the swing and the scalds. It's for choosing what to solve, and is never shown.
+pub fn estimate_after(
+  home: House,
+  replaced: [Size],
+  sample: [Combination],
+  max_passes: Passes,
+) -> Outcome? {
+  study = try survey_after(home, replaced, max_passes)
+  Outcome.of(study, study.tally_some(sample))
+}
+
+fn survey_after(home: House, replaced: [Size], max_passes: Passes) -> Survey? {
   var renewed = copy home
   for position in replaced {
     edit pipe = renewed.pipes[position]
@@ -36,8 +54,7 @@ pub fn outcome_after(home: House, replaced: [Size], max_passes: Passes) -> Outco
     (pipe.bore, pipe.material) = (quote.bore, :copper)
   }
 
-  study = try Survey.new(renewed, max_passes)
-  Outcome.of(study, study.tally_all())
+  Survey.new(renewed, max_passes)
 }
 
 pub fn cost_of(home: House, replaced: [Size]) -> Money {
