@@ -6,6 +6,7 @@
 import parallel
 import ./house { Budget, House, Money }
 import ./replacement { Outcome, Replacement, gain, objection, outcome_after }
+import ./scout
 import ./sets { PipeSet }
 import ./solver { Passes }
 
@@ -29,7 +30,12 @@ pub fn best_within(
   claim result.pipes.is_empty() or is_improvement(today, result.outcome)
 
   quoted = ranked.map(each => each.pipe)
-  var fresh = sets.subsets(quoted.first_items(max_exhaustive))
+  var fresh = if quoted.size <= max_exhaustive {
+    sets.subsets(quoted)
+  } else {
+    scout.promising_sets(home, today, ranked, budget, max_passes)
+  }
+
   var tried = Set<PipeSet>(), helpful = List<Plan>()
   loop {
     tried.extend(fresh)

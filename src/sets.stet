@@ -11,13 +11,17 @@ pub fn subsets(offered: [Size]) -> List<PipeSet> {
 
 // The sets that differ from this one by a pipe that's added, dropped or swapped for another.
 pub fn neighbors(offered: [Size], set: [Size]) -> List<PipeSet> {
-  var all = offered.map(pipe => toggled(offered, set, pipe, pipe))
+  var all = added_or_dropped(offered, set)
   unused = offered.filter(pipe => not set.has(pipe))
   for dropped in set {
     all += unused.map(added => toggled(offered, set, dropped, added))
   }
 
   all
+}
+
+pub fn added_or_dropped(offered: [Size], set: [Size]) -> List<PipeSet> {
+  offered.map(pipe => toggled(offered, set, pipe, pipe))
 }
 
 // Drops each of the two pipes if the set has it, and otherwise adds it. They may be the same pipe.

@@ -1,0 +1,41 @@
+import ./replacement { rank }
+import ./samples { two_baths }
+
+const today = Outcome { flow: 7.0, hottest: 50.0, scald_chance: 0.1, can_scald: true, swing: 4.0 }
+
+fn swinging(swing: F64) -> Outcome { Outcome { ..today, swing } }
+
+// Guess i is of pipe i by itself, and they're in order of cost.
+fn guesses_of(estimates: [Outcome]) -> List<Guess> {
+  List.filled_by(estimates.size, i => Guess {
+    pipes: [i],
+    cost: Money.units(i),
+    estimate: estimates[i],
+  })
+}
+
+test "harm that the estimate missed doesn't hide a dearer set" {
+  guesses = guesses_of([swinging(1.0), swinging(2.0), swinging(3.0)])
+  real = [Outcome { ..swinging(1.0), hottest: 55.0 }, swinging(2.0), swinging(3.0)]
+  expect harmless_leaders(today, guesses, pipes => real[pipes[0]]) == [[1]]
+  expect leaders(guesses) == [[0]]
+}
+
+test "a slightly hopeful estimate doesn't hide a set that's really steadier" {
+  guesses = guesses_of([swinging(1.97), swinging(1.98)])
+  real = [swinging(2.0), swinging(1.99)]
+  expect harmless_leaders(today, guesses, pipes => real[pipes[0]]) == [[0], [1]]
+}
+
+test "a set that scalds just as often as today isn't lost to rounding" {
+  expect might_help(today, Outcome { ..swinging(2.0), scald_chance: 0.1 + 1.0e-15 })
+  expect not might_help(today, Outcome { ..swinging(2.0), scald_chance: 0.101 })
+}
+
+test "the core has every pipe that carries the shower's water" {
+  home = two_baths()
+  now = outcome_after(home, [], 100) else panic("this settles")
+  core = core_pipes(home, now, rank(home, now, 100))
+  route = home.route_to(home.shower.cold) + home.route_to(home.shower.hot)
+  expect core.size == core_size and route.all(pipe => core.has(pipe))
+}
