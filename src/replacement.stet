@@ -57,9 +57,18 @@ fn survey_after(home: House, replaced: [Size], max_passes: Passes) -> Survey? {
   Survey.new(renewed, max_passes)
 }
 
+// The total of the quotes for these pipes, in hundredths.
+pub spec fn bill(home: House, pipes: [Size]) -> Int {
+  pipes.sum(pipe => home.pipes.get(pipe)?.quote?.cost.units else 0)
+}
+
 pub fn cost_of(home: House, replaced: [Size]) -> Money {
+  claim result.units == bill(home, replaced)
+
   var total: Money = 0
-  for position in replaced {
+  for at, position in replaced {
+    invariant total.units == bill(home, replaced[..at])
+
     total += home.pipes[position].quote?.cost else panic("only a pipe with a quote is replaced")
   }
 
@@ -98,6 +107,10 @@ pub fn value_for_money(today: Outcome, after: Outcome, cost: Price) -> F64 {
 // Every pipe that has a quote. Those that are worth replacing come first, with the best value at
 // the top.
 pub fn rank(home: House, today: Outcome, max_passes: Passes) -> List<Replacement> {
+  claim every each in result {
+    identical(each.outcome, outcome_after(home, [each.pipe], max_passes))
+  }
+
   var quoted = List<(Size, Price)>()
   for position, pipe in home.pipes {
     if pipe.quote is some(quote) { quoted.push((position, quote.cost)) }

@@ -3,17 +3,53 @@
 
 pub type PipeSet = List<Size>
 
+// Whether leaving out some of the offered pipes gives this set.
+pub spec fn is_subset(set: [Size], offered: [Size]) -> Bool {
+  last = offered.last() else return set.is_empty()
+  earlier = offered[..offered.size - 1]
+  is_subset(set, earlier) or (set.last() == last and is_subset(set[..set.size - 1], earlier))
+}
+
 pub fn subsets(offered: [Size]) -> List<PipeSet> {
+  claim every set: PipeSet {
+    if is_subset(set, offered) { result.has(set) }
+  }
+
   var all: List<PipeSet> = [[]]
-  for pipe in offered { all += all.map(set => set + [pipe]) }
+  for at, pipe in offered {
+    invariant every set: PipeSet {
+      if is_subset(set, offered[..at]) { all.has(set) }
+    }
+
+    all += all.map(set => set + [pipe])
+  }
+
   all
 }
 
-// The sets that differ from this one by a pipe that's added, dropped or swapped for another.
+// Whether `other` is this set with a pipe added, dropped or swapped for another.
+pub spec fn is_neighbor(other: [Size], set: [Size], offered: [Size]) -> Bool {
+  offered.any(pipe => other == toggled(offered, set, pipe, pipe))
+    or set.any(
+      dropped => offered.any(
+        added => not set.has(added) and other == toggled(offered, set, dropped, added)
+      )
+    )
+}
+
 pub fn neighbors(offered: [Size], set: [Size]) -> List<PipeSet> {
+  claim every other: PipeSet {
+    if is_neighbor(other, set, offered) { result.has(other) }
+  }
+
   var all = added_or_dropped(offered, set)
   unused = offered.filter(pipe => not set.has(pipe))
-  for dropped in set {
+  for at, dropped in set {
+    invariant every pipe in offered { all.has(toggled(offered, set, pipe, pipe)) }
+    invariant every earlier in set[..at] {
+      every added in unused { all.has(toggled(offered, set, earlier, added)) }
+    }
+
     all += unused.map(added => toggled(offered, set, dropped, added))
   }
 
@@ -26,5 +62,9 @@ pub fn added_or_dropped(offered: [Size], set: [Size]) -> List<PipeSet> {
 
 // Drops each of the two pipes if the set has it, and otherwise adds it. They may be the same pipe.
 fn toggled(offered: [Size], set: [Size], first: Size, second: Size) -> PipeSet {
+  claim every pipe in offered {
+    (result.has(pipe) != set.has(pipe)) == (pipe == first or pipe == second)
+  }
+
   offered.filter(pipe => set.has(pipe) != (pipe == first or pipe == second))
 }
