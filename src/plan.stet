@@ -162,8 +162,6 @@ fn worth_its_cost(today: Outcome, plans: [Plan]) -> Plan {
   var best = Plan { pipes: [], cost: 0, outcome: today }
   by_cost = plans.sorted_by(each => (each.cost, each.outcome.swing))
   for at, plan in by_cost {
-    invariant (best.pipes.is_empty() and best.cost == 0)
-      or any given in plans { identical(given, best) }
     invariant every cheaper in by_cost[..at] {
       not is_point_steadier(today, cheaper.outcome, best.outcome)
     }

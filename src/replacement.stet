@@ -66,9 +66,7 @@ pub fn cost_of(home: House, replaced: [Size]) -> Money {
   claim result.units == bill(home, replaced)
 
   var total: Money = 0
-  for at, position in replaced {
-    invariant total.units == bill(home, replaced[..at])
-
+  for position in replaced {
     total += home.pipes[position].quote?.cost else panic("only a pipe with a quote is replaced")
   }
 

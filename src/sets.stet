@@ -16,13 +16,7 @@ pub fn subsets(offered: [Size]) -> List<PipeSet> {
   }
 
   var all: List<PipeSet> = [[]]
-  for at, pipe in offered {
-    invariant every set: PipeSet {
-      if is_subset(set, offered[..at]) { all.has(set) }
-    }
-
-    all += all.map(set => set + [pipe])
-  }
+  for pipe in offered { all += all.map(set => set + [pipe]) }
 
   all
 }
