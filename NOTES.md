@@ -1,12 +1,7 @@
 # Notes
 
 ## Open questions
-- **Does "every combination" include those with the shower off?** They say nothing about the shower, so
-  it runs in all of them. A house with n other fixtures has 2^n, from none of them to all.
-- **Can pipes form a loop?** The spec doesn't say. Here each pipe has one feed, as in nearly every house,
-  so a ring main or a pumped hot return can't be described.
-- **What is "steadier"?** Here it's a lower average swing, where each combination counts by how likely
-  it is, and losing a tenth of the flow is as bad as a change of one degree. README.md has the details.
+None.
 
 ## Rules that must always hold
 1. Every combination of fixtures is counted exactly once, as settled or unsettled.
@@ -14,10 +9,14 @@
 3. The water that enters a junction equals the water that leaves it.
 4. The replacements that I'm told to buy never cost more than my budget.
 5. I'm never told to pay for work that leaves the shower less steady or weaker, or makes it scald
-   hotter or more often.
+   hotter or more often, judged on every combination.
 6. No figure or advice comes from a combination that didn't settle.
+7. With up to ten quotes, no affordable, harmless set is a whole point steadier than the one I'm told
+   to buy. With more, none is that differs from it by one pipe added, dropped or swapped.
 
 ## Other rules
+- The shower runs in every combination, so a house with n other fixtures has 2^n.
+- Pipes form a tree: each has one feed, so a ring main or a pumped hot return can't be described.
 - A shower with under 0.5 L/min is dry. It has no temperature, so it doesn't count as scalding, and its
   swing is the worst possible. A house whose shower is dry by itself is refused.
 - Water never runs backward, through a tap or from one side of the mixer to the other.
@@ -25,8 +24,8 @@
 - Scalding is judged on the temperature as it's shown, to a tenth. Of two combinations that are equally
   bad to a tenth, the report names the one with fewer fixtures.
 - If any combination is unsettled, nothing is ranked. Nor is it if the average swing is under 0.005.
-- A replacement has to be 1% steadier to count as helping. A dearer set is recommended only if it
-  gains a whole percent more than a cheaper one.
+- A replacement has to be 1% steadier to count as helping.
+- A recommended set's pipes are named in the ranking's order.
 - The shower is set at least 1 °C above the supply, and 1 °C below both the heater and `scald`.
 - A house has one supply, one heater, one shower and at most 30 fixtures. A second shower is a fixture.
 - A number outside these ranges is refused: pressure 0 to 16, length 0.01 to 1000, bore 2 to 200, bends

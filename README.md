@@ -54,24 +54,48 @@ A combination's *swing* is the change in degrees, plus one for each tenth of the
 *average swing* counts each combination by its chance, as if fixtures ran independently. *Steadier* is
 the share of that average which a replacement removes, and *per 100* is that for each 100 spent.
 
-With up to seven quotes, the budget is tried on every set of them. With more, the search keeps only
-the promising sets, and can miss the best one.
-
 These are steady flows, with friction within a tenth of the textbook figure at 0.5 to 4 m/s. They leave
 out the cooling of hot pipes and the time that water takes to arrive. Treat them as a comparison of
 replacements, and not as a promise that a shower is safe.
+
+## How the budget is spent
+Going from the cheapest harmless set to the dearest, a set takes the place of the one before only if
+it's a whole percentage point steadier. So the recommendation can be just under a point from the best.
+
+With up to ten quotes, every affordable set is solved. With more, sets are first estimated from the
+likeliest combinations: every set of the 13 pipes that matter most, and then those near the best at each
+price. The promising ones are solved for every combination, and so is each set that differs from the
+recommendation by one pipe added, dropped or swapped.
+
+That search can miss. [slow/misses.stet](slow/misses.stet) measures it against every affordable set,
+in [drawn houses](test/drawn.stet) with two to four bathrooms and about 93% of their pipes quoted. It
+tries each multiple of 250, and each budget that just pays for a better set. A *miss* is a
+recommendation that's a whole point or more short of the best set.
+
+| Quotes | Houses | Highest budget | Budgets tried | Misses | Most points short |
+|-|-|-|-|-|-|
+| 15 to 20 | 144 | every pipe | 8,334 | 1 | 1.9 |
+| 21 and 22 | 16 | every pipe | 1,201 | 2 | 1.1 |
+| 23 to 30 | 24 | 2,600 to 5,400 | 964 | 0 | under 1 |
+
+Every other recommendation was as steady as the one that trying every set gives. In the last row,
+budgets stop where four million sets are affordable, so higher ones weren't measured. Nor were houses
+with over 30 quotes, where the search may skip more.
 
 ## Speed
 Sixteen SIMD lanes each balance one combination by Newton's method, on every core. Each fixture
 doubles the time. These were measured on four cores with AVX-512. AVX2 takes about 1.6 times as long.
 
-| Fixtures | Combinations | No quotes | Nine quotes and a budget of 5000 |
-|-|-|-|-|
-| 12 | 4,096 | | 0.03 s |
-| 16 | 65,536 | | 0.5 s |
-| 20 | 1,048,576 | 0.07 s | 9 s |
-| 24 | 16,777,216 | 1.2 s | |
-| 30, the most | 1,073,741,824 | 80 s | |
+| Fixtures | Combinations | No quotes | Nine quotes and a budget of 5000 | Thirty quotes and the same |
+|-|-|-|-|-|
+| 12 | 4,096 | | 0.04 s | 0.2 s |
+| 16 | 65,536 | | 0.7 s | 1.3 s |
+| 20 | 1,048,576 | 0.03 s | 12 s | 14 s |
+| 24 | 16,777,216 | 0.5 s | | |
+| 30, the most | 1,073,741,824 | 36 s | | |
+
+[The three-bathroom example](examples/three-baths.txt), with 22 quotes, takes up to 0.2 s at any budget.
+Cut into 110 quoted pipes, it takes 10 s and 180 MB.
 
 ## What's proved, and what's only tested
 Proved:
@@ -81,8 +105,12 @@ Proved:
   Adding up the taps on one pipe, and printing the figures, are only tested.
 - The quotes for a recommended set add up to its stated cost, and that's within the budget.
 - By the figures that were worked out for it, a recommended set lowers the average swing, doesn't
-  weaken the shower when it runs by itself, and doesn't make it scald hotter or more often. Working
-  out those figures is only tested.
+  weaken the shower when it runs by itself, and doesn't make it scald hotter or more often. Those
+  figures come from solving every combination, and never from an estimate. The solving is only tested.
+- With up to ten quotes, no affordable, harmless set is a whole point steadier than the recommended one.
+  With more, none is that differs from it by one pipe added, dropped or swapped. That leaves out a set
+  with an unsettled combination. That every quote reaches the search, and the rules for what's
+  harmless and what's a point steadier, are only tested.
 - A tally with an unsettled combination gives no figures to rank or recommend by.
 
 Only tested:
@@ -90,7 +118,8 @@ Only tested:
   limits of the file's numbers. The worst cases and the average swing match a plain count.
 - The vector solver keeps its own junctions in balance, which that comparison covers.
 - The friction formulas, the file's reader, the order of the ranking and the report.
-- The search finds a set within a percent of the best, in the houses that were tried.
+- With up to ten quotes, the recommendation is exactly the one that trying every set gives, so a dearer
+  set has to gain a whole point. With more, it's within a point of the best, but for the misses above.
 
 A combination can fail to settle if the sizes in a house are extremely uneven, since the lanes have
 single precision. The report then says so. Indexes and sums are checked at run time where they aren't proved.

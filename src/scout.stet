@@ -12,7 +12,7 @@ import ./sets { PipeSet }
 import ./solver { Passes }
 import ./survey
 
-// Each more doubles the first round. With 10, a long route to the shower often led to a miss.
+// Each extra pipe doubles the first round. With 10, a long route to the shower led to misses.
 const core_size = 13
 
 // Thirty quotes stay well under this. A hundred have millions of swaps, so most have to be skipped.
@@ -29,7 +29,7 @@ pub fn promising_sets(
 ) -> List<PipeSet> {
   quoted = ranked.map(each => each.pipe)
 
-  // That's 512 of 4,096 combinations, or 8,192 of a million, and usually over 99% of the time.
+  // That's 512 of 4,096 combinations, or 8,192 of a million, which cover about 99% of the time.
   sample = survey.likeliest(home, 8 * (1 << home.fixtures.size).isqrt())
   var fresh = sets.subsets(core_pipes(home, today, ranked)), seen = Set.of(fresh)
   var guesses = List<Guess>(), solved = Map<PipeSet, Outcome?>(), explored = Set<PipeSet>()
