@@ -1,0 +1,20 @@
+#!/bin/sh
+# Runs a house with a million combinations through the built program, $PROGRAM, with two budgets and
+# two lists of quotes. The expected reports came from solving every set that was tried in full.
+set -eu
+
+examples="$(dirname "$0")/../examples"
+house="$examples/twenty-fixtures.txt"
+
+# Keeps the quotes for ten of the pipes that lead to the shower.
+ten_quotes() {
+  awk '$2 !~ /^(cellar|heater-feed|(cold|hot)-(trunk|riser|bath1|shower))$/ { sub(/new_bore=.*/, "") }
+    { print }' "$house"
+}
+
+{
+  "$PROGRAM" "$house" --budget 5000
+  "$PROGRAM" "$house" --budget 1500 | tail -n 5
+  ten_quotes | "$PROGRAM" --budget 5000 | tail -n 17
+  ten_quotes | "$PROGRAM" --budget 1500 | tail -n 5
+} | diff "$examples/twenty-fixtures.reports.txt" -
