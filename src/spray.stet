@@ -5,7 +5,7 @@ import ./mixer { Mixer, trickle }
 pub type Tenths = Decimal(1)
 
 // Losing all of the flow is as bad as a change of this many degrees.
-const degrees_for_all_flow = 10.0
+pub const degrees_for_all_flow = 10.0
 
 // The flow and the temperature are rounded as the report shows them, so that the solver's last
 // digits don't choose between two combinations. The swing isn't rounded.
@@ -24,12 +24,15 @@ pub fn Comfort.new(home: House, setting: Mixer) -> Comfort {
   }
 }
 
+// This is worse than any spray, or starving the shower could pass for steadying it.
+pub inline fn Comfort.dry_swing(self) -> F64 {
+  max(@hot - @set, @set - @cold) + degrees_for_all_flow
+}
+
 pub inline fn Comfort.judge(self, cold_flow: F64, hot_flow: F64) -> Spray {
   flow = cold_flow + hot_flow
   if flow < trickle {
-    // This is worse than any spray, or starving the shower could pass for steadying it.
-    swing = max(@hot - @set, @set - @cold) + degrees_for_all_flow
-    return Spray { flow: to_tenths(flow), temperature: none, scalds: false, swing }
+    return Spray { flow: to_tenths(flow), temperature: none, scalds: false, swing: @dry_swing() }
   }
 
   temperature = @cold + (@hot - @cold) * hot_flow / flow
