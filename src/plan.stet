@@ -4,7 +4,7 @@
 // cold one is wide too. So each set is solved as a whole, however badly its parts do.
 import parallel
 import ./house { Budget, House, Money }
-import ./replacement { Outcome, Replacement, bill, gain, objection, outcome_after }
+import ./replacement { Outcome, Replacement, bill, gain, objection, quick_outcome_after }
 import ./scout
 import ./sets { PipeSet }
 import ./solver { Passes }
@@ -23,7 +23,7 @@ pub fn best_within(
   max_passes: Passes,
 ) -> Plan {
   proved require every each in ranked {
-    identical(each.outcome, outcome_after(home, [each.pipe], max_passes))
+    identical(each.outcome, quick_outcome_after(home, today, [each.pipe], max_passes))
   }
 
   // The quotes for the plan's pipes add up to what it says, and that's within the budget.
@@ -34,7 +34,7 @@ pub fn best_within(
 
   // Those figures come from solving every combination, and not from an estimate.
   claim result.pipes.is_empty()
-    or identical(outcome_after(home, result.pipes, max_passes), result.outcome)
+    or identical(quick_outcome_after(home, today, result.pipes, max_passes), result.outcome)
 
   // No rival that's affordable and harmless is a whole point steadier.
   claim every rival: PipeSet {
@@ -93,7 +93,7 @@ pub fn best_within(
 
       prove every _, attempt in tried {
         if attempt is some(plan) {
-          identical(outcome_after(home, plan.pipes, max_passes), plan.outcome)
+          identical(quick_outcome_after(home, today, plan.pipes, max_passes), plan.outcome)
         }
       }
 
@@ -124,16 +124,17 @@ fn appraise(
   max_passes: Passes,
 ) -> Plan? {
   proved require every each in ranked {
-    identical(each.outcome, outcome_after(home, [each.pipe], max_passes))
+    identical(each.outcome, quick_outcome_after(home, today, [each.pipe], max_passes))
   }
 
   claim if result is some(plan) {
-    identical(outcome_after(home, plan.pipes, max_passes), plan.outcome)
+    identical(quick_outcome_after(home, today, plan.pipes, max_passes), plan.outcome)
   }
 
   // Nothing is passed over for any other reason.
   claim if not pipes.is_empty() and bill(home, pipes) <= budget.units {
-    if outcome_after(home, pipes, max_passes) is some(after) and objection(today, after) is none {
+    if quick_outcome_after(home, today, pipes, max_passes) is some(after)
+        and objection(today, after) is none {
       result is some(plan) and identical(plan.outcome, after)
     }
   }
@@ -145,7 +146,7 @@ fn appraise(
   outcome = try if ranked.first_where(each => pipes == [each.pipe]) is some(single) {
     single.outcome
   } else {
-    outcome_after(home, pipes, max_passes)
+    quick_outcome_after(home, today, pipes, max_passes)
   }
 
   if objection(today, outcome) is not none { return none }

@@ -2,6 +2,7 @@
 import parallel
 import ./house { House, Money, Price }
 import ./network { Combination }
+import ./quick_survey
 import ./solver { Passes }
 import ./spray { Tenths, to_tenths }
 import ./survey { Survey }
@@ -9,6 +10,13 @@ import ./tally { Tally }
 
 // Below this average swing, there's nothing to steady, and rounding would decide the ranking.
 const negligible_swing = 0.005
+
+// With fewer fixtures, the quick solver has no time to make up for its start.
+const min_fixtures_for_quick = 14
+
+// The quick solver is allowed only this fraction of the passes. So if they're scarce, it's
+// solver.stet that decides what settles.
+const passes_per_quick_pass = 4
 
 // How a shower behaves over all combinations. `flow` is what it gives by itself.
 pub data Outcome { flow: Tenths, hottest: Tenths, scald_chance: F64, can_scald: Bool, swing: F64 }
@@ -34,6 +42,57 @@ pub fn outcome_after(home: House, replaced: [Size], max_passes: Passes) -> Outco
   Outcome.of(study, study.tally_all())
 }
 
+// Stands in for `outcome_after`, and also solves every combination, but a large house goes to the
+// quick solver first. Its last bits differ, so it only decides what isn't a close call.
+pub fn quick_outcome_after(
+  home: House,
+  today: Outcome,
+  replaced: [Size],
+  max_passes: Passes,
+) -> Outcome? {
+  if home.fixtures.size >= min_fixtures_for_quick
+      and Passes.of(max_passes / passes_per_quick_pass) is some(passes)
+      and quick_survey.totals(renewed(home, replaced), passes) is some(totals) {
+    (low, high) = (outcome_from(home, totals, -1.0), outcome_from(home, totals, 1.0))
+    if read_alike(today, low, high, cost_of(home, replaced)) {
+      return outcome_from(home, totals, 0.0)
+    }
+  }
+
+  outcome_after(home, replaced, max_passes)
+}
+
+// `lean` is -1 for the least that the figures could be, 0 for their best values, and 1 for the
+// most. Rounding counts for far more in one weak spray than it does in an average.
+fn outcome_from(home: House, totals: quick_survey.Totals, lean: F64) -> Outcome {
+  hottest = to_tenths(max(totals.hottest + lean * 100.0 * totals.noise, 0.0))
+  Outcome {
+    flow: to_tenths(totals.flow),
+    hottest,
+    scald_chance: totals.scald_chance * (1.0 + lean * 1.0e-6),
+    can_scald: F64(hottest.units) >= 10.0 * home.shower.scald_temperature,
+    swing: totals.swing + lean * totals.noise,
+  }
+}
+
+// Whether the report would say the same of both outcomes, and of any between them.
+fn read_alike(today: Outcome, low: Outcome, high: Outcome, cost: Money) -> Bool {
+  (least, most) = (gain(today, high), gain(today, low))
+  per_100 = 10_000.0 / F64(cost.units)
+  objection(today, low) == objection(today, high)
+    and low.hottest == high.hottest
+    and (least > 0.0 or most < 0.0)
+    and round_alike(least, most, 1)
+    and round_alike(least * per_100, most * per_100, 2)
+    and round_alike(low.swing, high.swing, 2)
+    and (low.scald_chance < 0.001) == (high.scald_chance < 0.001)
+    and round_alike(low.scald_chance, high.scald_chance, 3)
+}
+
+fn round_alike(one: F64, other: F64, places: Int) -> Bool {
+  one.round_to(places) == other.round_to(places)
+}
+
 // A quick and hopeful guess at `outcome_after`, since the combinations outside the sample can only
 // add to the swing and the scalds. It's for choosing what to solve, and is never shown.
 pub fn estimate_after(
@@ -47,14 +106,18 @@ pub fn estimate_after(
 }
 
 fn survey_after(home: House, replaced: [Size], max_passes: Passes) -> Survey? {
-  var renewed = copy home
+  Survey.new(renewed(home, replaced), max_passes)
+}
+
+fn renewed(home: House, replaced: [Size]) -> House {
+  var after = copy home
   for position in replaced {
-    edit pipe = renewed.pipes[position]
+    edit pipe = after.pipes[position]
     quote = pipe.quote else panic("only a pipe with a quote is replaced")
     (pipe.bore, pipe.material) = (quote.bore, :copper)
   }
 
-  Survey.new(renewed, max_passes)
+  after
 }
 
 // The total of the quotes for these pipes, in hundredths.
@@ -106,7 +169,7 @@ pub fn value_for_money(today: Outcome, after: Outcome, cost: Price) -> F64 {
 // the top.
 pub fn rank(home: House, today: Outcome, max_passes: Passes) -> List<Replacement> {
   claim every each in result {
-    identical(each.outcome, outcome_after(home, [each.pipe], max_passes))
+    identical(each.outcome, quick_outcome_after(home, today, [each.pipe], max_passes))
   }
 
   var quoted = List<(Size, Price)>()
@@ -115,7 +178,7 @@ pub fn rank(home: House, today: Outcome, max_passes: Passes) -> List<Replacement
   }
 
   var ranking = parallel.map(quoted, ((pipe, cost)) => {
-    Replacement { pipe, cost, outcome: outcome_after(home, [pipe], max_passes) }
+    Replacement { pipe, cost, outcome: quick_outcome_after(home, today, [pipe], max_passes) }
   })
 
   ranking.sort_by(each => {

@@ -1,5 +1,6 @@
 import ./house_file
-import ./samples { bare_house_with, old_house, old_house_text, random_house }
+import ./report
+import ./samples { bare_house_with, large_house, old_house, old_house_text, random_house }
 
 const before = Outcome { flow: 7.0, hottest: 50.0, scald_chance: 0.1, can_scald: true, swing: 4.0 }
 const better = Outcome { ..before, swing: 3.0 }
@@ -38,6 +39,64 @@ test "an estimate is hopeful, and is right once its sample has every combination
 
 test "nothing is known about a house with an unsettled combination" {
   expect outcome_after(old_house(), [], 3) is none
+}
+
+// Whether the quick figures for one pipe make the same row and recommendation as the full ones.
+fn expect_same_words(home: House, pipe: Size, max_passes: Passes = 100) {
+  today = today_in(home)
+  cost = home.pipes[pipe].quote?.cost else panic("it has a quote")
+  words = [
+    quick_outcome_after(home, today, [pipe], max_passes),
+    outcome_after(home, [pipe], max_passes),
+  ].map(outcome => {
+    row = report.ranking(home, today, [Replacement { pipe, cost, outcome }])
+    "{row} {outcome?.swing.to_fixed(2) else "none"}"
+  })
+
+  expect words[0] == words[1]
+}
+
+test "a large house's quick figures read the same as the full ones" {
+  set_time_limit(120s)
+  home = large_house(min_fixtures_for_quick)
+  pipe = each(4, 11, 15)
+  expect_same_words(home, pipe)
+  expect quick_outcome_after(home, today_in(home), [pipe], 100) != outcome_after(home, [pipe], 100)
+}
+
+test "so do a random house's" (seed: u32, is_weak: Bool) {
+  set_time_limit(120s)
+  home = random_house(seed, if is_weak { :weak } else { :ordinary }, min_fixtures_for_quick)
+  if home.pipes.find_where(pipe => pipe.quote is not none) is some(pipe) {
+    expect_same_words(home, pipe)
+  }
+}
+
+test "with few passes, the same replacements are unsettled" {
+  set_time_limit(120s)
+  expect_same_words(large_house(min_fixtures_for_quick), 4, each(3, 6, 12))
+}
+
+test "a pipe that changes nothing gives exactly today's figures" {
+  set_time_limit(120s)
+  home = large_house(min_fixtures_for_quick)
+  today = today_in(home)
+  expect home.pipes[2].name == "garden" and quick_outcome_after(home, today, [2], 100) == today
+}
+
+test "figures on either side of a rule or a printed digit don't read alike" {
+  expect read_alike(before, better, Outcome { ..better, swing: 3.00001 }, 500)
+  (low, high) = each(
+    (Outcome { ..better, scald_chance: 0.099999 }, Outcome { ..better, scald_chance: 0.100001 }),
+    (Outcome { ..better, scald_chance: 0.050499 }, Outcome { ..better, scald_chance: 0.050501 }),
+    (Outcome { ..better, scald_chance: 0.000999 }, Outcome { ..better, scald_chance: 0.001001 }),
+    (Outcome { ..better, hottest: 45.0 }, Outcome { ..better, hottest: 45.1 }),
+    (Outcome { ..better, swing: 3.00099 }, Outcome { ..better, swing: 3.00101 }),
+    (Outcome { ..better, swing: 3.00199 }, Outcome { ..better, swing: 3.00201 }),
+    (Outcome { ..better, swing: 3.99999 }, Outcome { ..better, swing: 4.00001 }),
+  )
+
+  expect not read_alike(before, low, high, 500)
 }
 
 test "the shared pipe ranks first, and one that feeds only the toilet makes things worse" {

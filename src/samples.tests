@@ -8,6 +8,7 @@ import ./mixer
 const old_house_bytes: [u8] = embed "../examples/old-house.txt"
 const two_baths_bytes: [u8] = embed "../examples/two-baths.txt"
 const three_baths_bytes: [u8] = embed "../examples/three-baths.txt"
+const twenty_fixtures_bytes: [u8] = embed "../examples/twenty-fixtures.txt"
 
 pub fn old_house_text() -> Text { old_house_bytes.utf8_lossy() }
 
@@ -16,6 +17,13 @@ pub fn old_house() -> House { house_file.parse(old_house_text()) }
 pub fn two_baths() -> House { house_file.parse(two_baths_bytes.utf8_lossy()) }
 
 pub fn three_baths() -> House { house_file.parse(three_baths_bytes.utf8_lossy()) }
+
+// The largest example, with only its first few fixtures.
+pub fn large_house(fixture_count: Size) -> House {
+  var home = house_file.parse(twenty_fixtures_bytes.utf8_lossy())
+  home.fixtures.truncate(fixture_count)
+  home
+}
 
 // The least that a house can have. It's six lines long, and each pipe is named for its use.
 pub const bare_house_text = """

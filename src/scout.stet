@@ -6,7 +6,7 @@
 import parallel
 import ./house { Budget, House, Money }
 import ./replacement {
-  Outcome, Replacement, cost_of, estimate_after, gain, objection, outcome_after,
+  Outcome, Replacement, cost_of, estimate_after, gain, objection, quick_outcome_after,
 }
 import ./sets { PipeSet }
 import ./solver { Passes }
@@ -42,7 +42,7 @@ pub fn promising_sets(
     guesses += attempts.filter_map(attempt => attempt)
     guesses.sort_by(guess => (guess.cost, guess.estimate.swing))
     harmless = harmless_leaders(today, guesses, pipes => {
-      solved.get_or_insert_by(pipes, () => outcome_after(home, pipes, max_passes))
+      solved.get_or_insert_by(pipes, () => quick_outcome_after(home, today, pipes, max_passes))
     })
 
     // A set that does harm may stop doing it with one more pipe, so those leaders are explored too.
