@@ -40,6 +40,11 @@ pub fn Gauge.new(comfort: Comfort) -> Gauge {
   }
 }
 
+// For a lane with pipes of its own. This is what its shower gives by itself.
+pub fn Gauge.set_full_flow(edit self, lane: Size, flow: F64) {
+  @swing_per_flow[lane] = F32(degrees_for_all_flow / flow)
+}
+
 pub fn Gauge.temperature(self, hot_share: F32) -> F64 { @cold + F64(@span) * F64(hot_share) }
 
 // Whether flows with this error can be judged. It has to be within what's allowed, and too small

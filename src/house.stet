@@ -53,6 +53,12 @@ pub data Fixture { name: Text, pipes: List<Size>, height: F64, flow: F64, busy: 
 
 pub fn Pipe.loss(self) -> Loss { friction.pipe(@length, @bore, @material, @bends) }
 
+// The new pipe that its quote is for.
+pub fn Pipe.renewed(self) -> Pipe {
+  quote = @quote else panic("only a pipe with a quote is replaced")
+  Pipe { ..self, bore: quote.bore, material: :copper }
+}
+
 pub fn Fixture.tap_loss(self) -> Loss { friction.opening(@flow / F64(@pipes.size)) }
 
 // The pressure at this height while nothing runs. It's negative where the water can't reach.

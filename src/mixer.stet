@@ -9,20 +9,32 @@ pub const trickle = 0.5
 // `flow` is what the shower gives by itself.
 pub data Mixer { cold_valve: Loss, hot_valve: Loss, flow: F64 }
 
+// What's lost in the pipes that carry all of the shower's water, and in those that carry one
+// side's.
+pub data Approaches { common: Loss, cold: Loss, hot: Loss }
+
 // Returns none if the shower is dry even by itself.
 pub fn adjust(house: House) -> Mixer? {
+  cold_route = Set.of(house.route_to(house.shower.cold))
+  hot_route = Set.of(house.route_to(house.shower.hot))
+  adjust_for(house, Approaches {
+    common: loss_along(house, cold_route.intersection(hot_route)),
+    cold: loss_along(house, cold_route.difference(hot_route)),
+    hot: loss_along(house, hot_route.difference(cold_route)),
+  })
+}
+
+// The same, with these losses in place of the house's own pipes.
+pub fn adjust_for(house: House, pipes: Approaches) -> Mixer? {
   shower = house.shower
   cold_temperature = house.supply.temperature
   hot_share = (shower.temperature - cold_temperature) / (house.hot_temperature - cold_temperature)
   cold_share = 1.0 - hot_share
 
   // Each loss here is in terms of the shower's whole flow.
-  cold_route = Set.of(house.route_to(shower.cold))
-  hot_route = Set.of(house.route_to(shower.hot))
-  common =
-    loss_along(house, cold_route.intersection(hot_route)).plus(friction.opening(shower.head_flow))
-  cold = common.plus(loss_along(house, cold_route.difference(hot_route)).for_share(cold_share))
-  hot = common.plus(loss_along(house, hot_route.difference(cold_route)).for_share(hot_share))
+  common = pipes.common.plus(friction.opening(shower.head_flow))
+  cold = common.plus(pipes.cold.for_share(cold_share))
+  hot = common.plus(pipes.hot.for_share(hot_share))
 
   // The weaker side stays wide open, and so decides the flow.
   wide_open = friction.opening(shower.valve_flow)

@@ -22,8 +22,8 @@ pub data Drag { linear: F32, square: F32 }
 pub inline fn Drag.slope(self, flow: F32) -> F32 { @linear + 2.0 * @square * flow }
 pub inline fn Drag.offset(self, flow: F32) -> F32 { @square * flow * flow }
 
-// A junction, and the pipes that lead to it from an earlier one.
-pub data Junction { upstream: Size, drag: Drag }
+// A junction, and the pipes that lead to it from an earlier one. `pipe` is the last of those.
+pub data Junction { upstream: Size, drag: Drag, pipe: Size? = none }
 
 pub data Tap {
   bit: Combination,  // This tap is open in the combinations that have this bit.
@@ -54,7 +54,11 @@ pub fn Network.new(house: House, setting: Mixer) -> Network {
     from_supply = before.from_supply.plus(loss)
     if branch_counts[position] > 1 {
       approaches.push(Approach { junction: junctions.size, from_supply })
-      junctions.push(Junction { upstream: before.junction, drag: drag_of(from_junction) })
+      junctions.push(Junction {
+        upstream: before.junction,
+        drag: drag_of(from_junction),
+        pipe: position,
+      })
     } else {
       approaches.push(Approach { junction: before.junction, from_junction, from_supply })
     }
@@ -104,4 +108,4 @@ fn count_branches(house: House, openings: [Opening]) -> List<Int> {
   counts
 }
 
-fn drag_of(loss: Loss) -> Drag { Drag { linear: F32(loss.linear), square: F32(loss.square) } }
+pub fn drag_of(loss: Loss) -> Drag { Drag { linear: F32(loss.linear), square: F32(loss.square) } }

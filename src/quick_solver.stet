@@ -51,6 +51,13 @@ data Junction {
   relief: Row = zeros,
 }
 
+// A Drag for each lane.
+pub data Drags { linear: Row, square: Row }
+
+pub inline fn Drags.all(drag: Drag) -> Drags {
+  Drags { linear: [drag.linear; lane_count], square: [drag.square; lane_count] }
+}
+
 // Some taps and junctions.
 data Reach { taps: Slots = 0, junctions: Slots = 0 }
 
@@ -65,17 +72,16 @@ pub type QuickSolver {
   open: Reach = Reach {},
 }
 
-pub fn QuickSolver.new(network: Network) -> QuickSolver {
+pub simd fn QuickSolver.new(network: Network) -> QuickSolver {
   var quick = QuickSolver { network }
   for index, junction in network.junctions {
-    quick.junctions.value[index].linear = [junction.drag.linear; lane_count]
-    quick.junctions.value[index].square = [junction.drag.square; lane_count]
+    quick.set_junction_drags(index, Drags.all(junction.drag))
     quick.upstream[index] = u8(junction.upstream)
     if index > 0 { quick.fed_by[junction.upstream].junctions |= u64(1) << index }
   }
 
   for index, tap in network.taps {
-    for lane in 0..lane_count { quick.set_tap_drag(index, lane, tap.drag) }
+    quick.set_tap_drags(index, Drags.all(tap.drag))
     quick.taps.value[index].flow = [tap.flow_alone; lane_count]
     quick.junction_of_tap[index] = u8(tap.junction)
     quick.fed_by[tap.junction].taps |= u64(1) << index
@@ -92,11 +98,20 @@ pub fn QuickSolver.new(network: Network) -> QuickSolver {
   quick
 }
 
-fn QuickSolver.set_tap_drag(edit self, index: Size, lane: Size, drag: Drag) {
+// Each lane can have pipes of its own, so long as they're laid out like the network's.
+pub inline fn QuickSolver.set_junction_drags(edit self, index: Size, drags: Drags) {
+  edit junction = @junctions.value[index]
+  (junction.linear, junction.square) = (drags.linear, drags.square)
+}
+
+pub inline fn QuickSolver.set_tap_drags(edit self, index: Size, drags: Drags) {
+  still_pressure = @network.taps[index].still_pressure
   edit tap = @taps.value[index]
-  tap.per_bar[lane] = 1.0 / drag.square
-  tap.dribble[lane] = 0.5 * drag.linear / drag.square
-  tap.pressure[lane] = @network.taps[index].still_pressure / drag.square
+  for k in 0..lane_count {
+    tap.per_bar[k] = 1.0 / drags.square[k]
+    tap.dribble[k] = 0.5 * drags.linear[k] * tap.per_bar[k]
+    tap.pressure[k] = still_pressure * tap.per_bar[k]
+  }
 }
 
 // Keeps these fixtures from ever running in each lane, whatever is opened.

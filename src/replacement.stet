@@ -111,12 +111,7 @@ fn survey_after(home: House, replaced: [Size], max_passes: Passes) -> Survey? {
 
 fn renewed(home: House, replaced: [Size]) -> House {
   var after = copy home
-  for position in replaced {
-    edit pipe = after.pipes[position]
-    quote = pipe.quote else panic("only a pipe with a quote is replaced")
-    (pipe.bore, pipe.material) = (quote.bore, :copper)
-  }
-
+  for position in replaced { after.pipes[position] = home.pipes[position].renewed() }
   after
 }
 

@@ -1,0 +1,33 @@
+import random
+import ./plain_solver { plain_flows }
+import ./quick_solver { tolerance }
+import ./samples { Style, random_house }
+
+test "each lane has the flows of the house with its own set replaced" (seed: u32, style: Style) {
+  set_time_limit(120s)
+  home = random_house(seed, style, 4)
+  refitter = Refitter.new(home, mixer.adjust(home) else panic("this shower has water"))
+  quoted =
+    List.filled_by(home.pipes.size, at => Size(at)).filter(at => home.pipes[at].quote is not none)
+  var rng = random.new(seed), quick = QuickSolver.new(refitter.network)
+  sets = List.filled_by(rng.between(1, lane_count), _ => quoted.filter(_ => rng.chance(0.5)))
+  flows = refitter.fit(edit quick, sets.map(set => set[..]))
+  quick.run(0b1111)
+  for _ in 0..40 { _ = quick.pass() }
+
+  errors = quick.pass()
+  for lane, set in sets {
+    var after = copy home
+    for pipe in set { after.pipes[pipe] = home.pipes[pipe].renewed() }
+    setting = mixer.adjust(after) else {
+      expect flows[lane] is none
+      continue
+    }
+
+    expect flows[lane] is some(flow) and flow.is_near(setting.flow, 1.0e-9)
+    expect errors[lane] <= tolerance
+    for tap, expected in plain_flows(after, 0b1111) {
+      expect F64(quick.flows(tap)[lane]).is_near(expected, 0.01)
+    }
+  }
+}
