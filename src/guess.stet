@@ -1,0 +1,174 @@
+// Sizes up sets of replacements from a house's likeliest combinations, sixteen sets at a time.
+//
+// The other combinations can only add to the swing and the scalds. So a guess is the best that its
+// set could be, and a few dozen combinations are enough to rule out most sets. A guess is for
+// choosing what to solve, and is never shown.
+import masks
+import parallel
+import ./gauge { Gauge, Sums }
+import ./house { House, Money }
+import ./mixer
+import ./network { shower_cold, shower_hot }
+import ./quick_solver { QuickSolver, zeros }
+import ./quick_survey
+import ./refit { Refitter }
+import ./replacement { Outcome, cost_of, objection }
+import ./sample { Draw, Sample }
+import ./sets { PipeSet }
+import ./solver { lane_count }
+import ./spray { Comfort, to_tenths }
+
+// A combination that takes longer is left out, which only makes a guess more hopeful.
+const max_passes = 25
+
+// The errors in a layer's flows, each times its chance, add up to no more than this many L/min.
+const max_layer_error = 2.0e-5
+
+// A larger layer is shared among the cores.
+const draws_per_job = 256
+
+// `depth` is the number of layers that `floor` has counted. `is_ruled_out` means that solving
+// every combination has found something against the set.
+pub data Guess { pipes: PipeSet, cost: Money, floor: Outcome, depth: u8, is_ruled_out: Bool }
+
+pub fn Guess.new(home: House, pipes: PipeSet) -> Guess {
+  floor = Outcome { flow: 0, hottest: 0, scald_chance: 0.0, can_scald: false, swing: 0.0 }
+  Guess { pipes, cost: cost_of(home, pipes), floor, depth: 0, is_ruled_out: false }
+}
+
+// False if the set is sure to meet an objection. A guess adds up its chances in another order, so
+// one that equals today's may seem higher.
+pub fn Guess.might_help(self, today: Outcome) -> Bool {
+  hopeful = Outcome { ..@floor, scald_chance: 0.999 * @floor.scald_chance }
+  not @is_ruled_out and (@depth == 0 or objection(today, hopeful) is none)
+}
+
+pub type Guesser {
+  home: read House,
+  today: Outcome,
+  refitter: Refitter,
+  gauge: Gauge,
+  pub readonly sample: Sample,
+
+  // This many degrees are taken off a guess, so that rounding can't lift it above the truth.
+  margin: F64,
+}
+
+pub fn Guesser.new(home: House, today: Outcome) -> Guesser {
+  setting = mixer.adjust(home) else panic("today's shower has water")
+  (refitter, comfort) = (Refitter.new(home, setting), Comfort.new(home, setting))
+  margin = 100.0 * quick_survey.noise_in(refitter.network, comfort)
+  Guesser { home, today, refitter, gauge: Gauge.new(comfort), sample: Sample.new(home), margin }
+}
+
+pub fn Guesser.is_full(self, guess: Guess) -> Bool { guess.depth >= @sample.full_depth }
+
+// Of guesses that are in order of cost, one *leads* if it's steadier than all those before it, or
+// than all of those that might help. This deepens guesses until each is full or is known not to
+// lead.
+pub fn Guesser.sharpen(edit self, edit guesses: [Guess]) {
+  loop {
+    var due = List<Size>(), to_beat = F64.infinity(), helpful_to_beat = @today.swing
+    for at, guess in guesses {
+      if guess.floor.swing >= max(to_beat, helpful_to_beat) { continue }
+      is_helpful = guess.might_help(@today)
+      if not @is_full(guess)
+          and (guess.floor.swing < to_beat
+            or (is_helpful and guess.floor.swing < helpful_to_beat)) {
+        due.push(at)
+      }
+
+      // A shallow guess holds the dearer ones back for now, by the swing that it's likely to reach.
+      likely = @likely_swing(guess)
+      to_beat = min(to_beat, likely)
+      if is_helpful { helpful_to_beat = min(helpful_to_beat, likely) }
+    }
+
+    if due.is_empty() { return }
+    @deepen(edit guesses, due)
+  }
+}
+
+// This is never less than the guess's own swing.
+fn Guesser.likely_swing(self, guess: Guess) -> F64 {
+  if guess.depth == 0 { return F64.infinity() }
+  if @is_full(guess) { return guess.floor.swing }
+  max(guess.floor.swing, guess.floor.swing / @sample.layers[guess.depth - 1].use_share)
+}
+
+// Up to sixteen guesses, by their positions, and some of the combinations of their next layer.
+data Job { positions: [Size], draws: [Draw], layer_size: Size }
+
+// What a job found for one set. `flow` is none if its shower is dry by itself.
+data Finding { flow: F64?, hottest: F64, scald_chance: F64, swing: F64 }
+
+// Adds one more layer to each of the guesses at these positions.
+pub fn Guesser.deepen(edit self, edit guesses: [Guess], positions: [Size]) {
+  for depth, group in positions.group_by(at => guesses[at].depth) {
+    @sample.extend_to(depth + 1)
+    layer = @sample.layers[depth].draws
+    var jobs = List<Job>()
+    for few in group.chunks(lane_count) {
+      for draws in layer.chunks(draws_per_job) {
+        jobs.push(Job { positions: few, draws, layer_size: layer.size })
+      }
+    }
+
+    findings = parallel.map(jobs, job => @run(job, job.positions.map(at => guesses[at].pipes[..])))
+    for index, job in jobs {
+      for lane, at in job.positions { @add_finding(edit guesses[at].floor, findings[index][lane]) }
+    }
+
+    for at in group {
+      if depth == 0 { guesses[at].floor.swing -= @margin }
+      guesses[at].depth += 1
+    }
+  }
+}
+
+fn Guesser.add_finding(self, edit floor: Outcome, finding: Finding) {
+  flow = finding.flow else {
+    floor.swing = F64.infinity()
+    return
+  }
+
+  floor.flow = to_tenths(flow + 1.0e-9)
+  floor.hottest = max(floor.hottest, to_tenths(max(finding.hottest - @margin, 0.0)))
+  floor.can_scald = F64(floor.hottest.units) >= 10.0 * @home.shower.scald_temperature
+  floor.scald_chance += finding.scald_chance
+  floor.swing += finding.swing
+}
+
+simd fn Guesser.run(self, job: Job, sets: [[Size]]) -> List<Finding> {
+  var quick = QuickSolver.new(@refitter.network), gauge = copy @gauge
+  flows = @refitter.fit(edit quick, sets)
+  for lane, flow in flows {
+    if flow is some(full) { gauge.set_full_flow(lane, full) }
+  }
+
+  var sums = Sums {}, hottest = zeros
+  for draw in job.draws {
+    allowed = min(quick_solver.tolerance, F32(max_layer_error / F64(job.layer_size) / draw.chance))
+    quick.run(draw.running)
+    for _ in 0..max_passes {
+      error = quick.pass()
+      (cold, hot) = (quick.flows(shower_cold), quick.flows(shower_hot))
+      if masks.bitmask_x16(k => not gauge.can_judge(cold[k], hot[k], error[k], allowed)) == 0 {
+        shares = gauge.add(cold, hot, draw.chance, edit sums)
+        for k in 0..lane_count {
+          least = shares[k] - error[k] / (cold[k] + hot[k])
+          hottest[k] = if least > hottest[k] { least } else { hottest[k] }
+        }
+
+        break
+      }
+    }
+  }
+
+  List.filled_by(sets.size, lane => Finding {
+    flow: flows[lane],
+    hottest: gauge.temperature(hottest[lane]),
+    scald_chance: sums.scald_chance[lane],
+    swing: sums.swing[lane],
+  })
+}

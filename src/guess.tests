@@ -1,0 +1,65 @@
+import random
+import ./replacement { estimate_after, outcome_after }
+import ./samples { Style, random_house, three_baths, two_baths }
+import ./survey
+
+fn today_in(home: House) -> Outcome { outcome_after(home, [], 100) else panic("this settles") }
+
+fn random_guesses(home: House, count: Size, seed: Int) -> List<Guess> {
+  quoted =
+    List.filled_by(home.pipes.size, at => Size(at)).filter(at => home.pipes[at].quote is not none)
+  var rng = random.new(seed)
+  List.filled_by(count, _ => Guess.new(home, quoted.filter(_ => rng.chance(0.3))))
+}
+
+fn all_of(guesses: [Guess]) -> List<Size> { List.filled_by(guesses.size, at => Size(at)) }
+
+test "a set is never better than its guess, at any depth" (seed: u32, style: Style, size: u8) {
+  set_time_limit(120s)
+  home = random_house(seed, style, size % 10)
+  today = outcome_after(home, [], 100) else return
+  var guesser = Guesser.new(home, today), guesses = random_guesses(home, 18, seed)
+  outcomes = guesses.map(guess => outcome_after(home, guess.pipes, 100))
+  for _ in 0..guesser.sample.max_depth() {
+    guesser.deepen(edit guesses, all_of(guesses))
+    for at, guess in guesses {
+      real = outcomes[at] else continue
+      expect guess.floor.swing <= real.swing and guess.floor.hottest <= real.hottest
+      expect guess.floor.flow == real.flow and 0.999 * guess.floor.scald_chance <= real.scald_chance
+      expect guess.might_help(today) or objection(today, real) is not none
+    }
+  }
+}
+
+test "a full guess is what the plain estimate gives" {
+  home = three_baths()
+  var guesser = Guesser.new(home, today_in(home)), guesses = random_guesses(home, 5, 1)
+  while not guesser.is_full(guesses[0]) { guesser.deepen(edit guesses, all_of(guesses)) }
+  for guess in guesses {
+    plain =
+      estimate_after(home, guess.pipes, survey.likeliest(home, 512), 100) else panic("this settles")
+    expect (guess.floor.swing + guesser.margin).is_near(plain.swing, 0.001)
+    expect guess.floor.scald_chance.is_near(plain.scald_chance, 0.0001)
+    expect plain.hottest - guess.floor.hottest <= 0.1 and guesser.margin < 0.01
+  }
+}
+
+test "sharpening makes every leader full, and leaves most other guesses shallow" {
+  set_time_limit(120s)
+  home = two_baths()
+  today = today_in(home)
+  var guesser = Guesser.new(home, today), guesses = random_guesses(home, 150, 2)
+  guesses.sort_by_int(guess => guess.cost.units)
+  var full = copy guesses
+  while not guesser.is_full(full[0]) { guesser.deepen(edit full, all_of(full)) }
+
+  guesser.sharpen(edit guesses)
+  for at, guess in full {
+    steadier = full[..at].filter(cheaper => cheaper.floor.swing < guess.floor.swing + 0.001)
+    leads = steadier.is_empty()
+      or (guess.might_help(today) and not steadier.any(cheaper => cheaper.might_help(today)))
+    expect not leads or guesser.is_full(guesses[at])
+  }
+
+  expect guesses.count(guess => guesser.is_full(guess)) < 75
+}
