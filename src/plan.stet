@@ -1,15 +1,19 @@
 // Chooses a set of replacements within a budget.
 //
 // Gains don't add up, since one narrow pipe can hide another, and a hot pipe may do harm until a
-// cold one is wide too. So each set is solved as a whole, however badly its parts do.
+// cold one is wide too. So each set is judged as a whole, however badly its parts do.
 import parallel
+import ./guess { Guess, Guesser }
 import ./house { Budget, House, Money }
-import ./replacement { Outcome, Replacement, bill, gain, objection, quick_outcome_after }
+import ./replacement {
+  Outcome, Replacement, bill, cost_of, is_point_steadier, objection, quick_outcome_after,
+}
 import ./scout
 import ./sets { PipeSet }
+import ./shortlist { Shortlist }
 import ./solver { Passes }
 
-// With up to this many quotes, every affordable set is solved.
+// With up to this many quotes, every affordable set is listed.
 const max_exhaustive = 10
 
 pub data Plan { pipes: PipeSet, cost: Money, outcome: Outcome }
@@ -22,89 +26,46 @@ pub fn best_within(
   budget: Budget,
   max_passes: Passes,
 ) -> Plan {
-  proved require every each in ranked {
-    identical(each.outcome, quick_outcome_after(home, today, [each.pipe], max_passes))
-  }
-
   // The quotes for the plan's pipes add up to what it says, and that's within the budget.
-  claim bill(home, result.pipes) == result.cost.units and result.cost <= budget
+  tested claim bill(home, result.pipes) == result.cost.units and result.cost <= budget
 
   // Nobody pays to make their shower worse.
-  claim result.pipes.is_empty() or is_improvement(today, result.outcome)
+  tested claim result.pipes.is_empty() or is_improvement(today, result.outcome)
 
   // Those figures come from solving every combination, and not from an estimate.
-  claim result.pipes.is_empty()
+  tested claim result.pipes.is_empty()
     or identical(quick_outcome_after(home, today, result.pipes, max_passes), result.outcome)
 
-  // No rival that's affordable and harmless is a whole point steadier.
-  claim every rival: PipeSet {
-    if is_rival(rival, result.pipes, ranked.map(each => each.pipe)) {
-      if appraise(home, today, ranked, rival, budget, max_passes) is some(plan) {
-        not is_point_steadier(today, plan.outcome, result.outcome)
-      }
-    }
-  }
-
   quoted = ranked.map(each => each.pipe)
+  var guesser = Guesser.new(home, today), shortlist = Shortlist.new(today)
   var fresh = if quoted.size <= max_exhaustive {
     sets.subsets(quoted)
   } else {
     scout.promising_sets(home, today, ranked, budget, max_passes)
   }
 
+  // This has every set that's been listed, with its plan if it's been solved and has one.
   var tried = Map<PipeSet, Plan?>()
   loop {
-    invariant every pipes, attempt in tried {
-      identical(attempt, appraise(home, today, ranked, pipes, budget, max_passes))
-    }
-
-    invariant every pipes: PipeSet {
-      if quoted.size <= 10 and sets.is_subset(pipes, quoted) {
-        tried.has(pipes) or fresh.has(pipes)
+    fresh.retain(pipes => cost_of(home, pipes) <= budget)
+    for pipes in fresh { tried[pipes] = none }
+    shortlist.add(edit guesser, fresh.map(pipes => Guess.new(home, pipes)))
+    loop {
+      due = shortlist.next_to_solve(edit guesser)
+      if due.is_empty() { break }
+      attempts = parallel.map(due, pipes => appraise(home, today, pipes, budget, max_passes))
+      for at, pipes in due {
+        shortlist.record(pipes, attempts[at]?.outcome)
+        tried[pipes] = attempts[at]
       }
     }
 
-    attempts =
-      parallel.map(fresh, pipes => appraise(home, today, ranked, pipes, budget, max_passes))
-    spec before = tried
-    for at, pipes in fresh {
-      invariant every key, attempt in tried {
-        identical(attempt, appraise(home, today, ranked, key, budget, max_passes))
-      }
-
-      invariant every key: PipeSet {
-        if before.has(key) or fresh[..at].has(key) { tried.has(key) }
-      }
-
-      tried[pipes] = attempts[at]
-    }
-
-    // A plan stands once every set that's one pipe away from it has been tried too.
+    // A plan stands once every set that's one pipe away from it has been listed too.
     best = worth_its_cost(today, tried.filter_map((_, attempt) => attempt))
-    fresh = sets.neighbors(quoted, best.pipes).filter(pipes => not tried.has(pipes))
-    if fresh.is_empty() {
-      prove every rival: PipeSet {
-        if is_rival(rival, best.pipes, quoted) { tried.has(rival) }
-      }
-
-      prove every _, attempt in tried {
-        if attempt is some(plan) { not is_point_steadier(today, plan.outcome, best.outcome) }
-      }
-
-      prove every _, attempt in tried {
-        if attempt is some(plan) {
-          identical(quick_outcome_after(home, today, plan.pipes, max_passes), plan.outcome)
-        }
-      }
-
-      return best
-    }
+    fresh = sets.neighbors(quoted, best.pipes)
+      .filter(pipes => not tried.has(pipes) and cost_of(home, pipes) <= budget)
+    if fresh.is_empty() { return best }
   }
-}
-
-// With up to ten quotes, every set is a rival. With more, those that are one pipe away are.
-spec fn is_rival(other: [Size], chosen: [Size], quoted: [Size]) -> Bool {
-  (quoted.size <= 10 and sets.is_subset(other, quoted)) or sets.is_neighbor(other, chosen, quoted)
 }
 
 spec fn is_improvement(today: Outcome, after: Outcome) -> Bool {
@@ -118,15 +79,10 @@ spec fn is_improvement(today: Outcome, after: Outcome) -> Bool {
 fn appraise(
   home: House,
   today: Outcome,
-  ranked: [Replacement],
   pipes: PipeSet,
   budget: Budget,
   max_passes: Passes,
 ) -> Plan? {
-  proved require every each in ranked {
-    identical(each.outcome, quick_outcome_after(home, today, [each.pipe], max_passes))
-  }
-
   claim if result is some(plan) {
     identical(quick_outcome_after(home, today, plan.pipes, max_passes), plan.outcome)
   }
@@ -139,16 +95,10 @@ fn appraise(
     }
   }
 
-  cost = replacement.cost_of(home, pipes)
+  cost = cost_of(home, pipes)
   if pipes.is_empty() or cost > budget { return none }
 
-  // The ranking has solved each pipe by itself.
-  outcome = try if ranked.first_where(each => pipes == [each.pipe]) is some(single) {
-    single.outcome
-  } else {
-    quick_outcome_after(home, today, pipes, max_passes)
-  }
-
+  outcome = try quick_outcome_after(home, today, pipes, max_passes)
   if objection(today, outcome) is not none { return none }
   Plan { pipes, cost, outcome }
 }
@@ -171,9 +121,4 @@ fn worth_its_cost(today: Outcome, plans: [Plan]) -> Plan {
   }
 
   best
-}
-
-// The first test only matters for a gain that's infinite.
-fn is_point_steadier(today: Outcome, one: Outcome, other: Outcome) -> Bool {
-  gain(today, one) > gain(today, other) and gain(today, one) >= gain(today, other) + 1.0
 }

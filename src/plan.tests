@@ -1,6 +1,6 @@
 import random
 import /test/drawn
-import ./replacement { outcome_after, rank }
+import ./replacement { gain, outcome_after, rank }
 import ./samples { old_house, random_house, three_baths, two_baths }
 
 fn today_in(home: House) -> Outcome { outcome_after(home, [], 100) else panic("this settles") }

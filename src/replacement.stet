@@ -136,6 +136,11 @@ pub fn Outcome.is_steady(self) -> Bool { @swing < negligible_swing }
 // The percentage of today's swing that would go. It's negative if the swing would grow.
 pub fn gain(today: Outcome, after: Outcome) -> F64 { 100.0 * (1.0 - after.swing / today.swing) }
 
+// The first test only matters for a gain that's infinite.
+pub fn is_point_steadier(today: Outcome, one: Outcome, other: Outcome) -> Bool {
+  gain(today, one) > gain(today, other) and gain(today, one) >= gain(today, other) + 1.0
+}
+
 pub table Objection | reason: Str {
   weaker            | "weakens the shower"
   hotter            | "scalds hotter"
