@@ -5,9 +5,9 @@
 import parallel
 import /src/house { Budget, House, Money }
 import /src/plan
-import /src/replacement { Outcome, Replacement, estimate_after, gain, objection, outcome_after }
-import /src/survey
+import /src/replacement { Outcome, Replacement, gain, objection, outcome_after }
 import /test/drawn
+import /test/plain_estimate { estimate_after, likeliest }
 
 // That's every set of 22 quotes. With more, budgets stop where this many are affordable.
 const max_sets = 1 << 22
@@ -88,7 +88,7 @@ fn records_among(
   masks: [Mask],
 ) -> List<Record> {
   sizes = [16, 64, 256, 2048].filter(size => 4 * size <= (1 << home.fixtures.size))
-  samples = sizes.map(size => survey.likeliest(home, size))
+  samples = sizes.map(size => likeliest(home, size))
   var records = List<Record>(), least_swing = today.swing
   for chunk in masks.chunks(2048) {
     outcomes = parallel.map(chunk, mask => {

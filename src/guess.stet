@@ -63,6 +63,21 @@ pub fn Guesser.new(home: House, today: Outcome) -> Guesser {
 
 pub fn Guesser.is_full(self, guess: Guess) -> Bool { guess.depth >= @sample.full_depth }
 
+// Whether a set does no harm even if every combination outside its guess scalds with pure hot
+// water.
+pub fn Guesser.is_surely_harmless(self, guess: Guess) -> Bool {
+  require guess.depth > 0
+
+  worst = Outcome {
+    ..guess.floor,
+    hottest: to_tenths(@home.hot_temperature),
+    can_scald: true,
+    scald_chance: guess.floor.scald_chance + 1.0 - @sample.layers[guess.depth - 1].chance,
+  }
+
+  objection(@today, worst) is none
+}
+
 // Of guesses that are in order of cost, one *leads* if it's steadier than all those before it, or
 // than all of those that might help. This deepens guesses until each is full or is known not to
 // lead.

@@ -1,7 +1,7 @@
 import random
-import ./replacement { estimate_after, outcome_after }
+import /test/plain_estimate { estimate_after, likeliest }
+import ./replacement { outcome_after }
 import ./samples { Style, random_house, three_baths, two_baths }
-import ./survey
 
 fn today_in(home: House) -> Outcome { outcome_after(home, [], 100) else panic("this settles") }
 
@@ -27,6 +27,8 @@ test "a set is never better than its guess, at any depth" (seed: u32, style: Sty
       expect guess.floor.swing <= real.swing and guess.floor.hottest <= real.hottest
       expect guess.floor.flow == real.flow and 0.999 * guess.floor.scald_chance <= real.scald_chance
       expect guess.might_help(today) or objection(today, real) is not none
+      expect not guesser.is_surely_harmless(guess)
+        or objection(today, real) is none | some(:no_gain)
     }
   }
 }
@@ -36,8 +38,7 @@ test "a full guess is what the plain estimate gives" {
   var guesser = Guesser.new(home, today_in(home)), guesses = random_guesses(home, 5, 1)
   while not guesser.is_full(guesses[0]) { guesser.deepen(edit guesses, all_of(guesses)) }
   for guess in guesses {
-    plain =
-      estimate_after(home, guess.pipes, survey.likeliest(home, 512), 100) else panic("this settles")
+    plain = estimate_after(home, guess.pipes, likeliest(home, 512), 100) else panic("this settles")
     expect (guess.floor.swing + guesser.margin).is_near(plain.swing, 0.001)
     expect guess.floor.scald_chance.is_near(plain.scald_chance, 0.0001)
     expect plain.hottest - guess.floor.hottest <= 0.1 and guesser.margin < 0.01

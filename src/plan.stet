@@ -27,29 +27,28 @@ pub fn best_within(
   max_passes: Passes,
 ) -> Plan {
   // The quotes for the plan's pipes add up to what it says, and that's within the budget.
-  tested claim bill(home, result.pipes) == result.cost.units and result.cost <= budget
+  claim bill(home, result.pipes) == result.cost.units and result.cost <= budget
 
   // Nobody pays to make their shower worse.
-  tested claim result.pipes.is_empty() or is_improvement(today, result.outcome)
+  claim result.pipes.is_empty() or is_improvement(today, result.outcome)
 
   // Those figures come from solving every combination, and not from an estimate.
-  tested claim result.pipes.is_empty()
+  claim result.pipes.is_empty()
     or identical(quick_outcome_after(home, today, result.pipes, max_passes), result.outcome)
 
   quoted = ranked.map(each => each.pipe)
   var guesser = Guesser.new(home, today), shortlist = Shortlist.new(today)
   var fresh = if quoted.size <= max_exhaustive {
-    sets.subsets(quoted)
+    affordable(home, sets.subsets(quoted), budget)
   } else {
-    scout.promising_sets(home, today, ranked, budget, max_passes)
+    scout.promising_sets(home, today, ranked, budget, max_passes, edit guesser)
   }
 
   // This has every set that's been listed, with its plan if it's been solved and has one.
   var tried = Map<PipeSet, Plan?>()
   loop {
-    fresh.retain(pipes => cost_of(home, pipes) <= budget)
-    for pipes in fresh { tried[pipes] = none }
-    shortlist.add(edit guesser, fresh.map(pipes => Guess.new(home, pipes)))
+    for guess in fresh { tried[guess.pipes] = none }
+    shortlist.add(edit guesser, fresh)
     loop {
       due = shortlist.next_to_solve(edit guesser)
       if due.is_empty() { break }
@@ -62,10 +61,14 @@ pub fn best_within(
 
     // A plan stands once every set that's one pipe away from it has been listed too.
     best = worth_its_cost(today, tried.filter_map((_, attempt) => attempt))
-    fresh = sets.neighbors(quoted, best.pipes)
-      .filter(pipes => not tried.has(pipes) and cost_of(home, pipes) <= budget)
+    unlisted = sets.neighbors(quoted, best.pipes).filter(pipes => not tried.has(pipes))
+    fresh = affordable(home, unlisted, budget)
     if fresh.is_empty() { return best }
   }
+}
+
+fn affordable(home: House, all: [PipeSet], budget: Budget) -> List<Guess> {
+  all.filter(pipes => cost_of(home, pipes) <= budget).map(pipes => Guess.new(home, pipes))
 }
 
 spec fn is_improvement(today: Outcome, after: Outcome) -> Bool {

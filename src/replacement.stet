@@ -1,7 +1,6 @@
 // What replacing pipes would do for the shower, and which single pipes are the best value.
 import parallel
 import ./house { House, Money, Price }
-import ./network { Combination }
 import ./quick_survey
 import ./solver { Passes }
 import ./spray { Tenths, to_tenths }
@@ -38,7 +37,7 @@ pub fn Outcome.of(study: Survey, total: Tally) -> Outcome? {
 // The shower's valves are set afresh for the new pipes. Returns none if the shower would be dry by
 // itself, or a combination doesn't settle.
 pub fn outcome_after(home: House, replaced: [Size], max_passes: Passes) -> Outcome? {
-  study = try survey_after(home, replaced, max_passes)
+  study = try Survey.new(renewed(home, replaced), max_passes)
   Outcome.of(study, study.tally_all())
 }
 
@@ -93,23 +92,7 @@ fn round_alike(one: F64, other: F64, places: Int) -> Bool {
   one.round_to(places) == other.round_to(places)
 }
 
-// A quick and hopeful guess at `outcome_after`, since the combinations outside the sample can only
-// add to the swing and the scalds. It's for choosing what to solve, and is never shown.
-pub fn estimate_after(
-  home: House,
-  replaced: [Size],
-  sample: [Combination],
-  max_passes: Passes,
-) -> Outcome? {
-  study = try survey_after(home, replaced, max_passes)
-  Outcome.of(study, study.tally_some(sample))
-}
-
-fn survey_after(home: House, replaced: [Size], max_passes: Passes) -> Survey? {
-  Survey.new(renewed(home, replaced), max_passes)
-}
-
-fn renewed(home: House, replaced: [Size]) -> House {
+pub fn renewed(home: House, replaced: [Size]) -> House {
   var after = copy home
   for position in replaced { after.pipes[position] = home.pipes[position].renewed() }
   after

@@ -26,17 +26,6 @@ test "replacing a pipe is the same as describing the house with the new one" {
   expect outcome_after(old_house(), [3], 100) != today_in(old_house())
 }
 
-test "an estimate is hopeful, and is right once its sample has every combination" {
-  home = old_house()
-  real = outcome_after(home, [2], 100) else panic("this settles")
-  rough = estimate_after(home, [2], survey.likeliest(home, 40), 100) else panic("this settles")
-  expect rough.flow == real.flow and rough.hottest <= real.hottest
-  expect 0.8 * real.swing < rough.swing < real.swing and rough.scald_chance < real.scald_chance
-
-  whole = estimate_after(home, [2], survey.likeliest(home, 128), 100) else panic("this settles")
-  expect whole.swing.is_near(real.swing, 0.001) and whole.hottest == real.hottest
-}
-
 test "nothing is known about a house with an unsettled combination" {
   expect outcome_after(old_house(), [], 3) is none
 }

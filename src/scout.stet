@@ -1,16 +1,13 @@
-// Finds the sets that are worth a close look, when there are too many quotes to solve every set.
+// Finds the sets that are worth a close look, when there are too many quotes to list every set.
 //
-// It estimates every set of the pipes that matter most. A set *leads* if it's steadier than all the
-// cheaper ones, and the sets that are one pipe away from each leader are estimated in turn, until
-// there are no new leaders. Nothing here is trusted: plan.stet judges whatever is proposed.
-import parallel
-import ./house { Budget, House, Money }
-import ./replacement {
-  Outcome, Replacement, cost_of, estimate_after, gain, objection, quick_outcome_after,
-}
+// It guesses at every set of the pipes that matter most. A set *leads* if it's steadier than all
+// the cheaper ones, and the sets that are one pipe away from each leader are guessed at in turn,
+// until there are no new leaders. Nothing here is trusted: plan.stet judges whatever is proposed.
+import ./guess { Guess, Guesser }
+import ./house { Budget, House }
+import ./replacement { Outcome, Replacement, cost_of, gain, objection, quick_outcome_after }
 import ./sets { PipeSet }
 import ./solver { Passes }
-import ./survey
 
 // Each extra pipe doubles the first round. With 10, a long route to the shower led to misses.
 const core_size = 13
@@ -18,36 +15,52 @@ const core_size = 13
 // Thirty quotes stay well under this. A hundred have millions of swaps, so most have to be skipped.
 const max_seen_for_swaps = 50_000
 
-data Guess { pipes: PipeSet, cost: Money, estimate: Outcome }
+// With this many passes, a set is all but sure to settle if today's house has.
+const ample_passes = 50
 
+// Returns the sets that lead or nearly do, in order of cost.
 pub fn promising_sets(
   home: House,
   today: Outcome,
   ranked: [Replacement],
   budget: Budget,
   max_passes: Passes,
-) -> List<PipeSet> {
+  edit guesser: Guesser,
+) -> List<Guess> {
   quoted = ranked.map(each => each.pipe)
-
-  // That's 512 of 4,096 combinations, or 8,192 of a million, which cover about 99% of the time.
-  sample = survey.likeliest(home, 8 * (1 << home.fixtures.size).isqrt())
   var fresh = sets.subsets(core_pipes(home, today, ranked)), seen = Set.of(fresh)
   var guesses = List<Guess>(), solved = Map<PipeSet, Outcome?>(), explored = Set<PipeSet>()
   loop {
-    attempts = parallel.map(fresh.filter(pipes => cost_of(home, pipes) <= budget), pipes => {
-      estimate_after(home, pipes, sample, max_passes)
-        .map(estimate => Guess { pipes, cost: cost_of(home, pipes), estimate })
-    })
+    for pipes in take fresh {
+      if cost_of(home, pipes) <= budget { guesses.push(Guess.new(home, pipes)) }
+    }
 
-    guesses += attempts.filter_map(attempt => attempt)
-    guesses.sort_by(guess => (guess.cost, guess.estimate.swing))
-    harmless = harmless_leaders(today, guesses, pipes => {
-      solved.get_or_insert_by(pipes, () => quick_outcome_after(home, today, pipes, max_passes))
-    })
+    guesses.sort_by_int(guess => guess.cost.units)
+    var full = List<Guess>(), harmless = List<PipeSet>()
+    loop {
+      guesser.sharpen(edit guesses)
+      full = guesses.filter(guess => guesser.is_full(guess))
+      full.sort_by(guess => (guess.cost, guess.floor.swing))
+      solved_before = solved.size
+      harmless = harmless_leaders(today, full, guess => {
+        if max_passes >= ample_passes and guesser.is_surely_harmless(guess) { return guess.floor }
+        solved.get_or_insert_by(guess.pipes, () => {
+          quick_outcome_after(home, today, guess.pipes, max_passes)
+        })
+      })
+
+      // A set that turns out to do harm may have been hiding dearer ones.
+      if solved.size == solved_before { break }
+      for edit guess in guesses {
+        if guesser.is_full(guess) and solved.get(guess.pipes) is some(outcome) {
+          guess.is_ruled_out = outcome is not some(after) or objection(today, after) is not none
+        }
+      }
+    }
 
     // A set that does harm may stop doing it with one more pipe, so those leaders are explored too.
-    fresh.clear()
-    for leader in harmless + leaders(guesses) {
+    fresh = []
+    for leader in harmless + leaders(full) {
       if not explored.add(leader) { continue }
       nearby = if seen.size < max_seen_for_swaps {
         sets.neighbors(quoted, leader)
@@ -60,7 +73,8 @@ pub fn promising_sets(
       }
     }
 
-    if fresh.is_empty() { return harmless }
+    guesses.retain(guess => guesser.is_full(guess))
+    if fresh.is_empty() { return guesses }
   }
 }
 
@@ -80,8 +94,8 @@ fn core_pipes(home: House, today: Outcome, ranked: [Replacement]) -> List<Size> 
 fn leaders(guesses: [Guess]) -> List<PipeSet> {
   var found = List<PipeSet>(), least_swing = F64.infinity()
   for guess in guesses {
-    if guess.estimate.swing < least_swing {
-      least_swing = guess.estimate.swing
+    if guess.floor.swing < least_swing {
+      least_swing = guess.floor.swing
       found.push(guess.pipes)
     }
   }
@@ -94,25 +108,20 @@ fn leaders(guesses: [Guess]) -> List<PipeSet> {
 fn harmless_leaders(
   today: Outcome,
   guesses: [Guess],
-  solve: fn(PipeSet) -> Outcome?,
+  solve: fn(Guess) -> Outcome?,
 ) -> List<PipeSet> {
   var found = List<PipeSet>(), least_swing = today.swing, to_beat = today.swing
   for guess in guesses {
-    if guess.estimate.swing >= to_beat or not might_help(today, guess.estimate) { continue }
-    after = solve(guess.pipes) else continue
+    if guess.floor.swing >= to_beat or not guess.might_help(today) { continue }
+    after = solve(guess) else continue
     if after.swing < least_swing and objection(today, after) is none {
       least_swing = after.swing
       found.push(guess.pipes)
 
       // Where estimates are far too hopeful, nearly all would beat the real swing, and be solved.
-      to_beat = min(after.swing, guess.estimate.swing + 0.01 * today.swing)
+      to_beat = min(after.swing, guess.floor.swing + 0.01 * today.swing)
     }
   }
 
   found
-}
-
-// An estimate adds up its chances in another order, so one that equals today's may seem higher.
-fn might_help(today: Outcome, estimate: Outcome) -> Bool {
-  objection(today, Outcome { ..estimate, scald_chance: 0.999 * estimate.scald_chance }) is none
 }

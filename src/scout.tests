@@ -1,3 +1,4 @@
+import ./house { Money }
 import ./replacement { outcome_after, rank }
 import ./samples { two_baths }
 
@@ -10,26 +11,32 @@ fn guesses_of(estimates: [Outcome]) -> List<Guess> {
   List.filled_by(estimates.size, i => Guess {
     pipes: [i],
     cost: Money.units(i),
-    estimate: estimates[i],
+    floor: estimates[i],
+    depth: 1,
+    is_ruled_out: false,
   })
 }
 
 test "harm that the estimate missed doesn't hide a dearer set" {
   guesses = guesses_of([swinging(1.0), swinging(2.0), swinging(3.0)])
   real = [Outcome { ..swinging(1.0), hottest: 55.0 }, swinging(2.0), swinging(3.0)]
-  expect harmless_leaders(today, guesses, pipes => real[pipes[0]]) == [[1]]
+  expect harmless_leaders(today, guesses, guess => real[guess.pipes[0]]) == [[1]]
   expect leaders(guesses) == [[0]]
 }
 
 test "a slightly hopeful estimate doesn't hide a set that's really steadier" {
   guesses = guesses_of([swinging(1.97), swinging(1.98)])
   real = [swinging(2.0), swinging(1.99)]
-  expect harmless_leaders(today, guesses, pipes => real[pipes[0]]) == [[0], [1]]
+  expect harmless_leaders(today, guesses, guess => real[guess.pipes[0]]) == [[0], [1]]
 }
 
 test "a set that scalds just as often as today isn't lost to rounding" {
-  expect might_help(today, Outcome { ..swinging(2.0), scald_chance: 0.1 + 1.0e-15 })
-  expect not might_help(today, Outcome { ..swinging(2.0), scald_chance: 0.101 })
+  guesses = guesses_of([
+    Outcome { ..swinging(2.0), scald_chance: 0.1 + 1.0e-15 },
+    Outcome { ..swinging(2.0), scald_chance: 0.101 },
+  ])
+
+  expect guesses[0].might_help(today) and not guesses[1].might_help(today)
 }
 
 test "the core has every pipe that carries the shower's water" {

@@ -102,25 +102,6 @@ fn Survey.tally_range(self, start: Int, end: Int) -> Tally {
   total
 }
 
-// Tallies just these combinations, on one core.
-pub fn Survey.tally_some(self, sample: [Combination]) -> Tally {
-  var solver = Solver.new(@network, @max_passes), total = Tally.new()
-  for chunk in sample.chunks(lane_count) {
-    var batch: Batch = [0; lane_count]
-    for lane, running in chunk { batch[lane] = running }
-    solver.solve(batch)
-    for lane, running in chunk {
-      if @spray_in(solver, lane) is some(spray) {
-        total.add_settled(Case { running, chance: chance_of(@busy, running), spray })
-      } else {
-        total.add_unsettled()
-      }
-    }
-  }
-
-  total
-}
-
 // Returns none if the combination doesn't settle.
 pub fn Survey.spray_with(self, running: Combination) -> Spray? { @spray_in(@solve_one(running), 0) }
 
@@ -141,20 +122,6 @@ fn Survey.solve_one(self, running: Combination) -> Solver {
 inline fn Survey.spray_in(self, solver: Solver, lane: Int) -> Spray? {
   if not solver.has_settled(lane) { return none }
   @comfort.judge(solver.flow(shower_cold, lane), solver.flow(shower_hot, lane))
-}
-
-// Up to this many of a house's likeliest combinations. They're sorted, so that each batch is like
-// the one before it.
-pub fn likeliest(home: House, count: Size) -> List<Combination> {
-  busy = home.fixtures.map(fixture => fixture.busy)
-  var kept: List<Combination> = [0]
-  for index in 0..busy.size {
-    kept += kept.map(running => running | (u32(1) << index))
-    kept.sort_by(running => -chance_of(busy[..index + 1], running))
-    kept.truncate(count)
-  }
-
-  kept.sorted()
 }
 
 // The chance that just these fixtures run, if each runs independently.

@@ -68,25 +68,6 @@ test "a combination that runs out of passes is counted, and adds no figures" {
   expect survey_of(old_house(), 1).spray_with(1) is none
 }
 
-test "no combination outside a sample is likelier than one in it" (seed: u32, size: u8) {
-  home = random_house(seed, :ordinary, 7)
-  busy = home.fixtures.map(fixture => fixture.busy)
-  sample = likeliest(home, size)
-  expect Set.of(sample).size == sample.size and sample.size == min(size, 128)
-
-  least = sample.map(running => chance_of(busy, running)).min() else 1.0
-  for running in 0..128 {
-    expect sample.has(u32(running)) or chance_of(busy, u32(running)) <= least
-  }
-}
-
-test "a sample's tally counts just its combinations, and owns up to unsettled ones" {
-  size = each(1, 16, 21, 128)
-  sample = likeliest(old_house(), size)
-  expect survey_of(old_house()).tally_some(sample).settled == size
-  expect survey_of(old_house(), 1).tally_some(sample).unsettled > 0
-}
-
 test "a fixture above the water's reach changes nothing" {
   attic = survey_of(bare_house_with("fixture attic cold=cold height=40 flow=20"))
   expect attic.spray_with(1)?.temperature == 38.0
