@@ -1,8 +1,7 @@
 // Judges the sprays in the quick solver's lanes, by the rules of spray.stet. A temperature is kept
 // as the share of the water that's hot.
 import ./mixer
-import ./quick_solver { Row, zeros }
-import ./solver { lane_count }
+import ./quick_solver { Row, lane_count, zeros }
 import ./spray { Comfort, degrees_for_all_flow }
 
 const trickle = F32(mixer.trickle)

@@ -1,4 +1,4 @@
-// Sizes up sets of replacements from a house's likeliest combinations, sixteen sets at a time.
+// Sizes up sets of replacements from a house's likeliest combinations, one set in each lane.
 //
 // The other combinations can only add to the swing and the scalds. So a guess is the best that its
 // set could be, and a few dozen combinations are enough to rule out most sets. A guess is for
@@ -9,13 +9,12 @@ import ./gauge { Gauge, Sums }
 import ./house { House, Money }
 import ./mixer
 import ./network { shower_cold, shower_hot }
-import ./quick_solver { QuickSolver, zeros }
+import ./quick_solver { QuickSolver, lane_count, zeros }
 import ./quick_survey
 import ./refit { Refitter }
 import ./replacement { Outcome, cost_of, objection }
 import ./sample { Draw, Sample }
 import ./sets { PipeSet }
-import ./solver { lane_count }
 import ./spray { Comfort, to_tenths }
 
 // A combination that takes longer is left out, which only makes a guess more hopeful.
@@ -111,7 +110,7 @@ fn Guesser.likely_swing(self, guess: Guess) -> F64 {
   max(guess.floor.swing, guess.floor.swing / @sample.layers[guess.depth - 1].use_share)
 }
 
-// Up to sixteen guesses, by their positions, and some of the combinations of their next layer.
+// A guess for each lane, by their positions, and some of the combinations of their next layer.
 data Job { positions: [Size], draws: [Draw], layer_size: Size }
 
 // What a job found for one set. `flow` is none if its shower is dry by itself.
@@ -168,7 +167,7 @@ simd fn Guesser.run(self, job: Job, sets: [[Size]]) -> List<Finding> {
     for _ in 0..max_passes {
       error = quick.pass()
       (cold, hot) = (quick.flows(shower_cold), quick.flows(shower_hot))
-      if masks.bitmask_x16(k => not gauge.can_judge(cold[k], hot[k], error[k], allowed)) == 0 {
+      if masks.bitmask_x32(k => not gauge.can_judge(cold[k], hot[k], error[k], allowed)) == 0 {
         shares = gauge.add(cold, hot, draw.chance, edit sums)
         for k in 0..lane_count {
           least = shares[k] - error[k] / (cold[k] + hot[k])

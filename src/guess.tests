@@ -18,7 +18,7 @@ test "a set is never better than its guess, at any depth" (seed: u32, style: Sty
   set_time_limit(120s)
   home = random_house(seed, style, size % 10)
   today = outcome_after(home, [], 100) else return
-  var guesser = Guesser.new(home, today), guesses = random_guesses(home, 18, seed)
+  var guesser = Guesser.new(home, today), guesses = random_guesses(home, lane_count + 2, seed)
   outcomes = guesses.map(guess => outcome_after(home, guess.pipes, 100))
   for _ in 0..guesser.sample.max_depth() {
     guesser.deepen(edit guesses, all_of(guesses))

@@ -6,8 +6,12 @@
 //
 // It takes no care over a poor guess, so if it doesn't settle, ask solver.stet.
 import ./network { Combination, Drag, Network, shower_bit, shower_cold, shower_hot }
-import ./solver { Batch, lane_count }
 
+// That's two vectors, so that the processor has one to work on while the other waits.
+pub const lane_bits = 5
+pub const lane_count = 1 << lane_bits
+
+pub type Batch = [Combination; lane_count]
 pub type Row = [F32; lane_count]
 pub const zeros: Row = [0.0; lane_count]
 

@@ -6,10 +6,10 @@ import ./gauge { Gauge, Sums, is_exact, may_exceed }
 import ./house { House }
 import ./mixer
 import ./network { Combination, Network, shower_cold, shower_hot }
-import ./quick_solver { Effect, QuickSolver }
-import ./solver { Batch, Passes, lane_count }
+import ./quick_solver { Batch, Effect, QuickSolver, lane_bits, lane_count }
+import ./solver { Passes }
 import ./spray { Comfort, degrees_for_all_flow }
-import ./survey { chance_of, combination_at, lane_bits }
+import ./survey { chance_of }
 
 pub const min_fixtures = 2 * lane_bits
 
@@ -98,7 +98,7 @@ simd fn solve_part(
   (fast, slow) = (busy.first_items(fast_bits), busy[min(fast_bits, busy.size)..])
   fast_chances = chances_of(fast)
   for batch in first..first + count {
-    running = combination_at(u32(batch * lane_count))
+    running = u32(batch ^ (batch >> 1)) << lane_bits
     switched = min(u64(batch).trailing_zeros(), fast_bits)
     if switched == fast_bits {
       slow_chance = chance_of(slow, running >> (lane_bits + fast_bits))
@@ -113,7 +113,7 @@ simd fn solve_part(
 
     if not has_settled { return none }
     shares = gauge.add(quick.flows(shower_cold), quick.flows(shower_hot), chance, edit sums)
-    if masks.bitmask_x16(k => shares[k] > hottest) != 0 {
+    if masks.bitmask_x32(k => shares[k] > hottest) != 0 {
       for share in shares { hottest = max(hottest, share) }
     }
   }
@@ -136,7 +136,7 @@ inline fn settle(
   for _ in 0..max_passes {
     error = quick.pass()
     (cold, hot) = (quick.flows(shower_cold), quick.flows(shower_hot))
-    unsettled = masks.bitmask_x16(k => {
+    unsettled = masks.bitmask_x32(k => {
       (not gauge.can_judge(cold[k], hot[k], error[k], allowed))
         | (may_exceed(cold[k], hot[k], error[k], hottest) & (not is_exact(error[k])))
     })

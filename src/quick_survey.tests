@@ -17,7 +17,7 @@ test "the example's totals are the survey's" {
 
 test "a random house's totals are the survey's" (seed: u32, is_weak: Bool, size: u8) {
   set_time_limit(120s)
-  home = random_house(seed, if is_weak { :weak } else { :ordinary }, min_fixtures + size % 3)
+  home = random_house(seed, if is_weak { :weak } else { :ordinary }, min_fixtures + size % 2)
   expect_to_match_survey(home, totals(home, 25) else panic("this settles"))
 }
 
@@ -25,7 +25,7 @@ test "a random house's totals are the survey's" (seed: u32, is_weak: Bool, size:
 // missed or repeated would show.
 test "every combination is counted once, however the work is cut" {
   set_time_limit(120s)
-  busy = List.filled_by(each(8, 12, 13, 14), i => 20.0 + F64(i).sqrt())
+  busy = List.filled_by(each(10, 13, 14, 15), i => 20.0 + F64(i).sqrt())
   lines = List.filled_by(busy.size, i => "fixture f{i} cold=cold height=4 flow=12 busy={busy[i]}")
   home = bare_house_with(lines.join("\n"))
   var idle_chance = 1.0

@@ -4,8 +4,7 @@ import ./friction { Loss }
 import ./house { House }
 import ./mixer { Approaches, Mixer }
 import ./network { Network, drag_of, shower_bit, shower_cold, shower_hot }
-import ./quick_solver { Drags, QuickSolver }
-import ./solver { lane_count }
+import ./quick_solver { Drags, QuickSolver, lane_count }
 
 // Which of the shower's water a pipe carries.
 type Carries = neither | cold | hot | both
