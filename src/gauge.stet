@@ -1,6 +1,8 @@
 // Judges the sprays in the quick solver's lanes, by the rules of spray.stet. A temperature is kept
 // as the share of the water that's hot.
+import masks
 import ./mixer
+import ./network { Network, shower_cold, shower_hot }
 import ./quick_solver { Row, lane_count, zeros }
 import ./spray { Comfort, degrees_for_all_flow }
 
@@ -16,16 +18,24 @@ pub type Gauge {
   scald_share: F32,
   dry_swing: F32,
   swing_per_flow: Row,
+
+  // Rounding seldom moves the average swing by more than `noise`, or any one flow by more than
+  // `flow_noise`.
+  pub readonly noise: F64,
+  flow_noise: F32,
 }
 
-// Each lane's figures, with every combination counted by its chance.
+// Each lane's figures, with every combination counted by its chance. A borderline one is so near to
+// scalding or to running dry that rounding could decide it.
 pub data Sums {
   swing: [F64; lane_count] = [0.0; lane_count],
   scald_chance: [F64; lane_count] = [0.0; lane_count],
+  borderline_chance: [F64; lane_count] = [0.0; lane_count],
 }
 
-pub fn Gauge.new(comfort: Comfort) -> Gauge {
+pub fn Gauge.new(network: Network, comfort: Comfort) -> Gauge {
   span = comfort.hot - comfort.cold
+  flow_error = rounding_error(network, comfort.full_flow)
 
   // This is the coolest temperature that's shown as scalding.
   scald = ((10.0 * comfort.scald).ceil() - 0.5) / 10.0
@@ -36,22 +46,37 @@ pub fn Gauge.new(comfort: Comfort) -> Gauge {
     scald_share: F32((scald - comfort.cold) / span),
     dry_swing: F32(comfort.dry_swing()),
     swing_per_flow: [F32(degrees_for_all_flow / comfort.full_flow); lane_count],
+    noise: flow_error / comfort.full_flow * (span + degrees_for_all_flow),
+    flow_noise: max(F32(8.0 * flow_error), finest_error),
   }
 }
 
-// For a lane with pipes of its own. This is what its shower gives by itself.
-pub fn Gauge.set_full_flow(edit self, lane: Size, flow: F64) {
-  @swing_per_flow[lane] = F32(degrees_for_all_flow / flow)
+// A typical error in the shower's flow. It comes from the last bit of the pressure, across the
+// wider of the valves, and from the last step that a solver leaves out.
+fn rounding_error(network: Network, flow: F64) -> F64 {
+  (cold, hot) = (network.taps[shower_cold], network.taps[shower_hot])
+  slope = min(cold.drag.slope(F32(flow / 2.0)), hot.drag.slope(F32(flow / 2.0)))
+  4.0e-8 * F64(cold.still_pressure / slope) + 1.0e-5 / flow
+}
+
+// For lanes with pipes of their own. These are what their showers give by themselves, unless dry.
+pub fn Gauge.set_full_flows(edit self, flows: [F64?]) {
+  for lane, flow in flows {
+    if flow is some(full) { @swing_per_flow[lane] = F32(degrees_for_all_flow / full) }
+  }
 }
 
 pub fn Gauge.temperature(self, hot_share: F32) -> F64 { @cold + F64(@span) * F64(hot_share) }
 
-// Whether flows with this error can be judged. It has to be within what's allowed, and too small
-// to turn a scald or a dry shower into anything else.
+// Whether flows with this error need no more passes.
 pub inline fn Gauge.can_judge(self, cold: F32, hot: F32, error: F32, allowed: F32) -> Bool {
+  (@is_clear(cold, hot, error) & (error <= allowed)) | is_exact(error)
+}
+
+// Whether this error is too small to change whether the shower scalds, or whether it's dry.
+inline fn Gauge.is_clear(self, cold: F32, hot: F32, error: F32) -> Bool {
   flow = cold + hot
-  is_clear = (error < (hot - @scald_share * flow).abs()) & (2.0 * error < (flow - trickle).abs())
-  (is_clear & (error <= allowed)) | is_exact(error)
+  (error < (hot - @scald_share * flow).abs()) & (2.0 * error < (flow - trickle).abs())
 }
 
 pub inline fn is_exact(error: F32) -> Bool { error <= finest_error }
@@ -78,6 +103,16 @@ pub inline fn Gauge.add(self, cold: Row, hot: Row, chance: F64, edit sums: Sums)
   for k in 0..lane_count {
     sums.swing[k] = chance.mul_add(F64(swings[k]), sums.swing[k])
     sums.scald_chance[k] = chance.mul_add(F64(scalds[k]), sums.scald_chance[k])
+  }
+
+  if masks.bitmask_x32(k => not @is_clear(cold[k], hot[k], @flow_noise)) != 0 {
+    for k in 0..lane_count {
+      sums.borderline_chance[k] += if @is_clear(cold[k], hot[k], @flow_noise) {
+        0.0
+      } else {
+        chance
+      }
+    }
   }
 
   shares

@@ -9,16 +9,12 @@ import ./gauge { Gauge, Sums }
 import ./house { House, Money }
 import ./mixer
 import ./network { shower_cold, shower_hot }
-import ./quick_solver { QuickSolver, lane_count, zeros }
-import ./quick_survey
+import ./quick_solver { QuickSolver, lane_count, max_passes, zeros }
 import ./refit { Refitter }
 import ./replacement { Outcome, cost_of, objection }
 import ./sample { Draw, Sample }
 import ./sets { PipeSet }
 import ./spray { Comfort, to_tenths }
-
-// A combination that takes longer is left out, which only makes a guess more hopeful.
-const max_passes = 25
 
 // The errors in a layer's flows, each times its chance, add up to no more than this many L/min.
 const max_layer_error = 2.0e-5
@@ -56,8 +52,8 @@ pub type Guesser {
 pub fn Guesser.new(home: House, today: Outcome) -> Guesser {
   setting = mixer.adjust(home) else panic("today's shower has water")
   (refitter, comfort) = (Refitter.new(home, setting), Comfort.new(home, setting))
-  margin = 100.0 * quick_survey.noise_in(refitter.network, comfort)
-  Guesser { home, today, refitter, gauge: Gauge.new(comfort), sample: Sample.new(home), margin }
+  gauge = Gauge.new(refitter.network, comfort)
+  Guesser { home, today, refitter, gauge, sample: Sample.new(home), margin: 100.0 * gauge.noise }
 }
 
 pub fn Guesser.is_full(self, guess: Guess) -> Bool { guess.depth >= @sample.full_depth }
@@ -156,14 +152,14 @@ fn Guesser.add_finding(self, edit floor: Outcome, finding: Finding) {
 simd fn Guesser.run(self, job: Job, sets: [[Size]]) -> List<Finding> {
   var quick = QuickSolver.new(@refitter.network), gauge = copy @gauge
   flows = @refitter.fit(edit quick, sets)
-  for lane, flow in flows {
-    if flow is some(full) { gauge.set_full_flow(lane, full) }
-  }
+  gauge.set_full_flows(flows)
 
   var sums = Sums {}, hottest = zeros
   for draw in job.draws {
     allowed = min(quick_solver.tolerance, F32(max_layer_error / F64(job.layer_size) / draw.chance))
     quick.run(draw.running)
+
+    // A combination that doesn't settle is left out, which only makes a guess more hopeful.
     for _ in 0..max_passes {
       error = quick.pass()
       (cold, hot) = (quick.flows(shower_cold), quick.flows(shower_hot))
@@ -182,7 +178,7 @@ simd fn Guesser.run(self, job: Job, sets: [[Size]]) -> List<Finding> {
   List.filled_by(sets.size, lane => Finding {
     flow: flows[lane],
     hottest: gauge.temperature(hottest[lane]),
-    scald_chance: sums.scald_chance[lane],
+    scald_chance: sums.scald_chance[lane] - sums.borderline_chance[lane],
     swing: sums.swing[lane],
   })
 }

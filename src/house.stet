@@ -76,3 +76,8 @@ pub fn House.route_to(self, last: Size) -> List<Size> {
 
   route
 }
+
+// The pipes that carry any of the shower's water.
+pub fn House.shower_route(self) -> Set<Size> {
+  Set.of(@route_to(@shower.cold) + @route_to(@shower.hot))
+}

@@ -1,17 +1,28 @@
 // Solves a large house for every combination with the quick solver, and adds up only what it takes
-// to judge a replacement.
+// to judge a set of replacements.
+//
+// Several sets go side by side in the lanes. If they differ only in pipes that are off the shower's
+// route, their taps run dry at the same time, so the lanes settle sooner than different
+// combinations' would.
 import masks
 import parallel
 import ./gauge { Gauge, Sums, is_exact, may_exceed }
 import ./house { House }
 import ./mixer
-import ./network { Combination, Network, shower_cold, shower_hot }
-import ./quick_solver { Batch, Effect, QuickSolver, lane_bits, lane_count }
+import ./network { Combination, shower_cold, shower_hot }
+import ./quick_solver {
+  Batch, Effect, QuickSolver, Row, lane_bits, lane_count, max_passes, tolerance, zeros,
+}
+import ./refit { Refitter }
 import ./solver { Passes }
-import ./spray { Comfort, degrees_for_all_flow }
+import ./spray { Comfort }
 import ./survey { chance_of }
 
-pub const min_fixtures = 2 * lane_bits
+// This many of the smallest fixtures are switched most often, since they disturb the rest least.
+// The next smallest make one set's lanes differ.
+const fastest_bits = 4
+
+pub const min_fixtures = fastest_bits + lane_bits
 
 // This many fixtures are switched often enough for their effects and chances to be worth keeping.
 const fast_bits = 8
@@ -24,127 +35,165 @@ const min_batches_per_part = 512
 // most this. That moves the average swing by about a millionth.
 const max_likely_error = 1.0e-9
 
-// `flow` is what the shower gives by itself. Nothing is rounded. The swing is usually well within
-// `noise` of the one that survey.stet finds.
-pub data Totals { flow: F64, hottest: F64, scald_chance: F64, swing: F64, noise: F64 }
+// Rounding can make a valve that's nearly dry flicker. After this many passes, the solver's own
+// tolerance has to do.
+const patience = 16
 
-// Returns none if the shower is dry by itself, or a combination doesn't settle.
-pub fn totals(home: House, max_passes: Passes) -> Totals? {
+// `flow` is what the shower gives by itself. Nothing is rounded. What survey.stet finds is usually
+// within `borderline_chance` of this scald chance, and within `noise` of this swing.
+pub data Totals {
+  flow: F64,
+  hottest: F64,
+  scald_chance: F64 = 0.0,
+  borderline_chance: F64 = 0.0,
+  swing: F64 = 0.0,
+  noise: F64,
+}
+
+// Each set has `1 << own_bits` lanes in a row, one for each combination of the first `own_bits`
+// fixtures. `busy` is for the other fixtures, which all lanes share.
+data Layout {
+  refitter: read Refitter,
+  gauge: Gauge,
+  by_lane: [[Size]],
+  own_bits: Size,
+  busy: [F64],
+}
+
+// The sums leave out the chance of each lane's own fixtures. `hottest` is each set's highest hot
+// share, in all of its lanes.
+data Part { sums: Sums, hottest: Row, flows: List<F64?> }
+
+// Has none for a set if its shower is dry by itself, or if a combination doesn't settle for it or
+// for a set that was solved beside it.
+pub fn totals(home: House, sets: [[Size]], passes: Passes) -> List<Totals?> {
   require home.fixtures.size >= min_fixtures
 
-  // The smallest fixtures disturb the rest least, so they're switched most often. The next
-  // smallest make the lanes differ.
-  var arranged = copy home
-  arranged.fixtures.sort_by(fixture => fixture.flow)
-  for i in 0..lane_bits { arranged.fixtures.swap(i, i + lane_bits) }
+  var groups = List<[[Size]]>(), left = sets
+  while not left.is_empty() {
+    size = min(1 << (left.size.bit_width() - 1), lane_count)
+    groups.push(left[..size])
+    left = left[size..]
+  }
 
-  setting = try mixer.adjust(arranged)
-  (network, comfort) = (Network.new(arranged, setting), Comfort.new(arranged, setting))
-  (gauge, busy) = (Gauge.new(comfort), arranged.fixtures.map(fixture => fixture.busy))
-  batches = 1 << (busy.size - lane_bits)
+  parallel.map(groups, group => side_by_side(home, group, passes)).flatten()
+}
+
+fn side_by_side(home: House, sets: [[Size]], passes: Passes) -> List<Totals?> {
+  require home.fixtures.size >= min_fixtures
+  require sets.size <= lane_count, sets.size.is_power_of_two()
+
+  own_bits = lane_bits - sets.size.trailing_zeros()
+  by_size = home.fixtures.sorted_by(fixture => fixture.flow)
+  (fastest, others) = (by_size[..fastest_bits], by_size[fastest_bits..])
+  arranged = House { ..home, fixtures: others[..own_bits] + fastest + others[own_bits..] }
+  setting = mixer.adjust(arranged) else panic("today's shower has water")
+  (refitter, comfort) = (Refitter.new(arranged, setting), Comfort.new(arranged, setting))
+  busy = arranged.fixtures.map(fixture => fixture.busy)
+  by_lane = List.filled_by(lane_count, lane => sets[lane >> own_bits])
+  layout = Layout {
+    refitter,
+    gauge: Gauge.new(refitter.network, comfort),
+    by_lane,
+    own_bits,
+    busy: busy[own_bits..],
+  }
+
+  batches = 1 << layout.busy.size
   part_size = max(batches / max_parts, min(batches, min_batches_per_part))
   parts = parallel.filled_by(batches / part_size, part => {
-    solve_part(network, gauge, busy[lane_bits..], part * part_size, part_size, max_passes)
+    layout.solve(part * part_size, part_size, min(passes, max_passes))
   })
 
-  var all = Totals {
-    flow: setting.flow,
-    hottest: comfort.cold,
-    scald_chance: 0.0,
-    swing: 0.0,
-    noise: noise_in(network, comfort),
-  }
-
-  lane_chances = chances_of(busy[..lane_bits])
-  for attempt in parts {
-    (sums, hottest) = try attempt
-    all.hottest = max(all.hottest, gauge.temperature(hottest))
-    for lane, chance in lane_chances {
-      all.scald_chance += chance * sums.scald_chance[lane]
-      all.swing += chance * sums.swing[lane]
+  own_chances = chances_of(busy[..own_bits])
+  List.filled_by(sets.size, set => {
+    first_lane = set << own_bits
+    flow = try parts[0]?.flows[first_lane]
+    var all = Totals { flow, hottest: comfort.cold, noise: layout.gauge.noise }
+    for attempt in parts {
+      part = try attempt
+      all.hottest = max(all.hottest, layout.gauge.temperature(part.hottest[first_lane]))
+      for own, chance in own_chances {
+        all.scald_chance += chance * part.sums.scald_chance[first_lane + own]
+        all.borderline_chance += chance * part.sums.borderline_chance[first_lane + own]
+        all.swing += chance * part.sums.swing[first_lane + own]
+      }
     }
-  }
 
-  all
+    all
+  })
 }
 
-// How far rounding moves the swing. It comes from the last bit of the pressure, as a flow through
-// the wider of the shower's valves, and from the last step that a solver leaves out.
-pub fn noise_in(network: Network, comfort: Comfort) -> F64 {
-  (cold, hot, flow) = (network.taps[shower_cold], network.taps[shower_hot], comfort.full_flow)
-  slope = min(cold.drag.slope(F32(flow / 2.0)), hot.drag.slope(F32(flow / 2.0)))
-  flow_error = 4.0e-8 * F64(cold.still_pressure / slope) + 1.0e-5 / flow
-  flow_error / flow * (comfort.hot - comfort.cold + degrees_for_all_flow)
-}
+// Solves `count` batches from `first` on. They follow a Gray code, so each switches one fixture.
+simd fn Layout.solve(self, first: Size, count: Size, passes: Passes) -> Part? {
+  var quick = QuickSolver.new(@refitter.network), gauge = copy @gauge
+  flows = @refitter.fit(edit quick, @by_lane)
+  gauge.set_full_flows(flows)
 
-// Solves `count` batches from `first` on. `busy` is for the fixtures that the lanes share, so the
-// sums leave out each lane's own chance. Also returns the highest hot share.
-simd fn solve_part(
-  network: Network,
-  gauge: Gauge,
-  busy: [F64],
-  first: Size,
-  count: Size,
-  max_passes: Passes,
-) -> (Sums, F32)? {
   // The lanes' own fixtures all run, except in the lanes that they're shut off from.
-  in_lanes: Combination = lane_count - 1
-  var quick = QuickSolver.new(network), idle: Batch = [0; lane_count]
-  for lane in 0..lane_count { idle[lane] = in_lanes & ~u32(lane) }
+  own_fixtures = (u32(1) << @own_bits) - 1
+  var idle: Batch = [0; lane_count]
+  for lane in 0..lane_count { idle[lane] = own_fixtures & ~u32(lane) }
   quick.shut_off(idle)
 
   var effects = List.filled_by(fast_bits + 1, _ => Effect.new())
-  var sums = Sums {}, hottest: F32 = 0.0, slow_chance = 0.0
-  (fast, slow) = (busy.first_items(fast_bits), busy[min(fast_bits, busy.size)..])
+  var sums = Sums {}, hottest = zeros, slow_chance = 0.0
+  (fast, slow) = (@busy.first_items(fast_bits), @busy[min(fast_bits, @busy.size)..])
   fast_chances = chances_of(fast)
   for batch in first..first + count {
-    running = u32(batch ^ (batch >> 1)) << lane_bits
+    shared: Combination = u32(batch ^ (batch >> 1))
     switched = min(u64(batch).trailing_zeros(), fast_bits)
-    if switched == fast_bits {
-      slow_chance = chance_of(slow, running >> (lane_bits + fast_bits))
-    }
-
-    chance = slow_chance * fast_chances[(running >> lane_bits) % (1 << fast_bits)]
+    if switched == fast_bits { slow_chance = chance_of(slow, shared >> fast_bits) }
+    chance = slow_chance * fast_chances[shared % (1 << fast_bits)]
+    allowed = min(tolerance, F32(max_likely_error / chance))
 
     var has_settled = false
-    quick.switch_to(running | in_lanes, edit effects[switched], (edit same) => {
-      has_settled = settle(edit same, gauge, allowed_error(chance), hottest, max_passes)
+    quick.switch_to((shared << @own_bits) | own_fixtures, edit effects[switched], (edit same) => {
+      has_settled = settle(edit same, gauge, allowed, hottest, passes)
     })
 
     if not has_settled { return none }
     shares = gauge.add(quick.flows(shower_cold), quick.flows(shower_hot), chance, edit sums)
-    if masks.bitmask_x32(k => shares[k] > hottest) != 0 {
-      for share in shares { hottest = max(hottest, share) }
+    if masks.bitmask_x32(k => shares[k] > hottest[k]) != 0 {
+      hottest = highest_by_set(hottest, shares, 1 << @own_bits)
     }
   }
 
-  (sums, hottest)
+  Part { sums, hottest, flows }
 }
 
-inline fn allowed_error(chance: F64) -> F32 {
-  min(quick_solver.tolerance, F32(max_likely_error / chance))
-}
-
-// A lane that may be the hottest yet is solved as closely as it can be.
+// A lane that may be its set's hottest yet is solved as closely as it can be.
 inline fn settle(
   edit quick: QuickSolver,
   gauge: Gauge,
   allowed: F32,
-  hottest: F32,
-  max_passes: Passes,
+  hottest: Row,
+  passes: Passes,
 ) -> Bool {
-  for _ in 0..max_passes {
+  for pass in 0..passes {
     error = quick.pass()
     (cold, hot) = (quick.flows(shower_cold), quick.flows(shower_hot))
-    unsettled = masks.bitmask_x32(k => {
+    unsure = masks.bitmask_x32(k => {
       (not gauge.can_judge(cold[k], hot[k], error[k], allowed))
-        | (may_exceed(cold[k], hot[k], error[k], hottest) & (not is_exact(error[k])))
+        | (may_exceed(cold[k], hot[k], error[k], hottest[k]) & (not is_exact(error[k])))
     })
 
-    if unsettled == 0 { return true }
+    if unsure == 0 { return true }
+    if pass >= patience and masks.bitmask_x32(k => not error[k] <= tolerance) == 0 { return true }
   }
 
   false
+}
+
+fn highest_by_set(before: Row, shares: Row, lanes_per_set: Size) -> Row {
+  var highest = zeros
+  for first in 0..lane_count by lanes_per_set {
+    var most = before[first]
+    for share in shares[first..first + lanes_per_set] { most = max(most, share) }
+    highest[first..first + lanes_per_set].fill(most)
+  }
+
+  highest
 }
 
 // The chance of each combination of these fixtures.

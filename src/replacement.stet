@@ -1,7 +1,7 @@
 // What replacing pipes would do for the shower, and which single pipes are the best value.
 import parallel
 import ./house { House, Money, Price }
-import ./quick_survey
+import ./quick_survey { Totals }
 import ./solver { Passes }
 import ./spray { Tenths, to_tenths }
 import ./survey { Survey }
@@ -49,26 +49,45 @@ pub fn quick_outcome_after(
   replaced: [Size],
   max_passes: Passes,
 ) -> Outcome? {
+  quick_outcomes_after(home, today, [replaced], max_passes)[0]
+}
+
+// The same for several sets, which is quicker if those that are alike come together.
+fn quick_outcomes_after(
+  home: House,
+  today: Outcome,
+  sets: [[Size]],
+  max_passes: Passes,
+) -> List<Outcome?> {
+  var found = List<Totals?>.filled(sets.size, none)
   if home.fixtures.size >= min_fixtures_for_quick
-      and Passes.of(max_passes / passes_per_quick_pass) is some(passes)
-      and quick_survey.totals(renewed(home, replaced), passes) is some(totals) {
-    (low, high) = (outcome_from(home, totals, -1.0), outcome_from(home, totals, 1.0))
-    if read_alike(today, low, high, cost_of(home, replaced)) {
-      return outcome_from(home, totals, 0.0)
-    }
+      and Passes.of(max_passes / passes_per_quick_pass) is some(passes) {
+    found = quick_survey.totals(home, sets, passes)
   }
 
-  outcome_after(home, replaced, max_passes)
+  parallel.filled_by(sets.size, at => {
+    if found[at] is some(totals) {
+      (low, high) = (outcome_from(home, totals, -1.0), outcome_from(home, totals, 1.0))
+      if read_alike(today, low, high, cost_of(home, sets[at])) {
+        return outcome_from(home, totals, 0.0)
+      }
+    }
+
+    outcome_after(home, sets[at], max_passes)
+  })
 }
 
 // `lean` is -1 for the least that the figures could be, 0 for their best values, and 1 for the
 // most. Rounding counts for far more in one weak spray than it does in an average.
-fn outcome_from(home: House, totals: quick_survey.Totals, lean: F64) -> Outcome {
+fn outcome_from(home: House, totals: Totals, lean: F64) -> Outcome {
   hottest = to_tenths(max(totals.hottest + lean * 100.0 * totals.noise, 0.0))
+
+  // The same chances add up a little differently in another order.
+  scald_doubt = totals.borderline_chance + 1.0e-12 * totals.scald_chance
   Outcome {
     flow: to_tenths(totals.flow),
     hottest,
-    scald_chance: totals.scald_chance * (1.0 + lean * 1.0e-6),
+    scald_chance: totals.scald_chance + lean * scald_doubt,
     can_scald: F64(hottest.units) >= 10.0 * home.shower.scald_temperature,
     swing: totals.swing + lean * totals.noise,
   }
@@ -152,22 +171,30 @@ pub fn value_for_money(today: Outcome, after: Outcome, cost: Price) -> F64 {
 // the top.
 pub fn rank(home: House, today: Outcome, max_passes: Passes) -> List<Replacement> {
   claim every each in result {
-    identical(each.outcome, quick_outcome_after(home, today, [each.pipe], max_passes))
+    any solved in each_by_itself(home, today, max_passes) { identical(each, solved) }
   }
 
+  var ranking = each_by_itself(home, today, max_passes)
+  ranking.sort_by(each => {
+    after = each.outcome else return (2, 0.0, each.pipe)
+    (Int(objection(today, after) is not none), -value_for_money(today, after, each.cost), each.pipe)
+  })
+
+  ranking
+}
+
+// The pipes that are off the shower's route come first, since they solve best together.
+fn each_by_itself(home: House, today: Outcome, max_passes: Passes) -> List<Replacement> {
   var quoted = List<(Size, Price)>()
   for position, pipe in home.pipes {
     if pipe.quote is some(quote) { quoted.push((position, quote.cost)) }
   }
 
-  var ranking = parallel.map(quoted, ((pipe, cost)) => {
-    Replacement { pipe, cost, outcome: quick_outcome_after(home, today, [pipe], max_passes) }
+  route = home.shower_route()
+  quoted.sort_by(((pipe, _)) => route.has(pipe))
+  sets = quoted.map(((pipe, _)) => [pipe])
+  outcomes = quick_outcomes_after(home, today, sets.map(set => set[..]), max_passes)
+  List.filled_by(quoted.size, at => {
+    Replacement { pipe: quoted[at].0, cost: quoted[at].1, outcome: outcomes[at] }
   })
-
-  ranking.sort_by(each => {
-    after = each.outcome else return (2, 0.0)
-    (Int(objection(today, after) is not none), -value_for_money(today, after, each.cost))
-  })
-
-  ranking
 }

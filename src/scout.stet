@@ -81,7 +81,7 @@ pub fn promising_sets(
 // The pipes that carry the shower's water matter most, even those that do harm or nothing by
 // themselves. After that, it goes by how far each one moves the swing, up or down.
 fn core_pipes(home: House, today: Outcome, ranked: [Replacement]) -> List<Size> {
-  route = Set.of(home.route_to(home.shower.cold) + home.route_to(home.shower.hot))
+  route = home.shower_route()
   by_weight = ranked.sorted_by(each => {
     (not route.has(each.pipe), -(each.outcome.map(after => gain(today, after).abs()) else 0.0))
   })
