@@ -19,6 +19,9 @@ import ./spray { Comfort, to_tenths }
 // The errors in a layer's flows, each times its chance, add up to no more than this many L/min.
 const max_layer_error = 2.0e-5
 
+// A shallow guess is deepened if it would lead with this much less added than seems likely.
+const benefit_of_doubt = 0.4
+
 // A larger layer is shared among the cores.
 const draws_per_job = 256
 
@@ -58,20 +61,8 @@ pub fn Guesser.new(home: House, today: Outcome) -> Guesser {
 
 pub fn Guesser.is_full(self, guess: Guess) -> Bool { guess.depth >= @sample.full_depth }
 
-// Whether a set does no harm even if every combination outside its guess scalds with pure hot
-// water.
-pub fn Guesser.is_surely_harmless(self, guess: Guess) -> Bool {
-  require guess.depth > 0
-
-  worst = Outcome {
-    ..guess.floor,
-    hottest: to_tenths(@home.hot_temperature),
-    can_scald: true,
-    scald_chance: guess.floor.scald_chance + 1.0 - @sample.layers[guess.depth - 1].chance,
-  }
-
-  objection(@today, worst) is none
-}
+// The share of a shower's time that a full guess leaves out.
+pub fn Guesser.chance_left_out(self) -> F64 { 1.0 - @sample.layers[@sample.full_depth - 1].chance }
 
 // Of guesses that are in order of cost, one *leads* if it's steadier than all those before it, or
 // than all of those that might help. This deepens guesses until each is full or is known not to
@@ -81,15 +72,18 @@ pub fn Guesser.sharpen(edit self, edit guesses: [Guess]) {
     var due = List<Size>(), to_beat = F64.infinity(), helpful_to_beat = @today.swing
     for at, guess in guesses {
       if guess.floor.swing >= max(to_beat, helpful_to_beat) { continue }
-      is_helpful = guess.might_help(@today)
-      if not @is_full(guess)
-          and (guess.floor.swing < to_beat
-            or (is_helpful and guess.floor.swing < helpful_to_beat)) {
+      (is_helpful, likely) = (guess.might_help(@today), @likely_swing(guess))
+      hopeful = if guess.depth == 0 {
+        0.0
+      } else {
+        likely - benefit_of_doubt * (likely - guess.floor.swing)
+      }
+
+      if not @is_full(guess) and (hopeful < to_beat or (is_helpful and hopeful < helpful_to_beat)) {
         due.push(at)
       }
 
       // A shallow guess holds the dearer ones back for now, by the swing that it's likely to reach.
-      likely = @likely_swing(guess)
       to_beat = min(to_beat, likely)
       if is_helpful { helpful_to_beat = min(helpful_to_beat, likely) }
     }

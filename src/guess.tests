@@ -27,8 +27,6 @@ test "a set is never better than its guess, at any depth" (seed: u32, style: Sty
       expect guess.floor.swing <= real.swing and guess.floor.hottest <= real.hottest
       expect guess.floor.flow == real.flow and 0.999 * guess.floor.scald_chance <= real.scald_chance
       expect guess.might_help(today) or objection(today, real) is not none
-      expect not guesser.is_surely_harmless(guess)
-        or objection(today, real) is none | some(:no_gain)
     }
   }
 }

@@ -8,6 +8,7 @@ import ./house { Budget, House }
 import ./replacement { Outcome, Replacement, cost_of, gain, objection, quick_outcome_after }
 import ./sets { PipeSet }
 import ./solver { Passes }
+import ./spray { to_tenths }
 
 // Each extra pipe doubles the first round. With 10, a long route to the shower led to misses.
 const core_size = 13
@@ -36,31 +37,22 @@ pub fn promising_sets(
     }
 
     guesses.sort_by_int(guess => guess.cost.units)
-    var full = List<Guess>(), harmless = List<PipeSet>()
-    loop {
-      guesser.sharpen(edit guesses)
-      full = guesses.filter(guess => guesser.is_full(guess))
-      full.sort_by(guess => (guess.cost, guess.floor.swing))
-      solved_before = solved.size
-      harmless = harmless_leaders(today, full, guess => {
-        if max_passes >= ample_passes and guesser.is_surely_harmless(guess) { return guess.floor }
-        solved.get_or_insert_by(guess.pipes, () => {
-          quick_outcome_after(home, today, guess.pipes, max_passes)
-        })
-      })
-
-      // A set that turns out to do harm may have been hiding dearer ones.
-      if solved.size == solved_before { break }
-      for edit guess in guesses {
-        if guesser.is_full(guess) and solved.get(guess.pipes) is some(outcome) {
-          guess.is_ruled_out = outcome is not some(after) or objection(today, after) is not none
-        }
+    harmless = harmless_among(today, edit guesser, edit guesses, (guess, left_out) => {
+      if max_passes >= ample_passes and presume(home, today, guess.floor, left_out) is some(after) {
+        return after
       }
-    }
+
+      solved.get_or_insert_by(guess.pipes, () => {
+        quick_outcome_after(home, today, guess.pipes, max_passes)
+      })
+    })
+
+    guesses.retain(guess => guesser.is_full(guess))
+    guesses.sort_by(guess => (guess.cost, guess.floor.swing))
 
     // A set that does harm may stop doing it with one more pipe, so those leaders are explored too.
     fresh = []
-    for leader in harmless + leaders(full) {
+    for leader in harmless + leaders(guesses) {
       if not explored.add(leader) { continue }
       nearby = if seen.size < max_seen_for_swaps {
         sets.neighbors(quoted, leader)
@@ -73,9 +65,66 @@ pub fn promising_sets(
       }
     }
 
-    guesses.retain(guess => guesser.is_full(guess))
-    if fresh.is_empty() { return guesses }
+    if fresh.is_empty() { break }
   }
+
+  // What was only presumed mustn't keep a set from the plan.
+  for edit guess in guesses { guess.is_ruled_out &= solved.has(guess.pipes) }
+  guesses
+}
+
+// What a full guess leaves out of today's figures. `swing_factor` scales its swing up to them.
+data LeftOut { chance: F64, scald_chance: F64, swing_factor: F64 }
+
+// The harmless leaders of guesses that are in order of cost, and start with the empty set.
+fn harmless_among(
+  today: Outcome,
+  edit guesser: Guesser,
+  edit guesses: [Guess],
+  solve: fn(Guess, LeftOut) -> Outcome?,
+) -> List<PipeSet> {
+  loop {
+    guesser.sharpen(edit guesses)
+    left_out = LeftOut {
+      chance: guesser.chance_left_out(),
+      scald_chance: today.scald_chance - guesses[0].floor.scald_chance,
+      swing_factor: today.swing / guesses[0].floor.swing,
+    }
+
+    var full = guesses.filter(guess => guesser.is_full(guess)), rejected = Set<PipeSet>()
+    full.sort_by(guess => (guess.cost, guess.floor.swing))
+    harmless = harmless_leaders(today, full, guess => {
+      outcome = solve(guess, left_out)
+      if outcome is not some(after) or objection(today, after) is not none {
+        rejected.add(guess.pipes)
+      }
+
+      outcome
+    })
+
+    // A set that's rejected may have been hiding dearer ones.
+    if rejected.is_empty() { return harmless }
+    for edit guess in guesses {
+      if guesser.is_full(guess) and rejected.has(guess.pipes) { guess.is_ruled_out = true }
+    }
+  }
+}
+
+// What solving a set would probably give, if the combinations that its guess leaves out go about as
+// they do today. Returns none if that's no guide to whether the set helps and does no harm.
+fn presume(home: House, today: Outcome, floor: Outcome, left_out: LeftOut) -> Outcome? {
+  if not 0.999 <= left_out.swing_factor <= 1.25 { return none }
+  likely = Outcome {
+    ..floor,
+    scald_chance: floor.scald_chance + left_out.scald_chance,
+    swing: floor.swing * left_out.swing_factor,
+  }
+
+  // One rare combination can be the hottest, unless today's is as hot as the water gets.
+  is_plainly_no_help = gain(today, likely) < 0.5
+  is_harm_plain = today.hottest == to_tenths(home.hot_temperature)
+    and (likely.scald_chance - today.scald_chance).abs() > 0.1 * left_out.chance + 1.0e-12
+  if is_plainly_no_help or is_harm_plain { likely } else { none }
 }
 
 // The pipes that carry the shower's water matter most, even those that do harm or nothing by

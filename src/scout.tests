@@ -39,6 +39,26 @@ test "a set that scalds just as often as today isn't lost to rounding" {
   expect guesses[0].might_help(today) and not guesses[1].might_help(today)
 }
 
+test "a set is presumed harmless only if what its guess leaves out could hardly matter" {
+  home = two_baths()
+  (at_limit, left_out) = (
+    Outcome { ..today, hottest: 60.0 },
+    LeftOut { chance: 0.01, scald_chance: 0.005, swing_factor: 1.0625 },
+  )
+
+  safer = Outcome { ..swinging(2.0), scald_chance: 0.05 }
+  expect presume(home, at_limit, safer, left_out)?.swing == 2.125
+  expect presume(home, today, safer, left_out) is none
+  expect presume(home, at_limit, Outcome { ..safer, scald_chance: 0.0945 }, left_out) is none
+  expect presume(home, at_limit, safer, LeftOut { ..left_out, swing_factor: 2.0 }) is none
+}
+
+test "a set that only seems steadier for what its guess leaves out needn't be solved" {
+  left_out = LeftOut { chance: 0.01, scald_chance: 0.005, swing_factor: 1.0625 }
+  expect presume(two_baths(), today, swinging(3.76), left_out) is some(likely)
+    and objection(today, likely) is not none
+}
+
 test "the core has every pipe that carries the shower's water" {
   home = two_baths()
   now = outcome_after(home, [], 100) else panic("this settles")

@@ -6,6 +6,7 @@
 // one that's a point steadier than every cheaper guess is taken whatever came before it, so nothing
 // cheaper has to be solved.
 import ./guess { Guess, Guesser }
+import ./quick_solver { lane_count }
 import ./replacement { Outcome, is_point_steadier }
 import ./sets { PipeSet }
 
@@ -35,8 +36,21 @@ pub fn Shortlist.next_to_solve(edit self, edit guesser: Guesser) -> List<PipeSet
     open = @undecided(guesser)
     least_depth = open.map(at => @guesses[at].depth).min() else return []
     if least_depth == guesser.sample.max_depth() { return open.map(at => @guesses[at].pipes) }
-    guesser.deepen(edit @guesses, open.filter(at => @guesses[at].depth == least_depth))
+    due = open.filter(at => @guesses[at].depth == least_depth)
+    guesser.deepen(edit @guesses, @with_spare_lanes_filled(due))
   }
+}
+
+// A spare lane is free. It goes to a guess that's about as steady, and so may well be due next.
+fn Shortlist.with_spare_lanes_filled(self, due: [Size]) -> List<Size> {
+  first = @guesses[due[0]]
+  var peers = List<Size>()
+  for at, guess in @guesses {
+    if guess.depth == first.depth and not due.has(at) { peers.push(at) }
+  }
+
+  peers.sort_by(at => (@guesses[at].floor.swing - first.floor.swing).abs())
+  due + peers.first_items(due.size.round_up(lane_count) - due.size)
 }
 
 // The positions of the unsolved sets that the plan could depend on.
