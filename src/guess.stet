@@ -29,9 +29,9 @@ const draws_per_job = 256
 // every combination has found something against the set.
 pub data Guess { pipes: PipeSet, cost: Money, floor: Outcome, depth: u8, is_ruled_out: Bool }
 
-pub fn Guess.new(home: House, pipes: PipeSet) -> Guess {
+pub fn Guess.new(home: House, take pipes: PipeSet) -> Guess {
   floor = Outcome { flow: 0, hottest: 0, scald_chance: 0.0, can_scald: false, swing: 0.0 }
-  Guess { pipes, cost: cost_of(home, pipes), floor, depth: 0, is_ruled_out: false }
+  Guess { cost: cost_of(home, pipes), pipes, floor, depth: 0, is_ruled_out: false }
 }
 
 // False if the set is sure to meet an objection. A guess adds up its chances in another order, so
@@ -65,8 +65,8 @@ pub fn Guesser.is_full(self, guess: Guess) -> Bool { guess.depth >= @sample.full
 pub fn Guesser.chance_left_out(self) -> F64 { 1.0 - @sample.layers[@sample.full_depth - 1].chance }
 
 // Of guesses that are in order of cost, one *leads* if it's steadier than all those before it, or
-// than all of those that might help. This deepens guesses until each is full or is known not to
-// lead.
+// than all of those that might help. This deepens guesses until each is full or is very unlikely
+// to lead.
 pub fn Guesser.sharpen(edit self, edit guesses: [Guess]) {
   loop {
     var due = List<Size>(), to_beat = F64.infinity(), helpful_to_beat = @today.swing
@@ -150,7 +150,7 @@ simd fn Guesser.run(self, job: Job, sets: [[Size]]) -> List<Finding> {
 
   var sums = Sums {}, hottest = zeros
   for draw in job.draws {
-    allowed = min(quick_solver.tolerance, F32(max_layer_error / F64(job.layer_size) / draw.chance))
+    allowed = min(quick_solver.tolerance, F32(max_layer_error / F64(job.layer_size)) / draw.chance)
     quick.run(draw.running)
 
     // A combination that doesn't settle is left out, which only makes a guess more hopeful.
@@ -158,7 +158,7 @@ simd fn Guesser.run(self, job: Job, sets: [[Size]]) -> List<Finding> {
       error = quick.pass()
       (cold, hot) = (quick.flows(shower_cold), quick.flows(shower_hot))
       if masks.bitmask_x32(k => not gauge.can_judge(cold[k], hot[k], error[k], allowed)) == 0 {
-        shares = gauge.add(cold, hot, draw.chance, edit sums)
+        shares = gauge.add(cold, hot, F64(draw.chance), edit sums)
         for k in 0..lane_count {
           least = shares[k] - error[k] / (cold[k] + hot[k])
           hottest[k] = if least > hottest[k] { least } else { hottest[k] }

@@ -70,8 +70,8 @@ data Reach { taps: Slots = 0, junctions: Slots = 0 }
 
 pub type QuickSolver {
   network: read Network,
-  taps: Box<[Tap; slot_count]> = Box.of([Tap {}; slot_count]),
-  junctions: Box<[Junction; slot_count]> = Box.of([Junction {}; slot_count]),
+  taps: List<Tap>,
+  junctions: List<Junction>,
   junction_of_tap: [Slot; slot_count] = [0; slot_count],
   upstream: [Slot; slot_count] = [0; slot_count],
   fed_by: [Reach; slot_count] = [Reach {}; slot_count],  // what each junction feeds directly
@@ -80,7 +80,12 @@ pub type QuickSolver {
 }
 
 pub simd fn QuickSolver.new(network: Network) -> QuickSolver {
-  var quick = QuickSolver { network }
+  var quick = QuickSolver {
+    network,
+    taps: List.filled(network.taps.size, Tap {}),
+    junctions: List.filled(network.junctions.size, Junction {}),
+  }
+
   for index, junction in network.junctions {
     quick.set_junction_drags(index, Drags.all(junction.drag))
     quick.upstream[index] = u8(junction.upstream)
@@ -89,7 +94,7 @@ pub simd fn QuickSolver.new(network: Network) -> QuickSolver {
 
   for index, tap in network.taps {
     quick.set_tap_drags(index, Drags.all(tap.drag))
-    quick.taps.value[index].flow = [tap.flow_alone; lane_count]
+    quick.taps[index].flow = [tap.flow_alone; lane_count]
     quick.junction_of_tap[index] = u8(tap.junction)
     quick.fed_by[tap.junction].taps |= u64(1) << index
 
@@ -107,13 +112,13 @@ pub simd fn QuickSolver.new(network: Network) -> QuickSolver {
 
 // Each lane can have pipes of its own, so long as they're laid out like the network's.
 pub inline fn QuickSolver.set_junction_drags(edit self, index: Size, drags: Drags) {
-  edit junction = @junctions.value[index]
+  edit junction = @junctions[index]
   (junction.linear, junction.square) = (drags.linear, drags.square)
 }
 
 pub inline fn QuickSolver.set_tap_drags(edit self, index: Size, drags: Drags) {
   still_pressure = @network.taps[index].still_pressure
-  edit tap = @taps.value[index]
+  edit tap = @taps[index]
   for k in 0..lane_count {
     tap.per_bar[k] = 1.0 / drags.square[k]
     tap.dribble[k] = 0.5 * drags.linear[k] * tap.per_bar[k]
@@ -124,7 +129,7 @@ pub inline fn QuickSolver.set_tap_drags(edit self, index: Size, drags: Drags) {
 // Keeps these fixtures from ever running in each lane, whatever is opened.
 pub fn QuickSolver.shut_off(edit self, fixtures: Batch) {
   for index, tap in @network.taps {
-    edit state = @taps.value[index]
+    edit state = @taps[index]
     for lane in 0..lane_count {
       if (fixtures[lane] & tap.bit) != 0 { (state.pressure[lane], state.flow[lane]) = (shut, 0.0) }
     }
@@ -144,7 +149,7 @@ pub inline fn QuickSolver.run(edit self, running: Combination) {
 }
 
 // A closed tap's flow is out of date.
-pub inline fn QuickSolver.flows(self, tap: Size) -> Row { @taps.value[tap].flow }
+pub inline fn QuickSolver.flows(self, tap: Size) -> Row { @taps[tap].flow }
 
 // Takes one step. Returns each lane's error, which is about the most that any tap's flow is now
 // off by, so long as it's small.
@@ -154,13 +159,13 @@ pub inline fn QuickSolver.pass(edit self) -> Row {
   each_backward(aside, index => {
     var load = Load {}
     @gather(index, edit load)
-    _ = @junctions.value[index].fold(load)
+    _ = @junctions[index].fold(load)
   })
 
   back_pressure = @sweep_route_inward(route)
   each_forward(route, index => {
     upstream = @drop_at(@upstream[index])
-    edit junction = @junctions.value[index]
+    edit junction = @junctions[index]
     for k in 0..lane_count {
       relieved = (-junction.relief[k]).mul_add(back_pressure[k], junction.drop[k])
       junction.drop[k] = junction.of_upstream[k].mul_add(upstream[k], relieved)
@@ -169,7 +174,7 @@ pub inline fn QuickSolver.pass(edit self) -> Row {
 
   each_forward(aside, index => {
     upstream = @drop_at(@upstream[index])
-    edit junction = @junctions.value[index]
+    edit junction = @junctions[index]
     for k in 0..lane_count {
       junction.drop[k] = junction.of_upstream[k].mul_add(upstream[k], junction.drop[k])
     }
@@ -179,11 +184,11 @@ pub inline fn QuickSolver.pass(edit self) -> Row {
   for index in [shower_cold, shower_hot] {
     var drop = @drop_at(@junction_of_tap[index])
     add(edit drop, back_pressure)
-    @taps.value[index].move(drop, edit error)
+    @taps[index].move(drop, edit error)
   }
 
   each_forward(@open.taps & ~valves, index => {
-    @taps.value[index].move(@drop_at(@junction_of_tap[index]), edit error)
+    @taps[index].move(@drop_at(@junction_of_tap[index]), edit error)
   })
 
   error
@@ -192,15 +197,15 @@ pub inline fn QuickSolver.pass(edit self) -> Row {
 // Adds up the open taps and the branches that a junction feeds, apart from the shower's valves.
 inline fn QuickSolver.gather(edit self, index: Int, edit load: Load) {
   fed = @fed_by[index]
-  each_forward(fed.taps & @open.taps & ~valves, tap => @taps.value[tap].add_tangent(edit load))
-  each_forward(fed.junctions & @open.junctions, branch => load.add(@junctions.value[branch].load))
+  each_forward(fed.taps & @open.taps & ~valves, tap => @taps[tap].add_tangent(edit load))
+  each_forward(fed.junctions & @open.junctions, branch => load.add(@junctions[branch].load))
 }
 
 // Folds the junctions that the shower's water passes, and returns the pressure behind its head.
 inline fn QuickSolver.sweep_route_inward(edit self, route: Slots) -> Row {
   var cold = Load {}, hot = Load {}
-  @taps.value[shower_cold].add_tangent(edit cold)
-  @taps.value[shower_hot].add_tangent(edit hot)
+  @taps[shower_cold].add_tangent(edit cold)
+  @taps[shower_hot].add_tangent(edit hot)
   var shower = copy cold
   shower.add(hot)
 
@@ -210,11 +215,11 @@ inline fn QuickSolver.sweep_route_inward(edit self, route: Slots) -> Row {
     if @junction_of_tap[shower_hot] == index { load.add(hot) }
     var by_back_pressure = copy load.by_drop
     each_forward(@fed_by[index].junctions & route, branch => {
-      add(edit by_back_pressure, @junctions.value[branch].by_back_pressure)
+      add(edit by_back_pressure, @junctions[branch].by_back_pressure)
     })
 
     @gather(index, edit load)
-    edit junction = @junctions.value[index]
+    edit junction = @junctions[index]
     slope = junction.fold(load)
     for k in 0..lane_count {
       passed_on = junction.of_upstream[k] * by_back_pressure[k]
@@ -228,7 +233,7 @@ inline fn QuickSolver.sweep_route_inward(edit self, route: Slots) -> Row {
   // Nothing changes the supply's pressure, so its taps' tangents are only for their own use.
   var unused = Load {}
   each_forward(@fed_by[0].taps & @open.taps & ~valves, tap => {
-    @taps.value[tap].add_tangent(edit unused)
+    @taps[tap].add_tangent(edit unused)
   })
 
   head = @network.shower_head
@@ -273,7 +278,7 @@ inline fn Junction.fold(edit self, load: Load) -> Row {
   slope
 }
 
-inline fn QuickSolver.drop_at(self, junction: Slot) -> Row { @junctions.value[junction].drop }
+inline fn QuickSolver.drop_at(self, junction: Slot) -> Row { @junctions[junction].drop }
 
 // Moves to the flow that this drop gives, and adds what that leaves wrong to `error`.
 inline fn Tap.move(edit self, drop: Row, edit error: Row) {
@@ -321,9 +326,11 @@ inline fn each_backward(slots: Slots, visit: fn(Int)) {
 }
 
 // What opening one fixture did to each tap's flow, the last time that it was opened or closed.
-pub type Effect { by_tap: Box<[Row; slot_count]> = Box.of([zeros; slot_count]) }
+pub type Effect { by_tap: List<Row> }
 
-pub fn Effect.new() -> Effect { Effect {} }
+pub fn Effect.new(network: Network) -> Effect {
+  Effect { by_tap: List.filled(network.taps.size, zeros) }
+}
 
 // Opens or closes the one fixture that gives this combination, and guesses the flows from its
 // effect. Once `settle` has corrected them, notes the effect that it really had.
@@ -337,8 +344,8 @@ pub inline fn QuickSolver.switch_to(
   @run(running)
   (others, sign) = (before & @open.taps, if @open.taps > before { F32(1) } else { -1.0 })
   each_forward(others, index => {
-    edit flow = @taps.value[index].flow
-    edit change = effect.by_tap.value[index]
+    edit flow = @taps[index].flow
+    edit change = effect.by_tap[index]
     for k in 0..lane_count {
       guess = change[k].mul_add(sign, flow[k])
       change[k] = flow[k]
@@ -348,7 +355,7 @@ pub inline fn QuickSolver.switch_to(
 
   settle(edit self)
   each_forward(others, index => {
-    edit change = effect.by_tap.value[index]
-    for k in 0..lane_count { change[k] = sign * (@taps.value[index].flow[k] - change[k]) }
+    edit change = effect.by_tap[index]
+    for k in 0..lane_count { change[k] = sign * (@taps[index].flow[k] - change[k]) }
   })
 }

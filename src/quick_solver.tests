@@ -61,7 +61,7 @@ test "a wide tap on a narrow pipe doesn't settle too soon" {
 test "a fixture's last effect gives a closer guess than the flows before" {
   home = old_house()
   merged = network_of(home)
-  var quick = QuickSolver.new(merged), effects = [Effect.new(), Effect.new()]
+  var quick = QuickSolver.new(merged), effects = [Effect.new(merged), Effect.new(merged)]
   var first_errors = List<F32>()
   quick.run(0)
   expect settle(edit quick) is not none

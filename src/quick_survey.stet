@@ -136,7 +136,7 @@ simd fn Layout.solve(self, first: Size, count: Size, passes: Passes) -> Part? {
   for lane in 0..lane_count { idle[lane] = own_fixtures & ~u32(lane) }
   quick.shut_off(idle)
 
-  var effects = List.filled_by(fast_bits + 1, _ => Effect.new())
+  var effects = List.filled_by(fast_bits + 1, _ => Effect.new(@refitter.network))
   var sums = Sums {}, hottest = zeros, slow_chance = 0.0
   (fast, slow) = (@busy.first_items(fast_bits), @busy[min(fast_bits, @busy.size)..])
   fast_chances = chances_of(fast)

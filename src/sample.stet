@@ -3,7 +3,7 @@
 import ./house { House }
 import ./network { Combination }
 
-pub data Draw { running: Combination, chance: F64 }
+pub data Draw { running: Combination, chance: F32 }
 
 // `chance` and `use_share` count the layers before this one too. The second is the share of the
 // fixtures' running time that they cover, which is roughly their share of the swing.
@@ -37,15 +37,16 @@ pub fn Sample.max_depth(self) -> Size { @ends.size }
 
 pub fn Sample.extend_to(edit self, depth: Size) {
   for at in @layers.size..depth {
-    all = likeliest(@busy, @ends[at])
-    running_time = all.sum(draw => draw.chance * F64(draw.running.count_ones()))
+    var draws = likeliest(@busy, @ends[at])
+    chance = draws.sum(draw => F64(draw.chance))
+    running_time = draws.sum(draw => F64(draw.chance) * F64(draw.running.count_ones()))
 
     // In this order, each combination is like the one before it.
-    var draws = copy all[if at == 0 { 0 } else { @ends[at - 1] }..]
+    if at > 0 { draws.remove_range(0, @ends[at - 1]) }
     draws.sort_by_int(draw => draw.running)
     @layers.push(Layer {
       draws,
-      chance: all.sum(draw => draw.chance),
+      chance,
       use_share: if running_time > 0.0 { running_time / @busy.sum() } else { 1.0 },
     })
   }
@@ -54,13 +55,16 @@ pub fn Sample.extend_to(edit self, depth: Size) {
 // Up to this many combinations, likeliest first. A larger count only adds to the end.
 fn likeliest(busy: [F64], count: Size) -> List<Draw> {
   var kept: List<Draw> = [Draw { running: 0, chance: 1.0 }], merged = List<Draw>()
-  for index, own in busy {
+  kept.reserve(count)
+  merged.reserve(count)
+  for index, share in busy {
+    (own, idle) = (F32(share), F32(1.0 - share))
+
     // Both are in order: `kept` with this fixture off, and `kept` with it on.
     var off = 0, on = 0
     for _ in 0..min(2 * kept.size, count) {
-      if on == kept.size
-          or (off < kept.size and kept[off].chance * (1.0 - own) >= kept[on].chance * own) {
-        merged.push(Draw { running: kept[off].running, chance: kept[off].chance * (1.0 - own) })
+      if on == kept.size or (off < kept.size and kept[off].chance * idle >= kept[on].chance * own) {
+        merged.push(Draw { running: kept[off].running, chance: kept[off].chance * idle })
         off += 1
       } else {
         running = kept[on].running | (u32(1) << index)

@@ -8,14 +8,15 @@ test "the layers have the likeliest combinations, once each" (percents: [u8; 9],
   sample.extend_to(sample.max_depth())
   for layer in sample.layers {
     for draw in layer.draws {
-      expect seen.add(draw.running) and draw.chance == chance_of(sample.busy, draw.running)
-      covered += draw.chance
+      expect seen.add(draw.running)
+        and F64(draw.chance).is_near(chance_of(sample.busy, draw.running), 1.0e-6)
+      covered += F64(draw.chance)
     }
 
     expect layer.chance.is_near(covered, 1.0e-12) and 0.0 < layer.use_share < 1.000001
     least = layer.draws.map(draw => draw.chance).min() else panic("no layer is empty")
     for running in 0..1 << home.fixtures.size {
-      expect seen.has(u32(running)) or chance_of(sample.busy, u32(running)) <= least
+      expect seen.has(u32(running)) or chance_of(sample.busy, u32(running)) <= 1.00001 * F64(least)
     }
   }
 }

@@ -29,13 +29,15 @@ pub fn promising_sets(
   edit guesser: Guesser,
 ) -> List<Guess> {
   quoted = ranked.map(each => each.pipe)
-  var fresh = sets.subsets(core_pipes(home, today, ranked)), seen = Set.of(fresh)
+  core = core_pipes(home, today, ranked)
+
+  // `seen` leaves out the core's own sets, which all come in the first round.
+  var fresh = sets.subsets(core), seen = Set<PipeSet>()
   var guesses = List<Guess>(), solved = Map<PipeSet, Outcome?>(), explored = Set<PipeSet>()
   loop {
-    for pipes in take fresh {
-      if cost_of(home, pipes) <= budget { guesses.push(Guess.new(home, pipes)) }
-    }
-
+    fresh.retain(pipes => cost_of(home, pipes) <= budget)
+    guesses.reserve(fresh.size)
+    for pipes in take fresh { guesses.push(Guess.new(home, pipes)) }
     guesses.sort_by_int(guess => guess.cost.units)
     harmless = harmless_among(today, edit guesser, edit guesses, (guess, left_out) => {
       if max_passes >= ample_passes and presume(home, today, guess.floor, left_out) is some(after) {
@@ -54,14 +56,14 @@ pub fn promising_sets(
     fresh = []
     for leader in harmless + leaders(guesses) {
       if not explored.add(leader) { continue }
-      nearby = if seen.size < max_seen_for_swaps {
+      nearby = if seen.size + (1 << core.size) < max_seen_for_swaps {
         sets.neighbors(quoted, leader)
       } else {
         sets.added_or_dropped(quoted, leader)
       }
 
       for pipes in nearby {
-        if seen.add(pipes) { fresh.push(pipes) }
+        if pipes.any(pipe => not core.has(pipe)) and seen.add(pipes) { fresh.push(pipes) }
       }
     }
 
@@ -123,7 +125,7 @@ fn presume(home: House, today: Outcome, floor: Outcome, left_out: LeftOut) -> Ou
   // One rare combination can be the hottest, unless today's is as hot as the water gets.
   is_plainly_no_help = gain(today, likely) < 0.5
   is_harm_plain = today.hottest == to_tenths(home.hot_temperature)
-    and (likely.scald_chance - today.scald_chance).abs() > 0.1 * left_out.chance + 1.0e-12
+    and (likely.scald_chance - today.scald_chance).abs() > 0.1 * left_out.chance + 1.0e-6
   if is_plainly_no_help or is_harm_plain { likely } else { none }
 }
 
