@@ -49,7 +49,7 @@ pub type Guesser {
   pub readonly sample: Sample,
 
   // This many degrees are taken off a guess, so that rounding can't lift it above the truth.
-  margin: F64,
+  pub readonly margin: F64,
 }
 
 pub fn Guesser.new(home: House, today: Outcome) -> Guesser {

@@ -9,7 +9,7 @@ import parallel
 import ./gauge { Gauge, Sums, is_exact, may_exceed }
 import ./house { House }
 import ./mixer
-import ./network { Combination, shower_cold, shower_hot }
+import ./network { Combination, Network, shower_cold, shower_hot }
 import ./quick_solver {
   Batch, Effect, QuickSolver, Row, lane_bits, lane_count, max_passes, tolerance, zeros,
 }
@@ -122,6 +122,12 @@ fn side_by_side(home: House, sets: [[Size]], passes: Passes) -> List<Totals?> {
 
     all
   })
+}
+
+// The `noise` that this house's totals would have.
+pub fn noise_in(home: House) -> F64 {
+  setting = mixer.adjust(home) else panic("today's shower has water")
+  Gauge.new(Network.new(home, setting), Comfort.new(home, setting)).noise
 }
 
 // Solves `count` batches from `first` on. They follow a Gray code, so each switches one fixture.

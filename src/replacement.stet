@@ -17,6 +17,9 @@ const min_fixtures_for_quick = 14
 // solver.stet that decides what settles.
 const passes_per_quick_pass = 4
 
+// If rounding can move the swing by more than this share of it, most digits would be close calls.
+const max_noise = 1.0e-4
+
 // How a shower behaves over all combinations. `flow` is what it gives by itself.
 pub data Outcome { flow: Tenths, hottest: Tenths, scald_chance: F64, can_scald: Bool, swing: F64 }
 
@@ -41,6 +44,9 @@ pub fn outcome_after(home: House, replaced: [Size], max_passes: Passes) -> Outco
   Outcome.of(study, study.tally_all())
 }
 
+// What has to come out as it would from `outcome_after`.
+pub type Need = objection | every_digit
+
 // Stands in for `outcome_after`, and also solves every combination, but a large house goes to the
 // quick solver first. Its last bits differ, so it only decides what isn't a close call.
 pub fn quick_outcome_after(
@@ -48,8 +54,9 @@ pub fn quick_outcome_after(
   today: Outcome,
   replaced: [Size],
   max_passes: Passes,
+  need: Need = :every_digit,
 ) -> Outcome? {
-  quick_outcomes_after(home, today, [replaced], max_passes)[0]
+  quick_outcomes_after(home, today, [replaced], max_passes, need)[0]
 }
 
 // The same for several sets, which is quicker if those that are alike come together.
@@ -58,19 +65,24 @@ fn quick_outcomes_after(
   today: Outcome,
   sets: [[Size]],
   max_passes: Passes,
+  need: Need,
 ) -> List<Outcome?> {
   var found = List<Totals?>.filled(sets.size, none)
   if home.fixtures.size >= min_fixtures_for_quick
-      and Passes.of(max_passes / passes_per_quick_pass) is some(passes) {
+      and Passes.of(max_passes / passes_per_quick_pass) is some(passes)
+      and (need is :objection or quick_survey.noise_in(home) < max_noise * today.swing) {
     found = quick_survey.totals(home, sets, passes)
   }
 
   parallel.filled_by(sets.size, at => {
     if found[at] is some(totals) {
       (low, high) = (outcome_from(home, totals, -1.0), outcome_from(home, totals, 1.0))
-      if read_alike(today, low, high, cost_of(home, sets[at])) {
-        return outcome_from(home, totals, 0.0)
+      is_plain = match need {
+        :objection => objection(today, low) == objection(today, high)
+        :every_digit => read_alike(today, low, high, cost_of(home, sets[at]))
       }
+
+      if is_plain { return outcome_from(home, totals, 0.0) }
     }
 
     outcome_after(home, sets[at], max_passes)
@@ -193,7 +205,7 @@ fn each_by_itself(home: House, today: Outcome, max_passes: Passes) -> List<Repla
   route = home.shower_route()
   quoted.sort_by(((pipe, _)) => route.has(pipe))
   sets = quoted.map(((pipe, _)) => [pipe])
-  outcomes = quick_outcomes_after(home, today, sets.map(set => set[..]), max_passes)
+  outcomes = quick_outcomes_after(home, today, sets.map(set => set[..]), max_passes, :every_digit)
   List.filled_by(quoted.size, at => {
     Replacement { pipe: quoted[at].0, cost: quoted[at].1, outcome: outcomes[at] }
   })

@@ -32,20 +32,22 @@ pub fn promising_sets(
   core = core_pipes(home, today, ranked)
 
   // `seen` leaves out the core's own sets, which all come in the first round.
-  var fresh = sets.subsets(core), seen = Set<PipeSet>()
+  var fresh = sets.subsets(core), seen = Set<u64>()
   var guesses = List<Guess>(), solved = Map<PipeSet, Outcome?>(), explored = Set<PipeSet>()
+  var contenders = Set<PipeSet>()
   loop {
     fresh.retain(pipes => cost_of(home, pipes) <= budget)
     guesses.reserve(fresh.size)
     for pipes in take fresh { guesses.push(Guess.new(home, pipes)) }
     guesses.sort_by_int(guess => guess.cost.units)
     harmless = harmless_among(today, edit guesser, edit guesses, (guess, left_out) => {
+      contenders.add(guess.pipes)
       if max_passes >= ample_passes and presume(home, today, guess.floor, left_out) is some(after) {
         return after
       }
 
       solved.get_or_insert_by(guess.pipes, () => {
-        quick_outcome_after(home, today, guess.pipes, max_passes)
+        quick_outcome_after(home, today, guess.pipes, max_passes, :objection)
       })
     })
 
@@ -63,7 +65,9 @@ pub fn promising_sets(
       }
 
       for pipes in nearby {
-        if pipes.any(pipe => not core.has(pipe)) and seen.add(pipes) { fresh.push(pipes) }
+        if pipes.any(pipe => not core.has(pipe)) and seen.add(fingerprint(pipes)) {
+          fresh.push(pipes)
+        }
       }
     }
 
@@ -71,8 +75,19 @@ pub fn promising_sets(
   }
 
   // What was only presumed mustn't keep a set from the plan.
+  guesses.retain(guess => contenders.has(guess.pipes))
   for edit guess in guesses { guess.is_ruled_out &= solved.has(guess.pipes) }
   guesses
+}
+
+// This is far smaller than a long set. If two ever share one, the second just isn't scouted.
+fn fingerprint(pipes: PipeSet) -> u64 {
+  var mixed: u64 = 0
+  for pipe in pipes {
+    mixed = ((mixed ^ u64(pipe + 1)) *% 0x9e37_79b9_7f4a_7c15).rotate_left(29)
+  }
+
+  mixed
 }
 
 // What a full guess leaves out of today's figures. `swing_factor` scales its swing up to them.
@@ -95,7 +110,7 @@ fn harmless_among(
 
     var full = guesses.filter(guess => guesser.is_full(guess)), rejected = Set<PipeSet>()
     full.sort_by(guess => (guess.cost, guess.floor.swing))
-    harmless = harmless_leaders(today, full, guess => {
+    harmless = harmless_leaders(today, full, guesser.margin, guess => {
       outcome = solve(guess, left_out)
       if outcome is not some(after) or objection(today, after) is not none {
         rejected.add(guess.pipes)
@@ -159,6 +174,7 @@ fn leaders(guesses: [Guess]) -> List<PipeSet> {
 fn harmless_leaders(
   today: Outcome,
   guesses: [Guess],
+  margin: F64,
   solve: fn(Guess) -> Outcome?,
 ) -> List<PipeSet> {
   var found = List<PipeSet>(), least_swing = today.swing, to_beat = today.swing
@@ -170,7 +186,7 @@ fn harmless_leaders(
       found.push(guess.pipes)
 
       // Where estimates are far too hopeful, nearly all would beat the real swing, and be solved.
-      to_beat = min(after.swing, guess.floor.swing + 0.01 * today.swing)
+      to_beat = min(after.swing - margin, guess.floor.swing + 0.01 * today.swing)
     }
   }
 
