@@ -58,7 +58,9 @@ fn measure(home: House, edit score: Score) -> Money {
     budget = Budget.of(amount) else panic("that's in range")
     found = gain(today, plan.best_within(home, today, ranked, budget, 100).outcome)
     score.budgets += 1
-    if found != expected { score.different += 1 }
+
+    // A large house's plan may come from the quick solver, whose last bits differ.
+    if not found.is_near(expected, 0.01) { score.different += 1 }
     if best >= found + 1.0 { score.missed += 1 }
     score.worst = max(score.worst, best - found)
   }

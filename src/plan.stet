@@ -47,13 +47,32 @@ pub fn best_within(
   // This has every set that's been listed, with its plan if it's been solved and has one.
   var tried = Map<PipeSet, Plan?>()
   loop {
-    for guess in fresh { tried[guess.pipes] = none }
+    invariant every _, attempt in tried {
+      if attempt is some(plan) { is_sound(home, today, plan, budget, max_passes) }
+    }
+
+    for guess in fresh {
+      invariant every _, attempt in tried {
+        if attempt is some(plan) { is_sound(home, today, plan, budget, max_passes) }
+      }
+
+      tried[guess.pipes] = none
+    }
+
     shortlist.add(edit guesser, fresh)
     loop {
+      invariant every _, attempt in tried {
+        if attempt is some(plan) { is_sound(home, today, plan, budget, max_passes) }
+      }
+
       due = shortlist.next_to_solve(edit guesser)
       if due.is_empty() { break }
       attempts = parallel.map(due, pipes => appraise(home, today, pipes, budget, max_passes))
       for at, pipes in due {
+        invariant every _, attempt in tried {
+          if attempt is some(plan) { is_sound(home, today, plan, budget, max_passes) }
+        }
+
         shortlist.record(pipes, attempts[at]?.outcome)
         tried[pipes] = attempts[at]
       }
@@ -71,6 +90,19 @@ fn affordable(home: House, all: [PipeSet], budget: Budget) -> List<Guess> {
   all.filter(pipes => cost_of(home, pipes) <= budget).map(pipes => Guess.new(home, pipes))
 }
 
+spec fn is_sound(
+  home: House,
+  today: Outcome,
+  plan: Plan,
+  budget: Budget,
+  max_passes: Passes,
+) -> Bool {
+  bill(home, plan.pipes) == plan.cost.units
+    and plan.cost <= budget
+    and is_improvement(today, plan.outcome)
+    and identical(quick_outcome_after(home, today, plan.pipes, max_passes), plan.outcome)
+}
+
 spec fn is_improvement(today: Outcome, after: Outcome) -> Bool {
   after.swing < today.swing
     and after.flow >= today.flow
@@ -86,9 +118,7 @@ fn appraise(
   budget: Budget,
   max_passes: Passes,
 ) -> Plan? {
-  claim if result is some(plan) {
-    identical(quick_outcome_after(home, today, plan.pipes, max_passes), plan.outcome)
-  }
+  claim if result is some(plan) { is_sound(home, today, plan, budget, max_passes) }
 
   // Nothing is passed over for any other reason.
   claim if not pipes.is_empty() and bill(home, pipes) <= budget.units {

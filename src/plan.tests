@@ -88,10 +88,8 @@ fn budget_of(amount: Int) -> Budget {
   Budget.of(Money.units(100 * amount)) else panic("that's in range")
 }
 
-test "with up to ten quotes, the plan is the one that trying every set gives" (seed: u32) {
-  set_time_limit(120s)
-  var rng = random.new(seed), home = with_fixtures(drawn.house_with(seed, 2, 16), 5, seed)
-  quotes = 10 - rng.below(3)
+// Drops quotes at random until there are this many, and draws a budget.
+fn expect_what_every_set_gives(take home: House, quotes: Int, edit rng: random.Rng) {
   while home.pipes.count(pipe => pipe.quote is not none) > quotes {
     home.pipes[rng.below(home.pipes.size)].quote = none
   }
@@ -106,6 +104,28 @@ test "with up to ten quotes, the plan is the one that trying every set gives" (s
   chosen = plan_for(home, budget)
   expect chosen == expected
   expect helpful.all(plan => gain(today, plan.outcome) < gain(today, chosen.outcome) + 1.0)
+}
+
+test "with up to ten quotes, the plan is the one that trying every set gives" (seed: u32) {
+  set_time_limit(120s)
+  var rng = random.new(seed)
+  home = with_fixtures(drawn.house_with(seed, 2, 16), 5, seed)
+  expect_what_every_set_gives(home, 10 - rng.below(3), edit rng)
+}
+
+// With nine fixtures, a guess has a third of the combinations. The busier they are, the more it
+// misses.
+test "so it is when the guesses leave a lot out" (seed: u32, busier: u8) {
+  set_time_limit(120s)
+  var rng = random.new(seed), home = drawn.house_with(seed, 3, 22)
+  home = with_fixtures(home, 9, seed)
+  for edit fixture in home.fixtures { fixture.busy *= F64(1 + busier % 5) }
+  route = home.shower_route()
+  for position, edit pipe in home.pipes {
+    if not route.has(position) { pipe.quote = none }
+  }
+
+  expect_what_every_set_gives(home, 6, edit rng)
 }
 
 test "with more, no pipe added, dropped or swapped gains a whole point" (seed: u32) {
