@@ -109,7 +109,10 @@ fn side_by_side(home: House, sets: [[Size]], passes: Passes) -> List<Totals?> {
   List.filled_by(sets.size, set => {
     first_lane = set << own_bits
     flow = try parts[0]?.flows[first_lane]
-    var all = Totals { flow, hottest: comfort.cold, noise: layout.gauge.noise }
+
+    // The gauge's noise is for today's shower, and a weaker one has more.
+    noise = layout.gauge.noise * max(setting.flow / flow, 1.0).powi(2)
+    var all = Totals { flow, hottest: comfort.cold, noise }
     for attempt in parts {
       part = try attempt
       all.hottest = max(all.hottest, layout.gauge.temperature(part.hottest[first_lane]))

@@ -9,7 +9,7 @@ import ./tally { Case, Tally }
 import ./water { Flows }
 
 // A batch's lanes hold each combination of this many fixtures, and share the rest.
-pub const lane_bits = 4
+const lane_bits = 4
 
 // The work is cut up the same way on every machine, so that the sums come out the same.
 const max_parts = 256
@@ -40,7 +40,7 @@ pub fn Survey.combination_count(self) -> Int { 1 << @busy.size }
 
 // The order in which combinations are solved. The fixtures that a batch's lanes share follow a Gray
 // code, so each batch differs from the last by one fixture, and starts close to its answer.
-pub fn combination_at(position: u32) -> Combination {
+fn combination_at(position: u32) -> Combination {
   position ^ ((position >> (lane_bits + 1)) << lane_bits)
 }
 
