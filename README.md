@@ -62,10 +62,13 @@ replacements, and not as a promise that a shower is safe.
 Going from the cheapest harmless set to the dearest, a set takes the place of the one before only if
 it's a whole percentage point steadier. So the recommendation can be just under a point from the best.
 
-With up to ten quotes, every affordable set is solved. With more, sets are first estimated from the
-likeliest combinations: every set of the 13 pipes that matter most, and then those near the best at each
-price. The promising ones are solved for every combination, and so is each set that differs from the
-recommendation by one pipe added, dropped or swapped.
+With up to ten quotes, every affordable set is considered. With more, the search starts from every set
+of the 13 pipes that matter most, and goes on to those near the best at each price. It ends with each
+set that differs from the recommendation by one pipe added, dropped or swapped.
+
+A set is first solved for just the likeliest combinations. The rest can only add to its swing and its
+scalds, so that's usually enough to rule it out. The few sets that the choice could depend on are
+solved for every combination, as is each pipe in the ranking.
 
 That search can miss. [slow/misses.stet](slow/misses.stet) measures it against every affordable set,
 in [drawn houses](test/drawn.stet) with two to four bathrooms and about 93% of their pipes quoted. It
@@ -83,43 +86,52 @@ budgets stop where four million sets are affordable, so higher ones weren't meas
 with over 30 quotes, where the search may skip more.
 
 ## Speed
-Sixteen SIMD lanes each balance one combination by Newton's method, on every core. Each fixture
-doubles the time. These were measured on four cores with AVX-512. AVX2 takes about 1.6 times as long.
+Each SIMD lane balances one combination by Newton's method, on every core. Each fixture doubles the
+time. These were measured on four cores with AVX-512. AVX2 takes about 1.6 times as long.
 
-| Fixtures | Combinations | No quotes | Nine quotes and a budget of 5000 | Thirty quotes and the same |
+| Fixtures | Combinations | No quotes | Nine quotes and a budget of 5000 | 19 to 31 quotes and the same |
 |-|-|-|-|-|
-| 12 | 4,096 | | 0.04 s | 0.2 s |
-| 16 | 65,536 | | 0.7 s | 1.3 s |
-| 20 | 1,048,576 | 0.03 s | 12 s | 14 s |
-| 24 | 16,777,216 | 0.5 s | | |
-| 30, the most | 1,073,741,824 | 36 s | | |
+| 12 | 4,096 | | under 0.01 s | 0.01 s |
+| 16 | 65,536 | | 0.02 s | 0.05 s |
+| 20 | 1,048,576 | 0.04 s | 0.3 s | 0.8 s |
+| 24 | 16,777,216 | 0.8 s | 4.5 s | 15 s |
+| 30, the most | 1,073,741,824 | 52 s | | |
 
-[The three-bathroom example](examples/three-baths.txt), with 22 quotes, takes up to 0.2 s at any budget.
-Cut into 110 quoted pipes, it takes 10 s and 180 MB.
+[The twenty-fixture example](examples/twenty-fixtures.txt) takes 0.6 s and 6 MB with its 25 quotes, and
+0.3 s with ten of them. Most of that is the ranking, so the budget makes little difference.
+[The three-bathroom example](examples/three-baths.txt), with 22 quotes, takes about 0.02 s. Cut into
+110 quoted pipes, it takes 2.5 s and 60 MB.
+
+There are two solvers. [The first](src/solver.stet) works out how the shower behaves today.
+[The quick one](src/quick_solver.stet) sizes up sets, and from 14 fixtures on it also solves the
+replacements, in about a third of the time. Their last bits differ, so a replacement goes back to the
+first if rounding looks able to change a printed digit or an objection. It also does if the quick one
+hasn't settled in a quarter of `--passes`.
 
 ## What's proved, and what's only tested
 Proved:
-- The settled and unsettled counts add up to the number of combinations, and the order of solving has
-  each combination exactly once. That the lanes follow this order is only tested.
+- For the house as it is, the settled and unsettled counts add up to the number of combinations, and the
+  order of solving has each combination exactly once. That the lanes follow this order is only tested.
 - In the flows that `--running` works out, each pipe carries exactly what its taps and branches take.
   Adding up the taps on one pipe, and printing the figures, are only tested.
 - The quotes for a recommended set add up to its stated cost, and that's within the budget.
 - By the figures that were worked out for it, a recommended set lowers the average swing, doesn't
   weaken the shower when it runs by itself, and doesn't make it scald hotter or more often. Those
   figures come from solving every combination, and never from an estimate. The solving is only tested.
-- With up to ten quotes, no affordable, harmless set is a whole point steadier than the recommended one.
-  With more, none is that differs from it by one pipe added, dropped or swapped. That leaves out a set
-  with an unsettled combination. That every quote reaches the search, and the rules for what's
-  harmless and what's a point steadier, are only tested.
-- A tally with an unsettled combination gives no figures to rank or recommend by.
+- If the first solver leaves a combination unsettled, it gives no figures to rank or recommend by.
 
 Only tested:
-- Settled flows are within 0.01 L/min of a plain double-precision solver's, on random houses up to the
-  limits of the file's numbers. The worst cases and the average swing match a plain count.
-- The vector solver keeps its own junctions in balance, which that comparison covers.
+- Both solvers' settled flows are within 0.01 L/min of a plain double-precision solver's, on random
+  houses up to the limits of the file's numbers. The worst cases and the average swing match a plain count.
+- The vector solvers keep their own junctions in balance, which that comparison covers.
+- The quick solver counts each combination once, gives no figures unless all have settled, and leads to
+  the same report as the first.
+- A set is never better than its likeliest combinations make it seem.
 - The friction formulas, the file's reader, the order of the ranking and the report.
-- With up to ten quotes, the recommendation is exactly the one that trying every set gives, so a dearer
-  set has to gain a whole point. With more, it's within a point of the best, but for the misses above.
+- With up to ten quotes, the recommendation is exactly the one that trying every set gives. So no
+  affordable, harmless set is a whole point steadier, and a dearer set has to gain a whole point.
+- With more, no set that's one pipe added, dropped or swapped away is a whole point steadier. The
+  recommendation is within a point of the best, but for the misses above.
 
 A combination can fail to settle if the sizes in a house are extremely uneven, since the lanes have
 single precision. The report then says so. Indexes and sums are checked at run time where they aren't proved.

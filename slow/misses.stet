@@ -1,5 +1,5 @@
 // Measures how often the budget search misses, against every set in drawn houses. README.md has the
-// result. It takes about half an hour on four cores:
+// result. It takes about forty minutes on four cores:
 //
 //     stet build slow/misses.stet -o tmp/misses && tmp/misses
 import parallel
