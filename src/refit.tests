@@ -1,11 +1,11 @@
 import random
+import ./house { Quote }
 import ./plain_solver { plain_flows }
 import ./quick_solver { tolerance }
-import ./samples { Style, random_house }
+import ./samples { Style, large_house, random_house }
 
-test "each lane has the flows of the house with its own set replaced" (seed: u32, style: Style) {
-  set_time_limit(120s)
-  home = random_house(seed, style, 4)
+// Fits random sets of a house's quotes, and runs its first four fixtures.
+fn expect_to_match_plain(home: House, seed: Int) {
   refitter = Refitter.new(home, mixer.adjust(home) else panic("this shower has water"))
   quoted =
     List.filled_by(home.pipes.size, at => Size(at)).filter(at => home.pipes[at].quote is not none)
@@ -30,4 +30,15 @@ test "each lane has the flows of the house with its own set replaced" (seed: u32
       expect F64(quick.flows(tap)[lane]).is_near(expected, 0.01)
     }
   }
+}
+
+test "each lane has the flows of the house with its own set replaced" (seed: u32, style: Style) {
+  set_time_limit(120s)
+  expect_to_match_plain(random_house(seed, style, 4), seed)
+}
+
+test "a set that chokes the shower has no flow, and doesn't disturb the other lanes" {
+  var home = large_house(4)
+  (home.pipes[0].length, home.pipes[0].quote) = (200.0, Quote { bore: 2.0, cost: 100 })
+  expect_to_match_plain(home, 1)
 }
