@@ -105,8 +105,8 @@ time. These were measured on four cores with AVX-512. AVX2 takes about 1.6 times
 There are two solvers. [The first](src/solver.stet) works out how the shower behaves today.
 [The quick one](src/quick_solver.stet) sizes up sets, and from 14 fixtures on it also solves the
 replacements, in about a third of the time. Their last bits differ, so a replacement goes back to the
-first if rounding looks able to change a printed digit or an objection. It also does if the quick one
-hasn't settled in a quarter of `--passes`.
+first if rounding looks able to change a printed digit, an objection or the ranking's order. It also
+does if the quick one hasn't settled in a quarter of `--passes`.
 
 ## What's proved, and what's only tested
 Proved:

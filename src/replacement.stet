@@ -74,12 +74,14 @@ fn quick_outcomes_after(
     found = quick_survey.totals(home, sets, passes)
   }
 
+  costs = sets.map(set => cost_of(home, set))
   parallel.filled_by(sets.size, at => {
     if found[at] is some(totals) {
       (low, high) = (outcome_from(home, totals, -1.0), outcome_from(home, totals, 1.0))
       is_plain = match need {
         :objection => objection(today, low) == objection(today, high)
-        :every_digit => read_alike(today, low, high, cost_of(home, sets[at]))
+        :every_digit =>
+          read_alike(today, low, high, costs[at]) and has_own_place(today, found, costs, at)
       }
 
       if is_plain { return outcome_from(home, totals, 0.0) }
@@ -117,6 +119,21 @@ fn read_alike(today: Outcome, low: Outcome, high: Outcome, cost: Money) -> Bool 
     and round_alike(low.swing, high.swing, 2)
     and (low.scald_chance < 0.001) == (high.scald_chance < 0.001)
     and round_alike(low.scald_chance, high.scald_chance, 3)
+}
+
+// Whether no other set is such similar value for money that rounding could decide their order.
+fn has_own_place(today: Outcome, found: [Totals?], costs: [Money], at: Size) -> Bool {
+  own = found[at] else return false
+  for other, rival in found {
+    totals = rival else continue
+    (own_cost, rival_cost) = (F64(costs[at].units), F64(costs[other].units))
+    gap = (today.swing - own.swing) / own_cost - (today.swing - totals.swing) / rival_cost
+    if other != at and gap.abs() <= own.noise / own_cost + totals.noise / rival_cost {
+      return false
+    }
+  }
+
+  true
 }
 
 fn round_alike(one: F64, other: F64, places: Int) -> Bool {

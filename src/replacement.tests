@@ -88,6 +88,17 @@ test "figures on either side of a rule or a printed digit don't read alike" {
   expect not read_alike(before, low, high, 500)
 }
 
+// These swings are from a random house, in which the quick solver swapped the first two rows.
+test "pipes that are nearly equal value are a close call" {
+  found: List<Totals?> = [4.000211, 4.000123, 3.999943].map(swing => {
+    Totals { flow: 19.2, hottest: 38.0, swing, noise: 4.0e-6 }
+  })
+
+  costs: List<Money> = [600, 350, 500]
+  expect not has_own_place(before, found, costs, each(0, 1))
+  expect has_own_place(before, found, costs, 2)
+}
+
 test "the shared pipe ranks first, and one that feeds only the toilet makes things worse" {
   home = bare_house_with("""
     pipe to-toilet from=cold length=3 bore=7 material=rusty new_bore=13 cost=10
