@@ -26,7 +26,7 @@ None.
 - If any combination is unsettled, nothing is ranked. Nor is it if the average swing is under 0.005.
 - A replacement has to be 1% steadier to count as helping.
 - A recommended set's pipes are named in the ranking's order.
-- Rounding may decide between sets that are equally good, such as two identical lengths in a row.
+- Rounding may decide between pipes or sets that are equally good, such as two identical lengths in a row.
 - The shower is set at least 1 °C above the supply, and 1 °C below both the heater and `scald`.
 - A house has one supply, one heater, one shower and at most 30 fixtures. A second shower is a fixture.
 - A number outside these ranges is refused: pressure 0 to 16, length 0.01 to 1000, bore 2 to 200, bends

@@ -125,7 +125,8 @@ Only tested:
   houses up to the limits of the file's numbers. The worst cases and the average swing match a plain count.
 - The vector solvers keep their own junctions in balance, which that comparison covers.
 - The quick solver counts each combination once, gives no figures unless all have settled, and leads to
-  the same report as the first.
+  the same report as the first. Its allowance for rounding is an estimate, so in a house with extreme
+  sizes, a last digit or the order of two nearly equal rows can differ.
 - A set is never better than its likeliest combinations make it seem.
 - The friction formulas, the file's reader, the order of the ranking and the report.
 - With up to ten quotes, the recommendation is exactly the one that trying every set gives. So no
