@@ -6,7 +6,8 @@ import parallel
 import ./guess { Guess, Guesser }
 import ./house { Budget, House, Money }
 import ./replacement {
-  Outcome, Replacement, bill, cost_of, is_point_steadier, objection, quick_outcome_after,
+  Outcome, Replacement, bill, cost_of, has_each_quote_once, is_point_steadier, objection,
+  quick_outcome_after,
 }
 import ./scout
 import ./sets { PipeSet }
@@ -26,6 +27,8 @@ pub fn best_within(
   budget: Budget,
   max_passes: Passes,
 ) -> Plan {
+  proved require has_each_quote_once(home, ranked)
+
   // The quotes for the plan's pipes add up to what it says, and that's within the budget.
   claim bill(home, result.pipes) == result.cost.units and result.cost <= budget
 

@@ -196,9 +196,20 @@ pub fn value_for_money(today: Outcome, after: Outcome, cost: Price) -> F64 {
   gain(today, after) * 10_000.0 / F64(cost.units)
 }
 
-// Every pipe that has a quote. Those that are worth replacing come first, with the best value at
-// the top.
+// Whether there's one row for each pipe that has a quote, at that price, and no other row.
+pub spec fn has_each_quote_once(home: House, rows: [Replacement]) -> Bool {
+  rows.all_distinct(row => row.pipe)
+    and (every row in rows { home.pipes.get(row.pipe)?.quote?.cost == row.cost })
+    and every position, pipe in home.pipes {
+      if pipe.quote is not none {
+        any row in rows { row.pipe == position }
+      }
+    }
+}
+
+// Those that are worth replacing come first, with the best value at the top.
 pub fn rank(home: House, today: Outcome, max_passes: Passes) -> List<Replacement> {
+  claim has_each_quote_once(home, result)
   claim every each in result {
     any solved in each_by_itself(home, today, max_passes) { identical(each, solved) }
   }
@@ -214,16 +225,29 @@ pub fn rank(home: House, today: Outcome, max_passes: Passes) -> List<Replacement
 
 // The pipes that are off the shower's route come first, since they solve best together.
 fn each_by_itself(home: House, today: Outcome, max_passes: Passes) -> List<Replacement> {
-  var quoted = List<(Size, Price)>()
+  claim has_each_quote_once(home, result)
+
+  var rows = List<Replacement>()
   for position, pipe in home.pipes {
-    if pipe.quote is some(quote) { quoted.push((position, quote.cost)) }
+    invariant rows.all_distinct(row => row.pipe)
+    invariant every row in rows {
+      row.pipe < position and home.pipes.get(row.pipe)?.quote?.cost == row.cost
+    }
+
+    invariant every earlier in 0..position {
+      if home.pipes[earlier].quote is not none {
+        any row in rows { row.pipe == earlier }
+      }
+    }
+
+    if pipe.quote is some(quote) {
+      rows.push(Replacement { pipe: position, cost: quote.cost, outcome: none })
+    }
   }
 
   route = home.shower_route()
-  quoted.sort_by(((pipe, _)) => route.has(pipe))
-  sets = quoted.map(((pipe, _)) => [pipe])
+  rows.sort_by(row => route.has(row.pipe))
+  sets = rows.map(row => [row.pipe])
   outcomes = quick_outcomes_after(home, today, sets.map(set => set[..]), max_passes, :every_digit)
-  List.filled_by(quoted.size, at => {
-    Replacement { pipe: quoted[at].0, cost: quoted[at].1, outcome: outcomes[at] }
-  })
+  List.filled_by(rows.size, at => Replacement { ..rows[at], outcome: outcomes[at] })
 }
