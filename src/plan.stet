@@ -6,8 +6,8 @@ import parallel
 import ./guess { Guess, Guesser }
 import ./house { Budget, House, Money }
 import ./replacement {
-  Outcome, Replacement, bill, cost_of, has_each_quote_once, is_point_steadier, objection,
-  quick_outcome_after,
+  Outcome, Replacement, bill, cost_of, has_each_quote_once, is_improvement, is_point_steadier,
+  objection, quick_outcome_after,
 }
 import ./scout
 import ./sets { PipeSet }
@@ -106,13 +106,6 @@ spec fn is_sound(
     and identical(quick_outcome_after(home, today, plan.pipes, max_passes), plan.outcome)
 }
 
-spec fn is_improvement(today: Outcome, after: Outcome) -> Bool {
-  after.swing < today.swing
-    and after.flow >= today.flow
-    and after.scald_chance <= today.scald_chance
-    and (after.hottest <= today.hottest or not after.can_scald)
-}
-
 // Solves a set for every combination. Returns none unless it's affordable, helps and does no harm.
 fn appraise(
   home: House,
@@ -126,7 +119,7 @@ fn appraise(
   // Nothing is passed over for any other reason.
   claim if not pipes.is_empty() and bill(home, pipes) <= budget.units {
     if quick_outcome_after(home, today, pipes, max_passes) is some(after)
-        and objection(today, after) is none {
+        and is_improvement(today, after) {
       result is some(plan) and identical(plan.outcome, after)
     }
   }

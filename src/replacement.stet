@@ -167,8 +167,40 @@ pub fn Outcome.is_steady(self) -> Bool { @swing < negligible_swing }
 // The percentage of today's swing that would go. It's negative if the swing would grow.
 pub fn gain(today: Outcome, after: Outcome) -> F64 { 100.0 * (1.0 - after.swing / today.swing) }
 
+// These state rules 5 and 7 for the claims. They share nothing with the code below, so that a slip
+// in one can't change the other.
+spec fn percent_steadier(today: Outcome, after: Outcome) -> F64 {
+  100.0 * (1.0 - after.swing / today.swing)
+}
+
+pub spec fn is_improvement(today: Outcome, after: Outcome) -> Bool {
+  after.swing < today.swing
+    and percent_steadier(today, after) >= 1.0
+    and after.flow >= today.flow
+    and after.scald_chance <= today.scald_chance
+    and (after.hottest <= today.hottest or not after.can_scald)
+}
+
+pub spec fn is_point_ahead(today: Outcome, one: Outcome, other: Outcome) -> Bool {
+  (ahead, behind) = (percent_steadier(today, one), percent_steadier(today, other))
+  ahead > behind and ahead >= behind + 1.0
+}
+
 // The first test only matters for a gain that's infinite.
 pub fn is_point_steadier(today: Outcome, one: Outcome, other: Outcome) -> Bool {
+  claim result == is_point_ahead(today, one, other)
+
+  // In plain degrees, that's a hundredth of today's swing. No swing can be over 110.
+  claim if 0.005 <= today.swing <= 110.0
+      and 0.0 <= one.swing <= 110.0
+      and 0.0 <= other.swing <= 110.0 {
+    if result {
+      other.swing - one.swing > 0.00999 * today.swing
+    } else {
+      other.swing - one.swing < 0.01001 * today.swing
+    }
+  }
+
   gain(today, one) > gain(today, other) and gain(today, one) >= gain(today, other) + 1.0
 }
 
@@ -181,6 +213,8 @@ pub table Objection | reason: Str {
 
 // Why this change isn't worth paying for, or none if it is.
 pub fn objection(today: Outcome, after: Outcome) -> Objection? {
+  claim (result is none) == is_improvement(today, after)
+
   if after.flow < today.flow { return :weaker }
   if after.can_scald and after.hottest > today.hottest { return :hotter }
   if not after.scald_chance <= today.scald_chance { return :more_often }
