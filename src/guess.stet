@@ -27,18 +27,29 @@ const draws_per_job = 256
 
 // `depth` is the number of layers that `floor` has counted. `is_ruled_out` means that solving
 // every combination has found something against the set.
-pub data Guess { pipes: PipeSet, cost: Money, floor: Outcome, depth: u8, is_ruled_out: Bool }
+pub type Guess {
+  pub readonly pipes: PipeSet,
+  pub readonly cost: Money,
+  pub readonly floor: Outcome,
+  pub readonly depth: u8,
+  pub is_ruled_out: Bool,
+}
 
 pub fn Guess.new(home: House, take pipes: PipeSet) -> Guess {
   floor = Outcome { flow: 0, hottest: 0, scald_chance: 0.0, can_scald: false, swing: 0.0 }
   Guess { cost: cost_of(home, pipes), pipes, floor, depth: 0, is_ruled_out: false }
 }
 
-// False if the set is sure to meet an objection. A guess adds up its chances in another order, so
-// one that equals today's may seem higher.
+// False if the set is sure to meet an objection.
 pub fn Guess.might_help(self, today: Outcome) -> Bool {
+  not @is_ruled_out and @seems_helpful(today)
+}
+
+// The same, by the guess alone. It adds up its chances in another order, so one that equals today's
+// may seem higher.
+pub fn Guess.seems_helpful(self, today: Outcome) -> Bool {
   hopeful = Outcome { ..@floor, scald_chance: 0.999 * @floor.scald_chance }
-  not @is_ruled_out and (@depth == 0 or objection(today, hopeful) is none)
+  @depth == 0 or objection(today, hopeful) is none
 }
 
 pub type Guesser {

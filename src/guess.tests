@@ -12,6 +12,11 @@ fn random_guesses(home: House, count: Size, seed: Int) -> List<Guess> {
   List.filled_by(count, _ => Guess.new(home, quoted.filter(_ => rng.chance(0.3))))
 }
 
+// For other modules' tests.
+pub fn made_up(take pipes: PipeSet, cost: Money, floor: Outcome, depth: u8) -> Guess {
+  Guess { pipes, cost, floor, depth, is_ruled_out: false }
+}
+
 fn all_of(guesses: [Guess]) -> List<Size> { List.filled_by(guesses.size, at => Size(at)) }
 
 test "a set is never better than its guess, at any depth" (seed: u32, style: Style, size: u8) {

@@ -6,8 +6,8 @@ import parallel
 import ./guess { Guess, Guesser }
 import ./house { Budget, House, Money }
 import ./replacement {
-  Outcome, Replacement, bill, cost_of, has_each_quote_once, is_improvement, is_point_steadier,
-  objection, quick_outcome_after,
+  Outcome, Replacement, bill, cost_of, has_each_quote_once, is_improvement, objection,
+  quick_outcome_after,
 }
 import ./scout
 import ./sets { PipeSet }
@@ -47,45 +47,35 @@ pub fn best_within(
     scout.promising_sets(home, today, ranked, budget, max_passes, edit guesser)
   }
 
-  // This has every set that's been listed, with its plan if it's been solved and has one.
-  var tried = Map<PipeSet, Plan?>()
   loop {
-    invariant every _, attempt in tried {
-      if attempt is some(plan) { is_sound(home, today, plan, budget, max_passes) }
-    }
-
-    for guess in fresh {
-      invariant every _, attempt in tried {
-        if attempt is some(plan) { is_sound(home, today, plan, budget, max_passes) }
-      }
-
-      tried[guess.pipes] = none
-    }
-
     shortlist.add(edit guesser, fresh)
-    loop {
-      invariant every _, attempt in tried {
-        if attempt is some(plan) { is_sound(home, today, plan, budget, max_passes) }
-      }
-
-      due = shortlist.next_to_solve(edit guesser)
-      if due.is_empty() { break }
-      attempts = parallel.map(due, pipes => appraise(home, today, pipes, budget, max_passes))
-      for at, pipes in due {
-        invariant every _, attempt in tried {
-          if attempt is some(plan) { is_sound(home, today, plan, budget, max_passes) }
-        }
-
-        shortlist.record(pipes, attempts[at]?.outcome)
-        tried[pipes] = attempts[at]
-      }
-    }
+    best = decide(edit shortlist, edit guesser, home, budget, max_passes)
 
     // A plan stands once every set that's one pipe away from it has been listed too.
-    best = worth_its_cost(today, tried.filter_map((_, attempt) => attempt))
-    unlisted = sets.neighbors(quoted, best.pipes).filter(pipes => not tried.has(pipes))
+    listed = Set.of(shortlist.guesses.map(guess => guess.pipes))
+    unlisted = sets.neighbors(quoted, best.pipes).filter(pipes => not listed.has(pipes))
     fresh = affordable(home, unlisted, budget)
     if fresh.is_empty() { return best }
+  }
+}
+
+// Solves the sets that the shortlist asks for, until it can choose.
+fn decide(
+  edit shortlist: Shortlist,
+  edit guesser: Guesser,
+  home: House,
+  budget: Budget,
+  max_passes: Passes,
+) -> Plan {
+  today = shortlist.today
+  loop {
+    due = match shortlist.next_step(edit guesser) {
+      :choose(best) => return best
+      :solve(due) => due
+    }
+
+    attempts = parallel.map(due, pipes => appraise(home, today, pipes, budget, max_passes))
+    for at, pipes in due { shortlist.record(pipes, attempts[at]) }
   }
 }
 
@@ -130,24 +120,4 @@ fn appraise(
   outcome = try quick_outcome_after(home, today, pipes, max_passes)
   if objection(today, outcome) is not none { return none }
   Plan { pipes, cost, outcome }
-}
-
-// Starts from doing nothing, and moves on to a dearer plan only if that gains a whole percent more.
-// So nobody opens a wall for a sliver.
-fn worth_its_cost(today: Outcome, plans: [Plan]) -> Plan {
-  claim (result.pipes.is_empty() and result.cost == 0)
-    or any plan in plans { identical(plan, result) }
-  claim every plan in plans { not is_point_steadier(today, plan.outcome, result.outcome) }
-
-  var best = Plan { pipes: [], cost: 0, outcome: today }
-  by_cost = plans.sorted_by(each => (each.cost, each.outcome.swing))
-  for at, plan in by_cost {
-    invariant every cheaper in by_cost[..at] {
-      not is_point_steadier(today, cheaper.outcome, best.outcome)
-    }
-
-    if is_point_steadier(today, plan.outcome, best.outcome) { best = plan }
-  }
-
-  best
 }

@@ -75,8 +75,10 @@ pub fn promising_sets(
   }
 
   // What was only presumed mustn't keep a set from the plan.
-  guesses.retain(guess => contenders.has(guess.pipes))
-  for edit guess in guesses { guess.is_ruled_out &= solved.has(guess.pipes) }
+  guesses.retain(
+    guess => contenders.has(guess.pipes) and not (guess.is_ruled_out and solved.has(guess.pipes))
+  )
+  for edit guess in guesses { guess.is_ruled_out = false }
   guesses
 }
 

@@ -1,3 +1,4 @@
+import ./guess { made_up }
 import ./house { Money }
 import ./replacement { outcome_after, rank }
 import ./samples { two_baths }
@@ -8,13 +9,7 @@ fn swinging(swing: F64) -> Outcome { Outcome { ..today, swing } }
 
 // Guess i is of pipe i by itself, and they're in order of cost.
 fn guesses_of(estimates: [Outcome]) -> List<Guess> {
-  List.filled_by(estimates.size, i => Guess {
-    pipes: [i],
-    cost: Money.units(i),
-    floor: estimates[i],
-    depth: 1,
-    is_ruled_out: false,
-  })
+  List.filled_by(estimates.size, i => made_up([i], Money.units(i), estimates[i], 1))
 }
 
 test "harm that the estimate missed doesn't hide a dearer set" {

@@ -2,16 +2,28 @@
 // gives.
 //
 // That plan comes from going through the sets from the cheapest, and taking each one that's a whole
-// point steadier than the last one taken. A set whose guess isn't that steady can't be taken. And
-// one that's a point steadier than every cheaper guess is taken whatever came before it, so nothing
-// cheaper has to be solved.
+// point steadier than the last one taken. So nobody opens a wall for a sliver. A set whose guess
+// isn't that steady can't be taken. And one that's a point steadier than every cheaper guess is
+// taken whatever came before it, so nothing cheaper has to be solved.
 import ./guess { Guess, Guesser }
+import ./plan { Plan }
 import ./quick_solver { lane_count }
-import ./replacement { Outcome, is_point_steadier }
+import ./replacement { Outcome, gain, is_point_steadier }
 import ./sets { PipeSet }
 
-// `guesses` is in order of cost. The guess for a set that's been solved is its real outcome.
-pub type Shortlist { today: Outcome, guesses: List<Guess> = [], solved: Set<PipeSet> = Set() }
+// `guesses` has every set that's been listed, in order of cost. `solved` has none for a set that
+// isn't worth paying for.
+pub type Shortlist {
+  pub readonly today: Outcome,
+  pub readonly guesses: List<Guess> = [],
+  pub readonly solved: Map<PipeSet, Plan?> = Map(),
+}
+
+pub type Step = solve(List<PipeSet>) | choose(Plan)
+
+// `open` has the positions of the unsolved sets that the plan could depend on. If there are none,
+// the plan is `best`.
+data Review { open: List<Size>, best: Plan }
 
 pub fn Shortlist.new(today: Outcome) -> Shortlist { Shortlist { today } }
 
@@ -21,24 +33,39 @@ pub fn Shortlist.add(edit self, edit guesser: Guesser, take more: List<Guess>) {
   guesser.sharpen(edit @guesses)
 }
 
-// `outcome` is none if the set isn't worth paying for.
-pub fn Shortlist.record(edit self, pipes: PipeSet, outcome: Outcome?) {
-  edit guess = @guesses.first_where(each => each.pipes == pipes) else panic("it was listed")
-  if outcome is some(real) { guess.floor = real } else { guess.is_ruled_out = true }
-  @solved.add(pipes)
-}
+pub fn Shortlist.record(edit self, pipes: PipeSet, take attempt: Plan?) { @solved[pipes] = attempt }
 
-// Returns no sets once the sets that have been solved decide the plan.
-pub fn Shortlist.next_to_solve(edit self, edit guesser: Guesser) -> List<PipeSet> {
+// Deepens guesses until some sets have to be solved, or those that have been decide the plan.
+pub fn Shortlist.next_step(edit self, edit guesser: Guesser) -> Step {
+  max_depth = guesser.sample.max_depth()
   loop {
-    @guesses.retain(guess => guess.might_help(@today))
-    @guesses.sort_by(guess => (guess.cost, guess.floor.swing))
-    open = @undecided(guesser)
-    least_depth = open.map(at => @guesses[at].depth).min() else return []
-    if least_depth == guesser.sample.max_depth() { return open.map(at => @guesses[at].pipes) }
+    @guesses.sort_by(guess => {
+      hope = best_case(@today, @solved, guess, max_depth) else guess.floor
+      (guess.cost, hope.swing, guess.pipes[..])
+    })
+
+    Review { open, best } = @review(guesser)
+    least_depth = open.map(at => @guesses[at].depth).min() else return :choose(best)
+    if least_depth == max_depth { return :solve(open.map(at => @guesses[at].pipes)) }
+
     due = open.filter(at => @guesses[at].depth == least_depth)
     guesser.deepen(edit @guesses, @with_spare_lanes_filled(due))
   }
+}
+
+// A set's real figures, or its guess until it's solved. Returns none if it's sure not to help. Only
+// the deepest guesses are ever solved, which saves looking up the rest.
+fn best_case(
+  today: Outcome,
+  solved: Map<PipeSet, Plan?>,
+  guess: Guess,
+  max_depth: Size,
+) -> Outcome? {
+  if guess.depth == max_depth and solved.get(guess.pipes) is some(attempt) {
+    return attempt?.outcome
+  }
+
+  if guess.seems_helpful(today) { guess.floor } else { none }
 }
 
 // A spare lane is free. It goes to a guess that's about as steady, and so may well be due next.
@@ -46,39 +73,43 @@ fn Shortlist.with_spare_lanes_filled(self, due: [Size]) -> List<Size> {
   first = @guesses[due[0]]
   var peers = List<Size>()
   for at, guess in @guesses {
-    if guess.depth == first.depth and not due.has(at) { peers.push(at) }
+    if guess.depth == first.depth and guess.seems_helpful(@today) and not due.has(at) {
+      peers.push(at)
+    }
   }
 
   peers.sort_by(at => (@guesses[at].floor.swing - first.floor.swing).abs())
   due + peers.first_items(due.size.round_up(lane_count) - due.size)
 }
 
-// The positions of the unsolved sets that the plan could depend on.
-fn Shortlist.undecided(self, guesser: Guesser) -> List<Size> {
+fn Shortlist.review(self, guesser: Guesser) -> Review {
+  max_depth = guesser.sample.max_depth()
   var open = List<Size>(), passed_over = List<Size>(), taken = @today, steadiest = @today
+  var best = Plan { pipes: [], cost: 0, outcome: @today }
   for at, guess in @guesses {
-    is_solved = @solved.has(guess.pipes)
-    if is_point_steadier(@today, guess.floor, taken) {
+    hope = best_case(@today, @solved, guess, max_depth) else continue
+    solved = if guess.depth == max_depth { @solved.get(guess.pipes) else none } else { none }
+    if is_point_steadier(@today, hope, taken) {
       // A shallow guess is too hopeful to stand in the way of dearer sets.
-      if guesser.is_full(guess) {
-        if is_point_steadier(@today, guess.floor, steadiest) { open.clear() }
+      if solved is not none or guesser.is_full(guess) {
+        if is_point_steadier(@today, hope, steadiest) { open.clear() }
 
         // With a closer look, those that seem nearly as steady as this one may not be.
         open.extend(passed_over.filter(earlier => {
-          not is_point_steadier(@today, guess.floor, @guesses[earlier].floor)
+          not is_point_steadier(@today, hope, @guesses[earlier].floor)
         }))
 
         passed_over.clear()
-        taken = guess.floor
+        taken = hope
       }
 
-      if not is_solved { open.push(at) }
-    } else if not is_solved and guess.depth < guesser.sample.max_depth() {
+      if solved is some(plan) { best = plan } else { open.push(at) }
+    } else if solved is none and guess.depth < max_depth {
       passed_over.push(at)
     }
 
-    if guess.floor.swing < steadiest.swing { steadiest = guess.floor }
+    if gain(@today, hope) > gain(@today, steadiest) { steadiest = hope }
   }
 
-  open
+  Review { open, best }
 }
