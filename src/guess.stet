@@ -11,9 +11,9 @@ import ./mixer
 import ./network { shower_cold, shower_hot }
 import ./quick_solver { QuickSolver, lane_count, max_passes, zeros }
 import ./refit { Refitter }
-import ./replacement { Outcome, cost_of, objection }
+import ./replacement { Outcome, cost_of, is_improvement, is_point_ahead, objection }
 import ./sample { Draw, Sample }
-import ./sets { PipeSet }
+import ./sets { PipeSet, has_no_repeats }
 import ./spray { Comfort, to_tenths }
 
 // The errors in a layer's flows, each times its chance, add up to no more than this many L/min.
@@ -34,8 +34,12 @@ pub type Guess {
   pub readonly depth: u8,
   pub is_ruled_out: Bool,
 }
+  claim has_no_repeats(@pipes)
 
 pub fn Guess.new(home: House, take pipes: PipeSet) -> Guess {
+  proved require has_no_repeats(pipes)
+  claim result.pipes == old pipes
+
   floor = Outcome { flow: 0, hottest: 0, scald_chance: 0.0, can_scald: false, swing: 0.0 }
   Guess { cost: cost_of(home, pipes), pipes, floor, depth: 0, is_ruled_out: false }
 }
@@ -50,6 +54,32 @@ pub fn Guess.might_help(self, today: Outcome) -> Bool {
 pub fn Guess.seems_helpful(self, today: Outcome) -> Bool {
   hopeful = Outcome { ..@floor, scald_chance: 0.999 * @floor.scald_chance }
   @depth == 0 or objection(today, hopeful) is none
+}
+
+// Whether a set's real figures are no better than this guess at them. That rests on floating point,
+// so it's only tested, and the plan's claim for rule 7 supposes it.
+pub spec fn Guess.is_hopeful(self, real: Outcome) -> Bool {
+  @floor.swing.is_finite()
+    and @floor.swing <= real.swing
+    and (@depth == 0
+      or (@floor.flow >= real.flow
+        and @floor.hottest <= real.hottest
+        and (real.can_scald or not @floor.can_scald)
+        and 0.999 * @floor.scald_chance <= real.scald_chance))
+}
+
+// A hopeful guess never hides a set's worth.
+pub proof fn hides_nothing(guess: Guess, real: Outcome, today: Outcome, best: Outcome) {
+  require not today.is_steady(), guess.is_hopeful(real), is_improvement(today, real)
+  claim guess.seems_helpful(today)
+  claim if is_point_ahead(today, real, best) { is_point_ahead(today, guess.floor, best) }
+
+  replacement.less_swing_gains_more(today, guess.floor, real)
+}
+
+// Whether these are guesses at the same sets, in the same order.
+pub spec fn are_same_sets(one: [Guess], other: [Guess]) -> Bool {
+  one.size == other.size and every at, guess in one { guess.pipes == other[at].pipes }
 }
 
 pub type Guesser {
@@ -79,7 +109,11 @@ pub fn Guesser.chance_left_out(self) -> F64 { 1.0 - @sample.layers[@sample.full_
 // than all of those that might help. This deepens guesses until each is full or is very unlikely
 // to lead.
 pub fn Guesser.sharpen(edit self, edit guesses: [Guess]) {
+  claim are_same_sets(guesses, old guesses)
+
   loop {
+    invariant are_same_sets(guesses, old guesses)
+
     var due = List<Size>(), to_beat = F64.infinity(), helpful_to_beat = @today.swing
     for at, guess in guesses {
       if guess.floor.swing >= max(to_beat, helpful_to_beat) { continue }
@@ -119,6 +153,8 @@ data Finding { flow: F64?, hottest: F64, scald_chance: F64, swing: F64 }
 
 // Adds one more layer to each of the guesses at these positions.
 pub fn Guesser.deepen(edit self, edit guesses: [Guess], positions: [Size]) {
+  claim are_same_sets(guesses, old guesses)
+
   for depth, group in positions.group_by(at => guesses[at].depth) {
     @sample.extend_to(depth + 1)
     layer = @sample.layers[depth].draws

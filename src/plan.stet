@@ -3,21 +3,24 @@
 // Gains don't add up, since one narrow pipe can hide another, and a hot pipe may do harm until a
 // cold one is wide too. So each set is judged as a whole, however badly its parts do.
 import parallel
-import ./guess { Guess, Guesser }
+import ./guess { Guess, Guesser, hides_nothing }
 import ./house { Budget, House, Money }
 import ./replacement {
-  Outcome, Replacement, bill, cost_of, has_each_quote_once, is_improvement, objection,
-  quick_outcome_after,
+  Outcome, Replacement, bill, cost_of, has_each_quote_once, is_improvement, is_point_ahead,
+  objection, quick_outcome_after,
 }
 import ./scout
-import ./sets { PipeSet }
-import ./shortlist { Shortlist }
+import ./sets { PipeSet, has_no_repeats }
+import ./shortlist { Shortlist, lists }
 import ./solver { Passes }
 
 // With up to this many quotes, every affordable set is listed.
 const max_exhaustive = 10
 
 pub data Plan { pipes: PipeSet, cost: Money, outcome: Outcome }
+
+// `guesses` has every set that was listed, and the last guess that was made at it.
+data Search { plan: Plan, guesses: List<Guess> }
 
 // The plan is empty if nothing that's affordable is worth doing.
 pub fn best_within(
@@ -28,16 +31,94 @@ pub fn best_within(
   max_passes: Passes,
 ) -> Plan {
   proved require has_each_quote_once(home, ranked)
+  proved require not today.is_steady()
 
-  // The quotes for the plan's pipes add up to what it says, and that's within the budget.
+  // The plan names no pipe twice. Their quotes add up to what it says, and that's within the
+  // budget.
+  claim has_no_repeats(result.pipes)
   claim bill(home, result.pipes) == result.cost.units and result.cost <= budget
 
   // Nobody pays to make their shower worse.
-  claim result.pipes.is_empty() or is_improvement(today, result.outcome)
+  claim if result.pipes.is_empty() {
+    identical(result.outcome, today)
+  } else {
+    is_improvement(today, result.outcome)
+  }
 
   // Those figures come from solving every combination, and not from an estimate.
   claim result.pipes.is_empty()
     or identical(quick_outcome_after(home, today, result.pipes, max_passes), result.outcome)
+
+  // So long as no set is really better than the guess that was made at it, no rival that's
+  // affordable and harmless is a whole point steadier.
+  claim if are_hopeful(
+    search(home, today, ranked, budget, max_passes).guesses,
+    home,
+    today,
+    max_passes,
+  ) {
+    every rival: PipeSet {
+      if is_rival(rival, result.pipes, ranked.map(each => each.pipe))
+          and bill(home, rival) <= budget.units {
+        not beats(rival, result.outcome, home, today, max_passes)
+      }
+    }
+  }
+
+  search(home, today, ranked, budget, max_passes).plan
+}
+
+// With up to ten quotes, every set is a rival. With more, those that are one pipe away are.
+spec fn is_rival(other: [Size], chosen: [Size], quoted: [Size]) -> Bool {
+  (quoted.size <= 10 and sets.is_subset(other, quoted)) or sets.is_neighbor(other, chosen, quoted)
+}
+
+// Whether solving this set for every combination shows it to be harmless, and a point ahead.
+spec fn beats(
+  pipes: PipeSet,
+  best: Outcome,
+  home: House,
+  today: Outcome,
+  max_passes: Passes,
+) -> Bool {
+  not pipes.is_empty()
+    and quick_outcome_after(home, today, pipes, max_passes) is some(after)
+    and is_improvement(today, after)
+    and is_point_ahead(today, after, best)
+}
+
+spec fn are_hopeful(guesses: [Guess], home: House, today: Outcome, max_passes: Passes) -> Bool {
+  every guess in guesses {
+    if quick_outcome_after(home, today, guess.pipes, max_passes) is some(real) {
+      guess.is_hopeful(real)
+    }
+  }
+}
+
+fn search(
+  home: House,
+  today: Outcome,
+  ranked: [Replacement],
+  budget: Budget,
+  max_passes: Passes,
+) -> Search {
+  proved require has_each_quote_once(home, ranked)
+  proved require not today.is_steady()
+  claim is_sound(home, today, result.plan, budget, max_passes)
+  claim every rival: PipeSet {
+    if is_rival(rival, result.plan.pipes, ranked.map(each => each.pipe))
+        and bill(home, rival) <= budget.units {
+      lists(result.guesses, rival)
+    }
+  }
+
+  claim if are_hopeful(result.guesses, home, today, max_passes) {
+    every guess in result.guesses {
+      if bill(home, guess.pipes) <= budget.units {
+        not beats(guess.pipes, result.plan.outcome, home, today, max_passes)
+      }
+    }
+  }
 
   quoted = ranked.map(each => each.pipe)
   var guesser = Guesser.new(home, today), shortlist = Shortlist.new(today)
@@ -48,6 +129,14 @@ pub fn best_within(
   }
 
   loop {
+    invariant identical(shortlist.today, today)
+      and is_faithful(shortlist.solved, home, today, budget, max_passes)
+    invariant every pipes: PipeSet {
+      if quoted.size <= 10 and sets.is_subset(pipes, quoted) and bill(home, pipes) <= budget.units {
+        lists(shortlist.guesses, pipes) or lists(fresh, pipes)
+      }
+    }
+
     shortlist.add(edit guesser, fresh)
     best = decide(edit shortlist, edit guesser, home, budget, max_passes)
 
@@ -55,7 +144,25 @@ pub fn best_within(
     listed = Set.of(shortlist.guesses.map(guess => guess.pipes))
     unlisted = sets.neighbors(quoted, best.pipes).filter(pipes => not listed.has(pipes))
     fresh = affordable(home, unlisted, budget)
-    if fresh.is_empty() { return best }
+    if fresh.is_empty() {
+      prove every guess in shortlist.guesses {
+        if quick_outcome_after(home, today, guess.pipes, max_passes) is some(real)
+            and guess.is_hopeful(real)
+            and is_improvement(today, real) {
+          guess.seems_helpful(today)
+            and (is_point_ahead(today, guess.floor, best.outcome)
+              or not is_point_ahead(today, real, best.outcome))
+        }
+      } by {
+        if quick_outcome_after(home, today, guess.pipes, max_passes) is some(real)
+            and guess.is_hopeful(real)
+            and is_improvement(today, real) {
+          hides_nothing(guess, real, today, best.outcome)
+        }
+      }
+
+      return Search { plan: best, guesses: shortlist.guesses }
+    }
   }
 }
 
@@ -67,19 +174,55 @@ fn decide(
   budget: Budget,
   max_passes: Passes,
 ) -> Plan {
+  proved require is_faithful(shortlist.solved, home, shortlist.today, budget, max_passes)
+  claim is_faithful(shortlist.solved, home, shortlist.today, budget, max_passes)
+  claim every pipes: PipeSet {
+    if lists(old shortlist.guesses, pipes) { lists(shortlist.guesses, pipes) }
+  }
+
+  claim shortlist.offers(result)
+    and every guess in shortlist.guesses { shortlist.rules_out(guess, result.outcome) }
+
   today = shortlist.today
   loop {
+    invariant is_faithful(shortlist.solved, home, today, budget, max_passes)
+    invariant every pipes: PipeSet {
+      if lists(old shortlist.guesses, pipes) { lists(shortlist.guesses, pipes) }
+    }
+
     due = match shortlist.next_step(edit guesser) {
       :choose(best) => return best
       :solve(due) => due
     }
 
     attempts = parallel.map(due, pipes => appraise(home, today, pipes, budget, max_passes))
-    for at, pipes in due { shortlist.record(pipes, attempts[at]) }
+    for at, pipes in due {
+      invariant is_faithful(shortlist.solved, home, today, budget, max_passes)
+
+      shortlist.record(pipes, attempts[at])
+    }
+  }
+}
+
+// Whether what's recorded for each set is what appraising it gives.
+spec fn is_faithful(
+  solved: Map<PipeSet, Plan?>,
+  home: House,
+  today: Outcome,
+  budget: Budget,
+  max_passes: Passes,
+) -> Bool {
+  every pipes, attempt in solved {
+    has_no_repeats(pipes) and identical(attempt, appraise(home, today, pipes, budget, max_passes))
   }
 }
 
 fn affordable(home: House, all: [PipeSet], budget: Budget) -> List<Guess> {
+  proved require every pipes in all { has_no_repeats(pipes) }
+  claim every pipes in all {
+    if bill(home, pipes) <= budget.units { lists(result, pipes) }
+  }
+
   all.filter(pipes => cost_of(home, pipes) <= budget).map(pipes => Guess.new(home, pipes))
 }
 
@@ -90,10 +233,15 @@ spec fn is_sound(
   budget: Budget,
   max_passes: Passes,
 ) -> Bool {
-  bill(home, plan.pipes) == plan.cost.units
+  has_no_repeats(plan.pipes)
+    and bill(home, plan.pipes) == plan.cost.units
     and plan.cost <= budget
-    and is_improvement(today, plan.outcome)
-    and identical(quick_outcome_after(home, today, plan.pipes, max_passes), plan.outcome)
+    and if plan.pipes.is_empty() {
+      identical(plan.outcome, today)
+    } else {
+      is_improvement(today, plan.outcome)
+        and identical(quick_outcome_after(home, today, plan.pipes, max_passes), plan.outcome)
+    }
 }
 
 // Solves a set for every combination. Returns none unless it's affordable, helps and does no harm.
@@ -104,7 +252,9 @@ fn appraise(
   budget: Budget,
   max_passes: Passes,
 ) -> Plan? {
-  claim if result is some(plan) { is_sound(home, today, plan, budget, max_passes) }
+  claim if has_no_repeats(pipes) and result is some(plan) {
+    is_sound(home, today, plan, budget, max_passes)
+  }
 
   // Nothing is passed over for any other reason.
   claim if not pipes.is_empty() and bill(home, pipes) <= budget.units {

@@ -169,7 +169,7 @@ pub fn gain(today: Outcome, after: Outcome) -> F64 { 100.0 * (1.0 - after.swing 
 
 // These state rules 5 and 7 for the claims. They share nothing with the code below, so that a slip
 // in one can't change the other.
-spec fn percent_steadier(today: Outcome, after: Outcome) -> F64 {
+pub spec fn percent_steadier(today: Outcome, after: Outcome) -> F64 {
   100.0 * (1.0 - after.swing / today.swing)
 }
 
@@ -184,6 +184,16 @@ pub spec fn is_improvement(today: Outcome, after: Outcome) -> Bool {
 pub spec fn is_point_ahead(today: Outcome, one: Outcome, other: Outcome) -> Bool {
   (ahead, behind) = (percent_steadier(today, one), percent_steadier(today, other))
   ahead > behind and ahead >= behind + 1.0
+}
+
+// Rounding never turns this round.
+pub proof fn less_swing_gains_more(today: Outcome, one: Outcome, other: Outcome) {
+  require today.swing > 0.0, one.swing.is_finite(), one.swing <= other.swing < today.swing
+  claim percent_steadier(today, one) >= percent_steadier(today, other)
+
+  prove other.swing.is_finite()
+  prove one.swing / today.swing <= other.swing / today.swing
+  prove 1.0 - one.swing / today.swing >= 1.0 - other.swing / today.swing
 }
 
 // The first test only matters for a gain that's infinite.

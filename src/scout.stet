@@ -6,7 +6,7 @@
 import ./guess { Guess, Guesser }
 import ./house { Budget, House }
 import ./replacement { Outcome, Replacement, cost_of, gain, objection, quick_outcome_after }
-import ./sets { PipeSet }
+import ./sets { PipeSet, has_no_repeats }
 import ./solver { Passes }
 import ./spray { to_tenths }
 
@@ -28,6 +28,8 @@ pub fn promising_sets(
   max_passes: Passes,
   edit guesser: Guesser,
 ) -> List<Guess> {
+  proved require ranked.all_distinct(each => each.pipe)
+
   quoted = ranked.map(each => each.pipe)
   core = core_pipes(home, today, ranked)
 
@@ -36,6 +38,8 @@ pub fn promising_sets(
   var guesses = List<Guess>(), solved = Map<PipeSet, Outcome?>(), explored = Set<PipeSet>()
   var contenders = Set<PipeSet>()
   loop {
+    invariant every pipes in fresh { has_no_repeats(pipes) }
+
     fresh.retain(pipes => cost_of(home, pipes) <= budget)
     guesses.reserve(fresh.size)
     for pipes in take fresh { guesses.push(Guess.new(home, pipes)) }
@@ -57,6 +61,8 @@ pub fn promising_sets(
     // A set that does harm may stop doing it with one more pipe, so those leaders are explored too.
     fresh = []
     for leader in harmless + leaders(guesses) {
+      invariant every pipes in fresh { has_no_repeats(pipes) }
+
       if not explored.add(leader) { continue }
       nearby = if seen.size + (1 << core.size) < max_seen_for_swaps {
         sets.neighbors(quoted, leader)
@@ -65,6 +71,8 @@ pub fn promising_sets(
       }
 
       for pipes in nearby {
+        invariant every each in fresh { has_no_repeats(each) }
+
         if pipes.any(pipe => not core.has(pipe)) and seen.add(fingerprint(pipes)) {
           fresh.push(pipes)
         }

@@ -3,6 +3,8 @@
 
 pub type PipeSet = List<Size>
 
+pub spec fn has_no_repeats(pipes: [Size]) -> Bool { pipes.all_distinct(pipe => pipe) }
+
 // Whether leaving out some of the offered pipes gives this set.
 pub spec fn is_subset(set: [Size], offered: [Size]) -> Bool {
   last = offered.last() else return set.is_empty()
@@ -15,8 +17,22 @@ pub fn subsets(offered: [Size]) -> List<PipeSet> {
     if is_subset(set, offered) { result.has(set) }
   }
 
+  claim if has_no_repeats(offered) {
+    every set in result { has_no_repeats(set) }
+  }
+
   var all: List<PipeSet> = [[]]
-  for pipe in offered { all += all.map(set => set + [pipe]) }
+  for at, pipe in offered {
+    invariant every set in all {
+      every used in set { offered[..at].has(used) }
+    }
+
+    invariant if has_no_repeats(offered) {
+      every set in all { has_no_repeats(set) }
+    }
+
+    all += all.map(set => set + [pipe])
+  }
 
   all
 }
@@ -36,6 +52,10 @@ pub fn neighbors(offered: [Size], set: [Size]) -> List<PipeSet> {
     if is_neighbor(other, set, offered) { result.has(other) }
   }
 
+  claim if has_no_repeats(offered) {
+    every other in result { has_no_repeats(other) }
+  }
+
   var all = added_or_dropped(offered, set)
   unused = offered.filter(pipe => not set.has(pipe))
   for at, dropped in set {
@@ -51,6 +71,10 @@ pub fn neighbors(offered: [Size], set: [Size]) -> List<PipeSet> {
 }
 
 pub fn added_or_dropped(offered: [Size], set: [Size]) -> List<PipeSet> {
+  claim if has_no_repeats(offered) {
+    every other in result { has_no_repeats(other) }
+  }
+
   offered.map(pipe => toggled(offered, set, pipe, pipe))
 }
 
@@ -59,6 +83,8 @@ fn toggled(offered: [Size], set: [Size], first: Size, second: Size) -> PipeSet {
   claim every pipe in offered {
     (result.has(pipe) != set.has(pipe)) == (pipe == first or pipe == second)
   }
+
+  claim if has_no_repeats(offered) { has_no_repeats(result) }
 
   offered.filter(pipe => set.has(pipe) != (pipe == first or pipe == second))
 }

@@ -8,8 +8,8 @@
 import ./guess { Guess, Guesser }
 import ./plan { Plan }
 import ./quick_solver { lane_count }
-import ./replacement { Outcome, gain, is_point_steadier }
-import ./sets { PipeSet }
+import ./replacement { Outcome, gain, is_point_ahead, is_point_steadier }
+import ./sets { PipeSet, has_no_repeats }
 
 // `guesses` has every set that's been listed, in order of cost. `solved` has none for a set that
 // isn't worth paying for.
@@ -27,7 +27,29 @@ data Review { open: List<Size>, best: Plan }
 
 pub fn Shortlist.new(today: Outcome) -> Shortlist { Shortlist { today } }
 
+pub spec fn lists(guesses: [Guess], pipes: [Size]) -> Bool {
+  any guess in guesses { guess.pipes == pipes }
+}
+
+// Whether this is to do nothing, or is one of the solved sets' plans.
+pub spec fn Shortlist.offers(self, plan: Plan) -> Bool {
+  (plan.pipes.is_empty() and plan.cost == 0 and identical(plan.outcome, @today))
+    or any _, attempt in @solved { identical(attempt, plan) }
+}
+
+// Whether this set's real figures, or else its guess, show that it isn't a point ahead of `best`.
+pub spec fn Shortlist.rules_out(self, guess: Guess, best: Outcome) -> Bool {
+  not guess.seems_helpful(@today)
+    or not is_point_ahead(@today, guess.floor, best)
+    or (@solved.get(guess.pipes) is some(attempt)
+      and (attempt is not some(plan) or not is_point_ahead(@today, plan.outcome, best)))
+}
+
 pub fn Shortlist.add(edit self, edit guesser: Guesser, take more: List<Guess>) {
+  claim every pipes: PipeSet {
+    if lists(old @guesses, pipes) or lists(old more, pipes) { lists(@guesses, pipes) }
+  }
+
   @guesses.append(more)
   @guesses.sort_by_int(guess => guess.cost.units)
   guesser.sharpen(edit @guesses)
@@ -37,8 +59,26 @@ pub fn Shortlist.record(edit self, pipes: PipeSet, take attempt: Plan?) { @solve
 
 // Deepens guesses until some sets have to be solved, or those that have been decide the plan.
 pub fn Shortlist.next_step(edit self, edit guesser: Guesser) -> Step {
+  // No set is forgotten.
+  claim every pipes: PipeSet {
+    if lists(old @guesses, pipes) { lists(@guesses, pipes) }
+  }
+
+  claim if result is :solve(due) {
+    every pipes in due { has_no_repeats(pipes) }
+  }
+
+  // There's a reason for passing over each of the others.
+  claim if result is :choose(best) {
+    @offers(best) and every guess in @guesses { @rules_out(guess, best.outcome) }
+  }
+
   max_depth = guesser.sample.max_depth()
   loop {
+    invariant every pipes: PipeSet {
+      if lists(old @guesses, pipes) { lists(@guesses, pipes) }
+    }
+
     @guesses.sort_by(guess => {
       hope = best_case(@today, @solved, guess, max_depth) else guess.floor
       (guess.cost, hope.swing, guess.pipes[..])
@@ -83,10 +123,31 @@ fn Shortlist.with_spare_lanes_filled(self, due: [Size]) -> List<Size> {
 }
 
 fn Shortlist.review(self, guesser: Guesser) -> Review {
+  claim @offers(result.best)
+  claim if result.open.is_empty() {
+    every guess in @guesses { @rules_out(guess, result.best.outcome) }
+  }
+
   max_depth = guesser.sample.max_depth()
   var open = List<Size>(), passed_over = List<Size>(), taken = @today, steadiest = @today
   var best = Plan { pipes: [], cost: 0, outcome: @today }
   for at, guess in @guesses {
+    invariant @offers(best)
+    invariant if open.is_empty() { identical(taken, best.outcome) }
+    invariant every cheaper in @guesses[..at] {
+      if best_case(@today, @solved, cheaper, max_depth) is some(hope) {
+        not gain(@today, hope) > gain(@today, steadiest)
+      }
+    }
+
+    invariant if open.is_empty() {
+      every cheaper in @guesses[..at] {
+        if best_case(@today, @solved, cheaper, max_depth) is some(hope) {
+          not is_point_ahead(@today, hope, taken)
+        }
+      }
+    }
+
     hope = best_case(@today, @solved, guess, max_depth) else continue
     solved = if guess.depth == max_depth { @solved.get(guess.pipes) else none } else { none }
     if is_point_steadier(@today, hope, taken) {
