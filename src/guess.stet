@@ -58,7 +58,7 @@ pub fn Guess.seems_helpful(self, today: Outcome) -> Bool {
 
 // Whether a set's real figures are no better than this guess at them. That rests on floating point,
 // so it's only tested, and the plan's claim for rule 7 supposes it.
-pub spec fn Guess.is_hopeful(self, real: Outcome) -> Bool {
+pub fn Guess.is_hopeful(self, real: Outcome) -> Bool {
   @floor.swing.is_finite()
     and @floor.swing <= real.swing
     and (@depth == 0

@@ -1,7 +1,9 @@
 import random
 import /test/plain_estimate { estimate_after, likeliest }
+import /test/random_houses { Style, random_house }
+import /test/rivals
 import ./replacement { outcome_after }
-import ./samples { Style, random_house, three_baths, two_baths }
+import ./samples { three_baths, two_baths }
 
 fn today_in(home: House) -> Outcome { outcome_after(home, [], 100) else panic("this settles") }
 
@@ -34,6 +36,11 @@ test "a set is never better than its guess, at any depth" (seed: u32, style: Sty
       expect guess.might_help(today) or objection(today, real) is not none
     }
   }
+}
+
+test "nor is it in a large house" (seed: u32, style: Style, size: u8) {
+  set_time_limit(120s)
+  rivals.check_guesses(random_house(seed, style, 10 + size % 6), seed)
 }
 
 test "a full guess is what the plain estimate gives" {

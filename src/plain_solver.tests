@@ -1,10 +1,11 @@
 // A slow, obvious solver to check the fast one against. It works on the house's own pipes, in
 // double precision, and adjusts one tap at a time until none needs it. It shares only the formulas
 // for a single pipe or opening with the program, and those have tests of their own.
+import /test/random_houses { random_house }
 import ./friction { Loss }
 import ./house { House }
 import ./mixer
-import ./samples { bare_house_with, random_house }
+import ./samples { bare_house_with }
 
 // Returns the shower's cold and hot flow, and then each fixture's taps in order.
 pub fn plain_flows(home: House, running: u32) -> List<F64> {

@@ -1,7 +1,9 @@
 import random
 import /test/drawn
+import /test/random_houses { Style, random_house }
+import /test/rivals
 import ./replacement { gain, outcome_after, rank }
-import ./samples { old_house, random_house, three_baths, two_baths }
+import ./samples { large_house, old_house, three_baths, two_baths }
 
 fn today_in(home: House) -> Outcome { outcome_after(home, [], 100) else panic("this settles") }
 
@@ -191,4 +193,45 @@ test "finds pipes that only help together" {
   home = random_house(each(390, 774, 816, 951, 1858), :ordinary, 5)
   found = gain(today_in(home), plan_for(home, 2100).outcome)
   expect found >= best_gain(home, 2100) - 1.0 and found > 40.0
+}
+
+// This is what the claim for rule 7 supposes.
+fn expect_hopeful_search(home: House, budget: Budget) {
+  today = outcome_after(home, [], 100) else return
+  if today.is_steady() { return }
+  for guess in search(home, today, rank(home, today, 100), budget, 100).guesses {
+    real = quick_outcome_after(home, today, guess.pipes, 100) else continue
+    expect guess.is_hopeful(real)
+  }
+}
+
+test "no set is better than the guess that the search made at it" (seed: u32, style: Style) {
+  set_time_limit(120s)
+  expect_hopeful_search(random_house(seed, style, 7), 1200)
+}
+
+test "so it is when the quick solver judges the replacements" {
+  set_time_limit(120s)
+  var home = large_house(14)
+  for edit pipe in home.pipes {
+    if pipe.name is not "cold-trunk" | "cold-bath1" | "hot-trunk" { pipe.quote = none }
+  }
+
+  expect_hopeful_search(home, 700)
+  chosen = plan_for(home, 700)
+  expect chosen.pipes.size == 2 and chosen.outcome != outcome_after(home, chosen.pipes, 100)
+}
+
+test "in a large house with few quotes, no set at all gains a whole point" {
+  set_time_limit(120s)
+  seed = each(1, 2)
+  var rng = random.new(seed)
+  home = with_fixtures(drawn.house_with(seed, 4, 24), 14, seed)
+  expect rivals.check_plan(rivals.with_quotes(home, 6, edit rng), 1500)
+}
+
+test "with many, no pipe added, dropped or swapped does" {
+  set_time_limit(120s)
+  var rng = random.new(1)
+  expect rivals.check_plan(rivals.with_quotes(large_house(14), 13, edit rng), 1500)
 }

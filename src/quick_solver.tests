@@ -1,8 +1,9 @@
 import random
+import /test/random_houses { Style, random_house }
 import ./house { House }
 import ./mixer
 import ./plain_solver { plain_flows }
-import ./samples { Style, bare_house_with, old_house, random_house }
+import ./samples { bare_house_with, old_house }
 
 fn network_of(home: House) -> Network {
   Network.new(home, mixer.adjust(home) else panic("this shower has water"))

@@ -1,8 +1,9 @@
 import random
+import /test/random_houses { Style, random_house }
 import ./house { Quote }
 import ./plain_solver { plain_flows }
 import ./quick_solver { tolerance }
-import ./samples { Style, large_house, random_house }
+import ./samples { large_house }
 
 // Fits random sets of a house's quotes, and runs its first four fixtures.
 fn expect_to_match_plain(home: House, seed: Int) {

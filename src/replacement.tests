@@ -1,6 +1,7 @@
+import /test/random_houses { random_house }
 import ./house_file
 import ./report
-import ./samples { bare_house_with, large_house, old_house, old_house_text, random_house }
+import ./samples { bare_house_with, large_house, old_house, old_house_text }
 
 const before = Outcome { flow: 7.0, hottest: 50.0, scald_chance: 0.1, can_scald: true, swing: 4.0 }
 const better = Outcome { ..before, swing: 3.0 }

@@ -1,5 +1,6 @@
+import /test/random_houses { Style, random_house }
 import ./plain_solver { plain_flows }
-import ./samples { Style, bare_house_with, old_house, random_house }
+import ./samples { bare_house_with, old_house }
 
 fn survey_of(home: House, max_passes: Passes = 50) -> Survey {
   Survey.new(home, max_passes) else panic("this shower has water")

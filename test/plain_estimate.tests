@@ -1,5 +1,6 @@
 import /src/replacement { outcome_after }
-import /src/samples { old_house, random_house }
+import /src/samples { old_house }
+import ./random_houses { random_house }
 
 test "no combination outside a sample is likelier than one in it" (seed: u32, size: u8) {
   home = random_house(seed, :ordinary, 7)

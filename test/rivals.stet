@@ -1,0 +1,92 @@
+// Sets a plan beside its rivals, which the first solver solves, and guesses beside their sets. Each
+// check panics if it fails. The tests use them on a few large houses, and slow/large_plans.stet on
+// many.
+import parallel
+import random
+import /src/guess { Guess, Guesser }
+import /src/house { Budget, House }
+import /src/plan
+import /src/replacement { Outcome, outcome_after, quick_outcome_after, rank }
+
+// The two solvers' gains may differ by this many points.
+const rounding = 0.02
+
+// Keeps the quotes on the shower's route for as long as it can.
+pub fn with_quotes(take home: House, count: Size, edit rng: random.Rng) -> House {
+  var quoted = quoted_in(home)
+  rng.shuffle(edit quoted)
+  route = home.shower_route()
+  quoted.sort_by(pipe => not route.has(pipe))
+  for pipe in quoted[min(count, quoted.size)..] { home.pipes[pipe].quote = none }
+  home
+}
+
+fn quoted_in(home: House) -> List<Size> {
+  List.filled_by(home.pipes.size, at => Size(at)).filter(at => home.pipes[at].quote is not none)
+}
+
+// Checks rules 4, 5 and 7. Returns whether the plan's figures came from the quick solver.
+pub fn check_plan(home: House, budget: Budget) -> Bool {
+  today = outcome_after(home, [], 100) else panic("an ordinary house settles")
+  if today.is_steady() { return false }
+  chosen = plan.best_within(home, today, rank(home, today, 100), budget, 100)
+  real = outcome_after(home, chosen.pipes, 100) else panic("the plan doesn't settle")
+  if cents_for(home, chosen.pipes) > budget.units or not is_harmless(today, real) {
+    panic("{chosen.pipes} is too dear, or does harm")
+  }
+
+  rivals =
+    rivals_of(chosen.pipes, quoted_in(home)).filter(set => cents_for(home, set) <= budget.units)
+  for at, outcome in parallel.map(rivals, set => outcome_after(home, set, 100)) {
+    after = outcome else continue
+    points = 100.0 * (real.swing - after.swing) / today.swing
+    if is_harmless(today, after) and points >= 1.0 + rounding {
+      panic("{rivals[at]} is {points} points steadier than {chosen.pipes}")
+    }
+  }
+
+  chosen.outcome != real
+}
+
+fn rivals_of(chosen: [Size], quoted: [Size]) -> List<List<Size>> {
+  if quoted.size <= 10 {
+    var all: List<List<Size>> = [[]]
+    for pipe in quoted { all += all.map(set => set + [pipe]) }
+    return all
+  }
+
+  var kept: List<List<Size>> = [chosen]
+  for dropped in chosen { kept.push(chosen.filter(pipe => pipe != dropped)) }
+  unused = quoted.filter(pipe => not chosen.has(pipe))
+  kept + kept.flat_map(set => unused.map(added => set + [added]))
+}
+
+fn cents_for(home: House, pipes: [Size]) -> Int {
+  pipes.sum(pipe => home.pipes[pipe].quote?.cost.units else panic("it has a quote"))
+}
+
+fn is_harmless(today: Outcome, after: Outcome) -> Bool {
+  after.swing <= today.swing
+    and after.flow >= today.flow
+    and after.scald_chance <= today.scald_chance
+    and (after.hottest <= today.hottest or not after.can_scald)
+}
+
+// Checks what the claim for rule 7 supposes, at every depth.
+pub fn check_guesses(home: House, seed: Int) {
+  today = outcome_after(home, [], 100) else return
+  var rng = random.new(seed), guesser = Guesser.new(home, today), guesses = List<Guess>()
+  for _ in 0..8 {
+    guesses.push(Guess.new(home, quoted_in(home).filter(_ => rng.chance(0.4))))
+  }
+
+  outcomes = parallel.map(guesses, guess => quick_outcome_after(home, today, guess.pipes, 100))
+  for _ in 0..guesser.sample.max_depth() {
+    guesser.deepen(edit guesses, List.filled_by(guesses.size, at => Size(at)))
+    for at, guess in guesses {
+      if outcomes[at] is some(real) and not guess.is_hopeful(real) {
+        panic("{guess.pipes} gives {real}, but its guess was {guess.floor}")
+      }
+    }
+  }
+}
