@@ -8,6 +8,13 @@ import ./mixer { Mixer }
 // A set of running fixtures, where bit i stands for the house's fixture i.
 pub type Combination = u32
 
+// Whether this has each combination of that many fixtures exactly once, and nothing else.
+pub spec fn has_each_once(counted: [Combination], fixture_count: Int) -> Bool {
+  every running: Combination {
+    counted.count_of(running) == Int(running < 1 << fixture_count)
+  }
+}
+
 // The shower is in every combination. The solver gives it a bit that no fixture has.
 pub const shower_bit: Combination = 1 << 31
 

@@ -66,6 +66,8 @@ pub fn Solver.new(network: Network, max_passes: Passes) -> Solver {
 
 // Repeats passes until every lane has settled, or the passes run out.
 pub simd fn Solver.solve(edit self, batch: Batch) {
+  claim every k in 0..lane_count { @combination(k) == batch[k] & ~shower_bit }
+
   @open(batch)
   for _ in 0..@max_passes {
     var shower = @gather_taps()
@@ -79,6 +81,9 @@ pub simd fn Solver.solve(edit self, batch: Batch) {
     if any_moving == 0 { return }
   }
 }
+
+// The fixtures that this lane's flows are for.
+pub fn Solver.combination(self, lane: Int) -> Combination { @running[lane] & ~shower_bit }
 
 pub fn Solver.has_settled(self, lane: Int) -> Bool { @is_moving[lane] == 0 }
 

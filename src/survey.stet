@@ -1,8 +1,9 @@
 // Solves a house for every combination of its fixtures, on all cores.
 import parallel
+import ./gray
 import ./house { Fixture, House, max_fixtures }
 import ./mixer
-import ./network { Combination, Network, shower_cold, shower_hot }
+import ./network { Combination, Network, has_each_once, shower_cold, shower_hot }
 import ./solver { Batch, Passes, Solver, lane_count }
 import ./spray { Comfort, Spray }
 import ./tally { Case, Tally }
@@ -52,7 +53,41 @@ pub proof fn each_combination_comes_once(fixtures: Int, first: u32, second: u32)
   claim (first < (u32(1) << fixtures)) == (combination_at(first) < (u32(1) << fixtures)) by bits
 }
 
+// Where a combination comes in that order.
+spec fn position_of(running: Combination) -> u32 {
+  opaque
+  (gray.position_of(running >> lane_bits) <<% lane_bits) | (running % lane_count)
+}
+
+proof fn position_undoes_combination(position: u32, running: Combination) {
+  claim (combination_at(position) == running) == (position_of(running) == position) by bits
+}
+
+proof fn position_is_in_range(fixtures: Int, running: Combination) {
+  require 0 <= fixtures <= max_fixtures
+  claim (position_of(running) < (u32(1) << fixtures)) == (running < (u32(1) << fixtures)) by bits
+}
+
+// Whether this has just the combinations at these positions, once each.
+spec fn has_range(counted: [Combination], start: Int, end: Int) -> Bool {
+  every running: Combination {
+    counted.count_of(running) == Int(start <= position_of(running) < end)
+  }
+}
+
+proof fn range_grows(counted: [Combination], start: Int, position: u32) {
+  require start <= position, has_range(counted, start, position)
+  claim has_range(counted + [combination_at(position)], start, position + 1)
+
+  prove every running: Combination {
+    (combination_at(position) == running) == (position_of(running) == position)
+  } by {
+    position_undoes_combination(position, running)
+  }
+}
+
 pub fn Survey.tally_all(self) -> Tally {
+  claim has_each_once(result.counted, @home.fixtures.size)
   claim result.settled + result.unsettled == 1 << @home.fixtures.size
 
   count = @combination_count()
@@ -64,15 +99,24 @@ pub fn Survey.tally_all(self) -> Tally {
   var total = Tally.new()
   for at, part in parts {
     invariant total.settled + total.unsettled == min(at * part_size, count)
+    invariant has_range(total.counted, 0, min(at * part_size, count))
 
     total.merge(part)
+  }
+
+  prove every running: Combination { (position_of(running) < count) == (running < count) } by {
+    position_is_in_range(@busy.size, running)
   }
 
   total
 }
 
 fn Survey.tally_range(self, start: Int, end: Int) -> Tally {
-  require start % lane_count == 0, 0 <= start <= end
+  require start % lane_count == 0, 0 <= start <= end <= 1 << max_fixtures
+  claim has_range(result.counted, start, end)
+
+  // A lane gives no figures unless it has settled.
+  claim before Tally.add_settled(_, _) { last Solver.has_settled returned true }
   claim result.settled + result.unsettled == end - start
 
   (in_lanes, shared) = (@busy.first_items(lane_bits), @busy[min(lane_bits, @busy.size)..])
@@ -80,6 +124,7 @@ fn Survey.tally_range(self, start: Int, end: Int) -> Tally {
   var solver = Solver.new(@network, @max_passes), total = Tally.new()
   for first in start..end by lane_count {
     invariant total.settled + total.unsettled == first - start
+    invariant has_range(total.counted, start, first)
 
     var batch: Batch = [0; lane_count]
     for lane in 0..lane_count { batch[lane] = combination_at(u32(first + lane)) }
@@ -89,12 +134,16 @@ fn Survey.tally_range(self, start: Int, end: Int) -> Tally {
     shared_chance = chance_of(shared, batch[0] >> lane_bits)
     for lane in 0..min(lane_count, end - first) {
       invariant total.settled + total.unsettled == first - start + lane
+      invariant has_range(total.counted, start, first + lane)
 
+      running = solver.combination(lane)
+      prove running == combination_at(u32(first + lane))
+      proof range_grows(total.counted, start, u32(first + lane))
       if @spray_in(solver, lane) is some(spray) {
         chance = shared_chance * lane_chances[lane]
-        total.add_settled(Case { running: batch[lane], chance, spray })
+        total.add_settled(Case { running, chance, spray })
       } else {
-        total.add_unsettled()
+        total.add_unsettled(running)
       }
     }
   }

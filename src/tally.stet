@@ -22,7 +22,7 @@ fn Worst.merge(edit self, other: Worst) {
   if other.case is some(case) { @offer(case, other.severity) }
 }
 
-// Every field but `unsettled` is about settled combinations alone.
+// Every field but `unsettled` and `counted` is about settled combinations alone.
 pub type Tally {
   pub readonly settled: Int = 0,
   pub readonly unsettled: Int = 0,
@@ -35,14 +35,20 @@ pub type Tally {
   pub readonly coldest: Worst = Worst {},
   pub readonly weakest: Worst = Worst {},
   pub readonly likeliest_scald: Worst = Worst {},
+  pub readonly counted: ProofOnly<List<Combination>> = proof_only([]),
 }
+  claim @settled + @unsettled == @counted.size
 
 pub fn Tally.new() -> Tally { Tally {} }
 
-pub fn Tally.add_unsettled(edit self) { @unsettled += 1 }
+pub fn Tally.add_unsettled(edit self, running: Combination) {
+  @unsettled += 1
+  @counted = proof_only(@counted + [running])
+}
 
 pub inline fn Tally.add_settled(edit self, case: Case) {
   @settled += 1
+  @counted = proof_only(@counted + [case.running])
   @settled_chance += case.chance
   @average_swing += case.chance * case.spray.swing
   @weakest.offer(case, -F64(case.spray.flow.units))
@@ -63,6 +69,7 @@ pub inline fn Tally.add_settled(edit self, case: Case) {
 pub fn Tally.merge(edit self, other: Tally) {
   @settled += other.settled
   @unsettled += other.unsettled
+  @counted = proof_only(@counted + other.counted)
   @scalding += other.scalding
   @dry += other.dry
   @settled_chance += other.settled_chance

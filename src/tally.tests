@@ -20,7 +20,7 @@ fn cases() -> List<Case> {
 fn tally_of(settled: [Case], unsettled: Int) -> Tally {
   var total = Tally.new()
   for case in settled { total.add_settled(case) }
-  for _ in 0..unsettled { total.add_unsettled() }
+  for _ in 0..unsettled { total.add_unsettled(0) }
   total
 }
 
@@ -37,5 +37,14 @@ test "two parts merge into the whole, wherever it's cut" {
   cut = each(0..=6)
   var total = tally_of(cases()[..cut], 1)
   total.merge(tally_of(cases()[cut..], 2))
-  expect total == tally_of(cases(), 3)
+  expect figures_of(total) == figures_of(tally_of(cases(), 3))
+}
+
+// A Tally has no `==`, since one of its fields is only for proofs.
+fn figures_of(total: Tally) -> (List<Int>, List<F64>, List<Worst>) {
+  (
+    [total.settled, total.unsettled, total.scalding, total.dry],
+    [total.settled_chance, total.scald_chance, total.average_swing],
+    [total.hottest, total.coldest, total.weakest, total.likeliest_scald],
+  )
 }

@@ -33,7 +33,7 @@ pub fn tally_some(study: Survey, sample: [Combination], max_passes: Passes) -> T
         spray = study.comfort.judge(solver.flow(shower_cold, lane), solver.flow(shower_hot, lane))
         total.add_settled(Case { running, chance: chance_of(busy, running), spray })
       } else {
-        total.add_unsettled()
+        total.add_unsettled(running)
       }
     }
   }
