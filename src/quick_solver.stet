@@ -77,6 +77,17 @@ pub type QuickSolver {
   fed_by: [Reach; slot_count] = [Reach {}; slot_count],  // what each junction feeds directly
   used_by: [Reach; 32] = [Reach {}; 32],                 // where each bit's water passes
   open: Reach = Reach {},
+
+  // What was last run, what's shut off, and the error that the last pass left.
+  pub readonly running: ProofOnly<Combination> = proof_only(0),
+  pub readonly idle: ProofOnly<Batch> = proof_only([0; lane_count]),
+  pub readonly error: ProofOnly<Row?> = proof_only(none),
+}
+
+// Whether there's been a pass since the combination changed, and it left every lane within
+// tolerance.
+pub spec fn QuickSolver.has_settled(self) -> Bool {
+  @error is some(error) and every k in 0..lane_count { error[k] <= tolerance }
 }
 
 pub simd fn QuickSolver.new(network: Network) -> QuickSolver {
@@ -128,6 +139,9 @@ pub inline fn QuickSolver.set_tap_drags(edit self, index: Size, drags: Drags) {
 
 // Keeps these fixtures from ever running in each lane, whatever is opened.
 pub fn QuickSolver.shut_off(edit self, fixtures: Batch) {
+  claim @idle == fixtures
+
+  @idle = proof_only(fixtures)
   for index, tap in @network.taps {
     edit state = @taps[index]
     for lane in 0..lane_count {
@@ -138,6 +152,8 @@ pub fn QuickSolver.shut_off(edit self, fixtures: Batch) {
 
 // Runs the shower and just these fixtures.
 pub inline fn QuickSolver.run(edit self, running: Combination) {
+  claim @running == running
+
   var open = Reach {}, left = running | shower_bit
   while left != 0 {
     used = @used_by[left.trailing_zeros()]
@@ -146,6 +162,8 @@ pub inline fn QuickSolver.run(edit self, running: Combination) {
   }
 
   @open = open
+  @running = proof_only(running)
+  @error = proof_only(none)
 }
 
 // A closed tap's flow is out of date.
@@ -154,6 +172,8 @@ pub inline fn QuickSolver.flows(self, tap: Size) -> Row { @taps[tap].flow }
 // Takes one step. Returns each lane's error, which is about the most that any tap's flow is now
 // off by, so long as it's small.
 pub inline fn QuickSolver.pass(edit self) -> Row {
+  claim identical(@error, result)
+
   route = @used_by[shower_bit.trailing_zeros()].junctions
   aside = @open.junctions & ~route
   each_backward(aside, index => {
@@ -191,6 +211,7 @@ pub inline fn QuickSolver.pass(edit self) -> Row {
     @taps[index].move(@drop_at(@junction_of_tap[index]), edit error)
   })
 
+  @error = proof_only(error)
   error
 }
 

@@ -62,13 +62,13 @@ test "every combination is counted once, however the work is cut" {
 }
 
 test "there are no totals if a combination runs out of passes" {
-  expect totals(three_baths(), [[3]], each(1, 2, 3)) == [none]
+  expect totals(three_baths(), [[3]], each(1, 2, 3)) is [none]
 }
 
 test "a set that chokes the shower has no totals, and the one beside it does" {
   var home = large_house(min_fixtures)
   home.pipes[0].quote = Quote { bore: 2.0, cost: 100 }
   home.pipes[0].length = 200.0
-  expect totals(home, [[0]], max_passes) == [none]
+  expect totals(home, [[0]], max_passes) is [none]
   expect_to_match_survey(home, [[0], [1]])
 }
