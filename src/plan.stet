@@ -7,7 +7,7 @@ import ./guess { Guess, Guesser, hides_nothing }
 import ./house { Budget, House, Money }
 import ./replacement {
   Outcome, Replacement, bill, cost_of, has_each_quote_once, is_improvement, is_point_ahead,
-  objection, quick_outcome_after,
+  is_solved_in_full, objection, quick_totals_for, quick_outcome_after,
 }
 import ./scout
 import ./sets { PipeSet, has_no_repeats }
@@ -48,6 +48,14 @@ pub fn best_within(
   // Those figures come from solving every combination, and not from an estimate.
   claim result.pipes.is_empty()
     or identical(quick_outcome_after(home, today, result.pipes, max_passes), result.outcome)
+  claim result.pipes.is_empty()
+    or is_solved_in_full(
+      result.outcome,
+      home,
+      result.pipes,
+      quick_totals_for(home, today, result.pipes, max_passes),
+      max_passes,
+    )
 
   // So long as no set is really better than the guess that was made at it, no rival that's
   // affordable and harmless is a whole point steadier.

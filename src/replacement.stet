@@ -1,7 +1,8 @@
 // What replacing pipes would do for the shower, and which single pipes are the best value.
 import parallel
 import ./house { House, Money, Price }
-import ./quick_survey { Totals }
+import ./network { has_each_once }
+import ./quick_survey { Totals, are_for_each }
 import ./solver { Passes }
 import ./spray { Tenths, to_tenths }
 import ./survey { Survey }
@@ -40,6 +41,12 @@ pub fn Outcome.of(study: Survey, total: Tally) -> Outcome? {
 // The shower's valves are set afresh for the new pipes. Returns none if the shower would be dry by
 // itself, or a combination doesn't settle.
 pub fn outcome_after(home: House, replaced: [Size], max_passes: Passes) -> Outcome? {
+  claim if result is not none and Survey.new(renewed(home, replaced), max_passes) is some(study) {
+    if study.tally_all() returns total {
+      total.unsettled == 0 and has_each_once(total.counted, home.fixtures.size)
+    }
+  }
+
   study = try Survey.new(renewed(home, replaced), max_passes)
   Outcome.of(study, study.tally_all())
 }
@@ -56,10 +63,63 @@ pub fn quick_outcome_after(
   max_passes: Passes,
   need: Need = :every_digit,
 ) -> Outcome? {
+  claim is_solved_in_full(
+    result,
+    home,
+    replaced,
+    quick_totals_for(home, today, replaced, max_passes, need),
+    max_passes,
+  )
+
   quick_outcomes_after(home, today, [replaced], max_passes, need)[0]
 }
 
-// The same for several sets, which is quicker if those that are alike come together.
+// Whether these are the first solver's figures for this set, or else are read from totals that
+// count each combination once with this set fitted.
+pub spec fn is_solved_in_full(
+  outcome: Outcome?,
+  home: House,
+  set: [Size],
+  found: Totals?,
+  max_passes: Passes,
+) -> Bool {
+  identical(outcome, outcome_after(home, set, max_passes))
+    or (found is some(totals)
+      and totals.are_for(home, set)
+      and identical(outcome, outcome_from(home, totals, 0.0)))
+}
+
+// What `quick_outcome_after` gets from the quick solver.
+pub fn quick_totals_for(
+  home: House,
+  today: Outcome,
+  set: [Size],
+  max_passes: Passes,
+  need: Need = :every_digit,
+) -> Totals? {
+  quick_totals(home, today, [set], max_passes, need)[0]
+}
+
+// Has none for each set if this house is better left to the first solver.
+fn quick_totals(
+  home: House,
+  today: Outcome,
+  sets: [[Size]],
+  max_passes: Passes,
+  need: Need,
+) -> List<Totals?> {
+  claim are_for_each(result, home, sets)
+
+  if home.fixtures.size >= min_fixtures_for_quick
+      and Passes.of(max_passes / passes_per_quick_pass) is some(passes)
+      and (need is :objection or quick_survey.noise_in(home) < max_noise * today.swing) {
+    return quick_survey.totals(home, sets, passes)
+  }
+
+  List.filled(sets.size, none)
+}
+
+// Judges several sets at once, which is quicker if those that are alike come together.
 fn quick_outcomes_after(
   home: House,
   today: Outcome,
@@ -67,13 +127,17 @@ fn quick_outcomes_after(
   max_passes: Passes,
   need: Need,
 ) -> List<Outcome?> {
-  var found = List<Totals?>.filled(sets.size, none)
-  if home.fixtures.size >= min_fixtures_for_quick
-      and Passes.of(max_passes / passes_per_quick_pass) is some(passes)
-      and (need is :objection or quick_survey.noise_in(home) < max_noise * today.swing) {
-    found = quick_survey.totals(home, sets, passes)
+  claim result.size == sets.size and every at, set in sets {
+    is_solved_in_full(
+      result[at],
+      home,
+      set,
+      quick_totals(home, today, sets, max_passes, need)[at],
+      max_passes,
+    )
   }
 
+  found = quick_totals(home, today, sets, max_passes, need)
   costs = sets.map(set => cost_of(home, set))
   parallel.filled_by(sets.size, at => {
     if found[at] is some(totals) {
@@ -141,6 +205,8 @@ fn round_alike(one: F64, other: F64, places: Int) -> Bool {
 }
 
 pub fn renewed(home: House, replaced: [Size]) -> House {
+  claim identical(result.fixtures, home.fixtures)
+
   var after = copy home
   for position in replaced { after.pipes[position] = home.pipes[position].renewed() }
   after
@@ -254,8 +320,12 @@ pub spec fn has_each_quote_once(home: House, rows: [Replacement]) -> Bool {
 // Those that are worth replacing come first, with the best value at the top.
 pub fn rank(home: House, today: Outcome, max_passes: Passes) -> List<Replacement> {
   claim has_each_quote_once(home, result)
-  claim every each in result {
-    any solved in each_by_itself(home, today, max_passes) { identical(each, solved) }
+
+  // A row's figures are those of its own pipe.
+  claim every row in result {
+    any found in totals_of_each_pipe(home, today, max_passes) {
+      is_solved_in_full(row.outcome, home, [row.pipe], found, max_passes)
+    }
   }
 
   var ranking = each_by_itself(home, today, max_passes)
@@ -267,8 +337,33 @@ pub fn rank(home: House, today: Outcome, max_passes: Passes) -> List<Replacement
   ranking
 }
 
-// The pipes that are off the shower's route come first, since they solve best together.
 fn each_by_itself(home: House, today: Outcome, max_passes: Passes) -> List<Replacement> {
+  claim has_each_quote_once(home, result)
+  claim result.size == totals_of_each_pipe(home, today, max_passes).size
+    and every at, row in result {
+      is_solved_in_full(
+        row.outcome,
+        home,
+        [row.pipe],
+        totals_of_each_pipe(home, today, max_passes)[at],
+        max_passes,
+      )
+    }
+
+  rows = unsolved_rows(home)
+  sets = rows.map(row => [row.pipe])
+  outcomes = quick_outcomes_after(home, today, sets.map(set => set[..]), max_passes, :every_digit)
+  List.filled_by(rows.size, at => Replacement { ..rows[at], outcome: outcomes[at] })
+}
+
+// What the ranking gets from the quick solver.
+fn totals_of_each_pipe(home: House, today: Outcome, max_passes: Passes) -> List<Totals?> {
+  sets = unsolved_rows(home).map(row => [row.pipe])
+  quick_totals(home, today, sets.map(set => set[..]), max_passes, :every_digit)
+}
+
+// The pipes that are off the shower's route come first, since they solve best together.
+fn unsolved_rows(home: House) -> List<Replacement> {
   claim has_each_quote_once(home, result)
 
   var rows = List<Replacement>()
@@ -291,7 +386,5 @@ fn each_by_itself(home: House, today: Outcome, max_passes: Passes) -> List<Repla
 
   route = home.shower_route()
   rows.sort_by(row => route.has(row.pipe))
-  sets = rows.map(row => [row.pipe])
-  outcomes = quick_outcomes_after(home, today, sets.map(set => set[..]), max_passes, :every_digit)
-  List.filled_by(rows.size, at => Replacement { ..rows[at], outcome: outcomes[at] })
+  rows
 }

@@ -27,6 +27,8 @@ pub type Survey {
 
 // Returns none if the shower is dry even by itself.
 pub fn Survey.new(home: House, max_passes: Passes) -> Survey? {
+  claim if result is some(study) { identical(study.home, home) }
+
   setting = try mixer.adjust(home)
   Survey {
     home,

@@ -37,7 +37,7 @@ pub type Tally {
   pub readonly likeliest_scald: Worst = Worst {},
   pub readonly counted: ProofOnly<List<Combination>> = proof_only([]),
 }
-  claim @settled + @unsettled == @counted.size
+  claim @unsettled >= 0 and @settled + @unsettled == @counted.size
 
 pub fn Tally.new() -> Tally { Tally {} }
 
