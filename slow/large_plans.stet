@@ -1,12 +1,12 @@
-// Checks plans and guesses in many houses that are large enough for the quick solver to judge the
-// replacements. It takes over a minute on four cores:
+// Checks plans, guesses and the allowance for rounding in many houses that are large enough for the
+// quick solver to judge the replacements. It takes about three minutes on four cores:
 //
 //     stet build slow/large_plans.stet -o tmp/large_plans && tmp/large_plans
 import random
 import /src/house { Budget, Money }
 import /test/drawn
 import /test/random_houses { Style, random_house }
-import /test/rivals { check_guesses, check_plan, with_quotes }
+import /test/rivals { check_allowance, check_guesses, check_plan, with_quotes }
 
 fn main() {
   var from_quick = 0
@@ -30,6 +30,11 @@ fn main() {
     Log.line("guesses, seed {seed}")
     fixture_count = if seed % 50 == 0 { 20 } else { 10 + seed % 8 }
     check_guesses(random_house(seed, Style.all[seed % 3], fixture_count), seed)
+  }
+
+  for seed in 0..9000 {
+    Log.line("allowance, seed {seed}")
+    check_allowance(random_house(seed, Style.all[seed % 3], 14 + seed % 2), seed)
   }
 
   Console.print("All passed, and {from_quick} of 240 plans came from the quick solver.")

@@ -26,11 +26,13 @@ pub type Gauge {
 }
 
 // Each lane's figures, with every combination counted by its chance. A borderline one is so near to
-// scalding or to running dry that rounding could decide it.
+// scalding or to running dry that rounding could decide it. `brink_share` is the highest hot share
+// among those that are so near to running dry, since they may count as the hottest or not at all.
 pub data Sums {
   swing: [F64; lane_count] = [0.0; lane_count],
   scald_chance: [F64; lane_count] = [0.0; lane_count],
   borderline_chance: [F64; lane_count] = [0.0; lane_count],
+  brink_share: Row = zeros,
 }
 
 pub fn Gauge.new(network: Network, comfort: Comfort) -> Gauge {
@@ -112,6 +114,12 @@ pub inline fn Gauge.add(self, cold: Row, hot: Row, chance: F64, edit sums: Sums)
       } else {
         chance
       }
+    }
+
+    for k in 0..lane_count {
+      flow = cold[k] + hot[k]
+      share = if (flow - trickle).abs() <= 2.0 * @flow_noise { hot[k] / flow } else { 0.0 }
+      sums.brink_share[k] = if share > sums.brink_share[k] { share } else { sums.brink_share[k] }
     }
   }
 

@@ -30,3 +30,9 @@ test "a spray within rounding of a scald or a trickle is borderline" {
   expect sums_for(gauge, 0.0, each(0.49999, 0.50001)).borderline_chance[0] == 0.5
   expect sums_for(gauge, 3.21, each(6.789, 6.791)).borderline_chance[0] == 0.0
 }
+
+test "a spray that's all but dry is kept as one that could be the hottest" {
+  (gauge, _) = example()
+  expect sums_for(gauge, 0.0, each(0.49999, 0.50001)).brink_share[0] == 1.0
+  expect sums_for(gauge, 0.0, each(0.0, 0.49, 0.51)).brink_share[0] == 0.0
+}

@@ -40,7 +40,7 @@ test "a set is never better than its guess, at any depth" (seed: u32, style: Sty
 
 test "nor is it in a large house" (seed: u32, style: Style, size: u8) {
   set_time_limit(120s)
-  rivals.check_guesses(random_house(seed, style, 10 + size % 6), seed)
+  expect rivals.check_guesses(random_house(seed, style, 10 + size % 6), seed) succeeds
 }
 
 test "a full guess is what the plain estimate gives" {

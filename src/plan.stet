@@ -6,8 +6,9 @@ import parallel
 import ./guess { Guess, Guesser, hides_nothing }
 import ./house { Budget, House, Money }
 import ./replacement {
-  Outcome, Replacement, bill, cost_of, has_each_quote_once, is_improvement, is_point_ahead,
-  is_solved_in_full, objection, quick_totals_for, quick_outcome_after,
+  Outcome, Replacement, bill, cost_of, has_each_quote_once, is_allowed_for, is_improvement,
+  is_point_ahead, is_solved_in_full, objection, outcome_after, quick_totals_for,
+  quick_outcome_after,
 }
 import ./scout
 import ./sets { PipeSet, has_no_repeats }
@@ -56,6 +57,14 @@ pub fn best_within(
       quick_totals_for(home, today, result.pipes, max_passes),
       max_passes,
     )
+
+  // So long as the allowance for rounding holds, the first solver finds no harm in the plan either.
+  claim if not result.pipes.is_empty()
+      and outcome_after(home, result.pipes, max_passes) is some(first) {
+    if is_allowed_for(first, home, quick_totals_for(home, today, result.pipes, max_passes)) {
+      is_improvement(today, first)
+    }
+  }
 
   // So long as no set is really better than the guess that was made at it, no rival that's
   // affordable and harmless is a whole point steadier.

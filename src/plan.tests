@@ -2,7 +2,7 @@ import random
 import /test/drawn
 import /test/random_houses { Style, random_house }
 import /test/rivals
-import ./replacement { gain, outcome_after, rank }
+import ./replacement { gain, rank }
 import ./samples { large_house, old_house, three_baths, two_baths }
 
 fn today_in(home: House) -> Outcome { outcome_after(home, [], 100) else panic("this settles") }

@@ -44,9 +44,11 @@ const patience = 16
 
 // `flow` is what the shower gives by itself. Nothing is rounded. What survey.stet finds is usually
 // within `borderline_chance` of this scald chance, and within `noise` of this swing.
+// `hottest_at_brink` is that of the sprays that are within rounding of running dry.
 pub data Totals {
   flow: F64,
   hottest: F64,
+  hottest_at_brink: F64 = 0.0,
   scald_chance: F64 = 0.0,
   borderline_chance: F64 = 0.0,
   swing: F64 = 0.0,
@@ -236,6 +238,8 @@ fn Layout.add_up(
 
       lane = first_lane + own
       prove own_of(u32(lane), @own_bits) == own by { lane_has_own(first_lane, own, @own_bits) }
+      all.hottest_at_brink =
+        max(all.hottest_at_brink, @gauge.temperature(part.sums.brink_share[lane]))
       all.add_lane(part, lane, proof_only(@by_lane[lane]), chance)
     }
   }

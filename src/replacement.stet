@@ -4,7 +4,7 @@ import ./house { House, Money, Price }
 import ./network { has_each_once }
 import ./quick_survey { Totals, are_for_each }
 import ./solver { Passes }
-import ./spray { Tenths, to_tenths }
+import ./spray { Tenths, degrees_for_all_flow, to_tenths }
 import ./survey { Survey }
 import ./tally { Tally }
 
@@ -20,6 +20,12 @@ const passes_per_quick_pass = 4
 
 // If rounding can move the swing by more than this share of it, most digits would be close calls.
 const max_noise = 1.0e-4
+
+// A printed digit only gets one `noise` of room, or most rows would be close calls. But a set isn't
+// called worth paying for unless it would be with this much more swing, in `noise`s, and this many
+// more degrees at its hottest. In 48,000 random sets, the gaps were at most 137 and about 0.1.
+const safe_noises = 200.0
+const safe_degrees = 0.3
 
 // How a shower behaves over all combinations. `flow` is what it gives by itself.
 pub data Outcome { flow: Tenths, hottest: Tenths, scald_chance: F64, can_scald: Bool, swing: F64 }
@@ -71,6 +77,17 @@ pub fn quick_outcome_after(
     max_passes,
   )
 
+  claim if need is :every_digit {
+    is_confirmed(
+      result,
+      home,
+      today,
+      replaced,
+      quick_totals_for(home, today, replaced, max_passes, need),
+      max_passes,
+    )
+  }
+
   quick_outcomes_after(home, today, [replaced], max_passes, need)[0]
 }
 
@@ -87,6 +104,23 @@ pub spec fn is_solved_in_full(
     or (found is some(totals)
       and totals.are_for(home, set)
       and identical(outcome, outcome_from(home, totals, 0.0)))
+}
+
+// If these figures call a set an improvement, so do the first solver's, so long as the allowance
+// for rounding holds.
+pub spec fn is_confirmed(
+  outcome: Outcome?,
+  home: House,
+  today: Outcome,
+  set: [Size],
+  found: Totals?,
+  max_passes: Passes,
+) -> Bool {
+  if outcome is some(after) and is_improvement(today, after) and not today.is_steady() {
+    if outcome_after(home, set, max_passes) is some(first) and is_allowed_for(first, home, found) {
+      is_improvement(today, first)
+    }
+  }
 }
 
 // What `quick_outcome_after` gets from the quick solver.
@@ -137,18 +171,34 @@ fn quick_outcomes_after(
     )
   }
 
+  claim if need is :every_digit {
+    every at, set in sets {
+      is_confirmed(
+        result[at],
+        home,
+        today,
+        set,
+        quick_totals(home, today, sets, max_passes, need)[at],
+        max_passes,
+      )
+    }
+  }
+
   found = quick_totals(home, today, sets, max_passes, need)
   costs = sets.map(set => cost_of(home, set))
   parallel.filled_by(sets.size, at => {
     if found[at] is some(totals) {
       (low, high) = (outcome_from(home, totals, -1.0), outcome_from(home, totals, 1.0))
+      best = outcome_from(home, totals, 0.0)
       is_plain = match need {
         :objection => objection(today, low) == objection(today, high)
-        :every_digit =>
-          read_alike(today, low, high, costs[at]) and has_own_place(today, found, costs, at)
+        :every_digit => read_alike(today, low, high, costs[at])
+          and has_own_place(today, found, costs, at)
+          and (objection(today, best) is not none
+            or objection(today, worst_case(home, totals)) is none)
       }
 
-      if is_plain { return outcome_from(home, totals, 0.0) }
+      if is_plain { return best }
     }
 
     outcome_after(home, sets[at], max_passes)
@@ -158,7 +208,8 @@ fn quick_outcomes_after(
 // `lean` is -1 for the least that the figures could be, 0 for their best values, and 1 for the
 // most. Rounding counts for far more in one weak spray than it does in an average.
 fn outcome_from(home: House, totals: Totals, lean: F64) -> Outcome {
-  hottest = to_tenths(max(totals.hottest + lean * 100.0 * totals.noise, 0.0))
+  at_brink = if lean > 0.0 { totals.hottest_at_brink } else { 0.0 }
+  hottest = to_tenths(max(totals.hottest + lean * 100.0 * totals.noise, at_brink))
 
   // The same chances add up a little differently in another order.
   scald_doubt = totals.borderline_chance + 1.0e-12 * totals.scald_chance
@@ -169,6 +220,34 @@ fn outcome_from(home: House, totals: Totals, lean: F64) -> Outcome {
     can_scald: F64(hottest.units) >= 10.0 * home.shower.scald_temperature,
     swing: totals.swing + lean * totals.noise,
   }
+}
+
+// The worst that the first solver could make of a set with these totals. A borderline spray may
+// really be dry, which is as far as any spray can swing.
+pub fn worst_case(home: House, totals: Totals) -> Outcome {
+  high = outcome_from(home, totals, 1.0)
+  warmest = max(totals.hottest, totals.hottest_at_brink) + safe_degrees + safe_noises * totals.noise
+  hottest = to_tenths(min(warmest, home.hot_temperature))
+  widest_swing = home.hot_temperature - home.supply.temperature + degrees_for_all_flow
+  Outcome {
+    flow: to_tenths(totals.flow - 1.0e-9),
+    hottest,
+    scald_chance: high.scald_chance,
+    can_scald: F64(hottest.units) >= 10.0 * home.shower.scald_temperature,
+    swing: totals.swing + safe_noises * totals.noise + widest_swing * totals.borderline_chance,
+  }
+}
+
+// Whether the first solver's figures are no worse than the quick one's totals allow for. That rests
+// on floating point, so it's only tested, and the claims for rule 5 suppose it.
+pub fn is_allowed_for(first: Outcome, home: House, found: Totals?) -> Bool {
+  worst = worst_case(home, found else return true)
+  first.swing.is_finite()
+    and first.swing <= worst.swing
+    and first.flow >= worst.flow
+    and first.scald_chance <= worst.scald_chance
+    and first.hottest <= worst.hottest
+    and (worst.can_scald or not first.can_scald)
 }
 
 // Whether the report would say the same of both outcomes, and of any between them.
@@ -254,7 +333,10 @@ pub spec fn is_point_ahead(today: Outcome, one: Outcome, other: Outcome) -> Bool
 
 // Rounding never turns this round.
 pub proof fn less_swing_gains_more(today: Outcome, one: Outcome, other: Outcome) {
+  about percent_steadier(today, one), percent_steadier(today, other)
+
   require today.swing > 0.0, one.swing.is_finite(), one.swing <= other.swing < today.swing
+
   claim percent_steadier(today, one) >= percent_steadier(today, other)
 
   prove other.swing.is_finite()
@@ -321,10 +403,11 @@ pub spec fn has_each_quote_once(home: House, rows: [Replacement]) -> Bool {
 pub fn rank(home: House, today: Outcome, max_passes: Passes) -> List<Replacement> {
   claim has_each_quote_once(home, result)
 
-  // A row's figures are those of its own pipe.
+  // A row's figures are those of its own pipe, and rounding doesn't pass harm off as help.
   claim every row in result {
     any found in totals_of_each_pipe(home, today, max_passes) {
       is_solved_in_full(row.outcome, home, [row.pipe], found, max_passes)
+        and is_confirmed(row.outcome, home, today, [row.pipe], found, max_passes)
     }
   }
 
@@ -349,6 +432,17 @@ fn each_by_itself(home: House, today: Outcome, max_passes: Passes) -> List<Repla
         max_passes,
       )
     }
+
+  claim every at, row in result {
+    is_confirmed(
+      row.outcome,
+      home,
+      today,
+      [row.pipe],
+      totals_of_each_pipe(home, today, max_passes)[at],
+      max_passes,
+    )
+  }
 
   rows = unsolved_rows(home)
   sets = rows.map(row => [row.pipe])

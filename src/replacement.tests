@@ -1,4 +1,5 @@
-import /test/random_houses { random_house }
+import /test/random_houses { Style, random_house }
+import /test/rivals
 import ./house_file
 import ./report
 import ./samples { bare_house_with, large_house, old_house, old_house_text }
@@ -59,6 +60,29 @@ test "so do a random house's" (seed: u32, is_weak: Bool) {
   home = random_house(seed, if is_weak { :weak } else { :ordinary }, min_fixtures_for_quick)
   if home.pipes.find_where(pipe => pipe.quote is not none) is some(pipe) {
     expect_same_words(home, pipe)
+  }
+}
+
+test "the first solver's figures are within the allowance for rounding" (seed: u32, style: Style) {
+  set_time_limit(120s)
+  expect rivals.check_allowance(random_house(seed, style, min_fixtures_for_quick), seed) succeeds
+}
+
+// The first has a scalding spray of just half a liter, which the quick solver took for dry. In the
+// second, its hottest spray was a little too cool. In the last, its swing was six noises out.
+test "so they are in the houses where the solvers have differed most" {
+  set_time_limit(120s)
+  (seed, style) = each((2262, Style.wild), (2430, Style.weak), (1324, Style.weak))
+  expect rivals.check_allowance(random_house(seed, style, min_fixtures_for_quick), seed) succeeds
+}
+
+test "a set that only just helps goes to the first solver" {
+  set_time_limit(120s)
+  home = large_house(min_fixtures_for_quick)
+  real = outcome_after(home, [4], 100) else panic("this settles")
+  for (points, is_close) in [(1.03, true), (5.03, false)] {
+    today = Outcome { ..real, swing: real.swing / (1.0 - points / 100.0), scald_chance: 0.9 }
+    expect (quick_outcome_after(home, today, [4], 100) == real) == is_close
   }
 }
 

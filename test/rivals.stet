@@ -1,15 +1,19 @@
-// Sets a plan beside its rivals, which the first solver solves, and guesses beside their sets. Each
-// check panics if it fails. The tests use them on a few large houses, and slow/large_plans.stet on
-// many.
+// Sets a plan beside its rivals, guesses beside their sets, and the quick solver beside the first.
+// The tests make these checks in a few large houses, and slow/large_plans.stet makes them in many.
 import parallel
 import random
 import /src/guess { Guess, Guesser }
 import /src/house { Budget, House }
 import /src/plan
-import /src/replacement { Outcome, outcome_after, quick_outcome_after, rank }
+import /src/quick_survey
+import /src/replacement {
+  Outcome, is_allowed_for, outcome_after, quick_outcome_after, rank, worst_case,
+}
 
 // The two solvers' gains may differ by this many points.
 const rounding = 0.02
+
+pub data Broken { why: Text }
 
 // Keeps the quotes on the shower's route for as long as it can.
 pub fn with_quotes(take home: House, count: Size, edit rng: random.Rng) -> House {
@@ -30,9 +34,9 @@ pub fn check_plan(home: House, budget: Budget) -> Bool {
   today = outcome_after(home, [], 100) else panic("an ordinary house settles")
   if today.is_steady() { return false }
   chosen = plan.best_within(home, today, rank(home, today, 100), budget, 100)
-  real = outcome_after(home, chosen.pipes, 100) else panic("the plan doesn't settle")
+  real = outcome_after(home, chosen.pipes, 100) else fail Broken { why: "the plan doesn't settle" }
   if cents_for(home, chosen.pipes) > budget.units or not is_harmless(today, real) {
-    panic("{chosen.pipes} is too dear, or does harm")
+    fail Broken { why: "{chosen.pipes} is too dear, or does harm" }
   }
 
   rivals =
@@ -41,7 +45,7 @@ pub fn check_plan(home: House, budget: Budget) -> Bool {
     after = outcome else continue
     points = 100.0 * (real.swing - after.swing) / today.swing
     if is_harmless(today, after) and points >= 1.0 + rounding {
-      panic("{rivals[at]} is {points} points steadier than {chosen.pipes}")
+      fail Broken { why: "{rivals[at]} is {points} points steadier than {chosen.pipes}" }
     }
   }
 
@@ -85,7 +89,21 @@ pub fn check_guesses(home: House, seed: Int) {
     guesser.deepen(edit guesses, List.filled_by(guesses.size, at => Size(at)))
     for at, guess in guesses {
       if outcomes[at] is some(real) and not guess.is_hopeful(real) {
-        panic("{guess.pipes} gives {real}, but its guess was {guess.floor}")
+        fail Broken { why: "{guess.pipes} gives {real}, but its guess was {guess.floor}" }
+      }
+    }
+  }
+}
+
+// Checks what the claims for rule 5 suppose, for each quote and for two sets of them.
+pub fn check_allowance(home: House, seed: Int) {
+  var rng = random.new(seed), sets = quoted_in(home).map(pipe => List.filled(1, pipe))
+  for _ in 0..2 { sets.push(quoted_in(home).filter(_ => rng.chance(0.5))) }
+  for at, found in quick_survey.totals(home, sets.map(set => set[..]), 25) {
+    first = outcome_after(home, sets[at], 100) else continue
+    if found is some(totals) and not is_allowed_for(first, home, totals) {
+      fail Broken {
+        why: "{sets[at]} gives {first}, but the allowance was {worst_case(home, totals)}",
       }
     }
   }
