@@ -26,13 +26,15 @@ const benefit_of_doubt = 0.4
 const draws_per_job = 256
 
 // `depth` is the number of layers that `floor` has counted. `is_ruled_out` means that solving
-// every combination has found something against the set.
+// every combination has found something against the set. `is_solved` is for the shortlist,
+// and saves it looking the set up.
 pub type Guess {
   pub readonly pipes: PipeSet,
   pub readonly cost: Money,
   pub readonly floor: Outcome,
   pub readonly depth: u8,
   pub is_ruled_out: Bool,
+  pub is_solved: Bool = false,
 }
   claim has_no_repeats(@pipes)
 

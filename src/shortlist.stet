@@ -5,7 +5,7 @@
 // point steadier than the last one taken. So nobody opens a wall for a sliver. A set whose guess
 // isn't that steady can't be taken. And one that's a point steadier than every cheaper guess is
 // taken whatever came before it, so nothing cheaper has to be solved.
-import ./guess { Guess, Guesser }
+import ./guess { Guess, Guesser, are_same_sets }
 import ./plan { Plan }
 import ./quick_solver { lane_count }
 import ./replacement { Outcome, gain, is_point_ahead, is_point_steadier }
@@ -55,7 +55,12 @@ pub fn Shortlist.add(edit self, edit guesser: Guesser, take more: List<Guess>) {
   guesser.sharpen(edit @guesses)
 }
 
-pub fn Shortlist.record(edit self, pipes: PipeSet, take attempt: Plan?) { @solved[pipes] = attempt }
+pub fn Shortlist.record(edit self, pipes: PipeSet, take attempt: Plan?) {
+  claim are_same_sets(@guesses, old @guesses)
+
+  for edit guess in @guesses { guess.is_solved |= guess.pipes == pipes }
+  @solved[pipes] = attempt
+}
 
 // Deepens guesses until some sets have to be solved, or those that have been decide the plan.
 pub fn Shortlist.next_step(edit self, edit guesser: Guesser) -> Step {
@@ -73,38 +78,30 @@ pub fn Shortlist.next_step(edit self, edit guesser: Guesser) -> Step {
     @offers(best) and every guess in @guesses { @rules_out(guess, best.outcome) }
   }
 
-  max_depth = guesser.sample.max_depth()
   loop {
     invariant every pipes: PipeSet {
       if lists(old @guesses, pipes) { lists(@guesses, pipes) }
     }
 
     @guesses.sort_by(guess => {
-      hope = best_case(@today, @solved, guess, max_depth) else guess.floor
+      hope = best_case(@today, @solved, guess) else guess.floor
       (guess.cost, hope.swing, guess.pipes[..])
     })
 
     Review { open, best } = @review(guesser)
     least_depth = open.map(at => @guesses[at].depth).min() else return :choose(best)
-    if least_depth == max_depth { return :solve(open.map(at => @guesses[at].pipes)) }
+    if least_depth == guesser.sample.max_depth() {
+      return :solve(open.map(at => @guesses[at].pipes))
+    }
 
     due = open.filter(at => @guesses[at].depth == least_depth)
     guesser.deepen(edit @guesses, @with_spare_lanes_filled(due))
   }
 }
 
-// A set's real figures, or its guess until it's solved. Returns none if it's sure not to help. Only
-// the deepest guesses are ever solved, which saves looking up the rest.
-fn best_case(
-  today: Outcome,
-  solved: Map<PipeSet, Plan?>,
-  guess: Guess,
-  max_depth: Size,
-) -> Outcome? {
-  if guess.depth == max_depth and solved.get(guess.pipes) is some(attempt) {
-    return attempt?.outcome
-  }
-
+// A set's real figures, or its guess until it's solved. Returns none if it's sure not to help.
+fn best_case(today: Outcome, solved: Map<PipeSet, Plan?>, guess: Guess) -> Outcome? {
+  if guess.is_solved and solved.get(guess.pipes) is some(attempt) { return attempt?.outcome }
   if guess.seems_helpful(today) { guess.floor } else { none }
 }
 
@@ -128,28 +125,27 @@ fn Shortlist.review(self, guesser: Guesser) -> Review {
     every guess in @guesses { @rules_out(guess, result.best.outcome) }
   }
 
-  max_depth = guesser.sample.max_depth()
   var open = List<Size>(), passed_over = List<Size>(), taken = @today, steadiest = @today
   var best = Plan { pipes: [], cost: 0, outcome: @today }
   for at, guess in @guesses {
     invariant @offers(best)
     invariant if open.is_empty() { identical(taken, best.outcome) }
     invariant every cheaper in @guesses[..at] {
-      if best_case(@today, @solved, cheaper, max_depth) is some(hope) {
+      if best_case(@today, @solved, cheaper) is some(hope) {
         not gain(@today, hope) > gain(@today, steadiest)
       }
     }
 
     invariant if open.is_empty() {
       every cheaper in @guesses[..at] {
-        if best_case(@today, @solved, cheaper, max_depth) is some(hope) {
+        if best_case(@today, @solved, cheaper) is some(hope) {
           not is_point_ahead(@today, hope, taken)
         }
       }
     }
 
-    hope = best_case(@today, @solved, guess, max_depth) else continue
-    solved = if guess.depth == max_depth { @solved.get(guess.pipes) else none } else { none }
+    hope = best_case(@today, @solved, guess) else continue
+    solved = if guess.is_solved { @solved.get(guess.pipes) else none } else { none }
     if is_point_steadier(@today, hope, taken) {
       // A shallow guess is too hopeful to stand in the way of dearer sets.
       if solved is not none or guesser.is_full(guess) {
@@ -165,7 +161,7 @@ fn Shortlist.review(self, guesser: Guesser) -> Review {
       }
 
       if solved is some(plan) { best = plan } else { open.push(at) }
-    } else if solved is none and guess.depth < max_depth {
+    } else if solved is none and guess.depth < guesser.sample.max_depth() {
       passed_over.push(at)
     }
 
