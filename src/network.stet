@@ -44,17 +44,28 @@ pub data Tap {
 // The first junction is the supply, whose pressure is steady.
 pub data Network { junctions: List<Junction>, taps: List<Tap>, shower_head: Drag }
 
+// Whether each junction comes after the one that feeds it.
+pub spec fn Network.is_tree(self) -> Bool {
+  every at in 1..@junctions.size { @junctions[at].upstream < at }
+}
+
 // How water gets to the end of a pipe.
 data Approach { junction: Size = 0, from_junction: Loss = Loss {}, from_supply: Loss = Loss {} }
 
 data Opening { bit: Combination, pipe: Size, height: F64, loss: Loss }
 
 pub fn Network.new(house: House, setting: Mixer) -> Network {
+  claim result.is_tree()
+
   openings = openings_of(house, setting)
   branch_counts = count_branches(house, openings)
   var junctions: List<Junction> = [Junction { upstream: 0, drag: drag_of(Loss {}) }]
   var approaches = List<Approach>()
   for position, pipe in house.pipes {
+    invariant junctions.size > 0
+      and every approach in approaches { approach.junction < junctions.size }
+    invariant every at in 1..junctions.size { junctions[at].upstream < at }
+
     before = if pipe.feed is some(feed) { approaches[feed] } else { Approach {} }
     loss = pipe.loss()
     from_junction = before.from_junction.plus(loss)

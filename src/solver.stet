@@ -4,6 +4,8 @@
 // in balance after every pass. A pass is one step of Newton's method: it replaces each loss by its
 // tangent at the present flow, and solves that linear network exactly, in one sweep from the taps
 // in to the supply and one back out.
+part proofs/solver
+
 import ./network { Combination, Drag, Network, Tap, shower_bit, shower_cold, shower_hot }
 
 pub const lane_count = 16
@@ -45,8 +47,11 @@ pub type Solver {
   open_taps: List<Size>,  // Each of these is open in at least one lane.
   is_moving: [u32; lane_count],
 }
+  claim @network.is_tree() and @loads.size == @network.junctions.size
 
 pub fn Solver.new(network: Network, max_passes: Passes) -> Solver {
+  proved require network.is_tree()
+
   count = network.junctions.size
   Solver {
     network,
@@ -70,8 +75,7 @@ pub simd fn Solver.solve(edit self, batch: Batch) {
 
   @open(batch)
   for _ in 0..@max_passes {
-    var shower = @gather_taps()
-    @sweep_inward(edit shower)
+    shower = @gather()
     back_pressure = back_pressure_of(@network.shower_head, shower)
     @sweep_outward(back_pressure)
     @update_taps(back_pressure)
@@ -92,26 +96,70 @@ pub fn Solver.flow(self, tap: Int, lane: Int) -> F64 {
 }
 
 inline fn Solver.open(edit self, batch: Batch) {
+  // A tap that's open in any lane is listed once.
+  claim every index, tap in @network.taps {
+    every k in 0..lane_count {
+      (@running[k] & tap.bit) == 0 or @open_taps.count_of(index) == 1
+    }
+  }
+
   var anywhere: Combination = 0
   for k in 0..lane_count {
+    invariant every earlier in 0..k {
+      @running[earlier] == batch[earlier] | shower_bit and (@running[earlier] & ~anywhere) == 0
+    }
+
     @running[k] = batch[k] | shower_bit
     anywhere |= batch[k] | shower_bit
   }
 
   @open_taps.clear()
   for index, tap in @network.taps {
+    invariant every at: Size {
+      @open_taps.count_of(at) == Int(at < index and (@network.taps[at].bit & anywhere) != 0)
+    }
+
     if (tap.bit & anywhere) != 0 { @open_taps.push(index) }
   }
 }
 
 fn is_shower(tap: Size) -> Bool { tap == shower_cold or tap == shower_hot }
 
+// Works out each junction's load from the taps' present flows.
+inline fn Solver.gather(edit self) -> ShowerLoad {
+  // In every lane, the water that enters a junction is the sum of what its taps and branches take.
+  claim every junction in 0..@loads.size {
+    every k in 0..lane_count {
+      drawn = (old self).drawn_at(junction, k, @open_taps.size)
+      identical(@loads[junction].flow[k], with_branches(drawn, @network, @loads, junction, k, 1))
+    }
+  }
+
+  var shower = @gather_taps()
+  @sweep_inward(edit shower)
+  shower
+}
+
 // Adds each tap's tangent to its junction's load. A dry tap adds nothing.
 inline fn Solver.gather_taps(edit self) -> ShowerLoad {
+  claim every junction in 0..@loads.size {
+    every k in 0..lane_count {
+      identical(@loads[junction].flow[k], (old self).drawn_at(junction, k, @open_taps.size))
+    }
+  }
+
   for edit load in @loads { load = no_load }
   var shower = ShowerLoad { flow: zeros, demand: zeros, by_back_pressure: zeros }
   running = @running
-  for index in @open_taps {
+  for done, index in @open_taps {
+    invariant @taps.size == (old @taps).size
+      and every at, state in @taps { identical(state.flow, (old @taps)[at].flow) }
+    invariant every junction in 0..@loads.size {
+      every k in 0..lane_count {
+        identical(@loads[junction].flow[k], (old self).drawn_at(junction, k, done))
+      }
+    }
+
     tap = @network.taps[index]
     edit state = @taps[index]
     var flow = copy state.flow, conductance = zeros, demand = zeros, by_drop = zeros
@@ -140,7 +188,12 @@ inline fn Solver.gather_taps(edit self) -> ShowerLoad {
 
 // Folds each junction into the one upstream, and keeps the rule that will give its drop.
 inline fn Solver.sweep_inward(edit self, edit shower: ShowerLoad) {
+  claim has_branches(@loads, old @loads, @network, 1)
+
   for index in reverse 1..@loads.size {
+    invariant has_branches(@loads, old @loads, @network, index)
+
+    spec before = @loads
     junction = @network.junctions[index]
     var load = copy @loads[index]
     var own = zeros, of_upstream = zeros, relief = zeros
@@ -165,6 +218,7 @@ inline fn Solver.sweep_inward(edit self, edit shower: ShowerLoad) {
     add(edit upstream.demand, load.demand)
     add(edit upstream.by_drop, load.by_drop)
     add(edit upstream.by_back_pressure, load.by_back_pressure)
+    proof one_more_branch(before, @loads, old @loads, @network, index)
   }
 }
 
@@ -228,5 +282,7 @@ inline fn limit_step(tap: Tap, flow: F32, wanted: F32) -> F32 {
 }
 
 inline fn add(edit total: Row, more: Row) {
+  claim every k in 0..lane_count { identical(total[k], (old total)[k] + more[k]) }
+
   for k in 0..lane_count { total[k] += more[k] }
 }

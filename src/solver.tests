@@ -48,6 +48,14 @@ test "a random house settles, at the plain solver's flows" (seed: u32, style: St
   expect_to_match_plain(random_house(seed, style, size % 7), seed)
 }
 
+test "so does a large one, up to the most fixtures" (seed: u32, is_weak: Bool, size: u8) {
+  set_time_limit(120s)
+  expect_to_match_plain(
+    random_house(seed, if is_weak { :weak } else { :ordinary }, 14 + size % 17),
+    seed,
+  )
+}
+
 test "a lane that settles before the passes run out is right" (seed: u32, passes: u8) {
   home = random_house(seed, :ordinary, 4)
   merged = network_of(home)

@@ -9,6 +9,7 @@ import /src/quick_survey
 import /src/replacement {
   Outcome, is_allowed_for, outcome_after, quick_outcome_after, rank, worst_case,
 }
+import /src/sets { has_no_repeats }
 
 // The two solvers' gains may differ by this many points.
 const rounding = 0.02
@@ -26,7 +27,11 @@ pub fn with_quotes(take home: House, count: Size, edit rng: random.Rng) -> House
 }
 
 fn quoted_in(home: House) -> List<Size> {
-  List.filled_by(home.pipes.size, at => Size(at)).filter(at => home.pipes[at].quote is not none)
+  claim has_no_repeats(result)
+
+  all = List.filled_by(home.pipes.size, at => Size(at))
+  prove has_no_repeats(all)
+  all.filter(at => home.pipes[at].quote is not none)
 }
 
 // Checks rules 4, 5 and 7. Returns whether the plan's figures came from the quick solver.
@@ -81,7 +86,8 @@ pub fn check_guesses(home: House, seed: Int) {
   today = outcome_after(home, [], 100) else return
   var rng = random.new(seed), guesser = Guesser.new(home, today), guesses = List<Guess>()
   for _ in 0..8 {
-    guesses.push(Guess.new(home, quoted_in(home).filter(_ => rng.chance(0.4))))
+    picks = home.pipes.map(_ => rng.chance(0.4))
+    guesses.push(Guess.new(home, quoted_in(home).filter(pipe => picks[pipe])))
   }
 
   outcomes = parallel.map(guesses, guess => quick_outcome_after(home, today, guess.pipes, 100))
