@@ -44,9 +44,12 @@ pub data Tap {
 // The first junction is the supply, whose pressure is steady.
 pub data Network { junctions: List<Junction>, taps: List<Tap>, shower_head: Drag }
 
-// Whether each junction comes after the one that feeds it.
-pub spec fn Network.is_tree(self) -> Bool {
-  every at in 1..@junctions.size { @junctions[at].upstream < at }
+// Whether each junction comes after the one that feeds it, and the first two taps are the shower's.
+pub spec fn Network.is_well_formed(self) -> Bool {
+  @taps.size >= 2
+    and @taps[shower_cold].bit == shower_bit
+    and @taps[shower_hot].bit == shower_bit
+    and every at in 1..@junctions.size { @junctions[at].upstream < at }
 }
 
 // How water gets to the end of a pipe.
@@ -55,7 +58,7 @@ data Approach { junction: Size = 0, from_junction: Loss = Loss {}, from_supply: 
 data Opening { bit: Combination, pipe: Size, height: F64, loss: Loss }
 
 pub fn Network.new(house: House, setting: Mixer) -> Network {
-  claim result.is_tree()
+  claim result.is_well_formed()
 
   openings = openings_of(house, setting)
   branch_counts = count_branches(house, openings)
@@ -99,6 +102,10 @@ pub fn Network.new(house: House, setting: Mixer) -> Network {
 }
 
 fn openings_of(house: House, setting: Mixer) -> List<Opening> {
+  claim result.size >= 2
+    and result[shower_cold].bit == shower_bit
+    and result[shower_hot].bit == shower_bit
+
   shower = house.shower
   var openings: List<Opening> = [
     Opening { bit: shower_bit, pipe: shower.cold, height: shower.height, loss: setting.cold_valve },

@@ -5,6 +5,8 @@
 // - A fixture changes the flows about as it did the last time, which gives a close first guess.
 //
 // It takes no care over a poor guess, so if it doesn't settle, ask solver.stet.
+part proofs/quick_solver
+
 import ./network { Combination, Drag, Network, shower_bit, shower_cold, shower_hot }
 
 // That's two vectors, so that the processor has one to work on while the other waits.
@@ -68,14 +70,19 @@ pub inline fn Drags.all(drag: Drag) -> Drags {
 // Some taps and junctions.
 data Reach { taps: Slots = 0, junctions: Slots = 0 }
 
-pub type QuickSolver {
-  network: read Network,
-  taps: List<Tap>,
-  junctions: List<Junction>,
+// Where the water can go, which is the same in every lane.
+data Wiring {
   junction_of_tap: [Slot; slot_count] = [0; slot_count],
   upstream: [Slot; slot_count] = [0; slot_count],
   fed_by: [Reach; slot_count] = [Reach {}; slot_count],  // what each junction feeds directly
   used_by: [Reach; 32] = [Reach {}; 32],                 // where each bit's water passes
+}
+
+pub type QuickSolver {
+  network: read Network,
+  wiring: Wiring,
+  taps: List<Tap>,
+  junctions: List<Junction>,
   open: Reach = Reach {},
 
   // What was last run, what's shut off, and the error that the last pass left.
@@ -83,6 +90,7 @@ pub type QuickSolver {
   pub readonly idle: ProofOnly<Batch> = proof_only([0; lane_count]),
   pub readonly error: ProofOnly<Row?> = proof_only(none),
 }
+  claim @network.is_well_formed() and @wiring.follows(@network) and @open.is_whole(@network)
 
 // Whether there's been a pass since the combination changed, and it left every lane within
 // tolerance.
@@ -91,34 +99,89 @@ pub spec fn QuickSolver.has_settled(self) -> Bool {
 }
 
 pub simd fn QuickSolver.new(network: Network) -> QuickSolver {
+  proved require network.is_well_formed()
+
   var quick = QuickSolver {
     network,
+    wiring: Wiring.new(network),
     taps: List.filled(network.taps.size, Tap {}),
     junctions: List.filled(network.junctions.size, Junction {}),
   }
 
   for index, junction in network.junctions {
     quick.set_junction_drags(index, Drags.all(junction.drag))
-    quick.upstream[index] = u8(junction.upstream)
-    if index > 0 { quick.fed_by[junction.upstream].junctions |= u64(1) << index }
   }
 
   for index, tap in network.taps {
     quick.set_tap_drags(index, Drags.all(tap.drag))
     quick.taps[index].flow = [tap.flow_alone; lane_count]
-    quick.junction_of_tap[index] = u8(tap.junction)
-    quick.fed_by[tap.junction].taps |= u64(1) << index
-
-    edit used = quick.used_by[tap.bit.trailing_zeros()]
-    used.taps |= u64(1) << index
-    var at = tap.junction
-    while at > 0 {
-      used.junctions |= u64(1) << at
-      at = network.junctions[at].upstream
-    }
   }
 
   quick
+}
+
+fn Wiring.new(network: Network) -> Wiring {
+  proved require network.is_well_formed()
+  claim result.follows(network)
+
+  var wiring = Wiring {}
+  for index, junction in network.junctions {
+    invariant index <= slot_count
+      and wiring.has_junctions(network, index)
+      and wiring.has_taps(network, 0)
+
+    wiring.upstream[index] = u8(junction.upstream)
+    if index > 0 {
+      wiring.fed_by[junction.upstream].junctions |= u64(1) << index
+    }
+  }
+
+  for index, tap in network.taps {
+    invariant index <= slot_count
+      and wiring.has_junctions(network, network.junctions.size)
+      and wiring.has_taps(network, index)
+    invariant every used in wiring.used_by { used.is_whole(network) }
+    invariant every valve in 0..min(index, 2) { has_bit(wiring.used_by[31].taps, valve) }
+
+    wiring.junction_of_tap[index] = u8(tap.junction)
+    wiring.fed_by[tap.junction].taps |= u64(1) << index
+    edit used = wiring.used_by[tap.bit.trailing_zeros()]
+    used = used.joined(reach_of(network, index))
+  }
+
+  wiring
+}
+
+// A tap, and the junctions that its water passes.
+fn reach_of(network: Network, tap: Size) -> Reach {
+  claim result.is_whole(network) and has_bit(result.taps, tap)
+
+  var junctions: Slots = 0, at = network.taps[tap].junction
+  while at > 0 {
+    invariant every passed in 0..slot_count {
+      if has_bit(junctions, passed) {
+        0 < passed < network.junctions.size
+          and (network.junctions[passed].upstream == at
+            or is_reached(junctions, network.junctions[passed].upstream))
+      }
+    }
+
+    invariant at == network.taps[tap].junction or is_reached(junctions, network.taps[tap].junction)
+
+    junctions |= u64(1) << at
+    at = network.junctions[at].upstream
+  }
+
+  Reach { taps: u64(1) << tap, junctions }
+}
+
+inline fn Reach.joined(self, more: Reach) -> Reach {
+  claim every at in 0..slot_count {
+    has_bit(result.taps, at) == (has_bit(@taps, at) or has_bit(more.taps, at))
+      and has_bit(result.junctions, at) == (has_bit(@junctions, at) or has_bit(more.junctions, at))
+  }
+
+  Reach { taps: @taps | more.taps, junctions: @junctions | more.junctions }
 }
 
 // Each lane can have pipes of its own, so long as they're laid out like the network's.
@@ -156,8 +219,9 @@ pub inline fn QuickSolver.run(edit self, running: Combination) {
 
   var open = Reach {}, left = running | shower_bit
   while left != 0 {
-    used = @used_by[left.trailing_zeros()]
-    open = Reach { taps: open.taps | used.taps, junctions: open.junctions | used.junctions }
+    invariant open.is_whole(@network)
+
+    open = open.joined(@wiring.used_by[left.trailing_zeros()])
     left &= left - 1
   }
 
@@ -174,17 +238,9 @@ pub inline fn QuickSolver.flows(self, tap: Size) -> Row { @taps[tap].flow }
 pub inline fn QuickSolver.pass(edit self) -> Row {
   claim identical(@error, result)
 
-  route = @used_by[shower_bit.trailing_zeros()].junctions
-  aside = @open.junctions & ~route
-  each_backward(aside, index => {
-    var load = Load {}
-    @gather(index, edit load)
-    _ = @junctions[index].fold(load)
-  })
-
-  back_pressure = @sweep_route_inward(route)
+  (back_pressure, route) = (@sweep_inward(), @route())
   each_forward(route, index => {
-    upstream = @drop_at(@upstream[index])
+    upstream = @drop_at(@wiring.upstream[index])
     edit junction = @junctions[index]
     for k in 0..lane_count {
       relieved = (-junction.relief[k]).mul_add(back_pressure[k], junction.drop[k])
@@ -192,8 +248,8 @@ pub inline fn QuickSolver.pass(edit self) -> Row {
     }
   })
 
-  each_forward(aside, index => {
-    upstream = @drop_at(@upstream[index])
+  each_forward(@open.junctions & ~route, index => {
+    upstream = @drop_at(@wiring.upstream[index])
     edit junction = @junctions[index]
     for k in 0..lane_count {
       junction.drop[k] = junction.of_upstream[k].mul_add(upstream[k], junction.drop[k])
@@ -202,40 +258,136 @@ pub inline fn QuickSolver.pass(edit self) -> Row {
 
   var error = zeros
   for index in [shower_cold, shower_hot] {
-    var drop = @drop_at(@junction_of_tap[index])
+    var drop = @drop_at(@wiring.junction_of_tap[index])
     add(edit drop, back_pressure)
     @taps[index].move(drop, edit error)
   }
 
   each_forward(@open.taps & ~valves, index => {
-    @taps[index].move(@drop_at(@junction_of_tap[index]), edit error)
+    @taps[index].move(@drop_at(@wiring.junction_of_tap[index]), edit error)
   })
 
   @error = proof_only(error)
   error
 }
 
+// The junctions that the shower's water passes.
+inline fn QuickSolver.route(self) -> Slots { @wiring.used_by[31].junctions }
+
+// Works out each junction's load from the taps' present flows, and returns the pressure behind the
+// shower's head.
+inline fn QuickSolver.sweep_inward(edit self) -> Row {
+  // In every lane, the water that enters a junction is the sum of what its taps and branches take.
+  claim every index in 0..slot_count {
+    if has_bit(@open.junctions | @route(), index) { @is_balanced(index) }
+  }
+
+  prove @is_wired()
+  var left = @open.junctions & ~@route()
+  spec var from = slot_count
+  while left != 0 {
+    invariant 0 <= from <= slot_count
+      and every at in 0..slot_count { has_bit(left, at) == (at < from and @is_aside(at)) }
+    invariant every at in from..slot_count {
+      if @is_aside(at) { @is_balanced(at) }
+    }
+
+    index = take_highest(edit left)
+    spec before = self
+    var load = Load {}
+    @gather(index, edit load)
+    _ = @junctions[index].fold(load)
+    proof folding_keeps_balance(before, self, index)
+    spec from = index
+  }
+
+  @sweep_route_inward()
+}
+
 // Adds up the open taps and the branches that a junction feeds, apart from the shower's valves.
 inline fn QuickSolver.gather(edit self, index: Int, edit load: Load) {
-  fed = @fed_by[index]
-  each_forward(fed.taps & @open.taps & ~valves, tap => @taps[tap].add_tangent(edit load))
-  each_forward(fed.junctions & @open.junctions, branch => load.add(@junctions[branch].load))
+  claim identical(@tap_flows(), (old self).tap_flows())
+  claim every k in 0..lane_count {
+    identical(load.flow[k], (old self).with_outlets((old load).flow[k], index, k))
+  }
+
+  fed = @wiring.fed_by[index]
+  spec start = self
+  spec var taps_left = fed.taps & @open.taps & ~valves
+  each_forward(fed.taps & @open.taps & ~valves, tap => {
+    invariant identical(@tap_flows(), start.tap_flows())
+    invariant every k in 0..lane_count {
+      identical(
+        added(load.flow[k], start.tap_flows(), taps_left, k),
+        added((old load).flow[k], start.tap_flows(), fed.taps & @open.taps & ~valves, k),
+      )
+    }
+
+    prove taps_left != 0 and tap == taps_left.trailing_zeros()
+    spec so_far = load.flow
+    @taps[tap].add_tangent(edit load)
+    prove every k in 0..lane_count {
+      identical(load.flow[k], so_far[k] + start.tap_flows()[tap][k])
+    }
+
+    prove every k in 0..lane_count {
+      identical(
+        added(so_far[k], start.tap_flows(), taps_left, k),
+        added(load.flow[k], start.tap_flows(), taps_left & (taps_left - 1), k),
+      )
+    }
+
+    spec taps_left &= taps_left - 1
+  })
+
+  spec var branches_left = fed.junctions & @open.junctions
+  each_forward(fed.junctions & @open.junctions, branch => {
+    invariant every k in 0..lane_count {
+      identical(
+        added(load.flow[k], @pipe_flows(), branches_left, k),
+        start.with_outlets((old load).flow[k], index, k),
+      )
+    }
+
+    load.add(@junctions[branch].load)
+    spec branches_left &= branches_left - 1
+  })
 }
 
 // Folds the junctions that the shower's water passes, and returns the pressure behind its head.
-inline fn QuickSolver.sweep_route_inward(edit self, route: Slots) -> Row {
+inline fn QuickSolver.sweep_route_inward(edit self) -> Row {
+  proved require @is_wired()
+  proved require every at in 0..slot_count { not @is_aside(at) or @is_balanced(at) }
+  claim every at in 0..slot_count {
+    if @is_aside(at) or has_bit(@route(), at) { @is_balanced(at) }
+  }
+
   var cold = Load {}, hot = Load {}
   @taps[shower_cold].add_tangent(edit cold)
   @taps[shower_hot].add_tangent(edit hot)
+  prove identical(@tap_flows(), (old self).tap_flows())
   var shower = copy cold
   shower.add(hot)
 
-  each_backward(route, index => {
+  route = @route()
+  var left = route
+  spec var from = slot_count
+  while left != 0 {
+    invariant identical(@tap_flows(), (old self).tap_flows())
+    invariant 0 <= from <= slot_count
+      and every at in 0..slot_count { has_bit(left, at) == (at < from and has_bit(route, at)) }
+    invariant every at in 0..slot_count {
+      if @is_aside(at) or (at >= from and has_bit(route, at)) { @is_balanced(at) }
+    }
+
+    index = take_highest(edit left)
+    spec before = self
     var load = Load {}
-    if @junction_of_tap[shower_cold] == index { load.add(cold) }
-    if @junction_of_tap[shower_hot] == index { load.add(hot) }
+    if @wiring.junction_of_tap[shower_cold] == index { load.add(cold) }
+    if @wiring.junction_of_tap[shower_hot] == index { load.add(hot) }
+    prove every k in 0..lane_count { identical(load.flow[k], @valves_at(index, k)) }
     var by_back_pressure = copy load.by_drop
-    each_forward(@fed_by[index].junctions & route, branch => {
+    each_forward(@wiring.fed_by[index].junctions & route, branch => {
       add(edit by_back_pressure, @junctions[branch].by_back_pressure)
     })
 
@@ -249,11 +401,18 @@ inline fn QuickSolver.sweep_route_inward(edit self, route: Slots) -> Row {
       shower.by_drop[k] = (-by_back_pressure[k]).mul_add(relief, shower.by_drop[k])
       (junction.by_back_pressure[k], junction.relief[k]) = (passed_on, relief)
     }
-  })
+
+    proof folding_keeps_balance(before, self, index)
+    spec from = index
+  }
+
+  spec balanced = self
 
   // Nothing changes the supply's pressure, so its taps' tangents are only for their own use.
   var unused = Load {}
-  each_forward(@fed_by[0].taps & @open.taps & ~valves, tap => {
+  each_forward(@wiring.fed_by[0].taps & @open.taps & ~valves, tap => {
+    invariant identical(@tap_flows(), balanced.tap_flows())
+
     @taps[tap].add_tangent(edit unused)
   })
 
@@ -270,6 +429,8 @@ inline fn QuickSolver.sweep_route_inward(edit self, route: Slots) -> Row {
 
 // A dry tap adds nothing.
 inline fn Tap.add_tangent(edit self, edit load: Load) {
+  claim every k in 0..lane_count { identical(load.flow[k], (old load).flow[k] + @flow[k]) }
+
   for k in 0..lane_count {
     flow = @flow[k]
     conductance = 0.5 / (flow + @dribble[k])
@@ -283,6 +444,8 @@ inline fn Tap.add_tangent(edit self, edit load: Load) {
 
 // Keeps what this load looks like from the other end of the pipe. Returns the pipe's slope.
 inline fn Junction.fold(edit self, load: Load) -> Row {
+  claim identical(@load.flow, load.flow)
+
   var slope = zeros
   for k in 0..lane_count {
     rise = @square[k] * load.flow[k]
@@ -326,6 +489,8 @@ inline fn Load.add(edit self, more: Load) {
 }
 
 inline fn add(edit total: Row, more: Row) {
+  claim every k in 0..lane_count { identical(total[k], (old total)[k] + more[k]) }
+
   for k in 0..lane_count { total[k] += more[k] }
 }
 
@@ -337,13 +502,18 @@ inline fn each_forward(slots: Slots, visit: fn(Int)) {
   }
 }
 
-inline fn each_backward(slots: Slots, visit: fn(Int)) {
-  var left = slots
-  while left != 0 {
-    slot = 63 - left.leading_zeros()
-    visit(slot)
-    left ^= u64(1) << slot
+inline fn take_highest(edit slots: Slots) -> Int {
+  proved require slots != 0
+  claim 0 <= result < slot_count and has_bit(old slots, result)
+  claim every at in 0..slot_count {
+    has_bit(slots, at) == (at < result and has_bit(old slots, at))
   }
+
+  claim every at in result + 1..slot_count { not has_bit(old slots, at) }
+
+  slot = 63 - slots.leading_zeros()
+  slots ^= u64(1) << slot
+  slot
 }
 
 // What opening one fixture did to each tap's flow, the last time that it was opened or closed.

@@ -5,6 +5,8 @@ import ./mixer
 import ./plain_solver { plain_flows }
 import ./samples { bare_house_with, old_house }
 
+const short = "length=0.5 bore=14 material=copper"
+
 fn network_of(home: House) -> Network {
   Network.new(home, mixer.adjust(home) else panic("this shower has water"))
 }
@@ -52,6 +54,49 @@ fn expect_to_match_plain(home: House, seed: Int) {
 test "a random house settles, at the plain solver's flows" (seed: u32, style: Style, size: u8) {
   set_time_limit(120s)
   expect_to_match_plain(random_house(seed, style, size % 7), seed)
+}
+
+test "so does a large one" (seed: u32, is_weak: Bool, size: u8) {
+  set_time_limit(120s)
+  expect_to_match_plain(
+    random_house(seed, if is_weak { :weak } else { :ordinary }, 14 + size % 17),
+    seed,
+  )
+}
+
+test "so does one with the most taps and junctions that a house can have" {
+  set_time_limit(120s)
+  var lines = "pipe c0 from=cold {short}\npipe h0 from=hot {short}\n"
+  for i in 1..=30 {
+    lines.add("pipe c{i} from=c{i - 1} {short}\npipe h{i} from=h{i - 1} {short}\n")
+    lines.add("fixture f{i} cold=c{i} hot=h{i} height={i % 5} flow=2\n")
+  }
+
+  home = bare_house_with(lines)
+  expect network_of(home).taps.size == 62 and network_of(home).junctions.size == 62
+  expect_to_match_plain(home, 1)
+}
+
+// This is how quick_survey.stet drives it, so each batch starts from a guess.
+test "flows that start from a fixture's last effect settle at the plain solver's" (
+  seed: u32,
+  style: Style,
+) {
+  set_time_limit(120s)
+  home = random_house(seed, style, if style is :wild { 6 } else { 14 })
+  merged = network_of(home)
+  var quick = QuickSolver.new(merged), effects = List.filled_by(9, _ => Effect.new(merged))
+  first = u64(seed) % (1 << (home.fixtures.size - 5)) * 32
+  for batch in first..first + 32 {
+    running = u32(batch ^ (batch >> 1))
+    var has_settled = false
+    quick.switch_to(running, edit effects[min(batch.trailing_zeros(), 8)], (edit same) => {
+      has_settled = settle(edit same) is not none
+    })
+
+    expect has_settled
+    expect_plain_flows(quick, home, running, 0)
+  }
 }
 
 // Judged by its own loss alone, a tap here seemed to have settled while it was 0.012 L/min off.

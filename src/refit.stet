@@ -22,6 +22,7 @@ pub type Refitter {
   choices: List<Choice>,
   choice_of_pipe: List<Size?>,
 }
+  claim @network.is_well_formed()
 
 // `setting` is the mixer's for the pipes as they are.
 pub fn Refitter.new(home: House, setting: Mixer) -> Refitter {

@@ -47,10 +47,10 @@ pub type Solver {
   open_taps: List<Size>,  // Each of these is open in at least one lane.
   is_moving: [u32; lane_count],
 }
-  claim @network.is_tree() and @loads.size == @network.junctions.size
+  claim @network.is_well_formed() and @loads.size == @network.junctions.size
 
 pub fn Solver.new(network: Network, max_passes: Passes) -> Solver {
-  proved require network.is_tree()
+  proved require network.is_well_formed()
 
   count = network.junctions.size
   Solver {

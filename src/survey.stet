@@ -24,7 +24,7 @@ pub type Survey {
   busy: List<F64>,
   max_passes: Passes,
 } where busy.size == home.fixtures.size and busy.size <= max_fixtures
-  claim @network.is_tree()
+  claim @network.is_well_formed()
 
 // Returns none if the shower is dry even by itself.
 pub fn Survey.new(home: House, max_passes: Passes) -> Survey? {

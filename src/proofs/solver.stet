@@ -93,11 +93,11 @@ proof fn one_more_branch(
     at == network.junctions[index].upstream or identical(after[at].flow, before[at].flow)
   }
 
-  claim if network.is_tree() and has_branches(before, start, network, index + 1) {
+  claim if network.is_well_formed() and has_branches(before, start, network, index + 1) {
     has_branches(after, start, network, index)
   }
 
-  if network.is_tree() and has_branches(before, start, network, index + 1) {
+  if network.is_well_formed() and has_branches(before, start, network, index + 1) {
     prove every junction in 0..after.size {
       every k in 0..lane_count {
         identical(
