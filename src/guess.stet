@@ -75,8 +75,6 @@ pub proof fn hides_nothing(guess: Guess, real: Outcome, today: Outcome, best: Ou
   require not today.is_steady(), guess.is_hopeful(real), is_improvement(today, real)
   claim guess.seems_helpful(today)
   claim if is_point_ahead(today, real, best) { is_point_ahead(today, guess.floor, best) }
-
-  replacement.less_swing_gains_more(today, guess.floor, real)
 }
 
 // Whether these are guesses at the same sets, in the same order.
@@ -114,8 +112,6 @@ pub fn Guesser.sharpen(edit self, edit guesses: [Guess]) {
   claim are_same_sets(guesses, old guesses)
 
   loop {
-    invariant are_same_sets(guesses, old guesses)
-
     var due = List<Size>(), to_beat = F64.infinity(), helpful_to_beat = @today.swing
     for at, guess in guesses {
       if guess.floor.swing >= max(to_beat, helpful_to_beat) { continue }

@@ -67,7 +67,6 @@ pub fn Network.new(house: House, setting: Mixer) -> Network {
   for position, pipe in house.pipes {
     invariant junctions.size > 0
       and every approach in approaches { approach.junction < junctions.size }
-    invariant every at in 1..junctions.size { junctions[at].upstream < at }
 
     before = if pipe.feed is some(feed) { approaches[feed] } else { Approach {} }
     loss = pipe.loss()

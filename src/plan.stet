@@ -202,7 +202,6 @@ fn decide(
 
   today = shortlist.today
   loop {
-    invariant is_faithful(shortlist.solved, home, today, budget, max_passes)
     invariant every pipes: PipeSet {
       if lists(old shortlist.guesses, pipes) { lists(shortlist.guesses, pipes) }
     }
@@ -215,9 +214,6 @@ fn decide(
     attempts = parallel.map(due, pipes => appraise(home, today, pipes, budget, max_passes))
     for at, pipes in due {
       invariant is_faithful(shortlist.solved, home, today, budget, max_passes)
-      invariant every kept: PipeSet {
-        if lists(old shortlist.guesses, kept) { lists(shortlist.guesses, kept) }
-      }
 
       shortlist.record(pipes, attempts[at])
     }

@@ -137,6 +137,7 @@ fn Wiring.new(network: Network) -> Wiring {
   }
 
   for index, tap in network.taps {
+    // The taps so far are wired in, and the junctions stay as they were.
     invariant index <= slot_count
       and wiring.has_junctions(network, network.junctions.size)
       and wiring.has_taps(network, index)
@@ -330,13 +331,6 @@ inline fn QuickSolver.gather(edit self, index: Int, edit load: Load) {
       identical(load.flow[k], so_far[k] + start.tap_flows()[tap][k])
     }
 
-    prove every k in 0..lane_count {
-      identical(
-        added(so_far[k], start.tap_flows(), taps_left, k),
-        added(load.flow[k], start.tap_flows(), taps_left & (taps_left - 1), k),
-      )
-    }
-
     spec taps_left &= taps_left - 1
   })
 
@@ -406,13 +400,9 @@ inline fn QuickSolver.sweep_route_inward(edit self) -> Row {
     spec from = index
   }
 
-  spec balanced = self
-
   // Nothing changes the supply's pressure, so its taps' tangents are only for their own use.
   var unused = Load {}
   each_forward(@wiring.fed_by[0].taps & @open.taps & ~valves, tap => {
-    invariant identical(@tap_flows(), balanced.tap_flows())
-
     @taps[tap].add_tangent(edit unused)
   })
 

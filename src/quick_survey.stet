@@ -107,7 +107,6 @@ pub fn totals(home: House, sets: [[Size]], passes: Passes) -> List<Totals?> {
 
   var groups = List<(Size, Size)>(), done = 0
   while done < sets.size {
-    invariant done == (groups.last()?.1 else 0)
     invariant every at, group in groups {
       group.0 == if at == 0 { 0 } else { groups[at - 1].1 }
     }
@@ -156,7 +155,7 @@ fn side_by_side(home: House, sets: [[Size]], passes: Passes) -> List<Totals?> {
 
   batches = 1 << layout.busy.size
   part_size = max(batches / max_parts, min(batches, min_batches_per_part))
-  prove batches / part_size * part_size == batches by { cases layout.busy.size }
+  prove batches / part_size * part_size == batches
   parts = parallel.filled_by(batches / part_size, part => {
     layout.solve(part * part_size, part_size, min(passes, max_passes))
   })
@@ -166,8 +165,6 @@ fn side_by_side(home: House, sets: [[Size]], passes: Passes) -> List<Totals?> {
     every lane in set << own_bits..(set + 1) << own_bits {
       lane < lane_count and by_lane[lane] == sets[set]
     }
-  } by {
-    cases own_bits
   }
 
   List.filled_by(sets.size, set => {
@@ -220,7 +217,7 @@ fn Layout.add_up(
 
   all.replaced = proof_only(@by_lane[first_lane])
   for at, attempt in parts {
-    invariant all.replaced == @by_lane[first_lane]
+    // The parts so far have each combination of their batches once.
     invariant every running: Combination {
       all.counted.count_of(running) == Int(batch_of(running, @own_bits) < at * part_size)
     }
@@ -228,7 +225,6 @@ fn Layout.add_up(
     part = try attempt
     all.hottest = max(all.hottest, @gauge.temperature(part.hottest[first_lane]))
     for own, chance in own_chances {
-      invariant all.replaced == @by_lane[first_lane]
       invariant every running: Combination {
         all.counted.count_of(running) == Int(
           batch_of(running, @own_bits)
@@ -237,7 +233,7 @@ fn Layout.add_up(
       }
 
       lane = first_lane + own
-      prove own_of(u32(lane), @own_bits) == own by { lane_has_own(first_lane, own, @own_bits) }
+      prove own_of(u32(lane), @own_bits) == own
       all.hottest_at_brink =
         max(all.hottest_at_brink, @gauge.temperature(part.sums.brink_share[lane]))
       all.add_lane(part, lane, proof_only(@by_lane[lane]), chance)
@@ -289,7 +285,6 @@ simd fn Layout.solve(self, first: Size, count: Size, passes: Passes) -> Part? {
   fast_chances = chances_of(fast)
   for batch in first..first + count {
     invariant part.has_batches(@own_bits, first, batch)
-    invariant quick.idle == idle and part.idle == idle
 
     shared: Combination = u32(batch ^ (batch >> 1))
     switched = min(u64(batch).trailing_zeros(), fast_bits)

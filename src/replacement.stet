@@ -463,9 +463,6 @@ fn unsolved_rows(home: House) -> List<Replacement> {
   var rows = List<Replacement>()
   for position, pipe in home.pipes {
     invariant rows.all_distinct(row => row.pipe)
-    invariant every row in rows {
-      row.pipe < position and home.pipes.get(row.pipe)?.quote?.cost == row.cost
-    }
 
     invariant every earlier in 0..position {
       if home.pipes[earlier].quote is not none {

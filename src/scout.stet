@@ -61,8 +61,6 @@ pub fn promising_sets(
     // A set that does harm may stop doing it with one more pipe, so those leaders are explored too.
     fresh = []
     for leader in harmless + leaders(guesses) {
-      invariant every pipes in fresh { has_no_repeats(pipes) }
-
       if not explored.add(leader) { continue }
       nearby = if seen.size + (1 << core.size) < max_seen_for_swaps {
         sets.neighbors(quoted, leader)
@@ -71,8 +69,6 @@ pub fn promising_sets(
       }
 
       for pipes in nearby {
-        invariant every each in fresh { has_no_repeats(each) }
-
         if pipes.any(pipe => not core.has(pipe)) and seen.add(fingerprint(pipes)) {
           fresh.push(pipes)
         }

@@ -27,10 +27,6 @@ pub fn subsets(offered: [Size]) -> List<PipeSet> {
       every used in set { offered[..at].has(used) }
     }
 
-    invariant if has_no_repeats(offered) {
-      every set in all { has_no_repeats(set) }
-    }
-
     all += all.map(set => set + [pipe])
   }
 

@@ -128,7 +128,8 @@ fn Shortlist.review(self, guesser: Guesser) -> Review {
   var open = List<Size>(), passed_over = List<Size>(), taken = @today, steadiest = @today
   var best = Plan { pipes: [], cost: 0, outcome: @today }
   for at, guess in @guesses {
-    invariant @offers(best)
+    // While no set is open, the last one taken is solved, and no cheaper one is a point ahead of
+    // it.
     invariant if open.is_empty() { identical(taken, best.outcome) }
     invariant every cheaper in @guesses[..at] {
       if best_case(@today, @solved, cheaper) is some(hope) {

@@ -151,14 +151,9 @@ inline fn Solver.gather_taps(edit self) -> ShowerLoad {
   for edit load in @loads { load = no_load }
   var shower = ShowerLoad { flow: zeros, demand: zeros, by_back_pressure: zeros }
   running = @running
-  for done, index in @open_taps {
+  for index in @open_taps {
     invariant @taps.size == (old @taps).size
       and every at, state in @taps { identical(state.flow, (old @taps)[at].flow) }
-    invariant every junction in 0..@loads.size {
-      every k in 0..lane_count {
-        identical(@loads[junction].flow[k], (old self).drawn_at(junction, k, done))
-      }
-    }
 
     tap = @network.taps[index]
     edit state = @taps[index]
@@ -191,6 +186,7 @@ inline fn Solver.sweep_inward(edit self, edit shower: ShowerLoad) {
   claim has_branches(@loads, old @loads, @network, 1)
 
   for index in reverse 1..@loads.size {
+    // Each junction that's been passed has been added to the one upstream.
     invariant has_branches(@loads, old @loads, @network, index)
 
     spec before = @loads

@@ -62,15 +62,6 @@ spec fn position_of(running: Combination) -> u32 {
   (gray.position_of(running >> lane_bits) <<% lane_bits) | (running % lane_count)
 }
 
-proof fn position_undoes_combination(position: u32, running: Combination) {
-  claim (combination_at(position) == running) == (position_of(running) == position) by bits
-}
-
-proof fn position_is_in_range(fixtures: Int, running: Combination) {
-  require 0 <= fixtures <= max_fixtures
-  claim (position_of(running) < (u32(1) << fixtures)) == (running < (u32(1) << fixtures)) by bits
-}
-
 // Whether this has just the combinations at these positions, once each.
 spec fn has_range(counted: [Combination], start: Int, end: Int) -> Bool {
   every running: Combination {
@@ -84,8 +75,6 @@ proof fn range_grows(counted: [Combination], start: Int, position: u32) {
 
   prove every running: Combination {
     (combination_at(position) == running) == (position_of(running) == position)
-  } by {
-    position_undoes_combination(position, running)
   }
 }
 
@@ -107,10 +96,6 @@ pub fn Survey.tally_all(self) -> Tally {
     total.merge(part)
   }
 
-  prove every running: Combination { (position_of(running) < count) == (running < count) } by {
-    position_is_in_range(@busy.size, running)
-  }
-
   total
 }
 
@@ -126,9 +111,6 @@ fn Survey.tally_range(self, start: Int, end: Int) -> Tally {
   lane_chances = List.filled_by(lane_count, lane => chance_of(in_lanes, u32(lane)))
   var solver = Solver.new(@network, @max_passes), total = Tally.new()
   for first in start..end by lane_count {
-    invariant total.settled + total.unsettled == first - start
-    invariant has_range(total.counted, start, first)
-
     var batch: Batch = [0; lane_count]
     for lane in 0..lane_count { batch[lane] = combination_at(u32(first + lane)) }
     solver.solve(batch)

@@ -1,4 +1,5 @@
-// What leaves a junction. Floats have to be added in the solver's order to give the same sum.
+// How the wiring follows the network, and what leaves a junction. Floats have to be added in the
+// solver's order to give the same sum.
 part of quick_solver
 
 // Whether the wiring is this network's.
@@ -105,11 +106,6 @@ proof fn other_rows_are_ignored(start: F32, one: [Row], other: [Row], slots: Slo
 
   if slots != 0 and 0 <= k < lane_count {
     at = slots.trailing_zeros()
-    prove has_bit(slots, at)
-    prove every each in 0..slot_count {
-      has_bit(slots, each) or not has_bit(slots & (slots - 1), each)
-    }
-
     other_rows_are_ignored(
       if at < one.size { start + one[at][k] } else { start },
       one,

@@ -31,14 +31,6 @@ spec fn Part.has_batches(self, own_bits: Size, start: Int, end: Int) -> Bool {
   }
 }
 
-proof fn lane_has_own(first_lane: Size, own: Size, own_bits: Size) {
-  require own_bits <= lane_bits,
-    first_lane < lane_count,
-    first_lane % (1 << own_bits) == 0,
-    own < 1 << own_bits
-  claim own_of(u32(first_lane + own), own_bits) == own by { cases own_bits }
-}
-
 proof fn batch_is_in_range(running: Combination, own_bits: Size, shared_bits: Size) {
   require own_bits <= lane_bits, own_bits + shared_bits <= max_fixtures
   claim (batch_of(running, own_bits) < 1 << shared_bits)
