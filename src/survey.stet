@@ -104,7 +104,12 @@ fn Survey.tally_range(self, start: Int, end: Int) -> Tally {
   claim has_range(result.counted, start, end)
 
   // A lane gives no figures unless it has settled.
-  claim before Tally.add_settled(_, _) { last Solver.has_settled returned true }
+  claim before Tally.add_settled(_, case) {
+    any Solver.has_settled(asked, lane) returned settled {
+      settled and asked.combination(lane) == case.running
+    }
+  }
+
   claim result.settled + result.unsettled == end - start
 
   (in_lanes, shared) = (@busy.first_items(lane_bits), @busy[min(lane_bits, @busy.size)..])
@@ -154,6 +159,8 @@ fn Survey.solve_one(self, running: Combination) -> Solver {
 }
 
 inline fn Survey.spray_in(self, solver: Solver, lane: Int) -> Spray? {
+  claim (result is not none) == solver.has_settled(lane)
+
   if not solver.has_settled(lane) { return none }
   @comfort.judge(solver.flow(shower_cold, lane), solver.flow(shower_hot, lane))
 }
