@@ -25,7 +25,7 @@ None.
   bad to a tenth, the report names the one with fewer fixtures.
 - If any combination is unsettled, nothing is ranked. Nor is it if the average swing is under 0.005.
 - A replacement has to be 1% steadier to count as helping.
-- A recommended set's pipes are named in the ranking's order.
+- A recommended set's pipes are named once each, in the ranking's order.
 - Rounding may decide between pipes or sets that are equally good, such as two identical lengths in a row.
 - The shower is set at least 1 °C above the supply, and 1 °C below both the heater and `scald`.
 - A house has one supply, one heater, one shower and at most 30 fixtures. A second shower is a fixture.

@@ -105,34 +105,58 @@ time. These were measured on four cores with AVX-512. AVX2 takes about 1.6 times
 There are two solvers. [The first](src/solver.stet) works out how the shower behaves today.
 [The quick one](src/quick_solver.stet) sizes up sets, and from 14 fixtures on it also solves the
 replacements, in about a third of the time. Their last bits differ, so a replacement goes back to the
-first if rounding looks able to change a printed digit, an objection or the ranking's order. It also
-does if the quick one hasn't settled in a quarter of `--passes`.
+first if rounding looks able to change a printed digit or the ranking's order. One that seems worth
+paying for also goes back, unless it still would be with about 200 times that rounding against it. So
+does one that the quick solver hasn't settled in a quarter of `--passes`.
 
 ## What's proved, and what's only tested
-Proved:
-- For the house as it is, the settled and unsettled counts add up to the number of combinations, and the
-  order of solving has each combination exactly once. That the lanes follow this order is only tested.
-- In the flows that `--running` works out, each pipe carries exactly what its taps and branches take.
-  Adding up the taps on one pipe, and printing the figures, are only tested.
-- The quotes for a recommended set add up to its stated cost, and that's within the budget.
-- By the figures that were worked out for it, a recommended set lowers the average swing, doesn't
+Proved, for runs that finish:
+- **Counting.** Each combination is counted exactly once, and the settled and unsettled counts add up.
+  That holds for the house as it is, each row of the ranking and the recommendation, whichever solver
+  is used, and goes by the combination that each lane was given.
+- **Settling.** No figures for a row or a recommendation include a combination that its solver didn't
+  call settled, and the report's worst cases and averages don't either. For the quick solver, settled
+  means that its own estimate of its error was within 0.007 L/min.
+- **Balance.** In each pass of both solvers, the flow into a junction is the single-precision sum of what
+  its open taps and branches take. In the flows that `--running` works out, each pipe carries exactly
+  what its taps and branches take.
+- **The ranking** has each quoted pipe once, at its price, and a row's figures come from solving the
+  house with that pipe replaced. All of those pipes reach the search.
+- **The budget.** A recommended set names no pipe twice. Its quotes add up to its stated cost, and
+  that's within the budget.
+- **No harm.** By the figures that are shown for it, a recommended set is at least 1% steadier, doesn't
   weaken the shower when it runs by itself, and doesn't make it scald hotter or more often. Those
-  figures come from solving every combination, and never from an estimate. The solving is only tested.
-- If the first solver leaves a combination unsettled, it gives no figures to rank or recommend by.
+  figures come from solving every combination, and never from a guess.
+
+Two more are proved from a step that rests on floating point, and that step is only tested:
+- **If no set is really better than the guess that the search made at it,** then with up to ten quotes,
+  no affordable, harmless set is a whole point steadier than the recommendation. With more, none is that
+  has one pipe added, dropped or swapped. Each set goes by the figures that would be shown for it.
+- **If the first solver's figures are within the allowance for rounding,** it too finds that a
+  recommended set, or a row with no objection, helps and does no harm. This says nothing of a set that
+  only the quick solver can settle.
+
+The tests check those two steps in the very words that the proofs use, in houses of up to 15 fixtures.
+[slow/large_plans.stet](slow/large_plans.stet) checks guesses in 1,500 houses of up to 20, and the
+allowance in 9,000, a third of them with extreme sizes. It also sets 240 plans in houses of 14 or 15
+fixtures beside their rivals.
 
 Only tested:
-- Both solvers' settled flows are within 0.01 L/min of a plain double-precision solver's, on random
-  houses up to the limits of the file's numbers. The worst cases and the average swing match a plain count.
-- The vector solvers keep their own junctions in balance, which that comparison covers.
-- The quick solver counts each combination once, gives no figures unless all have settled, and leads to
-  the same report as the first. Its allowance for rounding is an estimate, so in a house with extreme
-  sizes, a last digit or the order of two nearly equal rows can differ.
-- A set is never better than its likeliest combinations make it seem.
-- The friction formulas, the file's reader, the order of the ranking and the report.
-- With up to ten quotes, the recommendation is exactly the one that trying every set gives. So no
-  affordable, harmless set is a whole point steadier, and a dearer set has to gain a whole point.
-- With more, no set that's one pipe added, dropped or swapped away is a whole point steadier. The
-  recommendation is within a point of the best, but for the misses above.
+- Both solvers' settled flows are within 0.01 L/min of a plain double-precision solver's. That's tested
+  on random houses with up to 30 fixtures, and with up to six at the limits of the file's numbers. It
+  covers what the proofs take as given: that merging the pipes gives the right network, and that a lane
+  opens the taps, and has the new pipes, that it was told to.
+- Each combination's chance, and the sums. The worst cases and the average swing match a plain count.
+- With up to ten quotes, the recommendation is exactly the one that trying every set gives, so a dearer
+  set has to gain a whole point. With more, it's within a point of the best, but for the misses above.
+  That the search ends is only tested too.
+- The friction formulas, the file's reader, the order of the ranking and the report, which includes
+  adding up the taps on one pipe for `--running`.
+- The quick solver nearly always leads to the same report as the first. Even in houses of ordinary
+  sizes, up to about one report in 1,000 differs: in a last digit, in the order of rows that show 0.00%,
+  or in having figures for a row that the first can't settle. No recommendation has been seen to differ,
+  but for a choice among identical lengths.
 
-A combination can fail to settle if the sizes in a house are extremely uneven, since the lanes have
-single precision. The report then says so. Indexes and sums are checked at run time where they aren't proved.
+A combination can fail to settle, since the lanes have single precision. That's very rare unless the
+sizes in a house are extremely uneven, and the report says so. Indexes and sums are checked at run time
+where they aren't proved, as is that only a pipe with a quote is replaced.
