@@ -1,6 +1,6 @@
 // These tests run the real main on a simulated machine.
 import server/scenarios { CommandResult, run_command }
-import ./samples { bare_house_text, old_house_text }
+import ./samples { attic_shower_text, bare_house_text, old_house_text }
 
 const example_report: [u8] = embed "../examples/old-house.report.txt"
 
@@ -96,5 +96,13 @@ test "says when the budget buys nothing, and refuses one that makes no sense" wi
       .ends_with("\nNothing that helps was found within 200.00.\n")
     expect run_command("house --budget=-1").exit_code == 2
     expect run_command("house --budget 500 --running toilet").stderr.contains("can't be used with")
+  })
+}
+
+test "a pipe that would make the shower cut out isn't recommended" with scenarios {
+  with_tool(() => {
+    shown = run_command("--budget 1000", input: attic_shower_text).stdout
+    expect shown.ends_with("\nNothing that helps was found within 1000.00.\n")
+    expect shown.contains("18.8%    3.13%    6.3     38.0      0%  runs dry more often\n")
   })
 }

@@ -33,3 +33,17 @@ pub const bare_house_text = """
   """
 
 pub fn bare_house_with(lines: Str) -> House { house_file.parse("{bare_house_text}\n{lines}") }
+
+// Its shower never runs dry. With a wider heater feed it would be steadier on average, but the hot
+// taps downstairs would take all of the water for 4% of the time.
+pub const attic_shower_text = """
+  supply pressure=2
+  pipe main from=supply length=12 bore=9 material=steel bends=4
+  pipe heater-feed from=main length=2 bore=9 material=rusty new_bore=17 cost=600
+  heater from=heater-feed
+  pipe hot from=heater length=8 bore=14 material=lead bends=4
+  shower cold=main hot=hot height=8 flow=28
+  fixture tub hot=hot height=4.4 flow=23 busy=11
+  fixture sink hot=hot height=4 flow=20 busy=7
+  fixture washer hot=hot height=-1 flow=8 busy=20
+  """
