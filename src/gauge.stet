@@ -31,6 +31,7 @@ pub type Gauge {
 pub data Sums {
   swing: [F64; lane_count] = [0.0; lane_count],
   scald_chance: [F64; lane_count] = [0.0; lane_count],
+  dry_chance: [F64; lane_count] = [0.0; lane_count],
   borderline_chance: [F64; lane_count] = [0.0; lane_count],
   brink_share: Row = zeros,
 }
@@ -105,6 +106,12 @@ pub inline fn Gauge.add(self, cold: Row, hot: Row, chance: F64, edit sums: Sums)
   for k in 0..lane_count {
     sums.swing[k] = chance.mul_add(F64(swings[k]), sums.swing[k])
     sums.scald_chance[k] = chance.mul_add(F64(scalds[k]), sums.scald_chance[k])
+  }
+
+  if masks.bitmask_x32(k => cold[k] + hot[k] < trickle) != 0 {
+    for k in 0..lane_count {
+      sums.dry_chance[k] += if cold[k] + hot[k] < trickle { chance } else { 0.0 }
+    }
   }
 
   if masks.bitmask_x32(k => not @is_clear(cold[k], hot[k], @flow_noise)) != 0 {

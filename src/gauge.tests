@@ -21,6 +21,7 @@ test "a lane is judged as a spray is, unless it's borderline" (cold_units: u8, h
   if sums.borderline_chance[0] > 0.0 { return }
   expect sums.swing[0].is_near(0.5 * spray.swing, 1.0e-5)
   expect sums.scald_chance[0] == if spray.scalds { 0.5 } else { 0.0 }
+  expect sums.dry_chance[0] == if spray.temperature is none { 0.5 } else { 0.0 }
 }
 
 // One such combination, in a million, once decided whether a replacement scalded more often.

@@ -43,13 +43,14 @@ const max_likely_error = 1.0e-9
 const patience = 16
 
 // `flow` is what the shower gives by itself. Nothing is rounded. What survey.stet finds is usually
-// within `borderline_chance` of this scald chance, and within `noise` of this swing.
+// within `borderline_chance` of these chances, and within `noise` of this swing.
 // `hottest_at_brink` is that of the sprays that are within rounding of running dry.
 pub data Totals {
   flow: F64,
   hottest: F64,
   hottest_at_brink: F64 = 0.0,
   scald_chance: F64 = 0.0,
+  dry_chance: F64 = 0.0,
   borderline_chance: F64 = 0.0,
   swing: F64 = 0.0,
   noise: F64,
@@ -253,6 +254,7 @@ fn Totals.add_lane(edit self, part: Part, lane: Size, fitted: ProofOnly<List<Siz
   proved require fitted == @replaced
 
   @scald_chance += chance * part.sums.scald_chance[lane]
+  @dry_chance += chance * part.sums.dry_chance[lane]
   @borderline_chance += chance * part.sums.borderline_chance[lane]
   @swing += chance * part.sums.swing[lane]
   @counted = proof_only(@counted + part.counted(lane))

@@ -17,6 +17,7 @@ fn expect_to_match_survey(home: House, sets: [List<Size>]) {
     expect quick.hottest.is_near(F64(hottest.units) / 10.0, 0.051)
     expect quick.swing.is_near(total.average_swing, 20.0 * quick.noise)
     expect quick.scald_chance.is_near(total.scald_chance, quick.borderline_chance + 1.0e-12)
+    expect quick.dry_chance.is_near(total.dry_chance, quick.borderline_chance + 1.0e-12)
   }
 }
 

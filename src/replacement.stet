@@ -28,7 +28,14 @@ const safe_noises = 200.0
 const safe_degrees = 0.3
 
 // How a shower behaves over all combinations. `flow` is what it gives by itself.
-pub data Outcome { flow: Tenths, hottest: Tenths, scald_chance: F64, can_scald: Bool, swing: F64 }
+pub data Outcome {
+  flow: Tenths,
+  hottest: Tenths,
+  scald_chance: F64,
+  can_scald: Bool,
+  dry_chance: F64 = 0.0,
+  swing: F64,
+}
 
 // Returns none unless every combination has settled, since the worst could be among the rest.
 pub fn Outcome.of(study: Survey, total: Tally) -> Outcome? {
@@ -40,6 +47,7 @@ pub fn Outcome.of(study: Survey, total: Tally) -> Outcome? {
     hottest: try total.hottest.case?.spray.temperature,
     scald_chance: total.scald_chance,
     can_scald: total.scalding > 0,
+    dry_chance: total.dry_chance,
     swing: total.average_swing,
   }
 }
@@ -213,11 +221,13 @@ fn outcome_from(home: House, totals: Totals, lean: F64) -> Outcome {
 
   // The same chances add up a little differently in another order.
   scald_doubt = totals.borderline_chance + 1.0e-12 * totals.scald_chance
+  dry_doubt = totals.borderline_chance + 1.0e-12 * totals.dry_chance
   Outcome {
     flow: to_tenths(totals.flow),
     hottest,
     scald_chance: totals.scald_chance + lean * scald_doubt,
     can_scald: F64(hottest.units) >= 10.0 * home.shower.scald_temperature,
+    dry_chance: totals.dry_chance + lean * dry_doubt,
     swing: totals.swing + lean * totals.noise,
   }
 }
@@ -234,6 +244,7 @@ pub fn worst_case(home: House, totals: Totals) -> Outcome {
     hottest,
     scald_chance: high.scald_chance,
     can_scald: F64(hottest.units) >= 10.0 * home.shower.scald_temperature,
+    dry_chance: high.dry_chance,
     swing: totals.swing + safe_noises * totals.noise + widest_swing * totals.borderline_chance,
   }
 }
@@ -246,6 +257,7 @@ pub fn is_allowed_for(first: Outcome, home: House, found: Totals?) -> Bool {
     and first.swing <= worst.swing
     and first.flow >= worst.flow
     and first.scald_chance <= worst.scald_chance
+    and first.dry_chance <= worst.dry_chance
     and first.hottest <= worst.hottest
     and (worst.can_scald or not first.can_scald)
 }
@@ -323,6 +335,7 @@ pub spec fn is_improvement(today: Outcome, after: Outcome) -> Bool {
     and percent_steadier(today, after) >= 1.0
     and after.flow >= today.flow
     and after.scald_chance <= today.scald_chance
+    and after.dry_chance <= today.dry_chance + 0.001
     and (after.hottest <= today.hottest or not after.can_scald)
 }
 

@@ -11,7 +11,7 @@ fn expect_to_match_plain(home: House) {
   (cold, hot, set) = (home.supply.temperature, home.hot_temperature, home.shower.temperature)
   alone = plain_flows(home, 0)
   var swing = 0.0, hottest = set, coldest = set, weakest = F64.infinity()
-  var surely_scalding = 0, maybe_scalding = 0
+  var surely_scalding = 0, maybe_scalding = 0, dry_chance = 0.0
   for running in 0..1 << home.fixtures.size {
     var chance = 1.0
     for index, fixture in home.fixtures {
@@ -23,6 +23,7 @@ fn expect_to_match_plain(home: House) {
     weakest = min(weakest, flow)
     if flow < 0.5 {
       swing += chance * (max(hot - set, set - cold) + 10.0)
+      dry_chance += chance
       continue
     }
 
@@ -36,6 +37,7 @@ fn expect_to_match_plain(home: House) {
   total = survey_of(home).tally_all()
   expect total.settled == 1 << home.fixtures.size and total.unsettled == 0
   expect total.average_swing.is_near(swing, 0.01)
+  expect total.dry_chance.is_near(dry_chance, 1.0e-12)
   expect surely_scalding <= total.scalding <= maybe_scalding
   expect rounds_to(hottest, total.hottest.case?.spray.temperature)
   expect rounds_to(coldest, total.coldest.case?.spray.temperature)

@@ -30,6 +30,7 @@ pub type Tally {
   pub readonly dry: Int = 0,
   pub readonly settled_chance: F64 = 0.0,
   pub readonly scald_chance: F64 = 0.0,
+  pub readonly dry_chance: F64 = 0.0,
   pub readonly average_swing: F64 = 0.0,  // This is the whole average only if all have settled.
   pub readonly hottest: Worst = Worst {},
   pub readonly coldest: Worst = Worst {},
@@ -57,6 +58,7 @@ pub inline fn Tally.add_settled(edit self, case: Case) {
     @coldest.offer(case, -F64(temperature.units))
   } else {
     @dry += 1
+    @dry_chance += case.chance
   }
 
   if case.spray.scalds {
@@ -74,6 +76,7 @@ pub fn Tally.merge(edit self, other: Tally) {
   @dry += other.dry
   @settled_chance += other.settled_chance
   @scald_chance += other.scald_chance
+  @dry_chance += other.dry_chance
   @average_swing += other.average_swing
   @hottest.merge(other.hottest)
   @coldest.merge(other.coldest)

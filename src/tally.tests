@@ -27,7 +27,7 @@ fn tally_of(settled: [Case], unsettled: Int) -> Tally {
 test "counts the cases, and finds the worst with the fewest fixtures" {
   total = tally_of(cases(), 2)
   expect (total.settled, total.unsettled, total.scalding, total.dry) == (6, 2, 3, 1)
-  expect total.settled_chance == 1.0 and total.scald_chance == 0.375
+  expect total.settled_chance == 1.0 and total.scald_chance == 0.375 and total.dry_chance == 0.0625
   expect total.average_swing == 0.25 * 17.5 + 0.0625 * (32.5 + 30.0 + 27.5 + 35.0)
   expect total.hottest.case?.running == 0b100 and total.coldest.case?.running == 0b010
   expect total.weakest.case?.running == 0b111 and total.likeliest_scald.case?.running == 0b001
@@ -44,7 +44,7 @@ test "two parts merge into the whole, wherever it's cut" {
 fn figures_of(total: Tally) -> (List<Int>, List<F64>, List<Worst>) {
   (
     [total.settled, total.unsettled, total.scalding, total.dry],
-    [total.settled_chance, total.scald_chance, total.average_swing],
+    [total.settled_chance, total.scald_chance, total.dry_chance, total.average_swing],
     [total.hottest, total.coldest, total.weakest, total.likeliest_scald],
   )
 }

@@ -78,6 +78,7 @@ fn is_harmless(today: Outcome, after: Outcome) -> Bool {
   after.swing <= today.swing
     and after.flow >= today.flow
     and after.scald_chance <= today.scald_chance
+    and after.dry_chance <= today.dry_chance + 0.001
     and (after.hottest <= today.hottest or not after.can_scald)
 }
 
