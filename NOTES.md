@@ -8,8 +8,8 @@ None.
 2. The flows of a settled combination match a plain solver's, within 0.01 L/min.
 3. The water that enters a junction equals the water that leaves it.
 4. The replacements that I'm told to buy never cost more than my budget.
-5. I'm never told to pay for work that leaves the shower less steady or weaker, or makes it scald
-   hotter or more often, judged on every combination.
+5. I'm never told to pay for work that leaves the shower less steady, or weaker by itself, or makes it
+   scald hotter or more often, or run dry more often, judged on every combination.
 6. No figure or advice comes from a combination that didn't settle.
 7. With up to ten quotes, no affordable, harmless set is a whole point steadier than the one I'm told
    to buy. With more, none is that differs from it by one pipe added, dropped or swapped.
@@ -25,6 +25,7 @@ None.
   bad to a tenth, the report names the one with fewer fixtures.
 - If any combination is unsettled, nothing is ranked. Nor is it if the average swing is under 0.005.
 - A replacement has to be 1% steadier to count as helping.
+- A replacement "runs dry more often" if it adds over 0.1% of the time to the shower's dry spells.
 - A recommended set's pipes are named once each, in the ranking's order.
 - Rounding may decide between pipes or sets that are equally good, such as two identical lengths in a row.
 - The shower is set at least 1 °C above the supply, and 1 °C below both the heater and `scald`.

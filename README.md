@@ -125,8 +125,9 @@ Proved, for runs that finish:
 - **The budget.** A recommended set names no pipe twice. Its quotes add up to its stated cost, and
   that's within the budget.
 - **No harm.** By the figures that are shown for it, a recommended set is at least 1% steadier, doesn't
-  weaken the shower when it runs by itself, and doesn't make it scald hotter or more often. Those
-  figures come from solving every combination, and never from a guess.
+  weaken the shower when it runs by itself, and doesn't make it scald hotter or more often. Nor does it
+  leave it dry for over 0.1% more of the time. Those figures come from solving every combination, and
+  never from a guess. The shower may still be weaker than today while some other taps run.
 
 Two more are proved from a step that rests on floating point, and that step is only tested:
 - **If no set is really better than the guess that the search made at it,** then with up to ten quotes,

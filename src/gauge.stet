@@ -79,7 +79,8 @@ pub inline fn Gauge.can_judge(self, cold: F32, hot: F32, error: F32, allowed: F3
 // Whether this error is too small to change whether the shower scalds, or whether it's dry.
 inline fn Gauge.is_clear(self, cold: F32, hot: F32, error: F32) -> Bool {
   flow = cold + hot
-  (error < (hot - @scald_share * flow).abs()) & (2.0 * error < (flow - trickle).abs())
+  is_scald_clear = (flow < trickle) | (error < (hot - @scald_share * flow).abs())
+  is_scald_clear & (2.0 * error < (flow - trickle).abs())
 }
 
 pub inline fn is_exact(error: F32) -> Bool { error <= finest_error }

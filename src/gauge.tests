@@ -32,6 +32,12 @@ test "a spray within rounding of a scald or a trickle is borderline" {
   expect sums_for(gauge, 3.21, each(6.789, 6.791)).borderline_chance[0] == 0.0
 }
 
+test "a shower with no water at all is plainly dry" {
+  (gauge, _) = example()
+  sums = sums_for(gauge, 0.0, 0.0)
+  expect sums.dry_chance[0] == 0.5 and sums.borderline_chance[0] == 0.0
+}
+
 test "a spray that's all but dry is kept as one that could be the hottest" {
   (gauge, _) = example()
   expect sums_for(gauge, 0.0, each(0.49999, 0.50001)).brink_share[0] == 1.0

@@ -1,8 +1,8 @@
 // Sizes up sets of replacements from a house's likeliest combinations, one set in each lane.
 //
-// The other combinations can only add to the swing and the scalds. So a guess is the best that its
-// set could be, and a few dozen combinations are enough to rule out most sets. A guess is for
-// choosing what to solve, and is never shown.
+// The other combinations can only add to the swing, the scalds and the dry spells. So a guess is
+// the best that its set could be, and a few dozen combinations are enough to rule out most sets. A
+// guess is for choosing what to solve, and is never shown.
 import masks
 import parallel
 import ./gauge { Gauge, Sums }
@@ -54,7 +54,12 @@ pub fn Guess.might_help(self, today: Outcome) -> Bool {
 // The same, by the guess alone. It adds up its chances in another order, so one that equals today's
 // may seem higher.
 pub fn Guess.seems_helpful(self, today: Outcome) -> Bool {
-  hopeful = Outcome { ..@floor, scald_chance: 0.999 * @floor.scald_chance }
+  hopeful = Outcome {
+    ..@floor,
+    scald_chance: 0.999 * @floor.scald_chance,
+    dry_chance: 0.999 * @floor.dry_chance,
+  }
+
   @depth == 0 or objection(today, hopeful) is none
 }
 
@@ -67,7 +72,8 @@ pub fn Guess.is_hopeful(self, real: Outcome) -> Bool {
       or (@floor.flow >= real.flow
         and @floor.hottest <= real.hottest
         and (real.can_scald or not @floor.can_scald)
-        and 0.999 * @floor.scald_chance <= real.scald_chance))
+        and 0.999 * @floor.scald_chance <= real.scald_chance
+        and 0.999 * @floor.dry_chance <= real.dry_chance))
 }
 
 // A hopeful guess never hides a set's worth.
@@ -147,7 +153,7 @@ fn Guesser.likely_swing(self, guess: Guess) -> F64 {
 data Job { positions: [Size], draws: [Draw], layer_size: Size }
 
 // What a job found for one set. `flow` is none if its shower is dry by itself.
-data Finding { flow: F64?, hottest: F64, scald_chance: F64, swing: F64 }
+data Finding { flow: F64?, hottest: F64, scald_chance: F64, dry_chance: F64, swing: F64 }
 
 // Adds one more layer to each of the guesses at these positions.
 pub fn Guesser.deepen(edit self, edit guesses: [Guess], positions: [Size]) {
@@ -185,6 +191,7 @@ fn Guesser.add_finding(self, edit floor: Outcome, finding: Finding) {
   floor.hottest = max(floor.hottest, to_tenths(max(finding.hottest - @margin, 0.0)))
   floor.can_scald = F64(floor.hottest.units) >= 10.0 * @home.shower.scald_temperature
   floor.scald_chance += finding.scald_chance
+  floor.dry_chance += finding.dry_chance
   floor.swing += finding.swing
 }
 
@@ -218,6 +225,7 @@ simd fn Guesser.run(self, job: Job, sets: [[Size]]) -> List<Finding> {
     flow: flows[lane],
     hottest: gauge.temperature(hottest[lane]),
     scald_chance: sums.scald_chance[lane] - sums.borderline_chance[lane],
+    dry_chance: sums.dry_chance[lane] - sums.borderline_chance[lane],
     swing: sums.swing[lane],
   })
 }

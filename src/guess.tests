@@ -33,6 +33,7 @@ test "a set is never better than its guess, at any depth" (seed: u32, style: Sty
       real = outcomes[at] else continue
       expect guess.floor.swing <= real.swing and guess.floor.hottest <= real.hottest
       expect guess.floor.flow == real.flow and 0.999 * guess.floor.scald_chance <= real.scald_chance
+      expect 0.999 * guess.floor.dry_chance <= real.dry_chance
       expect guess.might_help(today) or objection(today, real) is not none
     }
   }

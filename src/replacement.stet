@@ -11,6 +11,10 @@ import ./tally { Tally }
 // Below this average swing, there's nothing to steady, and rounding would decide the ranking.
 const negligible_swing = 0.005
 
+// A replacement may leave the shower dry for this much more of the time. A large house runs dry in
+// a few very unlikely combinations, and nearly any pipe moves those.
+pub const negligible_dry_chance = 0.001
+
 // With fewer fixtures, the quick solver has no time to make up for its start.
 const min_fixtures_for_quick = 14
 
@@ -379,6 +383,7 @@ pub table Objection | reason: Str {
   weaker            | "weakens the shower"
   hotter            | "scalds hotter"
   more_often        | "scalds more often"
+  drier             | "runs dry more often"
   no_gain           | "doesn't help"
 }
 
@@ -389,6 +394,7 @@ pub fn objection(today: Outcome, after: Outcome) -> Objection? {
   if after.flow < today.flow { return :weaker }
   if after.can_scald and after.hottest > today.hottest { return :hotter }
   if not after.scald_chance <= today.scald_chance { return :more_often }
+  if not after.dry_chance <= today.dry_chance + negligible_dry_chance { return :drier }
   if not (after.swing < today.swing and gain(today, after) >= 1.0) { return :no_gain }
   none
 }

@@ -2,7 +2,7 @@ import /test/random_houses { Style, random_house }
 import /test/rivals
 import ./house_file
 import ./report
-import ./samples { bare_house_with, large_house, old_house, old_house_text }
+import ./samples { attic_shower_text, bare_house_with, large_house, old_house, old_house_text }
 
 const before = Outcome { flow: 7.0, hottest: 50.0, scald_chance: 0.1, can_scald: true, swing: 4.0 }
 const better = Outcome { ..before, swing: 3.0 }
@@ -12,6 +12,8 @@ test "a change has to steady the shower, and harm it in no way" {
   expect objection(before, Outcome { ..better, flow: 6.9 }) == :weaker
   expect objection(before, Outcome { ..better, hottest: 50.1 }) == :hotter
   expect objection(before, Outcome { ..better, scald_chance: 0.11 }) == :more_often
+  expect objection(before, Outcome { ..better, dry_chance: 0.0011 }) == :drier
+  expect objection(before, Outcome { ..better, dry_chance: 0.0009 }) is none
   expect objection(before, Outcome { ..better, swing: each(3.97, 4.0, 9.0, F64.nan()) }) == :no_gain
 }
 
@@ -84,6 +86,15 @@ test "a set that only just helps goes to the first solver" {
     today = Outcome { ..real, swing: real.swing / (1.0 - points / 100.0), scald_chance: 0.9 }
     expect (quick_outcome_after(home, today, [4], 100) == real) == is_close
   }
+}
+
+test "the quick solver also finds that a pipe would make the shower cut out" {
+  set_time_limit(120s)
+  drips = List.filled_by(11, i => "fixture drip{i} cold=main height=0 flow=0.5 busy=1")
+  home = house_file.parse("{attic_shower_text}\n{drips.join("\n")}")
+  today = today_in(home)
+  quick = quick_outcome_after(home, today, [1], 100, :objection) else panic("this settles")
+  expect objection(today, quick) == :drier and quick != outcome_after(home, [1], 100)
 }
 
 test "with few passes, the same replacements are unsettled" {

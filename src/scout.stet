@@ -5,7 +5,9 @@
 // until there are no new leaders. Nothing here is trusted: plan.stet judges whatever is proposed.
 import ./guess { Guess, Guesser }
 import ./house { Budget, House }
-import ./replacement { Outcome, Replacement, cost_of, gain, objection, quick_outcome_after }
+import ./replacement {
+  Outcome, Replacement, cost_of, gain, negligible_dry_chance, objection, quick_outcome_after,
+}
 import ./sets { PipeSet, has_no_repeats }
 import ./solver { Passes }
 import ./spray { to_tenths }
@@ -97,7 +99,7 @@ fn fingerprint(pipes: PipeSet) -> u64 {
 }
 
 // What a full guess leaves out of today's figures. `swing_factor` scales its swing up to them.
-data LeftOut { chance: F64, scald_chance: F64, swing_factor: F64 }
+data LeftOut { chance: F64, scald_chance: F64, dry_chance: F64 = 0.0, swing_factor: F64 }
 
 // The harmless leaders of guesses that are in order of cost, and start with the empty set.
 fn harmless_among(
@@ -111,6 +113,7 @@ fn harmless_among(
     left_out = LeftOut {
       chance: guesser.chance_left_out(),
       scald_chance: today.scald_chance - guesses[0].floor.scald_chance,
+      dry_chance: today.dry_chance - guesses[0].floor.dry_chance,
       swing_factor: today.swing / guesses[0].floor.swing,
     }
 
@@ -140,6 +143,7 @@ fn presume(home: House, today: Outcome, floor: Outcome, left_out: LeftOut) -> Ou
   likely = Outcome {
     ..floor,
     scald_chance: floor.scald_chance + left_out.scald_chance,
+    dry_chance: floor.dry_chance + left_out.dry_chance,
     swing: floor.swing * left_out.swing_factor,
   }
 
@@ -147,6 +151,7 @@ fn presume(home: House, today: Outcome, floor: Outcome, left_out: LeftOut) -> Ou
   is_plainly_no_help = gain(today, likely) < 0.5
   is_harm_plain = today.hottest == to_tenths(home.hot_temperature)
     and (likely.scald_chance - today.scald_chance).abs() > 0.1 * left_out.chance + 1.0e-6
+    and likely.dry_chance + left_out.dry_chance < today.dry_chance + 0.5 * negligible_dry_chance
   if is_plainly_no_help or is_harm_plain { likely } else { none }
 }
 

@@ -46,6 +46,7 @@ test "a set is presumed harmless only if what its guess leaves out could hardly 
   expect presume(home, today, safer, left_out) is none
   expect presume(home, at_limit, Outcome { ..safer, scald_chance: 0.0945 }, left_out) is none
   expect presume(home, at_limit, safer, LeftOut { ..left_out, swing_factor: 2.0 }) is none
+  expect presume(home, at_limit, Outcome { ..safer, dry_chance: 0.0009 }, left_out) is none
 }
 
 test "a set that only seems steadier for what its guess leaves out needn't be solved" {
