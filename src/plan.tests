@@ -235,3 +235,12 @@ test "with many, no pipe added, dropped or swapped does" {
   var rng = random.new(1)
   expect rivals.check_plan(rivals.with_quotes(large_house(14), 13, edit rng), 1500)
 }
+
+// The full guesses cover only an eighth of the time here. No affordable set is steadier than 44.6%.
+test "a house whose taps run half of the time gets the best set" {
+  set_time_limit(120s)
+  var rng = random.new(1), home = rivals.with_quotes(drawn.house_with(1, 4, 22), 12, edit rng)
+  home.fixtures = rng.sample(home.fixtures, 12)
+  for edit fixture in home.fixtures { fixture.busy = 0.5 }
+  expect gain(today_in(home), plan_for(home, 1500).outcome) > 43.7
+}
