@@ -56,15 +56,16 @@ test "a full guess is what the plain estimate gives" {
   }
 }
 
-test "sharpening makes every leader full, and leaves most other guesses shallow" {
-  set_time_limit(120s)
-  home = two_baths()
+// The cheapest `head_start` of 150 guesses are sharpened first, as in the search's earlier rounds.
+// Returns how many were made full.
+fn expect_every_leader_full(home: House, head_start: Size) -> Int {
   today = today_in(home)
   var guesser = Guesser.new(home, today), guesses = random_guesses(home, 150, 2)
   guesses.sort_by_int(guess => guess.cost.units)
   var full = copy guesses
   while not guesser.is_full(full[0]) { guesser.deepen(edit full, all_of(full)) }
 
+  guesser.sharpen(edit guesses[..head_start])
   guesser.sharpen(edit guesses)
   for at, guess in full {
     steadier = full[..at].filter(cheaper => cheaper.floor.swing < guess.floor.swing + 0.001)
@@ -73,5 +74,18 @@ test "sharpening makes every leader full, and leaves most other guesses shallow"
     expect not leads or guesser.is_full(guesses[at])
   }
 
-  expect guesses.count(guess => guesser.is_full(guess)) < 75
+  guesses.count(guess => guesser.is_full(guess))
+}
+
+test "sharpening makes every leader full, and leaves most other guesses shallow" {
+  set_time_limit(120s)
+  expect expect_every_leader_full(two_baths(), 0) < 75
+}
+
+test "it makes every leader full however little of the time a full guess covers" {
+  set_time_limit(120s)
+  var home = three_baths()
+  busy = each(0.2, 0.3, 0.4, 0.5, 0.7, 0.9)
+  for edit fixture in home.fixtures { fixture.busy = busy }
+  _ = expect_every_leader_full(home, 5)
 }

@@ -1,0 +1,50 @@
+// Measures the search against every affordable set, in houses whose fixtures run much of the time.
+// It takes about three minutes on four cores:
+//
+//     stet build slow/busy_misses.stet -o tmp/busy_misses && tmp/busy_misses
+import parallel
+import random
+import /src/house { Budget, House, Money }
+import /src/plan
+import /src/replacement { cost_of, gain, objection, outcome_after, rank }
+import /src/sets
+import /test/drawn
+import /test/rivals
+
+const budgets: List<Budget> = [500, 1000, 1500, 2000, 2500, 3000, 3500, 4000]
+
+// It has twelve quotes, and up to 13 fixtures.
+fn busy_house(seed: Int, busy: F64) -> House {
+  var rng = random.new(seed)
+  var home = rivals.with_quotes(drawn.house_with(seed, 3 + seed % 2, 22), 12, edit rng)
+  home.fixtures = rng.sample(home.fixtures, min(home.fixtures.size, 11 + seed % 3))
+  for edit fixture in home.fixtures { fixture.busy = busy }
+  home
+}
+
+// For each budget, how many points the plan is short of the best set.
+fn shortfalls(home: House) -> List<F64> {
+  today = outcome_after(home, [], 100) else panic("an ordinary house settles")
+  if today.is_steady() { return [] }
+  ranked = rank(home, today, 100)
+  all = sets.subsets(ranked.map(each => each.pipe)).filter(set => cost_of(home, set) <= 4000)
+  offers: List<(Money, F64)> = parallel.map(all, set => {
+    after = outcome_after(home, set, 100) else panic("an ordinary house settles")
+    (cost_of(home, set), if objection(today, after) is none { gain(today, after) } else { 0.0 })
+  })
+
+  budgets.map(budget => {
+    best = offers.filter(offer => offer.0 <= budget).map(offer => offer.1).max() else 0.0
+    best - gain(today, plan.best_within(home, today, ranked, budget, 100).outcome)
+  })
+}
+
+fn main() {
+  for percent in [20, 30, 40, 50, 70, 90] {
+    var all = List<F64>()
+    for seed in 0..24 { all += shortfalls(busy_house(seed, F64(percent) / 100.0)) }
+    (misses, most) = (all.count(short => short >= 1.0), all.max() else 0.0)
+    Log.line("busy={percent}: {misses} misses in {all.size}, at most {most.round_to(1)} points")
+    if most > 3.0 { panic("README.md says that no plan is over 3 points short") }
+  }
+}
