@@ -85,6 +85,10 @@ Every other recommendation was as steady as the one that trying every set gives.
 budgets stop where four million sets are affordable, so higher ones weren't measured. Nor were houses
 with over 30 quotes, where the search may skip more.
 
+It misses more often if the fixtures run much of the time, since the likeliest combinations then cover
+little of it. With twelve quotes and every `busy` at 20 to 90,
+[slow/busy_misses.stet](slow/busy_misses.stet) finds 4 misses in 1,152 budgets, and none over 3 points.
+
 ## Speed
 Each SIMD lane balances one combination by Newton's method, on every core. Each fixture doubles the
 time. These were measured on four cores with AVX-512. AVX2 takes about 1.6 times as long.
@@ -100,7 +104,8 @@ time. These were measured on four cores with AVX-512. AVX2 takes about 1.6 times
 [The twenty-fixture example](examples/twenty-fixtures.txt) takes 0.6 s and 6 MB with its 25 quotes, and
 0.3 s with ten of them. Most of that is the ranking, so the budget makes little difference.
 [The three-bathroom example](examples/three-baths.txt), with 22 quotes, takes about 0.02 s. Cut into
-110 quoted pipes, it takes 2.5 s and 60 MB.
+110 quoted pipes, it takes 2.5 s and 60 MB. Busy fixtures make the search slower: with every `busy` at
+20, the twenty-fixture example takes 6 s, and at 50 it takes over two minutes.
 
 There are two solvers. [The first](src/solver.stet) works out how the shower behaves today.
 [The quick one](src/quick_solver.stet) sizes up sets, and from 14 fixtures on it also solves the

@@ -117,6 +117,7 @@ pub fn Guesser.chance_left_out(self) -> F64 { 1.0 - @sample.layers[@sample.full_
 pub fn Guesser.sharpen(edit self, edit guesses: [Guess]) {
   claim are_same_sets(guesses, old guesses)
 
+  @sample.extend_to(@sample.full_depth)
   loop {
     var due = List<Size>(), to_beat = F64.infinity(), helpful_to_beat = @today.swing
     for at, guess in guesses {
@@ -142,11 +143,13 @@ pub fn Guesser.sharpen(edit self, edit guesses: [Guess]) {
   }
 }
 
-// This is never less than the guess's own swing.
+// What this guess's swing will probably be once it's full, since that's what it's compared with.
+// It's never less than its swing now.
 fn Guesser.likely_swing(self, guess: Guess) -> F64 {
   if guess.depth == 0 { return F64.infinity() }
   if @is_full(guess) { return guess.floor.swing }
-  max(guess.floor.swing, guess.floor.swing / @sample.layers[guess.depth - 1].use_share)
+  (so_far, full) = (@sample.layers[guess.depth - 1], @sample.layers[@sample.full_depth - 1])
+  max(guess.floor.swing, guess.floor.swing * full.use_share / so_far.use_share)
 }
 
 // A guess for each lane, by their positions, and some of the combinations of their next layer.
