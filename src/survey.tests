@@ -1,5 +1,6 @@
 import /test/random_houses { Style, random_house }
 import ./plain_solver { plain_flows }
+import ./replacement
 import ./samples { bare_house_with, old_house }
 
 fn survey_of(home: House, max_passes: Passes = 50) -> Survey {
@@ -101,4 +102,12 @@ test "the flows that are shown are the plain solver's" {
   for tap, expected in plain_flows(old_house(), running) {
     expect (F64(flows.by_tap[tap].units) / 100.0).is_near(expected, 0.006)
   }
+}
+
+// In one combination, one of this house's taps has all but run dry.
+test "an ordinary house settles, even with a tap on the brink of running dry" {
+  set_time_limit(120s)
+  expect survey_of(replacement.renewed(random_house(8587, :ordinary, 15), [1]), 100)
+      .tally_all().unsettled
+    == 0
 }
