@@ -1,6 +1,7 @@
 import random
 import /test/random_houses { Style, random_house }
-import ./house { House }
+import ./friction
+import ./house { Fixture, House }
 import ./mixer
 import ./plain_solver { plain_flows }
 import ./samples { bare_house_with, old_house }
@@ -85,4 +86,44 @@ test "flows that aren't numbers never settle" {
   var solver = Solver.new(merged, 50)
   solver.solve([5; lane_count])
   expect not solver.has_settled(0)
+}
+
+// The height to which the water at the end of a pipe would rise, in this combination.
+fn reach_at(home: House, pipe: Size, running: Combination) -> F64 {
+  tap_pipes = [home.shower.cold, home.shower.hot][..] + home.fixtures.flat_map(each => each.pipes)
+  var carried = List.filled(home.pipes.size, 0.0)
+  for tap, flow in plain_flows(home, running) {
+    for passed in home.route_to(tap_pipes[tap]) { carried[passed] += flow }
+  }
+
+  lost = home.route_to(pipe).sum(passed => home.pipes[passed].loss().at(carried[passed]))
+  (home.supply.pressure - lost) / friction.bar_per_meter
+}
+
+// In a large house, some combination is this close by chance.
+// The wider the tap, the more that matters.
+test "a tap that the water only just reaches, or only just doesn't, settles" (seed: u32) {
+  set_time_limit(120s)
+  var rng = random.new(seed), home = random_house(seed, :ordinary, 4)
+  pipe = rng.below(home.pipes.size)
+  reach = reach_at(home, pipe, 0b0011)
+  home.fixtures.push(Fixture {
+    name: "brink",
+    pipes: [pipe],
+    height: reach,
+    flow: 200.0,
+    busy: 0.1,
+  })
+
+  batch: Batch = [0b10011; lane_count]
+  for step in -2..30 {
+    home.fixtures[4].height = reach - 0.00001 * F64(step)
+    merged = network_of(home)
+    var solver = Solver.new(merged, 50)
+
+    // This leaves the tap dry, for the next batch to start from.
+    solver.solve([0b11111; lane_count])
+    solver.solve(batch)
+    expect solver.has_settled(0) and error_in(solver, home, batch, 0) <= 0.01
+  }
 }
