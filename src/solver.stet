@@ -13,6 +13,10 @@ pub const lane_count = 16
 // A lane has settled once a pass would move no tap's flow by more than this, in L/min.
 const tolerance: F32 = 0.004
 
+// Taps that are nearly dry can switch each other on and off for ever. So after this many passes,
+// each one takes only half of its step.
+const patience = 20
+
 pub type Batch = [Combination; lane_count]
 pub type Passes = Int where it >= 1
 
@@ -74,11 +78,11 @@ pub simd fn Solver.solve(edit self, batch: Batch) {
   claim every k in 0..lane_count { @combination(k) == batch[k] & ~shower_bit }
 
   @open(batch)
-  for _ in 0..@max_passes {
+  for pass in 0..@max_passes {
     shower = @gather()
     back_pressure = back_pressure_of(@network.shower_head, shower)
     @sweep_outward(back_pressure)
-    @update_taps(back_pressure)
+    @update_taps(back_pressure, is_damped: pass >= patience)
 
     var any_moving: u32 = 0
     for k in 0..lane_count { any_moving |= @is_moving[k] }
@@ -242,7 +246,7 @@ inline fn Solver.sweep_outward(edit self, back_pressure: Row) {
 }
 
 // Moves each open tap to the flow that its new pressure gives, and notes the lanes that moved.
-inline fn Solver.update_taps(edit self, back_pressure: Row) {
+inline fn Solver.update_taps(edit self, back_pressure: Row, is_damped: Bool) {
   var is_moving = [u32(0); lane_count]
   running = @running
   for index in @open_taps {
@@ -261,7 +265,8 @@ inline fn Solver.update_taps(edit self, back_pressure: Row) {
       is_still = stays_dry | ((wanted - flow[k]).abs() <= tolerance)
       is_open = (running[k] & tap.bit) != 0
       is_moving[k] |= if is_open & (not is_still) { u32(1) } else { 0 }
-      flow[k] = if is_open { limit_step(tap, flow[k], wanted) } else { flow[k] }
+      aim = if is_damped { 0.5 * (flow[k] + wanted) } else { wanted }
+      flow[k] = if is_open { limit_step(tap, flow[k], aim) } else { flow[k] }
     }
 
     state.flow = flow
