@@ -106,3 +106,22 @@ test "a pipe that would make the shower cut out isn't recommended" with scenario
     expect shown.contains("18.8%    3.13%    6.3     38.0      0%  runs dry more often\n")
   })
 }
+
+// Replacing both of these pipes really makes the shower 1.9% less steady.
+test "nobody is told to pay for a gain that's only rounding" with scenarios {
+  wide_valves = """
+    supply pressure=4.1
+    pipe main from=supply length=1.95 bore=26 material=plastic bends=1
+    pipe cold from=main length=2.73 bore=22 material=copper bends=3 new_bore=16 cost=100
+    heater from=main
+    pipe hot from=heater length=5.8 bore=28 material=copper bends=2 new_bore=18 cost=200
+    pipe riser from=hot length=2.88 bore=26 material=lead
+    shower cold=cold hot=riser valve=200 height=-0.8 flow=7.7
+    fixture basin cold=cold hot=hot busy=0 height=-1.2 flow=6.1
+    fixture hose cold=main busy=100 height=1.6 flow=10.3
+    """
+  with_tool(() => {
+    expect run_command("--budget 1500", input: wide_valves).stdout
+      .ends_with("\nNothing that helps was found within 1500.00.\n")
+  })
+}
