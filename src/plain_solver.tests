@@ -34,6 +34,48 @@ pub fn plain_flows(home: House, running: u32) -> List<F64> {
   balance(parts, routes, pressures)
 }
 
+// The counts of scalds are for a limit of 44 °C.
+pub data PlainTally {
+  swing: F64,
+  hottest: F64,
+  coldest: F64,
+  weakest: F64,
+  dry_chance: F64,
+  surely_scalding: Int,
+  maybe_scalding: Int,
+}
+
+// Solves each combination in turn with the plain solver, and applies README.md's definitions.
+pub fn plain_tally(home: House) -> PlainTally {
+  (cold, hot, set) = (home.supply.temperature, home.hot_temperature, home.shower.temperature)
+  alone = plain_flows(home, 0)
+  var swing = 0.0, hottest = set, coldest = set, weakest = F64.infinity()
+  var surely_scalding = 0, maybe_scalding = 0, dry_chance = 0.0
+  for running in 0..1 << home.fixtures.size {
+    var chance = 1.0
+    for index, fixture in home.fixtures {
+      chance *= if running / (1 << index) % 2 == 1 { fixture.busy } else { 1.0 - fixture.busy }
+    }
+
+    flows = plain_flows(home, u32(running))
+    flow = flows[0] + flows[1]
+    weakest = min(weakest, flow)
+    if flow < 0.5 {
+      swing += chance * (max(hot - set, set - cold) + 10.0)
+      dry_chance += chance
+      continue
+    }
+
+    temperature = (flows[0] * cold + flows[1] * hot) / flow
+    swing += chance * ((temperature - set).abs() + 10.0 * (1.0 - flow / (alone[0] + alone[1])))
+    (hottest, coldest) = (max(hottest, temperature), min(coldest, temperature))
+    if temperature >= 43.96 { surely_scalding += 1 }
+    if temperature >= 43.94 { maybe_scalding += 1 }
+  }
+
+  PlainTally { swing, hottest, coldest, weakest, dry_chance, surely_scalding, maybe_scalding }
+}
+
 // Finds the flow along each route that uses up its pressure.
 fn balance(parts: [Loss], routes: [List<Size>], pressures: [F64]) -> List<F64> {
   var flows = List.filled(routes.size, 0.0), carried = List.filled(parts.size, 0.0)

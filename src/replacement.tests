@@ -1,6 +1,7 @@
 import /test/random_houses { Style, random_house }
 import /test/rivals
 import ./house_file
+import ./plain_solver { plain_tally }
 import ./report
 import ./samples { attic_shower_text, bare_house_with, large_house, old_house, old_house_text }
 
@@ -166,5 +167,26 @@ test "every quote is ranked once, and the helpful ones by gain for the money" (s
 
     expect value <= last_value
     last_value = value
+  }
+}
+
+// Rounding counts for most where the valves are wide, the swing is slight and a pipe hardly
+// changes.
+test "a pipe that's said to help does so by the plain solver too" (seed: u32, style: Style) {
+  set_time_limit(120s)
+  var home = random_house(seed, style, 2)
+  home.shower.valve_flow = 200.0
+  for edit pipe in home.pipes {
+    (pipe.material, pipe.quote) = (:copper, house.Quote { bore: 1.001 * pipe.bore, cost: 100 })
+  }
+
+  swing = outcome_after(home, [], 100)?.swing else return
+  for edit fixture in home.fixtures { fixture.busy *= min(0.01 / swing, 1.0) }
+  today = today_in(home)
+  if today.is_steady() { return }
+  for row in rank(home, today, 100) {
+    if row.outcome is some(after) and objection(today, after) is none {
+      expect plain_tally(renewed(home, [row.pipe])).swing < plain_tally(home).swing
+    }
   }
 }

@@ -1,5 +1,5 @@
 import /test/random_houses { Style, random_house }
-import ./plain_solver { plain_flows }
+import ./plain_solver { plain_flows, plain_tally }
 import ./replacement
 import ./samples { bare_house_with, old_house }
 
@@ -7,42 +7,16 @@ fn survey_of(home: House, max_passes: Passes = 50) -> Survey {
   Survey.new(home, max_passes) else panic("this shower has water")
 }
 
-// Solves each combination in turn with the plain solver, and applies README.md's definitions.
 fn expect_to_match_plain(home: House) {
-  (cold, hot, set) = (home.supply.temperature, home.hot_temperature, home.shower.temperature)
-  alone = plain_flows(home, 0)
-  var swing = 0.0, hottest = set, coldest = set, weakest = F64.infinity()
-  var surely_scalding = 0, maybe_scalding = 0, dry_chance = 0.0
-  for running in 0..1 << home.fixtures.size {
-    var chance = 1.0
-    for index, fixture in home.fixtures {
-      chance *= if running / (1 << index) % 2 == 1 { fixture.busy } else { 1.0 - fixture.busy }
-    }
-
-    flows = plain_flows(home, u32(running))
-    flow = flows[0] + flows[1]
-    weakest = min(weakest, flow)
-    if flow < 0.5 {
-      swing += chance * (max(hot - set, set - cold) + 10.0)
-      dry_chance += chance
-      continue
-    }
-
-    temperature = (flows[0] * cold + flows[1] * hot) / flow
-    swing += chance * ((temperature - set).abs() + 10.0 * (1.0 - flow / (alone[0] + alone[1])))
-    (hottest, coldest) = (max(hottest, temperature), min(coldest, temperature))
-    if temperature >= 43.96 { surely_scalding += 1 }
-    if temperature >= 43.94 { maybe_scalding += 1 }
-  }
-
+  plain = plain_tally(home)
   total = survey_of(home).tally_all()
   expect total.settled == 1 << home.fixtures.size and total.unsettled == 0
-  expect total.average_swing.is_near(swing, 0.01)
-  expect total.dry_chance.is_near(dry_chance, 1.0e-12)
-  expect surely_scalding <= total.scalding <= maybe_scalding
-  expect rounds_to(hottest, total.hottest.case?.spray.temperature)
-  expect rounds_to(coldest, total.coldest.case?.spray.temperature)
-  expect rounds_to(weakest, total.weakest.case?.spray.flow)
+  expect total.average_swing.is_near(plain.swing, 0.01)
+  expect total.dry_chance.is_near(plain.dry_chance, 1.0e-12)
+  expect plain.surely_scalding <= total.scalding <= plain.maybe_scalding
+  expect rounds_to(plain.hottest, total.hottest.case?.spray.temperature)
+  expect rounds_to(plain.coldest, total.coldest.case?.spray.temperature)
+  expect rounds_to(plain.weakest, total.weakest.case?.spray.flow)
 }
 
 fn rounds_to(exact: F64, shown: spray.Tenths?) -> Bool {
