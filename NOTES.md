@@ -24,7 +24,8 @@ None.
 - Scalding is judged on the temperature as it's shown, to a tenth. Of two combinations that are equally
   bad to a tenth, the report names the one with fewer fixtures.
 - If any combination is unsettled, nothing is ranked. Nor is it if the average swing is under 0.005.
-- A replacement has to be 1% steadier to count as helping.
+- A replacement has to be 1% steadier to count as helping. If the shower hardly swings, even that
+  "could be just rounding", and then it isn't recommended.
 - A replacement "runs dry more often" if it adds over 0.1% of the time to the shower's dry spells.
 - A recommended set's pipes are named once each, in the ranking's order.
 - Rounding may decide between pipes or sets that are equally good, such as two identical lengths in a row.

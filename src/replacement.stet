@@ -15,6 +15,9 @@ const negligible_swing = 0.005
 // a few very unlikely combinations, and nearly any pipe moves those.
 pub const negligible_dry_chance = 0.001
 
+// Two swings are compared, and either may be out by about four `noise`s.
+const min_gain_in_noises = 8.0
+
 // With fewer fixtures, the quick solver has no time to make up for its start.
 const min_fixtures_for_quick = 14
 
@@ -31,7 +34,8 @@ const max_noise = 1.0e-4
 const safe_noises = 200.0
 const safe_degrees = 0.3
 
-// How a shower behaves over all combinations. `flow` is what it gives by itself.
+// How a shower behaves over all combinations. `flow` is what it gives by itself, and `noise` is
+// about how far rounding can move its swing.
 pub data Outcome {
   flow: Tenths,
   hottest: Tenths,
@@ -39,6 +43,7 @@ pub data Outcome {
   can_scald: Bool,
   dry_chance: F64 = 0.0,
   swing: F64,
+  noise: F64 = 0.0,
 }
 
 // Returns none unless every combination has settled, since the worst could be among the rest.
@@ -53,6 +58,7 @@ pub fn Outcome.of(study: Survey, total: Tally) -> Outcome? {
     can_scald: total.scalding > 0,
     dry_chance: total.dry_chance,
     swing: total.average_swing,
+    noise: study.noise(),
   }
 }
 
@@ -233,6 +239,7 @@ fn outcome_from(home: House, totals: Totals, lean: F64) -> Outcome {
     can_scald: F64(hottest.units) >= 10.0 * home.shower.scald_temperature,
     dry_chance: totals.dry_chance + lean * dry_doubt,
     swing: totals.swing + lean * totals.noise,
+    noise: totals.noise,
   }
 }
 
@@ -337,6 +344,7 @@ pub spec fn percent_steadier(today: Outcome, after: Outcome) -> F64 {
 pub spec fn is_improvement(today: Outcome, after: Outcome) -> Bool {
   after.swing < today.swing
     and percent_steadier(today, after) >= 1.0
+    and after.swing <= today.swing - 8.0 * today.noise
     and after.flow >= today.flow
     and after.scald_chance <= today.scald_chance
     and after.dry_chance <= today.dry_chance + 0.001
@@ -385,6 +393,7 @@ pub table Objection | reason: Str {
   more_often        | "scalds more often"
   drier             | "runs dry more often"
   no_gain           | "doesn't help"
+  too_slight        | "could be just rounding"
 }
 
 // Why this change isn't worth paying for, or none if it is.
@@ -396,6 +405,7 @@ pub fn objection(today: Outcome, after: Outcome) -> Objection? {
   if not after.scald_chance <= today.scald_chance { return :more_often }
   if not after.dry_chance <= today.dry_chance + negligible_dry_chance { return :drier }
   if not (after.swing < today.swing and gain(today, after) >= 1.0) { return :no_gain }
+  if not after.swing <= today.swing - min_gain_in_noises * today.noise { return :too_slight }
   none
 }
 

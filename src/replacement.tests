@@ -1,3 +1,4 @@
+import random
 import /test/random_houses { Style, random_house }
 import /test/rivals
 import ./house_file
@@ -16,6 +17,7 @@ test "a change has to steady the shower, and harm it in no way" {
   expect objection(before, Outcome { ..better, dry_chance: 0.0011 }) == :drier
   expect objection(before, Outcome { ..better, dry_chance: 0.0009 }) is none
   expect objection(before, Outcome { ..better, swing: each(3.97, 4.0, 9.0, F64.nan()) }) == :no_gain
+  expect objection(Outcome { ..before, noise: 0.2 }, better) == :too_slight
 }
 
 test "a little more warmth is allowed if it never scalds" {
@@ -174,10 +176,11 @@ test "every quote is ranked once, and the helpful ones by gain for the money" (s
 // changes.
 test "a pipe that's said to help does so by the plain solver too" (seed: u32, style: Style) {
   set_time_limit(120s)
-  var home = random_house(seed, style, 2)
+  var rng = random.new(seed), home = random_house(seed, style, 2)
   home.shower.valve_flow = 200.0
   for edit pipe in home.pipes {
-    (pipe.material, pipe.quote) = (:copper, house.Quote { bore: 1.001 * pipe.bore, cost: 100 })
+    bore = pipe.bore * if rng.chance(0.7) { 1.001 } else { 1.2 }
+    (pipe.material, pipe.quote) = (:copper, house.Quote { bore, cost: 100 })
   }
 
   swing = outcome_after(home, [], 100)?.swing else return

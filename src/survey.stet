@@ -1,5 +1,6 @@
 // Solves a house for every combination of its fixtures, on all cores.
 import parallel
+import ./gauge { Gauge }
 import ./gray
 import ./house { Fixture, House, max_fixtures }
 import ./mixer
@@ -41,6 +42,9 @@ pub fn Survey.new(home: House, max_passes: Passes) -> Survey? {
 }
 
 pub fn Survey.combination_count(self) -> Int { 1 << @busy.size }
+
+// About how far rounding can move the average swing.
+pub fn Survey.noise(self) -> F64 { Gauge.new(@network, @comfort).noise }
 
 // The order in which combinations are solved. The fixtures that a batch's lanes share follow a Gray
 // code, so each batch differs from the last by one fixture, and starts close to its answer.
