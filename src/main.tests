@@ -125,3 +125,12 @@ test "nobody is told to pay for a gain that's only rounding" with scenarios {
       .ends_with("\nNothing that helps was found within 1500.00.\n")
   })
 }
+
+test "a report that counts none as unsettled shows none" with scenarios {
+  drips = List.filled_by(4, i => "fixture drip{i} cold=main height=0 flow=1\n").join("")
+  with_tool(() => {
+    shown = report_on("{drips}fixture hose cold=cold height=0 flow=12", "--passes 5")
+    expect shown.exit_code == 0 and shown.stdout.contains("32 settled, 0 unsettled")
+    expect not shown.stdout.contains("-  unsettled")
+  })
+}
