@@ -20,18 +20,19 @@ pub fn behavior(study: Survey, total: Tally) -> Text {
   text.add("Combinations of {home.fixtures.size.with_noun("other fixture", "other fixtures")}: ")
   text.add("{total.settled.with_commas()} settled, {total.unsettled.with_commas()} unsettled.\n")
   if not home.fixtures.is_empty() and total.settled > 0 {
-    text.add("\n{one_at_a_time(study)}\n{worst_cases(home, comfort, total)}")
+    text.add("\n{one_at_a_time(home, comfort, total)}\n{worst_cases(home, comfort, total)}")
   }
 
   text.add("\n{verdict(comfort, total)}")
   text
 }
 
-fn one_at_a_time(study: Survey) -> Text {
+fn one_at_a_time(home: House, comfort: Comfort, total: Tally) -> Text {
   var rows: List<List<Text>> = [row("With just this running", spray_headings)]
-  for index, fixture in study.home.fixtures {
-    cells = if study.spray_with(u32(1) << index) is some(spray) {
-      spray_cells(study.comfort, spray)
+  for index, fixture in home.fixtures {
+    cells = if total.singles.first_where(single => single.running == u32(1) << index)
+        is some(case) {
+      spray_cells(comfort, case.spray)
     } else {
       ["-", "-", "-", "-", "unsettled"]
     }

@@ -36,6 +36,7 @@ pub type Tally {
   pub readonly coldest: Worst = Worst {},
   pub readonly weakest: Worst = Worst {},
   pub readonly likeliest_scald: Worst = Worst {},
+  pub readonly singles: List<Case> = [],  // These have just one fixture running.
   pub readonly counted: ProofOnly<List<Combination>> = proof_only([]),
 }
   claim @unsettled >= 0 and @settled + @unsettled == @counted.size
@@ -52,6 +53,7 @@ pub inline fn Tally.add_settled(edit self, case: Case) {
   @counted = proof_only(@counted + [case.running])
   @settled_chance += case.chance
   @average_swing += case.chance * case.spray.swing
+  if case.running.is_power_of_two() { @singles.push(case) }
   @weakest.offer(case, -F64(case.spray.flow.units))
   if case.spray.temperature is some(temperature) {
     @hottest.offer(case, F64(temperature.units))
@@ -78,6 +80,7 @@ pub fn Tally.merge(edit self, other: Tally) {
   @scald_chance += other.scald_chance
   @dry_chance += other.dry_chance
   @average_swing += other.average_swing
+  @singles.extend(other.singles)
   @hottest.merge(other.hottest)
   @coldest.merge(other.coldest)
   @weakest.merge(other.weakest)

@@ -31,6 +31,7 @@ test "counts the cases, and finds the worst with the fewest fixtures" {
   expect total.average_swing == 0.25 * 17.5 + 0.0625 * (32.5 + 30.0 + 27.5 + 35.0)
   expect total.hottest.case?.running == 0b100 and total.coldest.case?.running == 0b010
   expect total.weakest.case?.running == 0b111 and total.likeliest_scald.case?.running == 0b001
+  expect total.singles.map(case => case.running) == [0b001, 0b100, 0b010]
 }
 
 test "two parts merge into the whole, wherever it's cut" {
@@ -41,10 +42,11 @@ test "two parts merge into the whole, wherever it's cut" {
 }
 
 // A Tally has no `==`, since one of its fields is only for proofs.
-fn figures_of(total: Tally) -> (List<Int>, List<F64>, List<Worst>) {
+fn figures_of(total: Tally) -> (List<Int>, List<F64>, List<Worst>, List<Case>) {
   (
     [total.settled, total.unsettled, total.scalding, total.dry],
     [total.settled_chance, total.scald_chance, total.dry_chance, total.average_swing],
     [total.hottest, total.coldest, total.weakest, total.likeliest_scald],
+    total.singles,
   )
 }
