@@ -77,3 +77,8 @@ test "takes 30 fixtures with different names, and no more" {
     == "37: a house can have at most 30 fixtures besides the shower"
   expect complaint_about_line("{lines[0]}\n{lines[0]}") == "8: the name \"f0\" is taken"
 }
+
+test "takes a shower that's just 1 °C below the heater" {
+  text = bare_house_text.replace("heater from=main", "heater from=main temperature=32.3")
+  expect complaint("{text} temperature=31.3") == "none"
+}
