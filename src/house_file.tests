@@ -82,3 +82,21 @@ test "takes a shower that's just 1 °C below the heater" {
   text = bare_house_text.replace("heater from=main", "heater from=main temperature=32.3")
   expect complaint("{text} temperature=31.3") == "none"
 }
+
+// The arguments are in hundredths of a degree.
+fn takes_temperatures(supply: Int, shower: Int, heater: Int, scald: Int) -> Bool {
+  text = bare_house_text
+    .replace("pressure=3", "pressure=3 temperature={supply}e-2")
+    .replace("heater from=main", "heater from=main temperature={heater}e-2")
+  complaint("{text} temperature={shower}e-2 scald={scald}e-2") == "none"
+}
+
+test "each gap between temperatures may be a degree exactly, and no less" {
+  set_time_limit(120s)
+  for set in 100..=9900 by 5 {
+    expect takes_temperatures(set - 100, set, set + 100, set + 100)
+    expect not takes_temperatures(set - 99, set, set + 100, set + 100)
+    expect not takes_temperatures(set - 100, set, set + 99, set + 100)
+    expect not takes_temperatures(set - 100, set, set + 100, set + 99)
+  }
+}
