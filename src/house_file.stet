@@ -170,15 +170,19 @@ fn Draft.finish(self) -> House {
   supply = @supply else fail house_mistake("the house needs a supply")
   heater = @heater else fail house_mistake("the house needs a heater")
   shower = @shower else fail house_mistake("the house needs a shower")
-  if not supply.temperature + 1.0 <= shower.temperature <= heater.temperature - 1.0 {
+  if not is_degree_above(shower.temperature, supply.temperature)
+      or not is_degree_above(heater.temperature, shower.temperature) {
     fail house_mistake("the shower has to be 1 °C or more above the supply, and below the heater")
   }
 
-  if shower.scald_temperature < shower.temperature + 1.0 {
+  if not is_degree_above(shower.scald_temperature, shower.temperature) {
     fail house_mistake("the shower's scald= has to be 1 °C or more above its temperature=")
   }
 
   House { supply, hot_temperature: heater.temperature, pipes: @pipes, shower, fixtures: @fixtures }
 }
+
+// As floats, 32.3 is a hair under a degree above 31.3.
+fn is_degree_above(warmer: F64, cooler: F64) -> Bool { warmer - cooler >= 1.0 - 1.0e-9 }
 
 fn house_mistake(message: Str) -> Mistake { Mistake { line_number: none, message } }
