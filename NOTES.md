@@ -1,7 +1,15 @@
 # Notes
 
 ## Open questions
-None.
+- Should advice be allowed to weaken the shower while other taps run? It is, if it's steadier on average.
+  The example's plan for 1500 takes the weakest spray from 2.4 to 1.9 L/min, and the report doesn't show
+  that. Forbidding it would rule out that example's best pipe.
+- Is 0.1% of the time the right allowance for running dry more often? With none, a dry spell in one very
+  unlikely combination could rule out a large house's best pipes.
+- Should a trickle count as a scald? Under 0.5 L/min it doesn't, so the report can say "No, it won't
+  scald", and then warn that what trickles out may be any temperature.
+- Is a swing of 0.005 the right place to stop giving advice? A shower that swings by 0.01, which nobody
+  could feel, may still be told to spend hundreds.
 
 ## Rules that must always hold
 1. Every combination of fixtures is counted exactly once, as settled or unsettled.

@@ -54,9 +54,10 @@ A combination's *swing* is the change in degrees, plus one for each tenth of the
 *average swing* counts each combination by its chance, as if fixtures ran independently. *Steadier* is
 the share of that average which a replacement removes, and *per 100* is that for each 100 spent.
 
-These are steady flows, with friction within a tenth of the textbook figure at 0.5 to 4 m/s. They leave
-out the cooling of hot pipes and the time that water takes to arrive. Treat them as a comparison of
-replacements, and not as a promise that a shower is safe.
+These are steady flows, with friction within a tenth of the textbook figure at 0.5 to 4 m/s, in bores of
+5 mm or more. Flow is always taken to be turbulent, so slow water in a narrower bore can lose several
+times too much. They leave out the cooling of hot pipes and the time that water takes to arrive. Treat
+them as a comparison of replacements, and not as a promise that a shower is safe.
 
 ## How the budget is spent
 Going from the cheapest harmless set to the dearest, a set takes the place of the one before only if
@@ -137,7 +138,8 @@ Proved, for runs that finish:
 Two more are proved from a step that rests on floating point, and that step is only tested:
 - **If no set is really better than the guess that the search made at it,** then with up to ten quotes,
   no affordable, harmless set is a whole point steadier than the recommendation. With more, none is that
-  has one pipe added, dropped or swapped. Each set goes by the figures that would be shown for it.
+  has one pipe added, dropped or swapped. Each set goes by the figures that would be shown for it, and one
+  whose gain over today could be just rounding doesn't count.
 - **If the first solver's figures are within the allowance for rounding,** it too finds that a
   recommended set, or a row with no objection, helps and does no harm. This says nothing of a set that
   only the quick solver can settle.
@@ -152,17 +154,20 @@ Only tested:
   on random houses with up to 30 fixtures, and with up to six at the limits of the file's numbers. It
   covers what the proofs take as given: that merging the pipes gives the right network, and that a lane
   opens the taps, and has the new pipes, that it was told to.
-- Each combination's chance, and the sums. The worst cases and the average swing match a plain count.
+- Each combination's chance, and the sums. The worst cases, the dry spells and the average swing match a
+  plain count.
+- Replacing a pipe gives the house that you'd describe with the new one, and a pipe that's said to help
+  does so by the plain solver too.
 - With up to ten quotes, the recommendation is exactly the one that trying every set gives, so a dearer
   set has to gain a whole point. With more, it's within a point of the best, but for the misses above.
   That the search ends is only tested too.
 - The friction formulas, the file's reader, the order of the ranking and the report, which includes
   adding up the taps on one pipe for `--running`.
 - The quick solver nearly always leads to the same report as the first. Even in houses of ordinary
-  sizes, up to about one report in 1,000 differs: in a last digit, in the order of rows that show 0.00%,
-  or in having figures for a row that the first can't settle. No recommendation has been seen to differ,
-  but for a choice among identical lengths.
+  sizes, up to about one report in 1,000 differs: in a last digit, or in the order of rows that show
+  0.00%. No recommendation has been seen to differ, but for a choice among identical lengths.
 
-A combination can fail to settle, since the lanes have single precision. That's very rare unless the
-sizes in a house are extremely uneven, and the report says so. Indexes and sums are checked at run time
-where they aren't proved, as is that only a pipe with a quote is replaced.
+A combination can fail to settle, and then the report says so. That has only been seen where the sizes in
+a house are extremely uneven, since the lanes have single precision. [slow/settling.stet](slow/settling.stet)
+finds none in 4,000 ordinary houses of 20 fixtures. Indexes and sums are checked at run time where they
+aren't proved, as is that only a pipe with a quote is replaced.

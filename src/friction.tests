@@ -13,7 +13,7 @@ fn flow_at_speed(bore: F64, speed: F64) -> F64 { speed * 0.06 * 3.14159265 * bor
 
 test "a pipe's loss is within a tenth of Colebrook's at household speeds" {
   material = each(Material.all)
-  bore = each(8.0, 13.0, 20.0, 32.0)
+  bore = each(5.0, 8.0, 13.0, 20.0, 32.0)
   speed = each(0.5, 1.0, 2.0, 4.0)
   loss = pipe(10.0, bore, material, 0).at(flow_at_speed(bore, speed))
   expect (loss / colebrook_loss(bore, material.roughness, speed)).is_near(1.0, 0.1)
