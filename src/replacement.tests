@@ -81,6 +81,12 @@ test "so they are in the houses where the solvers have differed most" {
   expect rivals.check_allowance(random_house(seed, style, min_fixtures_for_quick), seed) succeeds
 }
 
+// One spray of 1.5 L/min scalds by the first solver, and just doesn't by the quick one.
+test "and where a weak spray is on the edge of scalding" {
+  set_time_limit(120s)
+  expect rivals.check_allowance(random_house(4161, :ordinary, 15), 4161) succeeds
+}
+
 test "a set that only just helps goes to the first solver" {
   set_time_limit(120s)
   home = large_house(min_fixtures_for_quick)
