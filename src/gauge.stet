@@ -19,8 +19,8 @@ pub type Gauge {
   dry_swing: F32,
   swing_per_flow: Row,
 
-  // Rounding seldom moves the average swing by more than `noise`, or any one flow by more than
-  // `flow_noise`.
+  // Rounding seldom moves the average swing by more than `noise`, or a strong spray's flows by
+  // more than `flow_noise`.
   pub readonly noise: F64,
   flow_noise: F32,
 }
@@ -71,6 +71,11 @@ pub fn Gauge.set_full_flows(edit self, flows: [F64?]) {
 
 pub fn Gauge.temperature(self, hot_share: F32) -> F64 { @cold + F64(@span) * F64(hot_share) }
 
+// The step that a solver leaves out counts for more in a weak spray.
+inline fn Gauge.noise_at(self, flow: F32) -> F32 {
+  @flow_noise + 8.0e-5 / if flow > trickle { flow } else { trickle }
+}
+
 // Whether flows with this error need no more passes.
 pub inline fn Gauge.can_judge(self, cold: F32, hot: F32, error: F32, allowed: F32) -> Bool {
   (@is_clear(cold, hot, error) & (error <= allowed)) | is_exact(error)
@@ -93,7 +98,7 @@ pub inline fn may_exceed(cold: F32, hot: F32, error: F32, hot_share: F32) -> Boo
 
 // Counts one combination in each lane. Returns the sprays' hot shares, with zero for a dry one.
 pub inline fn Gauge.add(self, cold: Row, hot: Row, chance: F64, edit sums: Sums) -> Row {
-  var shares = zeros, swings = zeros, scalds = zeros
+  var shares = zeros, swings = zeros, scalds = zeros, noises = zeros
   for k in 0..lane_count {
     flow = cold[k] + hot[k]
     share = hot[k] / flow
@@ -102,6 +107,7 @@ pub inline fn Gauge.add(self, cold: Row, hot: Row, chance: F64, edit sums: Sums)
     swings[k] = if flow < trickle { @dry_swing } else { swing }
     shares[k] = if flow < trickle { 0.0 } else { share }
     scalds[k] = if shares[k] >= @scald_share { 1.0 } else { 0.0 }
+    noises[k] = @noise_at(flow)
   }
 
   for k in 0..lane_count {
@@ -115,18 +121,14 @@ pub inline fn Gauge.add(self, cold: Row, hot: Row, chance: F64, edit sums: Sums)
     }
   }
 
-  if masks.bitmask_x32(k => not @is_clear(cold[k], hot[k], @flow_noise)) != 0 {
+  if masks.bitmask_x32(k => not @is_clear(cold[k], hot[k], noises[k])) != 0 {
     for k in 0..lane_count {
-      sums.borderline_chance[k] += if @is_clear(cold[k], hot[k], @flow_noise) {
-        0.0
-      } else {
-        chance
-      }
+      sums.borderline_chance[k] += if @is_clear(cold[k], hot[k], noises[k]) { 0.0 } else { chance }
     }
 
     for k in 0..lane_count {
       flow = cold[k] + hot[k]
-      share = if (flow - trickle).abs() <= 2.0 * @flow_noise { hot[k] / flow } else { 0.0 }
+      share = if (flow - trickle).abs() <= 2.0 * noises[k] { hot[k] / flow } else { 0.0 }
       sums.brink_share[k] = if share > sums.brink_share[k] { share } else { sums.brink_share[k] }
     }
   }
