@@ -1,15 +1,9 @@
 # Notes
 
 ## Open questions
-- Should advice be allowed to weaken the shower while other taps run? It is, if it's steadier on average.
-  The example's plan for 1500 takes the weakest spray from 2.4 to 1.9 L/min, and the report doesn't show
-  that. Forbidding it would rule out that example's best pipe.
-- Is 0.1% of the time the right allowance for running dry more often? With none, a dry spell in one very
-  unlikely combination could rule out a large house's best pipes.
-- Should a trickle count as a scald? Under 0.5 L/min it doesn't, so the report can say "No, it won't
-  scald", and then warn that what trickles out may be any temperature.
-- Is a swing of 0.005 the right place to stop giving advice? A shower that swings by 0.01, which nobody
-  could feel, may still be told to spend hundreds.
+- Is a shower steady if it gives 0.52 L/min by itself, and is dry at 0.49 with a tap running? Both show
+  as 0.5, so the table of worst cases names the first as the weakest, and that isn't dry. I went by the
+  table, so it's steady. The verdict still warns of the trickle.
 
 ## Rules that must always hold
 1. Every combination of fixtures is counted exactly once, as settled or unsettled.
@@ -17,24 +11,35 @@
 3. The water that enters a junction equals the water that leaves it.
 4. The replacements that I'm told to buy never cost more than my budget.
 5. I'm never told to pay for work that leaves the shower less steady, or weaker by itself, or makes it
-   scald hotter or more often, or run dry more often, judged on every combination.
+   scald hotter or more often, or run dry for over 0.1% more of the time, judged on every combination.
 6. No figure or advice comes from a combination that didn't settle.
 7. With up to ten quotes, no affordable, harmless set is a whole point steadier than the one I'm told
    to buy. With more, none is that differs from it by one pipe added, dropped or swapped.
+8. The weakest spray and the dry spells that I'm shown for recommended work come from every
+   combination, with that work done.
+9. I'm told "No, it won't scald" only if every combination settled, and none scalds or is dry.
+10. I'm never told to buy anything for a shower that's steady already.
 
 ## Other rules
 - The shower runs in every combination, so a house with n other fixtures has 2^n.
 - Pipes form a tree: each has one feed, so a ring main or a pumped hot return can't be described.
 - A shower with under 0.5 L/min is dry. It has no temperature, so it doesn't count as scalding, and its
   swing is the worst possible. A house whose shower is dry by itself is refused.
+- If all combinations settle and none scalds, one that's dry makes the verdict "It may scald", however
+  cool or unlikely its trickle is.
 - Water never runs backward, through a tap or from one side of the mixer to the other.
 - The heater loses no pressure and never runs out. To describe one that resists the flow, narrow its feed.
 - Scalding is judged on the temperature as it's shown, to a tenth. Of two combinations that are equally
   bad to a tenth, the report names the one with fewer fixtures.
-- If any combination is unsettled, nothing is ranked. Nor is it if the average swing is under 0.005.
+- If any combination is unsettled, nothing is ranked. Nor is it if the shower is steady already.
+- A shower is steady already if its average swing is under 0.005. It's also steady, however busy the
+  fixtures are, if its table of worst cases shows the hottest at +0.9 °C or less, the coldest at -0.9 °C
+  or more, and the weakest at -9% or more and not dry.
 - A replacement has to be 1% steadier to count as helping. If the shower hardly swings, even that
   "could be just rounding", and then it isn't recommended.
 - A replacement "runs dry more often" if it adds over 0.1% of the time to the shower's dry spells.
+- Advice may weaken the shower while other taps run. The columns `weakest` and `dry` show that, and play
+  no part in the choice.
 - A recommended set's pipes are named once each, in the ranking's order.
 - Rounding may decide between pipes or sets that are equally good, such as two identical lengths in a row.
 - The shower is set at least 1 °C above the supply, and 1 °C below both the heater and `scald`.
