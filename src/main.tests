@@ -3,6 +3,7 @@ import server/scenarios { CommandResult, run_command }
 import ./samples { attic_shower_text, bare_house_text, old_house_text }
 
 const example_report: [u8] = embed "../examples/old-house.report.txt"
+const houses = embed "../test/houses/"
 
 fn with_tool(scene: fn()) {
   scenarios.run(main, autostart: false, files: [("house", old_house_text())], scene)
@@ -132,5 +133,33 @@ test "a report that counts none as unsettled shows none" with scenarios {
     shown = report_on("{drips}fixture hose cold=cold height=0 flow=12", "--passes 5")
     expect shown.exit_code == 0 and shown.stdout.contains("32 settled, 0 unsettled")
     expect not shown.stdout.contains("-  unsettled")
+  })
+}
+
+fn from_houses(name: Str) -> Text {
+  file = houses.first_where(each => each.0 == name) else panic("test/houses has this file")
+  file.1.utf8_lossy()
+}
+
+// Runs a house in test/houses, and expects the report that's beside it.
+fn expect_report(name: Str, arguments: Str = "") {
+  expect run_command(arguments, input: from_houses("{name}.txt"))
+    == CommandResult { stdout: from_houses("{name}.report.txt") }
+}
+
+test "a trickle rules out a plain no" with scenarios {
+  with_tool(() => expect_report("hot-trickle"))
+}
+
+test "so it does however unlikely it is, with the house's own limit" with scenarios {
+  unused_washer = from_houses("hot-trickle.txt")
+    .replace("busy=10", "busy=0")
+    .replace("valve=", "scald=60.5 valve=")
+  with_tool(() => {
+    shown = run_command("", input: unused_washer)
+    expect shown.exit_code == 0
+    expect shown.stdout.contains(
+      "\nIt may scald: its spray stays under 60.5 °C, but a trickle may not.\n"
+    )
   })
 }

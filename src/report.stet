@@ -64,6 +64,8 @@ fn verdict(comfort: Comfort, total: Tally) -> Text {
     "Yes, it can scald: it reaches {limit} in {combinations(total.scalding)}.\n"
   } else if total.unsettled > 0 {
     "It may scald: no settled combination reaches {limit}, but the rest are unknown.\n"
+  } else if total.dry > 0 {
+    "It may scald: its spray stays under {limit}, but a trickle may not.\n"
   } else {
     "No, it won't scald: its spray stays under {limit} in every combination.\n"
   }

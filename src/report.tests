@@ -1,4 +1,5 @@
 import /test/random_houses { random_house }
+import ./tally { Case }
 
 test "no table shows a combination as unsettled that was counted as settled" (seed: u32, size: u8) {
   set_time_limit(120s)
@@ -10,4 +11,27 @@ test "no table shows a combination as unsettled that was counted as settled" (se
     expect rows.count(row => row.ends_with("unsettled")) <= total.unsettled
     expect rows.count(row => row.ends_with("scalds")) <= total.scalding
   }
+}
+
+fn verdict_with(has_scald: Bool, has_unsettled: Bool, has_dry: Bool) -> Text {
+  comfort = Comfort { cold: 10.0, hot: 60.0, set: 35.0, scald: 44.0, full_flow: 8.0 }
+  var total = Tally.new()
+  total.add_settled(Case { running: 0, chance: 1.0, spray: comfort.judge(4.0, 4.0) })
+  if has_scald {
+    total.add_settled(Case { running: 1, chance: 0.0, spray: comfort.judge(0.0, 4.0) })
+  }
+
+  if has_dry {
+    total.add_settled(Case { running: 2, chance: 0.0, spray: comfort.judge(0.4, 0.0) })
+  }
+
+  if has_unsettled { total.add_unsettled(3) }
+  verdict(comfort, total)
+}
+
+test "a scald decides the verdict, or else an unsettled combination, or else a dry one" {
+  expect verdict_with(true, each(false, true), each(false, true)).starts_with("Yes, it can scald")
+  expect verdict_with(false, true, each(false, true)).starts_with("It may scald: no settled")
+  expect verdict_with(false, false, true).starts_with("It may scald: its spray")
+  expect verdict_with(false, false, false).starts_with("No, it won't scald")
 }
