@@ -25,7 +25,7 @@ fn busy_house(seed: Int, busy: F64) -> House {
 // For each budget, how many points the plan is short of the best set.
 fn shortfalls(home: House) -> List<F64> {
   today = outcome_after(home, [], 100) else panic("an ordinary house settles")
-  if today.is_steady() { return [] }
+  if today.has_negligible_swing() { return [] }
   ranked = rank(home, today, 100)
   all = sets.subsets(ranked.map(each => each.pipe)).filter(set => cost_of(home, set) <= 4000)
   offers: List<(Money, F64)> = parallel.map(all, set => {

@@ -42,7 +42,7 @@ fn main() {
 // Tries each multiple of 250, and the exact cost of each record. Returns the highest budget.
 fn measure(home: House, edit score: Score) -> Money {
   today = outcome_after(home, [], 100) else panic("an ordinary house settles")
-  if today.is_steady() { panic("an ordinary house swings") }
+  if today.has_negligible_swing() { panic("an ordinary house swings") }
   ranked = replacement.rank(home, today, 100)
   (masks, limit) = cheapest_sets(ranked)
   records = records_among(home, today, ranked, masks)

@@ -78,7 +78,7 @@ pub fn Guess.is_hopeful(self, real: Outcome) -> Bool {
 
 // A hopeful guess never hides a set's worth.
 pub proof fn hides_nothing(guess: Guess, real: Outcome, today: Outcome, best: Outcome) {
-  require not today.is_steady(), guess.is_hopeful(real), is_improvement(today, real)
+  require not today.has_negligible_swing(), guess.is_hopeful(real), is_improvement(today, real)
   claim guess.seems_helpful(today)
   claim if is_point_ahead(today, real, best) { is_point_ahead(today, guess.floor, best) }
 }

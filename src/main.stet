@@ -42,7 +42,7 @@ fn run(options: Options) -> u8 {
 
 fn advice(home: House, outcome: Outcome?, options: Options) -> Text {
   today = outcome else return "No replacements are ranked until every combination settles.\n"
-  if today.is_steady() {
+  if today.has_negligible_swing() {
     return "The shower is steady already, so no replacements are ranked.\n"
   }
 

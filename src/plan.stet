@@ -32,7 +32,7 @@ pub fn best_within(
   max_passes: Passes,
 ) -> Plan {
   proved require has_each_quote_once(home, ranked)
-  proved require not today.is_steady()
+  proved require not today.has_negligible_swing()
 
   // The plan names no pipe twice. Their quotes add up to what it says, and that's within the
   // budget.
@@ -120,7 +120,7 @@ fn search(
   max_passes: Passes,
 ) -> Search {
   proved require has_each_quote_once(home, ranked)
-  proved require not today.is_steady()
+  proved require not today.has_negligible_swing()
   claim is_sound(home, today, result.plan, budget, max_passes)
   claim every rival: PipeSet {
     if is_rival(rival, result.plan.pipes, ranked.map(each => each.pipe))

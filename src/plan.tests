@@ -198,7 +198,7 @@ test "finds pipes that only help together" {
 // This is what the claim for rule 7 supposes.
 fn expect_hopeful_search(home: House, budget: Budget) {
   today = outcome_after(home, [], 100) else return
-  if today.is_steady() { return }
+  if today.has_negligible_swing() { return }
   for guess in search(home, today, rank(home, today, 100), budget, 100).guesses {
     real = quick_outcome_after(home, today, guess.pipes, 100) else continue
     expect guess.is_hopeful(real)

@@ -134,7 +134,7 @@ pub spec fn is_confirmed(
   found: Totals?,
   max_passes: Passes,
 ) -> Bool {
-  if outcome is some(after) and is_improvement(today, after) and not today.is_steady() {
+  if outcome is some(after) and is_improvement(today, after) and not today.has_negligible_swing() {
     if outcome_after(home, set, max_passes) is some(first) and is_allowed_for(first, home, found) {
       is_improvement(today, first)
     }
@@ -330,7 +330,7 @@ pub fn cost_of(home: House, replaced: [Size]) -> Money {
   total
 }
 
-pub fn Outcome.is_steady(self) -> Bool { @swing < negligible_swing }
+pub fn Outcome.has_negligible_swing(self) -> Bool { @swing < negligible_swing }
 
 // The percentage of today's swing that would go. It's negative if the swing would grow.
 pub fn gain(today: Outcome, after: Outcome) -> F64 { 100.0 * (1.0 - after.swing / today.swing) }

@@ -192,7 +192,7 @@ test "a pipe that's said to help does so by the plain solver too" (seed: u32, st
   swing = outcome_after(home, [], 100)?.swing else return
   for edit fixture in home.fixtures { fixture.busy *= min(0.01 / swing, 1.0) }
   today = today_in(home)
-  if today.is_steady() { return }
+  if today.has_negligible_swing() { return }
   for row in rank(home, today, 100) {
     if row.outcome is some(after) and objection(today, after) is none {
       expect plain_tally(renewed(home, [row.pipe])).swing < plain_tally(home).swing

@@ -37,7 +37,7 @@ fn quoted_in(home: House) -> List<Size> {
 // Checks rules 4, 5 and 7. Returns whether the plan's figures came from the quick solver.
 pub fn check_plan(home: House, budget: Budget) -> Bool {
   today = outcome_after(home, [], 100) else panic("an ordinary house settles")
-  if today.is_steady() { return false }
+  if today.has_negligible_swing() { return false }
   chosen = plan.best_within(home, today, rank(home, today, 100), budget, 100)
   real = outcome_after(home, chosen.pipes, 100) else fail Broken { why: "the plan doesn't settle" }
   if cents_for(home, chosen.pipes) > budget.units or not is_harmless(today, real) {
