@@ -5,7 +5,7 @@ import cli
 import io
 import system
 import ./entry { Mistake }
-import ./house { Budget, House }
+import ./house { Budget }
 import ./house_file
 import ./network { Combination }
 import ./plan
@@ -13,6 +13,7 @@ import ./replacement { Outcome }
 import ./report
 import ./solver { Passes }
 import ./survey { Survey }
+import ./tally { Tally }
 
 // Finds how far the shower weakens or heats up when other taps run, and which pipes to replace.
 data Options {
@@ -36,16 +37,18 @@ fn run(options: Options) -> u8 {
 
   total = study.tally_all()
   io.write_stdout(report.behavior(study, total))
-  io.write_stdout("\n{advice(home, Outcome.of(study, total), options)}")
+  io.write_stdout("\n{advice(study, total, options)}")
   if total.unsettled > 0 { 1 } else { 0 }
 }
 
-fn advice(home: House, outcome: Outcome?, options: Options) -> Text {
-  today = outcome else return "No replacements are ranked until every combination settles.\n"
-  if today.has_negligible_swing() {
+fn advice(study: Survey, total: Tally, options: Options) -> Text {
+  today = Outcome.of(study, total)
+    else return "No replacements are ranked until every combination settles.\n"
+  if today.has_negligible_swing() or total.is_unfelt(study.comfort) {
     return "The shower is steady already, so no replacements are ranked.\n"
   }
 
+  home = study.home
   ranked = replacement.rank(home, today, options.passes)
   if ranked.is_empty() {
     return "To rank replacements, give some pipes new_bore= and cost=.\n"

@@ -163,3 +163,40 @@ test "so it does however unlikely it is, with the house's own limit" with scenar
     )
   })
 }
+
+const steady_line = "\nThe shower is steady already, so no replacements are ranked.\n"
+
+test "a shower whose changes nobody could feel gets no advice" with scenarios {
+  steady = from_houses("just-steady.txt")
+  unquoted = steady.lines().map(line => line.cut_text(" new_bore").0).join("\n")
+  with_tool(() => {
+    expect_report("just-steady", "--budget 4000")
+    expect_report("just-steady")
+    for text in [unquoted, steady.replace("busy=10", "busy=90")] {
+      expect run_command("--budget 4000", input: text).stdout.ends_with(steady_line)
+    }
+  })
+}
+
+test "one that's just past any of the three limits still does" with scenarios {
+  with_tool(() => {
+    expect_report("a-degree-hotter", "--budget 4000")
+    expect_report("a-degree-colder")
+    expect_report("a-tenth-weaker", "--budget 1000")
+  })
+}
+
+test "a negligible average swing is steady, whatever the worst cases" with scenarios {
+  with_tool(() => {
+    shown = report_on("fixture hose cold=cold height=0 flow=30 busy=0.01").stdout
+    expect shown.contains("Yes, it can scald") and shown.ends_with(steady_line)
+  })
+}
+
+test "a shower isn't called steady from just the combinations that settled" with scenarios {
+  with_tool(() => {
+    shown = report_on("fixture hose cold=cold height=0 flow=30", "--passes 5").stdout
+    expect shown.contains("1 settled, 1 unsettled")
+    expect shown.ends_with("until every combination settles.\n")
+  })
+}

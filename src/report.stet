@@ -179,11 +179,9 @@ fn pipe_flows(home: House, flows: [Flow]) -> Text {
 }
 
 fn spray_cells(comfort: Comfort, spray: Spray) -> List<Text> {
-  full = to_tenths(comfort.full_flow).units
-  percent = (spray.flow.units - full).mul_div(100, full, :half_up) else panic("flows are small")
-  (flow, weakening) = ("{spray.flow}", "{percent}%")
-  temperature = spray.temperature else return [flow, weakening, "-", "-", "dry"]
-  warming = temperature - to_tenths(comfort.set)
+  (flow, weakening) = ("{spray.flow}", "{comfort.flow_change(spray)}%")
+  (some(temperature), some(warming)) =
+    (spray.temperature, comfort.warming(spray)) else return [flow, weakening, "-", "-", "dry"]
   sign = if warming > 0 { "+" } else { "" }
   [flow, weakening, "{temperature}", "{sign}{warming}", if spray.scalds { "scalds" } else { "" }]
 }

@@ -45,6 +45,17 @@ pub inline fn Comfort.judge(self, cold_flow: F64, hot_flow: F64) -> Spray {
   }
 }
 
+// The change in flow that the report shows, as a whole percentage.
+pub fn Comfort.flow_change(self, spray: Spray) -> Int {
+  full = to_tenths(@full_flow).units
+  (spray.flow.units - full).mul_div(100, full, :half_up) else panic("flows are small")
+}
+
+// The change in temperature that the report shows. Returns none if the spray is dry.
+pub fn Comfort.warming(self, spray: Spray) -> Tenths? {
+  spray.temperature.map(temperature => temperature - to_tenths(@set))
+}
+
 pub inline fn to_tenths(amount: F64) -> Tenths {
   require amount >= 0.0
 

@@ -1,6 +1,10 @@
 // Adds up what happens to the shower over many combinations.
 import ./network { Combination }
-import ./spray { Spray }
+import ./spray { Comfort, Spray, Tenths }
+
+// Nobody could feel a change of this many degrees, or the loss of this percentage of the flow.
+const unfelt_degrees: Tenths = 0.9
+const unfelt_percent = 9
 
 // A settled combination, and the chance that it's the one running at any moment.
 pub data Case { running: Combination, chance: F64, spray: Spray }
@@ -85,4 +89,16 @@ pub fn Tally.merge(edit self, other: Tally) {
   @coldest.merge(other.coldest)
   @weakest.merge(other.weakest)
   @likeliest_scald.merge(other.likeliest_scald)
+}
+
+// Whether nobody could feel even the worst cases, going by the changes that the report shows.
+pub fn Tally.is_unfelt(self, comfort: Comfort) -> Bool {
+  (some(hottest), some(coldest), some(weakest)) =
+    (@hottest.case, @coldest.case, @weakest.case) else return false
+  (some(most), some(least)) =
+    (comfort.warming(hottest.spray), comfort.warming(coldest.spray)) else return false
+  most <= unfelt_degrees
+    and least >= -unfelt_degrees
+    and comfort.flow_change(weakest.spray) >= -unfelt_percent
+    and weakest.spray.temperature is not none
 }
