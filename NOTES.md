@@ -39,7 +39,8 @@
   "could be just rounding", and then it isn't recommended.
 - A replacement "runs dry more often" if it adds over 0.1% of the time to the shower's dry spells.
 - Advice may weaken the shower while other taps run. The columns `weakest` and `dry` show that, and play
-  no part in the choice.
+  no part in the choice. If the house's own report would have an unsettled combination once the work is
+  done, they show `-` and "unsettled". That takes 14 fixtures or more, and hasn't been seen.
 - A recommended set's pipes are named once each, in the ranking's order.
 - Rounding may decide between pipes or sets that are equally good, such as two identical lengths in a row.
 - The shower is set at least 1 °C above the supply, and 1 °C below both the heater and `scald`.

@@ -31,6 +31,6 @@ Replacing one pipe     cost  steadier  per 100  L/min  hottest  scalds
   hot-trunk          300.00     -6.9%   -2.31%    7.9     60.0   22.5%  scalds more often
 
 Within 1500.00, replace cold-trunk, cold-riser, hot-trunk. That costs 1400.00, and is 73.6% steadier.
-         swing  L/min  hottest  scalds
-  today   4.97    7.8     60.0   21.3%
-  after   1.31    7.9     44.1   <0.1%
+         swing  L/min  hottest  scalds  weakest  dry
+  today   4.97    7.8     60.0   21.3%      2.4   0%
+  after   1.31    7.9     44.1   <0.1%      1.9   0%

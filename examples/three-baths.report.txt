@@ -49,6 +49,6 @@ Replacing one pipe     cost  steadier  per 100  L/min  hottest  scalds
   hot-trunk          320.00    -23.1%   -7.21%    8.5     60.0   16.0%  scalds more often
 
 Within 3000.00, replace cold-bath1, cold-riser, cold-trunk, cellar, hot-riser, heater-feed, hot-trunk. That costs 2840.00, and is 72.1% steadier.
-         swing  L/min  hottest  scalds
-  today   3.01    8.5     60.0   15.0%
-  after   0.84    8.7     44.2   <0.1%
+         swing  L/min  hottest  scalds  weakest  dry
+  today   3.01    8.5     60.0   15.0%      1.5   0%
+  after   0.84    8.7     44.2   <0.1%      2.7   0%

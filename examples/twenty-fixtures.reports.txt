@@ -61,14 +61,14 @@ Replacing one pipe     cost  steadier  per 100  L/min  hottest  scalds
   hot-trunk          320.00    -23.1%   -7.23%    8.5     60.0   20.1%  scalds more often
 
 Within 5000.00, replace cold-trunk, cold-bath1, cold-riser, cellar, hot-riser, hot-bath1, heater-feed, hot-trunk. That costs 3115.00, and is 74.7% steadier.
-         swing  L/min  hottest  scalds
-  today   3.80    8.5     60.0   18.3%
-  after   0.96    8.8     60.0   <0.1%
+         swing  L/min  hottest  scalds  weakest    dry
+  today   3.80    8.5     60.0   18.3%      0.0  <0.1%
+  after   0.96    8.8     60.0   <0.1%      0.6     0%
 
 Within 1500.00, replace cold-trunk, cold-bath1, cellar, heater-feed, hot-trunk. That costs 1350.00, and is 42.2% steadier.
-         swing  L/min  hottest  scalds
-  today   3.80    8.5     60.0   18.3%
-  after   2.20    8.6     60.0   12.6%
+         swing  L/min  hottest  scalds  weakest    dry
+  today   3.80    8.5     60.0   18.3%      0.0  <0.1%
+  after   2.20    8.6     60.0   12.6%      0.1  <0.1%
 
 Replacing one pipe    cost  steadier  per 100  L/min  hottest  scalds
   cold-trunk        340.00     12.5%    3.67%    8.5     60.0    9.2%
@@ -83,11 +83,11 @@ Replacing one pipe    cost  steadier  per 100  L/min  hottest  scalds
   hot-trunk         320.00    -23.1%   -7.23%    8.5     60.0   20.1%  scalds more often
 
 Within 5000.00, replace cold-trunk, cold-bath1, cold-riser, cellar, hot-riser, hot-bath1, heater-feed, hot-trunk. That costs 3115.00, and is 74.7% steadier.
-         swing  L/min  hottest  scalds
-  today   3.80    8.5     60.0   18.3%
-  after   0.96    8.8     60.0   <0.1%
+         swing  L/min  hottest  scalds  weakest    dry
+  today   3.80    8.5     60.0   18.3%      0.0  <0.1%
+  after   0.96    8.8     60.0   <0.1%      0.6     0%
 
 Within 1500.00, replace cold-trunk, cold-bath1, cellar, heater-feed, hot-trunk. That costs 1350.00, and is 42.2% steadier.
-         swing  L/min  hottest  scalds
-  today   3.80    8.5     60.0   18.3%
-  after   2.20    8.6     60.0   12.6%
+         swing  L/min  hottest  scalds  weakest    dry
+  today   3.80    8.5     60.0   18.3%      0.0  <0.1%
+  after   2.20    8.6     60.0   12.6%      0.1  <0.1%

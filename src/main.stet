@@ -57,7 +57,12 @@ fn advice(study: Survey, total: Tally, options: Options) -> Text {
   ranking = report.ranking(home, today, ranked)
   budget = options.budget else return ranking
   chosen = plan.best_within(home, today, ranked, budget, options.passes)
-  "{ranking}\n{report.recommendation(home, today, budget, chosen)}"
+  if chosen.pipes.is_empty() {
+    return "{ranking}\nNothing that helps was found within {budget}.\n"
+  }
+
+  after = replacement.tally_after(home, chosen.pipes, options.passes)
+  "{ranking}\n{report.recommendation(home, today, budget, chosen, total, after)}"
 }
 
 fn show_combination(study: Survey, names: [Text]) -> u8 {

@@ -200,3 +200,18 @@ test "a shower isn't called steady from just the combinations that settled" with
     expect shown.ends_with("until every combination settles.\n")
   })
 }
+
+test "a recommendation shows the weakest spray and the dry spells" with scenarios {
+  with_tool(() => {
+    expect_report("weaker-after", "--budget 1000")
+    expect_report("dry-after", "--budget 1000")
+    expect_report("dry-today", "--budget 500")
+  })
+}
+
+test "a dry spell that has no chance of happening still isn't shown as 0%" with scenarios {
+  unused_washer = from_houses("dry-after.txt").replace("busy=8", "busy=0")
+  with_tool(() => {
+    expect run_command("--budget 1000", input: unused_washer).stdout.ends_with("  0.1  <0.1%\n")
+  })
+}

@@ -75,6 +75,13 @@ pub fn outcome_after(home: House, replaced: [Size], max_passes: Passes) -> Outco
   Outcome.of(study, study.tally_all())
 }
 
+// What the report on the house with these pipes replaced would go by. The quick solver has no such
+// tally, since it solves an unlikely combination only roughly, and the weakest is usually one.
+// Returns none if the shower would be dry by itself.
+pub fn tally_after(home: House, replaced: [Size], max_passes: Passes) -> Tally? {
+  Survey.new(renewed(home, replaced), max_passes)?.tally_all()
+}
+
 // What has to come out as it would from `outcome_after`.
 pub type Need = objection | every_digit
 

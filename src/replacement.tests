@@ -199,3 +199,17 @@ test "a pipe that's said to help does so by the plain solver too" (seed: u32, st
     }
   }
 }
+
+test "the weakest spray and the dry spells after the work are the plain solver's" (
+  seed: u32,
+  is_weak: Bool,
+) {
+  set_time_limit(120s)
+  home = random_house(seed, if is_weak { :weak } else { :ordinary }, 4)
+  pipes = unsolved_rows(home).map(row => row.pipe)
+  total = tally_after(home, pipes, 100) else return
+  weakest = total.weakest.case?.spray.flow else panic("this settles")
+  plain = plain_tally(renewed(home, pipes))
+  expect (F64(weakest.units) / 10.0).is_near(plain.weakest, 0.06)
+  expect total.dry_chance.is_near(plain.dry_chance, 1.0e-12)
+}

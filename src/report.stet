@@ -83,9 +83,9 @@ fn verdict(comfort: Comfort, total: Tally) -> Text {
   text
 }
 
-// A scald that's possible is never shown as 0.0%.
-fn share_of_time(can_scald: Bool, chance: F64) -> Text {
-  if not can_scald { return "0%" }
+// A scald or a dry spell that's possible is never shown as 0.0%.
+fn share_of_time(is_possible: Bool, chance: F64) -> Text {
+  if not is_possible { return "0%" }
   if chance < 0.001 { "<0.1%" } else { "{to_tenths(100.0 * chance)}%" }
 }
 
@@ -115,18 +115,40 @@ pub fn ranking(home: House, today: Outcome, ranked: [Replacement]) -> Text {
   unicode.format_table(rows, [:left, :right, :right, :right, :right, :right, :right])
 }
 
-pub fn recommendation(home: House, today: Outcome, budget: Budget, chosen: Plan) -> Text {
-  if chosen.pipes.is_empty() { return "Nothing that helps was found within {budget}.\n" }
+// `before` and `after` are the house's tallies without and with the chosen pipes replaced.
+pub fn recommendation(
+  home: House,
+  today: Outcome,
+  budget: Budget,
+  chosen: Plan,
+  before: Tally,
+  after: Tally?,
+) -> Text {
   names = chosen.pipes.map(pipe => home.pipes[pipe].name).join(", ")
   steadier = replacement.gain(today, chosen.outcome).to_fixed(1)
-  var rows: List<List<Text>> = [["", "swing", "L/min", "hottest", "scalds"]]
-  for (label, outcome) in [("  today", today), ("  after", chosen.outcome)] {
-    scalds = share_of_time(outcome.can_scald, outcome.scald_chance)
-    rows.push([label, outcome.swing.to_fixed(2), "{outcome.flow}", "{outcome.hottest}", scalds])
-  }
+  rows: List<List<Text>> = [
+    ["", "swing", "L/min", "hottest", "scalds", "weakest", "dry"],
+    row("  today", outcome_cells(today) + low_flow_cells(before)),
+    row("  after", outcome_cells(chosen.outcome) + low_flow_cells(after)),
+  ]
 
   "Within {budget}, replace {names}. That costs {chosen.cost}, and is {steadier}% steadier.\n"
-    + unicode.format_table(rows, [:left, :right, :right, :right, :right])
+    + unicode.format_table(rows, [:left, :right, :right, :right, :right, :right, :right])
+}
+
+fn outcome_cells(outcome: Outcome) -> List<Text> {
+  scalds = share_of_time(outcome.can_scald, outcome.scald_chance)
+  [outcome.swing.to_fixed(2), "{outcome.flow}", "{outcome.hottest}", scalds]
+}
+
+// There are no figures unless every combination has settled, since the weakest could be among the
+// rest.
+fn low_flow_cells(found: Tally?) -> List<Text> {
+  if found is some(total) and total.unsettled == 0 and total.weakest.case is some(weakest) {
+    return ["{weakest.spray.flow}", share_of_time(total.dry > 0, total.dry_chance)]
+  }
+
+  ["-", "-", "unsettled"]
 }
 
 // Adding zero turns -0.0 into 0.0.

@@ -1,4 +1,5 @@
 import /test/random_houses { random_house }
+import ./samples { old_house }
 import ./tally { Case }
 
 test "no table shows a combination as unsettled that was counted as settled" (seed: u32, size: u8) {
@@ -34,4 +35,9 @@ test "a scald decides the verdict, or else an unsettled combination, or else a d
   expect verdict_with(false, true, each(false, true)).starts_with("It may scald: no settled")
   expect verdict_with(false, false, true).starts_with("It may scald: its spray")
   expect verdict_with(false, false, false).starts_with("No, it won't scald")
+}
+
+test "there's no weakest spray or dry spell to show while a combination is unsettled" {
+  expect low_flow_cells(replacement.tally_after(old_house(), [], 100)) == ["2.4", "0%"]
+  expect low_flow_cells(replacement.tally_after(old_house(), [], 3)) == ["-", "-", "unsettled"]
 }

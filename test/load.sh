@@ -13,8 +13,14 @@ ten_quotes() {
 }
 
 {
-  "$PROGRAM" "$house" --budget 5000
+  "$PROGRAM" "$house" --budget 5000 | tee advice
   "$PROGRAM" "$house" --budget 1500 | tail -n 5
   ten_quotes | "$PROGRAM" --budget 5000 | tail -n 17
   ten_quotes | "$PROGRAM" --budget 1500 | tail -n 5
 } | diff "$examples/twenty-fixtures.reports.txt" -
+
+# The weakest spray after the work is the one in the report on a house that has the new pipes.
+chosen=$(sed -n 's/^Within.*, replace \(.*\)\. That.*/\1/p' advice | sed 's/, /|/g')
+sed -E "/^pipe +($chosen) /s/ bore=.*( bends=.*) new_(bore=[^ ]*).*/ material=copper\1 \2/" "$house" \
+  | "$PROGRAM" | awk '$1 == "weakest" { print $2 }' > weakest
+awk '$1 == "after" { print $6 }' advice | diff weakest -

@@ -20,6 +20,6 @@ Replacing one pipe     cost  steadier  per 100  L/min  hottest  scalds
   service           2400.00     11.1%    0.46%   10.0     39.0      0%
 
 Within 4000.00, replace cold-riser, hot-riser, service. That costs 3920.00, and is 74.1% steadier.
-         swing  L/min  hottest  scalds
-  today   0.21   10.0     39.0      0%
-  after   0.05   10.0     38.3      0%
+         swing  L/min  hottest  scalds  weakest  dry
+  today   0.21   10.0     39.0      0%      9.1   0%
+  after   0.05   10.0     38.3      0%      9.7   0%

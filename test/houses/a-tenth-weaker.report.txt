@@ -20,6 +20,6 @@ Replacing one pipe     cost  steadier  per 100  L/min  hottest  scalds
   service           2400.00     14.1%    0.59%   10.0     38.9      0%
 
 Within 1000.00, replace cold-riser. That costs 780.00, and is 29.3% steadier.
-         swing  L/min  hottest  scalds
-  today   0.19   10.0     38.9      0%
-  after   0.13   10.0     38.3      0%
+         swing  L/min  hottest  scalds  weakest  dry
+  today   0.19   10.0     38.9      0%      9.0   0%
+  after   0.13   10.0     38.3      0%      9.0   0%
