@@ -42,6 +42,18 @@ fn run(options: Options) -> u8 {
 }
 
 fn advice(study: Survey, total: Tally, options: Options) -> Text {
+  // A shower that's steady already gets this line, and nothing to buy.
+  claim if Outcome.of(study, total) is not none
+      and (total.average_swing < 0.005 or total.is_unfelt(study.comfort)) {
+    result == "The shower is steady already, so no replacements are ranked.\n"
+  }
+
+  // The weakest sprays and the dry spells are today's, and those with just the chosen work done.
+  claim before report.recommendation(_, _, _, work, without_work, with_work) {
+    identical(without_work, total)
+      and identical(with_work, replacement.tally_after(study.home, work.pipes, options.passes))
+  }
+
   today = Outcome.of(study, total)
     else return "No replacements are ranked until every combination settles.\n"
   if today.has_negligible_swing() or total.is_unfelt(study.comfort) {

@@ -79,6 +79,8 @@ pub fn outcome_after(home: House, replaced: [Size], max_passes: Passes) -> Outco
 // tally, since it solves an unlikely combination only roughly, and the weakest is usually one.
 // Returns none if the shower would be dry by itself.
 pub fn tally_after(home: House, replaced: [Size], max_passes: Passes) -> Tally? {
+  claim if result is some(total) { has_each_once(total.counted, home.fixtures.size) }
+
   Survey.new(renewed(home, replaced), max_passes)?.tally_all()
 }
 

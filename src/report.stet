@@ -59,6 +59,11 @@ fn worst_cases(home: House, comfort: Comfort, total: Tally) -> Text {
 }
 
 fn verdict(comfort: Comfort, total: Tally) -> Text {
+  // People will act on the first word.
+  claim result.starts_with("No")
+    == (total.unsettled == 0
+      and every spray in total.sprays { not spray.scalds and spray.temperature is not none })
+
   limit = "{comfort.scald} °C"
   var text = if total.scalding > 0 {
     "Yes, it can scald: it reaches {limit} in {combinations(total.scalding)}.\n"
@@ -144,6 +149,8 @@ fn outcome_cells(outcome: Outcome) -> List<Text> {
 // There are no figures unless every combination has settled, since the weakest could be among the
 // rest.
 fn low_flow_cells(found: Tally?) -> List<Text> {
+  claim if found?.unsettled != 0 { result == ["-", "-", "unsettled"] }
+
   if found is some(total) and total.unsettled == 0 and total.weakest.case is some(weakest) {
     return ["{weakest.spray.flow}", share_of_time(total.dry > 0, total.dry_chance)]
   }

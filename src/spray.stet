@@ -47,6 +47,9 @@ pub inline fn Comfort.judge(self, cold_flow: F64, hot_flow: F64) -> Spray {
 
 // The change in flow that the report shows, as a whole percentage.
 pub fn Comfort.flow_change(self, spray: Spray) -> Int {
+  // A loss of 9.5% is shown as -10%.
+  claim (result >= -9) == (1000 * spray.flow.units > 905 * to_tenths(@full_flow).units)
+
   full = to_tenths(@full_flow).units
   (spray.flow.units - full).mul_div(100, full, :half_up) else panic("flows are small")
 }

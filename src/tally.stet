@@ -1,6 +1,6 @@
 // Adds up what happens to the shower over many combinations.
 import ./network { Combination }
-import ./spray { Comfort, Spray, Tenths }
+import ./spray { Comfort, Spray, Tenths, to_tenths }
 
 // Nobody could feel a change of this many degrees, or the loss of this percentage of the flow.
 const unfelt_degrees: Tenths = 0.9
@@ -26,6 +26,14 @@ fn Worst.merge(edit self, other: Worst) {
   if other.case is some(case) { @offer(case, other.severity) }
 }
 
+// Whether this has the least of these sprays' flows. An F64 holds any real flow's tenths exactly.
+spec fn Worst.is_weakest_of(self, sprays: [Spray]) -> Bool {
+  held = @case else return sprays.is_empty() and @severity == -F64.infinity()
+  @severity == -F64(held.spray.flow.units)
+    and (any spray in sprays { spray.flow == held.spray.flow })
+    and every spray in sprays { F64(held.spray.flow.units) <= F64(spray.flow.units) }
+}
+
 // Every field but `unsettled` and `counted` is about settled combinations alone.
 pub type Tally {
   pub readonly settled: Int = 0,
@@ -42,8 +50,13 @@ pub type Tally {
   pub readonly likeliest_scald: Worst = Worst {},
   pub readonly singles: List<Case> = [],  // These have just one fixture running.
   pub readonly counted: ProofOnly<List<Combination>> = proof_only([]),
+  pub readonly sprays: ProofOnly<List<Spray>> = proof_only([]),
 }
   claim @unsettled >= 0 and @settled + @unsettled == @counted.size
+  claim @settled == @sprays.size
+  claim @scalding == @sprays.count(spray => spray.scalds)
+  claim @dry == @sprays.count(spray => spray.temperature is none)
+  claim @weakest.is_weakest_of(@sprays)
 
 pub fn Tally.new() -> Tally { Tally {} }
 
@@ -55,10 +68,12 @@ pub fn Tally.add_unsettled(edit self, running: Combination) {
 pub inline fn Tally.add_settled(edit self, case: Case) {
   @settled += 1
   @counted = proof_only(@counted + [case.running])
+  @sprays = proof_only(@sprays + [case.spray])
   @settled_chance += case.chance
   @average_swing += case.chance * case.spray.swing
   if case.running.is_power_of_two() { @singles.push(case) }
   @weakest.offer(case, -F64(case.spray.flow.units))
+  prove @weakest.is_weakest_of(@sprays)
   if case.spray.temperature is some(temperature) {
     @hottest.offer(case, F64(temperature.units))
     @coldest.offer(case, -F64(temperature.units))
@@ -78,6 +93,7 @@ pub fn Tally.merge(edit self, other: Tally) {
   @settled += other.settled
   @unsettled += other.unsettled
   @counted = proof_only(@counted + other.counted)
+  @sprays = proof_only(@sprays + other.sprays)
   @scalding += other.scalding
   @dry += other.dry
   @settled_chance += other.settled_chance
@@ -93,6 +109,16 @@ pub fn Tally.merge(edit self, other: Tally) {
 
 // Whether nobody could feel even the worst cases, going by the changes that the report shows.
 pub fn Tally.is_unfelt(self, comfort: Comfort) -> Bool {
+  // The same limits, in tenths of a degree and of a liter.
+  claim result
+    == (@hottest.case?.spray.temperature is some(high)
+      and @coldest.case?.spray.temperature is some(low)
+      and @weakest.case?.spray is some(weak)
+      and high.units <= to_tenths(comfort.set).units + 9
+      and low.units >= to_tenths(comfort.set).units - 9
+      and 1000 * weak.flow.units > 905 * to_tenths(comfort.full_flow).units
+      and weak.temperature is not none)
+
   (some(hottest), some(coldest), some(weakest)) =
     (@hottest.case, @coldest.case, @weakest.case) else return false
   (some(most), some(least)) =
