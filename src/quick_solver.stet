@@ -126,6 +126,7 @@ fn Wiring.new(network: Network) -> Wiring {
 
   var wiring = Wiring {}
   for index, junction in network.junctions {
+    // The junctions so far are wired, and no tap is yet.
     invariant index <= slot_count
       and wiring.has_junctions(network, index)
       and wiring.has_taps(network, 0)
@@ -325,6 +326,8 @@ inline fn QuickSolver.gather(edit self, index: Int, edit load: Load) {
     }
 
     prove taps_left != 0 and tap == taps_left.trailing_zeros()
+
+    // Each tap adds just its own flow.
     spec so_far = load.flow
     @taps[tap].add_tangent(edit load)
     prove every k in 0..lane_count {

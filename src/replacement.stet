@@ -502,6 +502,7 @@ fn unsolved_rows(home: House) -> List<Replacement> {
   for position, pipe in home.pipes {
     invariant rows.all_distinct(row => row.pipe)
 
+    // Each quoted pipe so far has its row.
     invariant every earlier in 0..position {
       if home.pipes[earlier].quote is not none {
         any row in rows { row.pipe == earlier }
