@@ -17,6 +17,9 @@ Here is part of [what that prints](examples/old-house.report.txt):
       hot-riser          740.00    -11.9%   -1.61%    7.9     60.0   28.8%  scalds more often
 
     Within 1500.00, replace cold-trunk, cold-riser, hot-trunk. That costs 1400.00, and is 73.6% steadier.
+             swing  L/min  hottest  scalds  weakest  dry
+      today   4.97    7.8     60.0   21.3%      2.4   0%
+      after   1.31    7.9     44.1   <0.1%      1.9   0%
 
 To see each pipe's flow and lost pressure in one combination, name the fixtures that run:
 
@@ -53,6 +56,14 @@ running, as strong as it will go at its temperature, and then left alone. It's s
 A combination's *swing* is the change in degrees, plus one for each tenth of the flow that's lost. The
 *average swing* counts each combination by its chance, as if fixtures ran independently. *Steadier* is
 the share of that average which a replacement removes, and *per 100* is that for each 100 spent.
+
+Recommended work can weaken the shower while other taps run, so look at the last two columns. *Weakest*
+is the least flow in any combination. *Dry* is the share of the time with under 0.5 L/min, and is 0% only
+if no combination is dry. Such a trickle isn't counted as a scald, but it may be any temperature, so it
+rules out "No, it won't scald".
+
+A shower is *steady already*, and gets no advice, if its worst cases show changes of no more than 0.9 °C
+and 9% of its flow, and the weakest isn't dry. So is one whose average swing is under 0.005.
 
 These are steady flows, with friction within a tenth of the textbook figure at 0.5 to 4 m/s, in bores of
 5 mm or more. Flow is always taken to be turbulent, so slow water in a narrower bore can lose several
@@ -113,7 +124,9 @@ There are two solvers. [The first](src/solver.stet) works out how the shower beh
 replacements, in about a third of the time. Their last bits differ, so a replacement goes back to the
 first if rounding looks able to change a printed digit or the ranking's order. One that seems worth
 paying for also goes back, unless it still would be with about 200 times that rounding against it. So
-does one that the quick solver hasn't settled in a quarter of `--passes`.
+does one that the quick solver hasn't settled in a quarter of `--passes`. The recommended set's `weakest`
+and `dry` always come from the first solver, which adds the time under "No quotes" to the times above
+that have a budget.
 
 ## What's proved, and what's only tested
 Proved, for runs that finish:
@@ -134,6 +147,13 @@ Proved, for runs that finish:
   weaken the shower when it runs by itself, and doesn't make it scald hotter or more often. Nor does it
   leave it dry for over 0.1% more of the time. Those figures come from solving every combination, and
   never from a guess. The shower may still be weaker than today while some other taps run.
+- **The cost in flow.** The recommended set's `weakest` and `dry` are read from a count of every
+  combination, with that set replaced, and are left out unless all settled. That count has the least of
+  their flows, and the number that are dry. The share of the time, and the printing, are only tested.
+- **The verdict** starts with "No" just when every combination settled, and no spray was judged to scald
+  or be dry. Judging a spray from its flows is only tested.
+- **A steady shower** gets the line that says so, and nothing to buy, going by its worst cases and its
+  average swing. Finding the hottest and the coldest is only tested.
 
 Two more are proved from a step that rests on floating point, and that step is only tested:
 - **If no set is really better than the guess that the search made at it,** then with up to ten quotes,
