@@ -1,9 +1,7 @@
 # Notes
 
 ## Open questions
-- Is a shower steady if it gives 0.52 L/min by itself, and is dry at 0.49 with a tap running? Both show
-  as 0.5, so the table of worst cases names the first as the weakest, and that isn't dry. I went by the
-  table, so it's steady. The verdict still warns of the trickle.
+None.
 
 ## Rules that must always hold
 1. Every combination of fixtures is counted exactly once, as settled or unsettled.
@@ -12,13 +10,23 @@
 4. The replacements that I'm told to buy never cost more than my budget.
 5. I'm never told to pay for work that leaves the shower less steady, or weaker by itself, or makes it
    scald hotter or more often, or run dry for over 0.1% more of the time, judged on every combination.
+   If the shower can scald today, work that includes the new mixer has two allowances. It may leave as
+   little as nine tenths of today's L/min, both as shown. And it may add as much dry time as 0.1% plus
+   the share of the time for which the shower scalds today.
 6. No figure or advice comes from a combination that didn't settle.
 7. With up to ten quotes, no affordable, harmless set is a whole point steadier than the one I'm told
-   to buy. With more, none is that differs from it by one pipe added, dropped or swapped.
+   to buy. With more, none is that differs from it by one part added, dropped or swapped. A part is a
+   pipe or the mixer, and the mixer's quote counts as one.
 8. The weakest spray and the dry spells that I'm shown for recommended work come from every
    combination, with that work done.
-9. I'm told "No, it won't scald" only if every combination settled, and none scalds or is dry.
+9. I'm told "No, it won't scald" only if every combination settled, none scalds, and either none is
+   dry or the mixer is thermostatic.
 10. I'm never told to buy anything for a shower that's steady already.
+11. With a thermostatic mixer, every spray that isn't dry is at the set temperature.
+12. The figures that I'm shown for work with a new mixer are those of the house that I'd describe with
+    that work done.
+13. However many pipes are quoted, adding a mixer's quote never makes my recommendation a whole point
+    less steady.
 
 ## Other rules
 - The shower runs in every combination, so a house with n other fixtures has 2^n.
@@ -26,7 +34,9 @@
 - A shower with under 0.5 L/min is dry. It has no temperature, so it doesn't count as scalding, and its
   swing is the worst possible. A house whose shower is dry by itself is refused.
 - If all combinations settle and none scalds, one that's dry makes the verdict "It may scald", however
-  cool or unlikely its trickle is.
+  cool or unlikely its trickle is. That's for an ordinary mixer.
+- The shower "can scald today" if its verdict is "Yes", however unlikely the scald. "It may scald" earns
+  a new mixer no allowances.
 - Water never runs backward, through a tap or from one side of the mixer to the other.
 - The heater loses no pressure and never runs out. To describe one that resists the flow, narrow its feed.
 - Scalding is judged on the temperature as it's shown, to a tenth. Of two combinations that are equally
@@ -34,15 +44,18 @@
 - If any combination is unsettled, nothing is ranked. Nor is it if the shower is steady already.
 - A shower is steady already if its average swing is under 0.005. It's also steady, however busy the
   fixtures are, if its table of worst cases shows the hottest at +0.9 °C or less, the coldest at -0.9 °C
-  or more, and the weakest at -9% or more and not dry.
+  or more, and the weakest at -9% or more and not dry. That goes by the table even if the shower gives
+  0.52 L/min by itself, and is dry at 0.49 with a tap running.
 - A replacement has to be 1% steadier to count as helping. If the shower hardly swings, even that
   "could be just rounding", and then it isn't recommended.
-- A replacement "runs dry more often" if it adds over 0.1% of the time to the shower's dry spells.
+- A replacement "runs dry more often" if it adds over 0.1% of the time to the shower's dry spells,
+  or more than rule 5 allows a new mixer.
+- The mixer is ranked as the pipes are, and comes after them in a tie.
 - Advice may weaken the shower while other taps run. The columns `weakest` and `dry` show that, and play
   no part in the choice. If the house's own report would have an unsettled combination once the work is
   done, they show `-` and "unsettled". That takes 14 fixtures or more, and hasn't been seen.
-- A recommended set's pipes are named once each, in the ranking's order.
-- Rounding may decide between pipes or sets that are equally good, such as two identical lengths in a row.
+- A recommended set's parts are named once each, in the ranking's order.
+- Rounding may decide between parts or sets that are equally good, such as two identical lengths in a row.
 - The shower is set at least 1 °C above the supply, and 1 °C below both the heater and `scald`.
 - A house has one supply, one heater, one shower and at most 30 fixtures. A second shower is a fixture.
 - A number outside these ranges is refused: pressure 0 to 16, length 0.01 to 1000, bore 2 to 200, bends
