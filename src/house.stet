@@ -36,12 +36,16 @@ pub data Pipe {
 // What it would cost to replace a pipe with new copper of this bore.
 pub data Quote { bore: F64, cost: Price }
 
+// An ordinary mixer is set once, and a thermostatic one sets itself afresh in every combination.
+pub type MixerKind = ordinary | thermostatic
+
 // A cold and a hot valve feed one head. `valve_flow` is each one's rating when it's wide open.
 pub data Shower {
   cold: Size,
   hot: Size,
   height: F64,
   head_flow: F64,
+  mixer: MixerKind,
   valve_flow: F64,
   temperature: F64,
   scald_temperature: F64,

@@ -114,6 +114,7 @@ fn Draft.add_shower(edit self, edit entry: Entry) {
     hot: @take_pipe(edit entry, "hot", is_hot: true),
     height: take_height(edit entry),
     head_flow: take_flow(edit entry, "flow"),
+    mixer: :ordinary,
     valve_flow: take_flow(edit entry, "valve", default: 25.0),
     temperature: entry.take_number("temperature", 0.0, 100.0, default: 38.0),
     scald_temperature: entry.take_number("scald", 0.0, 100.0, default: 44.0),

@@ -1,13 +1,15 @@
 // Sets the shower's valves as a person would: with nothing else running, they open both wide, and
-// then turn one down until the temperature is right. They don't touch them again.
+// then turn one down until the temperature is right. They don't touch them again. A thermostatic
+// mixer does the same in every combination, so the solvers have to find its setting.
 import ./friction { Loss }
 import ./house { House }
 
 // With less flow than this, a shower counts as dry, and has no temperature.
 pub const trickle = 0.5
 
-// `flow` is what the shower gives by itself.
-pub data Mixer { cold_valve: Loss, hot_valve: Loss, flow: F64 }
+// `flow` is what the shower gives by itself. A thermostatic mixer's valves are given wide open, and
+// `thermostat` has the shares of cold and hot water that it keeps to.
+pub data Mixer { cold_valve: Loss, hot_valve: Loss, flow: F64, thermostat: [F64; 2]? = none }
 
 // What's lost in the pipes that carry all of the shower's water, and in those that carry one
 // side's.
@@ -45,6 +47,10 @@ pub fn adjust_for(house: House, pipes: Approaches) -> Mixer? {
   )
 
   if flow < trickle { return none }
+  if shower.mixer is :thermostatic {
+    thermostat = [cold_share, hot_share]
+    return Mixer { cold_valve: wide_open, hot_valve: wide_open, flow, thermostat }
+  }
 
   // Each valve takes up all the pressure that the rest of its side leaves.
   Mixer {
@@ -52,6 +58,13 @@ pub fn adjust_for(house: House, pipes: Approaches) -> Mixer? {
     hot_valve: wide_open.times((pressure - hot.at(flow)) / wide_open.at(flow * hot_share)),
     flow,
   }
+}
+
+// A thermostatic mixer's flow, from the most that each side allows. A side with no pressure shuts
+// it off. A NaN is kept, so that it never settles.
+pub inline fn weaker_side(cold: F32, hot: F32) -> F32 {
+  least = if cold < hot { cold } else if hot <= cold { hot } else { F32.nan() }
+  if least < 0.0 { 0.0 } else { least }
 }
 
 fn loss_along(house: House, pipes: Set<Size>) -> Loss {

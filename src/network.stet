@@ -41,8 +41,16 @@ pub data Tap {
   flow_alone: F32,  // This is roughly its flow when nothing else runs.
 }
 
+// The share of a thermostatic shower's water that comes through each of its two taps.
+pub type Shares = [F32; 2]
+
 // The first junction is the supply, whose pressure is steady.
-pub data Network { junctions: List<Junction>, taps: List<Tap>, shower_head: Drag }
+pub data Network {
+  junctions: List<Junction>,
+  taps: List<Tap>,
+  shower_head: Drag,
+  thermostat: Shares?,
+}
 
 // Whether each junction comes after the one that feeds it, and the first two taps are the shower's.
 pub spec fn Network.is_well_formed(self) -> Bool {
@@ -97,7 +105,12 @@ pub fn Network.new(house: House, setting: Mixer) -> Network {
     }
   })
 
-  Network { junctions, taps, shower_head: drag_of(friction.opening(house.shower.head_flow)) }
+  shower_head = drag_of(friction.opening(house.shower.head_flow))
+  Network { junctions, taps, shower_head, thermostat: shares_of(setting) }
+}
+
+pub fn shares_of(setting: Mixer) -> Shares? {
+  setting.thermostat.map(shares => [F32(shares[shower_cold]), F32(shares[shower_hot])])
 }
 
 fn openings_of(house: House, setting: Mixer) -> List<Opening> {

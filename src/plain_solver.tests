@@ -1,7 +1,7 @@
 // A slow, obvious solver to check the fast one against. It works on the house's own pipes, in
 // double precision, and adjusts one tap at a time until none needs it. It shares only the formulas
 // for a single pipe or opening with the program, and those have tests of their own.
-import /test/random_houses { random_house }
+import /test/random_houses { random_house, thermostatic }
 import ./friction { Loss }
 import ./house { House }
 import ./mixer
@@ -9,8 +9,12 @@ import ./samples { bare_house_with }
 
 // Returns the shower's cold and hot flow, and then each fixture's taps in order.
 pub fn plain_flows(home: House, running: u32) -> List<F64> {
-  (cold_valve, hot_valve) = set_valves(home)
   shower = home.shower
+  wide_open = friction.opening(shower.valve_flow)
+  (cold_valve, hot_valve) = match shower.mixer {
+    :ordinary => set_valves(home)
+    :thermostatic => (wide_open, wide_open)
+  }
 
   // A part is anything that loses pressure: a pipe, the shower's head or a tap.
   var parts = home.pipes.map(pipe => pipe.loss())
@@ -31,7 +35,41 @@ pub fn plain_flows(home: House, running: u32) -> List<F64> {
     }
   }
 
-  balance(parts, routes, pressures)
+  var flows = List.filled(routes.size, 0.0)
+  if shower.mixer is :ordinary {
+    balance(parts, routes, pressures, edit flows, held: 0)
+    return flows
+  }
+
+  // A thermostat gives the most that leaves neither side short of pressure, with its valve wide
+  // open and the fixtures balanced around that flow.
+  var low = 0.0, high = friction.opening(shower.head_flow).flow_under(pressures[0])
+  loop {
+    flow = if high - low < 1.0e-7 { low } else { (low + high) / 2.0 }
+    (flows[0], flows[1]) = (flow * (1.0 - hot_share_in(home)), flow * hot_share_in(home))
+    balance(parts, routes, pressures, edit flows, held: 2)
+    if flow == low { return flows }
+    carried = carried_by(parts, routes, flows)
+    is_short = routes[..2].any(route => {
+      route.sum(part => parts[part].at(carried[part])) > pressures[0]
+    })
+
+    if is_short { high = flow } else { low = flow }
+  }
+}
+
+fn hot_share_in(home: House) -> F64 {
+  (home.shower.temperature - home.supply.temperature)
+    / (home.hot_temperature - home.supply.temperature)
+}
+
+fn carried_by(parts: [Loss], routes: [List<Size>], flows: [F64]) -> List<F64> {
+  var carried = List.filled(parts.size, 0.0)
+  for tap, route in routes {
+    for part in route { carried[part] += flows[tap] }
+  }
+
+  carried
 }
 
 // The counts of scalds are for a limit of 44 °C.
@@ -76,12 +114,14 @@ pub fn plain_tally(home: House) -> PlainTally {
   PlainTally { swing, hottest, coldest, weakest, dry_chance, surely_scalding, maybe_scalding }
 }
 
-// Finds the flow along each route that uses up its pressure.
-fn balance(parts: [Loss], routes: [List<Size>], pressures: [F64]) -> List<F64> {
-  var flows = List.filled(routes.size, 0.0), carried = List.filled(parts.size, 0.0)
+// Finds the flow along each route that uses up its pressure. The first `held` stay as they are.
+fn balance(parts: [Loss], routes: [List<Size>], pressures: [F64], edit flows: [F64], held: Size) {
+  var carried = carried_by(parts, routes, flows)
   loop {
     var largest_change = 0.0
     for tap, route in routes {
+      if tap < held { continue }
+
       // With the other taps' flows held still, the loss is a quadratic in this one's.
       var a = 0.0, b = 0.0, c = -pressures[tap]
       for part in route {
@@ -97,15 +137,14 @@ fn balance(parts: [Loss], routes: [List<Size>], pressures: [F64]) -> List<F64> {
       flows[tap] = flow
     }
 
-    if largest_change < 1.0e-9 { return flows }
+    if largest_change < 1.0e-9 { return }
   }
 }
 
 // Raises the flow until a wide-open valve can't pass its share, and turns the other down to match.
 fn set_valves(home: House) -> (Loss, Loss) {
   valve = friction.opening(home.shower.valve_flow)
-  hot_share = (home.shower.temperature - home.supply.temperature)
-    / (home.hot_temperature - home.supply.temperature)
+  hot_share = hot_share_in(home)
   var low = 0.0, high = 10_000.0, valves = (valve, valve)
   for _ in 0..60 {
     flow = (low + high) / 2.0
@@ -151,4 +190,10 @@ test "the plain solver and the mixer agree on the shower by itself" (seed: u32) 
   setting = mixer.adjust(home) else panic("this shower has water")
   flows = plain_flows(home, 0)
   expect (flows[0] + flows[1]).is_near(setting.flow, 1.0e-4)
+}
+
+test "by itself, a thermostatic shower gives what an ordinary one does" (seed: u32) {
+  home = random_house(seed, :ordinary, 2)
+  (ordinary, held) = (plain_flows(home, 0), plain_flows(thermostatic(home), 0))
+  expect held[0].is_near(ordinary[0], 1.0e-4) and held[1].is_near(ordinary[1], 1.0e-4)
 }

@@ -26,6 +26,8 @@ pub type Refitter {
 
 // `setting` is the mixer's for the pipes as they are.
 pub fn Refitter.new(home: House, setting: Mixer) -> Refitter {
+  from home
+
   network = Network.new(home, setting)
   var links = network.taps.map(tap => {
     if tap.bit == shower_bit { Loss {} } else { home.fixtures[tap.bit.trailing_zeros()].tap_loss() }

@@ -4,9 +4,14 @@
 // in balance after every pass. A pass is one step of Newton's method: it replaces each loss by its
 // tangent at the present flow, and solves that linear network exactly, in one sweep from the taps
 // in to the supply and one back out.
+//
+// The shower's two taps are tied by one more unknown, the *coupling*, which is found between the
+// sweeps. With an ordinary mixer, that's the pressure behind the head. A thermostatic one takes
+// fixed shares of cold and hot water, so there it's the shower's whole flow.
 part proofs/solver
 
-import ./network { Combination, Drag, Network, Tap, shower_bit, shower_cold, shower_hot }
+import ./mixer
+import ./network { Combination, Drag, Network, Shares, Tap, shower_bit, shower_cold, shower_hot }
 
 pub const lane_count = 16
 
@@ -24,17 +29,17 @@ type Row = [F32; lane_count]
 const zeros: Row = [0.0; lane_count]
 
 // All that's beyond a junction, as one tangent. Its next flow will be
-// `demand - by_drop * drop - by_back_pressure * back_pressure`, where the drop is the pressure
-// that's lost between the supply and here, and the back pressure is that behind the shower's head.
-data Load { flow: Row, demand: Row, by_drop: Row, by_back_pressure: Row }
-const no_load = Load { flow: zeros, demand: zeros, by_drop: zeros, by_back_pressure: zeros }
+// `demand - by_drop * drop - by_coupling * coupling`, where the drop is the pressure
+// that's lost between the supply and here.
+data Load { flow: Row, demand: Row, by_drop: Row, by_coupling: Row }
+const no_load = Load { flow: zeros, demand: zeros, by_drop: zeros, by_coupling: zeros }
 
-// A junction's drop will be `own + of_upstream * upstream_drop - relief * back_pressure`.
+// A junction's drop will be `own + of_upstream * upstream_drop - relief * coupling`.
 data DropRule { own: Row, of_upstream: Row, relief: Row }
 
-// The shower's next flow will be `demand - by_back_pressure * back_pressure`, less a term for each
+// The shower's next flow will be `demand - by_coupling * coupling`, less a term for each
 // junction that the inward sweep hasn't reached.
-data ShowerLoad { flow: Row, demand: Row, by_back_pressure: Row }
+data ShowerLoad { flow: Row, demand: Row, by_coupling: Row }
 
 // A closed tap keeps its last flow, as the first guess for when it's next open. So a batch that's
 // like the one before it settles in few passes.
@@ -80,9 +85,14 @@ pub simd fn Solver.solve(edit self, batch: Batch) {
   @open(batch)
   for pass in 0..@max_passes {
     shower = @gather()
-    back_pressure = back_pressure_of(@network.shower_head, shower)
-    @sweep_outward(back_pressure)
-    @update_taps(back_pressure, is_damped: pass >= patience)
+    coupling = if @network.thermostat is some(shares) {
+      @thermostatic_flow(shares, shower.flow)
+    } else {
+      back_pressure_of(@network.shower_head, shower)
+    }
+
+    @sweep_outward(coupling)
+    @update_taps(coupling, is_damped: pass >= patience)
 
     var any_moving: u32 = 0
     for k in 0..lane_count { any_moving |= @is_moving[k] }
@@ -129,6 +139,11 @@ inline fn Solver.open(edit self, batch: Batch) {
 
 fn is_shower(tap: Size) -> Bool { tap == shower_cold or tap == shower_hot }
 
+// Returns none unless this is one of a thermostatic mixer's taps.
+inline fn Solver.thermostat_share(self, tap: Size) -> F32? {
+  if is_shower(tap) and @network.thermostat is some(shares) { shares[tap] } else { none }
+}
+
 // Works out each junction's load from the taps' present flows.
 inline fn Solver.gather(edit self) -> ShowerLoad {
   // In every lane, the water that enters a junction is the sum of what its taps and branches take.
@@ -153,13 +168,13 @@ inline fn Solver.gather_taps(edit self) -> ShowerLoad {
   }
 
   for edit load in @loads { load = no_load }
-  var shower = ShowerLoad { flow: zeros, demand: zeros, by_back_pressure: zeros }
+  var shower = ShowerLoad { flow: zeros, demand: zeros, by_coupling: zeros }
   running = @running
   for index in @open_taps {
     invariant @taps.size == (old @taps).size
       and every at, state in @taps { identical(state.flow, (old @taps)[at].flow) }
 
-    tap = @network.taps[index]
+    (tap, thermostat_share) = (@network.taps[index], @thermostat_share(index))
     edit state = @taps[index]
     var flow = copy state.flow, conductance = zeros, demand = zeros, by_drop = zeros
     for k in 0..lane_count {
@@ -172,13 +187,20 @@ inline fn Solver.gather_taps(edit self) -> ShowerLoad {
     state.conductance = conductance
     edit load = @loads[tap.junction]
     add(edit load.flow, flow)
+    if thermostat_share is some(share) {
+      // This takes its share of the shower's next flow, whatever the drop.
+      add(edit load.by_coupling, [-share; lane_count])
+      add(edit shower.flow, flow)
+      continue
+    }
+
     add(edit load.demand, demand)
     add(edit load.by_drop, by_drop)
     if is_shower(index) {
-      add(edit load.by_back_pressure, by_drop)
+      add(edit load.by_coupling, by_drop)
       add(edit shower.flow, flow)
       add(edit shower.demand, demand)
-      add(edit shower.by_back_pressure, by_drop)
+      add(edit shower.by_coupling, by_drop)
     }
   }
 
@@ -203,13 +225,13 @@ inline fn Solver.sweep_inward(edit self, edit shower: ShowerLoad) {
       share = 1.0 / (1.0 + load.by_drop[k] * slope)
       own[k] = share * (slope * load.demand[k] - offset)
       of_upstream[k] = share
-      relief[k] = share * slope * load.by_back_pressure[k]
+      relief[k] = share * slope * load.by_coupling[k]
 
-      shower.demand[k] -= load.by_back_pressure[k] * own[k]
-      shower.by_back_pressure[k] -= load.by_back_pressure[k] * relief[k]
+      shower.demand[k] -= load.by_coupling[k] * own[k]
+      shower.by_coupling[k] -= load.by_coupling[k] * relief[k]
       load.demand[k] = share * (load.demand[k] + load.by_drop[k] * offset)
       load.by_drop[k] *= share
-      load.by_back_pressure[k] *= share
+      load.by_coupling[k] *= share
     }
 
     @rules[index] = DropRule { own, of_upstream, relief }
@@ -217,7 +239,7 @@ inline fn Solver.sweep_inward(edit self, edit shower: ShowerLoad) {
     add(edit upstream.flow, load.flow)
     add(edit upstream.demand, load.demand)
     add(edit upstream.by_drop, load.by_drop)
-    add(edit upstream.by_back_pressure, load.by_back_pressure)
+    add(edit upstream.by_coupling, load.by_coupling)
     proof one_more_branch(before, @loads, old @loads, @network, index)
   }
 }
@@ -227,18 +249,55 @@ inline fn back_pressure_of(head: Drag, shower: ShowerLoad) -> Row {
   for k in 0..lane_count {
     slope = head.slope(shower.flow[k])
     pressure[k] = (slope * shower.demand[k] - head.offset(shower.flow[k]))
-      / (1.0 + slope * shower.by_back_pressure[k])
+      / (1.0 + slope * shower.by_coupling[k])
   }
 
   pressure
 }
 
-inline fn Solver.sweep_outward(edit self, back_pressure: Row) {
+// Each side could give some flow with its valve wide open. The weaker decides, and the mixer turns
+// the other down to match.
+inline fn Solver.thermostatic_flow(self, shares: Shares, flow: Row) -> Row {
+  cold = @most_flow(shower_cold, shares[shower_cold], flow)
+  hot = @most_flow(shower_hot, shares[shower_hot], flow)
+  var least = zeros
+  for k in 0..lane_count { least[k] = mixer.weaker_side(cold[k], hot[k]) }
+  least
+}
+
+// The shower's next flow, if this side's valve is the one that's wide open.
+inline fn Solver.most_flow(self, side: Size, share: F32, flow: Row) -> Row {
+  (tap, head, own_flow) = (@network.taps[side], @network.shower_head, @taps[side].flow)
+
+  // By the tangents, a flow q leaves `pressure - slope * q` unused.
+  var pressure = zeros, slope = zeros, weight: Row = [1.0; lane_count], at = tap.junction
+  for k in 0..lane_count {
+    pressure[k] = tap.still_pressure + tap.drag.offset(own_flow[k]) + head.offset(flow[k])
+    slope[k] = share * tap.drag.slope(own_flow[k]) + head.slope(flow[k])
+  }
+
+  while at > 0 {
+    rule = @rules[at]
+    for k in 0..lane_count {
+      pressure[k] -= weight[k] * rule.own[k]
+      slope[k] -= weight[k] * rule.relief[k]
+      weight[k] *= rule.of_upstream[k]
+    }
+
+    at = @network.junctions[at].upstream
+  }
+
+  var most = zeros
+  for k in 0..lane_count { most[k] = pressure[k] / slope[k] }
+  most
+}
+
+inline fn Solver.sweep_outward(edit self, coupling: Row) {
   for index in 1..@drops.size {
     rule = @rules[index]
     var drop = @drops[@network.junctions[index].upstream]
     for k in 0..lane_count {
-      drop[k] = rule.own[k] + rule.of_upstream[k] * drop[k] - rule.relief[k] * back_pressure[k]
+      drop[k] = rule.own[k] + rule.of_upstream[k] * drop[k] - rule.relief[k] * coupling[k]
     }
 
     @drops[index] = drop
@@ -246,19 +305,24 @@ inline fn Solver.sweep_outward(edit self, back_pressure: Row) {
 }
 
 // Moves each open tap to the flow that its new pressure gives, and notes the lanes that moved.
-inline fn Solver.update_taps(edit self, back_pressure: Row, is_damped: Bool) {
+inline fn Solver.update_taps(edit self, coupling: Row, is_damped: Bool) {
   var is_moving = [u32(0); lane_count]
   running = @running
   for index in @open_taps {
     tap = @network.taps[index]
     var drop = copy @drops[tap.junction]
-    if is_shower(index) { add(edit drop, back_pressure) }
+    if is_shower(index) { add(edit drop, coupling) }
 
+    thermostat_share = @thermostat_share(index)
     edit state = @taps[index]
     var flow = state.flow
     conductance = state.conductance
     for k in 0..lane_count {
-      wanted = conductance[k] * (tap.still_pressure + tap.drag.offset(flow[k]) - drop[k])
+      wanted = if thermostat_share is some(share) {
+        share * coupling[k]
+      } else {
+        conductance[k] * (tap.still_pressure + tap.drag.offset(flow[k]) - drop[k])
+      }
 
       // A NaN fails both tests, so it never counts as settled.
       stays_dry = (flow[k] == 0.0) & (wanted <= 0.0)

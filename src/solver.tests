@@ -1,5 +1,5 @@
 import random
-import /test/random_houses { Style, random_house }
+import /test/random_houses { Style, random_house, random_thermostatic_house, thermostatic }
 import ./friction
 import ./house { Fixture, House }
 import ./mixer
@@ -57,6 +57,17 @@ test "so does a large one, up to the most fixtures" (seed: u32, is_weak: Bool, s
   )
 }
 
+test "so does one with a thermostatic mixer" (seed: u32, style: Style, size: u8) {
+  set_time_limit(120s)
+  expect_to_match_plain(random_thermostatic_house(seed, style, size % 7), seed)
+}
+
+test "and a large one with a thermostatic mixer" {
+  set_time_limit(120s)
+  (seed, style) = (each(14, 22, 30), each(Style.ordinary, Style.weak))
+  expect_to_match_plain(random_thermostatic_house(seed, style, seed), seed)
+}
+
 test "a lane that settles before the passes run out is right" (seed: u32, passes: u8) {
   home = random_house(seed, :ordinary, 4)
   merged = network_of(home)
@@ -80,8 +91,21 @@ test "a hose in the cellar can starve the shower's cold side, which then recover
   expect solver.has_settled(0) and error_in(solver, home, [0; lane_count], 0) <= 0.01
 }
 
+test "a thermostatic mixer gives nothing while one side is starved, and then recovers" {
+  home =
+    thermostatic(bare_house_with("fixture hose {each("cold=cold", "hot=hot")} height=-3 flow=60"))
+  merged = network_of(home)
+  var solver = Solver.new(merged, 50)
+  solver.solve([1; lane_count])
+  expect solver.has_settled(0)
+  expect solver.flow(shower_cold, 0) == 0.0 and solver.flow(shower_hot, 0) == 0.0
+
+  solver.solve([0; lane_count])
+  expect solver.has_settled(0) and error_in(solver, home, [0; lane_count], 0) <= 0.01
+}
+
 test "flows that aren't numbers never settle" {
-  var merged = network_of(old_house())
+  var merged = network_of(each(old_house(), thermostatic(old_house())))
   merged.junctions[1].drag.square = F32.nan()
   var solver = Solver.new(merged, 50)
   solver.solve([5; lane_count])

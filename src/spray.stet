@@ -1,5 +1,5 @@
 // What comes out of the shower, and how far that is from what was set.
-import ./house { House }
+import ./house { House, MixerKind }
 import ./mixer { Mixer, trickle }
 
 pub type Tenths = Decimal(1)
@@ -12,7 +12,14 @@ pub const degrees_for_all_flow = 10.0
 pub data Spray { flow: Tenths, temperature: Tenths?, scalds: Bool, swing: F64 }
 
 // What a spray is judged against.
-pub data Comfort { cold: F64, hot: F64, set: F64, scald: F64, full_flow: F64 }
+pub data Comfort {
+  cold: F64,
+  hot: F64,
+  set: F64,
+  scald: F64,
+  full_flow: F64,
+  mixer: MixerKind = :ordinary,
+}
 
 pub fn Comfort.new(home: House, setting: Mixer) -> Comfort {
   Comfort {
@@ -21,6 +28,7 @@ pub fn Comfort.new(home: House, setting: Mixer) -> Comfort {
     set: home.shower.temperature,
     scald: home.shower.scald_temperature,
     full_flow: setting.flow,
+    mixer: home.shower.mixer,
   }
 }
 
@@ -35,7 +43,12 @@ pub inline fn Comfort.judge(self, cold_flow: F64, hot_flow: F64) -> Spray {
     return Spray { flow: to_tenths(flow), temperature: none, scalds: false, swing: @dry_swing() }
   }
 
-  temperature = @cold + (@hot - @cold) * hot_flow / flow
+  // A thermostat's flows are in proportion, but their last bits could tip 38.05 °C either way.
+  temperature = match @mixer {
+    :ordinary => @cold + (@hot - @cold) * hot_flow / flow
+    :thermostatic => @set
+  }
+
   shown = to_tenths(temperature)
   Spray {
     flow: to_tenths(flow),

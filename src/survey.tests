@@ -1,4 +1,4 @@
-import /test/random_houses { Style, random_house }
+import /test/random_houses { Style, random_house, random_thermostatic_house, thermostatic }
 import ./plain_solver { plain_flows, plain_tally }
 import ./replacement
 import ./samples { bare_house_with, old_house }
@@ -28,6 +28,23 @@ test "the example's tally is the plain one" { expect_to_match_plain(old_house())
 test "a random house's tally is the plain one" (seed: u32, is_weak: Bool, size: u8) {
   set_time_limit(120s)
   expect_to_match_plain(random_house(seed, if is_weak { :weak } else { :ordinary }, size % 7))
+}
+
+test "so is a thermostatic one's, and it never leaves the set temperature" (
+  seed: u32,
+  is_weak: Bool,
+) {
+  set_time_limit(120s)
+  home = random_thermostatic_house(seed, if is_weak { :weak } else { :ordinary }, 4)
+  (plain, total) = (plain_tally(home), survey_of(home).tally_all())
+  expect total.settled == 16 and total.scalding == 0
+  expect total.average_swing.is_near(plain.swing, 0.01)
+  expect total.dry_chance.is_near(plain.dry_chance, 1.0e-12)
+  expect rounds_to(plain.weakest, total.weakest.case?.spray.flow)
+  for worst in [total.hottest, total.coldest] {
+    expect worst.case?.spray.temperature == spray.to_tenths(home.shower.temperature)
+    expect worst.case?.running == 0
+  }
 }
 
 // No two of these combinations have the same chance, so one that was missed or repeated would show.

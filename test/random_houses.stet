@@ -22,6 +22,22 @@ pub fn random_house(seed: Int, style: Style, fixture_count: Int) -> House {
   }
 }
 
+pub fn thermostatic(take home: House) -> House {
+  home.shower.mixer = :thermostatic
+  home
+}
+
+// Its shower may be set to take almost all of its water from one side.
+pub fn random_thermostatic_house(seed: Int, style: Style, fixture_count: Int) -> House {
+  var rng = random.new(seed)
+  loop {
+    var home = thermostatic(random_house(rng.below(1 << 32), style, fixture_count))
+    home.shower.temperature = [11.0, 25.0, 38.0, 38.05, 59.0][rng.below(5)]
+    home.shower.scald_temperature = max(home.shower.temperature + 1.0, 44.0)
+    if mixer.adjust(home) is not none { return home }
+  }
+}
+
 fn random_text(edit rng: random.Rng, style: Style, fixture_count: Int) -> Text {
   var text = "supply pressure={draw(edit rng, style.pressure)}\n"
   (cold_count, hot_count) = (1 + rng.below(7), 1 + rng.below(5))
