@@ -7,7 +7,8 @@
 // It takes no care over a poor guess, so if it doesn't settle, ask solver.stet.
 part proofs/quick_solver
 
-import ./network { Combination, Drag, Network, shower_bit, shower_cold, shower_hot }
+import ./mixer
+import ./network { Combination, Drag, Network, Shares, shower_bit, shower_cold, shower_hot }
 
 // That's two vectors, so that the processor has one to work on while the other waits.
 pub const lane_bits = 5
@@ -48,7 +49,7 @@ const shut: F32 = -1.0e30
 // All that's beyond some point, as one tangent. Its next flow will be `demand - by_drop * drop`.
 data Load { flow: Row = zeros, demand: Row = zeros, by_drop: Row = zeros }
 
-// The inward sweep leaves `drop` short of `of_upstream * upstream_drop - relief * back_pressure`,
+// The inward sweep leaves `drop` short of `of_upstream * upstream_drop - relief * coupling`,
 // which the outward sweep adds. The last two fields are zero unless the shower's water passes here.
 data Junction {
   linear: Row = zeros,
@@ -56,7 +57,7 @@ data Junction {
   load: Load = Load {},
   drop: Row = zeros,
   of_upstream: Row = zeros,
-  by_back_pressure: Row = zeros,
+  by_coupling: Row = zeros,
   relief: Row = zeros,
 }
 
@@ -66,6 +67,11 @@ pub data Drags { linear: Row, square: Row }
 pub inline fn Drags.all(drag: Drag) -> Drags {
   Drags { linear: [drag.linear; lane_count], square: [drag.square; lane_count] }
 }
+
+// The lanes whose mixers are thermostatic, with a bit for each.
+pub data Thermostats { lanes: u32, shares: Shares }
+
+inline fn Thermostats.has(self, lane: Int) -> Bool { (@lanes & (u32(1) << lane)) != 0 }
 
 // Some taps and junctions.
 data Reach { taps: Slots = 0, junctions: Slots = 0 }
@@ -84,6 +90,7 @@ pub type QuickSolver {
   taps: List<Tap>,
   junctions: List<Junction>,
   open: Reach = Reach {},
+  pub thermostats: Thermostats?,
 
   // What was last run, what's shut off, and the error that the last pass left.
   pub readonly running: ProofOnly<Combination> = proof_only(0),
@@ -106,6 +113,7 @@ pub simd fn QuickSolver.new(network: Network) -> QuickSolver {
     wiring: Wiring.new(network),
     taps: List.filled(network.taps.size, Tap {}),
     junctions: List.filled(network.junctions.size, Junction {}),
+    thermostats: network.thermostat.map(shares => Thermostats { lanes: ~u32(0), shares }),
   }
 
   for index, junction in network.junctions {
@@ -240,12 +248,12 @@ pub inline fn QuickSolver.flows(self, tap: Size) -> Row { @taps[tap].flow }
 pub inline fn QuickSolver.pass(edit self) -> Row {
   claim identical(@error, result)
 
-  (back_pressure, route) = (@sweep_inward(), @route())
+  (coupling, route) = (@sweep_inward(), @route())
   each_forward(route, index => {
     upstream = @drop_at(@wiring.upstream[index])
     edit junction = @junctions[index]
     for k in 0..lane_count {
-      relieved = (-junction.relief[k]).mul_add(back_pressure[k], junction.drop[k])
+      relieved = (-junction.relief[k]).mul_add(coupling[k], junction.drop[k])
       junction.drop[k] = junction.of_upstream[k].mul_add(upstream[k], relieved)
     }
   })
@@ -261,13 +269,30 @@ pub inline fn QuickSolver.pass(edit self) -> Row {
   var error = zeros
   for index in [shower_cold, shower_hot] {
     var drop = @drop_at(@wiring.junction_of_tap[index])
-    add(edit drop, back_pressure)
-    @taps[index].move(drop, edit error)
+    add(edit drop, coupling)
+    var wanted = @taps[index].wanted_at(drop)
+    if @thermostats is some(held) {
+      share = held.shares[index]
+      for k in 0..lane_count {
+        wanted[k] = if held.has(k) { share * coupling[k] } else { wanted[k] }
+      }
+    }
+
+    @taps[index].move(wanted, edit error)
   }
 
   each_forward(@open.taps & ~valves, index => {
-    @taps[index].move(@drop_at(@wiring.junction_of_tap[index]), edit error)
+    wanted = @taps[index].wanted_at(@drop_at(@wiring.junction_of_tap[index]))
+    @taps[index].move(wanted, edit error)
   })
+
+  // A thermostat matches an error in one side's flow with its share of the other's.
+  if @thermostats is some(held) {
+    factor = 1.0 / min(held.shares[shower_cold], held.shares[shower_hot])
+    for k in 0..lane_count {
+      error[k] *= if held.has(k) { factor } else { 1.0 }
+    }
+  }
 
   @error = proof_only(error)
   error
@@ -276,8 +301,8 @@ pub inline fn QuickSolver.pass(edit self) -> Row {
 // The junctions that the shower's water passes.
 inline fn QuickSolver.route(self) -> Slots { @wiring.used_by[31].junctions }
 
-// Works out each junction's load from the taps' present flows, and returns the pressure behind the
-// shower's head.
+// Works out each junction's load from the taps' present flows, and returns the shower's coupling,
+// which solver.stet explains.
 inline fn QuickSolver.sweep_inward(edit self) -> Row {
   // In every lane, the water that enters a junction is the sum of what its taps and branches take.
   claim every index in 0..slot_count {
@@ -351,7 +376,7 @@ inline fn QuickSolver.gather(edit self, index: Int, edit load: Load) {
   })
 }
 
-// Folds the junctions that the shower's water passes, and returns the pressure behind its head.
+// Folds the junctions that the shower's water passes, and returns its coupling.
 inline fn QuickSolver.sweep_route_inward(edit self) -> Row {
   proved require @is_wired()
   proved require every at in 0..slot_count { not @is_aside(at) or @is_balanced(at) }
@@ -365,6 +390,8 @@ inline fn QuickSolver.sweep_route_inward(edit self) -> Row {
   prove identical(@tap_flows(), (old self).tap_flows())
   var shower = copy cold
   shower.add(hot)
+  cold_by_coupling = @apply_thermostats(shower_cold, edit cold)
+  hot_by_coupling = @apply_thermostats(shower_hot, edit hot)
 
   route = @route()
   var left = route
@@ -379,24 +406,31 @@ inline fn QuickSolver.sweep_route_inward(edit self) -> Row {
 
     index = take_highest(edit left)
     spec before = self
-    var load = Load {}
-    if @wiring.junction_of_tap[shower_cold] == index { load.add(cold) }
-    if @wiring.junction_of_tap[shower_hot] == index { load.add(hot) }
+    var load = Load {}, by_coupling = zeros
+    if @wiring.junction_of_tap[shower_cold] == index {
+      load.add(cold)
+      add(edit by_coupling, cold_by_coupling)
+    }
+
+    if @wiring.junction_of_tap[shower_hot] == index {
+      load.add(hot)
+      add(edit by_coupling, hot_by_coupling)
+    }
+
     prove every k in 0..lane_count { identical(load.flow[k], @valves_at(index, k)) }
-    var by_back_pressure = copy load.by_drop
     each_forward(@wiring.fed_by[index].junctions & route, branch => {
-      add(edit by_back_pressure, @junctions[branch].by_back_pressure)
+      add(edit by_coupling, @junctions[branch].by_coupling)
     })
 
     @gather(index, edit load)
     edit junction = @junctions[index]
     slope = junction.fold(load)
     for k in 0..lane_count {
-      passed_on = junction.of_upstream[k] * by_back_pressure[k]
+      passed_on = junction.of_upstream[k] * by_coupling[k]
       relief = passed_on * slope[k]
-      shower.demand[k] = (-by_back_pressure[k]).mul_add(junction.drop[k], shower.demand[k])
-      shower.by_drop[k] = (-by_back_pressure[k]).mul_add(relief, shower.by_drop[k])
-      (junction.by_back_pressure[k], junction.relief[k]) = (passed_on, relief)
+      shower.demand[k] = (-by_coupling[k]).mul_add(junction.drop[k], shower.demand[k])
+      shower.by_drop[k] = (-by_coupling[k]).mul_add(relief, shower.by_drop[k])
+      (junction.by_coupling[k], junction.relief[k]) = (passed_on, relief)
     }
 
     proof folding_keeps_balance(before, self, index)
@@ -410,14 +444,71 @@ inline fn QuickSolver.sweep_route_inward(edit self) -> Row {
   })
 
   head = @network.shower_head
-  var pressure = zeros
+  var coupling = zeros
   for k in 0..lane_count {
     slope = head.slope(shower.flow[k])
-    pressure[k] = slope.mul_add(shower.demand[k], -head.offset(shower.flow[k]))
+    coupling[k] = slope.mul_add(shower.demand[k], -head.offset(shower.flow[k]))
       / slope.mul_add(shower.by_drop[k], 1.0)
   }
 
-  pressure
+  if @thermostats is some(held) {
+    by_cold = @most_flow(shower_cold, held.shares[shower_cold], shower.flow)
+    by_hot = @most_flow(shower_hot, held.shares[shower_hot], shower.flow)
+    for k in 0..lane_count {
+      flow = mixer.weaker_side(by_cold[k], by_hot[k])
+      coupling[k] = if held.has(k) { flow } else { coupling[k] }
+    }
+  }
+
+  coupling
+}
+
+// Behind a thermostat, a valve takes its share of the shower's next flow, whatever the drop.
+// Returns how far the valve's flow falls as the coupling rises.
+inline fn QuickSolver.apply_thermostats(self, side: Size, edit valve: Load) -> Row {
+  claim identical(valve.flow, (old valve).flow)
+
+  var by_coupling = copy valve.by_drop
+  if @thermostats is some(held) {
+    share = held.shares[side]
+    for k in 0..lane_count {
+      by_coupling[k] = if held.has(k) { -share } else { by_coupling[k] }
+      valve.demand[k] = if held.has(k) { 0.0 } else { valve.demand[k] }
+      valve.by_drop[k] = if held.has(k) { 0.0 } else { valve.by_drop[k] }
+    }
+  }
+
+  by_coupling
+}
+
+// A thermostatic shower's next flow, if this side's valve is the one that's wide open.
+inline fn QuickSolver.most_flow(self, side: Size, share: F32, flow: Row) -> Row {
+  // By the tangents, a flow q loses `drop + slope * q` in the head and on the way to the valve.
+  var drop = zeros, slope = zeros, weight: Row = [1.0; lane_count]
+  head = @network.shower_head
+  for k in 0..lane_count {
+    (drop[k], slope[k]) = (-head.offset(flow[k]), head.slope(flow[k]))
+  }
+
+  var at = @wiring.junction_of_tap[side]
+  while at > 0 {
+    junction = @junctions[at]
+    for k in 0..lane_count {
+      drop[k] = weight[k].mul_add(junction.drop[k], drop[k])
+      slope[k] = (-weight[k]).mul_add(junction.relief[k], slope[k])
+      weight[k] *= junction.of_upstream[k]
+    }
+
+    at = @wiring.upstream[at]
+  }
+
+  tap = @taps[side]
+  var most = tap.wanted_at(drop)
+  for k in 0..lane_count {
+    most[k] /= (tap.conductance[k] * tap.per_bar[k]).mul_add(slope[k], share)
+  }
+
+  most
 }
 
 // A dry tap adds nothing.
@@ -457,11 +548,21 @@ inline fn Junction.fold(edit self, load: Load) -> Row {
 
 inline fn QuickSolver.drop_at(self, junction: Slot) -> Row { @junctions[junction].drop }
 
-// Moves to the flow that this drop gives, and adds what that leaves wrong to `error`.
-inline fn Tap.move(edit self, drop: Row, edit error: Row) {
+// The flow that this drop gives, by the tangent.
+inline fn Tap.wanted_at(self, drop: Row) -> Row {
+  var wanted = zeros
   for k in 0..lane_count {
-    (flow, conductance) = (@flow[k], @conductance[k])
-    wanted = conductance * (-drop[k]).mul_add(@per_bar[k], flow.mul_add(flow, @pressure[k]))
+    flow = @flow[k]
+    wanted[k] = @conductance[k] * (-drop[k]).mul_add(@per_bar[k], flow.mul_add(flow, @pressure[k]))
+  }
+
+  wanted
+}
+
+// Moves to these flows, and adds what that leaves wrong to `error`.
+inline fn Tap.move(edit self, flows: Row, edit error: Row) {
+  for k in 0..lane_count {
+    (flow, wanted) = (@flow[k], flows[k])
     next = if 0.0 > wanted { 0.0 } else { wanted }  // A NaN is kept, so that it never settles.
 
     // If the tap has just run dry or begun to flow, the sweeps counted on some other flow.

@@ -1,5 +1,5 @@
 import random
-import /test/random_houses { Style, random_house }
+import /test/random_houses { Style, random_house, random_thermostatic_house, thermostatic }
 import ./house { House }
 import ./mixer
 import ./plain_solver { plain_flows }
@@ -62,6 +62,17 @@ test "so does a large one" (seed: u32, is_weak: Bool, size: u8) {
     random_house(seed, if is_weak { :weak } else { :ordinary }, 14 + size % 17),
     seed,
   )
+}
+
+test "so does one with a thermostatic mixer" (seed: u32, style: Style, size: u8) {
+  set_time_limit(120s)
+  expect_to_match_plain(random_thermostatic_house(seed, style, size % 7), seed)
+}
+
+test "and a large one with a thermostatic mixer" {
+  set_time_limit(120s)
+  (size, style) = (each(14, 22, 30), each(Style.ordinary, Style.weak))
+  expect_to_match_plain(random_thermostatic_house(size, style, size), size)
 }
 
 test "so does one with the most taps and junctions that a house can have" {
@@ -138,7 +149,7 @@ test "a hose in the cellar can starve the shower's cold side, which then recover
 }
 
 test "flows that aren't numbers never settle" {
-  var merged = network_of(old_house())
+  var merged = network_of(each(old_house(), thermostatic(old_house())))
   merged.junctions[1].drag.square = F32.nan()
   var quick = QuickSolver.new(merged)
   quick.run(5)

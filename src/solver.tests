@@ -64,8 +64,8 @@ test "so does one with a thermostatic mixer" (seed: u32, style: Style, size: u8)
 
 test "and a large one with a thermostatic mixer" {
   set_time_limit(120s)
-  (seed, style) = (each(14, 22, 30), each(Style.ordinary, Style.weak))
-  expect_to_match_plain(random_thermostatic_house(seed, style, seed), seed)
+  (size, style) = (each(14, 22, 30), each(Style.ordinary, Style.weak))
+  expect_to_match_plain(random_thermostatic_house(size, style, size), size)
 }
 
 test "a lane that settles before the passes run out is right" (seed: u32, passes: u8) {
