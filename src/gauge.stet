@@ -55,10 +55,16 @@ pub fn Gauge.new(network: Network, comfort: Comfort) -> Gauge {
 }
 
 // A typical error in the shower's flow. It comes from the last bit of the pressure, across the
-// wider of the valves, and from the last step that a solver leaves out.
+// wider of the valves, and from the last step that a solver leaves out. A thermostat lets no water
+// shift from one valve to the other, so there the head resists too.
 fn rounding_error(network: Network, flow: F64) -> F64 {
   (cold, hot) = (network.taps[shower_cold], network.taps[shower_hot])
-  slope = min(cold.drag.slope(F32(flow / 2.0)), hot.drag.slope(F32(flow / 2.0)))
+  var slope = min(cold.drag.slope(F32(flow / 2.0)), hot.drag.slope(F32(flow / 2.0)))
+  if network.thermostat is some(shares) {
+    slope =
+      slope * min(shares[shower_cold], shares[shower_hot]) + network.shower_head.slope(F32(flow))
+  }
+
   4.0e-8 * F64(cold.still_pressure / slope) + 1.0e-5 / flow
 }
 

@@ -1,6 +1,6 @@
 import random
 import /test/plain_estimate { estimate_after, likeliest }
-import /test/random_houses { Style, random_house }
+import /test/random_houses { Style, random_house, random_thermostatic_house }
 import /test/rivals
 import ./replacement { outcome_after }
 import ./samples { three_baths, two_baths }
@@ -21,9 +21,7 @@ pub fn made_up(take pipes: PipeSet, cost: Money, floor: Outcome, depth: u8) -> G
 
 fn all_of(guesses: [Guess]) -> List<Size> { List.filled_by(guesses.size, at => Size(at)) }
 
-test "a set is never better than its guess, at any depth" (seed: u32, style: Style, size: u8) {
-  set_time_limit(120s)
-  home = random_house(seed, style, size % 10)
+fn expect_hopeful_guesses(home: House, seed: Int) {
   today = outcome_after(home, [], 100) else return
   var guesser = Guesser.new(home, today), guesses = random_guesses(home, lane_count + 2, seed)
   outcomes = guesses.map(guess => outcome_after(home, guess.pipes, 100))
@@ -37,6 +35,16 @@ test "a set is never better than its guess, at any depth" (seed: u32, style: Sty
       expect guess.might_help(today) or objection(today, real) is not none
     }
   }
+}
+
+test "a set is never better than its guess, at any depth" (seed: u32, style: Style, size: u8) {
+  set_time_limit(120s)
+  expect_hopeful_guesses(random_house(seed, style, size % 10), seed)
+}
+
+test "nor is it with a thermostatic mixer" (seed: u32, style: Style, size: u8) {
+  set_time_limit(120s)
+  expect_hopeful_guesses(random_thermostatic_house(seed, style, size % 10), seed)
 }
 
 test "nor is it in a large house" (seed: u32, style: Style, size: u8) {

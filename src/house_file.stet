@@ -1,7 +1,9 @@
 // Reads a house file, whose format is in README.md. Every number's range is checked here.
 import ./entry { Entry, Mistake }
 import ./friction { Material }
-import ./house { Fixture, House, Money, Pipe, Price, Quote, Shower, Supply, max_fixtures }
+import ./house {
+  Fixture, House, MixerKind, Money, Pipe, Price, Quote, Shower, Supply, max_fixtures,
+}
 
 data Heater { feed: Size, temperature: F64 }
 
@@ -114,11 +116,17 @@ fn Draft.add_shower(edit self, edit entry: Entry) {
     hot: @take_pipe(edit entry, "hot", is_hot: true),
     height: take_height(edit entry),
     head_flow: take_flow(edit entry, "flow"),
-    mixer: :ordinary,
+    mixer: take_mixer_kind(edit entry),
     valve_flow: take_flow(edit entry, "valve", default: 25.0),
     temperature: entry.take_number("temperature", 0.0, 100.0, default: 38.0),
     scald_temperature: entry.take_number("scald", 0.0, 100.0, default: 44.0),
   }
+}
+
+fn take_mixer_kind(edit entry: Entry) -> MixerKind {
+  if not entry.has("mixer") { return :ordinary }
+  MixerKind.from_name(entry.take_text("mixer"))
+    else fail entry.mistake("mixer= has to be ordinary or thermostatic")
 }
 
 fn Draft.add_fixture(edit self, edit entry: Entry) {

@@ -100,3 +100,10 @@ test "each gap between temperatures may be a degree exactly, and no less" {
     expect not takes_temperatures(set - 100, set, set + 100, set + 99)
   }
 }
+
+test "a mixer is ordinary unless it's said to be thermostatic" {
+  expect parse("{bare_house_text} mixer=ordinary") == parse(bare_house_text)
+  expect parse("{bare_house_text} mixer=thermostatic").shower.mixer == :thermostatic
+  expect complaint("{bare_house_text} mixer={each("", "Thermostatic", "balanced")}")
+    == "6: mixer= has to be ordinary or thermostatic"
+}

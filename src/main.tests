@@ -215,3 +215,10 @@ test "a dry spell that has no chance of happening still isn't shown as 0%" with 
     expect run_command("--budget 1000", input: unused_washer).stdout.ends_with("  0.1  <0.1%\n")
   })
 }
+
+test "a thermostatic shower holds its temperature, and runs dry without scalding" with scenarios {
+  with_tool(() => {
+    expect_report("thermostatic-dry", "--budget 800")
+    expect_report("thermostatic-running", "--running toilet --running dishwasher")
+  })
+}

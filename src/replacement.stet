@@ -161,7 +161,8 @@ pub fn quick_totals_for(
   quick_totals(home, today, [set], max_passes, need)[0]
 }
 
-// Has none for each set if this house is better left to the first solver.
+// Has none for each set if this house is better left to the first solver. One with a thermostatic
+// mixer is, since all of its sprays tie for hottest, and the quick survey slows down for those.
 fn quick_totals(
   home: House,
   today: Outcome,
@@ -172,6 +173,7 @@ fn quick_totals(
   claim are_for_each(result, home, sets)
 
   if home.fixtures.size >= min_fixtures_for_quick
+      and home.shower.mixer is :ordinary
       and Passes.of(max_passes / passes_per_quick_pass) is some(passes)
       and (need is :objection or quick_survey.noise_in(home) < max_noise * today.swing) {
     return quick_survey.totals(home, sets, passes)

@@ -1,5 +1,5 @@
 import random
-import /test/random_houses { Style, random_house }
+import /test/random_houses { Style, random_house, random_thermostatic_house, thermostatic }
 import /test/rivals
 import ./house_file
 import ./plain_solver { plain_tally }
@@ -106,6 +106,12 @@ test "the quick solver also finds that a pipe would make the shower cut out" {
   expect objection(today, quick) == :drier and quick != outcome_after(home, [1], 100)
 }
 
+test "a large house with a thermostatic mixer gets just the first solver's figures" {
+  set_time_limit(120s)
+  home = thermostatic(large_house(min_fixtures_for_quick))
+  expect quick_outcome_after(home, today_in(home), [4], 100) == outcome_after(home, [4], 100)
+}
+
 test "with few passes, the same replacements are unsettled" {
   set_time_limit(120s)
   expect_same_words(large_house(min_fixtures_for_quick), 4, each(3, 6, 12))
@@ -180,9 +186,8 @@ test "every quote is ranked once, and the helpful ones by gain for the money" (s
 
 // Rounding counts for most where the valves are wide, the swing is slight and a pipe hardly
 // changes.
-test "a pipe that's said to help does so by the plain solver too" (seed: u32, style: Style) {
-  set_time_limit(120s)
-  var rng = random.new(seed), home = random_house(seed, style, 2)
+fn expect_real_help(take home: House, seed: Int) {
+  var rng = random.new(seed)
   home.shower.valve_flow = 200.0
   for edit pipe in home.pipes {
     bore = pipe.bore * if rng.chance(0.7) { 1.001 } else { 1.2 }
@@ -198,6 +203,16 @@ test "a pipe that's said to help does so by the plain solver too" (seed: u32, st
       expect plain_tally(renewed(home, [row.pipe])).swing < plain_tally(home).swing
     }
   }
+}
+
+test "a pipe that's said to help does so by the plain solver too" (seed: u32, style: Style) {
+  set_time_limit(120s)
+  expect_real_help(random_house(seed, style, 2), seed)
+}
+
+test "so it does with a thermostatic mixer" (seed: u32, style: Style) {
+  set_time_limit(120s)
+  expect_real_help(random_thermostatic_house(seed, style, 2), seed)
 }
 
 test "the weakest spray and the dry spells after the work are the plain solver's" (

@@ -61,15 +61,16 @@ fn worst_cases(home: House, comfort: Comfort, total: Tally) -> Text {
 fn verdict(comfort: Comfort, total: Tally) -> Text {
   // People will act on the first word.
   claim result.starts_with("No")
-    == (total.unsettled == 0
-      and every spray in total.sprays { not spray.scalds and spray.temperature is not none })
+    == (total.unsettled == 0 and every spray in total.sprays {
+      not spray.scalds and (spray.temperature is not none or comfort.mixer is :thermostatic)
+    })
 
   limit = "{comfort.scald} °C"
   var text = if total.scalding > 0 {
     "Yes, it can scald: it reaches {limit} in {combinations(total.scalding)}.\n"
   } else if total.unsettled > 0 {
     "It may scald: no settled combination reaches {limit}, but the rest are unknown.\n"
-  } else if total.dry > 0 {
+  } else if total.dry > 0 and comfort.mixer is :ordinary {
     "It may scald: its spray stays under {limit}, but a trickle may not.\n"
   } else {
     "No, it won't scald: its spray stays under {limit} in every combination.\n"
@@ -77,7 +78,10 @@ fn verdict(comfort: Comfort, total: Tally) -> Text {
 
   if total.dry > 0 {
     text.add("It runs dry in {combinations(total.dry)}, ")
-    text.add("and what trickles out then may be any temperature.\n")
+    text.add(match comfort.mixer {
+      :ordinary => "and what trickles out then may be any temperature.\n"
+      :thermostatic => "but the mixer keeps a trickle from scalding.\n"
+    })
   }
 
   if total.unsettled == 0 {

@@ -1,4 +1,5 @@
 import /test/random_houses { random_house }
+import ./house { MixerKind }
 import ./samples { old_house }
 import ./tally { Case }
 
@@ -14,8 +15,13 @@ test "no table shows a combination as unsettled that was counted as settled" (se
   }
 }
 
-fn verdict_with(has_scald: Bool, has_unsettled: Bool, has_dry: Bool) -> Text {
-  comfort = Comfort { cold: 10.0, hot: 60.0, set: 35.0, scald: 44.0, full_flow: 8.0 }
+fn verdict_with(
+  has_scald: Bool,
+  has_unsettled: Bool,
+  has_dry: Bool,
+  mixer: MixerKind = :ordinary,
+) -> Text {
+  comfort = Comfort { cold: 10.0, hot: 60.0, set: 35.0, scald: 44.0, full_flow: 8.0, mixer }
   var total = Tally.new()
   total.add_settled(Case { running: 0, chance: 1.0, spray: comfort.judge(4.0, 4.0) })
   if has_scald {
@@ -35,6 +41,13 @@ test "a scald decides the verdict, or else an unsettled combination, or else a d
   expect verdict_with(false, true, each(false, true)).starts_with("It may scald: no settled")
   expect verdict_with(false, false, true).starts_with("It may scald: its spray")
   expect verdict_with(false, false, false).starts_with("No, it won't scald")
+}
+
+test "with a thermostatic mixer, only an unsettled combination rules out a plain no" {
+  expect verdict_with(false, false, each(false, true), :thermostatic).starts_with("No, it won't")
+  expect verdict_with(false, true, each(false, true), :thermostatic).starts_with("It may scald: no")
+  expect verdict_with(false, each(false, true), true, :thermostatic)
+    .contains("\nIt runs dry in 1 combination, but the mixer keeps a trickle from scalding.\n")
 }
 
 test "there's no weakest spray or dry spell to show while a combination is unsettled" {
