@@ -27,7 +27,7 @@ fn shortfalls(home: House) -> List<F64> {
   today = outcome_after(home, [], 100) else panic("an ordinary house settles")
   if today.has_negligible_swing() { return [] }
   ranked = rank(home, today, 100)
-  all = sets.subsets(ranked.map(each => each.pipe)).filter(set => cost_of(home, set) <= 4000)
+  all = sets.subsets(ranked.map(each => each.part)).filter(set => cost_of(home, set) <= 4000)
   offers: List<(Money, F64)> = parallel.map(all, set => {
     after = outcome_after(home, set, 100) else panic("an ordinary house settles")
     (cost_of(home, set), if objection(today, after) is none { gain(today, after) } else { 0.0 })

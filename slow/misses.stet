@@ -97,7 +97,7 @@ fn records_among(
     outcomes = parallel.map(chunk, mask => {
       var pipes = List<Size>()
       for place, each in ranked {
-        if ((mask.bits >> place) & 1) == 1 { pipes.push(each.pipe) }
+        if ((mask.bits >> place) & 1) == 1 { pipes.push(each.part) }
       }
 
       for sample in samples {

@@ -13,7 +13,7 @@ import ./quick_solver { QuickSolver, lane_count, max_passes, zeros }
 import ./refit { Refitter }
 import ./replacement { Outcome, cost_of, is_improvement, is_point_ahead, objection }
 import ./sample { Draw, Sample }
-import ./sets { PipeSet, has_no_repeats }
+import ./sets { PartSet, has_no_repeats }
 import ./spray { Comfort, to_tenths }
 
 // The errors in a layer's flows, each times its chance, add up to no more than this many L/min.
@@ -29,21 +29,21 @@ const draws_per_job = 256
 // every combination has found something against the set. `is_solved` is for the shortlist,
 // and saves it looking the set up.
 pub type Guess {
-  pub readonly pipes: PipeSet,
+  pub readonly parts: PartSet,
   pub readonly cost: Money,
   pub readonly floor: Outcome,
   pub readonly depth: u8,
   pub is_ruled_out: Bool,
   pub is_solved: Bool = false,
 }
-  claim has_no_repeats(@pipes)
+  claim has_no_repeats(@parts)
 
-pub fn Guess.new(home: House, take pipes: PipeSet) -> Guess {
-  proved require has_no_repeats(pipes)
-  claim result.pipes == old pipes
+pub fn Guess.new(home: House, take parts: PartSet) -> Guess {
+  proved require has_no_repeats(parts)
+  claim result.parts == old parts
 
   floor = Outcome { flow: 0, hottest: 0, scald_chance: 0.0, can_scald: false, swing: 0.0 }
-  Guess { cost: cost_of(home, pipes), pipes, floor, depth: 0, is_ruled_out: false }
+  Guess { cost: cost_of(home, parts), parts, floor, depth: 0, is_ruled_out: false }
 }
 
 // False if the set is sure to meet an objection.
@@ -85,7 +85,7 @@ pub proof fn hides_nothing(guess: Guess, real: Outcome, today: Outcome, best: Ou
 
 // Whether these are guesses at the same sets, in the same order.
 pub spec fn are_same_sets(one: [Guess], other: [Guess]) -> Bool {
-  one.size == other.size and every at, guess in one { guess.pipes == other[at].pipes }
+  one.size == other.size and every at, guess in one { guess.parts == other[at].parts }
 }
 
 pub type Guesser {
@@ -172,7 +172,7 @@ pub fn Guesser.deepen(edit self, edit guesses: [Guess], positions: [Size]) {
       }
     }
 
-    findings = parallel.map(jobs, job => @run(job, job.positions.map(at => guesses[at].pipes[..])))
+    findings = parallel.map(jobs, job => @run(job, job.positions.map(at => guesses[at].parts[..])))
     for index, job in jobs {
       for lane, at in job.positions { @add_finding(edit guesses[at].floor, findings[index][lane]) }
     }

@@ -15,8 +15,8 @@ fn random_guesses(home: House, count: Size, seed: Int) -> List<Guess> {
 }
 
 // For other modules' tests.
-pub fn made_up(take pipes: PipeSet, cost: Money, floor: Outcome, depth: u8) -> Guess {
-  Guess { pipes, cost, floor, depth, is_ruled_out: false }
+pub fn made_up(take pipes: PartSet, cost: Money, floor: Outcome, depth: u8) -> Guess {
+  Guess { parts: pipes, cost, floor, depth, is_ruled_out: false }
 }
 
 fn all_of(guesses: [Guess]) -> List<Size> { List.filled_by(guesses.size, at => Size(at)) }
@@ -24,7 +24,7 @@ fn all_of(guesses: [Guess]) -> List<Size> { List.filled_by(guesses.size, at => S
 fn expect_hopeful_guesses(home: House, seed: Int) {
   today = outcome_after(home, [], 100) else return
   var guesser = Guesser.new(home, today), guesses = random_guesses(home, lane_count + 2, seed)
-  outcomes = guesses.map(guess => outcome_after(home, guess.pipes, 100))
+  outcomes = guesses.map(guess => outcome_after(home, guess.parts, 100))
   for _ in 0..guesser.sample.max_depth() {
     guesser.deepen(edit guesses, all_of(guesses))
     for at, guess in guesses {
@@ -57,7 +57,7 @@ test "a full guess is what the plain estimate gives" {
   var guesser = Guesser.new(home, today_in(home)), guesses = random_guesses(home, 5, 1)
   while not guesser.is_full(guesses[0]) { guesser.deepen(edit guesses, all_of(guesses)) }
   for guess in guesses {
-    plain = estimate_after(home, guess.pipes, likeliest(home, 512), 100) else panic("this settles")
+    plain = estimate_after(home, guess.parts, likeliest(home, 512), 100) else panic("this settles")
     expect (guess.floor.swing + guesser.margin).is_near(plain.swing, 0.001)
     expect guess.floor.scald_chance.is_near(plain.scald_chance, 0.0001)
     expect plain.hottest - guess.floor.hottest <= 0.1 and guesser.margin < 0.01

@@ -51,7 +51,7 @@ fn advice(study: Survey, total: Tally, options: Options) -> Text {
   // The weakest sprays and the dry spells are today's, and those with just the chosen work done.
   claim before report.recommendation(_, _, _, work, without_work, with_work) {
     identical(without_work, total)
-      and identical(with_work, replacement.tally_after(study.home, work.pipes, options.passes))
+      and identical(with_work, replacement.tally_after(study.home, work.parts, options.passes))
   }
 
   today = Outcome.of(study, total)
@@ -69,11 +69,11 @@ fn advice(study: Survey, total: Tally, options: Options) -> Text {
   ranking = report.ranking(home, today, ranked)
   budget = options.budget else return ranking
   chosen = plan.best_within(home, today, ranked, budget, options.passes)
-  if chosen.pipes.is_empty() {
+  if chosen.parts.is_empty() {
     return "{ranking}\nNothing that helps was found within {budget}.\n"
   }
 
-  after = replacement.tally_after(home, chosen.pipes, options.passes)
+  after = replacement.tally_after(home, chosen.parts, options.passes)
   "{ranking}\n{report.recommendation(home, today, budget, chosen, total, after)}"
 }
 

@@ -11,14 +11,14 @@ import ./replacement {
   quick_outcome_after,
 }
 import ./scout
-import ./sets { PipeSet, has_no_repeats }
+import ./sets { PartSet, has_no_repeats }
 import ./shortlist { Shortlist, lists }
 import ./solver { Passes }
 
 // With up to this many quotes, every affordable set is listed.
 const max_exhaustive = 10
 
-pub data Plan { pipes: PipeSet, cost: Money, outcome: Outcome }
+pub data Plan { parts: PartSet, cost: Money, outcome: Outcome }
 
 // `guesses` has every set that was listed, and the last guess that was made at it.
 data Search { plan: Plan, guesses: List<Guess> }
@@ -34,34 +34,34 @@ pub fn best_within(
   proved require has_each_quote_once(home, ranked)
   proved require not today.has_negligible_swing()
 
-  // The plan names no pipe twice. Their quotes add up to what it says, and that's within the
+  // The plan names no part twice. Their quotes add up to what it says, and that's within the
   // budget.
-  claim has_no_repeats(result.pipes)
-  claim bill(home, result.pipes) == result.cost.units and result.cost <= budget
+  claim has_no_repeats(result.parts)
+  claim bill(home, result.parts) == result.cost.units and result.cost <= budget
 
   // Nobody pays to make their shower worse.
-  claim if result.pipes.is_empty() {
+  claim if result.parts.is_empty() {
     identical(result.outcome, today)
   } else {
     is_improvement(today, result.outcome)
   }
 
   // Those figures come from solving every combination, and not from an estimate.
-  claim result.pipes.is_empty()
-    or identical(quick_outcome_after(home, today, result.pipes, max_passes), result.outcome)
-  claim result.pipes.is_empty()
+  claim result.parts.is_empty()
+    or identical(quick_outcome_after(home, today, result.parts, max_passes), result.outcome)
+  claim result.parts.is_empty()
     or is_solved_in_full(
       result.outcome,
       home,
-      result.pipes,
-      quick_totals_for(home, today, result.pipes, max_passes),
+      result.parts,
+      quick_totals_for(home, today, result.parts, max_passes),
       max_passes,
     )
 
   // So long as the allowance for rounding holds, the first solver finds no harm in the plan either.
-  claim if not result.pipes.is_empty()
-      and outcome_after(home, result.pipes, max_passes) is some(first) {
-    if is_allowed_for(first, home, quick_totals_for(home, today, result.pipes, max_passes)) {
+  claim if not result.parts.is_empty()
+      and outcome_after(home, result.parts, max_passes) is some(first) {
+    if is_allowed_for(first, home, quick_totals_for(home, today, result.parts, max_passes)) {
       is_improvement(today, first)
     }
   }
@@ -74,8 +74,8 @@ pub fn best_within(
     today,
     max_passes,
   ) {
-    every rival: PipeSet {
-      if is_rival(rival, result.pipes, ranked.map(each => each.pipe))
+    every rival: PartSet {
+      if is_rival(rival, result.parts, ranked.map(each => each.part))
           and bill(home, rival) <= budget.units {
         not beats(rival, result.outcome, home, today, max_passes)
       }
@@ -85,28 +85,28 @@ pub fn best_within(
   search(home, today, ranked, budget, max_passes).plan
 }
 
-// With up to ten quotes, every set is a rival. With more, those that are one pipe away are.
+// With up to ten quotes, every set is a rival. With more, those that are one part away are.
 spec fn is_rival(other: [Size], chosen: [Size], quoted: [Size]) -> Bool {
   (quoted.size <= 10 and sets.is_subset(other, quoted)) or sets.is_neighbor(other, chosen, quoted)
 }
 
 // Whether solving this set for every combination shows it to be harmless, and a point ahead.
 spec fn beats(
-  pipes: PipeSet,
+  parts: PartSet,
   best: Outcome,
   home: House,
   today: Outcome,
   max_passes: Passes,
 ) -> Bool {
-  not pipes.is_empty()
-    and quick_outcome_after(home, today, pipes, max_passes) is some(after)
+  not parts.is_empty()
+    and quick_outcome_after(home, today, parts, max_passes) is some(after)
     and is_improvement(today, after)
     and is_point_ahead(today, after, best)
 }
 
 spec fn are_hopeful(guesses: [Guess], home: House, today: Outcome, max_passes: Passes) -> Bool {
   every guess in guesses {
-    if quick_outcome_after(home, today, guess.pipes, max_passes) is some(real) {
+    if quick_outcome_after(home, today, guess.parts, max_passes) is some(real) {
       guess.is_hopeful(real)
     }
   }
@@ -122,8 +122,8 @@ fn search(
   proved require has_each_quote_once(home, ranked)
   proved require not today.has_negligible_swing()
   claim is_sound(home, today, result.plan, budget, max_passes)
-  claim every rival: PipeSet {
-    if is_rival(rival, result.plan.pipes, ranked.map(each => each.pipe))
+  claim every rival: PartSet {
+    if is_rival(rival, result.plan.parts, ranked.map(each => each.part))
         and bill(home, rival) <= budget.units {
       lists(result.guesses, rival)
     }
@@ -131,13 +131,13 @@ fn search(
 
   claim if are_hopeful(result.guesses, home, today, max_passes) {
     every guess in result.guesses {
-      if bill(home, guess.pipes) <= budget.units {
-        not beats(guess.pipes, result.plan.outcome, home, today, max_passes)
+      if bill(home, guess.parts) <= budget.units {
+        not beats(guess.parts, result.plan.outcome, home, today, max_passes)
       }
     }
   }
 
-  quoted = ranked.map(each => each.pipe)
+  quoted = ranked.map(each => each.part)
   var guesser = Guesser.new(home, today), shortlist = Shortlist.new(today)
   var fresh = if quoted.size <= max_exhaustive {
     affordable(home, sets.subsets(quoted), budget)
@@ -148,22 +148,22 @@ fn search(
   loop {
     invariant identical(shortlist.today, today)
       and is_faithful(shortlist.solved, home, today, budget, max_passes)
-    invariant every pipes: PipeSet {
-      if quoted.size <= 10 and sets.is_subset(pipes, quoted) and bill(home, pipes) <= budget.units {
-        lists(shortlist.guesses, pipes) or lists(fresh, pipes)
+    invariant every parts: PartSet {
+      if quoted.size <= 10 and sets.is_subset(parts, quoted) and bill(home, parts) <= budget.units {
+        lists(shortlist.guesses, parts) or lists(fresh, parts)
       }
     }
 
     shortlist.add(edit guesser, fresh)
     best = decide(edit shortlist, edit guesser, home, budget, max_passes)
 
-    // A plan stands once every set that's one pipe away from it has been listed too.
-    listed = Set.of(shortlist.guesses.map(guess => guess.pipes))
-    unlisted = sets.neighbors(quoted, best.pipes).filter(pipes => not listed.has(pipes))
+    // A plan stands once every set that's one part away from it has been listed too.
+    listed = Set.of(shortlist.guesses.map(guess => guess.parts))
+    unlisted = sets.neighbors(quoted, best.parts).filter(parts => not listed.has(parts))
     fresh = affordable(home, unlisted, budget)
     if fresh.is_empty() {
       prove every guess in shortlist.guesses {
-        if quick_outcome_after(home, today, guess.pipes, max_passes) is some(real)
+        if quick_outcome_after(home, today, guess.parts, max_passes) is some(real)
             and guess.is_hopeful(real)
             and is_improvement(today, real) {
           guess.seems_helpful(today)
@@ -171,7 +171,7 @@ fn search(
               or not is_point_ahead(today, real, best.outcome))
         }
       } by {
-        if quick_outcome_after(home, today, guess.pipes, max_passes) is some(real)
+        if quick_outcome_after(home, today, guess.parts, max_passes) is some(real)
             and guess.is_hopeful(real)
             and is_improvement(today, real) {
           hides_nothing(guess, real, today, best.outcome)
@@ -193,8 +193,8 @@ fn decide(
 ) -> Plan {
   proved require is_faithful(shortlist.solved, home, shortlist.today, budget, max_passes)
   claim is_faithful(shortlist.solved, home, shortlist.today, budget, max_passes)
-  claim every pipes: PipeSet {
-    if lists(old shortlist.guesses, pipes) { lists(shortlist.guesses, pipes) }
+  claim every parts: PartSet {
+    if lists(old shortlist.guesses, parts) { lists(shortlist.guesses, parts) }
   }
 
   claim shortlist.offers(result)
@@ -202,8 +202,8 @@ fn decide(
 
   today = shortlist.today
   loop {
-    invariant every pipes: PipeSet {
-      if lists(old shortlist.guesses, pipes) { lists(shortlist.guesses, pipes) }
+    invariant every parts: PartSet {
+      if lists(old shortlist.guesses, parts) { lists(shortlist.guesses, parts) }
     }
 
     due = match shortlist.next_step(edit guesser) {
@@ -211,35 +211,35 @@ fn decide(
       :solve(due) => due
     }
 
-    attempts = parallel.map(due, pipes => appraise(home, today, pipes, budget, max_passes))
-    for at, pipes in due {
+    attempts = parallel.map(due, parts => appraise(home, today, parts, budget, max_passes))
+    for at, parts in due {
       invariant is_faithful(shortlist.solved, home, today, budget, max_passes)
 
-      shortlist.record(pipes, attempts[at])
+      shortlist.record(parts, attempts[at])
     }
   }
 }
 
 // Whether what's recorded for each set is what appraising it gives.
 spec fn is_faithful(
-  solved: Map<PipeSet, Plan?>,
+  solved: Map<PartSet, Plan?>,
   home: House,
   today: Outcome,
   budget: Budget,
   max_passes: Passes,
 ) -> Bool {
-  every pipes, attempt in solved {
-    has_no_repeats(pipes) and identical(attempt, appraise(home, today, pipes, budget, max_passes))
+  every parts, attempt in solved {
+    has_no_repeats(parts) and identical(attempt, appraise(home, today, parts, budget, max_passes))
   }
 }
 
-fn affordable(home: House, all: [PipeSet], budget: Budget) -> List<Guess> {
-  proved require every pipes in all { has_no_repeats(pipes) }
-  claim every pipes in all {
-    if bill(home, pipes) <= budget.units { lists(result, pipes) }
+fn affordable(home: House, all: [PartSet], budget: Budget) -> List<Guess> {
+  proved require every parts in all { has_no_repeats(parts) }
+  claim every parts in all {
+    if bill(home, parts) <= budget.units { lists(result, parts) }
   }
 
-  all.filter(pipes => cost_of(home, pipes) <= budget).map(pipes => Guess.new(home, pipes))
+  all.filter(parts => cost_of(home, parts) <= budget).map(parts => Guess.new(home, parts))
 }
 
 spec fn is_sound(
@@ -249,14 +249,14 @@ spec fn is_sound(
   budget: Budget,
   max_passes: Passes,
 ) -> Bool {
-  has_no_repeats(plan.pipes)
-    and bill(home, plan.pipes) == plan.cost.units
+  has_no_repeats(plan.parts)
+    and bill(home, plan.parts) == plan.cost.units
     and plan.cost <= budget
-    and if plan.pipes.is_empty() {
+    and if plan.parts.is_empty() {
       identical(plan.outcome, today)
     } else {
       is_improvement(today, plan.outcome)
-        and identical(quick_outcome_after(home, today, plan.pipes, max_passes), plan.outcome)
+        and identical(quick_outcome_after(home, today, plan.parts, max_passes), plan.outcome)
     }
 }
 
@@ -264,26 +264,26 @@ spec fn is_sound(
 fn appraise(
   home: House,
   today: Outcome,
-  pipes: PipeSet,
+  parts: PartSet,
   budget: Budget,
   max_passes: Passes,
 ) -> Plan? {
-  claim if has_no_repeats(pipes) and result is some(plan) {
+  claim if has_no_repeats(parts) and result is some(plan) {
     is_sound(home, today, plan, budget, max_passes)
   }
 
   // Nothing is passed over for any other reason.
-  claim if not pipes.is_empty() and bill(home, pipes) <= budget.units {
-    if quick_outcome_after(home, today, pipes, max_passes) is some(after)
+  claim if not parts.is_empty() and bill(home, parts) <= budget.units {
+    if quick_outcome_after(home, today, parts, max_passes) is some(after)
         and is_improvement(today, after) {
       result is some(plan) and identical(plan.outcome, after)
     }
   }
 
-  cost = cost_of(home, pipes)
-  if pipes.is_empty() or cost > budget { return none }
+  cost = cost_of(home, parts)
+  if parts.is_empty() or cost > budget { return none }
 
-  outcome = try quick_outcome_after(home, today, pipes, max_passes)
+  outcome = try quick_outcome_after(home, today, parts, max_passes)
   if objection(today, outcome) is not none { return none }
-  Plan { pipes, cost, outcome }
+  Plan { parts, cost, outcome }
 }

@@ -14,7 +14,7 @@ fn plan_for(home: House, budget: Budget) -> Plan {
 
 fn names_for(budget: Budget) -> Text {
   home = old_house()
-  plan_for(home, budget).pipes.map(pipe => home.pipes[pipe].name).join(" ")
+  plan_for(home, budget).parts.map(pipe => home.pipes[pipe].name).join(" ")
 }
 
 test names_for {
@@ -28,7 +28,7 @@ test names_for {
 
 fn advice_for(home: House, budget: Budget) -> Text {
   chosen = plan_for(home, budget)
-  names = chosen.pipes.map(pipe => home.pipes[pipe].name).join(" ")
+  names = chosen.parts.map(pipe => home.pipes[pipe].name).join(" ")
   "{names}: {chosen.cost}, {gain(today_in(home), chosen.outcome).to_fixed(1)}%"
 }
 
@@ -63,14 +63,14 @@ fn every_helpful_plan(home: House, budget: Budget) -> List<Plan> {
   var sets: List<(List<Size>, Money)> = [([], 0)]
   for next in rank(home, today, 100) {
     for (pipes, cost) in copy sets {
-      if cost + next.cost <= budget { sets.push((pipes + [next.pipe], cost + next.cost)) }
+      if cost + next.cost <= budget { sets.push((pipes + [next.part], cost + next.cost)) }
     }
   }
 
   sets.filter_map(((pipes, cost)) => {
     outcome = try outcome_after(home, pipes, 100)
     if objection(today, outcome) is not none { return none }
-    Plan { pipes, cost, outcome }
+    Plan { parts: pipes, cost, outcome }
   })
 }
 
@@ -98,7 +98,7 @@ fn expect_what_every_set_gives(take home: House, quotes: Int, edit rng: random.R
 
   (today, budget) = (today_in(home), budget_of(rng.between(1000, 6000)))
   helpful = every_helpful_plan(home, budget)
-  var expected = Plan { pipes: [], cost: 0, outcome: today }
+  var expected = Plan { parts: [], cost: 0, outcome: today }
   for plan in helpful.sorted_by(plan => (plan.cost, plan.outcome.swing)) {
     if gain(today, plan.outcome) >= gain(today, expected.outcome) + 1.0 { expected = plan }
   }
@@ -136,13 +136,13 @@ test "with more, no pipe added, dropped or swapped gains a whole point" (seed: u
   home = with_fixtures(drawn.house_with(seed, 3, rng.between(18, 26)), 4, seed)
   (today, budget) = (today_in(home), budget_of(rng.between(500, 3500)))
   chosen = plan_for(home, budget)
-  quoted = rank(home, today, 100).map(each => each.pipe)
-  expect chosen.pipes == quoted.filter(pipe => chosen.pipes.has(pipe))
-  expect chosen.cost <= budget and chosen.outcome == outcome_after(home, chosen.pipes, 100)
+  quoted = rank(home, today, 100).map(each => each.part)
+  expect chosen.parts == quoted.filter(pipe => chosen.parts.has(pipe))
+  expect chosen.cost <= budget and chosen.outcome == outcome_after(home, chosen.parts, 100)
 
-  var smaller: List<List<Size>> = [chosen.pipes]
-  for dropped in chosen.pipes { smaller.push(chosen.pipes.filter(pipe => pipe != dropped)) }
-  unused = quoted.filter(pipe => not chosen.pipes.has(pipe))
+  var smaller: List<List<Size>> = [chosen.parts]
+  for dropped in chosen.parts { smaller.push(chosen.parts.filter(pipe => pipe != dropped)) }
+  unused = quoted.filter(pipe => not chosen.parts.has(pipe))
   for pipes in smaller + smaller.flat_map(kept => unused.map(added => kept + [added])) {
     bill = pipes.sum(pipe => home.pipes[pipe].quote?.cost.units else panic("it has a quote"))
     after = outcome_after(home, pipes, 100) else continue
@@ -174,16 +174,16 @@ test "a plan is affordable, and does what it says without harm" (seed: u32, fift
   budget = budget_of(50 * Int(fifties % 40))
   chosen = plan_for(home, budget)
   var bill: Money = 0
-  for pipe in chosen.pipes {
+  for pipe in chosen.parts {
     bill += home.pipes[pipe].quote?.cost else panic("it has a quote")
   }
 
   expect bill == chosen.cost and bill <= budget
-  expect Set.of(chosen.pipes).size == chosen.pipes.size
+  expect Set.of(chosen.parts).size == chosen.parts.size
 
-  after = outcome_after(home, chosen.pipes, 100) else panic("a plan has settled")
+  after = outcome_after(home, chosen.parts, 100) else panic("a plan has settled")
   expect after == chosen.outcome
-  expect chosen.pipes.is_empty() or after.swing < today.swing
+  expect chosen.parts.is_empty() or after.swing < today.swing
   expect after.flow >= today.flow and after.scald_chance <= today.scald_chance
   expect after.hottest <= today.hottest or after.hottest < 44
 }
@@ -200,7 +200,7 @@ fn expect_hopeful_search(home: House, budget: Budget) {
   today = outcome_after(home, [], 100) else return
   if today.has_negligible_swing() { return }
   for guess in search(home, today, rank(home, today, 100), budget, 100).guesses {
-    real = quick_outcome_after(home, today, guess.pipes, 100) else continue
+    real = quick_outcome_after(home, today, guess.parts, 100) else continue
     expect guess.is_hopeful(real)
   }
 }
@@ -219,7 +219,7 @@ test "so it is when the quick solver judges the replacements" {
 
   expect_hopeful_search(home, 700)
   chosen = plan_for(home, 700)
-  expect chosen.pipes.size == 2 and chosen.outcome != outcome_after(home, chosen.pipes, 100)
+  expect chosen.parts.size == 2 and chosen.outcome != outcome_after(home, chosen.parts, 100)
 }
 
 test "in a large house with few quotes, no set at all gains a whole point" {

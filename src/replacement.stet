@@ -421,7 +421,7 @@ pub fn objection(today: Outcome, after: Outcome) -> Objection? {
 }
 
 // One pipe, replaced by itself.
-pub data Replacement { pipe: Size, cost: Price, outcome: Outcome? }
+pub data Replacement { part: Size, cost: Price, outcome: Outcome? }
 
 // The gain for each 100 that's spent.
 pub fn value_for_money(today: Outcome, after: Outcome, cost: Price) -> F64 {
@@ -430,11 +430,11 @@ pub fn value_for_money(today: Outcome, after: Outcome, cost: Price) -> F64 {
 
 // Whether there's one row for each pipe that has a quote, at that price, and no other row.
 pub spec fn has_each_quote_once(home: House, rows: [Replacement]) -> Bool {
-  rows.all_distinct(row => row.pipe)
-    and (every row in rows { home.pipes.get(row.pipe)?.quote?.cost == row.cost })
+  rows.all_distinct(row => row.part)
+    and (every row in rows { home.pipes.get(row.part)?.quote?.cost == row.cost })
     and every position, pipe in home.pipes {
       if pipe.quote is not none {
-        any row in rows { row.pipe == position }
+        any row in rows { row.part == position }
       }
     }
 }
@@ -446,15 +446,15 @@ pub fn rank(home: House, today: Outcome, max_passes: Passes) -> List<Replacement
   // A row's figures are those of its own pipe, and rounding doesn't pass harm off as help.
   claim every row in result {
     any found in totals_of_each_pipe(home, today, max_passes) {
-      is_solved_in_full(row.outcome, home, [row.pipe], found, max_passes)
-        and is_confirmed(row.outcome, home, today, [row.pipe], found, max_passes)
+      is_solved_in_full(row.outcome, home, [row.part], found, max_passes)
+        and is_confirmed(row.outcome, home, today, [row.part], found, max_passes)
     }
   }
 
   var ranking = each_by_itself(home, today, max_passes)
   ranking.sort_by(each => {
-    after = each.outcome else return (2, 0.0, each.pipe)
-    (Int(objection(today, after) is not none), -value_for_money(today, after, each.cost), each.pipe)
+    after = each.outcome else return (2, 0.0, each.part)
+    (Int(objection(today, after) is not none), -value_for_money(today, after, each.cost), each.part)
   })
 
   ranking
@@ -467,7 +467,7 @@ fn each_by_itself(home: House, today: Outcome, max_passes: Passes) -> List<Repla
       is_solved_in_full(
         row.outcome,
         home,
-        [row.pipe],
+        [row.part],
         totals_of_each_pipe(home, today, max_passes)[at],
         max_passes,
       )
@@ -478,21 +478,21 @@ fn each_by_itself(home: House, today: Outcome, max_passes: Passes) -> List<Repla
       row.outcome,
       home,
       today,
-      [row.pipe],
+      [row.part],
       totals_of_each_pipe(home, today, max_passes)[at],
       max_passes,
     )
   }
 
   rows = unsolved_rows(home)
-  sets = rows.map(row => [row.pipe])
+  sets = rows.map(row => [row.part])
   outcomes = quick_outcomes_after(home, today, sets.map(set => set[..]), max_passes, :every_digit)
   List.filled_by(rows.size, at => Replacement { ..rows[at], outcome: outcomes[at] })
 }
 
 // What the ranking gets from the quick solver.
 fn totals_of_each_pipe(home: House, today: Outcome, max_passes: Passes) -> List<Totals?> {
-  sets = unsolved_rows(home).map(row => [row.pipe])
+  sets = unsolved_rows(home).map(row => [row.part])
   quick_totals(home, today, sets.map(set => set[..]), max_passes, :every_digit)
 }
 
@@ -502,21 +502,21 @@ fn unsolved_rows(home: House) -> List<Replacement> {
 
   var rows = List<Replacement>()
   for position, pipe in home.pipes {
-    invariant rows.all_distinct(row => row.pipe)
+    invariant rows.all_distinct(row => row.part)
 
     // Each quoted pipe so far has its row.
     invariant every earlier in 0..position {
       if home.pipes[earlier].quote is not none {
-        any row in rows { row.pipe == earlier }
+        any row in rows { row.part == earlier }
       }
     }
 
     if pipe.quote is some(quote) {
-      rows.push(Replacement { pipe: position, cost: quote.cost, outcome: none })
+      rows.push(Replacement { part: position, cost: quote.cost, outcome: none })
     }
   }
 
   route = home.shower_route()
-  rows.sort_by(row => route.has(row.pipe))
+  rows.sort_by(row => route.has(row.part))
   rows
 }

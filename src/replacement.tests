@@ -45,7 +45,7 @@ fn expect_same_words(home: House, pipe: Size, max_passes: Passes = 100) {
     quick_outcome_after(home, today, [pipe], max_passes),
     outcome_after(home, [pipe], max_passes),
   ].map(outcome => {
-    row = report.ranking(home, today, [Replacement { pipe, cost, outcome }])
+    row = report.ranking(home, today, [Replacement { part: pipe, cost, outcome }])
     "{row} {outcome?.swing.to_fixed(2) else "none"}"
   })
 
@@ -159,7 +159,7 @@ test "the shared pipe ranks first, and one that feeds only the toilet makes thin
   quoted.pipes[1].quote = house.Quote { bore: 20.0, cost: 900 }
   today = today_in(quoted)
   ranking = rank(quoted, today, 100)
-  expect ranking.map(each => each.pipe) == [1, 3]
+  expect ranking.map(each => each.part) == [1, 3]
   expect ranking[0].outcome is some(helped) and gain(today, helped) > 30.0
   expect ranking[1].outcome is some(harmed) and gain(today, harmed) < 0.0
 }
@@ -169,11 +169,11 @@ test "every quote is ranked once, and the helpful ones by gain for the money" (s
   today = today_in(home)
   ranking = rank(home, today, 100)
   expect ranking.size == home.pipes.count(pipe => pipe.quote is not none)
-  expect Set.of(ranking.map(each => each.pipe)).size == ranking.size
+  expect Set.of(ranking.map(each => each.part)).size == ranking.size
 
   var last_value = F64.infinity()
   for entry in ranking {
-    expect home.pipes[entry.pipe].quote?.cost == entry.cost
+    expect home.pipes[entry.part].quote?.cost == entry.cost
     var value = 0.0
     if entry.outcome is some(after) and objection(today, after) is none {
       value = (today.swing - after.swing) / F64(entry.cost.units)
@@ -200,7 +200,7 @@ fn expect_real_help(take home: House, seed: Int) {
   if today.has_negligible_swing() { return }
   for row in rank(home, today, 100) {
     if row.outcome is some(after) and objection(today, after) is none {
-      expect plain_tally(renewed(home, [row.pipe])).swing < plain_tally(home).swing
+      expect plain_tally(renewed(home, [row.part])).swing < plain_tally(home).swing
     }
   }
 }
@@ -221,7 +221,7 @@ test "the weakest spray and the dry spells after the work are the plain solver's
 ) {
   set_time_limit(120s)
   home = random_house(seed, if is_weak { :weak } else { :ordinary }, 4)
-  pipes = unsolved_rows(home).map(row => row.pipe)
+  pipes = unsolved_rows(home).map(row => row.part)
   total = tally_after(home, pipes, 100) else return
   weakest = total.weakest.case?.spray.flow else panic("this settles")
   plain = plain_tally(renewed(home, pipes))

@@ -104,7 +104,7 @@ pub fn ranking(home: House, today: Outcome, ranked: [Replacement]) -> Text {
   ]
 
   for each in ranked {
-    var cells = row("  {home.pipes[each.pipe].name}", ["{each.cost}"])
+    var cells = row("  {home.pipes[each.part].name}", ["{each.cost}"])
     if each.outcome is some(after) {
       cells.extend([
         "{signless_zero(replacement.gain(today, after), 1)}%",
@@ -133,7 +133,7 @@ pub fn recommendation(
   before: Tally,
   after: Tally?,
 ) -> Text {
-  names = chosen.pipes.map(pipe => home.pipes[pipe].name).join(", ")
+  names = chosen.parts.map(pipe => home.pipes[pipe].name).join(", ")
   steadier = replacement.gain(today, chosen.outcome).to_fixed(1)
   rows: List<List<Text>> = [
     ["", "swing", "L/min", "hottest", "scalds", "weakest", "dry"],

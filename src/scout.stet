@@ -1,18 +1,18 @@
 // Finds the sets that are worth a close look, when there are too many quotes to list every set.
 //
-// It guesses at every set of the pipes that matter most. A set *leads* if it's steadier than all
-// the cheaper ones, and the sets that are one pipe away from each leader are guessed at in turn,
+// It guesses at every set of the parts that matter most. A set *leads* if it's steadier than all
+// the cheaper ones, and the sets that are one part away from each leader are guessed at in turn,
 // until there are no new leaders. Nothing here is trusted: plan.stet judges whatever is proposed.
 import ./guess { Guess, Guesser }
 import ./house { Budget, House }
 import ./replacement {
   Outcome, Replacement, cost_of, gain, negligible_dry_chance, objection, quick_outcome_after,
 }
-import ./sets { PipeSet, has_no_repeats }
+import ./sets { PartSet, has_no_repeats }
 import ./solver { Passes }
 import ./spray { to_tenths }
 
-// Each extra pipe doubles the first round. With 10, a long route to the shower led to misses.
+// Each extra part doubles the first round. With 10, a long route to the shower led to misses.
 const core_size = 13
 
 // Thirty quotes stay well under this. A hundred have millions of swaps, so most have to be skipped.
@@ -30,37 +30,37 @@ pub fn promising_sets(
   max_passes: Passes,
   edit guesser: Guesser,
 ) -> List<Guess> {
-  proved require ranked.all_distinct(each => each.pipe)
+  proved require ranked.all_distinct(each => each.part)
 
-  quoted = ranked.map(each => each.pipe)
-  core = core_pipes(home, today, ranked)
+  quoted = ranked.map(each => each.part)
+  core = core_parts(home, today, ranked)
 
   // `seen` leaves out the core's own sets, which all come in the first round.
   var fresh = sets.subsets(core), seen = Set<u64>()
-  var guesses = List<Guess>(), solved = Map<PipeSet, Outcome?>(), explored = Set<PipeSet>()
-  var contenders = Set<PipeSet>()
+  var guesses = List<Guess>(), solved = Map<PartSet, Outcome?>(), explored = Set<PartSet>()
+  var contenders = Set<PartSet>()
   loop {
-    invariant every pipes in fresh { has_no_repeats(pipes) }
+    invariant every parts in fresh { has_no_repeats(parts) }
 
-    fresh.retain(pipes => cost_of(home, pipes) <= budget)
+    fresh.retain(parts => cost_of(home, parts) <= budget)
     guesses.reserve(fresh.size)
-    for pipes in take fresh { guesses.push(Guess.new(home, pipes)) }
+    for parts in take fresh { guesses.push(Guess.new(home, parts)) }
     guesses.sort_by_int(guess => guess.cost.units)
     harmless = harmless_among(today, edit guesser, edit guesses, (guess, left_out) => {
-      contenders.add(guess.pipes)
+      contenders.add(guess.parts)
       if max_passes >= ample_passes and presume(home, today, guess.floor, left_out) is some(after) {
         return after
       }
 
-      solved.get_or_insert_by(guess.pipes, () => {
-        quick_outcome_after(home, today, guess.pipes, max_passes, :objection)
+      solved.get_or_insert_by(guess.parts, () => {
+        quick_outcome_after(home, today, guess.parts, max_passes, :objection)
       })
     })
 
     guesses.retain(guess => guesser.is_full(guess))
     guesses.sort_by(guess => (guess.cost, guess.floor.swing))
 
-    // A set that does harm may stop doing it with one more pipe, so those leaders are explored too.
+    // A set that does harm may stop doing it with one more part, so those leaders are explored too.
     fresh = []
     for leader in harmless + leaders(guesses) {
       if not explored.add(leader) { continue }
@@ -70,9 +70,9 @@ pub fn promising_sets(
         sets.added_or_dropped(quoted, leader)
       }
 
-      for pipes in nearby {
-        if pipes.any(pipe => not core.has(pipe)) and seen.add(fingerprint(pipes)) {
-          fresh.push(pipes)
+      for parts in nearby {
+        if parts.any(part => not core.has(part)) and seen.add(fingerprint(parts)) {
+          fresh.push(parts)
         }
       }
     }
@@ -82,17 +82,17 @@ pub fn promising_sets(
 
   // What was only presumed mustn't keep a set from the plan.
   guesses.retain(
-    guess => contenders.has(guess.pipes) and not (guess.is_ruled_out and solved.has(guess.pipes))
+    guess => contenders.has(guess.parts) and not (guess.is_ruled_out and solved.has(guess.parts))
   )
   for edit guess in guesses { guess.is_ruled_out = false }
   guesses
 }
 
 // This is far smaller than a long set. If two ever share one, the second just isn't scouted.
-fn fingerprint(pipes: PipeSet) -> u64 {
+fn fingerprint(parts: PartSet) -> u64 {
   var mixed: u64 = 0
-  for pipe in pipes {
-    mixed = ((mixed ^ u64(pipe + 1)) *% 0x9e37_79b9_7f4a_7c15).rotate_left(29)
+  for part in parts {
+    mixed = ((mixed ^ u64(part + 1)) *% 0x9e37_79b9_7f4a_7c15).rotate_left(29)
   }
 
   mixed
@@ -107,7 +107,7 @@ fn harmless_among(
   edit guesser: Guesser,
   edit guesses: [Guess],
   solve: fn(Guess, LeftOut) -> Outcome?,
-) -> List<PipeSet> {
+) -> List<PartSet> {
   loop {
     guesser.sharpen(edit guesses)
     left_out = LeftOut {
@@ -117,12 +117,12 @@ fn harmless_among(
       swing_factor: today.swing / guesses[0].floor.swing,
     }
 
-    var full = guesses.filter(guess => guesser.is_full(guess)), rejected = Set<PipeSet>()
+    var full = guesses.filter(guess => guesser.is_full(guess)), rejected = Set<PartSet>()
     full.sort_by(guess => (guess.cost, guess.floor.swing))
     harmless = harmless_leaders(today, full, guesser.margin, guess => {
       outcome = solve(guess, left_out)
       if outcome is not some(after) or objection(today, after) is not none {
-        rejected.add(guess.pipes)
+        rejected.add(guess.parts)
       }
 
       outcome
@@ -131,7 +131,7 @@ fn harmless_among(
     // A set that's rejected may have been hiding dearer ones.
     if rejected.is_empty() { return harmless }
     for edit guess in guesses {
-      if guesser.is_full(guess) and rejected.has(guess.pipes) { guess.is_ruled_out = true }
+      if guesser.is_full(guess) and rejected.has(guess.parts) { guess.is_ruled_out = true }
     }
   }
 }
@@ -155,25 +155,25 @@ fn presume(home: House, today: Outcome, floor: Outcome, left_out: LeftOut) -> Ou
   if is_plainly_no_help or is_harm_plain { likely } else { none }
 }
 
-// The pipes that carry the shower's water matter most, even those that do harm or nothing by
+// The parts that carry the shower's water matter most, even those that do harm or nothing by
 // themselves. After that, it goes by how far each one moves the swing, up or down.
-fn core_pipes(home: House, today: Outcome, ranked: [Replacement]) -> List<Size> {
+fn core_parts(home: House, today: Outcome, ranked: [Replacement]) -> List<Size> {
   route = home.shower_route()
   by_weight = ranked.sorted_by(each => {
-    (not route.has(each.pipe), -(each.outcome.map(after => gain(today, after).abs()) else 0.0))
+    (not route.has(each.part), -(each.outcome.map(after => gain(today, after).abs()) else 0.0))
   })
 
-  core = by_weight.first_items(core_size).map(each => each.pipe)
-  ranked.map(each => each.pipe).filter(pipe => core.has(pipe))
+  core = by_weight.first_items(core_size).map(each => each.part)
+  ranked.map(each => each.part).filter(part => core.has(part))
 }
 
 // The leaders by estimate alone, of guesses that are in order of cost.
-fn leaders(guesses: [Guess]) -> List<PipeSet> {
-  var found = List<PipeSet>(), least_swing = F64.infinity()
+fn leaders(guesses: [Guess]) -> List<PartSet> {
+  var found = List<PartSet>(), least_swing = F64.infinity()
   for guess in guesses {
     if guess.floor.swing < least_swing {
       least_swing = guess.floor.swing
-      found.push(guess.pipes)
+      found.push(guess.parts)
     }
   }
 
@@ -187,14 +187,14 @@ fn harmless_leaders(
   guesses: [Guess],
   margin: F64,
   solve: fn(Guess) -> Outcome?,
-) -> List<PipeSet> {
-  var found = List<PipeSet>(), least_swing = today.swing, to_beat = today.swing
+) -> List<PartSet> {
+  var found = List<PartSet>(), least_swing = today.swing, to_beat = today.swing
   for guess in guesses {
     if guess.floor.swing >= to_beat or not guess.might_help(today) { continue }
     after = solve(guess) else continue
     if after.swing < least_swing and objection(today, after) is none {
       least_swing = after.swing
-      found.push(guess.pipes)
+      found.push(guess.parts)
 
       // Where estimates are far too hopeful, nearly all would beat the real swing, and be solved.
       to_beat = min(after.swing - margin, guess.floor.swing + 0.01 * today.swing)

@@ -15,14 +15,14 @@ fn guesses_of(estimates: [Outcome]) -> List<Guess> {
 test "harm that the estimate missed doesn't hide a dearer set" {
   guesses = guesses_of([swinging(1.0), swinging(2.0), swinging(3.0)])
   real = [Outcome { ..swinging(1.0), hottest: 55.0 }, swinging(2.0), swinging(3.0)]
-  expect harmless_leaders(today, guesses, 0.0, guess => real[guess.pipes[0]]) == [[1]]
+  expect harmless_leaders(today, guesses, 0.0, guess => real[guess.parts[0]]) == [[1]]
   expect leaders(guesses) == [[0]]
 }
 
 test "a slightly hopeful estimate doesn't hide a set that's really steadier" {
   guesses = guesses_of([swinging(1.97), swinging(1.98)])
   real = [swinging(2.0), swinging(1.99)]
-  expect harmless_leaders(today, guesses, 0.0, guess => real[guess.pipes[0]]) == [[0], [1]]
+  expect harmless_leaders(today, guesses, 0.0, guess => real[guess.parts[0]]) == [[0], [1]]
 }
 
 test "a set that scalds just as often as today isn't lost to rounding" {
@@ -58,7 +58,7 @@ test "a set that only seems steadier for what its guess leaves out needn't be so
 test "the core has every pipe that carries the shower's water" {
   home = two_baths()
   now = outcome_after(home, [], 100) else panic("this settles")
-  core = core_pipes(home, now, rank(home, now, 100))
+  core = core_parts(home, now, rank(home, now, 100))
   route = home.route_to(home.shower.cold) + home.route_to(home.shower.hot)
   expect core.size == core_size and route.all(pipe => core.has(pipe))
 }

@@ -1,19 +1,19 @@
-// Lists sets of pipes. Each set keeps its pipes in the order that they're offered in, so two equal
+// Lists sets of parts. Each set keeps its parts in the order that they're offered in, so two equal
 // sets are equal lists.
 
-pub type PipeSet = List<Size>
+pub type PartSet = List<Size>
 
-pub spec fn has_no_repeats(pipes: [Size]) -> Bool { pipes.all_distinct(pipe => pipe) }
+pub spec fn has_no_repeats(parts: [Size]) -> Bool { parts.all_distinct(part => part) }
 
-// Whether leaving out some of the offered pipes gives this set.
+// Whether leaving out some of the offered parts gives this set.
 pub spec fn is_subset(set: [Size], offered: [Size]) -> Bool {
   last = offered.last() else return set.is_empty()
   earlier = offered[..offered.size - 1]
   is_subset(set, earlier) or (set.last() == last and is_subset(set[..set.size - 1], earlier))
 }
 
-pub fn subsets(offered: [Size]) -> List<PipeSet> {
-  claim every set: PipeSet {
+pub fn subsets(offered: [Size]) -> List<PartSet> {
+  claim every set: PartSet {
     if is_subset(set, offered) { result.has(set) }
   }
 
@@ -21,21 +21,21 @@ pub fn subsets(offered: [Size]) -> List<PipeSet> {
     every set in result { has_no_repeats(set) }
   }
 
-  var all: List<PipeSet> = [[]]
-  for at, pipe in offered {
+  var all: List<PartSet> = [[]]
+  for at, part in offered {
     invariant every set in all {
       every used in set { offered[..at].has(used) }
     }
 
-    all += all.map(set => set + [pipe])
+    all += all.map(set => set + [part])
   }
 
   all
 }
 
-// Whether `other` is this set with a pipe added, dropped or swapped for another.
+// Whether `other` is this set with a part added, dropped or swapped for another.
 pub spec fn is_neighbor(other: [Size], set: [Size], offered: [Size]) -> Bool {
-  offered.any(pipe => other == toggled(offered, set, pipe, pipe))
+  offered.any(part => other == toggled(offered, set, part, part))
     or set.any(
       dropped => offered.any(
         added => not set.has(added) and other == toggled(offered, set, dropped, added)
@@ -43,8 +43,8 @@ pub spec fn is_neighbor(other: [Size], set: [Size], offered: [Size]) -> Bool {
     )
 }
 
-pub fn neighbors(offered: [Size], set: [Size]) -> List<PipeSet> {
-  claim every other: PipeSet {
+pub fn neighbors(offered: [Size], set: [Size]) -> List<PartSet> {
+  claim every other: PartSet {
     if is_neighbor(other, set, offered) { result.has(other) }
   }
 
@@ -53,9 +53,9 @@ pub fn neighbors(offered: [Size], set: [Size]) -> List<PipeSet> {
   }
 
   var all = added_or_dropped(offered, set)
-  unused = offered.filter(pipe => not set.has(pipe))
+  unused = offered.filter(part => not set.has(part))
   for at, dropped in set {
-    invariant every pipe in offered { all.has(toggled(offered, set, pipe, pipe)) }
+    invariant every part in offered { all.has(toggled(offered, set, part, part)) }
     invariant every earlier in set[..at] {
       every added in unused { all.has(toggled(offered, set, earlier, added)) }
     }
@@ -66,21 +66,21 @@ pub fn neighbors(offered: [Size], set: [Size]) -> List<PipeSet> {
   all
 }
 
-pub fn added_or_dropped(offered: [Size], set: [Size]) -> List<PipeSet> {
+pub fn added_or_dropped(offered: [Size], set: [Size]) -> List<PartSet> {
   claim if has_no_repeats(offered) {
     every other in result { has_no_repeats(other) }
   }
 
-  offered.map(pipe => toggled(offered, set, pipe, pipe))
+  offered.map(part => toggled(offered, set, part, part))
 }
 
-// Drops each of the two pipes if the set has it, and otherwise adds it. They may be the same pipe.
-fn toggled(offered: [Size], set: [Size], first: Size, second: Size) -> PipeSet {
-  claim every pipe in offered {
-    (result.has(pipe) != set.has(pipe)) == (pipe == first or pipe == second)
+// Drops each of the two parts if the set has it, and otherwise adds it. They may be the same part.
+fn toggled(offered: [Size], set: [Size], first: Size, second: Size) -> PartSet {
+  claim every part in offered {
+    (result.has(part) != set.has(part)) == (part == first or part == second)
   }
 
   claim if has_no_repeats(offered) { has_no_repeats(result) }
 
-  offered.filter(pipe => set.has(pipe) != (pipe == first or pipe == second))
+  offered.filter(part => set.has(part) != (part == first or part == second))
 }

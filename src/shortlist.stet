@@ -9,17 +9,17 @@ import ./guess { Guess, Guesser, are_same_sets }
 import ./plan { Plan }
 import ./quick_solver { lane_count }
 import ./replacement { Outcome, gain, is_point_ahead, is_point_steadier }
-import ./sets { PipeSet, has_no_repeats }
+import ./sets { PartSet, has_no_repeats }
 
 // `guesses` has every set that's been listed, in order of cost. `solved` has none for a set that
 // isn't worth paying for.
 pub type Shortlist {
   pub readonly today: Outcome,
   pub readonly guesses: List<Guess> = [],
-  pub readonly solved: Map<PipeSet, Plan?> = Map(),
+  pub readonly solved: Map<PartSet, Plan?> = Map(),
 }
 
-pub type Step = solve(List<PipeSet>) | choose(Plan)
+pub type Step = solve(List<PartSet>) | choose(Plan)
 
 // `open` has the positions of the unsolved sets that the plan could depend on. If there are none,
 // the plan is `best`.
@@ -27,13 +27,13 @@ data Review { open: List<Size>, best: Plan }
 
 pub fn Shortlist.new(today: Outcome) -> Shortlist { Shortlist { today } }
 
-pub spec fn lists(guesses: [Guess], pipes: [Size]) -> Bool {
-  any guess in guesses { guess.pipes == pipes }
+pub spec fn lists(guesses: [Guess], parts: [Size]) -> Bool {
+  any guess in guesses { guess.parts == parts }
 }
 
 // Whether this is to do nothing, or is one of the solved sets' plans.
 pub spec fn Shortlist.offers(self, plan: Plan) -> Bool {
-  (plan.pipes.is_empty() and plan.cost == 0 and identical(plan.outcome, @today))
+  (plan.parts.is_empty() and plan.cost == 0 and identical(plan.outcome, @today))
     or any _, attempt in @solved { identical(attempt, plan) }
 }
 
@@ -41,13 +41,13 @@ pub spec fn Shortlist.offers(self, plan: Plan) -> Bool {
 pub spec fn Shortlist.rules_out(self, guess: Guess, best: Outcome) -> Bool {
   not guess.seems_helpful(@today)
     or not is_point_ahead(@today, guess.floor, best)
-    or (@solved.get(guess.pipes) is some(attempt)
+    or (@solved.get(guess.parts) is some(attempt)
       and (attempt is not some(plan) or not is_point_ahead(@today, plan.outcome, best)))
 }
 
 pub fn Shortlist.add(edit self, edit guesser: Guesser, take more: List<Guess>) {
-  claim every pipes: PipeSet {
-    if lists(old @guesses, pipes) or lists(old more, pipes) { lists(@guesses, pipes) }
+  claim every parts: PartSet {
+    if lists(old @guesses, parts) or lists(old more, parts) { lists(@guesses, parts) }
   }
 
   @guesses.append(more)
@@ -55,22 +55,22 @@ pub fn Shortlist.add(edit self, edit guesser: Guesser, take more: List<Guess>) {
   guesser.sharpen(edit @guesses)
 }
 
-pub fn Shortlist.record(edit self, pipes: PipeSet, take attempt: Plan?) {
+pub fn Shortlist.record(edit self, parts: PartSet, take attempt: Plan?) {
   claim are_same_sets(@guesses, old @guesses)
 
-  for edit guess in @guesses { guess.is_solved |= guess.pipes == pipes }
-  @solved[pipes] = attempt
+  for edit guess in @guesses { guess.is_solved |= guess.parts == parts }
+  @solved[parts] = attempt
 }
 
 // Deepens guesses until some sets have to be solved, or those that have been decide the plan.
 pub fn Shortlist.next_step(edit self, edit guesser: Guesser) -> Step {
   // No set is forgotten.
-  claim every pipes: PipeSet {
-    if lists(old @guesses, pipes) { lists(@guesses, pipes) }
+  claim every parts: PartSet {
+    if lists(old @guesses, parts) { lists(@guesses, parts) }
   }
 
   claim if result is :solve(due) {
-    every pipes in due { has_no_repeats(pipes) }
+    every parts in due { has_no_repeats(parts) }
   }
 
   // There's a reason for passing over each of the others.
@@ -79,19 +79,19 @@ pub fn Shortlist.next_step(edit self, edit guesser: Guesser) -> Step {
   }
 
   loop {
-    invariant every pipes: PipeSet {
-      if lists(old @guesses, pipes) { lists(@guesses, pipes) }
+    invariant every parts: PartSet {
+      if lists(old @guesses, parts) { lists(@guesses, parts) }
     }
 
     @guesses.sort_by(guess => {
       hope = best_case(@today, @solved, guess) else guess.floor
-      (guess.cost, hope.swing, guess.pipes[..])
+      (guess.cost, hope.swing, guess.parts[..])
     })
 
     Review { open, best } = @review(guesser)
     least_depth = open.map(at => @guesses[at].depth).min() else return :choose(best)
     if least_depth == guesser.sample.max_depth() {
-      return :solve(open.map(at => @guesses[at].pipes))
+      return :solve(open.map(at => @guesses[at].parts))
     }
 
     due = open.filter(at => @guesses[at].depth == least_depth)
@@ -100,8 +100,8 @@ pub fn Shortlist.next_step(edit self, edit guesser: Guesser) -> Step {
 }
 
 // A set's real figures, or its guess until it's solved. Returns none if it's sure not to help.
-fn best_case(today: Outcome, solved: Map<PipeSet, Plan?>, guess: Guess) -> Outcome? {
-  if guess.is_solved and solved.get(guess.pipes) is some(attempt) { return attempt?.outcome }
+fn best_case(today: Outcome, solved: Map<PartSet, Plan?>, guess: Guess) -> Outcome? {
+  if guess.is_solved and solved.get(guess.parts) is some(attempt) { return attempt?.outcome }
   if guess.seems_helpful(today) { guess.floor } else { none }
 }
 
@@ -126,7 +126,7 @@ fn Shortlist.review(self, guesser: Guesser) -> Review {
   }
 
   var open = List<Size>(), passed_over = List<Size>(), taken = @today, steadiest = @today
-  var best = Plan { pipes: [], cost: 0, outcome: @today }
+  var best = Plan { parts: [], cost: 0, outcome: @today }
   for at, guess in @guesses {
     // While no set is open, the last one taken is solved, and no cheaper one is a point ahead of
     // it.
@@ -146,7 +146,7 @@ fn Shortlist.review(self, guesser: Guesser) -> Review {
     }
 
     hope = best_case(@today, @solved, guess) else continue
-    solved = if guess.is_solved { @solved.get(guess.pipes) else none } else { none }
+    solved = if guess.is_solved { @solved.get(guess.parts) else none } else { none }
     if is_point_steadier(@today, hope, taken) {
       // A shallow guess is too hopeful to stand in the way of dearer sets.
       if solved is not none or guesser.is_full(guess) {

@@ -12,7 +12,7 @@ fn gaining(points: F64) -> Outcome { Outcome { ..today, swing: 100.0 - points } 
 data Offer { cost: Int, hope: F64, real: F64? }
 
 // Set i is pipe i by itself. Returns the plan's pipes, and the sets that had to be solved.
-fn choose_among(offers: [Offer]) -> (PipeSet, List<Size>) {
+fn choose_among(offers: [Offer]) -> (PartSet, List<Size>) {
   home = large_house(0)
   var guesser = Guesser.new(home, today), shortlist = Shortlist.new(today), asked = List<Size>()
   shortlist.guesses = List.filled_by(offers.size, at => {
@@ -21,13 +21,13 @@ fn choose_among(offers: [Offer]) -> (PipeSet, List<Size>) {
 
   loop {
     match shortlist.next_step(edit guesser) {
-      :choose(plan) => return (plan.pipes, asked.sorted())
+      :choose(plan) => return (plan.parts, asked.sorted())
       :solve(due) => for pipes in due {
         offer = offers[pipes[0]]
         expect not asked.has(pipes[0])
         asked.push(pipes[0])
         shortlist.record(pipes, offer.real.map(points => {
-          Plan { pipes, cost: Money.units(offer.cost), outcome: gaining(points) }
+          Plan { parts: pipes, cost: Money.units(offer.cost), outcome: gaining(points) }
         }))
       }
     }

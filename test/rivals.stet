@@ -39,18 +39,18 @@ pub fn check_plan(home: House, budget: Budget) -> Bool {
   today = outcome_after(home, [], 100) else panic("an ordinary house settles")
   if today.has_negligible_swing() { return false }
   chosen = plan.best_within(home, today, rank(home, today, 100), budget, 100)
-  real = outcome_after(home, chosen.pipes, 100) else fail Broken { why: "the plan doesn't settle" }
-  if cents_for(home, chosen.pipes) > budget.units or not is_harmless(today, real) {
-    fail Broken { why: "{chosen.pipes} is too dear, or does harm" }
+  real = outcome_after(home, chosen.parts, 100) else fail Broken { why: "the plan doesn't settle" }
+  if cents_for(home, chosen.parts) > budget.units or not is_harmless(today, real) {
+    fail Broken { why: "{chosen.parts} is too dear, or does harm" }
   }
 
   rivals =
-    rivals_of(chosen.pipes, quoted_in(home)).filter(set => cents_for(home, set) <= budget.units)
+    rivals_of(chosen.parts, quoted_in(home)).filter(set => cents_for(home, set) <= budget.units)
   for at, outcome in parallel.map(rivals, set => outcome_after(home, set, 100)) {
     after = outcome else continue
     points = 100.0 * (real.swing - after.swing) / today.swing
     if is_harmless(today, after) and points >= 1.0 + rounding {
-      fail Broken { why: "{rivals[at]} is {points} points steadier than {chosen.pipes}" }
+      fail Broken { why: "{rivals[at]} is {points} points steadier than {chosen.parts}" }
     }
   }
 
@@ -91,12 +91,12 @@ pub fn check_guesses(home: House, seed: Int) {
     guesses.push(Guess.new(home, quoted_in(home).filter(pipe => picks[pipe])))
   }
 
-  outcomes = parallel.map(guesses, guess => quick_outcome_after(home, today, guess.pipes, 100))
+  outcomes = parallel.map(guesses, guess => quick_outcome_after(home, today, guess.parts, 100))
   for _ in 0..guesser.sample.max_depth() {
     guesser.deepen(edit guesses, List.filled_by(guesses.size, at => Size(at)))
     for at, guess in guesses {
       if outcomes[at] is some(real) and not guess.is_hopeful(real) {
-        fail Broken { why: "{guess.pipes} gives {real}, but its guess was {guess.floor}" }
+        fail Broken { why: "{guess.parts} gives {real}, but its guess was {guess.floor}" }
       }
     }
   }
