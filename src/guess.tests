@@ -1,6 +1,8 @@
 import random
 import /test/plain_estimate { estimate_after, likeliest }
-import /test/random_houses { Style, random_house, random_thermostatic_house }
+import /test/random_houses {
+  Style, quoted_in, random_house, random_house_with_mixer_quote, random_thermostatic_house,
+}
 import /test/rivals
 import ./replacement { outcome_after }
 import ./samples { three_baths, two_baths }
@@ -8,8 +10,7 @@ import ./samples { three_baths, two_baths }
 fn today_in(home: House) -> Outcome { outcome_after(home, [], 100) else panic("this settles") }
 
 fn random_guesses(home: House, count: Size, seed: Int) -> List<Guess> {
-  quoted =
-    List.filled_by(home.pipes.size, at => Size(at)).filter(at => home.pipes[at].quote is not none)
+  quoted = quoted_in(home)
   var rng = random.new(seed)
   List.filled_by(count, _ => Guess.new(home, quoted.filter(_ => rng.chance(0.3))))
 }
@@ -45,6 +46,11 @@ test "a set is never better than its guess, at any depth" (seed: u32, style: Sty
 test "nor is it with a thermostatic mixer" (seed: u32, style: Style, size: u8) {
   set_time_limit(120s)
   expect_hopeful_guesses(random_thermostatic_house(seed, style, size % 10), seed)
+}
+
+test "nor with a new one" (seed: u32, style: Style, size: u8) {
+  set_time_limit(120s)
+  expect_hopeful_guesses(random_house_with_mixer_quote(seed, style, size % 10), seed)
 }
 
 test "nor is it in a large house" (seed: u32, style: Style, size: u8) {

@@ -36,6 +36,9 @@ pub data Pipe {
 // What it would cost to replace a pipe with new copper of this bore.
 pub data Quote { bore: F64, cost: Price }
 
+// What it would cost to fit a new thermostatic mixer, whose valves have this rating.
+pub data MixerQuote { valve_flow: F64, cost: Price }
+
 // An ordinary mixer is set once, and a thermostatic one sets itself afresh in every combination.
 pub type MixerKind = ordinary | thermostatic
 
@@ -49,6 +52,7 @@ pub data Shower {
   valve_flow: F64,
   temperature: F64,
   scald_temperature: F64,
+  quote: MixerQuote?,
 }
 
 // A fixture has a tap at the end of each of its pipes, and they share its rated flow equally.
@@ -61,6 +65,20 @@ pub fn Pipe.loss(self) -> Loss { friction.pipe(@length, @bore, @material, @bends
 pub fn Pipe.renewed(self) -> Pipe {
   quote = @quote else panic("only a pipe with a quote is replaced")
   Pipe { ..self, bore: quote.bore, material: :copper }
+}
+
+// The shower with the new mixer that its quote is for.
+pub fn Shower.renewed(self) -> Shower {
+  quote = @quote else panic("only a mixer with a quote is replaced")
+  Shower { ..self, mixer: :thermostatic, valve_flow: quote.valve_flow }
+}
+
+// A *part* is a pipe or the shower's mixer. The mixer's position comes after all of the pipes'.
+pub fn House.mixer_part(self) -> Size { @pipes.size }
+
+// Returns none unless there's a quote for this part.
+pub fn House.price_of(self, part: Size) -> Price? {
+  if part == @mixer_part() { @shower.quote?.cost } else { @pipes.get(part)?.quote?.cost }
 }
 
 pub fn Fixture.tap_loss(self) -> Loss { friction.opening(@flow / F64(@pipes.size)) }
@@ -81,7 +99,7 @@ pub fn House.route_to(self, last: Size) -> List<Size> {
   route
 }
 
-// The pipes that carry any of the shower's water.
+// The parts that carry any of the shower's water.
 pub fn House.shower_route(self) -> Set<Size> {
-  Set.of(@route_to(@shower.cold) + @route_to(@shower.hot))
+  Set.of(@route_to(@shower.cold) + @route_to(@shower.hot) + [@mixer_part()])
 }

@@ -2,7 +2,7 @@
 import ./entry { Entry, Mistake }
 import ./friction { Material }
 import ./house {
-  Fixture, House, MixerKind, Money, Pipe, Price, Quote, Shower, Supply, max_fixtures,
+  Fixture, House, MixerKind, MixerQuote, Money, Pipe, Price, Quote, Shower, Supply, max_fixtures,
 }
 
 data Heater { feed: Size, temperature: F64 }
@@ -90,9 +90,12 @@ fn take_bends(edit entry: Entry) -> Int {
 
 fn take_quote(edit entry: Entry) -> Quote? {
   if not entry.has("new_bore") and not entry.has("cost") { return none }
-  bore = take_bore(edit entry, "new_bore")
+  Quote { bore: take_bore(edit entry, "new_bore"), cost: take_cost(edit entry) }
+}
+
+fn take_cost(edit entry: Entry) -> Price {
   if Money.read(entry.take_text("cost")) is some(amount) and Price.of(amount) is some(cost) {
-    return Quote { bore, cost }
+    return cost
   }
 
   fail entry.mistake("cost= has to be an amount from 0.01 to 1000000000")
@@ -120,6 +123,7 @@ fn Draft.add_shower(edit self, edit entry: Entry) {
     valve_flow: take_flow(edit entry, "valve", default: 25.0),
     temperature: entry.take_number("temperature", 0.0, 100.0, default: 38.0),
     scald_temperature: entry.take_number("scald", 0.0, 100.0, default: 44.0),
+    quote: take_mixer_quote(edit entry),
   }
 }
 
@@ -127,6 +131,11 @@ fn take_mixer_kind(edit entry: Entry) -> MixerKind {
   if not entry.has("mixer") { return :ordinary }
   MixerKind.from_name(entry.take_text("mixer"))
     else fail entry.mistake("mixer= has to be ordinary or thermostatic")
+}
+
+fn take_mixer_quote(edit entry: Entry) -> MixerQuote? {
+  if not entry.has("new_valve") and not entry.has("cost") { return none }
+  MixerQuote { valve_flow: take_flow(edit entry, "new_valve"), cost: take_cost(edit entry) }
 }
 
 fn Draft.add_fixture(edit self, edit entry: Entry) {

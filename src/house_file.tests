@@ -107,3 +107,20 @@ test "a mixer is ordinary unless it's said to be thermostatic" {
   expect complaint("{bare_house_text} mixer={each("", "Thermostatic", "balanced")}")
     == "6: mixer= has to be ordinary or thermostatic"
 }
+
+test "reads a quote for a mixer" {
+  shower = parse("{bare_house_text} new_valve=16 cost=499.50").shower
+  expect shower.quote == MixerQuote { valve_flow: 16.0, cost: 499.50 }
+  expect shower.mixer == :ordinary and shower.valve_flow == 25.0
+}
+
+fn complaint_about_shower(settings: Str) -> Text { complaint("{bare_house_text} {settings}") }
+
+test complaint_about_shower {
+  "mixer=thermostatic cost=500" => "6: this shower needs new_valve="
+  "new_valve=20"                => "6: this shower needs cost="
+  "new_valve=0.4 cost=5"        => "6: new_valve= has to be a number from 0.5 to 200"
+  "new_valve=201 cost=5"        => "6: new_valve= has to be a number from 0.5 to 200"
+  "new_valve=20 cost=0"         => "6: cost= has to be an amount from 0.01 to 1000000000"
+  "new_valve=20 cost=1.001"     => "6: cost= has to be an amount from 0.01 to 1000000000"
+}

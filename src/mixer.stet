@@ -2,7 +2,7 @@
 // then turn one down until the temperature is right. They don't touch them again. A thermostatic
 // mixer does the same in every combination, so the solvers have to find its setting.
 import ./friction { Loss }
-import ./house { House }
+import ./house { House, Shower }
 
 // With less flow than this, a shower counts as dry, and has no temperature.
 pub const trickle = 0.5
@@ -19,16 +19,15 @@ pub data Approaches { common: Loss, cold: Loss, hot: Loss }
 pub fn adjust(house: House) -> Mixer? {
   cold_route = Set.of(house.route_to(house.shower.cold))
   hot_route = Set.of(house.route_to(house.shower.hot))
-  adjust_for(house, Approaches {
+  adjust_for(house, house.shower, Approaches {
     common: loss_along(house, cold_route.intersection(hot_route)),
     cold: loss_along(house, cold_route.difference(hot_route)),
     hot: loss_along(house, hot_route.difference(cold_route)),
   })
 }
 
-// The same, with these losses in place of the house's own pipes.
-pub fn adjust_for(house: House, pipes: Approaches) -> Mixer? {
-  shower = house.shower
+// The same, with this shower and these losses in place of the house's own.
+pub fn adjust_for(house: House, shower: Shower, pipes: Approaches) -> Mixer? {
   cold_temperature = house.supply.temperature
   hot_share = (shower.temperature - cold_temperature) / (house.hot_temperature - cold_temperature)
   cold_share = 1.0 - hot_share

@@ -1,10 +1,10 @@
-// Gives each of the quick solver's lanes the house with a different set of pipes replaced. The
+// Gives each of the quick solver's lanes the house with a different set of parts replaced. The
 // layout never changes, so this only has to add up losses that were worked out once.
 import ./friction { Loss }
 import ./house { House }
 import ./mixer { Approaches, Mixer }
-import ./network { Network, drag_of, shower_bit, shower_cold, shower_hot }
-import ./quick_solver { Drags, QuickSolver, lane_count }
+import ./network { Network, drag_of, shares_of, shower_bit, shower_cold, shower_hot }
+import ./quick_solver { Drags, QuickSolver, Thermostats, lane_count }
 
 // Which of the shower's water a pipe carries.
 type Carries = neither | cold | hot | both
@@ -84,14 +84,19 @@ inline fn add_loss(edit approaches: Approaches, carries: Carries, loss: Loss) {
 }
 
 // Fits one set in each lane, and sets the shower's valves afresh. Returns each set's flow by
-// itself, or none if it's dry. That lane then keeps both valves wide open, as a spare one does.
+// itself, or none if it's dry. That lane then keeps today's valves wide open, as a spare one does.
 pub simd fn Refitter.fit(self, edit quick: QuickSolver, sets: [[Size]]) -> List<F64?> {
   require sets.size <= lane_count
 
   var lanes_renewing = List.filled(@choices.size, u32(0))
+  var showers = [@home.shower; lane_count]
   for lane, set in sets {
-    for pipe in set {
-      if @choice_of_pipe[pipe] is some(choice) { lanes_renewing[choice] |= u32(1) << lane }
+    for part in set {
+      if part == @home.mixer_part() {
+        showers[lane] = @home.shower.renewed()
+      } else if @choice_of_pipe[part] is some(choice) {
+        lanes_renewing[choice] |= u32(1) << lane
+      }
     }
   }
 
@@ -113,7 +118,8 @@ pub simd fn Refitter.fit(self, edit quick: QuickSolver, sets: [[Size]]) -> List<
     }
   }
 
-  settings = List.filled_by(sets.size, lane => mixer.adjust_for(@home, approaches[lane]))
+  settings =
+    List.filled_by(sets.size, lane => mixer.adjust_for(@home, showers[lane], approaches[lane]))
   wide_open = friction.opening(@home.shower.valve_flow)
   for lane in 0..lane_count {
     setting = if lane < sets.size { settings[lane] } else { none }
@@ -121,10 +127,22 @@ pub simd fn Refitter.fit(self, edit quick: QuickSolver, sets: [[Size]]) -> List<
     add_drag(edit drags[shower_hot], lane, setting?.hot_valve else wide_open)
   }
 
+  quick.thermostats = thermostats_in(settings)
   tap_count = @network.taps.size
   for index, each in drags[..tap_count] { quick.set_tap_drags(index, each) }
   for index, each in drags[tap_count..] { quick.set_junction_drags(index, each) }
   settings.map(setting => setting?.flow)
+}
+
+// Every thermostat keeps to the same shares, since no part changes a temperature.
+fn thermostats_in(settings: [Mixer?]) -> Thermostats? {
+  var found: Thermostats? = none
+  for lane, setting in settings {
+    shares = shares_of(setting else continue) else continue
+    found = Thermostats { lanes: (found?.lanes else 0) | (u32(1) << lane), shares }
+  }
+
+  found
 }
 
 inline fn add_drag(edit drags: Drags, lane: Size, loss: Loss) {

@@ -1,15 +1,15 @@
 import random
-import /test/random_houses { Style, random_house }
+import /test/random_houses { Style, quoted_in, random_house, random_house_with_mixer_quote }
 import ./house { Quote }
 import ./plain_solver { plain_flows }
 import ./quick_solver { tolerance }
+import ./replacement { renewed }
 import ./samples { large_house }
 
 // Fits random sets of a house's quotes, and runs its first four fixtures.
 fn expect_to_match_plain(home: House, seed: Int) {
   refitter = Refitter.new(home, mixer.adjust(home) else panic("this shower has water"))
-  quoted =
-    List.filled_by(home.pipes.size, at => Size(at)).filter(at => home.pipes[at].quote is not none)
+  quoted = quoted_in(home)
   var rng = random.new(seed), quick = QuickSolver.new(refitter.network)
   sets = List.filled_by(rng.between(1, lane_count), _ => quoted.filter(_ => rng.chance(0.5)))
   flows = refitter.fit(edit quick, sets.map(set => set[..]))
@@ -18,8 +18,7 @@ fn expect_to_match_plain(home: House, seed: Int) {
 
   errors = quick.pass()
   for lane, set in sets {
-    var after = copy home
-    for pipe in set { after.pipes[pipe] = home.pipes[pipe].renewed() }
+    after = renewed(home, set)
     setting = mixer.adjust(after) else {
       expect flows[lane] is none
       continue
@@ -36,6 +35,11 @@ fn expect_to_match_plain(home: House, seed: Int) {
 test "each lane has the flows of the house with its own set replaced" (seed: u32, style: Style) {
   set_time_limit(120s)
   expect_to_match_plain(random_house(seed, style, 4), seed)
+}
+
+test "so it does when only some lanes have a new mixer" (seed: u32, style: Style) {
+  set_time_limit(120s)
+  expect_to_match_plain(random_house_with_mixer_quote(seed, style, 4), seed)
 }
 
 test "a set that chokes the shower has no flow, and doesn't disturb the other lanes" {

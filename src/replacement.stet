@@ -75,7 +75,7 @@ pub fn outcome_after(home: House, replaced: [Size], max_passes: Passes) -> Outco
   Outcome.of(study, study.tally_all())
 }
 
-// What the report on the house with these pipes replaced would go by. The quick solver has no such
+// What the report on the house with these parts replaced would go by. The quick solver has no such
 // tally, since it solves an unlikely combination only roughly, and the weakest is usually one.
 // Returns none if the shower would be dry by itself.
 pub fn tally_after(home: House, replaced: [Size], max_passes: Passes) -> Tally? {
@@ -161,8 +161,9 @@ pub fn quick_totals_for(
   quick_totals(home, today, [set], max_passes, need)[0]
 }
 
-// Has none for each set if this house is better left to the first solver. One with a thermostatic
-// mixer is, since all of its sprays tie for hottest, and the quick survey slows down for those.
+// Has none for each set if they're better left to the first solver. They are if any has a
+// thermostatic mixer. Its figures are then just those of that house's own report, and the quick
+// survey would be no quicker, since every spray ties for hottest.
 fn quick_totals(
   home: House,
   today: Outcome,
@@ -174,6 +175,7 @@ fn quick_totals(
 
   if home.fixtures.size >= min_fixtures_for_quick
       and home.shower.mixer is :ordinary
+      and not sets.any(set => set.has(home.mixer_part()))
       and Passes.of(max_passes / passes_per_quick_pass) is some(passes)
       and (need is :objection or quick_survey.noise_in(home) < max_noise * today.swing) {
     return quick_survey.totals(home, sets, passes)
@@ -321,21 +323,32 @@ pub fn renewed(home: House, replaced: [Size]) -> House {
   claim identical(result.fixtures, home.fixtures)
 
   var after = copy home
-  for position in replaced { after.pipes[position] = home.pipes[position].renewed() }
+  for part in replaced {
+    if part == home.mixer_part() {
+      after.shower = home.shower.renewed()
+    } else {
+      after.pipes[part] = home.pipes[part].renewed()
+    }
+  }
+
   after
 }
 
-// The total of the quotes for these pipes, in hundredths.
-pub spec fn bill(home: House, pipes: [Size]) -> Int {
-  pipes.sum(pipe => home.pipes.get(pipe)?.quote?.cost.units else 0)
+// The total of the quotes for these parts, in hundredths.
+pub spec fn bill(home: House, parts: [Size]) -> Int {
+  parts.sum(part => quoted_for(home, part)?.units else 0)
+}
+
+spec fn quoted_for(home: House, part: Size) -> Price? {
+  if part == home.pipes.size { home.shower.quote?.cost } else { home.pipes.get(part)?.quote?.cost }
 }
 
 pub fn cost_of(home: House, replaced: [Size]) -> Money {
   claim result.units == bill(home, replaced)
 
   var total: Money = 0
-  for position in replaced {
-    total += home.pipes[position].quote?.cost else panic("only a pipe with a quote is replaced")
+  for part in replaced {
+    total += home.price_of(part) else panic("only a part with a quote is replaced")
   }
 
   total

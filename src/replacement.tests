@@ -33,6 +33,19 @@ test "replacing a pipe is the same as describing the house with the new one" {
   expect outcome_after(old_house(), [3], 100) != today_in(old_house())
 }
 
+test "so is replacing the mixer, whichever kind it was" {
+  shower_with = old_house_text().cut_text("temperature=38")
+  (head, tail) = (shower_with.0, shower_with.1 else panic("the example has a shower"))
+  kind = each("ordinary", "thermostatic")
+  quoted = house_file.parse("{head}mixer={kind} new_valve=16 cost=500{tail}")
+  rebuilt = "{head}mixer=thermostatic valve=16{tail}".replace(
+    "bore=9  material=rusty",
+    "bore=20 material=copper",
+  )
+  expect outcome_after(quoted, [quoted.mixer_part(), 3], 100) == today_in(house_file.parse(rebuilt))
+  expect cost_of(quoted, [quoted.mixer_part(), 3]) == 1280
+}
+
 test "nothing is known about a house with an unsettled combination" {
   expect outcome_after(old_house(), [], 3) is none
 }

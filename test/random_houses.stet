@@ -1,9 +1,10 @@
 // Draws houses of any shape, from ordinary sizes up to the limits of the file's numbers.
 import random
 import /src/friction { Material }
-import /src/house { House }
+import /src/house { House, MixerQuote, Money, Price }
 import /src/house_file
 import /src/mixer
+import /src/sets { has_no_repeats }
 
 // The ranges that a random house draws its numbers from. Wild ones reach the file's limits.
 pub table Style | pressure: (F64, F64) | bore: (F64, F64) | length: (F64, F64) | flow: (F64, F64)
@@ -36,6 +37,24 @@ pub fn random_thermostatic_house(seed: Int, style: Style, fixture_count: Int) ->
     home.shower.scald_temperature = max(home.shower.temperature + 1.0, 44.0)
     if mixer.adjust(home) is not none { return home }
   }
+}
+
+// It has a quote for a mixer, whose valves may be of any size. One in four is thermostatic already.
+pub fn random_house_with_mixer_quote(seed: Int, style: Style, fixture_count: Int) -> House {
+  var rng = random.new(seed), home = random_thermostatic_house(seed, style, fixture_count)
+  if rng.chance(0.75) { home.shower.mixer = :ordinary }
+  cost = Price.of(Money.units(5000 * rng.between(1, 12))) else panic("that's in range")
+  home.shower.quote = MixerQuote { valve_flow: draw(edit rng, style.flow), cost }
+  home
+}
+
+// Every part that has a quote.
+pub fn quoted_in(home: House) -> List<Size> {
+  claim has_no_repeats(result)
+
+  all = List.filled_by(home.pipes.size + 1, at => Size(at))
+  prove has_no_repeats(all)
+  all.filter(part => home.price_of(part) is not none)
 }
 
 fn random_text(edit rng: random.Rng, style: Style, fixture_count: Int) -> Text {

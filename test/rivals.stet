@@ -9,29 +9,21 @@ import /src/quick_survey
 import /src/replacement {
   Outcome, is_allowed_for, outcome_after, quick_outcome_after, rank, worst_case,
 }
-import /src/sets { has_no_repeats }
+import ./random_houses { quoted_in }
 
 // The two solvers' gains may differ by this many points.
 const rounding = 0.02
 
 pub data Broken { why: Text }
 
-// Keeps the quotes on the shower's route for as long as it can.
+// Keeps this many pipes' quotes, and those on the shower's route for as long as it can.
 pub fn with_quotes(take home: House, count: Size, edit rng: random.Rng) -> House {
-  var quoted = quoted_in(home)
+  var quoted = quoted_in(home).filter(part => part != home.mixer_part())
   rng.shuffle(edit quoted)
   route = home.shower_route()
   quoted.sort_by(pipe => not route.has(pipe))
   for pipe in quoted[min(count, quoted.size)..] { home.pipes[pipe].quote = none }
   home
-}
-
-fn quoted_in(home: House) -> List<Size> {
-  claim has_no_repeats(result)
-
-  all = List.filled_by(home.pipes.size, at => Size(at))
-  prove has_no_repeats(all)
-  all.filter(at => home.pipes[at].quote is not none)
 }
 
 // Checks rules 4, 5 and 7. Returns whether the plan's figures came from the quick solver.
@@ -70,8 +62,8 @@ fn rivals_of(chosen: [Size], quoted: [Size]) -> List<List<Size>> {
   kept + kept.flat_map(set => unused.map(added => set + [added]))
 }
 
-fn cents_for(home: House, pipes: [Size]) -> Int {
-  pipes.sum(pipe => home.pipes[pipe].quote?.cost.units else panic("it has a quote"))
+fn cents_for(home: House, parts: [Size]) -> Int {
+  parts.sum(part => home.price_of(part)?.units else panic("it has a quote"))
 }
 
 fn is_harmless(today: Outcome, after: Outcome) -> Bool {
@@ -87,8 +79,8 @@ pub fn check_guesses(home: House, seed: Int) {
   today = outcome_after(home, [], 100) else return
   var rng = random.new(seed), guesser = Guesser.new(home, today), guesses = List<Guess>()
   for _ in 0..8 {
-    picks = home.pipes.map(_ => rng.chance(0.4))
-    guesses.push(Guess.new(home, quoted_in(home).filter(pipe => picks[pipe])))
+    picks = home.pipes.map(_ => rng.chance(0.4)) + [guesses.size % 2 == 0]
+    guesses.push(Guess.new(home, quoted_in(home).filter(part => picks[part])))
   }
 
   outcomes = parallel.map(guesses, guess => quick_outcome_after(home, today, guess.parts, 100))
