@@ -3,6 +3,7 @@ import server/scenarios { CommandResult, run_command }
 import ./samples { attic_shower_text, bare_house_text, old_house_text }
 
 const example_report: [u8] = embed "../examples/old-house.report.txt"
+const mixer_report: [u8] = embed "../examples/old-house.mixer.report.txt"
 const houses = embed "../test/houses/"
 
 fn with_tool(scene: fn()) {
@@ -220,5 +221,46 @@ test "a thermostatic shower holds its temperature, and runs dry without scalding
   with_tool(() => {
     expect_report("thermostatic-dry", "--budget 800")
     expect_report("thermostatic-running", "--running toilet --running dishwasher")
+  })
+}
+
+fn old_house_with(shower_settings: Str) -> Text {
+  old_house_text().replace("temperature=38", "temperature=38 {shower_settings}")
+}
+
+test "a quoted mixer is ranked, and recommended with the pipes that suit it" with scenarios {
+  with_tool(() => {
+    expect run_command("--budget 1500", input: old_house_with("new_valve=25 cost=500"))
+      == CommandResult { stdout: mixer_report.utf8_lossy() }
+    expect_report("pipe-named-mixer", "--budget 1400")
+    expect_report("mixer-too-weak", "--budget 1000")
+  })
+}
+
+test "half a quote for a mixer is refused" with scenarios {
+  half = from_houses("thermostatic-dry.txt").replace("thermostatic", "thermostatic cost=500")
+  with_tool(() => {
+    expect run_command("", input: half) == refusal("line 6: this shower needs new_valve=")
+  })
+}
+
+test "a mixer's quote doesn't change today's flows, or sell to a steady shower" with scenarios {
+  steady = from_houses("just-steady.txt").replace("\nshower ", "\nshower new_valve=25 cost=5 ")
+  with_tool(() => {
+    expect run_command("--running toilet", input: old_house_with("new_valve=9 cost=500"))
+      == run_command("house --running toilet")
+    expect steady.contains("new_valve")
+    expect run_command("--budget 4000", input: steady).stdout
+      == from_houses("just-steady.report.txt")
+  })
+}
+
+test "a mixer may be the only quote, and may cost just the budget" with scenarios {
+  only = "{bare_house_text} new_valve=25 cost=500\nfixture toilet cold=cold height=4 flow=8"
+  with_tool(() => {
+    expect run_command("--budget 500", input: only).stdout
+      .contains("\nWithin 500.00, replace the mixer. That costs 500.00,")
+    expect run_command("--budget 499.99", input: only).stdout
+      .ends_with("\nNothing that helps was found within 499.99.\n")
   })
 }

@@ -1,4 +1,4 @@
-// What replacing pipes would do for the shower, and which single pipes are the best value.
+// What replacing parts would do for the shower, and which single parts are the best value.
 import parallel
 import ./house { House, Money, Price }
 import ./network { has_each_once }
@@ -433,7 +433,7 @@ pub fn objection(today: Outcome, after: Outcome) -> Objection? {
   none
 }
 
-// One pipe, replaced by itself.
+// One part, replaced by itself.
 pub data Replacement { part: Size, cost: Price, outcome: Outcome? }
 
 // The gain for each 100 that's spent.
@@ -441,8 +441,19 @@ pub fn value_for_money(today: Outcome, after: Outcome, cost: Price) -> F64 {
   gain(today, after) * 10_000.0 / F64(cost.units)
 }
 
-// Whether there's one row for each pipe that has a quote, at that price, and no other row.
+// Whether there's one row for each part that has a quote, at that price, and no other row.
 pub spec fn has_each_quote_once(home: House, rows: [Replacement]) -> Bool {
+  rows.all_distinct(row => row.part)
+    and (every row in rows { quoted_for(home, row.part) == row.cost })
+    and every part in 0..=home.pipes.size {
+      if quoted_for(home, part) is not none {
+        any row in rows { row.part == part }
+      }
+    }
+}
+
+// The same, for just the pipes.
+spec fn has_each_pipe_once(home: House, rows: [Replacement]) -> Bool {
   rows.all_distinct(row => row.part)
     and (every row in rows { home.pipes.get(row.part)?.quote?.cost == row.cost })
     and every position, pipe in home.pipes {
@@ -456,15 +467,26 @@ pub spec fn has_each_quote_once(home: House, rows: [Replacement]) -> Bool {
 pub fn rank(home: House, today: Outcome, max_passes: Passes) -> List<Replacement> {
   claim has_each_quote_once(home, result)
 
-  // A row's figures are those of its own pipe, and rounding doesn't pass harm off as help.
+  // A row's figures are those of its own part, and rounding doesn't pass harm off as help.
   claim every row in result {
-    any found in totals_of_each_pipe(home, today, max_passes) {
-      is_solved_in_full(row.outcome, home, [row.part], found, max_passes)
-        and is_confirmed(row.outcome, home, today, [row.part], found, max_passes)
+    if row.part == home.mixer_part() {
+      identical(row.outcome, outcome_after(home, [row.part], max_passes))
+    } else {
+      any found in totals_of_each_pipe(home, today, max_passes) {
+        is_solved_in_full(row.outcome, home, [row.part], found, max_passes)
+          and is_confirmed(row.outcome, home, today, [row.part], found, max_passes)
+      }
     }
   }
 
-  var ranking = each_by_itself(home, today, max_passes)
+  // The pipes are solved apart from the mixer, so that its quote changes nothing in their rows.
+  var ranking = each_pipe_by_itself(home, today, max_passes)
+  if home.shower.quote is some(quote) {
+    mixer = home.mixer_part()
+    outcome = outcome_after(home, [mixer], max_passes)
+    ranking.push(Replacement { part: mixer, cost: quote.cost, outcome })
+  }
+
   ranking.sort_by(each => {
     after = each.outcome else return (2, 0.0, each.part)
     (Int(objection(today, after) is not none), -value_for_money(today, after, each.cost), each.part)
@@ -473,8 +495,8 @@ pub fn rank(home: House, today: Outcome, max_passes: Passes) -> List<Replacement
   ranking
 }
 
-fn each_by_itself(home: House, today: Outcome, max_passes: Passes) -> List<Replacement> {
-  claim has_each_quote_once(home, result)
+fn each_pipe_by_itself(home: House, today: Outcome, max_passes: Passes) -> List<Replacement> {
+  claim has_each_pipe_once(home, result)
   claim result.size == totals_of_each_pipe(home, today, max_passes).size
     and every at, row in result {
       is_solved_in_full(
@@ -511,7 +533,7 @@ fn totals_of_each_pipe(home: House, today: Outcome, max_passes: Passes) -> List<
 
 // The pipes that are off the shower's route come first, since they solve best together.
 fn unsolved_rows(home: House) -> List<Replacement> {
-  claim has_each_quote_once(home, result)
+  claim has_each_pipe_once(home, result)
 
   var rows = List<Replacement>()
   for position, pipe in home.pipes {

@@ -241,3 +241,23 @@ test "the weakest spray and the dry spells after the work are the plain solver's
   expect (F64(weakest.units) / 10.0).is_near(plain.weakest, 0.06)
   expect total.dry_chance.is_near(plain.dry_chance, 1.0e-12)
 }
+
+test "the mixer comes after a pipe that ties with it" {
+  var home = thermostatic(bare_house_with("""
+    pipe capped from=hot length=1 bore=10 material=lead new_bore=20 cost=900
+    fixture toilet cold=cold height=3 flow=6
+    """))
+  home.shower.quote = house.MixerQuote { valve_flow: 25.0, cost: 100 }
+  ranking = rank(home, today_in(home), 100)
+  expect ranking.map(row => row.part) == [3, home.mixer_part()]
+  expect ranking.all(row => row.outcome?.swing == today_in(home).swing)
+}
+
+test "a mixer's quote changes no bit of the pipes' rows" {
+  set_time_limit(120s)
+  var home = large_house(min_fixtures_for_quick)
+  (today, mixer) = (today_in(home), home.mixer_part())
+  pipes_alone = rank(home, today, 100)
+  home.shower.quote = house.MixerQuote { valve_flow: 25.0, cost: 500 }
+  expect rank(home, today, 100).filter(row => row.part != mixer) == pipes_alone
+}

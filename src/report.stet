@@ -99,12 +99,13 @@ fn share_of_time(is_possible: Bool, chance: F64) -> Text {
 }
 
 pub fn ranking(home: House, today: Outcome, ranked: [Replacement]) -> Text {
+  heading = if home.shower.quote is none { "Replacing one pipe" } else { "Replacing one part" }
   var rows: List<List<Text>> = [
-    ["Replacing one pipe", "cost", "steadier", "per 100", "L/min", "hottest", "scalds"],
+    [heading, "cost", "steadier", "per 100", "L/min", "hottest", "scalds"],
   ]
 
   for each in ranked {
-    var cells = row("  {home.pipes[each.part].name}", ["{each.cost}"])
+    var cells = row("  {name_of(home, each.part)}", ["{each.cost}"])
     if each.outcome is some(after) {
       cells.extend([
         "{signless_zero(replacement.gain(today, after), 1)}%",
@@ -124,7 +125,7 @@ pub fn ranking(home: House, today: Outcome, ranked: [Replacement]) -> Text {
   unicode.format_table(rows, [:left, :right, :right, :right, :right, :right, :right])
 }
 
-// `before` and `after` are the house's tallies without and with the chosen pipes replaced.
+// `before` and `after` are the house's tallies without and with the chosen parts replaced.
 pub fn recommendation(
   home: House,
   today: Outcome,
@@ -133,7 +134,7 @@ pub fn recommendation(
   before: Tally,
   after: Tally?,
 ) -> Text {
-  names = chosen.parts.map(pipe => home.pipes[pipe].name).join(", ")
+  names = chosen.parts.map(part => name_of(home, part)).join(", ")
   steadier = replacement.gain(today, chosen.outcome).to_fixed(1)
   rows: List<List<Text>> = [
     ["", "swing", "L/min", "hottest", "scalds", "weakest", "dry"],
@@ -143,6 +144,11 @@ pub fn recommendation(
 
   "Within {budget}, replace {names}. That costs {chosen.cost}, and is {steadier}% steadier.\n"
     + unicode.format_table(rows, [:left, :right, :right, :right, :right, :right, :right])
+}
+
+// A pipe's name has no spaces, so none can be mistaken for the mixer.
+fn name_of(home: House, part: Size) -> Text {
+  if part == home.mixer_part() { "the mixer" } else { home.pipes[part].name }
 }
 
 fn outcome_cells(outcome: Outcome) -> List<Text> {
