@@ -42,7 +42,15 @@ pub fn Guess.new(home: House, take parts: PartSet) -> Guess {
   proved require has_no_repeats(parts)
   claim result.parts == old parts
 
-  floor = Outcome { flow: 0, hottest: 0, scald_chance: 0.0, can_scald: false, swing: 0.0 }
+  floor = Outcome {
+    flow: 0,
+    hottest: 0,
+    scald_chance: 0.0,
+    can_scald: false,
+    swing: 0.0,
+    has_new_mixer: parts.has(home.mixer_part()),
+  }
+
   Guess { cost: cost_of(home, parts), parts, floor, depth: 0, is_ruled_out: false }
 }
 
@@ -68,6 +76,7 @@ pub fn Guess.seems_helpful(self, today: Outcome) -> Bool {
 pub fn Guess.is_hopeful(self, real: Outcome) -> Bool {
   @floor.swing.is_finite()
     and @floor.swing <= real.swing
+    and @floor.has_new_mixer == real.has_new_mixer
     and (@depth == 0
       or (@floor.flow >= real.flow
         and @floor.hottest <= real.hottest

@@ -237,6 +237,14 @@ test "a quoted mixer is ranked, and recommended with the pipes that suit it" wit
   })
 }
 
+test "a mixer that ends scalds may cost a little flow, and run dry a little more" with scenarios {
+  with_tool(() => {
+    expect run_command("--budget 500", input: old_house_with("new_valve=16 cost=500"))
+      == CommandResult { stdout: from_houses("narrow-mixer.report.txt") }
+    expect_report("mixer-runs-dry", "--budget 480")
+  })
+}
+
 test "half a quote for a mixer is refused" with scenarios {
   half = from_houses("thermostatic-dry.txt").replace("thermostatic", "thermostatic cost=500")
   with_tool(() => {

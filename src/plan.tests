@@ -1,6 +1,6 @@
 import random
 import /test/drawn
-import /test/random_houses { Style, random_house }
+import /test/random_houses { Style, random_house, random_house_with_mixer_quote, thermostatic }
 import /test/rivals
 import ./replacement { gain, rank }
 import ./samples { large_house, old_house, three_baths, two_baths }
@@ -130,6 +130,13 @@ test "so it is when the guesses leave a lot out" (seed: u32, busier: u8) {
   expect_what_every_set_gives(home, 6, edit rng)
 }
 
+test "and when one of the quotes is for a mixer" (seed: u32, is_fitted: Bool) {
+  set_time_limit(120s)
+  var rng = random.new(seed), home = with_fixtures(drawn.house_with(seed, 2, 16), 5, seed)
+  if is_fitted { home = thermostatic(home) }
+  expect_what_every_set_gives(drawn.with_mixer_quote(home, seed), 9 - rng.below(3), edit rng)
+}
+
 test "with more, no pipe added, dropped or swapped gains a whole point" (seed: u32) {
   set_time_limit(120s)
   var rng = random.new(seed)
@@ -208,6 +215,11 @@ fn expect_hopeful_search(home: House, budget: Budget) {
 test "no set is better than the guess that the search made at it" (seed: u32, style: Style) {
   set_time_limit(120s)
   expect_hopeful_search(random_house(seed, style, 7), 1200)
+}
+
+test "nor is one with a new mixer" (seed: u32, style: Style) {
+  set_time_limit(120s)
+  expect_hopeful_search(random_house_with_mixer_quote(seed, style, 7), 1200)
 }
 
 test "so it is when the quick solver judges the replacements" {

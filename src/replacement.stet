@@ -35,7 +35,8 @@ const safe_noises = 200.0
 const safe_degrees = 0.3
 
 // How a shower behaves over all combinations. `flow` is what it gives by itself, and `noise` is
-// about how far rounding can move its swing.
+// about how far rounding can move its swing. `has_new_mixer` means that it comes from work that
+// includes the mixer.
 pub data Outcome {
   flow: Tenths,
   hottest: Tenths,
@@ -44,6 +45,7 @@ pub data Outcome {
   dry_chance: F64 = 0.0,
   swing: F64,
   noise: F64 = 0.0,
+  has_new_mixer: Bool = false,
 }
 
 // Returns none unless every combination has settled, since the worst could be among the rest.
@@ -72,7 +74,8 @@ pub fn outcome_after(home: House, replaced: [Size], max_passes: Passes) -> Outco
   }
 
   study = try Survey.new(renewed(home, replaced), max_passes)
-  Outcome.of(study, study.tally_all())
+  outcome = try Outcome.of(study, study.tally_all())
+  Outcome { ..outcome, has_new_mixer: replaced.has(home.mixer_part()) }
 }
 
 // What the report on the house with these parts replaced would go by. The quick solver has no such
@@ -366,12 +369,15 @@ pub spec fn percent_steadier(today: Outcome, after: Outcome) -> F64 {
 }
 
 pub spec fn is_improvement(today: Outcome, after: Outcome) -> Bool {
+  ends_scalds = today.can_scald and after.has_new_mixer
   after.swing < today.swing
     and percent_steadier(today, after) >= 1.0
     and after.swing <= today.swing - 8.0 * today.noise
-    and after.flow >= today.flow
+    and (after.flow >= today.flow
+      or (ends_scalds and 10 * after.flow.units >= 9 * today.flow.units))
     and after.scald_chance <= today.scald_chance
-    and after.dry_chance <= today.dry_chance + 0.001
+    and (after.dry_chance <= today.dry_chance + 0.001
+      or (ends_scalds and after.dry_chance <= today.dry_chance + 0.001 + today.scald_chance))
     and (after.hottest <= today.hottest or not after.can_scald)
 }
 
@@ -424,13 +430,30 @@ pub table Objection | reason: Str {
 pub fn objection(today: Outcome, after: Outcome) -> Objection? {
   claim (result is none) == is_improvement(today, after)
 
-  if after.flow < today.flow { return :weaker }
+  if after.flow < today.flow and not is_flow_excused(today, after) { return :weaker }
   if after.can_scald and after.hottest > today.hottest { return :hotter }
   if not after.scald_chance <= today.scald_chance { return :more_often }
-  if not after.dry_chance <= today.dry_chance + negligible_dry_chance { return :drier }
+  if not after.dry_chance <= most_dry_chance(today, after) { return :drier }
   if not (after.swing < today.swing and gain(today, after) >= 1.0) { return :no_gain }
   if not after.swing <= today.swing - min_gain_in_noises * today.noise { return :too_slight }
   none
+}
+
+// Ending scalds is worth a little flow.
+fn has_allowances(today: Outcome, after: Outcome) -> Bool {
+  today.can_scald and after.has_new_mixer
+}
+
+fn is_flow_excused(today: Outcome, after: Outcome) -> Bool {
+  has_allowances(today, after) and 10 * after.flow.units >= 9 * today.flow.units
+}
+
+// The most of the time for which this work may leave the shower dry. A new mixer may cut the water
+// off for as long as it scalds today.
+pub fn most_dry_chance(today: Outcome, after: Outcome) -> F64 {
+  usual = today.dry_chance + negligible_dry_chance
+  with_scalds = usual + today.scald_chance
+  if has_allowances(today, after) and with_scalds > usual { with_scalds } else { usual }
 }
 
 // One part, replaced by itself.

@@ -20,6 +20,31 @@ test "a change has to steady the shower, and harm it in no way" {
   expect objection(Outcome { ..before, noise: 0.2 }, better) == :too_slight
 }
 
+test "a new mixer may cost a tenth of the flow, and as much dry time as the scalds that it ends" {
+  today = Outcome { ..before, dry_chance: 0.02 }
+  fitted = Outcome {
+    ..better,
+    hottest: 38.0,
+    scald_chance: 0.0,
+    can_scald: false,
+    has_new_mixer: true,
+  }
+
+  expect objection(today, Outcome { ..fitted, flow: 6.3, dry_chance: 0.1209 }) is none
+  expect objection(today, Outcome { ..fitted, flow: 6.2 }) == :weaker
+  expect objection(today, Outcome { ..fitted, dry_chance: 0.1211 }) == :drier
+  expect objection(today, Outcome { ..fitted, swing: 3.97 }) == :no_gain
+}
+
+test "pipes get neither allowance, and nor does a mixer for a shower that can't scald" {
+  safe = Outcome { ..before, hottest: 38.0, scald_chance: 0.0, can_scald: false }
+  (today, has_new_mixer) = each((before, false), (safe, true))
+  after = Outcome { ..safe, swing: 3.0, has_new_mixer }
+  expect objection(today, after) is none
+  expect objection(today, Outcome { ..after, flow: 6.9 }) == :weaker
+  expect objection(today, Outcome { ..after, dry_chance: 0.0011 }) == :drier
+}
+
 test "a little more warmth is allowed if it never scalds" {
   mild = Outcome { ..before, hottest: 39.0, scald_chance: 0.0, can_scald: false }
   expect objection(mild, Outcome { ..mild, hottest: 39.5, swing: 2.0 }) is none
@@ -42,7 +67,8 @@ test "so is replacing the mixer, whichever kind it was" {
     "bore=9  material=rusty",
     "bore=20 material=copper",
   )
-  expect outcome_after(quoted, [quoted.mixer_part(), 3], 100) == today_in(house_file.parse(rebuilt))
+  expect outcome_after(quoted, [quoted.mixer_part(), 3], 100)
+    == Outcome { ..today_in(house_file.parse(rebuilt)), has_new_mixer: true }
   expect cost_of(quoted, [quoted.mixer_part(), 3]) == 1280
 }
 

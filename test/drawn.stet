@@ -1,6 +1,6 @@
 // Draws ordinary old houses with several bathrooms, and a quote for nearly every pipe.
 import random
-import /src/house { House }
+import /src/house { House, MixerQuote, Money, Price }
 import /src/house_file
 import /src/mixer
 
@@ -20,6 +20,14 @@ pub fn house_with(seed: Int, bathrooms: Int, quotes: Int) -> House {
     has_water = mixer.adjust(home) is not none
     if has_water and home.pipes.count(pipe => pipe.quote is not none) == quotes { return home }
   }
+}
+
+// The new mixer's valves may be narrow enough to weaken the shower.
+pub fn with_mixer_quote(take home: House, seed: Int) -> House {
+  var rng = random.new(seed)
+  cost = Price.of(Money.units(500 * rng.between(60, 240))) else panic("that's in range")
+  home.shower.quote = MixerQuote { valve_flow: F64(rng.between(8, 30)), cost }
+  home
 }
 
 fn Draft.add_house(edit self, bathrooms: Int) {

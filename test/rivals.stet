@@ -67,10 +67,16 @@ fn cents_for(home: House, parts: [Size]) -> Int {
 }
 
 fn is_harmless(today: Outcome, after: Outcome) -> Bool {
+  (tenths, spare) = if today.can_scald and after.has_new_mixer {
+    (9, today.scald_chance)
+  } else {
+    (10, 0.0)
+  }
+
   after.swing <= today.swing
-    and after.flow >= today.flow
+    and 10 * after.flow.units >= tenths * today.flow.units
     and after.scald_chance <= today.scald_chance
-    and after.dry_chance <= today.dry_chance + 0.001
+    and after.dry_chance <= today.dry_chance + 0.001 + spare
     and (after.hottest <= today.hottest or not after.can_scald)
 }
 
