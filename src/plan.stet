@@ -7,7 +7,7 @@ import ./guess { Guess, Guesser, hides_nothing }
 import ./house { Budget, House, Money }
 import ./replacement {
   Outcome, Replacement, bill, cost_of, has_each_quote_once, is_allowed_for, is_improvement,
-  is_point_ahead, is_solved_in_full, objection, outcome_after, quick_totals_for,
+  is_point_ahead, is_point_steadier, is_solved_in_full, objection, outcome_after, quick_totals_for,
   quick_outcome_after,
 }
 import ./scout
@@ -69,7 +69,7 @@ pub fn best_within(
   // So long as no set is really better than the guess that was made at it, no rival that's
   // affordable and harmless is a whole point steadier.
   claim if are_hopeful(
-    search(home, today, ranked, budget, max_passes).guesses,
+    search_all(home, today, ranked, budget, max_passes).guesses,
     home,
     today,
     max_passes,
@@ -82,7 +82,53 @@ pub fn best_within(
     }
   }
 
-  search(home, today, ranked, budget, max_passes).plan
+  // A quote for a mixer never leaves the plan a whole point behind the one for the pipes alone.
+  claim if home.shower.quote is not none {
+    not is_point_ahead(
+      today,
+      best_of_pipes(home, today, ranked, budget, max_passes).outcome,
+      result.outcome,
+    )
+  }
+
+  search_all(home, today, ranked, budget, max_passes).plan
+}
+
+// A mixer's quote changes where the search looks, so it could miss what it finds without one. So
+// that plan is found first, and is then listed with the rest.
+fn search_all(
+  home: House,
+  today: Outcome,
+  ranked: [Replacement],
+  budget: Budget,
+  max_passes: Passes,
+) -> Search {
+  proved require has_each_quote_once(home, ranked)
+  proved require not today.has_negligible_swing()
+
+  if home.shower.quote is none { return search(home, today, ranked, budget, max_passes, []) }
+  without = best_of_pipes(home, today, ranked, budget, max_passes)
+  var found = search(home, today, ranked, budget, max_passes, [without.parts])
+
+  // Only a guess that's worse than the truth could have kept it from being chosen.
+  if is_point_steadier(today, without.outcome, found.plan.outcome) { found.plan = without }
+  found
+}
+
+// The plan that this house would get if it had no quote for a mixer.
+fn best_of_pipes(
+  home: House,
+  today: Outcome,
+  ranked: [Replacement],
+  budget: Budget,
+  max_passes: Passes,
+) -> Plan {
+  proved require has_each_quote_once(home, ranked)
+  proved require not today.has_negligible_swing()
+  claim is_sound(home, today, result, budget, max_passes)
+
+  pipes = ranked.filter(each => each.part != home.mixer_part())
+  search(home, today, pipes, budget, max_passes, []).plan
 }
 
 // With up to ten quotes, every set is a rival. With more, those that are one part away are.
@@ -112,14 +158,17 @@ spec fn are_hopeful(guesses: [Guess], home: House, today: Outcome, max_passes: P
   }
 }
 
+// Looks among the sets of the ranked parts, and lists the `known` ones whatever else it finds.
 fn search(
   home: House,
   today: Outcome,
   ranked: [Replacement],
   budget: Budget,
   max_passes: Passes,
+  known: [PartSet],
 ) -> Search {
-  proved require has_each_quote_once(home, ranked)
+  proved require ranked.all_distinct(each => each.part)
+  proved require every parts in known { has_no_repeats(parts) }
   proved require not today.has_negligible_swing()
   claim is_sound(home, today, result.plan, budget, max_passes)
   claim every rival: PartSet {
@@ -127,6 +176,10 @@ fn search(
         and bill(home, rival) <= budget.units {
       lists(result.guesses, rival)
     }
+  }
+
+  claim every parts in known {
+    if bill(home, parts) <= budget.units { lists(result.guesses, parts) }
   }
 
   claim if are_hopeful(result.guesses, home, today, max_passes) {
@@ -159,7 +212,7 @@ fn search(
 
     // A plan stands once every set that's one part away from it has been listed too.
     listed = Set.of(shortlist.guesses.map(guess => guess.parts))
-    unlisted = sets.neighbors(quoted, best.parts).filter(parts => not listed.has(parts))
+    unlisted = (sets.neighbors(quoted, best.parts) + known).filter(parts => not listed.has(parts))
     fresh = affordable(home, unlisted, budget)
     if fresh.is_empty() {
       prove every guess in shortlist.guesses {

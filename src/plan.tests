@@ -206,7 +206,7 @@ test "finds pipes that only help together" {
 fn expect_hopeful_search(home: House, budget: Budget) {
   today = outcome_after(home, [], 100) else return
   if today.has_negligible_swing() { return }
-  for guess in search(home, today, rank(home, today, 100), budget, 100).guesses {
+  for guess in search_all(home, today, rank(home, today, 100), budget, 100).guesses {
     real = quick_outcome_after(home, today, guess.parts, 100) else continue
     expect guess.is_hopeful(real)
   }
@@ -255,4 +255,43 @@ test "a house whose taps run half of the time gets the best set" {
   home.fixtures = rng.sample(home.fixtures, 12)
   for edit fixture in home.fixtures { fixture.busy = 0.5 }
   expect gain(today_in(home), plan_for(home, 1500).outcome) > 43.7
+}
+
+fn expect_no_loss_from_quote(home: House, seed: Int, budget: Budget) {
+  (today, quoted) = (today_in(home), drawn.with_mixer_quote(home, seed))
+  if today.has_negligible_swing() { return }
+  without = plan_for(home, budget)
+  expect best_of_pipes(quoted, today, rank(quoted, today, 100), budget, 100) == without
+  expect gain(today, plan_for(quoted, budget).outcome) > gain(today, without.outcome) - 1.0
+}
+
+test "a quote for a mixer never costs the plan a whole point" (seed: u32) {
+  set_time_limit(120s)
+  var rng = random.new(seed), home = with_fixtures(drawn.house_with(seed, 3, 20), 4, seed)
+  home = rivals.with_quotes(home, each(10, rng.between(1, 20)), edit rng)
+  expect_no_loss_from_quote(home, seed, budget_of(rng.between(300, 2500)))
+}
+
+// One search of all the parts falls 6.7 points short of the pipes' own plan here.
+test "not even where it leads the search astray" {
+  set_time_limit(120s)
+  var home = with_fixtures(drawn.house_with(6, 3, 24), 10, 6)
+  for edit fixture in home.fixtures { fixture.busy = 0.4 }
+  expect_no_loss_from_quote(home, 6, 2750)
+}
+
+test "a large house's plan with a new mixer has the figures of the house with that work done" {
+  set_time_limit(120s)
+  var rng = random.new(1), home = rivals.with_quotes(large_house(14), 4, edit rng)
+  home.shower.quote = house.MixerQuote { valve_flow: 16.0, cost: 500 }
+  chosen = plan_for(home, 1500)
+  expect chosen.parts.size > 1 and chosen.parts.has(home.mixer_part())
+
+  var rebuilt = thermostatic(home)
+  (rebuilt.shower.valve_flow, rebuilt.shower.quote) = (16.0, none)
+  for position, edit pipe in rebuilt.pipes {
+    if chosen.parts.has(position) { pipe = pipe.renewed() }
+  }
+
+  expect chosen.outcome == Outcome { ..today_in(rebuilt), has_new_mixer: true }
 }
