@@ -58,6 +58,14 @@ pub fn best_within(
       max_passes,
     )
 
+  // Only work that includes the mixer gets its allowances, and its figures are the first solver's
+  // for the house with that work done.
+  claim result.parts.is_empty()
+    or result.outcome.has_new_mixer == result.parts.has(home.mixer_part())
+  claim if result.parts.has(home.mixer_part()) {
+    identical(outcome_after(home, result.parts, max_passes), result.outcome)
+  }
+
   // So long as the allowance for rounding holds, the first solver finds no harm in the plan either.
   claim if not result.parts.is_empty()
       and outcome_after(home, result.parts, max_passes) is some(first) {
@@ -105,10 +113,33 @@ fn search_all(
 ) -> Search {
   proved require has_each_quote_once(home, ranked)
   proved require not today.has_negligible_swing()
+  claim is_sound(home, today, result.plan, budget, max_passes)
+  claim if are_hopeful(result.guesses, home, today, max_passes) {
+    every rival: PartSet {
+      if is_rival(rival, result.plan.parts, ranked.map(each => each.part))
+          and bill(home, rival) <= budget.units {
+        not beats(rival, result.plan.outcome, home, today, max_passes)
+      }
+    }
+  }
+
+  claim if home.shower.quote is not none {
+    not is_point_ahead(
+      today,
+      best_of_pipes(home, today, ranked, budget, max_passes).outcome,
+      result.plan.outcome,
+    )
+  }
 
   if home.shower.quote is none { return search(home, today, ranked, budget, max_passes, []) }
   without = best_of_pipes(home, today, ranked, budget, max_passes)
   var found = search(home, today, ranked, budget, max_passes, [without.parts])
+
+  prove if are_hopeful(found.guesses, home, today, max_passes) {
+    not beats(without.parts, found.plan.outcome, home, today, max_passes)
+  }
+
+  proof replacement.doing_nothing_is_not_ahead(today, found.plan.outcome)
 
   // Only a guess that's worse than the truth could have kept it from being chosen.
   if is_point_steadier(today, without.outcome, found.plan.outcome) { found.plan = without }
@@ -211,28 +242,47 @@ fn search(
     best = decide(edit shortlist, edit guesser, home, budget, max_passes)
 
     // A plan stands once every set that's one part away from it has been listed too.
-    listed = Set.of(shortlist.guesses.map(guess => guess.parts))
-    unlisted = (sets.neighbors(quoted, best.parts) + known).filter(parts => not listed.has(parts))
-    fresh = affordable(home, unlisted, budget)
+    wanted = sets.neighbors(quoted, best.parts) + known
+    fresh = unlisted_among(wanted, shortlist.guesses, home, budget)
     if fresh.is_empty() {
       prove every guess in shortlist.guesses {
-        if quick_outcome_after(home, today, guess.parts, max_passes) is some(real)
-            and guess.is_hopeful(real)
-            and is_improvement(today, real) {
-          guess.seems_helpful(today)
-            and (is_point_ahead(today, guess.floor, best.outcome)
-              or not is_point_ahead(today, real, best.outcome))
+        if are_hopeful(shortlist.guesses, home, today, max_passes)
+            and bill(home, guess.parts) <= budget.units {
+          not beats(guess.parts, best.outcome, home, today, max_passes)
         }
       } by {
-        if quick_outcome_after(home, today, guess.parts, max_passes) is some(real)
-            and guess.is_hopeful(real)
-            and is_improvement(today, real) {
-          hides_nothing(guess, real, today, best.outcome)
+        if are_hopeful(shortlist.guesses, home, today, max_passes)
+            and bill(home, guess.parts) <= budget.units {
+          no_winner_is_ruled_out(shortlist, guess, best.outcome, home, budget, max_passes)
         }
       }
 
       return Search { plan: best, guesses: shortlist.guesses }
     }
+  }
+}
+
+// A set that the shortlist passes over isn't really a point ahead, so long as its guess is hopeful.
+proof fn no_winner_is_ruled_out(
+  shortlist: Shortlist,
+  guess: Guess,
+  best: Outcome,
+  home: House,
+  budget: Budget,
+  max_passes: Passes,
+) {
+  require not shortlist.today.has_negligible_swing(), shortlist.rules_out(guess, best)
+  require is_faithful(shortlist.solved, home, shortlist.today, budget, max_passes)
+  require bill(home, guess.parts) <= budget.units
+  require if quick_outcome_after(home, shortlist.today, guess.parts, max_passes) is some(real) {
+    guess.is_hopeful(real)
+  }
+
+  claim not beats(guess.parts, best, home, shortlist.today, max_passes)
+
+  if quick_outcome_after(home, shortlist.today, guess.parts, max_passes) is some(real)
+      and is_improvement(shortlist.today, real) {
+    hides_nothing(guess, real, shortlist.today, best)
   }
 }
 
@@ -282,8 +332,40 @@ spec fn is_faithful(
   max_passes: Passes,
 ) -> Bool {
   every parts, attempt in solved {
-    has_no_repeats(parts) and identical(attempt, appraise(home, today, parts, budget, max_passes))
+    has_no_repeats(parts)
+      and identical(attempt, appraise(home, today, parts, budget, max_passes))
+      and is_fair(attempt, parts, home, today, budget, max_passes)
   }
+}
+
+// Whether there's a plan for this set, if it's affordable, helps and does no harm.
+spec fn is_fair(
+  attempt: Plan?,
+  parts: PartSet,
+  home: House,
+  today: Outcome,
+  budget: Budget,
+  max_passes: Passes,
+) -> Bool {
+  if not parts.is_empty() and bill(home, parts) <= budget.units {
+    if quick_outcome_after(home, today, parts, max_passes) is some(after)
+        and is_improvement(today, after) {
+      attempt is some(plan) and identical(plan.outcome, after)
+    }
+  }
+}
+
+// A new guess at each of these sets that's affordable, and has none yet.
+fn unlisted_among(wanted: [PartSet], guesses: [Guess], home: House, budget: Budget) -> List<Guess> {
+  proved require every parts in wanted { has_no_repeats(parts) }
+  claim if result.is_empty() {
+    every parts in wanted {
+      if bill(home, parts) <= budget.units { lists(guesses, parts) }
+    }
+  }
+
+  listed = Set.of(guesses.map(guess => guess.parts))
+  affordable(home, wanted.filter(parts => not listed.has(parts)), budget)
 }
 
 fn affordable(home: House, all: [PartSet], budget: Budget) -> List<Guess> {
@@ -326,12 +408,7 @@ fn appraise(
   }
 
   // Nothing is passed over for any other reason.
-  claim if not parts.is_empty() and bill(home, parts) <= budget.units {
-    if quick_outcome_after(home, today, parts, max_passes) is some(after)
-        and is_improvement(today, after) {
-      result is some(plan) and identical(plan.outcome, after)
-    }
-  }
+  claim is_fair(result, parts, home, today, budget, max_passes)
 
   cost = cost_of(home, parts)
   if parts.is_empty() or cost > budget { return none }

@@ -1,6 +1,6 @@
 // What replacing parts would do for the shower, and which single parts are the best value.
 import parallel
-import ./house { House, Money, Price }
+import ./house { House, Money, Price, Shower }
 import ./network { has_each_once }
 import ./quick_survey { Totals, are_for_each }
 import ./solver { Passes }
@@ -73,6 +73,8 @@ pub fn outcome_after(home: House, replaced: [Size], max_passes: Passes) -> Outco
     }
   }
 
+  claim if result is some(after) { after.has_new_mixer == replaced.has(home.pipes.size) }
+
   study = try Survey.new(renewed(home, replaced), max_passes)
   outcome = try Outcome.of(study, study.tally_all())
   Outcome { ..outcome, has_new_mixer: replaced.has(home.mixer_part()) }
@@ -116,6 +118,10 @@ pub fn quick_outcome_after(
       quick_totals_for(home, today, replaced, max_passes, need),
       max_passes,
     )
+  }
+
+  claim if replaced.has(home.mixer_part()) {
+    identical(result, outcome_after(home, replaced, max_passes))
   }
 
   quick_outcomes_after(home, today, [replaced], max_passes, need)[0]
@@ -325,6 +331,17 @@ fn round_alike(one: F64, other: F64, places: Int) -> Bool {
 pub fn renewed(home: House, replaced: [Size]) -> House {
   claim identical(result.fixtures, home.fixtures)
 
+  // Work that includes the mixer leaves a thermostatic one of the quoted rating.
+  claim if replaced.has(home.pipes.size) {
+    home.shower.quote is some(quote) and identical(result.shower, Shower {
+      ..home.shower,
+      mixer: :thermostatic,
+      valve_flow: quote.valve_flow,
+    })
+  } else {
+    identical(result.shower, home.shower)
+  }
+
   var after = copy home
   for part in replaced {
     if part == home.mixer_part() {
@@ -397,6 +414,13 @@ pub proof fn less_swing_gains_more(today: Outcome, one: Outcome, other: Outcome)
   prove other.swing.is_finite()
   prove one.swing / today.swing <= other.swing / today.swing
   prove 1.0 - one.swing / today.swing >= 1.0 - other.swing / today.swing
+}
+
+pub proof fn doing_nothing_is_not_ahead(today: Outcome, after: Outcome) {
+  require identical(after, today) or is_improvement(today, after)
+  claim not is_point_ahead(today, today, after)
+
+  prove not today.swing / today.swing < 1.0
 }
 
 // The first test only matters for a gain that's infinite.
@@ -500,6 +524,10 @@ pub fn rank(home: House, today: Outcome, max_passes: Passes) -> List<Replacement
           and is_confirmed(row.outcome, home, today, [row.part], found, max_passes)
       }
     }
+  }
+
+  claim every row in result {
+    if row.outcome is some(after) { after.has_new_mixer == (row.part == home.mixer_part()) }
   }
 
   // The pipes are solved apart from the mixer, so that its quote changes nothing in their rows.

@@ -38,6 +38,8 @@ pub inline fn Comfort.dry_swing(self) -> F64 {
 }
 
 pub inline fn Comfort.judge(self, cold_flow: F64, hot_flow: F64) -> Spray {
+  claim @is_held(result)
+
   flow = cold_flow + hot_flow
   if flow < trickle {
     return Spray { flow: to_tenths(flow), temperature: none, scalds: false, swing: @dry_swing() }
@@ -55,6 +57,13 @@ pub inline fn Comfort.judge(self, cold_flow: F64, hot_flow: F64) -> Spray {
     temperature: shown,
     scalds: F64(shown.units) >= 10.0 * @scald,
     swing: (temperature - @set).abs() + degrees_for_all_flow * (1.0 - flow / @full_flow).abs(),
+  }
+}
+
+// Whether this spray is dry or at the set temperature, if the mixer is thermostatic.
+pub spec fn Comfort.is_held(self, spray: Spray) -> Bool {
+  if @mixer is :thermostatic and spray.temperature is some(shown) {
+    @set >= 0.0 and (10.0 * @set + 0.5).to_int() == shown.units
   }
 }
 

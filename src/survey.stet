@@ -26,6 +26,7 @@ pub type Survey {
   max_passes: Passes,
 } where busy.size == home.fixtures.size and busy.size <= max_fixtures
   claim @network.is_well_formed()
+  claim @comfort.mixer == @home.shower.mixer and identical(@comfort.set, @home.shower.temperature)
 
 // Returns none if the shower is dry even by itself.
 pub fn Survey.new(home: House, max_passes: Passes) -> Survey? {
@@ -85,6 +86,7 @@ proof fn range_grows(counted: [Combination], start: Int, position: u32) {
 pub fn Survey.tally_all(self) -> Tally {
   claim has_each_once(result.counted, @home.fixtures.size)
   claim result.settled + result.unsettled == 1 << @home.fixtures.size
+  claim every spray in result.sprays { @comfort.is_held(spray) }
 
   count = @combination_count()
   part_size = max(count / max_parts, min_batches_per_part * lane_count)
@@ -96,6 +98,7 @@ pub fn Survey.tally_all(self) -> Tally {
   for at, part in parts {
     invariant total.settled + total.unsettled == min(at * part_size, count)
     invariant has_range(total.counted, 0, min(at * part_size, count))
+    invariant every spray in total.sprays { @comfort.is_held(spray) }
 
     total.merge(part)
   }
@@ -106,6 +109,7 @@ pub fn Survey.tally_all(self) -> Tally {
 fn Survey.tally_range(self, start: Int, end: Int) -> Tally {
   require start % lane_count == 0, 0 <= start <= end <= 1 << max_fixtures
   claim has_range(result.counted, start, end)
+  claim every spray in result.sprays { @comfort.is_held(spray) }
 
   // A lane gives no figures unless it has settled.
   claim before Tally.add_settled(_, case) {
@@ -129,6 +133,7 @@ fn Survey.tally_range(self, start: Int, end: Int) -> Tally {
     for lane in 0..min(lane_count, end - first) {
       invariant total.settled + total.unsettled == first - start + lane
       invariant has_range(total.counted, start, first + lane)
+      invariant every spray in total.sprays { @comfort.is_held(spray) }
 
       running = solver.combination(lane)
       prove running == combination_at(u32(first + lane))
@@ -146,7 +151,11 @@ fn Survey.tally_range(self, start: Int, end: Int) -> Tally {
 }
 
 // Returns none if the combination doesn't settle.
-pub fn Survey.spray_with(self, running: Combination) -> Spray? { @spray_in(@solve_one(running), 0) }
+pub fn Survey.spray_with(self, running: Combination) -> Spray? {
+  claim if result is some(spray) { @comfort.is_held(spray) }
+
+  @spray_in(@solve_one(running), 0)
+}
 
 // Returns none if the combination doesn't settle.
 pub fn Survey.flows_with(self, running: Combination) -> Flows? {
@@ -164,6 +173,7 @@ fn Survey.solve_one(self, running: Combination) -> Solver {
 
 inline fn Survey.spray_in(self, solver: Solver, lane: Int) -> Spray? {
   claim (result is not none) == solver.has_settled(lane)
+  claim if result is some(spray) { @comfort.is_held(spray) }
 
   if not solver.has_settled(lane) { return none }
   @comfort.judge(solver.flow(shower_cold, lane), solver.flow(shower_hot, lane))
