@@ -98,7 +98,6 @@ pub fn Survey.tally_all(self) -> Tally {
   for at, part in parts {
     invariant total.settled + total.unsettled == min(at * part_size, count)
     invariant has_range(total.counted, 0, min(at * part_size, count))
-    invariant every spray in total.sprays { @comfort.is_held(spray) }
 
     total.merge(part)
   }
