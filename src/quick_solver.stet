@@ -248,7 +248,14 @@ pub inline fn QuickSolver.flows(self, tap: Size) -> Row { @taps[tap].flow }
 pub inline fn QuickSolver.pass(edit self) -> Row {
   claim identical(@error, result)
 
-  (coupling, route) = (@sweep_inward(), @route())
+  // Each branch gets its own copy of the code, so ordinary mixers lose no time to thermostats.
+  if @thermostats is some(held) { @pass_with(held) } else { @pass_with(none) }
+}
+
+inline fn QuickSolver.pass_with(edit self, thermostats: Thermostats?) -> Row {
+  claim identical(@error, result)
+
+  (coupling, route) = (@sweep_inward(thermostats), @route())
   each_forward(route, index => {
     upstream = @drop_at(@wiring.upstream[index])
     edit junction = @junctions[index]
@@ -271,7 +278,7 @@ pub inline fn QuickSolver.pass(edit self) -> Row {
     var drop = @drop_at(@wiring.junction_of_tap[index])
     add(edit drop, coupling)
     var wanted = @taps[index].wanted_at(drop)
-    if @thermostats is some(held) {
+    if thermostats is some(held) {
       share = held.shares[index]
       for k in 0..lane_count {
         wanted[k] = if held.has(k) { share * coupling[k] } else { wanted[k] }
@@ -287,7 +294,7 @@ pub inline fn QuickSolver.pass(edit self) -> Row {
   })
 
   // A thermostat matches an error in one side's flow with its share of the other's.
-  if @thermostats is some(held) {
+  if thermostats is some(held) {
     factor = 1.0 / min(held.shares[shower_cold], held.shares[shower_hot])
     for k in 0..lane_count {
       error[k] *= if held.has(k) { factor } else { 1.0 }
@@ -303,7 +310,7 @@ inline fn QuickSolver.route(self) -> Slots { @wiring.used_by[31].junctions }
 
 // Works out each junction's load from the taps' present flows, and returns the shower's coupling,
 // which solver.stet explains.
-inline fn QuickSolver.sweep_inward(edit self) -> Row {
+inline fn QuickSolver.sweep_inward(edit self, thermostats: Thermostats?) -> Row {
   // In every lane, the water that enters a junction is the sum of what its taps and branches take.
   claim every index in 0..slot_count {
     if has_bit(@open.junctions | @route(), index) { @is_balanced(index) }
@@ -328,7 +335,7 @@ inline fn QuickSolver.sweep_inward(edit self) -> Row {
     spec from = index
   }
 
-  @sweep_route_inward()
+  @sweep_route_inward(thermostats)
 }
 
 // Adds up the open taps and the branches that a junction feeds, apart from the shower's valves.
@@ -377,7 +384,7 @@ inline fn QuickSolver.gather(edit self, index: Int, edit load: Load) {
 }
 
 // Folds the junctions that the shower's water passes, and returns its coupling.
-inline fn QuickSolver.sweep_route_inward(edit self) -> Row {
+inline fn QuickSolver.sweep_route_inward(edit self, thermostats: Thermostats?) -> Row {
   proved require @is_wired()
   proved require every at in 0..slot_count { not @is_aside(at) or @is_balanced(at) }
   claim every at in 0..slot_count {
@@ -390,8 +397,6 @@ inline fn QuickSolver.sweep_route_inward(edit self) -> Row {
   prove identical(@tap_flows(), (old self).tap_flows())
   var shower = copy cold
   shower.add(hot)
-  cold_by_coupling = @apply_thermostats(shower_cold, edit cold)
-  hot_by_coupling = @apply_thermostats(shower_hot, edit hot)
 
   route = @route()
   var left = route
@@ -406,18 +411,12 @@ inline fn QuickSolver.sweep_route_inward(edit self) -> Row {
 
     index = take_highest(edit left)
     spec before = self
-    var load = Load {}, by_coupling = zeros
-    if @wiring.junction_of_tap[shower_cold] == index {
-      load.add(cold)
-      add(edit by_coupling, cold_by_coupling)
-    }
-
-    if @wiring.junction_of_tap[shower_hot] == index {
-      load.add(hot)
-      add(edit by_coupling, hot_by_coupling)
-    }
-
+    var load = Load {}
+    if @wiring.junction_of_tap[shower_cold] == index { load.add(cold) }
+    if @wiring.junction_of_tap[shower_hot] == index { load.add(hot) }
     prove every k in 0..lane_count { identical(load.flow[k], @valves_at(index, k)) }
+    var by_coupling = copy load.by_drop
+    if thermostats is some(held) { @hold_valves(held, index, edit load, edit by_coupling) }
     each_forward(@wiring.fed_by[index].junctions & route, branch => {
       add(edit by_coupling, @junctions[branch].by_coupling)
     })
@@ -451,7 +450,7 @@ inline fn QuickSolver.sweep_route_inward(edit self) -> Row {
       / slope.mul_add(shower.by_drop[k], 1.0)
   }
 
-  if @thermostats is some(held) {
+  if thermostats is some(held) {
     by_cold = @most_flow(shower_cold, held.shares[shower_cold], shower.flow)
     by_hot = @most_flow(shower_hot, held.shares[shower_hot], shower.flow)
     for k in 0..lane_count {
@@ -463,22 +462,27 @@ inline fn QuickSolver.sweep_route_inward(edit self) -> Row {
   coupling
 }
 
-// Behind a thermostat, a valve takes its share of the shower's next flow, whatever the drop.
-// Returns how far the valve's flow falls as the coupling rises.
-inline fn QuickSolver.apply_thermostats(self, side: Size, edit valve: Load) -> Row {
-  claim identical(valve.flow, (old valve).flow)
+// Behind a thermostat, the valves at this junction take their shares of the shower's next flow,
+// whatever the drop.
+inline fn QuickSolver.hold_valves(
+  self,
+  held: Thermostats,
+  index: Int,
+  edit load: Load,
+  edit by_coupling: Row,
+) {
+  claim identical(load.flow, (old load).flow)
 
-  var by_coupling = copy valve.by_drop
-  if @thermostats is some(held) {
-    share = held.shares[side]
-    for k in 0..lane_count {
-      by_coupling[k] = if held.has(k) { -share } else { by_coupling[k] }
-      valve.demand[k] = if held.has(k) { 0.0 } else { valve.demand[k] }
-      valve.by_drop[k] = if held.has(k) { 0.0 } else { valve.by_drop[k] }
-    }
+  var share: F32 = 0.0
+  for side in [shower_cold, shower_hot] {
+    if @wiring.junction_of_tap[side] == index { share += held.shares[side] }
   }
 
-  by_coupling
+  for k in 0..lane_count {
+    by_coupling[k] = if held.has(k) { -share } else { by_coupling[k] }
+    load.demand[k] = if held.has(k) { 0.0 } else { load.demand[k] }
+    load.by_drop[k] = if held.has(k) { 0.0 } else { load.by_drop[k] }
+  }
 }
 
 // A thermostatic shower's next flow, if this side's valve is the one that's wide open.

@@ -83,16 +83,22 @@ pub simd fn Solver.solve(edit self, batch: Batch) {
   claim every k in 0..lane_count { @combination(k) == batch[k] & ~shower_bit }
 
   @open(batch)
+
+  // Each branch gets its own copy of the code, so an ordinary mixer loses no time to a thermostat.
+  if @network.thermostat is some(shares) { @settle(shares) } else { @settle(none) }
+}
+
+inline fn Solver.settle(edit self, thermostat: Shares?) {
   for pass in 0..@max_passes {
-    shower = @gather()
-    coupling = if @network.thermostat is some(shares) {
+    shower = @gather(thermostat)
+    coupling = if thermostat is some(shares) {
       @thermostatic_flow(shares, shower.flow)
     } else {
       back_pressure_of(@network.shower_head, shower)
     }
 
     @sweep_outward(coupling)
-    @update_taps(coupling, is_damped: pass >= patience)
+    @update_taps(thermostat, coupling, is_damped: pass >= patience)
 
     var any_moving: u32 = 0
     for k in 0..lane_count { any_moving |= @is_moving[k] }
@@ -140,12 +146,12 @@ inline fn Solver.open(edit self, batch: Batch) {
 fn is_shower(tap: Size) -> Bool { tap == shower_cold or tap == shower_hot }
 
 // Returns none unless this is one of a thermostatic mixer's taps.
-inline fn Solver.thermostat_share(self, tap: Size) -> F32? {
-  if is_shower(tap) and @network.thermostat is some(shares) { shares[tap] } else { none }
+inline fn share_of(thermostat: Shares?, tap: Size) -> F32? {
+  if is_shower(tap) and thermostat is some(shares) { shares[tap] } else { none }
 }
 
 // Works out each junction's load from the taps' present flows.
-inline fn Solver.gather(edit self) -> ShowerLoad {
+inline fn Solver.gather(edit self, thermostat: Shares?) -> ShowerLoad {
   // In every lane, the water that enters a junction is the sum of what its taps and branches take.
   claim every junction in 0..@loads.size {
     every k in 0..lane_count {
@@ -154,13 +160,13 @@ inline fn Solver.gather(edit self) -> ShowerLoad {
     }
   }
 
-  var shower = @gather_taps()
+  var shower = @gather_taps(thermostat)
   @sweep_inward(edit shower)
   shower
 }
 
 // Adds each tap's tangent to its junction's load. A dry tap adds nothing.
-inline fn Solver.gather_taps(edit self) -> ShowerLoad {
+inline fn Solver.gather_taps(edit self, thermostat: Shares?) -> ShowerLoad {
   claim every junction in 0..@loads.size {
     every k in 0..lane_count {
       identical(@loads[junction].flow[k], (old self).drawn_at(junction, k, @open_taps.size))
@@ -174,7 +180,7 @@ inline fn Solver.gather_taps(edit self) -> ShowerLoad {
     invariant @taps.size == (old @taps).size
       and every at, state in @taps { identical(state.flow, (old @taps)[at].flow) }
 
-    (tap, thermostat_share) = (@network.taps[index], @thermostat_share(index))
+    (tap, thermostat_share) = (@network.taps[index], share_of(thermostat, index))
     edit state = @taps[index]
     var flow = copy state.flow, conductance = zeros, demand = zeros, by_drop = zeros
     for k in 0..lane_count {
@@ -305,7 +311,7 @@ inline fn Solver.sweep_outward(edit self, coupling: Row) {
 }
 
 // Moves each open tap to the flow that its new pressure gives, and notes the lanes that moved.
-inline fn Solver.update_taps(edit self, coupling: Row, is_damped: Bool) {
+inline fn Solver.update_taps(edit self, thermostat: Shares?, coupling: Row, is_damped: Bool) {
   var is_moving = [u32(0); lane_count]
   running = @running
   for index in @open_taps {
@@ -313,7 +319,7 @@ inline fn Solver.update_taps(edit self, coupling: Row, is_damped: Bool) {
     var drop = copy @drops[tap.junction]
     if is_shower(index) { add(edit drop, coupling) }
 
-    thermostat_share = @thermostat_share(index)
+    thermostat_share = share_of(thermostat, index)
     edit state = @taps[index]
     var flow = state.flow
     conductance = state.conductance
