@@ -295,3 +295,12 @@ test "a large house's plan with a new mixer has the figures of the house with th
 
   expect chosen.outcome == Outcome { ..today_in(rebuilt), has_new_mixer: true }
 }
+
+// The best set is 1.15 points ahead of the plan before it, and only 0.17 ahead of a cheaper set.
+test "a very steady set with a mixer doesn't hide one that's slightly steadier" {
+  set_time_limit(120s)
+  var rng = random.new(11009)
+  pipes_quoted = rivals.with_quotes(drawn.house_with(11009, 2, 15), 10, edit rng)
+  home = drawn.with_mixer_quote(pipes_quoted, 11009)
+  expect gain(today_in(home), plan_for(home, 3290).outcome) > 93.7
+}

@@ -98,8 +98,15 @@ fn fingerprint(parts: PartSet) -> u64 {
   mixed
 }
 
-// What a full guess leaves out of today's figures. `swing_factor` scales its swing up to them.
-data LeftOut { chance: F64, scald_chance: F64, dry_chance: F64 = 0.0, swing_factor: F64 }
+// What a full guess leaves out of today's figures. `swing_factor` scales its swing up to them, and
+// `margin` is what's been taken off its swing for rounding.
+data LeftOut {
+  chance: F64,
+  scald_chance: F64,
+  dry_chance: F64 = 0.0,
+  swing_factor: F64,
+  margin: F64 = 0.0,
+}
 
 // The harmless leaders of guesses that are in order of cost, and start with the empty set.
 fn harmless_among(
@@ -115,6 +122,7 @@ fn harmless_among(
       scald_chance: today.scald_chance - guesses[0].floor.scald_chance,
       dry_chance: today.dry_chance - guesses[0].floor.dry_chance,
       swing_factor: today.swing / guesses[0].floor.swing,
+      margin: guesser.margin,
     }
 
     var full = guesses.filter(guess => guesser.is_full(guess)), rejected = Set<PartSet>()
@@ -140,11 +148,15 @@ fn harmless_among(
 // they do today. Returns none if that's no guide to whether the set helps and does no harm.
 fn presume(home: House, today: Outcome, floor: Outcome, left_out: LeftOut) -> Outcome? {
   if not 0.999 <= left_out.swing_factor <= 1.25 { return none }
+
+  // A new mixer leaves so little swing that scaling it up wouldn't put the margin back, and the set
+  // would hide those that are slightly steadier.
+  swing = if floor.has_new_mixer { floor.swing + left_out.margin } else { floor.swing }
   likely = Outcome {
     ..floor,
     scald_chance: floor.scald_chance + left_out.scald_chance,
     dry_chance: floor.dry_chance + left_out.dry_chance,
-    swing: floor.swing * left_out.swing_factor,
+    swing: swing * left_out.swing_factor,
   }
 
   // One rare combination can be the hottest, unless today's is as hot as the water gets.
