@@ -5,7 +5,7 @@
 import random
 import /src/house { Budget, Money }
 import /test/drawn
-import /test/random_houses { Style, random_house }
+import /test/random_houses { Style, random_house, random_house_with_mixer_quote }
 import /test/rivals { check_allowance, check_guesses, check_plan, with_quotes }
 
 fn main() {
@@ -23,6 +23,9 @@ fn main() {
     for quotes in [10, 30] {
       from_quick += Int(check_plan(with_quotes(home, quotes, edit rng), budget))
     }
+
+    quoted = drawn.with_mixer_quote(with_quotes(home, [9, 10, 30][seed % 3], edit rng), seed)
+    _ = check_plan(quoted, budget)
   }
 
   if from_quick < 80 { panic("only {from_quick} plans came from the quick solver") }
@@ -30,6 +33,7 @@ fn main() {
     Log.line("guesses, seed {seed}")
     fixture_count = if seed % 50 == 0 { 20 } else { 10 + seed % 8 }
     check_guesses(random_house(seed, Style.all[seed % 3], fixture_count), seed)
+    check_guesses(random_house_with_mixer_quote(seed, Style.all[seed % 3], fixture_count), seed)
   }
 
   for seed in 0..9000 {

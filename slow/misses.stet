@@ -20,7 +20,7 @@ data Record { cost: Money, gain: F64 }
 
 // `different` counts the plans that aren't the one that trying every set gives. `missed` counts
 // those that are a whole point short of the best set, and `worst` is the most that any was short.
-data Score { budgets: Int = 0, different: Int = 0, missed: Int = 0, worst: F64 = 0.0 }
+pub data Score { budgets: Int = 0, different: Int = 0, missed: Int = 0, worst: F64 = 0.0 }
 
 fn main() {
   for quotes in 15..=30 {
@@ -40,7 +40,7 @@ fn main() {
 }
 
 // Tries each multiple of 250, and the exact cost of each record. Returns the highest budget.
-fn measure(home: House, edit score: Score) -> Money {
+pub fn measure(home: House, edit score: Score) -> Money {
   today = outcome_after(home, [], 100) else panic("an ordinary house settles")
   if today.has_negligible_swing() { panic("an ordinary house swings") }
   ranked = replacement.rank(home, today, 100)
@@ -125,7 +125,7 @@ fn records_among(
 // The other combinations can only make these figures worse. The margins allow for rounding.
 fn is_hopeless(today: Outcome, part: Outcome, least_swing: F64) -> Bool {
   part.swing > 1.001 * least_swing
-    or part.flow < today.flow
+    or objection(today, part) == :weaker
     or (part.can_scald and part.hottest > today.hottest + 0.1)
     or part.scald_chance > 1.01 * today.scald_chance
 }

@@ -17,7 +17,8 @@ pub fn estimate_after(
   max_passes: Passes,
 ) -> Outcome? {
   study = try Survey.new(renewed(home, replaced), max_passes)
-  Outcome.of(study, tally_some(study, sample, max_passes))
+  outcome = try Outcome.of(study, tally_some(study, sample, max_passes))
+  Outcome { ..outcome, has_new_mixer: replaced.has(home.mixer_part()) }
 }
 
 pub fn tally_some(study: Survey, sample: [Combination], max_passes: Passes) -> Tally {
