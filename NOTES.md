@@ -1,7 +1,8 @@
 # Notes
 
 ## Open questions
-None.
+- Should a new mixer get its two allowances if today's verdict is only "It may scald", for a trickle? It
+  would end that doubt too. I read "can scald today" as the verdict "Yes", so it gets none.
 
 ## Rules that must always hold
 1. Every combination of fixtures is counted exactly once, as settled or unsettled.
@@ -35,8 +36,7 @@ None.
   swing is the worst possible. A house whose shower is dry by itself is refused.
 - If all combinations settle and none scalds, one that's dry makes the verdict "It may scald", however
   cool or unlikely its trickle is. That's for an ordinary mixer.
-- The shower "can scald today" if its verdict is "Yes", however unlikely the scald. "It may scald" earns
-  a new mixer no allowances.
+- The shower "can scald today" if its verdict is "Yes", however unlikely the scald.
 - Water never runs backward, through a tap or from one side of the mixer to the other.
 - The heater loses no pressure and never runs out. To describe one that resists the flow, narrow its feed.
 - Scalding is judged on the temperature as it's shown, to a tenth. Of two combinations that are equally

@@ -1,7 +1,8 @@
 # Will the Shower Scald
 
 Solves a house's hot and cold pipes for every combination of open taps, shows how far the shower
-weakens or heats up, and finds which pipes are worth opening a wall for.
+weakens or heats up, and finds which pipes are worth opening a wall for, or whether a thermostatic
+mixer would do better.
 
     stet build -o tmp/scald
     tmp/scald examples/old-house.txt --budget 1500
@@ -21,6 +22,14 @@ Here is part of [what that prints](examples/old-house.report.txt):
       today   4.97    7.8     60.0   21.3%      2.4   0%
       after   1.31    7.9     44.1   <0.1%      1.9   0%
 
+With a quote for a thermostatic mixer, `new_valve=25 cost=500` on the shower's line,
+[the advice changes](examples/old-house.mixer.report.txt):
+
+    Within 1500.00, replace the mixer, cold-trunk, cellar. That costs 1080.00, and is 87.1% steadier.
+             swing  L/min  hottest  scalds  weakest  dry
+      today   4.97    7.8     60.0   21.3%      2.4   0%
+      after   0.64    7.9     38.0      0%      2.2   0%
+
 To see each pipe's flow and lost pressure in one combination, name the fixtures that run:
 
     tmp/scald examples/old-house.txt --running toilet --running kitchen-sink
@@ -38,11 +47,15 @@ shown with their defaults.
     pipe NAME from=FEED length=M bore=MM material=KIND [bends=0] [new_bore=MM cost=AMOUNT]
     heater from=PIPE [temperature=60]
     shower cold=PIPE hot=PIPE height=M flow=L/MIN [valve=25] [temperature=38] [scald=44]
+        [mixer=ordinary] [new_valve=L/MIN cost=AMOUNT]
     fixture NAME [cold=PIPE] [hot=PIPE] height=M flow=L/MIN [busy=5]
 
 - `from` is `supply`, `heater` or another pipe. Branches and taps are at a pipe's far end.
 - `bore` is what's left inside the pipe today. `material` is `copper`, `plastic`, `lead`, `steel` or `rusty`.
-- `new_bore` and `cost` are a quote for replacing the pipe with copper. Only quoted pipes are ranked.
+- `new_bore` and `cost` are a quote for replacing the pipe with copper. Only quoted parts are ranked.
+- `mixer` is what's there today, `ordinary` or `thermostatic`. `new_valve` and `cost` are a quote for a
+  new thermostatic one, whichever kind it replaces, and `new_valve` is its rating, as `valve` is. It's
+  ranked as `the mixer`. All of a shower's settings go on one line.
 - `height` is that of the spout, above the place where the supply's pressure was measured. The route
   that a pipe takes to get there doesn't change the flow.
 - `flow` is the maker's rating at 3 bar. A fixture with both `cold` and `hot` has half on each.
@@ -50,8 +63,12 @@ shown with their defaults.
 - `busy` is the percentage of a shower's time for which the fixture runs.
 
 ## What the figures mean
-The shower has an ordinary mixer, with no thermostat or pressure balancing. It's set with nothing else
-running, as strong as it will go at its temperature, and then left alone. It's set afresh for new pipes.
+An ordinary mixer has no thermostat or pressure balancing. It's set with nothing else running, as strong
+as it will go at its temperature, and then left alone. It's set afresh for new pipes.
+
+A thermostatic mixer gives the most water that it can at the set temperature, in every combination. If
+either side has no pressure, it gives nothing. This mixer is ideal. A real one takes a moment to
+respond, so the spray can still run hot or cold just after a tap opens or shuts.
 
 A combination's *swing* is the change in degrees, plus one for each tenth of the flow that's lost. The
 *average swing* counts each combination by its chance, as if fixtures ran independently. *Steadier* is
@@ -59,8 +76,12 @@ the share of that average which a replacement removes, and *per 100* is that for
 
 Recommended work can weaken the shower while other taps run, so look at the last two columns. *Weakest*
 is the least flow in any combination. *Dry* is the share of the time with under 0.5 L/min, and is 0% only
-if no combination is dry. Such a trickle isn't counted as a scald, but it may be any temperature, so it
-rules out "No, it won't scald".
+if no combination is dry. Such a trickle isn't counted as a scald, but from an ordinary mixer it may be any
+temperature, so it rules out "No, it won't scald". From a thermostatic one, it doesn't.
+
+Ending scalds is worth a little flow. If the verdict is "Yes, it can scald", work that includes the new
+mixer may leave as little as nine tenths of today's L/min. It may also add dry time of up to 0.1% plus
+the share of the time that scalds today. No other work may weaken the shower by itself, or add over 0.1%.
 
 A shower is *steady already*, and gets no advice, if its worst cases show changes of no more than 0.9 °C
 and 9% of its flow, and the weakest isn't dry. So is one whose average swing is under 0.005.
@@ -75,12 +96,13 @@ Going from the cheapest harmless set to the dearest, a set takes the place of th
 it's a whole percentage point steadier. So the recommendation can be just under a point from the best.
 
 With up to ten quotes, every affordable set is considered. With more, the search starts from every set
-of the 13 pipes that matter most, and goes on to those near the best at each price. It ends with each
-set that differs from the recommendation by one pipe added, dropped or swapped.
+of the 13 parts that matter most, and goes on to those near the best at each price. It ends with each
+set that differs from the recommendation by one part added, dropped or swapped. A part is a pipe or the
+mixer. If the mixer is quoted, the search is first made without it, and that plan is considered too.
 
 A set is first solved for just the likeliest combinations. The rest can only add to its swing and its
 scalds, so that's usually enough to rule it out. The few sets that the choice could depend on are
-solved for every combination, as is each pipe in the ranking.
+solved for every combination, as is each part in the ranking.
 
 That search can miss. [slow/misses.stet](slow/misses.stet) measures it against every affordable set,
 in [drawn houses](test/drawn.stet) with two to four bathrooms and about 93% of their pipes quoted. It
@@ -97,7 +119,18 @@ Every other recommendation was as steady as the one that trying every set gives.
 budgets stop where four million sets are affordable, so higher ones weren't measured. Nor were houses
 with over 30 quotes, where the search may skip more.
 
-It misses more often if the fixtures run much of the time, since the likeliest combinations then cover
+[slow/mixer_misses.stet](slow/mixer_misses.stet) does the same with a mixer among the quotes, rated at
+8 to 30 L/min. A quarter of its houses have a thermostatic mixer already, and a quarter can't scald.
+
+| Quotes, with the mixer's | Houses | Highest budget | Budgets tried | Misses | Most points short |
+|-|-|-|-|-|-|
+| 11 to 20 | 240 | every part | 15,545 | 1 | 1.05 |
+| 21 and 22 | 16 | every part | 1,353 | 0 | under 1 |
+
+Three more recommendations weren't the one that trying every set gives, but were within a point of the
+best. A mixer among more than 22 quotes wasn't measured, nor one in a house with busy fixtures.
+
+The search misses more often if the fixtures run much of the time, since the likeliest combinations then cover
 little of it. With twelve quotes and every `busy` at 20 to 90,
 [slow/busy_misses.stet](slow/busy_misses.stet) finds 4 misses in 1,152 budgets, and none over 3 points.
 
@@ -119,6 +152,18 @@ time. These were measured on four cores with AVX-512. AVX2 takes about 1.6 times
 110 quoted pipes, it takes 2.5 s and 60 MB. Busy fixtures make the search slower: with every `busy` at
 20, the twenty-fixture example takes 6 s, and at 50 it takes over two minutes.
 
+Here is the twenty-fixture example with a mixer, and all 25 of its pipes quoted. These were measured on
+four quicker cores, so compare them with the first row.
+
+| Mixer | No budget | A budget of 5000 | The same, with every `busy` at 20 |
+|-|-|-|-|
+| Ordinary, with no quote | 0.2 s | 0.3 s | 1.9 s |
+| Quoted, as `new_valve=25 cost=500` | 0.2 s | 0.4 s | 23 s |
+| Fitted, as `mixer=thermostatic` | 0.7 s | 1.8 s | 5.4 s |
+
+A budget that covers every part takes about 3 s if the mixer is fitted, or is quoted for a shower that
+can't scald. Thirty fixtures, with just the mixer quoted and a budget that buys it, take 100 s.
+
 There are two solvers. [The first](src/solver.stet) works out how the shower behaves today.
 [The quick one](src/quick_solver.stet) sizes up sets, and from 14 fixtures on it also solves the
 replacements, in about a third of the time. Their last bits differ, so a replacement goes back to the
@@ -126,7 +171,7 @@ first if rounding looks able to change a printed digit or the ranking's order. O
 paying for also goes back, unless it still would be with about 200 times that rounding against it. So
 does one that the quick solver hasn't settled in a quarter of `--passes`. The recommended set's `weakest`
 and `dry` always come from the first solver, which adds the time under "No quotes" to the times above
-that have a budget.
+that have a budget. So do all of the figures for a thermostatic mixer, whether it's fitted or quoted.
 
 ## What's proved, and what's only tested
 Proved, for runs that finish:
@@ -139,26 +184,36 @@ Proved, for runs that finish:
 - **Balance.** In each pass of both solvers, the flow into a junction is the single-precision sum of what
   its open taps and branches take. In the flows that `--running` works out, each pipe carries exactly
   what its taps and branches take.
-- **The ranking** has each quoted pipe once, at its price, and a row's figures come from solving the
-  house with that pipe replaced. All of those pipes reach the search.
-- **The budget.** A recommended set names no pipe twice. Its quotes add up to its stated cost, and
+- **The ranking** has each quoted part once, at its price, and a row's figures come from solving the
+  house with that part replaced. All of those parts reach the search.
+- **The budget.** A recommended set names no part twice. Its quotes add up to its stated cost, and
   that's within the budget.
 - **No harm.** By the figures that are shown for it, a recommended set is at least 1% steadier, doesn't
   weaken the shower when it runs by itself, and doesn't make it scald hotter or more often. Nor does it
   leave it dry for over 0.1% more of the time. Those figures come from solving every combination, and
   never from a guess. The shower may still be weaker than today while some other taps run.
+  Only a set that includes the mixer gets the two allowances above, and only if the shower scalds today.
 - **The cost in flow.** The recommended set's `weakest` and `dry` are read from a count of every
   combination, with that set replaced, and are left out unless all settled. That count has the least of
   their flows, and the number that are dry. The share of the time, and the printing, are only tested.
-- **The verdict** starts with "No" just when every combination settled, and no spray was judged to scald
-  or be dry. Judging a spray from its flows is only tested.
+- **The verdict** starts with "No" just when every combination settled, and no spray was judged to scald,
+  and none was judged dry unless the mixer is thermostatic. Judging a spray from its flows is only tested.
+- **The set temperature.** With a thermostatic mixer, every spray that's counted, and the one for
+  `--running`, is dry or is given the set temperature. That its cold and hot flows really mix to that
+  temperature is only tested, against the plain solver.
+- **Work with a new mixer,** in its row or in a recommendation, has the first solver's figures for a
+  house whose mixer is thermostatic and of the quoted rating. That's how a house's own report is
+  worked out. That the two print the same is only tested.
+- **A mixer's quote** never leaves the recommendation a whole point less steady than the one that the
+  search finds from the pipes' rows alone. The program compares the two on every run, and takes that
+  one if it's a point ahead. That it's just what the house gets with no such quote is only tested.
 - **A steady shower** gets the line that says so, and nothing to buy, going by its worst cases and its
   average swing. Finding the hottest and the coldest is only tested.
 
 Two more are proved from a step that rests on floating point, and that step is only tested:
 - **If no set is really better than the guess that the search made at it,** then with up to ten quotes,
   no affordable, harmless set is a whole point steadier than the recommendation. With more, none is that
-  has one pipe added, dropped or swapped. Each set goes by the figures that would be shown for it, and one
+  has one part added, dropped or swapped. Each set goes by the figures that would be shown for it, and one
   whose gain over today could be just rounding doesn't count.
 - **If the first solver's figures are within the allowance for rounding,** it too finds that a
   recommended set, or a row with no objection, helps and does no harm. This says nothing of a set that
@@ -167,13 +222,13 @@ Two more are proved from a step that rests on floating point, and that step is o
 The tests check those two steps in the very words that the proofs use, in houses of up to 15 fixtures.
 [slow/large_plans.stet](slow/large_plans.stet) checks guesses in 1,500 houses of up to 20, and the
 allowance in 9,000, a third of them with extreme sizes. It also sets 240 plans in houses of 14 or 15
-fixtures beside their rivals.
+fixtures beside their rivals. It checks as many guesses again, and 120 more plans, with a mixer quoted.
 
 Only tested:
 - Both solvers' settled flows are within 0.01 L/min of a plain double-precision solver's. That's tested
-  on random houses with up to 30 fixtures, and with up to six at the limits of the file's numbers. It
-  covers what the proofs take as given: that merging the pipes gives the right network, and that a lane
-  opens the taps, and has the new pipes, that it was told to.
+  on random houses with up to 30 fixtures, and with up to six at the limits of the file's numbers, with
+  both kinds of mixer. It covers what the proofs take as given: that merging the pipes gives the right
+  network, and that a lane opens the taps, and has the new parts, that it was told to.
 - Each combination's chance, and the sums. The worst cases, the dry spells and the average swing match a
   plain count.
 - Replacing a pipe gives the house that you'd describe with the new one, and a pipe that's said to help
@@ -189,5 +244,5 @@ Only tested:
 
 A combination can fail to settle, and then the report says so. That has only been seen where the sizes in
 a house are extremely uneven, since the lanes have single precision. [slow/settling.stet](slow/settling.stet)
-finds none in 4,000 ordinary houses of 20 fixtures. Indexes and sums are checked at run time where they
-aren't proved, as is that only a pipe with a quote is replaced.
+finds none in 4,000 ordinary houses of 20 fixtures with each kind of mixer. Indexes and sums are checked
+at run time where they aren't proved, as is that only a part with a quote is replaced.
