@@ -474,7 +474,7 @@ fn is_flow_excused(today: Outcome, after: Outcome) -> Bool {
 
 // The most of the time for which this work may leave the shower dry. A new mixer may cut the water
 // off for as long as it scalds today.
-pub fn most_dry_chance(today: Outcome, after: Outcome) -> F64 {
+fn most_dry_chance(today: Outcome, after: Outcome) -> F64 {
   usual = today.dry_chance + negligible_dry_chance
   with_scalds = usual + today.scald_chance
   if has_allowances(today, after) and with_scalds > usual { with_scalds } else { usual }
