@@ -1,8 +1,11 @@
 # Notes
 
 ## Open questions
-- Should a new mixer get its two allowances if today's verdict is only "It may scald", for a trickle? It
-  would end that doubt too. I read "can scald today" as the verdict "Yes", so it gets none.
+- What should I be told if the parts that I named cost more than my budget, or no affordable set that
+  has them is harmless? Rules 4 and 5 outrank `--include`, so I'm told to buy nothing, in the usual line:
+  "Nothing that helps was found within …". Should that line say that the named parts are the reason?
+- Should named parts be recommended if they do no harm, but no affordable set that has them is 1%
+  steadier? I kept the 1%, so that gets the same line.
 
 ## Rules that must always hold
 1. Every combination of fixtures is counted exactly once, as settled or unsettled.
@@ -17,7 +20,9 @@
 6. No figure or advice comes from a combination that didn't settle.
 7. With up to ten quotes, no affordable, harmless set is a whole point steadier than the one I'm told
    to buy. With more, none is that differs from it by one part added, dropped or swapped. A part is a
-   pipe or the mixer, and the mixer's quote counts as one.
+   pipe or the mixer, and the mixer's quote counts as one. If I name parts, this is among the sets that
+   have them all, and their quotes don't count toward the ten. If I'm then told to buy nothing, the
+   named parts are tried by themselves, and with any one more.
 8. The weakest spray and the dry spells that I'm shown for recommended work come from every
    combination, with that work done.
 9. I'm told "No, it won't scald" only if every combination settled, none scalds, and either none is
@@ -27,7 +32,9 @@
 12. The figures that I'm shown for work with a new mixer are those of the house that I'd describe with
     that work done.
 13. However many pipes are quoted, adding a mixer's quote never makes my recommendation a whole point
-    less steady.
+    less steady. That's with the same pipes named, if any. The mixer can't be named until it has a quote,
+    and naming it may cost more than a point.
+14. Any set that I'm told to buy has every part that I named.
 
 ## Other rules
 - The shower runs in every combination, so a house with n other fixtures has 2^n.
@@ -36,7 +43,8 @@
   swing is the worst possible. A house whose shower is dry by itself is refused.
 - If all combinations settle and none scalds, one that's dry makes the verdict "It may scald", however
   cool or unlikely its trickle is. That's for an ordinary mixer.
-- The shower "can scald today" if its verdict is "Yes", however unlikely the scald.
+- The shower "can scald today" if its verdict is "Yes", however unlikely the scald. "It may scald" earns a
+  new mixer no allowances.
 - Water never runs backward, through a tap or from one side of the mixer to the other.
 - The heater loses no pressure and never runs out. To describe one that resists the flow, narrow its feed.
 - Scalding is judged on the temperature as it's shown, to a tenth. Of two combinations that are equally
@@ -55,6 +63,8 @@
   no part in the choice. If the house's own report would have an unsettled combination once the work is
   done, they show `-` and "unsettled". That takes 14 fixtures or more, and hasn't been seen.
 - A recommended set's parts are named once each, in the ranking's order.
+- A name after `--include` has to match exactly. A wrong one is refused even if nothing would have been
+  ranked, and a right one gets no advice for a shower that's steady already or hasn't settled.
 - Rounding may decide between parts or sets that are equally good, such as two identical lengths in a row.
 - The shower is set at least 1 °C above the supply, and 1 °C below both the heater and `scald`.
 - A house has one supply, one heater, one shower and at most 30 fixtures. A second shower is a fixture.
