@@ -8,6 +8,7 @@ import /src/house { Budget, House, Money }
 import /src/plan
 import /src/replacement { cost_of, gain, objection, outcome_after, rank }
 import /src/sets
+import /src/terms { Terms }
 import /test/drawn
 import /test/rivals
 
@@ -35,7 +36,7 @@ fn shortfalls(home: House) -> List<F64> {
 
   budgets.map(budget => {
     best = offers.filter(offer => offer.0 <= budget).map(offer => offer.1).max() else 0.0
-    best - gain(today, plan.best_within(home, today, ranked, budget, 100).outcome)
+    best - gain(today, plan.best_within(home, today, ranked, Terms { budget }, 100).outcome)
   })
 }
 

@@ -6,6 +6,7 @@ import parallel
 import /src/house { Budget, House, Money }
 import /src/plan
 import /src/replacement { Outcome, Replacement, gain, objection, outcome_after }
+import /src/terms { Terms }
 import /test/drawn
 import /test/plain_estimate { estimate_after, likeliest }
 
@@ -57,7 +58,7 @@ pub fn measure(home: House, edit score: Score) -> Money {
     }
 
     budget = Budget.of(amount) else panic("that's in range")
-    found = gain(today, plan.best_within(home, today, ranked, budget, 100).outcome)
+    found = gain(today, plan.best_within(home, today, ranked, Terms { budget }, 100).outcome)
     score.budgets += 1
 
     // A large house's plan may come from the quick solver, whose last bits differ.

@@ -14,6 +14,7 @@ import ./report
 import ./solver { Passes }
 import ./survey { Survey }
 import ./tally { Tally }
+import ./terms { Terms }
 
 // Finds how far the shower weakens or heats up when other taps run, and which pipes to replace.
 data Options {
@@ -68,7 +69,7 @@ fn advice(study: Survey, total: Tally, options: Options) -> Text {
 
   ranking = report.ranking(home, today, ranked)
   budget = options.budget else return ranking
-  chosen = plan.best_within(home, today, ranked, budget, options.passes)
+  chosen = plan.best_within(home, today, ranked, Terms { budget }, options.passes)
   if chosen.parts.is_empty() {
     return "{ranking}\nNothing that helps was found within {budget}.\n"
   }

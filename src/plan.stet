@@ -4,7 +4,7 @@
 // cold one is wide too. So each set is judged as a whole, however badly its parts do.
 import parallel
 import ./guess { Guess, Guesser, hides_nothing }
-import ./house { Budget, House, Money }
+import ./house { House, Money }
 import ./replacement {
   Outcome, Replacement, bill, cost_of, has_each_quote_once, is_allowed_for, is_improvement,
   is_point_ahead, is_point_steadier, is_solved_in_full, objection, outcome_after, quick_totals_for,
@@ -14,6 +14,7 @@ import ./scout
 import ./sets { PartSet, has_no_repeats }
 import ./shortlist { Shortlist, lists }
 import ./solver { Passes }
+import ./terms { Terms }
 
 // With up to this many quotes, every affordable set is listed.
 const max_exhaustive = 10
@@ -28,7 +29,7 @@ pub fn best_within(
   home: House,
   today: Outcome,
   ranked: [Replacement],
-  budget: Budget,
+  terms: Terms,
   max_passes: Passes,
 ) -> Plan {
   proved require has_each_quote_once(home, ranked)
@@ -37,7 +38,7 @@ pub fn best_within(
   // The plan names no part twice. Their quotes add up to what it says, and that's within the
   // budget.
   claim has_no_repeats(result.parts)
-  claim bill(home, result.parts) == result.cost.units and result.cost <= budget
+  claim bill(home, result.parts) == result.cost.units and result.cost <= terms.budget
 
   // Nobody pays to make their shower worse.
   claim if result.parts.is_empty() {
@@ -77,14 +78,14 @@ pub fn best_within(
   // So long as no set is really better than the guess that was made at it, no rival that's
   // affordable and harmless is a whole point steadier.
   claim if are_hopeful(
-    search_all(home, today, ranked, budget, max_passes).guesses,
+    search_all(home, today, ranked, terms, max_passes).guesses,
     home,
     today,
     max_passes,
   ) {
     every rival: PartSet {
       if is_rival(rival, result.parts, ranked.map(each => each.part))
-          and bill(home, rival) <= budget.units {
+          and terms.are_met(home, rival) {
         not beats(rival, result.outcome, home, today, max_passes)
       }
     }
@@ -94,12 +95,12 @@ pub fn best_within(
   claim if home.shower.quote is not none {
     not is_point_ahead(
       today,
-      best_of_pipes(home, today, ranked, budget, max_passes).outcome,
+      best_of_pipes(home, today, ranked, terms, max_passes).outcome,
       result.outcome,
     )
   }
 
-  search_all(home, today, ranked, budget, max_passes).plan
+  search_all(home, today, ranked, terms, max_passes).plan
 }
 
 // A mixer's quote changes where the search looks, so it could miss what it finds without one. So
@@ -108,16 +109,16 @@ fn search_all(
   home: House,
   today: Outcome,
   ranked: [Replacement],
-  budget: Budget,
+  terms: Terms,
   max_passes: Passes,
 ) -> Search {
   proved require has_each_quote_once(home, ranked)
   proved require not today.has_negligible_swing()
-  claim is_sound(home, today, result.plan, budget, max_passes)
+  claim is_sound(home, today, result.plan, terms, max_passes)
   claim if are_hopeful(result.guesses, home, today, max_passes) {
     every rival: PartSet {
       if is_rival(rival, result.plan.parts, ranked.map(each => each.part))
-          and bill(home, rival) <= budget.units {
+          and terms.are_met(home, rival) {
         not beats(rival, result.plan.outcome, home, today, max_passes)
       }
     }
@@ -126,14 +127,14 @@ fn search_all(
   claim if home.shower.quote is not none {
     not is_point_ahead(
       today,
-      best_of_pipes(home, today, ranked, budget, max_passes).outcome,
+      best_of_pipes(home, today, ranked, terms, max_passes).outcome,
       result.plan.outcome,
     )
   }
 
-  if home.shower.quote is none { return search(home, today, ranked, budget, max_passes, []) }
-  without = best_of_pipes(home, today, ranked, budget, max_passes)
-  var found = search(home, today, ranked, budget, max_passes, [without.parts])
+  if home.shower.quote is none { return search(home, today, ranked, terms, max_passes, []) }
+  without = best_of_pipes(home, today, ranked, terms, max_passes)
+  var found = search(home, today, ranked, terms, max_passes, [without.parts])
 
   prove if are_hopeful(found.guesses, home, today, max_passes) {
     not beats(without.parts, found.plan.outcome, home, today, max_passes)
@@ -151,15 +152,15 @@ fn best_of_pipes(
   home: House,
   today: Outcome,
   ranked: [Replacement],
-  budget: Budget,
+  terms: Terms,
   max_passes: Passes,
 ) -> Plan {
   proved require has_each_quote_once(home, ranked)
   proved require not today.has_negligible_swing()
-  claim is_sound(home, today, result, budget, max_passes)
+  claim is_sound(home, today, result, terms, max_passes)
 
   pipes = ranked.filter(each => each.part != home.mixer_part())
-  search(home, today, pipes, budget, max_passes, []).plan
+  search(home, today, pipes, terms, max_passes, []).plan
 }
 
 // With up to ten quotes, every set is a rival. With more, those that are one part away are.
@@ -194,28 +195,28 @@ fn search(
   home: House,
   today: Outcome,
   ranked: [Replacement],
-  budget: Budget,
+  terms: Terms,
   max_passes: Passes,
   known: [PartSet],
 ) -> Search {
   proved require ranked.all_distinct(each => each.part)
   proved require every parts in known { has_no_repeats(parts) }
   proved require not today.has_negligible_swing()
-  claim is_sound(home, today, result.plan, budget, max_passes)
+  claim is_sound(home, today, result.plan, terms, max_passes)
   claim every rival: PartSet {
     if is_rival(rival, result.plan.parts, ranked.map(each => each.part))
-        and bill(home, rival) <= budget.units {
+        and terms.are_met(home, rival) {
       lists(result.guesses, rival)
     }
   }
 
   claim every parts in known {
-    if bill(home, parts) <= budget.units { lists(result.guesses, parts) }
+    if terms.are_met(home, parts) { lists(result.guesses, parts) }
   }
 
   claim if are_hopeful(result.guesses, home, today, max_passes) {
     every guess in result.guesses {
-      if bill(home, guess.parts) <= budget.units {
+      if terms.are_met(home, guess.parts) {
         not beats(guess.parts, result.plan.outcome, home, today, max_passes)
       }
     }
@@ -224,36 +225,36 @@ fn search(
   quoted = ranked.map(each => each.part)
   var guesser = Guesser.new(home, today), shortlist = Shortlist.new(today)
   var fresh = if quoted.size <= max_exhaustive {
-    affordable(home, sets.subsets(quoted), budget)
+    allowed(home, sets.subsets(quoted), terms)
   } else {
-    scout.promising_sets(home, today, ranked, budget, max_passes, edit guesser)
+    scout.promising_sets(home, today, ranked, terms, max_passes, edit guesser)
   }
 
   loop {
     invariant identical(shortlist.today, today)
-      and is_faithful(shortlist.solved, home, today, budget, max_passes)
+      and is_faithful(shortlist.solved, home, today, terms, max_passes)
     invariant every parts: PartSet {
-      if quoted.size <= 10 and sets.is_subset(parts, quoted) and bill(home, parts) <= budget.units {
+      if quoted.size <= 10 and sets.is_subset(parts, quoted) and terms.are_met(home, parts) {
         lists(shortlist.guesses, parts) or lists(fresh, parts)
       }
     }
 
     shortlist.add(edit guesser, fresh)
-    best = decide(edit shortlist, edit guesser, home, budget, max_passes)
+    best = decide(edit shortlist, edit guesser, home, terms, max_passes)
 
     // A plan stands once every set that's one part away from it has been listed too.
     wanted = sets.neighbors(quoted, best.parts) + known
-    fresh = unlisted_among(wanted, shortlist.guesses, home, budget)
+    fresh = unlisted_among(wanted, shortlist.guesses, home, terms)
     if fresh.is_empty() {
       prove every guess in shortlist.guesses {
         if are_hopeful(shortlist.guesses, home, today, max_passes)
-            and bill(home, guess.parts) <= budget.units {
+            and terms.are_met(home, guess.parts) {
           not beats(guess.parts, best.outcome, home, today, max_passes)
         }
       } by {
         if are_hopeful(shortlist.guesses, home, today, max_passes)
-            and bill(home, guess.parts) <= budget.units {
-          no_winner_is_ruled_out(shortlist, guess, best.outcome, home, budget, max_passes)
+            and terms.are_met(home, guess.parts) {
+          no_winner_is_ruled_out(shortlist, guess, best.outcome, home, terms, max_passes)
         }
       }
 
@@ -268,12 +269,12 @@ proof fn no_winner_is_ruled_out(
   guess: Guess,
   best: Outcome,
   home: House,
-  budget: Budget,
+  terms: Terms,
   max_passes: Passes,
 ) {
   require not shortlist.today.has_negligible_swing(), shortlist.rules_out(guess, best)
-  require is_faithful(shortlist.solved, home, shortlist.today, budget, max_passes)
-  require bill(home, guess.parts) <= budget.units
+  require is_faithful(shortlist.solved, home, shortlist.today, terms, max_passes)
+  require terms.are_met(home, guess.parts)
   require if quick_outcome_after(home, shortlist.today, guess.parts, max_passes) is some(real) {
     guess.is_hopeful(real)
   }
@@ -291,11 +292,11 @@ fn decide(
   edit shortlist: Shortlist,
   edit guesser: Guesser,
   home: House,
-  budget: Budget,
+  terms: Terms,
   max_passes: Passes,
 ) -> Plan {
-  proved require is_faithful(shortlist.solved, home, shortlist.today, budget, max_passes)
-  claim is_faithful(shortlist.solved, home, shortlist.today, budget, max_passes)
+  proved require is_faithful(shortlist.solved, home, shortlist.today, terms, max_passes)
+  claim is_faithful(shortlist.solved, home, shortlist.today, terms, max_passes)
   claim every parts: PartSet {
     if lists(old shortlist.guesses, parts) { lists(shortlist.guesses, parts) }
   }
@@ -314,9 +315,9 @@ fn decide(
       :solve(due) => due
     }
 
-    attempts = parallel.map(due, parts => appraise(home, today, parts, budget, max_passes))
+    attempts = parallel.map(due, parts => appraise(home, today, parts, terms, max_passes))
     for at, parts in due {
-      invariant is_faithful(shortlist.solved, home, today, budget, max_passes)
+      invariant is_faithful(shortlist.solved, home, today, terms, max_passes)
 
       shortlist.record(parts, attempts[at])
     }
@@ -328,26 +329,26 @@ spec fn is_faithful(
   solved: Map<PartSet, Plan?>,
   home: House,
   today: Outcome,
-  budget: Budget,
+  terms: Terms,
   max_passes: Passes,
 ) -> Bool {
   every parts, attempt in solved {
     has_no_repeats(parts)
-      and identical(attempt, appraise(home, today, parts, budget, max_passes))
-      and is_fair(attempt, parts, home, today, budget, max_passes)
+      and identical(attempt, appraise(home, today, parts, terms, max_passes))
+      and is_fair(attempt, parts, home, today, terms, max_passes)
   }
 }
 
-// Whether there's a plan for this set, if it's affordable, helps and does no harm.
+// Whether there's a plan for this set, if it meets the terms, helps and does no harm.
 spec fn is_fair(
   attempt: Plan?,
   parts: PartSet,
   home: House,
   today: Outcome,
-  budget: Budget,
+  terms: Terms,
   max_passes: Passes,
 ) -> Bool {
-  if not parts.is_empty() and bill(home, parts) <= budget.units {
+  if not parts.is_empty() and terms.are_met(home, parts) {
     if quick_outcome_after(home, today, parts, max_passes) is some(after)
         and is_improvement(today, after) {
       attempt is some(plan) and identical(plan.outcome, after)
@@ -355,38 +356,38 @@ spec fn is_fair(
   }
 }
 
-// A new guess at each of these sets that's affordable, and has none yet.
-fn unlisted_among(wanted: [PartSet], guesses: [Guess], home: House, budget: Budget) -> List<Guess> {
+// A new guess at each of these sets that meets the terms, and has none yet.
+fn unlisted_among(wanted: [PartSet], guesses: [Guess], home: House, terms: Terms) -> List<Guess> {
   proved require every parts in wanted { has_no_repeats(parts) }
   claim if result.is_empty() {
     every parts in wanted {
-      if bill(home, parts) <= budget.units { lists(guesses, parts) }
+      if terms.are_met(home, parts) { lists(guesses, parts) }
     }
   }
 
   listed = Set.of(guesses.map(guess => guess.parts))
-  affordable(home, wanted.filter(parts => not listed.has(parts)), budget)
+  allowed(home, wanted.filter(parts => not listed.has(parts)), terms)
 }
 
-fn affordable(home: House, all: [PartSet], budget: Budget) -> List<Guess> {
+fn allowed(home: House, all: [PartSet], terms: Terms) -> List<Guess> {
   proved require every parts in all { has_no_repeats(parts) }
   claim every parts in all {
-    if bill(home, parts) <= budget.units { lists(result, parts) }
+    if terms.are_met(home, parts) { lists(result, parts) }
   }
 
-  all.filter(parts => cost_of(home, parts) <= budget).map(parts => Guess.new(home, parts))
+  all.filter(parts => terms.allow(home, parts)).map(parts => Guess.new(home, parts))
 }
 
 spec fn is_sound(
   home: House,
   today: Outcome,
   plan: Plan,
-  budget: Budget,
+  terms: Terms,
   max_passes: Passes,
 ) -> Bool {
   has_no_repeats(plan.parts)
     and bill(home, plan.parts) == plan.cost.units
-    and plan.cost <= budget
+    and plan.cost <= terms.budget
     and if plan.parts.is_empty() {
       identical(plan.outcome, today)
     } else {
@@ -395,25 +396,25 @@ spec fn is_sound(
     }
 }
 
-// Solves a set for every combination. Returns none unless it's affordable, helps and does no harm.
+// Solves a set for every combination. Returns none unless it meets the terms, helps and does no
+// harm.
 fn appraise(
   home: House,
   today: Outcome,
   parts: PartSet,
-  budget: Budget,
+  terms: Terms,
   max_passes: Passes,
 ) -> Plan? {
   claim if has_no_repeats(parts) and result is some(plan) {
-    is_sound(home, today, plan, budget, max_passes)
+    is_sound(home, today, plan, terms, max_passes)
   }
 
   // Nothing is passed over for any other reason.
-  claim is_fair(result, parts, home, today, budget, max_passes)
+  claim is_fair(result, parts, home, today, terms, max_passes)
 
-  cost = cost_of(home, parts)
-  if parts.is_empty() or cost > budget { return none }
+  if parts.is_empty() or not terms.allow(home, parts) { return none }
 
   outcome = try quick_outcome_after(home, today, parts, max_passes)
   if objection(today, outcome) is not none { return none }
-  Plan { parts, cost, outcome }
+  Plan { parts, cost: cost_of(home, parts), outcome }
 }

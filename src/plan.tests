@@ -2,6 +2,7 @@ import random
 import /test/drawn
 import /test/random_houses { Style, random_house, random_house_with_mixer_quote, thermostatic }
 import /test/rivals
+import ./house { Budget }
 import ./replacement { gain, rank }
 import ./samples { large_house, old_house, three_baths, two_baths }
 
@@ -9,7 +10,7 @@ fn today_in(home: House) -> Outcome { outcome_after(home, [], 100) else panic("t
 
 fn plan_for(home: House, budget: Budget) -> Plan {
   today = today_in(home)
-  best_within(home, today, rank(home, today, 100), budget, 100)
+  best_within(home, today, rank(home, today, 100), Terms { budget }, 100)
 }
 
 fn names_for(budget: Budget) -> Text {
@@ -206,7 +207,7 @@ test "finds pipes that only help together" {
 fn expect_hopeful_search(home: House, budget: Budget) {
   today = outcome_after(home, [], 100) else return
   if today.has_negligible_swing() { return }
-  for guess in search_all(home, today, rank(home, today, 100), budget, 100).guesses {
+  for guess in search_all(home, today, rank(home, today, 100), Terms { budget }, 100).guesses {
     real = quick_outcome_after(home, today, guess.parts, 100) else continue
     expect guess.is_hopeful(real)
   }
@@ -261,7 +262,7 @@ fn expect_no_loss_from_quote(home: House, seed: Int, budget: Budget) {
   (today, quoted) = (today_in(home), drawn.with_mixer_quote(home, seed))
   if today.has_negligible_swing() { return }
   without = plan_for(home, budget)
-  expect best_of_pipes(quoted, today, rank(quoted, today, 100), budget, 100) == without
+  expect best_of_pipes(quoted, today, rank(quoted, today, 100), Terms { budget }, 100) == without
   expect gain(today, plan_for(quoted, budget).outcome) > gain(today, without.outcome) - 1.0
 }
 

@@ -4,13 +4,14 @@
 // the cheaper ones, and the sets that are one part away from each leader are guessed at in turn,
 // until there are no new leaders. Nothing here is trusted: plan.stet judges whatever is proposed.
 import ./guess { Guess, Guesser }
-import ./house { Budget, House }
+import ./house { House }
 import ./replacement {
-  Outcome, Replacement, cost_of, gain, negligible_dry_chance, objection, quick_outcome_after,
+  Outcome, Replacement, gain, negligible_dry_chance, objection, quick_outcome_after,
 }
 import ./sets { PartSet, has_no_repeats }
 import ./solver { Passes }
 import ./spray { to_tenths }
+import ./terms { Terms }
 
 // Each extra part doubles the first round. With 10, a long route to the shower led to misses.
 const core_size = 13
@@ -26,7 +27,7 @@ pub fn promising_sets(
   home: House,
   today: Outcome,
   ranked: [Replacement],
-  budget: Budget,
+  terms: Terms,
   max_passes: Passes,
   edit guesser: Guesser,
 ) -> List<Guess> {
@@ -42,7 +43,7 @@ pub fn promising_sets(
   loop {
     invariant every parts in fresh { has_no_repeats(parts) }
 
-    fresh.retain(parts => cost_of(home, parts) <= budget)
+    fresh.retain(parts => terms.allow(home, parts))
     guesses.reserve(fresh.size)
     for parts in take fresh { guesses.push(Guess.new(home, parts)) }
     guesses.sort_by_int(guess => guess.cost.units)

@@ -9,6 +9,7 @@ import /src/quick_survey
 import /src/replacement {
   Outcome, is_allowed_for, outcome_after, quick_outcome_after, rank, worst_case,
 }
+import /src/terms { Terms }
 import ./random_houses { quoted_in }
 
 // The two solvers' gains may differ by this many points.
@@ -30,7 +31,7 @@ pub fn with_quotes(take home: House, count: Size, edit rng: random.Rng) -> House
 pub fn check_plan(home: House, budget: Budget) -> Bool {
   today = outcome_after(home, [], 100) else panic("an ordinary house settles")
   if today.has_negligible_swing() { return false }
-  chosen = plan.best_within(home, today, rank(home, today, 100), budget, 100)
+  chosen = plan.best_within(home, today, rank(home, today, 100), Terms { budget }, 100)
   real = outcome_after(home, chosen.parts, 100) else fail Broken { why: "the plan doesn't settle" }
   if cents_for(home, chosen.parts) > budget.units or not is_harmless(today, real) {
     fail Broken { why: "{chosen.parts} is too dear, or does harm" }
