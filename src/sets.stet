@@ -5,6 +5,10 @@ pub type PartSet = List<Size>
 
 pub spec fn has_no_repeats(parts: [Size]) -> Bool { parts.all_distinct(part => part) }
 
+pub spec fn has_each(set: [Size], parts: [Size]) -> Bool {
+  every part in parts { set.has(part) }
+}
+
 // Whether leaving out some of the offered parts gives this set.
 pub spec fn is_subset(set: [Size], offered: [Size]) -> Bool {
   last = offered.last() else return set.is_empty()
@@ -12,9 +16,12 @@ pub spec fn is_subset(set: [Size], offered: [Size]) -> Bool {
   is_subset(set, earlier) or (set.last() == last and is_subset(set[..set.size - 1], earlier))
 }
 
-pub fn subsets(offered: [Size]) -> List<PartSet> {
+// Every set of the offered parts that leaves out none of the `kept` ones.
+pub fn subsets(offered: [Size], kept: [Size] = []) -> List<PartSet> {
   claim every set: PartSet {
-    if is_subset(set, offered) { result.has(set) }
+    if has_no_repeats(offered) and is_subset(set, offered) and has_each(set, kept) {
+      result.has(set)
+    }
   }
 
   claim if has_no_repeats(offered) {
@@ -27,7 +34,8 @@ pub fn subsets(offered: [Size]) -> List<PartSet> {
       every used in set { offered[..at].has(used) }
     }
 
-    all += all.map(set => set + [part])
+    with_part = all.map(set => set + [part])
+    if kept.has(part) { all = with_part } else { all += with_part }
   }
 
   all

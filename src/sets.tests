@@ -1,6 +1,8 @@
 test subsets {
-  []        => [[]]
-  [7, 2, 5] => [[], [7], [2], [7, 2], [5], [7, 5], [2, 5], [7, 2, 5]]
+  [], []               => [[]]
+  [7, 2, 5], []        => [[], [7], [2], [7, 2], [5], [7, 5], [2, 5], [7, 2, 5]]
+  [7, 2, 5], [2]       => [[2], [7, 2], [2, 5], [7, 2, 5]]
+  [7, 2, 5], [5, 7, 5] => [[7, 5], [7, 2, 5]]
 }
 
 test "a set's neighbors have a pipe added, dropped or swapped, and keep the order" {
