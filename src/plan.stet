@@ -16,7 +16,7 @@ import ./shortlist { Shortlist, lists }
 import ./solver { Passes }
 import ./terms { Terms }
 
-// With up to this many quotes, every affordable set is listed.
+// With up to this many quotes besides those for the named parts, every affordable set is listed.
 const max_exhaustive = 10
 
 pub data Plan { parts: PartSet, cost: Money, outcome: Outcome }
@@ -24,7 +24,7 @@ pub data Plan { parts: PartSet, cost: Money, outcome: Outcome }
 // `guesses` has every set that was listed, and the last guess that was made at it.
 data Search { plan: Plan, guesses: List<Guess> }
 
-// The plan is empty if nothing that's affordable is worth doing.
+// The plan is empty if no set that meets the terms is worth doing.
 pub fn best_within(
   home: House,
   today: Outcome,
@@ -39,6 +39,9 @@ pub fn best_within(
   // budget.
   claim has_no_repeats(result.parts)
   claim bill(home, result.parts) == result.cost.units and result.cost <= terms.budget
+
+  // If there's anything to buy, it has every part that was named.
+  claim result.parts.is_empty() or every part in terms.named { result.parts.has(part) }
 
   // Nobody pays to make their shower worse.
   claim if result.parts.is_empty() {
@@ -76,7 +79,7 @@ pub fn best_within(
   }
 
   // So long as no set is really better than the guess that was made at it, no rival that's
-  // affordable and harmless is a whole point steadier.
+  // affordable and harmless, and has the named parts, is a whole point steadier.
   claim if are_hopeful(
     search_all(home, today, ranked, terms, max_passes).guesses,
     home,
@@ -84,7 +87,7 @@ pub fn best_within(
     max_passes,
   ) {
     every rival: PartSet {
-      if is_rival(rival, result.parts, ranked.map(each => each.part))
+      if is_rival(rival, result.parts, ranked.map(each => each.part), terms.named)
           and terms.are_met(home, rival) {
         not beats(rival, result.outcome, home, today, max_passes)
       }
@@ -92,7 +95,8 @@ pub fn best_within(
   }
 
   // A quote for a mixer never leaves the plan a whole point behind the one for the pipes alone.
-  claim if home.shower.quote is not none {
+  // There's no such plan if the mixer is named.
+  claim if home.shower.quote is not none and not terms.named.has(home.mixer_part()) {
     not is_point_ahead(
       today,
       best_of_pipes(home, today, ranked, terms, max_passes).outcome,
@@ -117,14 +121,14 @@ fn search_all(
   claim is_sound(home, today, result.plan, terms, max_passes)
   claim if are_hopeful(result.guesses, home, today, max_passes) {
     every rival: PartSet {
-      if is_rival(rival, result.plan.parts, ranked.map(each => each.part))
+      if is_rival(rival, result.plan.parts, ranked.map(each => each.part), terms.named)
           and terms.are_met(home, rival) {
         not beats(rival, result.plan.outcome, home, today, max_passes)
       }
     }
   }
 
-  claim if home.shower.quote is not none {
+  claim if home.shower.quote is not none and not terms.named.has(home.mixer_part()) {
     not is_point_ahead(
       today,
       best_of_pipes(home, today, ranked, terms, max_passes).outcome,
@@ -132,7 +136,10 @@ fn search_all(
     )
   }
 
-  if home.shower.quote is none { return search(home, today, ranked, terms, max_passes, []) }
+  if home.shower.quote is none or terms.named.has(home.mixer_part()) {
+    return search(home, today, ranked, terms, max_passes, [])
+  }
+
   without = best_of_pipes(home, today, ranked, terms, max_passes)
   var found = search(home, today, ranked, terms, max_passes, [without.parts])
 
@@ -163,9 +170,15 @@ fn best_of_pipes(
   search(home, today, pipes, terms, max_passes, []).plan
 }
 
-// With up to ten quotes, every set is a rival. With more, those that are one part away are.
-spec fn is_rival(other: [Size], chosen: [Size], quoted: [Size]) -> Bool {
-  (quoted.size <= 10 and sets.is_subset(other, quoted)) or sets.is_neighbor(other, chosen, quoted)
+// With up to ten quotes besides the named ones, every set is a rival. With more, those that are one
+// part away are. If nothing is chosen, so are the named parts by themselves, or with one more.
+spec fn is_rival(other: [Size], chosen: [Size], quoted: [Size], named: [Size]) -> Bool {
+  just_named = quoted.filter(part => named.has(part))
+  (quoted.filter(part => not named.has(part)).size <= 10 and sets.is_subset(other, quoted))
+    or sets.is_neighbor(other, chosen, quoted)
+    or (chosen.is_empty()
+      and not named.is_empty()
+      and (other == just_named or sets.is_neighbor(other, just_named, quoted)))
 }
 
 // Whether solving this set for every combination shows it to be harmless, and a point ahead.
@@ -204,7 +217,7 @@ fn search(
   proved require not today.has_negligible_swing()
   claim is_sound(home, today, result.plan, terms, max_passes)
   claim every rival: PartSet {
-    if is_rival(rival, result.plan.parts, ranked.map(each => each.part))
+    if is_rival(rival, result.plan.parts, ranked.map(each => each.part), terms.named)
         and terms.are_met(home, rival) {
       lists(result.guesses, rival)
     }
@@ -224,8 +237,9 @@ fn search(
 
   quoted = ranked.map(each => each.part)
   var guesser = Guesser.new(home, today), shortlist = Shortlist.new(today)
-  var fresh = if quoted.size <= max_exhaustive {
-    allowed(home, sets.subsets(quoted), terms)
+  is_exhaustive = terms.optional(quoted).size <= max_exhaustive
+  var fresh = if is_exhaustive {
+    allowed(home, sets.subsets(quoted, terms.named), terms)
   } else {
     scout.promising_sets(home, today, ranked, terms, max_passes, edit guesser)
   }
@@ -234,7 +248,7 @@ fn search(
     invariant identical(shortlist.today, today)
       and is_faithful(shortlist.solved, home, today, terms, max_passes)
     invariant every parts: PartSet {
-      if quoted.size <= 10 and sets.is_subset(parts, quoted) and terms.are_met(home, parts) {
+      if is_exhaustive and sets.is_subset(parts, quoted) and terms.are_met(home, parts) {
         lists(shortlist.guesses, parts) or lists(fresh, parts)
       }
     }
@@ -243,7 +257,7 @@ fn search(
     best = decide(edit shortlist, edit guesser, home, terms, max_passes)
 
     // A plan stands once every set that's one part away from it has been listed too.
-    wanted = sets.neighbors(quoted, best.parts) + known
+    wanted = near(best.parts, quoted, terms) + known
     fresh = unlisted_among(wanted, shortlist.guesses, home, terms)
     if fresh.is_empty() {
       prove every guess in shortlist.guesses {
@@ -261,6 +275,19 @@ fn search(
       return Search { plan: best, guesses: shortlist.guesses }
     }
   }
+}
+
+// The sets that are one part away from a plan. If it's empty, those may all lack a named part, so
+// the named parts stand in for it too.
+fn near(chosen: [Size], quoted: [Size], terms: Terms) -> List<PartSet> {
+  var found = sets.neighbors(quoted, chosen)
+  if chosen.is_empty() and not terms.named.is_empty() {
+    least = terms.least_set(quoted)
+    found += sets.neighbors(quoted, least)
+    found.push(least)
+  }
+
+  found
 }
 
 // A set that the shortlist passes over isn't really a point ahead, so long as its guess is hopeful.
@@ -391,7 +418,8 @@ spec fn is_sound(
     and if plan.parts.is_empty() {
       identical(plan.outcome, today)
     } else {
-      is_improvement(today, plan.outcome)
+      sets.has_each(plan.parts, terms.named)
+        and is_improvement(today, plan.outcome)
         and identical(quick_outcome_after(home, today, plan.parts, max_passes), plan.outcome)
     }
 }

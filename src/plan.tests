@@ -1,6 +1,8 @@
 import random
 import /test/drawn
-import /test/random_houses { Style, random_house, random_house_with_mixer_quote, thermostatic }
+import /test/random_houses {
+  Style, quoted_in, random_house, random_house_with_mixer_quote, thermostatic,
+}
 import /test/rivals
 import ./house { Budget }
 import ./replacement { gain, rank }
@@ -8,9 +10,9 @@ import ./samples { large_house, old_house, three_baths, two_baths }
 
 fn today_in(home: House) -> Outcome { outcome_after(home, [], 100) else panic("this settles") }
 
-fn plan_for(home: House, budget: Budget) -> Plan {
+fn plan_for(home: House, budget: Budget, named: [Size] = []) -> Plan {
   today = today_in(home)
-  best_within(home, today, rank(home, today, 100), Terms { budget }, 100)
+  best_within(home, today, rank(home, today, 100), Terms { budget, named }, 100)
 }
 
 fn names_for(budget: Budget) -> Text {
@@ -58,14 +60,16 @@ test "three bathrooms' twenty-two quotes get the best set" {
   expect advice_for(three_baths(), budget) == expected
 }
 
-// Solves every affordable set, and returns those that help and do no harm.
-fn every_helpful_plan(home: House, budget: Budget) -> List<Plan> {
+// Solves every affordable set that has the named parts, and returns those that help and do no harm.
+fn every_helpful_plan(home: House, budget: Budget, named: [Size] = []) -> List<Plan> {
   today = today_in(home)
   var sets: List<(List<Size>, Money)> = [([], 0)]
   for next in rank(home, today, 100) {
     for (pipes, cost) in copy sets {
       if cost + next.cost <= budget { sets.push((pipes + [next.part], cost + next.cost)) }
     }
+
+    if named.has(next.part) { sets.retain(set => set.0.has(next.part)) }
   }
 
   sets.filter_map(((pipes, cost)) => {
@@ -76,9 +80,9 @@ fn every_helpful_plan(home: House, budget: Budget) -> List<Plan> {
 }
 
 // The most that any affordable set gains.
-fn best_gain(home: House, budget: Budget) -> F64 {
+fn best_gain(home: House, budget: Budget, named: [Size] = []) -> F64 {
   today = today_in(home)
-  every_helpful_plan(home, budget).map(plan => gain(today, plan.outcome)).max() else 0.0
+  every_helpful_plan(home, budget, named).map(plan => gain(today, plan.outcome)).max() else 0.0
 }
 
 // Keeps a few of a house's fixtures, so that it's quick to solve many times.
@@ -97,14 +101,18 @@ fn expect_what_every_set_gives(take home: House, quotes: Int, edit rng: random.R
     home.pipes[rng.below(home.pipes.size)].quote = none
   }
 
-  (today, budget) = (today_in(home), budget_of(rng.between(1000, 6000)))
-  helpful = every_helpful_plan(home, budget)
+  expect_same_as_every_set(home, budget_of(rng.between(1000, 6000)), [])
+}
+
+fn expect_same_as_every_set(home: House, budget: Budget, named: [Size]) {
+  today = today_in(home)
+  helpful = every_helpful_plan(home, budget, named)
   var expected = Plan { parts: [], cost: 0, outcome: today }
   for plan in helpful.sorted_by(plan => (plan.cost, plan.outcome.swing)) {
     if gain(today, plan.outcome) >= gain(today, expected.outcome) + 1.0 { expected = plan }
   }
 
-  chosen = plan_for(home, budget)
+  chosen = plan_for(home, budget, named)
   expect chosen == expected
   expect helpful.all(plan => gain(today, plan.outcome) < gain(today, chosen.outcome) + 1.0)
 }
@@ -204,10 +212,16 @@ test "finds pipes that only help together" {
 }
 
 // This is what the claim for rule 7 supposes.
-fn expect_hopeful_search(home: House, budget: Budget) {
+fn expect_hopeful_search(home: House, budget: Budget, named: [Size] = []) {
   today = outcome_after(home, [], 100) else return
   if today.has_negligible_swing() { return }
-  for guess in search_all(home, today, rank(home, today, 100), Terms { budget }, 100).guesses {
+  for guess in search_all(
+    home,
+    today,
+    rank(home, today, 100),
+    Terms { budget, named },
+    100,
+  ).guesses {
     real = quick_outcome_after(home, today, guess.parts, 100) else continue
     expect guess.is_hopeful(real)
   }
@@ -258,12 +272,13 @@ test "a house whose taps run half of the time gets the best set" {
   expect gain(today_in(home), plan_for(home, 1500).outcome) > 43.7
 }
 
-fn expect_no_loss_from_quote(home: House, seed: Int, budget: Budget) {
+fn expect_no_loss_from_quote(home: House, seed: Int, budget: Budget, named: [Size] = []) {
   (today, quoted) = (today_in(home), drawn.with_mixer_quote(home, seed))
   if today.has_negligible_swing() { return }
-  without = plan_for(home, budget)
-  expect best_of_pipes(quoted, today, rank(quoted, today, 100), Terms { budget }, 100) == without
-  expect gain(today, plan_for(quoted, budget).outcome) > gain(today, without.outcome) - 1.0
+  without = plan_for(home, budget, named)
+  expect best_of_pipes(quoted, today, rank(quoted, today, 100), Terms { budget, named }, 100)
+    == without
+  expect gain(today, plan_for(quoted, budget, named).outcome) > gain(today, without.outcome) - 1.0
 }
 
 test "a quote for a mixer never costs the plan a whole point" (seed: u32) {
@@ -304,4 +319,91 @@ test "a very steady set with a mixer doesn't hide one that's slightly steadier" 
   pipes_quoted = rivals.with_quotes(drawn.house_with(11009, 2, 15), 10, edit rng)
   home = drawn.with_mixer_quote(pipes_quoted, 11009)
   expect gain(today_in(home), plan_for(home, 3290).outcome) > 93.7
+}
+
+// What the named parts cost, and this much more.
+fn budget_beyond(home: House, named: [Size], spare: Int) -> Budget {
+  budget_of(cost_of(home, named).units.ceil_div(100) + spare)
+}
+
+test "with ten quotes besides the named parts, the plan is the one that every set gives" (
+  seed: u32,
+) {
+  set_time_limit(120s)
+  var rng = random.new(seed), home = with_fixtures(drawn.house_with(seed, 2, 16), 5, seed)
+  count = rng.between(1, 4)
+  home = drawn.with_mixer_quote(rivals.with_quotes(home, count + 9 - rng.below(3), edit rng), seed)
+  if rng.chance(0.5) { home.shower.quote = none }
+  named = rng.sample(quoted_in(home), count)
+  expect_same_as_every_set(home, budget_beyond(home, named, rng.between(0, 3000)), named)
+}
+
+test "with more, no rival that has the named parts gains a whole point" (seed: u32) {
+  set_time_limit(120s)
+  var rng = random.new(seed), home = with_fixtures(drawn.house_with(seed, 3, 22), 4, seed)
+  if rng.chance(0.5) { home = drawn.with_mixer_quote(home, seed) }
+  named = rng.sample(quoted_in(home), rng.between(1, 5))
+  _ = rivals.check_plan(home, budget_beyond(home, named, rng.between(0, 2000)), named)
+}
+
+// The seeds are fixed, since the search is allowed a rare miss.
+test "in ordinary houses, no set at all that has them does" {
+  set_time_limit(120s)
+  seed = each(0..8)
+  var rng = random.new(seed)
+  home = with_fixtures(drawn.house_with(seed, 2, 17 + seed % 4), 7, seed)
+  named = rng.sample(quoted_in(home), 1 + seed % 3)
+  budget = budget_beyond(home, named, 1800)
+  found = gain(today_in(home), plan_for(home, budget, named).outcome)
+  expect best_gain(home, budget, named) < found + 1.0
+}
+
+fn pipes_called(home: House, names: Str) -> List<Size> {
+  names.words().map(name => {
+    Size(home.pipes.find_where(pipe => pipe.name == name) else panic("the house has this pipe"))
+  })
+}
+
+test "named parts aren't bought if they cost too much, do harm or don't help" {
+  home = each(old_house(), two_baths())
+  cases: List<(Str, Budget)> = [
+    ("cellar service", 2659.99),
+    ("hot-trunk hot-riser", 1100),
+    (if home.fixtures.size == 7 { "shower-cold" } else { "hot-bath2" }, 350),
+  ]
+
+  (names, budget) = cases[each(0..3)]
+  expect not plan_for(home, budget).parts.is_empty()
+  expect plan_for(home, budget, pipes_called(home, names))
+    == Plan { parts: [], cost: 0, outcome: today_in(home) }
+}
+
+test "nor is one that would choke the shower" {
+  var home = each(old_house(), two_baths())
+  (home.pipes[0].length, home.pipes[0].quote) = (40.0, house.Quote { bore: 2.0, cost: 100 })
+  expect outcome_after(home, [0], 100) is none
+  expect plan_for(home, 1500, [0]).parts.is_empty()
+}
+
+test "every part may be named, in any order and more than once" {
+  home = three_baths()
+  named = quoted_in(home).reversed() + quoted_in(home)
+  expect plan_for(home, budget_beyond(home, quoted_in(home), 0), named).parts
+    == rank(home, today_in(home), 100).map(each => each.part)
+}
+
+test "no set with named parts is better than the guess at it" (seed: u32, style: Style) {
+  set_time_limit(120s)
+  var rng = random.new(seed)
+  home = random_house_with_mixer_quote(seed, style, 7)
+  named = quoted_in(home).filter(_ => rng.chance(0.2))
+  expect_hopeful_search(home, budget_beyond(home, named, 800), named)
+}
+
+test "with named pipes, a quote for a mixer still never costs a whole point" (seed: u32) {
+  set_time_limit(120s)
+  var rng = random.new(seed), home = with_fixtures(drawn.house_with(seed, 3, 20), 4, seed)
+  home = rivals.with_quotes(home, each(12, rng.between(2, 20)), edit rng)
+  named = rng.sample(quoted_in(home), 2)
+  expect_no_loss_from_quote(home, seed, budget_beyond(home, named, rng.between(0, 1500)), named)
 }

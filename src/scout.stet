@@ -1,8 +1,9 @@
 // Finds the sets that are worth a close look, when there are too many quotes to list every set.
 //
-// It guesses at every set of the parts that matter most. A set *leads* if it's steadier than all
-// the cheaper ones, and the sets that are one part away from each leader are guessed at in turn,
-// until there are no new leaders. Nothing here is trusted: plan.stet judges whatever is proposed.
+// It guesses at every set of the parts that matter most, each with the named parts added. A set
+// *leads* if it's steadier than all the cheaper ones, and the sets that are one part away from each
+// leader are guessed at in turn, until there are no new leaders. Nothing here is trusted: plan.stet
+// judges whatever is proposed.
 import ./guess { Guess, Guesser }
 import ./house { House }
 import ./replacement {
@@ -34,10 +35,19 @@ pub fn promising_sets(
   proved require ranked.all_distinct(each => each.part)
 
   quoted = ranked.map(each => each.part)
-  core = core_parts(home, today, ranked)
+  least = terms.least_set(quoted)
+  if not terms.allow(home, least) { return [] }
+  start = if least.is_empty() {
+    some(today)
+  } else {
+    quick_outcome_after(home, today, least, max_passes, :objection)
+  }
+
+  core = core_parts(home, today, ranked, terms.named)
+  core_set_count = 1 << terms.optional(core).size
 
   // `seen` leaves out the core's own sets, which all come in the first round.
-  var fresh = sets.subsets(core), seen = Set<u64>()
+  var fresh = sets.subsets(core, terms.named), seen = Set<u64>()
   var guesses = List<Guess>(), solved = Map<PartSet, Outcome?>(), explored = Set<PartSet>()
   var contenders = Set<PartSet>()
   loop {
@@ -47,9 +57,11 @@ pub fn promising_sets(
     guesses.reserve(fresh.size)
     for parts in take fresh { guesses.push(Guess.new(home, parts)) }
     guesses.sort_by_int(guess => guess.cost.units)
-    harmless = harmless_among(today, edit guesser, edit guesses, (guess, left_out) => {
+    harmless = harmless_among(today, start, edit guesser, edit guesses, (guess, left_out) => {
       contenders.add(guess.parts)
-      if max_passes >= ample_passes and presume(home, today, guess.floor, left_out) is some(after) {
+      if max_passes >= ample_passes
+          and left_out is some(rest)
+          and presume(home, today, guess.floor, rest) is some(after) {
         return after
       }
 
@@ -65,14 +77,16 @@ pub fn promising_sets(
     fresh = []
     for leader in harmless + leaders(guesses) {
       if not explored.add(leader) { continue }
-      nearby = if seen.size + (1 << core.size) < max_seen_for_swaps {
+      nearby = if seen.size + core_set_count < max_seen_for_swaps {
         sets.neighbors(quoted, leader)
       } else {
         sets.added_or_dropped(quoted, leader)
       }
 
       for parts in nearby {
-        if parts.any(part => not core.has(part)) and seen.add(fingerprint(parts)) {
+        if least.all(part => parts.has(part))
+            and parts.any(part => not core.has(part))
+            and seen.add(fingerprint(parts)) {
           fresh.push(parts)
         }
       }
@@ -99,8 +113,9 @@ fn fingerprint(parts: PartSet) -> u64 {
   mixed
 }
 
-// What a full guess leaves out of today's figures. `swing_factor` scales its swing up to them, and
-// `margin` is what's been taken off its swing for rounding.
+// What a full guess leaves out of the figures for just the named parts, which are today's if none
+// is named. `swing_factor` scales its swing up to them, and `margin` is what's been taken off its
+// swing for rounding.
 data LeftOut {
   chance: F64,
   scald_chance: F64,
@@ -109,22 +124,28 @@ data LeftOut {
   margin: F64 = 0.0,
 }
 
-// The harmless leaders of guesses that are in order of cost, and start with the empty set.
+fn LeftOut.of(guesser: Guesser, floor: Outcome, real: Outcome) -> LeftOut {
+  LeftOut {
+    chance: guesser.chance_left_out(),
+    scald_chance: real.scald_chance - floor.scald_chance,
+    dry_chance: real.dry_chance - floor.dry_chance,
+    swing_factor: real.swing / floor.swing,
+    margin: guesser.margin,
+  }
+}
+
+// The harmless leaders of guesses that are in order of cost. The first is of just the named parts,
+// and `start` has its real figures. It has none if those parts leave the shower dry, or unsettled.
 fn harmless_among(
   today: Outcome,
+  start: Outcome?,
   edit guesser: Guesser,
   edit guesses: [Guess],
-  solve: fn(Guess, LeftOut) -> Outcome?,
+  solve: fn(Guess, LeftOut?) -> Outcome?,
 ) -> List<PartSet> {
   loop {
     guesser.sharpen(edit guesses)
-    left_out = LeftOut {
-      chance: guesser.chance_left_out(),
-      scald_chance: today.scald_chance - guesses[0].floor.scald_chance,
-      dry_chance: today.dry_chance - guesses[0].floor.dry_chance,
-      swing_factor: today.swing / guesses[0].floor.swing,
-      margin: guesser.margin,
-    }
+    left_out = start.map(real => LeftOut.of(guesser, guesses[0].floor, real))
 
     var full = guesses.filter(guess => guesser.is_full(guess)), rejected = Set<PartSet>()
     full.sort_by(guess => (guess.cost, guess.floor.swing))
@@ -146,7 +167,8 @@ fn harmless_among(
 }
 
 // What solving a set would probably give, if the combinations that its guess leaves out go about as
-// they do today. Returns none if that's no guide to whether the set helps and does no harm.
+// they do with just the named parts. Returns none if that's no guide to whether the set helps and
+// does no harm.
 fn presume(home: House, today: Outcome, floor: Outcome, left_out: LeftOut) -> Outcome? {
   if not 0.999 <= left_out.swing_factor <= 1.25 { return none }
 
@@ -169,15 +191,21 @@ fn presume(home: House, today: Outcome, floor: Outcome, left_out: LeftOut) -> Ou
 }
 
 // The parts that carry the shower's water matter most, even those that do harm or nothing by
-// themselves. After that, it goes by how far each one moves the swing, up or down.
-fn core_parts(home: House, today: Outcome, ranked: [Replacement]) -> List<Size> {
+// themselves. After that, it goes by how far each one moves the swing, up or down. The named parts
+// are in the core too, but take up none of its places.
+fn core_parts(
+  home: House,
+  today: Outcome,
+  ranked: [Replacement],
+  named: [Size] = [],
+) -> List<Size> {
   route = home.shower_route()
-  by_weight = ranked.sorted_by(each => {
+  by_weight = ranked.filter(each => not named.has(each.part)).sorted_by(each => {
     (not route.has(each.part), -(each.outcome.map(after => gain(today, after).abs()) else 0.0))
   })
 
   core = by_weight.first_items(core_size).map(each => each.part)
-  ranked.map(each => each.part).filter(part => core.has(part))
+  ranked.map(each => each.part).filter(part => core.has(part) or named.has(part))
 }
 
 // The leaders by estimate alone, of guesses that are in order of cost.

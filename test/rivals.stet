@@ -27,18 +27,24 @@ pub fn with_quotes(take home: House, count: Size, edit rng: random.Rng) -> House
   home
 }
 
-// Checks rules 4, 5 and 7. Returns whether the plan's figures came from the quick solver.
-pub fn check_plan(home: House, budget: Budget) -> Bool {
+// Checks rules 4, 5, 7 and 14. Returns whether the plan's figures came from the quick solver.
+pub fn check_plan(home: House, budget: Budget, named: [Size] = []) -> Bool {
   today = outcome_after(home, [], 100) else panic("an ordinary house settles")
   if today.has_negligible_swing() { return false }
-  chosen = plan.best_within(home, today, rank(home, today, 100), Terms { budget }, 100)
+  chosen = plan.best_within(home, today, rank(home, today, 100), Terms { budget, named }, 100)
   real = outcome_after(home, chosen.parts, 100) else fail Broken { why: "the plan doesn't settle" }
   if cents_for(home, chosen.parts) > budget.units or not is_harmless(today, real) {
     fail Broken { why: "{chosen.parts} is too dear, or does harm" }
   }
 
-  rivals =
-    rivals_of(chosen.parts, quoted_in(home)).filter(set => cents_for(home, set) <= budget.units)
+  if not chosen.parts.is_empty() and named.any(part => not chosen.parts.has(part)) {
+    fail Broken { why: "{chosen.parts} lacks one of {named}" }
+  }
+
+  extras = chosen.parts.filter(part => not named.has(part))
+  rivals = rivals_of(extras, quoted_in(home).filter(part => not named.has(part)))
+    .map(set => set + named)
+    .filter(set => cents_for(home, set) <= budget.units)
   for at, outcome in parallel.map(rivals, set => outcome_after(home, set, 100)) {
     after = outcome else continue
     points = 100.0 * (real.swing - after.swing) / today.swing
