@@ -81,6 +81,26 @@ pub fn House.price_of(self, part: Size) -> Price? {
   if part == @mixer_part() { @shower.quote?.cost } else { @pipes.get(part)?.quote?.cost }
 }
 
+// A pipe's name has no spaces, so none can be mistaken for the mixer.
+pub fn House.name_of(self, part: Size) -> Text {
+  if part == @mixer_part() { "the mixer" } else { @pipes[part].name }
+}
+
+// The part that the ranking shows under this name, or none if no part with a quote has it.
+pub fn House.quoted_part(self, name: Str) -> Size? {
+  claim if result is some(part) {
+    @price_of(part) is not none and @name_of(part) == name
+  } else {
+    every part in 0..=@pipes.size { @price_of(part) is none or @name_of(part) != name }
+  }
+
+  for part in 0..@mixer_part() + 1 {
+    if @price_of(part) is not none and @name_of(part) == name { return part }
+  }
+
+  none
+}
+
 pub fn Fixture.tap_loss(self) -> Loss { friction.opening(@flow / F64(@pipes.size)) }
 
 // The pressure at this height while nothing runs. It's negative where the water can't reach.

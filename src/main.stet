@@ -20,29 +20,49 @@ import ./terms { Terms }
 data Options {
   file: cli.File?,       // the house, which is otherwise read from standard input
   budget: Budget?,       // recommend a set of replacements that costs no more than this
+  include: List<Text>,   // have this pipe, or "the mixer", in the recommended set
   running: List<Text>,   // just show each pipe's flow while this fixture runs
   passes: Passes = 100,  // give up on a combination that hasn't settled in N passes
-} where budget is none or running.is_empty(), "--budget can't be used with --running"
+}
+  where budget is none or running.is_empty(), "--budget can't be used with --running",
+    budget is not none or include.is_empty(), "--include can't be used without --budget"
 
 Options is cli.Cli {
-  file as "FILE", budget as "--budget AMOUNT", running as "--running NAME"
+  file as "FILE",
+  budget as "--budget AMOUNT",
+  include as "--include PART",
+  running as "--running NAME"
 }
 
 fn run(options: Options) -> u8 {
+  // Whatever is recommended has a part of each name that was given.
+  claim before report.recommendation(shown, _, _, work, _, _) {
+    every name in options.include {
+      any part in work.parts { shown.name_of(part) == name }
+    }
+  }
+
   bytes = io.reader_or_stdin(options.file?.path()).read_all()
   text = bytes.utf8() else return refuse("the house file isn't UTF-8 text")
   home = house_file.parse(text)
+  var named = List<Size>()
+  for name in options.include {
+    part =
+      home.quoted_part(name) else return refuse("the house has no part \"{name}\" with a quote")
+    named.push(part)
+  }
+
   study = Survey.new(home, options.passes)
     else return refuse("the shower is dry even with nothing else running")
   if not options.running.is_empty() { return show_combination(study, options.running) }
 
   total = study.tally_all()
   io.write_stdout(report.behavior(study, total))
-  io.write_stdout("\n{advice(study, total, options)}")
+  io.write_stdout("\n{advice(study, total, named, options)}")
   if total.unsettled > 0 { 1 } else { 0 }
 }
 
-fn advice(study: Survey, total: Tally, options: Options) -> Text {
+fn advice(study: Survey, total: Tally, named: [Size], options: Options) -> Text {
   // A shower that's steady already gets this line, and nothing to buy.
   claim if Outcome.of(study, total) is not none
       and (total.average_swing < 0.005 or total.is_unfelt(study.comfort)) {
@@ -69,7 +89,7 @@ fn advice(study: Survey, total: Tally, options: Options) -> Text {
 
   ranking = report.ranking(home, today, ranked)
   budget = options.budget else return ranking
-  chosen = plan.best_within(home, today, ranked, Terms { budget }, options.passes)
+  chosen = plan.best_within(home, today, ranked, Terms { budget, named }, options.passes)
   if chosen.parts.is_empty() {
     return "{ranking}\nNothing that helps was found within {budget}.\n"
   }

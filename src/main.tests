@@ -1,6 +1,6 @@
 // These tests run the real main on a simulated machine.
 import server/scenarios { CommandResult, run_command }
-import ./samples { attic_shower_text, bare_house_text, old_house_text }
+import ./samples { attic_shower_text, bare_house_text, old_house_text, two_baths_text }
 
 const example_report: [u8] = embed "../examples/old-house.report.txt"
 const mixer_report: [u8] = embed "../examples/old-house.mixer.report.txt"
@@ -270,5 +270,74 @@ test "a mixer may be the only quote, and may cost just the budget" with scenario
       .contains("\nWithin 500.00, replace the mixer. That costs 500.00,")
     expect run_command("--budget 499.99", input: only).stdout
       .ends_with("\nNothing that helps was found within 499.99.\n")
+  })
+}
+
+fn report_of(name: Str) -> CommandResult {
+  CommandResult { stdout: from_houses("{name}.report.txt") }
+}
+
+test "the recommendation has the named pipes, and whichever go best with them" with scenarios {
+  with_tool(() => {
+    expect run_command("house --budget 2200 --include shower-cold --include shower-hot")
+      == report_of("include-tiled")
+    expect run_command("house --budget 3600 --include service") == report_of("include-service")
+    expect run_command("house --budget 780 --include cold-riser --include cold-riser")
+      == report_of("include-twice")
+    expect run_command(
+      "--budget 2500 --include hot-shower --include cold-shower",
+      input: two_baths_text(),
+    ) == report_of("include-two-baths")
+  })
+}
+
+test "the mixer may be named, or may go best with a named pipe" with scenarios {
+  (cheap, dear) =
+    (old_house_with("new_valve=25 cost=500"), old_house_with("new_valve=25 cost=1900"))
+  with_tool(() => {
+    expect run_command("--budget 1500 --include shower-cold", input: cheap)
+      == report_of("include-beside-mixer")
+    expect run_command("--budget 2200 --include 'the mixer'", input: dear)
+      == report_of("include-mixer")
+  })
+}
+
+test "a pipe that's called mixer isn't the mixer" with scenarios {
+  renamed = old_house_with("new_valve=25 cost=260").replace("cellar", "mixer")
+  with_tool(() => {
+    expect run_command("--budget 260 --include mixer", input: renamed).stdout
+      .contains("replace mixer. That")
+    expect run_command("--budget 260 --include 'the mixer'", input: renamed).stdout
+      .contains("replace the mixer. That")
+  })
+}
+
+test "a name that isn't a quoted part's is refused before anything is printed" with scenarios {
+  name = each("kitchen-cold", "the mixer", "toilet", "Cellar", "")
+  refused = refusal("the house has no part \"{name}\" with a quote")
+  with_tool(() => {
+    expect run_command("house --budget 1500 --include cold-trunk --include '{name}'") == refused
+    expect run_command("house --budget 1500 --include '{name}' --passes 3") == refused
+    expect report_on("", "--budget 1500 --include '{name}'") == refused
+  })
+}
+
+test "naming a part needs a budget" with scenarios {
+  with_tool(() => {
+    shown = run_command("house --include cold-trunk {each("", "--running toilet")}")
+    expect shown.exit_code == 2 and shown.stdout == ""
+    expect shown.stderr.contains("--include can't be used without --budget")
+  })
+}
+
+test "naming a part doesn't get past the budget, harm or a steady shower" with scenarios {
+  with_tool(() => {
+    ranking = run_command("house").stdout
+    for arguments in ["--include service", "--include hot-riser"] {
+      expect run_command("house --budget 740 {arguments}")
+        == CommandResult { stdout: "{ranking}\nNothing that helps was found within 740.00.\n" }
+    }
+
+    expect_report("just-steady", "--budget 4000 --include service")
   })
 }

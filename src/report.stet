@@ -105,7 +105,7 @@ pub fn ranking(home: House, today: Outcome, ranked: [Replacement]) -> Text {
   ]
 
   for each in ranked {
-    var cells = row("  {name_of(home, each.part)}", ["{each.cost}"])
+    var cells = row("  {home.name_of(each.part)}", ["{each.cost}"])
     if each.outcome is some(after) {
       cells.extend([
         "{signless_zero(replacement.gain(today, after), 1)}%",
@@ -134,7 +134,7 @@ pub fn recommendation(
   before: Tally,
   after: Tally?,
 ) -> Text {
-  names = chosen.parts.map(part => name_of(home, part)).join(", ")
+  names = chosen.parts.map(part => home.name_of(part)).join(", ")
   steadier = replacement.gain(today, chosen.outcome).to_fixed(1)
   rows: List<List<Text>> = [
     ["", "swing", "L/min", "hottest", "scalds", "weakest", "dry"],
@@ -144,11 +144,6 @@ pub fn recommendation(
 
   "Within {budget}, replace {names}. That costs {chosen.cost}, and is {steadier}% steadier.\n"
     + unicode.format_table(rows, [:left, :right, :right, :right, :right, :right, :right])
-}
-
-// A pipe's name has no spaces, so none can be mistaken for the mixer.
-fn name_of(home: House, part: Size) -> Text {
-  if part == home.mixer_part() { "the mixer" } else { home.pipes[part].name }
 }
 
 fn outcome_cells(outcome: Outcome) -> List<Text> {

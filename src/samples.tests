@@ -11,7 +11,9 @@ pub fn old_house_text() -> Text { old_house_bytes.utf8_lossy() }
 
 pub fn old_house() -> House { house_file.parse(old_house_text()) }
 
-pub fn two_baths() -> House { house_file.parse(two_baths_bytes.utf8_lossy()) }
+pub fn two_baths_text() -> Text { two_baths_bytes.utf8_lossy() }
+
+pub fn two_baths() -> House { house_file.parse(two_baths_text()) }
 
 pub fn three_baths() -> House { house_file.parse(three_baths_bytes.utf8_lossy()) }
 
