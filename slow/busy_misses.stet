@@ -10,42 +10,62 @@ import /src/replacement { cost_of, gain, objection, outcome_after, rank }
 import /src/sets
 import /src/terms { Terms }
 import /test/drawn
+import /test/random_houses { quoted_in }
 import /test/rivals
 
 const budgets: List<Budget> = [500, 1000, 1500, 2000, 2500, 3000, 3500, 4000]
 
-// It has twelve quotes, and up to 13 fixtures.
-fn busy_house(seed: Int, busy: F64) -> House {
+// It has up to 13 fixtures.
+fn busy_house(seed: Int, busy: F64, quotes: Size) -> House {
   var rng = random.new(seed)
-  var home = rivals.with_quotes(drawn.house_with(seed, 3 + seed % 2, 22), 12, edit rng)
+  var home = rivals.with_quotes(drawn.house_with(seed, 3 + seed % 2, 22), quotes, edit rng)
   home.fixtures = rng.sample(home.fixtures, min(home.fixtures.size, 11 + seed % 3))
   for edit fixture in home.fixtures { fixture.busy = busy }
   home
 }
 
-// For each budget, how many points the plan is short of the best set.
-fn shortfalls(home: House) -> List<F64> {
+// For each budget, how many points the plan is short of the best set that has the named parts. What
+// they cost is added to the budget.
+fn shortfalls(home: House, named: [Size]) -> List<F64> {
   today = outcome_after(home, [], 100) else panic("an ordinary house settles")
   if today.has_negligible_swing() { return [] }
   ranked = rank(home, today, 100)
-  all = sets.subsets(ranked.map(each => each.part)).filter(set => cost_of(home, set) <= 4000)
+  extra = cost_of(home, named)
+  all = sets.subsets(ranked.map(each => each.part), named)
+    .filter(set => cost_of(home, set) <= extra + 4000)
   offers: List<(Money, F64)> = parallel.map(all, set => {
     after = outcome_after(home, set, 100) else panic("an ordinary house settles")
     (cost_of(home, set), if objection(today, after) is none { gain(today, after) } else { 0.0 })
   })
 
-  budgets.map(budget => {
+  budgets.map(spare => {
+    budget = Budget.of(spare + extra) else panic("that's in range")
     best = offers.filter(offer => offer.0 <= budget).map(offer => offer.1).max() else 0.0
-    best - gain(today, plan.best_within(home, today, ranked, Terms { budget }, 100).outcome)
+    best - gain(
+      today,
+      plan.best_within(home, today, ranked, Terms { budget, named: copy named }, 100).outcome,
+    )
   })
 }
 
+// Each house has twelve quotes, besides those for the parts that are named.
+fn measure(percent: Int, named_count: Size) {
+  var all = List<F64>()
+  for seed in 0..24 {
+    var rng = random.new(seed)
+    home = busy_house(seed, F64(percent) / 100.0, 12 + named_count)
+    all += shortfalls(home, rng.sample(quoted_in(home), named_count))
+  }
+
+  (misses, most) = (all.count(short => short >= 1.0), all.max() else 0.0)
+  label = "busy={percent}, {named_count} named"
+  Console.print("{label}: {misses} misses in {all.size}, at most {most.round_to(1)} points")
+  _ = Stdout.flush()
+  if most > 3.0 { panic("README.md says that no plan is over 3 points short") }
+}
+
 fn main() {
-  for percent in [20, 30, 40, 50, 70, 90] {
-    var all = List<F64>()
-    for seed in 0..24 { all += shortfalls(busy_house(seed, F64(percent) / 100.0)) }
-    (misses, most) = (all.count(short => short >= 1.0), all.max() else 0.0)
-    Log.line("busy={percent}: {misses} misses in {all.size}, at most {most.round_to(1)} points")
-    if most > 3.0 { panic("README.md says that no plan is over 3 points short") }
+  for named_count in [0, 2] {
+    for percent in [20, 30, 40, 50, 70, 90] { measure(percent, named_count) }
   }
 }

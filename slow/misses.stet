@@ -40,15 +40,17 @@ fn main() {
   }
 }
 
-// Tries each multiple of 250, and the exact cost of each record. Returns the highest budget.
-pub fn measure(home: House, edit score: Score) -> Money {
+// Tries each multiple of 250 that covers the named parts, and the exact cost of each record. Returns
+// the highest budget.
+pub fn measure(home: House, edit score: Score, named: [Size] = []) -> Money {
   today = outcome_after(home, [], 100) else panic("an ordinary house settles")
   if today.has_negligible_swing() { panic("an ordinary house swings") }
   ranked = replacement.rank(home, today, 100)
-  (masks, limit) = cheapest_sets(ranked)
+  (masks, limit) = cheapest_sets(ranked, named)
   records = records_among(home, today, ranked, masks)
   var amounts = records.map(record => record.cost) + [limit]
   for units in 25_000..limit.units by 25_000 { amounts.push(Money.units(units)) }
+  amounts.retain(amount => amount >= masks[0].cost)
 
   for amount in amounts {
     var best = 0.0, expected = 0.0
@@ -58,7 +60,7 @@ pub fn measure(home: House, edit score: Score) -> Money {
     }
 
     budget = Budget.of(amount) else panic("that's in range")
-    found = gain(today, plan.best_within(home, today, ranked, Terms { budget }, 100).outcome)
+    found = gain(today, plan.best_within(home, today, ranked, Terms { budget, named: copy named }, 100).outcome)
     score.budgets += 1
 
     // A large house's plan may come from the quick solver, whose last bits differ.
@@ -70,12 +72,13 @@ pub fn measure(home: House, edit score: Score) -> Money {
   limit
 }
 
-// Every set that costs up to some limit, cheapest first, and that limit.
-fn cheapest_sets(ranked: [Replacement]) -> (List<Mask>, Money) {
+// Every set that has the named parts and costs up to some limit, cheapest first, and that limit.
+fn cheapest_sets(ranked: [Replacement], named: [Size]) -> (List<Mask>, Money) {
   var masks: List<Mask> = [Mask { cost: 0, bits: 0 }]
   var limit = Money.units(ranked.sum(each => each.cost.units))
   for place, each in ranked {
     masks += masks.map(mask => Mask { cost: mask.cost + each.cost, bits: mask.bits | (1 << place) })
+    if named.has(each.part) { masks.retain(mask => (mask.bits >> place) == 1) }
     masks.sort_by_int(mask => mask.cost.units)
     if masks.size > max_sets { limit = min(limit, masks[max_sets].cost - 0.01) }
     masks.retain(mask => mask.cost <= limit)
