@@ -40,8 +40,8 @@ fn main() {
   }
 }
 
-// Tries each multiple of 250 that covers the named parts, and the exact cost of each record. Returns
-// the highest budget.
+// Tries each multiple of 250 that covers the named parts, and the exact cost of each record.
+// Returns the highest budget.
 pub fn measure(home: House, edit score: Score, named: [Size] = []) -> Money {
   today = outcome_after(home, [], 100) else panic("an ordinary house settles")
   if today.has_negligible_swing() { panic("an ordinary house swings") }
@@ -60,7 +60,10 @@ pub fn measure(home: House, edit score: Score, named: [Size] = []) -> Money {
     }
 
     budget = Budget.of(amount) else panic("that's in range")
-    found = gain(today, plan.best_within(home, today, ranked, Terms { budget, named: copy named }, 100).outcome)
+    found = gain(
+      today,
+      plan.best_within(home, today, ranked, Terms { budget, named: copy named }, 100).outcome,
+    )
     score.budgets += 1
 
     // A large house's plan may come from the quick solver, whose last bits differ.
