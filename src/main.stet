@@ -46,7 +46,11 @@ fn run(options: Options) -> u8 {
   text = bytes.utf8() else return refuse("the house file isn't UTF-8 text")
   home = house_file.parse(text)
   var named = List<Size>()
-  for name in options.include {
+  for at, name in options.include {
+    invariant named.size == at and every earlier, part in named {
+      home.price_of(part) is not none and home.name_of(part) == options.include[earlier]
+    }
+
     part =
       home.quoted_part(name) else return refuse("the house has no part \"{name}\" with a quote")
     named.push(part)
@@ -67,6 +71,11 @@ fn advice(study: Survey, total: Tally, named: [Size], options: Options) -> Text 
   claim if Outcome.of(study, total) is not none
       and (total.average_swing < 0.005 or total.is_unfelt(study.comfort)) {
     result == "The shower is steady already, so no replacements are ranked.\n"
+  }
+
+  // Whatever is recommended has every named part.
+  claim before report.recommendation(shown, _, _, work, _, _) {
+    identical(shown, study.home) and every part in named { work.parts.has(part) }
   }
 
   // The weakest sprays and the dry spells are today's, and those with just the chosen work done.

@@ -11,6 +11,8 @@ pub spec fn has_each(set: [Size], parts: [Size]) -> Bool {
 
 // Whether leaving out some of the offered parts gives this set.
 pub spec fn is_subset(set: [Size], offered: [Size]) -> Bool {
+  claim if result { has_each(offered, set) }
+
   last = offered.last() else return set.is_empty()
   earlier = offered[..offered.size - 1]
   is_subset(set, earlier) or (set.last() == last and is_subset(set[..set.size - 1], earlier))
@@ -32,6 +34,14 @@ pub fn subsets(offered: [Size], kept: [Size] = []) -> List<PartSet> {
   for at, part in offered {
     invariant every set in all {
       every used in set { offered[..at].has(used) }
+    }
+
+    invariant every set: PartSet {
+      if has_no_repeats(offered)
+          and is_subset(set, offered[..at])
+          and (every used in offered[..at] { not kept.has(used) or set.has(used) }) {
+        all.has(set)
+      }
     }
 
     with_part = all.map(set => set + [part])
