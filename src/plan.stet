@@ -310,6 +310,7 @@ proof fn no_winner_is_ruled_out(
 
   if quick_outcome_after(home, shortlist.today, guess.parts, max_passes) is some(real)
       and is_improvement(shortlist.today, real) {
+    // If the set really were a point ahead, its guess would be too.
     hides_nothing(guess, real, shortlist.today, best)
   }
 }
@@ -344,6 +345,7 @@ fn decide(
 
     attempts = parallel.map(due, parts => appraise(home, today, parts, terms, max_passes))
     for at, parts in due {
+      // Each set is recorded with its own attempt.
       invariant is_faithful(shortlist.solved, home, today, terms, max_passes)
 
       shortlist.record(parts, attempts[at])
