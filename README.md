@@ -30,6 +30,20 @@ With a quote for a thermostatic mixer, `new_valve=25 cost=500` on the shower's l
       today   4.97    7.8     60.0   21.3%      2.4   0%
       after   0.64    7.9     38.0      0%      2.2   0%
 
+To have a part in the job, name it with `--include`, as the ranking shows it. That can be repeated,
+and needs `--budget`. For the mixer, write `--include "the mixer"`.
+
+    tmp/scald examples/old-house.txt --budget 2200 --include shower-cold --include shower-hot
+
+    Within 2200.00, replace cold-trunk, cold-riser, shower-cold, shower-hot, hot-trunk. That costs 2100.00, and is 70.4% steadier.
+             swing  L/min  hottest  scalds  weakest  dry
+      today   4.97    7.8     60.0   21.3%      2.4   0%
+      after   1.47    8.0     45.0   <0.1%      1.9   0%
+
+Those figures are for the whole job, against the house as it is today. The job still has to be within
+the budget, do no harm and be 1% steadier. If no such set with the named parts is found, the report
+says "Nothing that helps was found", even if something would help without them.
+
 To see each pipe's flow and lost pressure in one combination, name the fixtures that run:
 
     tmp/scald examples/old-house.txt --running toilet --running kitchen-sink
@@ -100,6 +114,9 @@ of the 13 parts that matter most, and goes on to those near the best at each pri
 set that differs from the recommendation by one part added, dropped or swapped. A part is a pipe or the
 mixer. If the mixer is quoted, the search is first made without it, and that plan is considered too.
 
+Named parts are in every set, and don't count toward the ten or the 13. If the mixer is named, there's
+no search without it.
+
 A set is first solved for just the likeliest combinations. The rest can only add to its swing and its
 scalds, so that's usually enough to rule it out. The few sets that the choice could depend on are
 solved for every combination, as is each part in the ranking.
@@ -130,9 +147,18 @@ with over 30 quotes, where the search may skip more.
 Three more recommendations weren't the one that trying every set gives, but were within a point of the
 best. A mixer among more than 22 quotes wasn't measured, nor one in a house with busy fixtures.
 
+[slow/named_misses.stet](slow/named_misses.stet) names one to four parts at random, and measures the
+search against every set that has them. A third of its houses have a mixer quoted, and half of those
+name it. More than 21 other quotes weren't measured.
+
+| Quotes, besides the named | Houses | Highest budget | Budgets tried | Misses | Most points short |
+|-|-|-|-|-|-|
+| 11 to 21 | 240 | every part | 13,056 | 0 | under 1 |
+
 The search misses more often if the fixtures run much of the time, since the likeliest combinations then cover
 little of it. With twelve quotes and every `busy` at 20 to 90,
 [slow/busy_misses.stet](slow/busy_misses.stet) finds 4 misses in 1,152 budgets, and none over 3 points.
+With two more quotes whose pipes are named, it finds 2 in as many.
 
 ## Speed
 Each SIMD lane balances one combination by Newton's method, on every core. Each fixture doubles the
@@ -164,6 +190,9 @@ four quicker cores, so compare them with the first row.
 A budget that covers every part takes about 3 s if the mixer is fitted, or is quoted for a shower that
 can't scald. Thirty fixtures, with just the mixer quoted and a budget that buys it, take 100 s.
 
+Naming parts makes little difference. In 200 runs with up to 20 parts named at random, the twenty-fixture
+example took at most 0.3 s on those cores. In 280 with a mixer or another `scald`, it took at most 5 s.
+
 There are two solvers. [The first](src/solver.stet) works out how the shower behaves today.
 [The quick one](src/quick_solver.stet) sizes up sets, and from 14 fixtures on it also solves the
 replacements, in about a third of the time. Their last bits differ, so a replacement goes back to the
@@ -188,6 +217,8 @@ Proved, for runs that finish:
   house with that part replaced. All of those parts reach the search.
 - **The budget.** A recommended set names no part twice. Its quotes add up to its stated cost, and
   that's within the budget.
+- **Named parts.** A recommended set has a part of each name that was given to `--include`. Reading the
+  command line, the refusals and the printing are only tested.
 - **No harm.** By the figures that are shown for it, a recommended set is at least 1% steadier, doesn't
   weaken the shower when it runs by itself, and doesn't make it scald hotter or more often. Nor does it
   leave it dry for over 0.1% more of the time. Those figures come from solving every combination, and
@@ -205,8 +236,9 @@ Proved, for runs that finish:
   house whose mixer is thermostatic and of the quoted rating. That's how a house's own report is
   worked out. That the two print the same is only tested.
 - **A mixer's quote** never leaves the recommendation a whole point less steady than the one that the
-  search finds from the pipes' rows alone. The program compares the two on every run, and takes that
-  one if it's a point ahead. That it's just what the house gets with no such quote is only tested.
+  search finds from the pipes' rows alone, with the same pipes named. The program compares the two on
+  every run, and takes that one if it's a point ahead. That it's just what the house gets with no such
+  quote is only tested. There's no such comparison if the mixer is named.
 - **A steady shower** gets the line that says so, and nothing to buy, going by its worst cases and its
   average swing. Finding the hottest and the coldest is only tested.
 
@@ -214,7 +246,9 @@ Two more are proved from a step that rests on floating point, and that step is o
 - **If no set is really better than the guess that the search made at it,** then with up to ten quotes,
   no affordable, harmless set is a whole point steadier than the recommendation. With more, none is that
   has one part added, dropped or swapped. Each set goes by the figures that would be shown for it, and one
-  whose gain over today could be just rounding doesn't count.
+  whose gain over today could be just rounding doesn't count. If parts are named, this is among the sets
+  that have them, and their quotes don't count toward the ten. If nothing is then recommended, the named
+  parts aren't worth buying by themselves, or with any one more.
 - **If the first solver's figures are within the allowance for rounding,** it too finds that a
   recommended set, or a row with no objection, helps and does no harm. This says nothing of a set that
   only the quick solver can settle.
@@ -235,7 +269,7 @@ Only tested:
   does so by the plain solver too.
 - With up to ten quotes, the recommendation is exactly the one that trying every set gives, so a dearer
   set has to gain a whole point. With more, it's within a point of the best, but for the misses above.
-  That the search ends is only tested too.
+  The same goes for the sets that have the named parts. That the search ends is only tested too.
 - The friction formulas, the file's reader, the order of the ranking and the report, which includes
   adding up the taps on one pipe for `--running`.
 - The quick solver nearly always leads to the same report as the first. Even in houses of ordinary
