@@ -203,55 +203,55 @@ and `dry` always come from the first solver, which adds the time under "No quote
 that have a budget. So do all of the figures for a thermostatic mixer, whether it's fitted or quoted.
 
 ## What's proved, and what's only tested
-Proved, for runs that finish:
-- **Counting.** Each combination is counted exactly once, and the settled and unsettled counts add up.
-  That holds for the house as it is, each row of the ranking and the recommendation, whichever solver
-  is used, and goes by the combination that each lane was given.
-- **Settling.** No figures for a row or a recommendation include a combination that its solver didn't
-  call settled, and the report's worst cases and averages don't either. For the quick solver, settled
-  means that its own estimate of its error was within 0.007 L/min.
+The proofs are about counting combinations and choosing what to buy, in runs that finish. The steps on
+either side are only tested: reading the file and the command line, handing your budget to the search,
+putting new pipes into the house, working out the figures from the flows, and printing them.
+
+Proved:
+- **Counting.** Each combination is counted exactly once, as settled or unsettled. That holds for the
+  house as it is, each row of the ranking and the recommendation, whichever solver is used.
+- **Settling.** The worst cases, the averages, the ranking and the recommendation use only combinations
+  that their solver called settled. That those flows are accurate is only tested.
 - **Balance.** In each pass of both solvers, the flow into a junction is the single-precision sum of what
   its open taps and branches take. In the flows that `--running` works out, each pipe carries exactly
   what its taps and branches take.
-- **The ranking** has each quoted part once, at its price, and a row's figures come from solving the
-  house with that part replaced. All of those parts reach the search.
+- **The ranking** has each quoted part once, at its price, with the figures that were worked out for that
+  part. All of those parts reach the search.
 - **The budget.** A recommended set names no part twice. Its quotes add up to its stated cost, and
   that's within the budget.
-- **Named parts.** A recommended set has a part of each name that was given to `--include`. Reading the
-  command line, the refusals and the printing are only tested.
-- **No harm.** By the figures that are shown for it, a recommended set is at least 1% steadier, doesn't
-  weaken the shower when it runs by itself, and doesn't make it scald hotter or more often. Nor does it
-  leave it dry for over 0.1% more of the time. Those figures come from solving every combination, and
-  never from a guess. The shower may still be weaker than today while some other taps run.
+- **Named parts.** A recommended set has every part that was named with `--include`.
+- **No harm.** By its figures, a recommended set is at least 1% steadier, doesn't weaken the shower when
+  it runs by itself, and doesn't make it scald hotter or more often. Nor does it add over 0.1% of dry time.
   Only a set that includes the mixer gets the two allowances above, and only if the shower scalds today.
-- **The cost in flow.** The recommended set's `weakest` and `dry` are read from a count of every
-  combination, with that set replaced, and are left out unless all settled. That count has the least of
-  their flows, and the number that are dry. The share of the time, and the printing, are only tested.
-- **The verdict** starts with "No" just when every combination settled, and no spray was judged to scald,
-  and none was judged dry unless the mixer is thermostatic. Judging a spray from its flows is only tested.
-- **The set temperature.** With a thermostatic mixer, every spray that's counted, and the one for
-  `--running`, is dry or is given the set temperature. That its cold and hot flows really mix to that
-  temperature is only tested, against the plain solver.
-- **Work with a new mixer,** in its row or in a recommendation, has the first solver's figures for a
-  house whose mixer is thermostatic and of the quoted rating. That's how a house's own report is
-  worked out. That the two print the same is only tested.
-- **A mixer's quote** never leaves the recommendation a whole point less steady than the one that the
-  search finds from the pipes' rows alone, with the same pipes named. The program compares the two on
-  every run, and takes that one if it's a point ahead. That it's just what the house gets with no such
-  quote is only tested. There's no such comparison if the mixer is named.
-- **A steady shower** gets the line that says so, and nothing to buy, going by its worst cases and its
-  average swing. Finding the hottest and the coldest is only tested.
+  Those figures come from solving every combination, and never from a guess.
+  The shower may still be weaker than today while other taps run. If it then runs dry, a verdict of
+  "No, it won't scald" can become "It may scald".
+- **The cost in flow.** The recommended set's `weakest` and `dry` come from a count of every combination,
+  and are left out unless all settled. That count has the least of their flows, and the number that are
+  dry. That it's made with the recommended work done is only tested.
+- **The verdict** starts with "No" exactly when every combination settled, none scalds, and either none is
+  dry or the mixer is thermostatic. Judging whether a spray scalds or is dry is only tested.
+- **The set temperature.** With a thermostatic mixer, every spray is dry or is given the set temperature.
+  That its cold and hot flows really mix to that temperature is only tested, against the plain solver.
+- **Work with a new mixer,** in its row or in a recommendation, goes to the first solver, with a
+  thermostatic mixer of the quoted rating. That its figures match that house's own report is only tested.
+- **A mixer's quote** never leaves the recommendation a whole point less steady than the best that the
+  search finds among the pipes alone, unless you name the mixer. The program compares the two on every
+  such run. That the second is what the house gets with no such quote is only tested.
+- **A steady shower** gets the line that says so, and nothing to buy. Finding its hottest and coldest
+  cases is only tested, and so is that no other shower gets that line.
 
 Two more are proved from a step that rests on floating point, and that step is only tested:
-- **If no set is really better than the guess that the search made at it,** then with up to ten quotes,
-  no affordable, harmless set is a whole point steadier than the recommendation. With more, none is that
-  has one part added, dropped or swapped. Each set goes by the figures that would be shown for it, and one
-  whose gain over today could be just rounding doesn't count. If parts are named, this is among the sets
-  that have them, and their quotes don't count toward the ten. If nothing is then recommended, the named
-  parts aren't worth buying by themselves, or with any one more.
-- **If the first solver's figures are within the allowance for rounding,** it too finds that a
-  recommended set, or a row with no objection, helps and does no harm. This says nothing of a set that
-  only the quick solver can settle.
+- **Near the best.** With up to ten quotes, no affordable, harmless set is a whole point steadier than the
+  recommendation. With more, none is that has one part added, dropped or swapped. This supposes that no
+  set is really better than the guess that the search made at it.
+  - If you name parts, it's among the sets that have them, and their quotes don't count toward the ten.
+    If nothing is then recommended, they aren't worth buying by themselves, or with any one more.
+  - It leaves out a set whose gain could be just rounding, and one with a combination that doesn't settle.
+    The report doesn't mention those, so a low `--passes` can hide a much better set.
+- **No harm by the first solver.** If the quick solver finds that a row or a recommended set helps and does
+  no harm, so does the first, provided that it settles too. This supposes that their figures are within
+  the allowance for rounding.
 
 The tests check those two steps in the very words that the proofs use, in houses of up to 15 fixtures.
 [slow/large_plans.stet](slow/large_plans.stet) checks guesses in 1,500 houses of up to 20, and the
@@ -267,16 +267,18 @@ Only tested:
   plain count.
 - Replacing a pipe gives the house that you'd describe with the new one, and a pipe that's said to help
   does so by the plain solver too.
-- With up to ten quotes, the recommendation is exactly the one that trying every set gives, so a dearer
-  set has to gain a whole point. With more, it's within a point of the best, but for the misses above.
-  The same goes for the sets that have the named parts. That the search ends is only tested too.
+- With up to ten quotes, the recommendation is exactly the one that trying every set gives. A dearer set
+  has to gain a whole point on the last one taken, so a cheaper one may still be nearly as steady. With
+  more quotes, it's within a point of the best, but for the misses above. The same goes for the sets that
+  have the named parts. That the search ends is only tested too.
 - The friction formulas, the file's reader, the order of the ranking and the report, which includes
   adding up the taps on one pipe for `--running`.
 - The quick solver nearly always leads to the same report as the first. Even in houses of ordinary
   sizes, up to about one report in 1,000 differs: in a last digit, or in the order of rows that show
   0.00%. No recommendation has been seen to differ, but for a choice among identical lengths.
 
-A combination can fail to settle, and then the report says so. That has only been seen where the sizes in
-a house are extremely uneven, since the lanes have single precision. [slow/settling.stet](slow/settling.stet)
-finds none in 4,000 ordinary houses of 20 fixtures with each kind of mixer. Indexes and sums are checked
-at run time where they aren't proved, as is that only a part with a quote is replaced.
+A combination can fail to settle. The report says so for the house as it is, and for a row of the ranking.
+With the default `--passes`, that has only been seen where the sizes in a house are extremely uneven, since
+the lanes have single precision. [slow/settling.stet](slow/settling.stet) finds none in 4,000 ordinary
+houses of 20 fixtures with each kind of mixer. Indexes and sums are checked at run time where they aren't
+proved, as is that only a part with a quote is replaced.
