@@ -95,3 +95,60 @@ Each of these follows the rules as they're written, but could hurt a user.
    house gets "Yes, it can scald", reaching 60 °C, and then that line and no advice.
 6. **Should `cost=2.400` be refused, as `cost=2,400` is?** It's read as 2.40, so the old house is told
    that 4800 of work "costs 2402.40", within a budget of 3000. The ranking does show 2.40.
+
+## 2027-01-09, a second review, of 88bcadc
+The code is as it was above, so those bugs and questions stand. Two more bugs were found. One is slow
+and one is slight, and neither gives harmful advice.
+
+### What was tried
+- 20,400 reports, figure by figure, against a new double-precision solver: the tables, the counts, the
+  ranking and `--running`. They had up to 15 fixtures, either mixer, gravity feeds, high taps, identical
+  pipes and `busy` at 0 or 100. Today's house always settled. Only bug 4 was more than a slight difference.
+- 9,900 recommendations in such houses, against every set. None did harm. Two were over a point short, by
+  1.1 and 1.6, where the average swing was under 0.07.
+- `--running` in 42,700 houses of up to 30 fixtures, with sizes at the limits. All settled, and every tap
+  was within 0.01 L/min.
+- 5,300 houses with about 12 to 26 quotes, each with every pipe named in turn, to see whether
+  `--include` beats the plain search. It did by over 1.5 points in one. See question 8.
+- 2,100 houses for time, many with a mixer fitted or quoted, and up to 110 quotes. See bug 3.
+- Fixtures in another order, one core against four, the friction against Colebrook's formula, a file cut
+  at every byte, a file twice over, links, pipes, closed streams, and odd numbers, spaces and names.
+
+### Bug 3: a budget takes minutes if the shower stays just under its scald limit
+This is the twenty-fixture example at 1.5 bar, with a larger head and eight cold pipes done. Its hottest
+is 43.7 °C. It has 16 quotes, no mixer and no `busy` over 15. Unlike bug 1's house, it never scalds.
+
+    sed -E \
+      -e '/^pipe (service|cellar|cold-(trunk|riser|bath[12]|shower|attic)) /s/bore=.*(bends=.) new_(bore=[0-9]+).*/\2 material=copper \1/' \
+      -e '/^pipe hot-riser/s/ new_bore.*//; s/pressure=3.5/pressure=1.5/; s/flow=9.5/flow=15/' \
+      examples/twenty-fixtures.txt > tmp/20.txt
+    cp tmp/20.txt tmp/24.txt
+    for i in 1 2 3 4; do echo "fixture tap$i hot=hot-kitchen height=1 flow=5 busy=2"; done >> tmp/24.txt
+    tmp/main tmp/24.txt --budget 5000
+
+- **Right:** seconds. README.md gives 0.8 s for 20 fixtures and 15 s for 24, with more quotes than these.
+  Without `--budget`, tmp/24.txt takes 3 s. The unchanged example takes 0.3 s with this budget.
+- **Seen:** 204 to 221 s on four cores, and 17 to 38 s for tmp/20.txt. The advice is then one pipe, for 150.
+
+### Bug 4: `--running` shows a pipe's flow further off than rule 2 allows
+
+    tmp/main examples/twenty-fixtures.txt --running basin1 --running tub2 --running toilet3 \
+      --running shower3 --running dishwasher --running washer
+
+- **Right:** 30.72 or 30.73 L/min in `service`. The plain answer is 30.726, and rule 2 allows 0.01.
+- **Seen:** 30.76. That pipe was over 0.01 out in 933 of 4,000 such runs, and in 20 of the old house's
+  127. This was the worst seen. The taps' own figures are right, and no advice depends on this.
+
+### For the owner to decide
+7. **Should advice show how much colder the shower will get?** With `--budget 1200`, the old house is told
+   to replace `cold-trunk` and `cold-riser`. The basin then takes the shower to 31.9 °C, where today it's
+   40.6, and the coldest case falls from 35.5 to 26.1. The advice shows the hottest and the weakest, but
+   not the coldest. In 15 of 6,000 small houses, advice lowered the coldest by over 10 °C.
+8. **Is it acceptable to be told that nothing helps, when the search has only missed it?** This house has
+   19 quotes, and `--budget 1000` gives "Nothing that helps was found". Adding `--include hot-bath2` finds
+   a harmless set for 965 that's 4.2% steadier. A house tuned from it was 7.0 points short. Rule 7 allows
+   that, but the largest miss in README.md is 1.9 points, or 3 with busy fixtures.
+
+       sed -E -e '/^pipe cold-riser/s/bore=.*/bore=20 material=copper bends=3/' \
+         -e '/^pipe (cold-laundry|hot-trunk)/s/ new_bore.*//' \
+         -e 's/pressure=3.5/pressure=1.5/; s/flow=9.5/flow=7/' examples/three-baths.txt > tmp/low.txt
