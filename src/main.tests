@@ -213,7 +213,20 @@ test "a recommendation shows the weakest spray and the dry spells" with scenario
 test "a dry spell that has no chance of happening still isn't shown as 0%" with scenarios {
   unused_washer = from_houses("dry-after.txt").replace("busy=8", "busy=0")
   with_tool(() => {
-    expect run_command("--budget 1000", input: unused_washer).stdout.ends_with("  0.1  <0.1%\n")
+    expect run_command("--budget 1000", input: unused_washer).stdout
+      .ends_with("  0.1  <0.1%\n{trickle_warning("1 combination")}")
+  })
+}
+
+fn trickle_warning(count: Str) -> Text {
+  "With that done, it may scald: it runs dry in {count}, and a trickle may be any temperature.\n"
+}
+
+test "advice warns if the work leaves a trickle, whatever today's verdict is" with scenarios {
+  low_pressure = old_house_with("scald=48").replace("pressure=3.2", "pressure=2")
+  with_tool(() => {
+    expect_report("trickle-after", "--budget 500")
+    expect run_command("--budget 1200", input: low_pressure) == report_of("low-pressure")
   })
 }
 

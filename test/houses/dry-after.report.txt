@@ -21,3 +21,4 @@ Within 1000.00, replace cellar. That costs 790.00, and is 66.5% steadier.
          swing  L/min  hottest  scalds  weakest    dry
   today   5.15    4.6     36.0      0%      1.5     0%
   after   1.72    5.2     36.0      0%      0.1  <0.1%
+With that done, it may scald: it runs dry in 1 combination, and a trickle may be any temperature.
