@@ -1,5 +1,7 @@
 // These tests run the real main on a simulated machine.
 import server/scenarios { CommandResult, run_command }
+import /test/random_houses { random_house, random_house_with_mixer_quote }
+import ./house { House }
 import ./samples { attic_shower_text, bare_house_text, old_house_text, two_baths_text }
 
 const example_report: [u8] = embed "../examples/old-house.report.txt"
@@ -228,6 +230,53 @@ test "advice warns if the work leaves a trickle, whatever today's verdict is" wi
     expect_report("trickle-after", "--budget 500")
     expect run_command("--budget 1200", input: low_pressure) == report_of("low-pressure")
   })
+}
+
+fn survey_of(home: House, passes: Passes = 100) -> Survey {
+  Survey.new(home, passes) else panic("this shower has water")
+}
+
+fn advice_on(home: House, budget: Budget, named: [Size] = [], passes: Passes = 100) -> Text {
+  study = survey_of(home, passes)
+  options = Options { file: none, budget, include: [], running: [], passes }
+  advice(study, study.tally_all(), named, options)
+}
+
+// The parts that this advice says to replace.
+fn parts_in(shown: Str, home: House) -> List<Size> {
+  (_, some(rest)) = shown.cut_text(", replace ") else return []
+  rest.cut_text(". That").0.split_text(", ").map(name => {
+    home.quoted_part(name) else panic("only a quoted part is recommended")
+  })
+}
+
+// Little pressure makes trickles common, and a high limit keeps most of them from being scalds.
+test "advice warns of a trickle just when the finished house's own report would" {
+  set_time_limit(120s)
+  var warned = 0, held_by_mixer = 0
+  for seed in 0..400 {
+    var home = if seed % 2 == 0 {
+      random_house(seed, :weak, 4)
+    } else {
+      random_house_with_mixer_quote(seed, :weak, 4)
+    }
+
+    if seed % 3 > 0 { home.shower.scald_temperature = 70.0 }
+    shown = advice_on(home, 1000)
+    parts = parts_in(shown, home)
+    finished = survey_of(replacement.renewed(home, parts))
+    own = report.behavior(finished, finished.tally_all())
+    dry_count = own.cut_text("It runs dry in ").1?.cut_text(", ").0
+    if not parts.is_empty() and own.contains("It may scald") and dry_count is some(count) {
+      warned += 1
+      expect shown.ends_with("%\n{trickle_warning(count)}")
+    } else {
+      held_by_mixer += Int(not parts.is_empty() and own.contains("the mixer keeps a trickle"))
+      expect not shown.contains("may scald")
+    }
+  }
+
+  expect warned >= 10 and held_by_mixer >= 10
 }
 
 test "a thermostatic shower holds its temperature, and runs dry without scalding" with scenarios {
