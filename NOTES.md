@@ -35,6 +35,7 @@
     less steady. That's with the same pipes named, if any. The mixer can't be named until it has a quote,
     and naming it may cost more than a point.
 14. Any set that I'm told to buy has every part that I named.
+15. If work that I'm told to buy leaves a shower that may scald because it runs dry, the advice says so.
 
 ## Other rules
 - The shower runs in every combination, so a house with n other fixtures has 2^n.
@@ -61,7 +62,8 @@
 - The mixer is ranked as the pipes are, and comes after them in a tie.
 - Advice may weaken the shower while other taps run. The columns `weakest` and `dry` show that, and play
   no part in the choice. If the house's own report would have an unsettled combination once the work is
-  done, they show `-` and "unsettled". That takes 14 fixtures or more, and hasn't been seen.
+  done, they show `-` and "unsettled". That takes 14 fixtures or more, and hasn't been seen. The
+  warning of a trickle then goes by the combinations that did settle.
 - A recommended set's parts are named once each, in the ranking's order.
 - A name after `--include` has to match exactly. A wrong one is refused even if nothing would have been
   ranked, and a right one gets no advice for a shower that's steady already or hasn't settled.

@@ -91,7 +91,10 @@ the share of that average which a replacement removes, and *per 100* is that for
 Recommended work can weaken the shower while other taps run, so look at the last two columns. *Weakest*
 is the least flow in any combination. *Dry* is the share of the time with under 0.5 L/min, and is 0% only
 if no combination is dry. Such a trickle isn't counted as a scald, but from an ordinary mixer it may be any
-temperature, so it rules out "No, it won't scald". From a thermostatic one, it doesn't.
+temperature, so it rules out "No, it won't scald". From a thermostatic one, it doesn't. If the house
+with the recommended work done would get "It may scald" for that reason, this follows the table:
+
+    With that done, it may scald: it runs dry in 1 combination, and a trickle may be any temperature.
 
 Ending scalds is worth a little flow. If the verdict is "Yes, it can scald", work that includes the new
 mixer may leave as little as nine tenths of today's L/min. It may also add dry time of up to 0.1% plus
@@ -226,6 +229,8 @@ Proved:
   Those figures come from solving every combination, and never from a guess.
   The shower may still be weaker than today while other taps run. If it then runs dry, a verdict of
   "No, it won't scald" can become "It may scald".
+- **The warning of a trickle** is given exactly when the count for the finished house has a dry spray and
+  no scald, and its mixer is ordinary. That it's printed, with the right mixer and number, is only tested.
 - **The cost in flow.** The recommended set's `weakest` and `dry` come from a count of every combination,
   and are left out unless all settled. That count has the least of their flows, and the number that are
   dry. That it's made with the recommended work done is only tested.

@@ -1,6 +1,6 @@
 // Puts the results into words and tables.
 import unicode { Align }
-import ./house { Budget, House }
+import ./house { Budget, House, MixerKind }
 import ./network { Combination, shower_cold, shower_hot }
 import ./plan { Plan }
 import ./replacement { Outcome, Replacement }
@@ -70,7 +70,7 @@ fn verdict(comfort: Comfort, total: Tally) -> Text {
     "Yes, it can scald: it reaches {limit} in {combinations(total.scalding)}.\n"
   } else if total.unsettled > 0 {
     "It may scald: no settled combination reaches {limit}, but the rest are unknown.\n"
-  } else if total.dry > 0 and comfort.mixer is :ordinary {
+  } else if has_unsafe_trickle(comfort.mixer, total) {
     "It may scald: its spray stays under {limit}, but a trickle may not.\n"
   } else {
     "No, it won't scald: its spray stays under {limit} in every combination.\n"
@@ -90,6 +90,10 @@ fn verdict(comfort: Comfort, total: Tally) -> Text {
   }
 
   text
+}
+
+fn has_unsafe_trickle(mixer: MixerKind, total: Tally) -> Bool {
+  total.dry > 0 and mixer is :ordinary
 }
 
 // A scald or a dry spell that's possible is never shown as 0.0%.
@@ -144,6 +148,21 @@ pub fn recommendation(
 
   "Within {budget}, replace {names}. That costs {chosen.cost}, and is {steadier}% steadier.\n"
     + unicode.format_table(rows, [:left, :right, :right, :right, :right, :right, :right])
+    + trickle_warning(replacement.renewed(home, chosen.parts).shower.mixer, after)
+}
+
+// A trickle isn't counted under "scalds", so without this, 0% there would pass for "No".
+fn trickle_warning(mixer: MixerKind, after: Tally?) -> Text {
+  claim result.is_empty()
+    != (after is some(total)
+      and mixer is :ordinary
+      and (every spray in total.sprays { not spray.scalds })
+      and any spray in total.sprays { spray.temperature is none })
+
+  total = after else return ""
+  if total.scalding > 0 or not has_unsafe_trickle(mixer, total) { return "" }
+  "With that done, it may scald: it runs dry in {combinations(total.dry)}, "
+    + "and a trickle may be any temperature.\n"
 }
 
 fn outcome_cells(outcome: Outcome) -> List<Text> {

@@ -1,5 +1,4 @@
 import /test/random_houses { random_house }
-import ./house { MixerKind }
 import ./samples { old_house }
 import ./tally { Case }
 
