@@ -103,6 +103,18 @@ test "says when the budget buys nothing, and refuses one that makes no sense" wi
   })
 }
 
+const cost_refusal = "cost= has to be an amount from 0.01 to 1000000000"
+const budget_refusal = "--budget has to be a number with at most 2 decimal places (see --help)"
+
+test "a dot for thousands is refused, as a comma is" with scenarios {
+  mark = each(",", ".")
+  dotted = old_house_text().replace("cost=2400", "cost=2{mark}400")
+  with_tool(() => {
+    expect run_command("--budget 3000", input: dotted) == refusal("line 5: {cost_refusal}")
+    expect run_command("house --budget 1{mark}500") == refusal(budget_refusal)
+  })
+}
+
 test "a pipe that would make the shower cut out isn't recommended" with scenarios {
   with_tool(() => {
     shown = run_command("--budget 1000", input: attic_shower_text).stdout
