@@ -115,6 +115,38 @@ test "a dot for thousands is refused, as a comma is" with scenarios {
   })
 }
 
+type Places = u8 where it <= 5
+
+// An amount can be written in three places. Its digits after the cents are all zeros.
+test "an amount is read as it's written, unless it has over two decimal places" (
+  whole: u16,
+  cents: u8,
+  places: Places,
+) with scenarios {
+  digits = "{Int(cents % 100).zero_pad(2)}000"[..places]
+  written = "{Int(whole) + 1}.{digits}{each("", "e0", "E+0")}"
+  meant = "{Int(whole) + 1}.{digits.pad_end(2, '0')}"
+  with_tool(() => {
+    for (shown, refused) in [
+      (
+        run_command("", input: old_house_text().replace("cost=2400", "cost={written}")),
+        "line 5: {cost_refusal}",
+      ),
+      (
+        run_command("", input: old_house_with("new_valve=25 cost={written}")),
+        "line 22: {cost_refusal}",
+      ),
+      (run_command("house --budget {written}"), budget_refusal),
+    ] {
+      if places > 2 {
+        expect shown == refusal(refused)
+      } else {
+        expect shown.exit_code == 0 and shown.stdout.contains(" {meant}")
+      }
+    }
+  })
+}
+
 test "a pipe that would make the shower cut out isn't recommended" with scenarios {
   with_tool(() => {
     shown = run_command("--budget 1000", input: attic_shower_text).stdout
