@@ -67,6 +67,8 @@ shown with their defaults.
 - `from` is `supply`, `heater` or another pipe. Branches and taps are at a pipe's far end.
 - `bore` is what's left inside the pipe today. `material` is `copper`, `plastic`, `lead`, `steel` or `rusty`.
 - `new_bore` and `cost` are a quote for replacing the pipe with copper. Only quoted parts are ranked.
+- A `cost`, like the budget, has at most two decimal places and no mark for thousands. So `2.400` and
+  `2,400` are both refused.
 - `mixer` is what's there today, `ordinary` or `thermostatic`. `new_valve` and `cost` are a quote for a
   new thermostatic one, whichever kind it replaces, and `new_valve` is its rating, as `valve` is. It's
   ranked as `the mixer`. All of a shower's settings go on one line.

@@ -9,6 +9,23 @@ pub type Money = Decimal(2)
 pub type Price = Money where 0 < it <= 1_000_000_000
 pub type Budget = Money where 0 <= it <= 1_000_000_000
 
+// Money, as the owner writes it. `Money.read` would take 2.400 for 2.40, where 2400 may be meant.
+pub data Amount { money: Money }
+
+pub Amount is Shown {
+  fn text(self) -> Text { "{@money}" }
+}
+
+pub Amount is FromText {
+  misfit = "has to be a number with at most 2 decimal places"
+
+  fn read(text: Str) -> Amount? {
+    decimals = text.lower_ascii().cut('e').0.cut('.').1?.size else 0
+    if decimals > 2 { return none }
+    Amount { money: try Money.read(text) }
+  }
+}
+
 // The pipes form a tree. Each is known by its position, and comes after the one that feeds it. A
 // hot pipe that leaves the heater is fed by the cold pipe that enters it.
 pub data House {

@@ -2,7 +2,7 @@
 import ./entry { Entry, Mistake }
 import ./friction { Material }
 import ./house {
-  Fixture, House, MixerKind, MixerQuote, Money, Pipe, Price, Quote, Shower, Supply, max_fixtures,
+  Amount, Fixture, House, MixerKind, MixerQuote, Pipe, Price, Quote, Shower, Supply, max_fixtures,
 }
 
 data Heater { feed: Size, temperature: F64 }
@@ -94,7 +94,7 @@ fn take_quote(edit entry: Entry) -> Quote? {
 }
 
 fn take_cost(edit entry: Entry) -> Price {
-  if Money.read(entry.take_text("cost")) is some(amount) and Price.of(amount) is some(cost) {
+  if Amount.read(entry.take_text("cost")) is some(amount) and Price.of(amount.money) is some(cost) {
     return cost
   }
 

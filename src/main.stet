@@ -5,7 +5,7 @@ import cli
 import io
 import system
 import ./entry { Mistake }
-import ./house { Budget }
+import ./house { Amount, Budget }
 import ./house_file
 import ./network { Combination }
 import ./plan
@@ -18,13 +18,17 @@ import ./terms { Terms }
 
 // Finds how far the shower weakens or heats up when other taps run, and which pipes to replace.
 data Options {
-  file: cli.File?,       // the house, which is otherwise read from standard input
-  budget: Budget?,       // recommend a set of replacements that costs no more than this
+  file: cli.File?,  // the house, which is otherwise read from standard input
+
+  // recommend a set of replacements that costs no more than this (0 to 1000000000)
+  budget: Amount?,
+
   include: List<Text>,   // have this pipe, or "the mixer", in the recommended set
   running: List<Text>,   // just show each pipe's flow while this fixture runs
   passes: Passes = 100,  // give up on a combination that hasn't settled in N passes
 }
-  where budget is none or running.is_empty(), "--budget can't be used with --running",
+  where Budget.of(budget?.money else 0) is not none, "--budget must be 0 to 1000000000",
+    budget is none or running.is_empty(), "--budget can't be used with --running",
     budget is not none or include.is_empty(), "--include can't be used without --budget"
 
 Options is cli.Cli {
@@ -97,7 +101,7 @@ fn advice(study: Survey, total: Tally, named: [Size], options: Options) -> Text 
   }
 
   ranking = report.ranking(home, today, ranked)
-  budget = options.budget else return ranking
+  budget: Budget = options.budget?.money else return ranking
   chosen = plan.best_within(home, today, ranked, Terms { budget, named }, options.passes)
   if chosen.parts.is_empty() {
     return "{ranking}\nNothing that helps was found within {budget}.\n"

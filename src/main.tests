@@ -98,7 +98,8 @@ test "says when the budget buys nothing, and refuses one that makes no sense" wi
   with_tool(() => {
     expect run_command("house --budget 200").stdout
       .ends_with("\nNothing that helps was found within 200.00.\n")
-    expect run_command("house --budget=-1").exit_code == 2
+    expect run_command("house --budget={each("-1", "1000000000.01")}")
+      == refusal("--budget must be 0 to 1000000000 (see --help)")
     expect run_command("house --budget 500 --running toilet").stderr.contains("can't be used with")
   })
 }
@@ -282,7 +283,14 @@ fn survey_of(home: House, passes: Passes = 100) -> Survey {
 
 fn advice_on(home: House, budget: Budget, named: [Size] = [], passes: Passes = 100) -> Text {
   study = survey_of(home, passes)
-  options = Options { file: none, budget, include: [], running: [], passes }
+  options = Options {
+    file: none,
+    budget: Amount { money: budget },
+    include: [],
+    running: [],
+    passes,
+  }
+
   advice(study, study.tally_all(), named, options)
 }
 
