@@ -446,12 +446,47 @@ test "naming a part needs a budget" with scenarios {
 
 test "naming a part doesn't get past the budget, harm or a steady shower" with scenarios {
   with_tool(() => {
-    ranking = run_command("house").stdout
-    for arguments in ["--include service", "--include hot-riser"] {
-      expect run_command("house --budget 740 {arguments}")
-        == CommandResult { stdout: "{ranking}\nNothing that helps was found within 740.00.\n" }
-    }
-
+    expect_no_work(
+      "--budget 740 --include service",
+      "Nothing within 740.00 can include service. That costs 2400.00.",
+    )
+    expect_no_work(
+      "--budget 740 --include hot-riser",
+      "Nothing that helps and includes hot-riser was found within 740.00.",
+    )
     expect_report("just-steady", "--budget 4000 --include service")
+  })
+}
+
+// Expects the report that the house gets with no budget, and then just this line.
+fn expect_no_work(arguments: Str, line: Str, input: Text = old_house_text()) {
+  expect run_command(arguments, input: input)
+    == CommandResult { stdout: "{run_command("", input: input).stdout}\n{line}\n" }
+}
+
+test "named parts that cost too much are given as the reason" with scenarios {
+  with_tool(() => {
+    expect_no_work(
+      "--budget 1500 --include service",
+      "Nothing within 1500.00 can include service. That costs 2400.00.",
+    )
+    expect_no_work(
+      "--budget 849.99 --include shower-cold --include 'the mixer'",
+      "Nothing within 849.99 can include the mixer, shower-cold. That costs 850.00.",
+      old_house_with("new_valve=25 cost=500"),
+    )
+  })
+}
+
+test "so are affordable ones that nothing helpful includes" with scenarios {
+  with_tool(() => {
+    expect_no_work(
+      "--budget 1000 --include shower-hot --include shower-cold --include shower-hot",
+      "Nothing that helps and includes shower-cold, shower-hot was found within 1000.00.",
+    )
+    expect_no_work(
+      "--budget 350 --include shower-cold",
+      "Nothing that helps and includes shower-cold was found within 350.00.",
+    )
   })
 }
