@@ -1,7 +1,7 @@
 // These tests run the real main on a simulated machine.
 import server/scenarios { CommandResult, run_command }
-import /test/random_houses { random_house, random_house_with_mixer_quote }
-import ./house { House }
+import /test/random_houses { quoted_in, random_house, random_house_with_mixer_quote }
+import ./house { House, Money }
 import ./samples { attic_shower_text, bare_house_text, old_house_text, two_baths_text }
 
 const example_report: [u8] = embed "../examples/old-house.report.txt"
@@ -489,4 +489,38 @@ test "so are affordable ones that nothing helpful includes" with scenarios {
       "Nothing that helps and includes shower-cold was found within 350.00.",
     )
   })
+}
+
+test "if parts are named, the advice is never simply that nothing helps" (
+  seed: u32,
+  picks: [u8; 4],
+  fifties: u8,
+) {
+  home = random_house_with_mixer_quote(seed, :ordinary, 3)
+  quoted = quoted_in(home)
+  named = picks[..1 + seed % 4].map(pick => quoted[pick % quoted.size])
+  budget = Budget.of(Money.units(5000 * Int(fifties % 30))) else panic("that's in range")
+  shown = advice_on(home, budget, named)
+  if shown.contains("steady already") { return }
+
+  // Going down the ranking as it's printed.
+  var names = List<Text>(), cents = 0
+  for row in shown.lines() {
+    part = named.first_where(part => row.starts_with("  {home.name_of(part)} ")) else continue
+    names.push(home.name_of(part))
+    cents += home.price_of(part)?.units else panic("it has a quote")
+  }
+
+  (listed, bought) = (names.join(", "), parts_in(shown, home))
+  if cents > budget.units {
+    expect shown.ends_with(
+      "\n\nNothing within {budget} can include {listed}. That costs {Money.units(cents)}.\n"
+    )
+  } else if bought.is_empty() {
+    expect shown.ends_with(
+      "\n\nNothing that helps and includes {listed} was found within {budget}.\n"
+    )
+  } else {
+    expect named.all(part => bought.has(part)) and not shown.contains("Nothing")
+  }
 }
