@@ -1,11 +1,7 @@
 # Notes
 
 ## Open questions
-- What should I be told if the parts that I named cost more than my budget, or no affordable set that
-  has them is harmless? Rules 4 and 5 outrank `--include`, so I'm told to buy nothing, in the usual line:
-  "Nothing that helps was found within …". Should that line say that the named parts are the reason?
-- Should named parts be recommended if they do no harm, but no affordable set that has them is 1%
-  steadier? I kept the 1%, so that gets the same line.
+None.
 
 ## Rules that must always hold
 1. Every combination of fixtures is counted exactly once, as settled or unsettled.
@@ -36,6 +32,7 @@
     and naming it may cost more than a point.
 14. Any set that I'm told to buy has every part that I named.
 15. If work that I'm told to buy leaves a shower that may scald because it runs dry, the advice says so.
+16. If I name parts, I'm never told simply that nothing helps.
 
 ## Other rules
 - The shower runs in every combination, so a house with n other fixtures has 2^n.
@@ -64,7 +61,8 @@
   no part in the choice. If the house's own report would have an unsettled combination once the work is
   done, they show `-` and "unsettled". That takes 14 fixtures or more, and hasn't been seen. The
   warning of a trickle then goes by the combinations that did settle.
-- A recommended set's parts are named once each, in the ranking's order.
+- A recommended set's parts are named once each, in the ranking's order. So are my named parts, if I'm
+  told to buy nothing.
 - A name after `--include` has to match exactly. A wrong one is refused even if nothing would have been
   ranked, and a right one gets no advice for a shower that's steady already or hasn't settled.
 - Rounding may decide between parts or sets that are equally good, such as two identical lengths in a row.

@@ -42,7 +42,10 @@ and needs `--budget`. For the mixer, write `--include "the mixer"`.
 
 Those figures are for the whole job, against the house as it is today. The job still has to be within
 the budget, do no harm and be 1% steadier. If no such set with the named parts is found, the report
-says "Nothing that helps was found", even if something would help without them.
+has one of these lines. Something may still help without them.
+
+    Nothing within 1500.00 can include service. That costs 2400.00.
+    Nothing that helps and includes shower-cold, shower-hot was found within 1000.00.
 
 To see each pipe's flow and lost pressure in one combination, name the fixtures that run:
 
@@ -224,7 +227,9 @@ Proved:
   part. All of those parts reach the search.
 - **The budget.** A recommended set names no part twice. Its quotes add up to its stated cost, and
   that's within the budget.
-- **Named parts.** A recommended set has every part that was named with `--include`.
+- **Named parts.** A recommended set has every part that was named with `--include`. The line that
+  says there's nothing to buy is the plain "Nothing that helps was found" exactly when none was named.
+  The parts and the cost that it gives otherwise are only tested.
 - **No harm.** By its figures, a recommended set is at least 1% steadier, doesn't weaken the shower when
   it runs by itself, and doesn't make it scald hotter or more often. Nor does it add over 0.1% of dry time.
   Only a set that includes the mixer gets the two allowances above, and only if the shower scalds today.

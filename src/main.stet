@@ -102,9 +102,10 @@ fn advice(study: Survey, total: Tally, named: [Size], options: Options) -> Text 
 
   ranking = report.ranking(home, today, ranked)
   budget: Budget = options.budget?.money else return ranking
-  chosen = plan.best_within(home, today, ranked, Terms { budget, named }, options.passes)
+  terms = Terms { budget, named }
+  chosen = plan.best_within(home, today, ranked, terms, options.passes)
   if chosen.parts.is_empty() {
-    return "{ranking}\nNothing that helps was found within {budget}.\n"
+    return "{ranking}\n{report.no_recommendation(home, ranked, terms)}"
   }
 
   after = replacement.tally_after(home, chosen.parts, options.passes)

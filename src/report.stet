@@ -7,6 +7,7 @@ import ./replacement { Outcome, Replacement }
 import ./spray { Comfort, Spray, to_tenths }
 import ./survey { Survey }
 import ./tally { Tally }
+import ./terms { Terms }
 import ./water { Flow }
 
 const spray_headings: List<Text> = ["L/min", "change", "°C", "change", ""]
@@ -129,6 +130,28 @@ pub fn ranking(home: House, today: Outcome, ranked: [Replacement]) -> Text {
   unicode.format_table(rows, [:left, :right, :right, :right, :right, :right, :right])
 }
 
+// Why there's nothing to buy.
+pub fn no_recommendation(home: House, ranked: [Replacement], terms: Terms) -> Text {
+  // Something may well help without the named parts.
+  claim result.starts_with("Nothing that helps was") == terms.named.is_empty()
+
+  if terms.named.is_empty() {
+    return "Nothing that helps was found within {terms.budget}.\n"
+  }
+
+  named = terms.least_set(ranked.map(each => each.part))
+  (names, cost) = (names_of(home, named), replacement.cost_of(home, named))
+  if cost > terms.budget {
+    "Nothing within {terms.budget} can include {names}. That costs {cost}.\n"
+  } else {
+    line = "Nothing that helps and includes {names} was found within {terms.budget}.\n"
+    prove line[19] == 'a'
+    line
+  }
+}
+
+fn names_of(home: House, parts: [Size]) -> Text { parts.map(part => home.name_of(part)).join(", ") }
+
 // `before` and `after` are the house's tallies without and with the chosen parts replaced.
 pub fn recommendation(
   home: House,
@@ -138,7 +161,7 @@ pub fn recommendation(
   before: Tally,
   after: Tally?,
 ) -> Text {
-  names = chosen.parts.map(part => home.name_of(part)).join(", ")
+  names = names_of(home, chosen.parts)
   steadier = replacement.gain(today, chosen.outcome).to_fixed(1)
   rows: List<List<Text>> = [
     ["", "swing", "L/min", "hottest", "scalds", "weakest", "dry"],
