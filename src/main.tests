@@ -524,3 +524,41 @@ test "if parts are named, the advice is never simply that nothing helps" (
     expect named.all(part => bought.has(part)) and not shown.contains("Nothing")
   }
 }
+
+const unsettled_line =
+  "Some sets didn't settle, so a better one may have been missed. Try more --passes.\n"
+
+// With six passes, all that fails to settle is the set of all three pipes, which costs 1635.
+fn hurried(arguments: Str) -> CommandResult {
+  run_command("--passes 6 {arguments}", input: from_houses("slow-to-settle.txt"))
+}
+
+test "a better set that didn't settle isn't passed over in silence" with scenarios {
+  with_tool(() => {
+    shown = hurried("--budget 2000")
+    expect shown.exit_code == 1 and shown.stdout.contains("765.00, and is 56.5% steadier.\n")
+    expect shown.stdout.ends_with("%\n{unsettled_line}")
+
+    nothing = hurried("--budget 2000 --include main --include cold --include hot")
+    expect nothing.exit_code == 1
+    expect nothing.stdout.ends_with(" was found within 2000.00.\n{unsettled_line}")
+  })
+}
+
+test "there's no such warning with enough passes, or if that set is too dear" with scenarios {
+  with_tool(() => {
+    patient = run_command("--budget 2000", input: from_houses("slow-to-settle.txt"))
+    expect patient.stdout.contains("1635.00, and is 89.6% steadier.\n")
+    for shown in [patient, hurried("--budget 1634.99"), hurried("")] {
+      expect shown.exit_code == 0 and not shown.stdout.contains(unsettled_line)
+    }
+  })
+}
+
+test "nor is a set that would choke the shower taken for an unsettled one" with scenarios {
+  choked = old_house_text().replace("length=14", "length=40").replace("new_bore=25", "new_bore=2")
+  with_tool(() => {
+    shown = run_command("--budget 9000 {each("", "--include service")}", input: choked)
+    expect shown.exit_code == 0 and not shown.stdout.contains(unsettled_line)
+  })
+}
