@@ -1,5 +1,7 @@
 // These tests run the real main on a simulated machine.
+import random
 import server/scenarios { CommandResult, run_command }
+import /test/drawn
 import /test/random_houses { quoted_in, random_house, random_house_with_mixer_quote }
 import ./house { House, Money }
 import ./samples { attic_shower_text, bare_house_text, old_house_text, two_baths_text }
@@ -561,4 +563,47 @@ test "nor is a set that would choke the shower taken for an unsettled one" with 
     shown = run_command("--budget 9000 {each("", "--include service")}", input: choked)
     expect shown.exit_code == 0 and not shown.stdout.contains(unsettled_line)
   })
+}
+
+// Gives the house as few passes as it settles in today, which leaves its sets none to spare.
+// Returns whether that brought the warning.
+fn expect_same_advice_or_warning(home: House, budget: Budget) -> Bool {
+  var passes: Passes = 1
+  while survey_of(home, passes).tally_all().unsettled > 0 { passes += 1 }
+  (patient, hasty) = (advice_on(home, budget), advice_on(home, budget, passes: passes))
+  expect not patient.contains(unsettled_line)
+  if hasty.ends_with(unsettled_line) { return true }
+
+  // An unsettled row goes to the foot of the ranking, which changes the order of the names.
+  expect parts_in(hasty, home).sorted() == parts_in(patient, home).sorted()
+  false
+}
+
+test "however few the passes, the advice is the same, or says that a set didn't settle" {
+  set_time_limit(120s)
+  var warned = 0
+  for seed in 0..600 {
+    home = if seed % 2 == 0 {
+      random_house(seed, :ordinary, 1 + seed % 3)
+    } else {
+      random_house_with_mixer_quote(seed, :ordinary, 1 + seed % 3)
+    }
+
+    warned += Int(expect_same_advice_or_warning(home, 1500))
+  }
+
+  expect 10 <= warned <= 150
+}
+
+test "so it is with too many quotes to list every set" {
+  set_time_limit(120s)
+  var warned = 0
+  for seed in 0..240 {
+    var rng = random.new(seed), home = drawn.house_with(seed, 2, 15)
+    home.fixtures = rng.sample(home.fixtures, 3)
+    if seed % 2 == 1 { home = drawn.with_mixer_quote(home, seed) }
+    warned += Int(expect_same_advice_or_warning(home, 2000))
+  }
+
+  expect 2 <= warned <= 60
 }
