@@ -33,6 +33,8 @@ None.
 14. Any set that I'm told to buy has every part that I named.
 15. If work that I'm told to buy leaves a shower that may scald because it runs dry, the advice says so.
 16. If I name parts, I'm never told simply that nothing helps.
+17. However few the passes, either the recommendation is as near the best as rule 7 promises, or the
+    report says that something didn't settle.
 
 ## Other rules
 - The shower runs in every combination, so a house with n other fixtures has 2^n.
@@ -63,6 +65,9 @@ None.
   warning of a trickle then goes by the combinations that did settle.
 - A recommended set's parts are named once each, in the ranking's order. So are my named parts, if I'm
   told to buy nothing.
+- Whether an unsettled set "could have changed the advice" goes by the search's guess at it, which errs
+  on the hopeful side. So the warning can come for a set that would just have missed being chosen. A
+  cheaper set that's nearly as steady counts too. An unsettled row of the ranking doesn't by itself.
 - A name after `--include` has to match exactly. A wrong one is refused even if nothing would have been
   ranked, and a right one gets no advice for a shower that's steady already or hasn't settled.
 - Rounding may decide between parts or sets that are equally good, such as two identical lengths in a row.

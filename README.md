@@ -51,9 +51,13 @@ To see each pipe's flow and lost pressure in one combination, name the fixtures 
 
     tmp/scald examples/old-house.txt --running toilet --running kitchen-sink
 
-With no file, it reads standard input. `--passes N` limits how long a combination has to settle. The
-exit code is 0, or 1 if a combination didn't settle, or 2 for a mistake in the input or a failed read
-or write.
+With no file, it reads standard input. `--passes N` limits how long a combination has to settle. If a set
+of replacements that could have changed the advice didn't settle, the report ends with this line:
+
+    Some sets didn't settle, so a better one may have been missed. Try more --passes.
+
+The exit code is 0, or 1 after that line or if a combination of today's house didn't settle, or 2 for a
+mistake in the input or a failed read or write.
 
 ## Describing a house
 Start from [the example](examples/old-house.txt). Each line is one of these, and `#` starts a comment.
@@ -259,8 +263,9 @@ Two more are proved from a step that rests on floating point, and that step is o
   set is really better than the guess that the search made at it.
   - If you name parts, it's among the sets that have them, and their quotes don't count toward the ten.
     If nothing is then recommended, they aren't worth buying by themselves, or with any one more.
-  - It leaves out a set whose gain could be just rounding, and one with a combination that doesn't settle.
-    The report doesn't mention those, so a low `--passes` can hide a much better set.
+  - It leaves out a set whose gain could be just rounding.
+  - If such a set didn't settle, then either it wouldn't be a point steadier with more passes, or the
+    advice is marked as doubtful. Printing the warning for that, and the exit code, are only tested.
 - **No harm by the first solver.** If the quick solver finds that a row or a recommended set helps and does
   no harm, so does the first, provided that it settles too. This supposes that their figures are within
   the allowance for rounding.
@@ -289,8 +294,9 @@ Only tested:
   sizes, up to about one report in 1,000 differs: in a last digit, or in the order of rows that show
   0.00%. No recommendation has been seen to differ, but for a choice among identical lengths.
 
-A combination can fail to settle. The report says so for the house as it is, and for a row of the ranking.
-With the default `--passes`, that has only been seen where the sizes in a house are extremely uneven, since
+A combination can fail to settle. The report says so for the house as it is, for a row of the ranking, and
+for a set that could have changed the advice. With the default `--passes`, that has only been seen where
+the sizes in a house are extremely uneven, since
 the lanes have single precision. [slow/settling.stet](slow/settling.stet) finds none in 4,000 ordinary
 houses of 20 fixtures with each kind of mixer. Indexes and sums are checked at run time where they aren't
 proved, as is that only a part with a quote is replaced.

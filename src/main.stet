@@ -66,20 +66,35 @@ fn run(options: Options) -> u8 {
 
   total = study.tally_all()
   io.write_stdout(report.behavior(study, total))
-  io.write_stdout("\n{advice(study, total, named, options)}")
-  if total.unsettled > 0 { 1 } else { 0 }
+  advised = advice(study, total, named, options)
+  io.write_stdout("\n{advised.text}")
+  if advised.is_doubtful {
+    io.write_stdout(
+      "Some sets didn't settle, so a better one may have been missed. Try more --passes.\n"
+    )
+  }
+
+  if total.unsettled > 0 or advised.is_doubtful { 1 } else { 0 }
 }
 
-fn advice(study: Survey, total: Tally, named: [Size], options: Options) -> Text {
+// Advice is doubtful if a set that could have changed it didn't settle.
+data Advice { text: Text, is_doubtful: Bool = false }
+
+fn advice(study: Survey, total: Tally, named: [Size], options: Options) -> Advice {
   // A shower that's steady already gets this line, and nothing to buy.
   claim if Outcome.of(study, total) is not none
       and (total.average_swing < 0.005 or total.is_unfelt(study.comfort)) {
-    result == "The shower is steady already, so no replacements are ranked.\n"
+    result.text == "The shower is steady already, so no replacements are ranked.\n"
   }
 
   // Whatever is recommended has every named part.
   claim before report.recommendation(shown, _, _, work, _, _) {
     identical(shown, study.home) and every part in named { work.parts.has(part) }
+  }
+
+  // No doubt about a plan is dropped.
+  claim every plan.best_within(_, _, _, _, _) returned chosen {
+    result.is_doubtful != chosen.doubts.is_empty()
   }
 
   // The weakest sprays and the dry spells are today's, and those with just the chosen work done.
@@ -89,27 +104,29 @@ fn advice(study: Survey, total: Tally, named: [Size], options: Options) -> Text 
   }
 
   today = Outcome.of(study, total)
-    else return "No replacements are ranked until every combination settles.\n"
+    else return Advice { text: "No replacements are ranked until every combination settles.\n" }
   if today.has_negligible_swing() or total.is_unfelt(study.comfort) {
-    return "The shower is steady already, so no replacements are ranked.\n"
+    return Advice { text: "The shower is steady already, so no replacements are ranked.\n" }
   }
 
   home = study.home
   ranked = replacement.rank(home, today, options.passes)
   if ranked.is_empty() {
-    return "To rank replacements, give some pipes new_bore= and cost=.\n"
+    return Advice { text: "To rank replacements, give some pipes new_bore= and cost=.\n" }
   }
 
   ranking = report.ranking(home, today, ranked)
-  budget: Budget = options.budget?.money else return ranking
+  budget: Budget = options.budget?.money else return Advice { text: ranking }
   terms = Terms { budget, named }
   chosen = plan.best_within(home, today, ranked, terms, options.passes)
-  if chosen.parts.is_empty() {
-    return "{ranking}\n{report.no_recommendation(home, ranked, terms)}"
+  conclusion = if chosen.parts.is_empty() {
+    report.no_recommendation(home, ranked, terms)
+  } else {
+    after = replacement.tally_after(home, chosen.parts, options.passes)
+    report.recommendation(home, today, budget, chosen, total, after)
   }
 
-  after = replacement.tally_after(home, chosen.parts, options.passes)
-  "{ranking}\n{report.recommendation(home, today, budget, chosen, total, after)}"
+  Advice { text: "{ranking}\n{conclusion}", is_doubtful: not chosen.doubts.is_empty() }
 }
 
 fn show_combination(study: Survey, names: [Text]) -> u8 {

@@ -283,7 +283,7 @@ fn survey_of(home: House, passes: Passes = 100) -> Survey {
   Survey.new(home, passes) else panic("this shower has water")
 }
 
-fn advice_on(home: House, budget: Budget, named: [Size] = [], passes: Passes = 100) -> Text {
+fn advice_on(home: House, budget: Budget, named: [Size] = [], passes: Passes = 100) -> Advice {
   study = survey_of(home, passes)
   options = Options {
     file: none,
@@ -316,7 +316,7 @@ test "advice warns of a trickle just when the finished house's own report would"
     }
 
     if seed % 3 > 0 { home.shower.scald_temperature = 70.0 }
-    shown = advice_on(home, 1000)
+    shown = advice_on(home, 1000).text
     parts = parts_in(shown, home)
     finished = survey_of(replacement.renewed(home, parts))
     own = report.behavior(finished, finished.tally_all())
@@ -502,7 +502,7 @@ test "if parts are named, the advice is never simply that nothing helps" (
   quoted = quoted_in(home)
   named = picks[..1 + seed % 4].map(pick => quoted[pick % quoted.size])
   budget = Budget.of(Money.units(5000 * Int(fifties % 30))) else panic("that's in range")
-  shown = advice_on(home, budget, named)
+  shown = advice_on(home, budget, named).text
   if shown.contains("steady already") { return }
 
   // Going down the ranking as it's printed.
@@ -530,7 +530,7 @@ test "if parts are named, the advice is never simply that nothing helps" (
 const unsettled_line =
   "Some sets didn't settle, so a better one may have been missed. Try more --passes.\n"
 
-// With six passes, all that fails to settle is the set of all three pipes, which costs 1635.
+// With six passes, two sets don't settle. One costs 1140, and the best costs 1635.
 fn hurried(arguments: Str) -> CommandResult {
   run_command("--passes 6 {arguments}", input: from_houses("slow-to-settle.txt"))
 }
@@ -547,11 +547,11 @@ test "a better set that didn't settle isn't passed over in silence" with scenari
   })
 }
 
-test "there's no such warning with enough passes, or if that set is too dear" with scenarios {
+test "there's no such warning with enough passes, or if those sets are too dear" with scenarios {
   with_tool(() => {
     patient = run_command("--budget 2000", input: from_houses("slow-to-settle.txt"))
     expect patient.stdout.contains("1635.00, and is 89.6% steadier.\n")
-    for shown in [patient, hurried("--budget 1634.99"), hurried("")] {
+    for shown in [patient, hurried("--budget 1139.99"), hurried("")] {
       expect shown.exit_code == 0 and not shown.stdout.contains(unsettled_line)
     }
   })
@@ -571,11 +571,11 @@ fn expect_same_advice_or_warning(home: House, budget: Budget) -> Bool {
   var passes: Passes = 1
   while survey_of(home, passes).tally_all().unsettled > 0 { passes += 1 }
   (patient, hasty) = (advice_on(home, budget), advice_on(home, budget, passes: passes))
-  expect not patient.contains(unsettled_line)
-  if hasty.ends_with(unsettled_line) { return true }
+  expect not patient.is_doubtful
+  if hasty.is_doubtful { return true }
 
   // An unsettled row goes to the foot of the ranking, which changes the order of the names.
-  expect parts_in(hasty, home).sorted() == parts_in(patient, home).sorted()
+  expect parts_in(hasty.text, home).sorted() == parts_in(patient.text, home).sorted()
   false
 }
 

@@ -5,21 +5,30 @@
 import parallel
 import ./guess { Guess, Guesser, hides_nothing }
 import ./house { House, Money }
+import ./mixer
 import ./replacement {
   Outcome, Replacement, bill, cost_of, has_each_quote_once, is_allowed_for, is_improvement,
   is_point_ahead, is_point_steadier, is_solved_in_full, objection, outcome_after, quick_totals_for,
-  quick_outcome_after,
+  quick_outcome_after, renewed,
 }
 import ./scout
 import ./sets { PartSet, has_no_repeats }
-import ./shortlist { Shortlist, lists }
+import ./shortlist { Shortlist, falls_short, lists }
 import ./solver { Passes }
 import ./terms { Terms }
 
 // With up to this many quotes besides those for the named parts, every affordable set is listed.
 const max_exhaustive = 10
 
-pub data Plan { parts: PartSet, cost: Money, outcome: Outcome }
+// `doubts` is empty unless a set that didn't settle could have changed the choice.
+pub data Plan { parts: PartSet, cost: Money, outcome: Outcome, doubts: List<PartSet> = [] }
+
+// What solving a set came to. One that didn't settle can't be bought, but may have been the best.
+pub type Attempt = worthwhile(Plan) | worthless | unsettled
+
+pub fn Attempt.plan(self) -> Plan? {
+  if self is :worthwhile(plan) { plan } else { none }
+}
 
 // `guesses` has every set that was listed, and the last guess that was made at it.
 data Search { plan: Plan, guesses: List<Guess> }
@@ -94,6 +103,19 @@ pub fn best_within(
     }
   }
 
+  // Unless the plan has doubts, a rival that didn't settle wouldn't be a point steadier with any
+  // other number of passes either.
+  claim if result.doubts.is_empty() {
+    every more: Passes, rival: PartSet {
+      if are_hopeful(search_all(home, today, ranked, terms, max_passes).guesses, home, today, more)
+          and is_rival(rival, result.parts, ranked.map(each => each.part), terms.named)
+          and terms.are_met(home, rival)
+          and fails_to_settle(home, today, rival, max_passes) {
+        not beats(rival, result.outcome, home, today, more)
+      }
+    }
+  }
+
   // A quote for a mixer never leaves the plan a whole point behind the one for the pipes alone.
   // There's no such plan if the mixer is named.
   claim if home.shower.quote is not none and not terms.named.has(home.mixer_part()) {
@@ -108,7 +130,7 @@ pub fn best_within(
 }
 
 // A mixer's quote changes where the search looks, so it could miss what it finds without one. So
-// that plan is found first, and is then listed with the rest.
+// that plan is found first, and is then listed with the rest, as are its doubts.
 fn search_all(
   home: House,
   today: Outcome,
@@ -128,6 +150,17 @@ fn search_all(
     }
   }
 
+  claim if result.plan.doubts.is_empty() {
+    every more: Passes, rival: PartSet {
+      if are_hopeful(result.guesses, home, today, more)
+          and is_rival(rival, result.plan.parts, ranked.map(each => each.part), terms.named)
+          and terms.are_met(home, rival)
+          and fails_to_settle(home, today, rival, max_passes) {
+        not beats(rival, result.plan.outcome, home, today, more)
+      }
+    }
+  }
+
   claim if home.shower.quote is not none and not terms.named.has(home.mixer_part()) {
     not is_point_ahead(
       today,
@@ -141,7 +174,7 @@ fn search_all(
   }
 
   without = best_of_pipes(home, today, ranked, terms, max_passes)
-  var found = search(home, today, ranked, terms, max_passes, [without.parts])
+  var found = search(home, today, ranked, terms, max_passes, [without.parts] + without.doubts)
 
   prove if are_hopeful(found.guesses, home, today, max_passes) {
     not beats(without.parts, found.plan.outcome, home, today, max_passes)
@@ -150,7 +183,10 @@ fn search_all(
   proof replacement.doing_nothing_is_not_ahead(today, found.plan.outcome)
 
   // Only a guess that's worse than the truth could have kept it from being chosen.
-  if is_point_steadier(today, without.outcome, found.plan.outcome) { found.plan = without }
+  if is_point_steadier(today, without.outcome, found.plan.outcome) {
+    found.plan = Plan { ..without, doubts: without.doubts + found.plan.doubts }
+  }
+
   found
 }
 
@@ -165,6 +201,7 @@ fn best_of_pipes(
   proved require has_each_quote_once(home, ranked)
   proved require not today.has_negligible_swing()
   claim is_sound(home, today, result, terms, max_passes)
+  claim every parts in result.doubts { has_no_repeats(parts) }
 
   pipes = ranked.filter(each => each.part != home.mixer_part())
   search(home, today, pipes, terms, max_passes, []).plan
@@ -193,6 +230,12 @@ spec fn beats(
     and quick_outcome_after(home, today, parts, max_passes) is some(after)
     and is_improvement(today, after)
     and is_point_ahead(today, after, best)
+}
+
+// Whether this set leaves the shower with water, but some combination of it doesn't settle.
+spec fn fails_to_settle(home: House, today: Outcome, parts: PartSet, max_passes: Passes) -> Bool {
+  quick_outcome_after(home, today, parts, max_passes) is none
+    and mixer.adjust(renewed(home, parts)) is not none
 }
 
 spec fn are_hopeful(guesses: [Guess], home: House, today: Outcome, max_passes: Passes) -> Bool {
@@ -235,6 +278,17 @@ fn search(
     }
   }
 
+  claim every parts in result.plan.doubts { has_no_repeats(parts) }
+  claim if result.plan.doubts.is_empty() {
+    every guess in result.guesses {
+      if terms.are_met(home, guess.parts)
+          and not guess.parts.is_empty()
+          and fails_to_settle(home, today, guess.parts, max_passes) {
+        falls_short(guess, today, result.plan.outcome)
+      }
+    }
+  }
+
   quoted = ranked.map(each => each.part)
   var guesser = Guesser.new(home, today), shortlist = Shortlist.new(today)
   is_exhaustive = terms.optional(quoted).size <= max_exhaustive
@@ -272,7 +326,8 @@ fn search(
         }
       }
 
-      return Search { plan: best, guesses: shortlist.guesses }
+      doubts = shortlist.doubts(guesser, best)
+      return Search { plan: Plan { ..best, doubts }, guesses: shortlist.guesses }
     }
   }
 }
@@ -355,7 +410,7 @@ fn decide(
 
 // Whether what's recorded for each set is what appraising it gives.
 spec fn is_faithful(
-  solved: Map<PartSet, Plan?>,
+  solved: Map<PartSet, Attempt>,
   home: House,
   today: Outcome,
   terms: Terms,
@@ -368,9 +423,10 @@ spec fn is_faithful(
   }
 }
 
-// Whether there's a plan for this set, if it meets the terms, helps and does no harm.
+// Whether there's a plan for this set, if it meets the terms, helps and does no harm. If it
+// doesn't settle, the attempt has to say so.
 spec fn is_fair(
-  attempt: Plan?,
+  attempt: Attempt,
   parts: PartSet,
   home: House,
   today: Outcome,
@@ -378,9 +434,12 @@ spec fn is_fair(
   max_passes: Passes,
 ) -> Bool {
   if not parts.is_empty() and terms.are_met(home, parts) {
-    if quick_outcome_after(home, today, parts, max_passes) is some(after)
-        and is_improvement(today, after) {
-      attempt is some(plan) and identical(plan.outcome, after)
+    if quick_outcome_after(home, today, parts, max_passes) is some(after) {
+      not is_improvement(today, after)
+        or (attempt is :worthwhile(plan) and identical(plan.outcome, after))
+    } else {
+      (attempt is :unsettled) == fails_to_settle(home, today, parts, max_passes)
+        and attempt is not :worthwhile(_)
     }
   }
 }
@@ -426,7 +485,7 @@ spec fn is_sound(
     }
 }
 
-// Solves a set for every combination. Returns none unless it meets the terms, helps and does no
+// Solves a set for every combination. It's worthwhile if it meets the terms, helps and does no
 // harm.
 fn appraise(
   home: House,
@@ -434,17 +493,21 @@ fn appraise(
   parts: PartSet,
   terms: Terms,
   max_passes: Passes,
-) -> Plan? {
-  claim if has_no_repeats(parts) and result is some(plan) {
+) -> Attempt {
+  claim if has_no_repeats(parts) and result is :worthwhile(plan) {
     is_sound(home, today, plan, terms, max_passes)
   }
 
   // Nothing is passed over for any other reason.
   claim is_fair(result, parts, home, today, terms, max_passes)
 
-  if parts.is_empty() or not terms.allow(home, parts) { return none }
+  if parts.is_empty() or not terms.allow(home, parts) { return :worthless }
 
-  outcome = try quick_outcome_after(home, today, parts, max_passes)
-  if objection(today, outcome) is not none { return none }
-  Plan { parts, cost: cost_of(home, parts), outcome }
+  outcome = quick_outcome_after(home, today, parts, max_passes) else {
+    is_dry_by_itself = mixer.adjust(renewed(home, parts)) is none
+    return if is_dry_by_itself { :worthless } else { :unsettled }
+  }
+
+  if objection(today, outcome) is not none { return :worthless }
+  :worthwhile(Plan { parts, cost: cost_of(home, parts), outcome })
 }

@@ -95,10 +95,13 @@ pub fn promising_sets(
     if fresh.is_empty() { break }
   }
 
-  // What was only presumed mustn't keep a set from the plan.
-  guesses.retain(
-    guess => contenders.has(guess.parts) and not (guess.is_ruled_out and solved.has(guess.parts))
-  )
+  // What was only presumed mustn't keep a set from the plan, which also has to know of any that
+  // didn't settle.
+  guesses.retain(guess => {
+    contenders.has(guess.parts)
+      and not (guess.is_ruled_out and solved.get(guess.parts) is some(some(_)))
+  })
+
   for edit guess in guesses { guess.is_ruled_out = false }
   guesses
 }

@@ -6,17 +6,16 @@
 // isn't that steady can't be taken. And one that's a point steadier than every cheaper guess is
 // taken whatever came before it, so nothing cheaper has to be solved.
 import ./guess { Guess, Guesser, are_same_sets }
-import ./plan { Plan }
+import ./plan { Attempt, Plan }
 import ./quick_solver { lane_count }
 import ./replacement { Outcome, gain, is_point_ahead, is_point_steadier }
 import ./sets { PartSet, has_no_repeats }
 
-// `guesses` has every set that's been listed, in order of cost. `solved` has none for a set that
-// isn't worth paying for.
+// `guesses` has every set that's been listed, in order of cost.
 pub type Shortlist {
   pub readonly today: Outcome,
   pub readonly guesses: List<Guess> = [],
-  pub readonly solved: Map<PartSet, Plan?> = Map(),
+  pub readonly solved: Map<PartSet, Attempt> = Map(),
 }
 
 pub type Step = solve(List<PartSet>) | choose(Plan)
@@ -34,15 +33,19 @@ pub spec fn lists(guesses: [Guess], parts: [Size]) -> Bool {
 // Whether this is to do nothing, or is one of the solved sets' plans.
 pub spec fn Shortlist.offers(self, plan: Plan) -> Bool {
   (plan.parts.is_empty() and plan.cost == 0 and identical(plan.outcome, @today))
-    or any _, attempt in @solved { identical(attempt, plan) }
+    or any _, attempt in @solved { identical(attempt.plan(), plan) }
 }
 
-// Whether this set's real figures, or else its guess, show that it isn't a point ahead of `best`.
+// Whether this guess shows, by itself, that its set isn't a point ahead of `best`.
+pub spec fn falls_short(guess: Guess, today: Outcome, best: Outcome) -> Bool {
+  not guess.seems_helpful(today) or not is_point_ahead(today, guess.floor, best)
+}
+
+// Whether this set's guess falls short, or solving it gave no plan that's a point ahead of `best`.
 pub spec fn Shortlist.rules_out(self, guess: Guess, best: Outcome) -> Bool {
-  not guess.seems_helpful(@today)
-    or not is_point_ahead(@today, guess.floor, best)
+  falls_short(guess, @today, best)
     or (@solved.get(guess.parts) is some(attempt)
-      and (attempt is not some(plan) or not is_point_ahead(@today, plan.outcome, best)))
+      and (attempt is not :worthwhile(plan) or not is_point_ahead(@today, plan.outcome, best)))
 }
 
 pub fn Shortlist.add(edit self, edit guesser: Guesser, take more: List<Guess>) {
@@ -55,7 +58,7 @@ pub fn Shortlist.add(edit self, edit guesser: Guesser, take more: List<Guess>) {
   guesser.sharpen(edit @guesses)
 }
 
-pub fn Shortlist.record(edit self, parts: PartSet, take attempt: Plan?) {
+pub fn Shortlist.record(edit self, parts: PartSet, take attempt: Attempt) {
   claim are_same_sets(@guesses, old @guesses)
 
   for edit guess in @guesses { guess.is_solved |= guess.parts == parts }
@@ -99,9 +102,29 @@ pub fn Shortlist.next_step(edit self, edit guesser: Guesser) -> Step {
   }
 }
 
-// A set's real figures, or its guess until it's solved. Returns none if it's sure not to help.
-fn best_case(today: Outcome, solved: Map<PartSet, Plan?>, guess: Guess) -> Outcome? {
-  if guess.is_solved and solved.get(guess.parts) is some(attempt) { return attempt?.outcome }
+// The sets that didn't settle, or none if the plan would be `best` whatever they might have given.
+pub fn Shortlist.doubts(self, guesser: Guesser, best: Plan) -> List<PartSet> {
+  claim every parts in result { has_no_repeats(parts) }
+  claim if result.is_empty() {
+    every guess in @guesses {
+      if @solved.get(guess.parts) is some(:unsettled) { falls_short(guess, @today, best.outcome) }
+    }
+  }
+
+  unsettled = @guesses.filter(guess => @solved.get(guess.parts) is some(:unsettled))
+  if unsettled.is_empty() { return [] }
+
+  // All that's known of them is their guesses, as if they'd never been tried.
+  var untried = copy self
+  untried.solved.retain((_, attempt) => attempt is not :unsettled)
+  again = untried.review(guesser)
+  if again.open.is_empty() and again.best == best { return [] }
+  unsettled.map(guess => guess.parts)
+}
+
+// A set's real figures, or its guess until it's solved. Returns none if it can't be chosen.
+fn best_case(today: Outcome, solved: Map<PartSet, Attempt>, guess: Guess) -> Outcome? {
+  if guess.is_solved and solved.get(guess.parts) is some(attempt) { return attempt.plan()?.outcome }
   if guess.seems_helpful(today) { guess.floor } else { none }
 }
 
@@ -146,7 +169,7 @@ fn Shortlist.review(self, guesser: Guesser) -> Review {
     }
 
     hope = best_case(@today, @solved, guess) else continue
-    solved = if guess.is_solved { @solved.get(guess.parts) else none } else { none }
+    solved = if guess.is_solved { @solved.get(guess.parts)?.plan() } else { none }
     if is_point_steadier(@today, hope, taken) {
       // A shallow guess is too hopeful to stand in the way of dearer sets.
       if solved is not none or guesser.is_full(guess) {

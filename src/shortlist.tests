@@ -9,10 +9,10 @@ const today = Outcome { flow: 7.0, hottest: 50.0, scald_chance: 0.1, can_scald: 
 fn gaining(points: F64) -> Outcome { Outcome { ..today, swing: 100.0 - points } }
 
 // A made-up set. `real` is none if it turns out to do harm.
-data Offer { cost: Int, hope: F64, real: F64? }
+data Offer { cost: Int, hope: F64, real: F64?, settles: Bool = true }
 
-// Set i is pipe i by itself. Returns the plan's pipes, and the sets that had to be solved.
-fn choose_among(offers: [Offer]) -> (PartSet, List<Size>) {
+// Set i is pipe i by itself. Returns the plan, and the sets that had to be solved.
+fn plan_among(offers: [Offer]) -> (Plan, List<Size>) {
   home = large_house(0)
   var guesser = Guesser.new(home, today), shortlist = Shortlist.new(today), asked = List<Size>()
   shortlist.guesses = List.filled_by(offers.size, at => {
@@ -21,17 +21,28 @@ fn choose_among(offers: [Offer]) -> (PartSet, List<Size>) {
 
   loop {
     match shortlist.next_step(edit guesser) {
-      :choose(plan) => return (plan.parts, asked.sorted())
+      :choose(plan) => {
+        return (Plan { ..plan, doubts: shortlist.doubts(guesser, plan) }, asked.sorted())
+      }
       :solve(due) => for pipes in due {
         offer = offers[pipes[0]]
         expect not asked.has(pipes[0])
         asked.push(pipes[0])
-        shortlist.record(pipes, offer.real.map(points => {
-          Plan { parts: pipes, cost: Money.units(offer.cost), outcome: gaining(points) }
-        }))
+        shortlist.record(pipes, offer.attempt(pipes))
       }
     }
   }
+}
+
+fn choose_among(offers: [Offer]) -> (PartSet, List<Size>) {
+  (plan, asked) = plan_among(offers)
+  (plan.parts, asked)
+}
+
+fn Offer.attempt(self, take parts: PartSet) -> Attempt {
+  if not @settles { return :unsettled }
+  points = @real else return :worthless
+  :worthwhile(Plan { parts, cost: Money.units(@cost), outcome: gaining(points) })
 }
 
 fn offer(cost: Int, hope: F64, real: F64?) -> Offer { Offer { cost, hope, real } }
@@ -62,13 +73,16 @@ test "of two sets with the same cost, the steadier is bought, and otherwise the 
 }
 
 // The costs and gains are close together, so that ties and near misses are common.
-test "the plan is the one that solving every set gives" (seed: u32, count: u8) {
-  var rng = random.new(seed)
-  offers = List.filled_by(count % 16, _ => {
+fn random_offers(edit rng: random.Rng, count: Size) -> List<Offer> {
+  List.filled_by(count, _ => {
     real = 1.1 + 0.3 * F64(rng.below(15))
     offer(rng.below(8), real + 0.4 * F64(rng.below(5)), if rng.chance(0.8) { real } else { none })
   })
+}
 
+test "the plan is the one that solving every set gives" (seed: u32, count: u8) {
+  var rng = random.new(seed)
+  offers = random_offers(edit rng, count % 16)
   var expected = List<Size>(), points = 0.0
   in_order = List
     .filled_by(offers.size, at => Size(at))
@@ -78,6 +92,36 @@ test "the plan is the one that solving every set gives" (seed: u32, count: u8) {
   }
 
   expect choose_among(offers).0 == expected
+}
+
+fn unsettled(cost: Int, hope: F64) -> Offer { Offer { cost, hope, real: hope, settles: false } }
+
+fn doubts_among(offers: [Offer]) -> List<PartSet> { plan_among(offers).0.doubts }
+
+test "an unsettled set is a doubt if it might be a point ahead, or as good for less" {
+  expect doubts_among([unsettled(1, 5.0)]) == [[0]]
+  expect doubts_among([offer(1, 5.0, 5.0), unsettled(2, 6.1)]) == [[1]]
+  expect doubts_among([unsettled(1, 5.0), offer(2, 5.5, 5.5)]) == [[0]]
+}
+
+test "it isn't if it's far behind, or dearer and only a sliver ahead" {
+  expect doubts_among([unsettled(1, 5.0), offer(2, 20.0, 20.0)]).is_empty()
+  expect doubts_among([offer(1, 5.0, 5.0), unsettled(2, 5.9)]).is_empty()
+}
+
+test "nor is one that was tried, and only then turned out not to matter" {
+  (plan, asked) = plan_among([offer(1, 5.0, 4.0), offer(2, 5.7, 5.7), unsettled(3, 6.2)])
+  expect asked == [0, 1, 2] and plan.parts == [1] and plan.doubts.is_empty()
+}
+
+test "a plan with no doubts is the one that it would be if every set settled" (
+  seed: u32,
+  count: u8,
+) {
+  var rng = random.new(seed)
+  offers = random_offers(edit rng, count % 16)
+  (plan, _) = plan_among(offers.map(each => Offer { ..each, settles: rng.chance(0.8) }))
+  expect not plan.doubts.is_empty() or plan == plan_among(offers).0
 }
 
 // In this house, a guess is full at depth 5, and can go on to 6.
