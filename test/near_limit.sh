@@ -53,3 +53,27 @@ just_under | expect_advice 35 'replace heater-feed. That costs 150.00, and is 13
   just_under
   seq -f 'fixture tap%g hot=hot-kitchen height=1 flow=5 busy=2' 4
 } | expect_advice 200 'replace heater-feed. That costs 150.00, and is 14.5%'
+
+# Sets the scald limit $1 degrees above the hottest that the shower gets today.
+with_limit_above() {
+  cat > unlimited
+  limit=$("$PROGRAM" unlimited | awk -v gap="$1" '$1 == "hottest" { print $4 + gap }')
+  sed "/^shower /s/\$/ scald=$limit/" unlimited
+}
+
+# Leaves few enough quotes for every set to be listed.
+ten_quotes() {
+  awk '$2 !~ /^(cellar|heater-feed|hot-(trunk|kitchen|laundry|cloak|shower|bath.))$/ { sub(/new_bore=.*/, "") }
+    { print }'
+}
+
+# Others of both kinds. A limit that's under today's hottest leaves a shower that scalds a little.
+for pressure in 2 3; do
+  just_under | sed "s/pressure=1.5/pressure=$pressure/" > varied
+  with_limit_above 0.3 < varied | expect_advice 12 'replace heater-feed. That'
+  with_limit_above -1 < varied | expect_advice 12 'Nothing that helps'
+  one_toilet | sed "s/pressure=4/pressure=$pressure.5/; s/flow=9.5/flow=12/" \
+    | expect_advice 35 'replace cellar, '
+done
+
+one_toilet | ten_quotes | expect_advice 5 'replace cellar, hot-bath2, hot-kitchen. That'
