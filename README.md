@@ -131,7 +131,9 @@ no search without it.
 
 A set is first solved for just the likeliest combinations. The rest can only add to its swing and its
 scalds, so that's usually enough to rule it out. The few sets that the choice could depend on are
-solved for every combination, as is each part in the ranking.
+solved for every combination, as is each part in the ranking. In a large house, thousands of sets may
+scald a little hotter or more often, in combinations that are too unlikely to be among those. So once a
+few have, [the screen](src/screen.stet) finds the combinations that show it, and tries them first.
 
 That search can miss. [slow/misses.stet](slow/misses.stet) measures it against every affordable set,
 in [drawn houses](test/drawn.stet) with two to four bathrooms and about 93% of their pipes quoted. It
@@ -202,6 +204,20 @@ four quicker cores, so compare them with the first row.
 A budget that covers every part takes about 3 s if the mixer is fitted, or is quoted for a shower that
 can't scald. Thirty fixtures, with just the mixer quoted and a budget that buys it, take 100 s.
 
+A shower that's near a limit on harm takes longer. These are on those quicker cores, with a budget of 5000,
+and [test/near_limit.sh](test/near_limit.sh) has the houses.
+
+| House | 20 fixtures | More |
+|-|-|-|
+| It stays just under its scald limit | 1 s | 11 s with 24 |
+| One toilet causes nearly all of its scalds | 3 s, or up to 7 s in houses like it | 7 s with 22 |
+
+Two kinds of house stay slow, since the likeliest combinations say too little about them:
+- **Busy fixtures.** With every `busy` at 20, those two houses take 4 s and 20 s. With each `busy`
+  doubled, other twenty-fixture houses have taken up to 23 s.
+- **Most sets add to the scalds by under a millionth of today's.** Those are the houses that take 7 s. Any
+  rise rules work out, and the smaller it is, the more combinations it takes to show it.
+
 Naming parts makes little difference. In 200 runs with up to 20 parts named at random, the twenty-fixture
 example took at most 0.3 s on those cores. In 280 with a mixer or another `scald`, it took at most 5 s.
 
@@ -260,7 +276,8 @@ Proved:
 Two more are proved from a step that rests on floating point, and that step is only tested:
 - **Near the best.** With up to ten quotes, no affordable, harmless set is a whole point steadier than the
   recommendation. With more, none is that has one part added, dropped or swapped. This supposes that no
-  set is really better than the guess that the search made at it.
+  set is really better than the guess that the search made at it, and that each one that the screen rules
+  out really does harm.
   - If you name parts, it's among the sets that have them, and their quotes don't count toward the ten.
     If nothing is then recommended, they aren't worth buying by themselves, or with any one more.
   - It leaves out a set whose gain could be just rounding.
@@ -274,6 +291,7 @@ The tests check those two steps in the very words that the proofs use, in houses
 [slow/large_plans.stet](slow/large_plans.stet) checks guesses in 1,500 houses of up to 20, and the
 allowance in 9,000, a third of them with extreme sizes. It also sets 240 plans in houses of 14 or 15
 fixtures beside their rivals. It checks as many guesses again, and 120 more plans, with a mixer quoted.
+The screen is also tested by itself, in 1,200 houses of up to eight fixtures.
 
 Only tested:
 - Both solvers' settled flows are within 0.01 L/min of a plain double-precision solver's. That's tested

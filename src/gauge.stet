@@ -94,6 +94,13 @@ inline fn Gauge.is_clear(self, cold: F32, hot: F32, error: F32) -> Bool {
   is_scald_clear & (2.0 * error < (flow - trickle).abs())
 }
 
+// Whether this spray scalds, with room to spare for its error and for either solver's rounding.
+pub inline fn Gauge.surely_scalds(self, cold: F32, hot: F32, error: F32) -> Bool {
+  flow = cold + hot
+  room = error + 8.0 * @noise_at(flow)
+  (flow - trickle > 2.0 * room) & (hot - @scald_share * flow > room)
+}
+
 pub inline fn is_exact(error: F32) -> Bool { error <= finest_error }
 
 // Whether the spray could be hotter than this, if its flows are off by `error`.

@@ -27,7 +27,8 @@ const draws_per_job = 256
 
 // `depth` is the number of layers that `floor` has counted. `is_ruled_out` means that solving
 // every combination has found something against the set. `is_solved` is for the shortlist,
-// and saves it looking the set up.
+// and saves it looking the set up. `does_harm` means that the screen has found a scald that `floor`
+// leaves out.
 pub type Guess {
   pub readonly parts: PartSet,
   pub readonly cost: Money,
@@ -35,6 +36,7 @@ pub type Guess {
   pub readonly depth: u8,
   pub is_ruled_out: Bool,
   pub is_solved: Bool = false,
+  pub does_harm: Bool = false,
 }
   claim has_no_repeats(@parts)
 
@@ -68,14 +70,15 @@ pub fn Guess.seems_helpful(self, today: Outcome) -> Bool {
     dry_chance: 0.999 * @floor.dry_chance,
   }
 
-  @depth == 0 or objection(today, hopeful) is none
+  not @does_harm and (@depth == 0 or objection(today, hopeful) is none)
 }
 
 // Whether a set's real figures are no better than this guess at them. That rests on floating point,
 // so it's only tested, and the plan's claim for rule 7 supposes it.
-pub fn Guess.is_hopeful(self, real: Outcome) -> Bool {
+pub fn Guess.is_hopeful(self, today: Outcome, real: Outcome) -> Bool {
   @floor.swing.is_finite()
     and @floor.swing <= real.swing
+    and not (@does_harm and objection(today, real) is none)
     and @floor.has_new_mixer == real.has_new_mixer
     and (@depth == 0
       or (@floor.flow >= real.flow
@@ -87,7 +90,9 @@ pub fn Guess.is_hopeful(self, real: Outcome) -> Bool {
 
 // A hopeful guess never hides a set's worth.
 pub proof fn hides_nothing(guess: Guess, real: Outcome, today: Outcome, best: Outcome) {
-  require not today.has_negligible_swing(), guess.is_hopeful(real), is_improvement(today, real)
+  require not today.has_negligible_swing(),
+    guess.is_hopeful(today, real),
+    is_improvement(today, real)
   claim guess.seems_helpful(today)
   claim if is_point_ahead(today, real, best) { is_point_ahead(today, guess.floor, best) }
 }

@@ -7,11 +7,12 @@ import ./guess { Guess, Guesser, hides_nothing }
 import ./house { House, Money }
 import ./mixer
 import ./replacement {
-  Outcome, Replacement, bill, cost_of, has_each_quote_once, is_allowed_for, is_improvement,
-  is_point_ahead, is_point_steadier, is_solved_in_full, objection, outcome_after, quick_totals_for,
-  quick_outcome_after, renewed,
+  Objection, Outcome, Replacement, bill, cost_of, has_each_quote_once, is_allowed_for,
+  is_improvement, is_point_ahead, is_point_steadier, is_solved_in_full, objection, outcome_after,
+  quick_totals_for, quick_outcome_after, renewed,
 }
 import ./scout
+import ./screen { Screen }
 import ./sets { PartSet, has_no_repeats }
 import ./shortlist { Shortlist, falls_short, lists }
 import ./solver { Passes }
@@ -24,7 +25,8 @@ const max_exhaustive = 10
 pub data Plan { parts: PartSet, cost: Money, outcome: Outcome, doubts: List<PartSet> = [] }
 
 // What solving a set came to. One that didn't settle can't be bought, but may have been the best.
-pub type Attempt = worthwhile(Plan) | worthless | unsettled
+// One that's worthless has an objection, unless it's empty or doesn't meet the terms.
+pub type Attempt = worthwhile(Plan) | worthless(Objection?) | unsettled
 
 pub fn Attempt.plan(self) -> Plan? {
   if self is :worthwhile(plan) { plan } else { none }
@@ -241,7 +243,7 @@ spec fn fails_to_settle(home: House, today: Outcome, parts: PartSet, max_passes:
 spec fn are_hopeful(guesses: [Guess], home: House, today: Outcome, max_passes: Passes) -> Bool {
   every guess in guesses {
     if quick_outcome_after(home, today, guess.parts, max_passes) is some(real) {
-      guess.is_hopeful(real)
+      guess.is_hopeful(today, real)
     }
   }
 }
@@ -291,11 +293,12 @@ fn search(
 
   quoted = ranked.map(each => each.part)
   var guesser = Guesser.new(home, today), shortlist = Shortlist.new(today)
+  var screen = Screen.new(home, today, max_passes)
   is_exhaustive = terms.optional(quoted).size <= max_exhaustive
   var fresh = if is_exhaustive {
     allowed(home, sets.subsets(quoted, terms.named), terms)
   } else {
-    scout.promising_sets(home, today, ranked, terms, max_passes, edit guesser)
+    scout.promising_sets(home, today, ranked, terms, max_passes, edit guesser, edit screen)
   }
 
   loop {
@@ -308,7 +311,7 @@ fn search(
     }
 
     shortlist.add(edit guesser, fresh)
-    best = decide(edit shortlist, edit guesser, home, terms, max_passes)
+    best = decide(edit shortlist, edit guesser, edit screen, home, terms, max_passes)
 
     // A plan stands once every set that's one part away from it has been listed too.
     wanted = near(best.parts, quoted, terms) + known
@@ -358,7 +361,7 @@ proof fn no_winner_is_ruled_out(
   require is_faithful(shortlist.solved, home, shortlist.today, terms, max_passes)
   require terms.are_met(home, guess.parts)
   require if quick_outcome_after(home, shortlist.today, guess.parts, max_passes) is some(real) {
-    guess.is_hopeful(real)
+    guess.is_hopeful(shortlist.today, real)
   }
 
   claim not beats(guess.parts, best, home, shortlist.today, max_passes)
@@ -370,10 +373,12 @@ proof fn no_winner_is_ruled_out(
   }
 }
 
-// Solves the sets that the shortlist asks for, until it can choose.
+// Solves the sets that the shortlist asks for, unless the screen rules them out, until it can
+// choose.
 fn decide(
   edit shortlist: Shortlist,
   edit guesser: Guesser,
+  edit screen: Screen,
   home: House,
   terms: Terms,
   max_passes: Passes,
@@ -398,12 +403,19 @@ fn decide(
       :solve(due) => due
     }
 
+    harmful = due.filter(parts => screen.finds_harm(parts, () => shortlist.waiting()))
+    if not harmful.is_empty() {
+      shortlist.strike(harmful)
+      continue
+    }
+
     attempts = parallel.map(due, parts => appraise(home, today, parts, terms, max_passes))
     for at, parts in due {
       // Each set is recorded with its own attempt.
       invariant is_faithful(shortlist.solved, home, today, terms, max_passes)
 
       shortlist.record(parts, attempts[at])
+      if attempts[at] is :worthless(some(reason)) { screen.note(parts, reason) }
     }
   }
 }
@@ -501,13 +513,13 @@ fn appraise(
   // Nothing is passed over for any other reason.
   claim is_fair(result, parts, home, today, terms, max_passes)
 
-  if parts.is_empty() or not terms.allow(home, parts) { return :worthless }
+  if parts.is_empty() or not terms.allow(home, parts) { return :worthless(none) }
 
   outcome = quick_outcome_after(home, today, parts, max_passes) else {
     is_dry_by_itself = mixer.adjust(renewed(home, parts)) is none
-    return if is_dry_by_itself { :worthless } else { :unsettled }
+    return if is_dry_by_itself { :worthless(:weaker) } else { :unsettled }
   }
 
-  if objection(today, outcome) is not none { return :worthless }
+  if objection(today, outcome) is some(reason) { return :worthless(reason) }
   :worthwhile(Plan { parts, cost: cost_of(home, parts), outcome })
 }

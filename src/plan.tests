@@ -6,7 +6,7 @@ import /test/random_houses {
 import /test/rivals
 import ./house { Budget }
 import ./replacement { gain, rank }
-import ./samples { large_house, old_house, three_baths, two_baths }
+import ./samples { large_house, old_house, one_toilet_house, three_baths, two_baths }
 
 fn today_in(home: House) -> Outcome { outcome_after(home, [], 100) else panic("this settles") }
 
@@ -223,7 +223,7 @@ fn expect_hopeful_search(home: House, budget: Budget, named: [Size] = []) {
     100,
   ).guesses {
     real = quick_outcome_after(home, today, guess.parts, 100) else continue
-    expect guess.is_hopeful(real)
+    expect guess.is_hopeful(today, real)
   }
 }
 
@@ -247,6 +247,17 @@ test "so it is when the quick solver judges the replacements" {
   expect_hopeful_search(home, 700)
   chosen = plan_for(home, 700)
   expect chosen.parts.size == 2 and chosen.outcome != outcome_after(home, chosen.parts, 100)
+}
+
+test "and when the screen rules sets out" {
+  set_time_limit(120s)
+  var rng = random.new(1)
+  home = rivals.with_quotes(one_toilet_house(14), 8, edit rng)
+  today = today_in(home)
+  found = search_all(home, today, rank(home, today, 100), Terms { budget: 2000 }, 100)
+  expect found.guesses.any(guess => guess.does_harm)
+  expect_hopeful_search(home, 2000)
+  _ = rivals.check_plan(home, 2000)
 }
 
 test "in a large house with few quotes, no set at all gains a whole point" {

@@ -53,7 +53,7 @@ pub fn Sample.extend_to(edit self, depth: Size) {
 }
 
 // Up to this many combinations, likeliest first. A larger count only adds to the end.
-fn likeliest(busy: [F64], count: Size) -> List<Draw> {
+pub fn likeliest(busy: [F64], count: Size) -> List<Draw> {
   var kept: List<Draw> = [Draw { running: 0, chance: 1.0 }], merged = List<Draw>()
   kept.reserve(count)
   merged.reserve(count)

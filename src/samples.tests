@@ -1,5 +1,5 @@
 // Houses that several modules' tests use.
-import ./house { House }
+import ./house { House, Pipe }
 import ./house_file
 
 const old_house_bytes: [u8] = embed "../examples/old-house.txt"
@@ -21,6 +21,23 @@ pub fn three_baths() -> House { house_file.parse(three_baths_bytes.utf8_lossy())
 pub fn large_house(fixture_count: Size) -> House {
   var home = house_file.parse(twenty_fixtures_bytes.utf8_lossy())
   home.fixtures.truncate(fixture_count)
+  home
+}
+
+// The same, where one toilet causes nearly all of the scalds, and most sets add very slightly to
+// them.
+pub fn one_toilet_house(fixture_count: Size) -> House {
+  var home = large_house(fixture_count)
+  home.supply.pressure = 4.0
+  home.fixtures[0].pipes = [home.shower.cold]
+  (home.pipes[home.shower.cold].bore, home.pipes[home.shower.cold].quote) = (8.0, none)
+  for edit pipe in home.pipes {
+    if pipe.name is "service" | "cold-trunk" | "cold-riser" | "cold-bath1" | "hot-riser"
+        | "hot-bath1" {
+      pipe = Pipe { ..pipe.renewed(), quote: none }
+    }
+  }
+
   home
 }
 

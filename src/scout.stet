@@ -9,6 +9,7 @@ import ./house { House }
 import ./replacement {
   Outcome, Replacement, gain, negligible_dry_chance, objection, quick_outcome_after,
 }
+import ./screen { Screen }
 import ./sets { PartSet, has_no_repeats }
 import ./solver { Passes }
 import ./spray { to_tenths }
@@ -31,6 +32,7 @@ pub fn promising_sets(
   terms: Terms,
   max_passes: Passes,
   edit guesser: Guesser,
+  edit screen: Screen,
 ) -> List<Guess> {
   proved require ranked.all_distinct(each => each.part)
 
@@ -57,7 +59,7 @@ pub fn promising_sets(
     guesses.reserve(fresh.size)
     for parts in take fresh { guesses.push(Guess.new(home, parts)) }
     guesses.sort_by_int(guess => guess.cost.units)
-    harmless = harmless_among(today, start, edit guesser, edit guesses, (guess, left_out) => {
+    harmless = harmless_among(today, start, edit guesser, edit guesses, (guess, left_out, full) => {
       contenders.add(guess.parts)
       if max_passes >= ample_passes
           and left_out is some(rest)
@@ -65,9 +67,29 @@ pub fn promising_sets(
         return after
       }
 
-      solved.get_or_insert_by(guess.parts, () => {
-        quick_outcome_after(home, today, guess.parts, max_passes, :objection)
+      if solved.get(guess.parts) is some(known) { return known }
+      does_harm = screen.finds_harm(guess.parts, () => {
+        full
+          .filter(
+            next => next.cost >= guess.cost
+              and next.might_help(today)
+              and not solved.has(next.parts)
+          )
+          .map(next => next.parts)
       })
+
+      if does_harm {
+        _ = contenders.swap_remove(guess.parts)
+        return none
+      }
+
+      outcome = quick_outcome_after(home, today, guess.parts, max_passes, :objection)
+      if outcome is some(after) and objection(today, after) is some(reason) {
+        screen.note(guess.parts, reason)
+      }
+
+      solved[guess.parts] = outcome
+      outcome
     })
 
     guesses.retain(guess => guesser.is_full(guess))
@@ -139,12 +161,13 @@ fn LeftOut.of(guesser: Guesser, floor: Outcome, real: Outcome) -> LeftOut {
 
 // The harmless leaders of guesses that are in order of cost. The first is of just the named parts,
 // and `start` has its real figures. It has none if those parts leave the shower dry, or unsettled.
+// `solve` is also given all of the full guesses, in the order that it may be asked about them.
 fn harmless_among(
   today: Outcome,
   start: Outcome?,
   edit guesser: Guesser,
   edit guesses: [Guess],
-  solve: fn(Guess, LeftOut?) -> Outcome?,
+  solve: fn(Guess, LeftOut?, [Guess]) -> Outcome?,
 ) -> List<PartSet> {
   loop {
     guesser.sharpen(edit guesses)
@@ -153,7 +176,7 @@ fn harmless_among(
     var full = guesses.filter(guess => guesser.is_full(guess)), rejected = Set<PartSet>()
     full.sort_by(guess => (guess.cost, guess.floor.swing))
     harmless = harmless_leaders(today, full, guesser.margin, guess => {
-      outcome = solve(guess, left_out)
+      outcome = solve(guess, left_out, full)
       if outcome is not some(after) or objection(today, after) is not none {
         rejected.add(guess.parts)
       }

@@ -65,6 +65,21 @@ pub fn Shortlist.record(edit self, parts: PartSet, take attempt: Attempt) {
   @solved[parts] = attempt
 }
 
+// Marks the guesses at sets that the screen has found to do harm.
+pub fn Shortlist.strike(edit self, harmful: [PartSet]) {
+  claim are_same_sets(@guesses, old @guesses)
+
+  for edit guess in @guesses { guess.does_harm |= harmful.has(guess.parts) }
+}
+
+// The sets that may yet have to be solved. The steadiest are usually asked for first.
+pub fn Shortlist.waiting(self) -> List<PartSet> {
+  @guesses
+    .filter(guess => not guess.is_solved and guess.seems_helpful(@today))
+    .sorted_by(guess => guess.floor.swing)
+    .map(guess => guess.parts)
+}
+
 // Deepens guesses until some sets have to be solved, or those that have been decide the plan.
 pub fn Shortlist.next_step(edit self, edit guesser: Guesser) -> Step {
   // No set is forgotten.

@@ -41,7 +41,7 @@ fn choose_among(offers: [Offer]) -> (PartSet, List<Size>) {
 
 fn Offer.attempt(self, take parts: PartSet) -> Attempt {
   if not @settles { return :unsettled }
-  points = @real else return :worthless
+  points = @real else return :worthless(:hotter)
   :worthwhile(Plan { parts, cost: Money.units(@cost), outcome: gaining(points) })
 }
 

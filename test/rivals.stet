@@ -100,7 +100,7 @@ pub fn check_guesses(home: House, seed: Int) {
   for _ in 0..guesser.sample.max_depth() {
     guesser.deepen(edit guesses, List.filled_by(guesses.size, at => Size(at)))
     for at, guess in guesses {
-      if outcomes[at] is some(real) and not guess.is_hopeful(real) {
+      if outcomes[at] is some(real) and not guess.is_hopeful(today, real) {
         fail Broken { why: "{guess.parts} gives {real}, but its guess was {guess.floor}" }
       }
     }
