@@ -92,6 +92,9 @@ fn advice(study: Survey, total: Tally, named: [Size], options: Options) -> Advic
     identical(shown, study.home) and every part in named { work.parts.has(part) }
   }
 
+  // If nothing is, the reason that's given knows of them too.
+  claim before report.no_recommendation(_, _, asked) { asked.named == named }
+
   // No doubt about a plan is dropped.
   claim every plan.best_within(_, _, _, _, _) returned chosen {
     result.is_doubtful != chosen.doubts.is_empty()

@@ -107,7 +107,13 @@ pub fn best_within(
 
   // Unless the plan has doubts, a rival that didn't settle wouldn't be a point steadier with any
   // other number of passes either.
-  claim if result.doubts.is_empty() {
+  claim if result.doubts.is_empty()
+      and are_hopeful(
+        search_all(home, today, ranked, terms, max_passes).guesses,
+        home,
+        today,
+        max_passes,
+      ) {
     every more: Passes, rival: PartSet {
       if are_hopeful(search_all(home, today, ranked, terms, max_passes).guesses, home, today, more)
           and is_rival(rival, result.parts, ranked.map(each => each.part), terms.named)
@@ -152,7 +158,7 @@ fn search_all(
     }
   }
 
-  claim if result.plan.doubts.is_empty() {
+  claim if result.plan.doubts.is_empty() and are_hopeful(result.guesses, home, today, max_passes) {
     every more: Passes, rival: PartSet {
       if are_hopeful(result.guesses, home, today, more)
           and is_rival(rival, result.plan.parts, ranked.map(each => each.part), terms.named)
@@ -312,6 +318,11 @@ fn search(
 
     shortlist.add(edit guesser, fresh)
     best = decide(edit shortlist, edit guesser, edit screen, home, terms, max_passes)
+    prove every parts: PartSet {
+      if is_exhaustive and sets.is_subset(parts, quoted) and terms.are_met(home, parts) {
+        lists(shortlist.guesses, parts)
+      }
+    }
 
     // A plan stands once every set that's one part away from it has been listed too.
     wanted = near(best.parts, quoted, terms) + known
@@ -326,6 +337,27 @@ fn search(
         if are_hopeful(shortlist.guesses, home, today, max_passes)
             and terms.are_met(home, guess.parts) {
           no_winner_is_ruled_out(shortlist, guess, best.outcome, home, terms, max_passes)
+        }
+      }
+
+      prove is_sound(home, today, best, terms, max_passes)
+      prove is_exhaustive == (quoted.filter(part => not terms.named.has(part)).size <= 10)
+      prove every rival: PartSet {
+        if sets.is_neighbor(rival, best.parts, quoted) { wanted.has(rival) }
+      }
+
+      spec just_named = quoted.filter(part => terms.named.has(part))
+      prove every rival: PartSet {
+        if best.parts.is_empty()
+            and not terms.named.is_empty()
+            and (rival == just_named or sets.is_neighbor(rival, just_named, quoted)) {
+          wanted.has(rival)
+        }
+      }
+
+      prove every rival: PartSet {
+        if is_rival(rival, best.parts, quoted, terms.named) and terms.are_met(home, rival) {
+          lists(shortlist.guesses, rival)
         }
       }
 
@@ -432,6 +464,7 @@ spec fn is_faithful(
     has_no_repeats(parts)
       and identical(attempt, appraise(home, today, parts, terms, max_passes))
       and is_fair(attempt, parts, home, today, terms, max_passes)
+      and (attempt is not :worthwhile(plan) or is_sound(home, today, plan, terms, max_passes))
   }
 }
 

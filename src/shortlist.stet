@@ -133,7 +133,20 @@ pub fn Shortlist.doubts(self, guesser: Guesser, best: Plan) -> List<PartSet> {
   var untried = copy self
   untried.solved.retain((_, attempt) => attempt is not :unsettled)
   again = untried.review(guesser)
-  if again.open.is_empty() and again.best == best { return [] }
+  if again.open.is_empty() and again.best == best {
+    prove every guess in @guesses {
+      if @solved.get(guess.parts) is some(:unsettled) { not untried.solved.has(guess.parts) }
+    }
+
+    prove every guess in @guesses {
+      if @solved.get(guess.parts) is some(:unsettled) {
+        falls_short(guess, @today, again.best.outcome)
+      }
+    }
+
+    return []
+  }
+
   unsettled.map(guess => guess.parts)
 }
 
