@@ -5,7 +5,7 @@ None.
 
 ## Rules that must always hold
 1. Every combination of fixtures is counted exactly once, as settled or unsettled.
-2. The flows of a settled combination match a plain solver's, within 0.01 L/min.
+2. The taps' flows in a settled combination match a plain solver's, within 0.01 L/min.
 3. The water that enters a junction equals the water that leaves it.
 4. The replacements that I'm told to buy never cost more than my budget.
 5. I'm never told to pay for work that leaves the shower less steady, or weaker by itself, or makes it

@@ -51,6 +51,9 @@ To see each pipe's flow and lost pressure in one combination, name the fixtures 
 
     tmp/scald examples/old-house.txt --running toilet --running kitchen-sink
 
+A tap's flow is within 0.01 L/min. A pipe's is the sum of its taps as they're shown, so it can be a few
+hundredths off.
+
 With no file, it reads standard input. `--passes N` limits how long a combination has to settle. If a set
 of replacements that could have changed the advice didn't settle, the report ends with this line:
 
@@ -105,6 +108,9 @@ with the recommended work done would get "It may scald" for that reason, this fo
 
     With that done, it may scald: it runs dry in 1 combination, and a trickle may be any temperature.
 
+Advice can also make the coldest case colder, and the table doesn't show that. Any rise in scalds rules
+work out, even one too small to show, so a row can say "scalds more often" at 4.0% against 4.0%.
+
 Ending scalds is worth a little flow. If the verdict is "Yes, it can scald", work that includes the new
 mixer may leave as little as nine tenths of today's L/min. It may also add dry time of up to 0.1% plus
 the share of the time that scalds today. No other work may weaken the shower by itself, or add over 0.1%.
@@ -135,7 +141,10 @@ solved for every combination, as is each part in the ranking. In a large house, 
 scald a little hotter or more often, in combinations that are too unlikely to be among those. So once a
 few have, [the screen](src/screen.stet) finds the combinations that show it, and tries them first.
 
-That search can miss. [slow/misses.stet](slow/misses.stet) measures it against every affordable set,
+That search can miss. With over ten quotes, even "Nothing that helps" can be a miss, and
+[the reviews](REVIEWS.md) saw one of 7 points.
+
+[slow/misses.stet](slow/misses.stet) measures the search against every affordable set,
 in [drawn houses](test/drawn.stet) with two to four bathrooms and about 93% of their pipes quoted. It
 tries each multiple of 250, and each budget that just pays for a better set. A *miss* is a
 recommendation that's a whole point or more short of the best set.
@@ -256,8 +265,9 @@ Proved:
   Those figures come from solving every combination, and never from a guess.
   The shower may still be weaker than today while other taps run. If it then runs dry, a verdict of
   "No, it won't scald" can become "It may scald".
-- **The warning of a trickle** is given exactly when the count for the finished house has a dry spray and
-  no scald, and its mixer is ordinary. That it's printed, with the right mixer and number, is only tested.
+- **The warning of a trickle** is given exactly when the count with that work done has a dry spray and
+  no scald, and the mixer is ordinary. That it's printed, for the right mixer and with the right number, is
+  only tested.
 - **The cost in flow.** The recommended set's `weakest` and `dry` come from a count of every combination,
   and are left out unless all settled. That count has the least of their flows, and the number that are
   dry. That it's made with the recommended work done is only tested.
@@ -281,8 +291,9 @@ Two more are proved from a step that rests on floating point, and that step is o
   - If you name parts, it's among the sets that have them, and their quotes don't count toward the ten.
     If nothing is then recommended, they aren't worth buying by themselves, or with any one more.
   - It leaves out a set whose gain could be just rounding.
-  - If such a set didn't settle, then either it wouldn't be a point steadier with more passes, or the
-    advice is marked as doubtful. Printing the warning for that, and the exit code, are only tested.
+  - If one of the sets that it covers didn't settle, then either it wouldn't be a point steadier with more
+    passes, or the advice is marked as doubtful. Printing the warning for that, and the exit code, are only
+    tested. So is that unmarked advice is the same as with more passes, and that ordinary houses get no mark.
 - **No harm by the first solver.** If the quick solver finds that a row or a recommended set helps and does
   no harm, so does the first, provided that it settles too. This supposes that their figures are within
   the allowance for rounding.
@@ -294,10 +305,10 @@ fixtures beside their rivals. It checks as many guesses again, and 120 more plan
 The screen is also tested by itself, in 1,200 houses of up to eight fixtures.
 
 Only tested:
-- Both solvers' settled flows are within 0.01 L/min of a plain double-precision solver's. That's tested
-  on random houses with up to 30 fixtures, and with up to six at the limits of the file's numbers, with
-  both kinds of mixer. It covers what the proofs take as given: that merging the pipes gives the right
-  network, and that a lane opens the taps, and has the new parts, that it was told to.
+- Both solvers' settled flows, at the taps, are within 0.01 L/min of a plain double-precision solver's.
+  That's tested on random houses with up to 30 fixtures, and with up to six at the limits of the file's
+  numbers, with both kinds of mixer. It covers what the proofs take as given: that merging the pipes gives
+  the right network, and that a lane opens the taps, and has the new parts, that it was told to.
 - Each combination's chance, and the sums. The worst cases, the dry spells and the average swing match a
   plain count.
 - Replacing a pipe gives the house that you'd describe with the new one, and a pipe that's said to help
@@ -314,7 +325,7 @@ Only tested:
 
 A combination can fail to settle. The report says so for the house as it is, for a row of the ranking, and
 for a set that could have changed the advice. With the default `--passes`, that has only been seen where
-the sizes in a house are extremely uneven, since
-the lanes have single precision. [slow/settling.stet](slow/settling.stet) finds none in 4,000 ordinary
-houses of 20 fixtures with each kind of mixer. Indexes and sums are checked at run time where they aren't
-proved, as is that only a part with a quote is replaced.
+the sizes in a house are extremely uneven, since the lanes have single precision.
+[slow/settling.stet](slow/settling.stet) finds none in 4,000 ordinary houses of 20 fixtures with each kind
+of mixer. Indexes and sums are checked at run time where they aren't proved, as is that only a part with a
+quote is replaced.
