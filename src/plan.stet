@@ -341,6 +341,8 @@ fn search(
       }
 
       prove is_sound(home, today, best, terms, max_passes)
+
+      // Each kind of rival has been listed.
       prove is_exhaustive == (quoted.filter(part => not terms.named.has(part)).size <= 10)
       prove every rival: PartSet {
         if sets.is_neighbor(rival, best.parts, quoted) { wanted.has(rival) }
