@@ -540,6 +540,7 @@ test "a better set that didn't settle isn't passed over in silence" with scenari
     shown = hurried("--budget 2000")
     expect shown.exit_code == 1 and shown.stdout.contains("765.00, and is 56.5% steadier.\n")
     expect shown.stdout.ends_with("%\n{unsettled_line}")
+    expect shown == CommandResult { ..report_of("slow-to-settle"), exit_code: 1 }
 
     nothing = hurried("--budget 2000 --include main --include cold --include hot")
     expect nothing.exit_code == 1
@@ -606,4 +607,46 @@ test "so it is with too many quotes to list every set" {
   }
 
   expect 2 <= warned <= 60
+}
+
+test "a budget that's just short of the cheapest helpful part buys nothing" with scenarios {
+  ranking = example_report.utf8_lossy().cut_text("Within").0
+  with_tool(() => {
+    expect run_command("--budget 259.9", input: old_house_text())
+      == CommandResult { stdout: "{ranking}Nothing that helps was found within 259.90.\n" }
+  })
+}
+
+test "a shower with no other fixtures is steady, whatever is quoted" with scenarios {
+  with_tool(() => expect_report("shower-alone", "--budget 1000"))
+}
+
+test "a row with no figures comes after one that does harm, and neither is bought" with scenarios {
+  with_tool(() => expect_report("choked-attic", "--budget 1500"))
+}
+
+test "running fixtures may be named in any order, and more than once" with scenarios {
+  with_tool(() => {
+    expect run_command("house --running hose --running basin --running shower --running basin")
+      == report_of("running-twice")
+  })
+}
+
+test "a house in which nothing settles gets no tables and no advice" with scenarios {
+  with_tool(() => {
+    expect run_command("house --budget 1500 --passes 1")
+      == CommandResult { ..report_of("one-pass"), exit_code: 1 }
+  })
+}
+
+test "a large house's shower may get a little hotter, so long as it doesn't scald" with scenarios {
+  set_time_limit(120s)
+  with_tool(() => expect_report("hotter-when-renewed", "--budget 470"))
+}
+
+test "a fixture on the wrong kind of pipe is refused, with its line" with scenarios {
+  with_tool(() => {
+    expect report_on("fixture basin cold=hot height=1 flow=8")
+      == refusal("line 7: cold= needs a cold pipe, unlike \"hot\"")
+  })
 }
