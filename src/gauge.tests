@@ -1,4 +1,4 @@
-import ./samples { old_house }
+import ./known_houses { old_house }
 
 // The example's water is at 10 and 60 °C, and it scalds from 43.95.
 fn example() -> (Gauge, Comfort) {

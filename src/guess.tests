@@ -5,7 +5,7 @@ import /test/random_houses {
 }
 import /test/rivals
 import ./replacement { outcome_after }
-import ./samples { three_baths, two_baths }
+import ./known_houses { three_baths, two_baths }
 
 fn today_in(home: House) -> Outcome { outcome_after(home, [], 100) else panic("this settles") }
 

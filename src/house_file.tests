@@ -1,4 +1,4 @@
-import ./samples { bare_house_text, bare_house_with, old_house }
+import ./known_houses { bare_house_text, bare_house_with, old_house }
 
 test "reads the example" {
   example = old_house()

@@ -4,7 +4,7 @@ import server/scenarios { CommandResult, run_command }
 import /test/drawn
 import /test/random_houses { quoted_in, random_house, random_house_with_mixer_quote }
 import ./house { House, Money }
-import ./samples { attic_shower_text, bare_house_text, old_house_text, two_baths_text }
+import ./known_houses { attic_shower_text, bare_house_text, old_house_text, two_baths_text }
 
 const example_report: [u8] = embed "../examples/old-house.report.txt"
 const mixer_report: [u8] = embed "../examples/old-house.mixer.report.txt"

@@ -1,4 +1,4 @@
-import ./samples { bare_house_with }
+import ./known_houses { bare_house_with }
 
 test "one valve stays wide open, and both sides use up the pressure at the right mix" {
   var bare = bare_house_with("")

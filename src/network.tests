@@ -1,4 +1,4 @@
-import ./samples { bare_house_with }
+import ./known_houses { bare_house_with }
 
 fn network_of(home: House) -> Network {
   Network.new(home, mixer.adjust(home) else panic("this shower has water"))

@@ -6,7 +6,7 @@ import /test/random_houses {
 import /test/rivals
 import ./house { Budget }
 import ./replacement { gain, rank }
-import ./samples { large_house, old_house, one_toilet_house, three_baths, two_baths }
+import ./known_houses { large_house, old_house, one_toilet_house, three_baths, two_baths }
 
 fn today_in(home: House) -> Outcome { outcome_after(home, [], 100) else panic("this settles") }
 

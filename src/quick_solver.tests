@@ -3,7 +3,7 @@ import /test/random_houses { Style, random_house, random_thermostatic_house, the
 import ./house { House }
 import ./mixer
 import ./plain_solver { plain_flows }
-import ./samples { bare_house_with, old_house }
+import ./known_houses { bare_house_with, old_house }
 
 const short = "length=0.5 bore=14 material=copper"
 

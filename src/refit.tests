@@ -4,7 +4,7 @@ import ./house { Quote }
 import ./plain_solver { plain_flows }
 import ./quick_solver { tolerance }
 import ./replacement { renewed }
-import ./samples { large_house }
+import ./known_houses { large_house }
 
 // Fits random sets of a house's quotes, and runs its first four fixtures.
 fn expect_to_match_plain(home: House, seed: Int) {

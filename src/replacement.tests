@@ -4,7 +4,7 @@ import /test/rivals
 import ./house_file
 import ./plain_solver { plain_tally }
 import ./report
-import ./samples { attic_shower_text, bare_house_with, large_house, old_house, old_house_text }
+import ./known_houses { attic_shower_text, bare_house_with, large_house, old_house, old_house_text }
 
 const before = Outcome { flow: 7.0, hottest: 50.0, scald_chance: 0.1, can_scald: true, swing: 4.0 }
 const better = Outcome { ..before, swing: 3.0 }

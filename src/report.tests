@@ -1,5 +1,5 @@
 import /test/random_houses { random_house }
-import ./samples { old_house }
+import ./known_houses { old_house }
 import ./tally { Case }
 
 test "no table shows a combination as unsettled that was counted as settled" (seed: u32, size: u8) {

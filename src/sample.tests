@@ -1,4 +1,4 @@
-import ./samples { large_house }
+import ./known_houses { large_house }
 import ./survey { chance_of }
 
 test "the layers have the likeliest combinations, once each" (percents: [u8; 9], size: u8) {

@@ -1,7 +1,7 @@
 import ./guess { made_up }
 import ./house { Money }
 import ./replacement { outcome_after, rank }
-import ./samples { two_baths }
+import ./known_houses { two_baths }
 
 const today = Outcome { flow: 7.0, hottest: 50.0, scald_chance: 0.1, can_scald: true, swing: 4.0 }
 

@@ -1,7 +1,7 @@
 import random
 import /test/random_houses { Style, quoted_in, random_house, random_house_with_mixer_quote }
 import ./replacement { objection, outcome_after, quick_outcome_after }
-import ./samples { large_house }
+import ./known_houses { large_house }
 
 fn random_sets(home: House, count: Size, seed: Int) -> List<PartSet> {
   var rng = random.new(seed)

@@ -1,7 +1,7 @@
 import random
 import ./guess { made_up }
 import ./house { Money }
-import ./samples { large_house }
+import ./known_houses { large_house }
 
 const today = Outcome { flow: 7.0, hottest: 50.0, scald_chance: 0.1, can_scald: true, swing: 100.0 }
 

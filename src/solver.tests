@@ -4,7 +4,7 @@ import ./friction
 import ./house { Fixture, House }
 import ./mixer
 import ./plain_solver { plain_flows }
-import ./samples { bare_house_with, old_house }
+import ./known_houses { bare_house_with, old_house }
 
 fn network_of(home: House) -> Network {
   Network.new(home, mixer.adjust(home) else panic("this shower has water"))

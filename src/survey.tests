@@ -1,7 +1,7 @@
 import /test/random_houses { Style, random_house, random_thermostatic_house, thermostatic }
 import ./plain_solver { plain_flows, plain_tally }
 import ./replacement
-import ./samples { bare_house_with, old_house }
+import ./known_houses { bare_house_with, old_house }
 
 fn survey_of(home: House, max_passes: Passes = 50) -> Survey {
   Survey.new(home, max_passes) else panic("this shower has water")

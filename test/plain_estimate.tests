@@ -1,5 +1,5 @@
 import /src/replacement { outcome_after }
-import /src/samples { old_house }
+import /src/known_houses { old_house }
 import ./random_houses { random_house }
 
 test "no combination outside a sample is likelier than one in it" (seed: u32, size: u8) {
