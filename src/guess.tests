@@ -4,10 +4,9 @@ import /test/random_houses {
   Style, quoted_in, random_house, random_house_with_mixer_quote, random_thermostatic_house,
 }
 import /test/rivals
-import ./replacement { outcome_after }
+import ./helpers { today_in }
 import ./known_houses { three_baths, two_baths }
-
-fn today_in(home: House) -> Outcome { outcome_after(home, [], 100) else panic("this settles") }
+import ./replacement { outcome_after }
 
 fn random_guesses(home: House, count: Size, seed: Int) -> List<Guess> {
   quoted = quoted_in(home)

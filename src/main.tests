@@ -3,6 +3,7 @@ import random
 import server/scenarios { CommandResult, run_command }
 import /test/drawn
 import /test/random_houses { quoted_in, random_house, random_house_with_mixer_quote }
+import ./helpers { budget_of, survey_of }
 import ./house { House, Money }
 import ./known_houses { attic_shower_text, bare_house_text, old_house_text, two_baths_text }
 
@@ -279,10 +280,6 @@ test "advice warns if the work leaves a trickle, whatever today's verdict is" wi
   })
 }
 
-fn survey_of(home: House, passes: Passes = 100) -> Survey {
-  Survey.new(home, passes) else panic("this shower has water")
-}
-
 fn advice_on(home: House, budget: Budget, named: [Size] = [], passes: Passes = 100) -> Advice {
   study = survey_of(home, passes)
   options = Options {
@@ -318,7 +315,7 @@ test "advice warns of a trickle just when the finished house's own report would"
     if seed % 3 > 0 { home.shower.scald_temperature = 70.0 }
     shown = advice_on(home, 1000).text
     parts = parts_in(shown, home)
-    finished = survey_of(replacement.renewed(home, parts))
+    finished = survey_of(replacement.renewed(home, parts), 100)
     own = report.behavior(finished, finished.tally_all())
     dry_count = own.cut_text("It runs dry in ").1?.cut_text(", ").0
     if not parts.is_empty() and own.contains("It may scald") and dry_count is some(count) {
@@ -501,7 +498,7 @@ test "if parts are named, the advice is never simply that nothing helps" (
   home = random_house_with_mixer_quote(seed, :ordinary, 3)
   quoted = quoted_in(home)
   named = picks[..1 + seed % 4].map(pick => quoted[pick % quoted.size])
-  budget = Budget.of(Money.units(5000 * Int(fifties % 30))) else panic("that's in range")
+  budget = budget_of(50 * Int(fifties % 30))
   shown = advice_on(home, budget, named).text
   if shown.contains("steady already") { return }
 

@@ -1,8 +1,5 @@
+import ./helpers { network_of }
 import ./known_houses { bare_house_with }
-
-fn network_of(home: House) -> Network {
-  Network.new(home, mixer.adjust(home) else panic("this shower has water"))
-}
 
 test "pipes in a row merge, and a dead end isn't a branch" {
   home = bare_house_with("""

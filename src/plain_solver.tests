@@ -4,8 +4,8 @@
 import /test/random_houses { random_house, thermostatic }
 import ./friction { Loss }
 import ./house { House }
-import ./mixer
 import ./known_houses { bare_house_with }
+import ./mixer
 
 // Returns the shower's cold and hot flow, and then each fixture's taps in order.
 pub fn plain_flows(home: House, running: u32) -> List<F64> {

@@ -9,7 +9,7 @@ import ./mixer
 import ./replacement {
   Objection, Outcome, Replacement, bill, cost_of, has_each_quote_once, is_allowed_for,
   is_improvement, is_point_ahead, is_point_steadier, is_solved_in_full, objection, outcome_after,
-  quick_totals_for, quick_outcome_after, renewed,
+  quick_outcome_after, quick_totals_for, renewed,
 }
 import ./scout
 import ./screen { Screen }

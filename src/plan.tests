@@ -4,11 +4,10 @@ import /test/random_houses {
   Style, quoted_in, random_house, random_house_with_mixer_quote, thermostatic,
 }
 import /test/rivals
+import ./helpers { budget_of, today_in }
 import ./house { Budget }
-import ./replacement { gain, rank }
 import ./known_houses { large_house, old_house, one_toilet_house, three_baths, two_baths }
-
-fn today_in(home: House) -> Outcome { outcome_after(home, [], 100) else panic("this settles") }
+import ./replacement { gain, rank }
 
 fn plan_for(home: House, budget: Budget, named: [Size] = []) -> Plan {
   today = today_in(home)
@@ -89,10 +88,6 @@ fn best_gain(home: House, budget: Budget, named: [Size] = []) -> F64 {
 fn with_fixtures(home: House, count: Size, seed: Int) -> House {
   var rng = random.new(seed)
   House { ..home, fixtures: rng.sample(home.fixtures, count) }
-}
-
-fn budget_of(amount: Int) -> Budget {
-  Budget.of(Money.units(100 * amount)) else panic("that's in range")
 }
 
 // Drops quotes at random until there are this many, and draws a budget.

@@ -1,15 +1,11 @@
 import random
 import /test/random_houses { Style, random_house, random_thermostatic_house, thermostatic }
+import ./helpers { network_of }
 import ./house { House }
-import ./mixer
-import ./plain_solver { plain_flows }
 import ./known_houses { bare_house_with, old_house }
+import ./plain_solver { plain_flows }
 
 const short = "length=0.5 bore=14 material=copper"
-
-fn network_of(home: House) -> Network {
-  Network.new(home, mixer.adjust(home) else panic("this shower has water"))
-}
 
 // Returns the number of passes that it took for every lane to settle.
 fn settle(edit quick: QuickSolver) -> Int? {

@@ -1,7 +1,7 @@
 import /test/random_houses { random_house }
 import ./house { Quote }
-import ./replacement { renewed }
 import ./known_houses { bare_house_with, large_house, three_baths }
+import ./replacement { renewed }
 import ./survey { Survey }
 
 fn expect_to_match_survey(home: House, sets: [List<Size>]) {

@@ -1,10 +1,10 @@
 import random
 import /test/random_houses { Style, quoted_in, random_house, random_house_with_mixer_quote }
 import ./house { Quote }
+import ./known_houses { large_house }
 import ./plain_solver { plain_flows }
 import ./quick_solver { tolerance }
 import ./replacement { renewed }
-import ./known_houses { large_house }
 
 // Fits random sets of a house's quotes, and runs its first four fixtures.
 fn expect_to_match_plain(home: House, seed: Int) {

@@ -1,10 +1,11 @@
 import random
 import /test/random_houses { Style, random_house, random_thermostatic_house, thermostatic }
 import /test/rivals
+import ./helpers { today_in }
 import ./house_file
+import ./known_houses { attic_shower_text, bare_house_with, large_house, old_house, old_house_text }
 import ./plain_solver { plain_tally }
 import ./report
-import ./known_houses { attic_shower_text, bare_house_with, large_house, old_house, old_house_text }
 
 const before = Outcome { flow: 7.0, hottest: 50.0, scald_chance: 0.1, can_scald: true, swing: 4.0 }
 const better = Outcome { ..before, swing: 3.0 }
@@ -49,8 +50,6 @@ test "a little more warmth is allowed if it never scalds" {
   mild = Outcome { ..before, hottest: 39.0, scald_chance: 0.0, can_scald: false }
   expect objection(mild, Outcome { ..mild, hottest: 39.5, swing: 2.0 }) is none
 }
-
-fn today_in(home: House) -> Outcome { outcome_after(home, [], 100) else panic("this settles") }
 
 test "replacing a pipe is the same as describing the house with the new one" {
   rebuilt = old_house_text().replace("bore=9  material=rusty", "bore=20 material=copper")

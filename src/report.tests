@@ -1,4 +1,5 @@
 import /test/random_houses { random_house }
+import ./helpers { survey_of }
 import ./known_houses { old_house }
 import ./tally { Case }
 
@@ -6,7 +7,7 @@ test "no table shows a combination as unsettled that was counted as settled" (se
   set_time_limit(120s)
   home = random_house(seed, :ordinary, 5 + size % 3)
   for passes in 3..=7 {
-    study = Survey.new(home, passes) else panic("this shower has water")
+    study = survey_of(home, passes)
     total = study.tally_all()
     rows = behavior(study, total).lines().filter(line => line.starts_with("  f"))
     expect rows.count(row => row.ends_with("unsettled")) <= total.unsettled

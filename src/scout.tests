@@ -1,7 +1,8 @@
 import ./guess { made_up }
+import ./helpers { today_in }
 import ./house { Money }
-import ./replacement { outcome_after, rank }
 import ./known_houses { two_baths }
+import ./replacement { outcome_after, rank }
 
 const today = Outcome { flow: 7.0, hottest: 50.0, scald_chance: 0.1, can_scald: true, swing: 4.0 }
 
@@ -57,7 +58,7 @@ test "a set that only seems steadier for what its guess leaves out needn't be so
 
 test "the core has every pipe that carries the shower's water" {
   home = two_baths()
-  now = outcome_after(home, [], 100) else panic("this settles")
+  now = today_in(home)
   core = core_parts(home, now, rank(home, now, 100))
   route = home.route_to(home.shower.cold) + home.route_to(home.shower.hot)
   expect core.size == core_size and route.all(pipe => core.has(pipe))

@@ -1,7 +1,8 @@
 import random
 import /test/random_houses { Style, quoted_in, random_house, random_house_with_mixer_quote }
-import ./replacement { objection, outcome_after, quick_outcome_after }
+import ./helpers { today_in }
 import ./known_houses { large_house }
+import ./replacement { objection, outcome_after, quick_outcome_after }
 
 fn random_sets(home: House, count: Size, seed: Int) -> List<PartSet> {
   var rng = random.new(seed)
@@ -59,7 +60,7 @@ test "a set that's screened out really scalds hotter or more often" {
 test "a set that changes nothing isn't screened out by rounding" {
   var home = large_house(10)
   home.fixtures[0].busy = each(0.0, 0.04, 1.0)
-  today = outcome_after(home, [], 100) else panic("this settles")
+  today = today_in(home)
   var screen = Screen.new(home, today, 100)
   screen.learn_hottest([])
   screen.more_often = List.filled(4 * more_often_per_lesson, [])
@@ -71,7 +72,7 @@ test "a set that changes nothing isn't screened out by rounding" {
 // Goes through some sets as the search does. Returns how many scald hotter or more often, and how
 // many of those had to be solved.
 fn harmful_and_solved(home: House) -> (Int, Int) {
-  today = outcome_after(home, [], 100) else panic("this settles")
+  today = today_in(home)
   sets = random_sets(home, 300, 1)
   var screen = Screen.new(home, today, 100), harmful = 0, solved = 0
   for at, parts in sets {

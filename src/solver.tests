@@ -1,14 +1,10 @@
 import random
 import /test/random_houses { Style, random_house, random_thermostatic_house, thermostatic }
 import ./friction
+import ./helpers { network_of }
 import ./house { Fixture, House }
-import ./mixer
-import ./plain_solver { plain_flows }
 import ./known_houses { bare_house_with, old_house }
-
-fn network_of(home: House) -> Network {
-  Network.new(home, mixer.adjust(home) else panic("this shower has water"))
-}
+import ./plain_solver { plain_flows }
 
 fn random_batch(edit rng: random.Rng, fixture_count: Int) -> Batch {
   var batch: Batch = [0; lane_count]

@@ -1,15 +1,15 @@
 import /test/random_houses { Style, random_house, random_thermostatic_house, thermostatic }
+import ./helpers { survey_of }
+import ./known_houses { bare_house_with, old_house }
 import ./plain_solver { plain_flows, plain_tally }
 import ./replacement
-import ./known_houses { bare_house_with, old_house }
 
-fn survey_of(home: House, max_passes: Passes = 50) -> Survey {
-  Survey.new(home, max_passes) else panic("this shower has water")
-}
+// These houses have to settle in half of the default passes.
+const ample_passes = 50
 
 fn expect_to_match_plain(home: House) {
   plain = plain_tally(home)
-  total = survey_of(home).tally_all()
+  total = survey_of(home, ample_passes).tally_all()
   expect total.settled == 1 << home.fixtures.size and total.unsettled == 0
   expect total.average_swing.is_near(plain.swing, 0.01)
   expect total.dry_chance.is_near(plain.dry_chance, 1.0e-12)
@@ -36,7 +36,7 @@ test "so is a thermostatic one's, and it never leaves the set temperature" (
 ) {
   set_time_limit(120s)
   home = random_thermostatic_house(seed, if is_weak { :weak } else { :ordinary }, 4)
-  (plain, total) = (plain_tally(home), survey_of(home).tally_all())
+  (plain, total) = (plain_tally(home), survey_of(home, ample_passes).tally_all())
   expect total.settled == 16 and total.scalding == 0
   expect total.average_swing.is_near(plain.swing, 0.01)
   expect total.dry_chance.is_near(plain.dry_chance, 1.0e-12)
@@ -52,7 +52,7 @@ test "the chances of all combinations add up to one, however the work is cut" {
   count = each(0, 1, 3, 4, 5, 9, 10, 12)
   lines =
     List.filled_by(count, i => "fixture f{i} cold=cold height=0 flow=2 busy={20.0 + F64(i).sqrt()}")
-  total = survey_of(bare_house_with(lines.join("\n"))).tally_all()
+  total = survey_of(bare_house_with(lines.join("\n")), ample_passes).tally_all()
   expect total.settled == 1 << count and total.settled_chance.is_near(1.0, 1.0e-12)
 }
 
@@ -64,14 +64,14 @@ test "a combination that runs out of passes is counted, and adds no figures" {
 }
 
 test "a fixture above the water's reach changes nothing" {
-  attic = survey_of(bare_house_with("fixture attic cold=cold height=40 flow=20"))
+  attic = survey_of(bare_house_with("fixture attic cold=cold height=40 flow=20"), ample_passes)
   expect attic.spray_with(1)?.temperature == 38.0
   expect attic.tally_all().hottest.case?.running == 0
 }
 
 test "the water that enters a junction leaves it" (seed: u32, style: Style, running: u8) {
   home = random_house(seed, style, 8)
-  flows = survey_of(home).flows_with(running) else panic("this settles")
+  flows = survey_of(home, ample_passes).flows_with(running) else panic("this settles")
   tap_pipes = [home.shower.cold, home.shower.hot][..] + home.fixtures.flat_map(each => each.pipes)
   for junction, entering in flows.by_pipe {
     var leaving = 0
@@ -89,7 +89,7 @@ test "the water that enters a junction leaves it" (seed: u32, style: Style, runn
 
 test "the flows that are shown are the plain solver's" {
   running = u32(each(0, 1, 6, 127))
-  flows = survey_of(old_house()).flows_with(running) else panic("this settles")
+  flows = survey_of(old_house(), ample_passes).flows_with(running) else panic("this settles")
   for tap, expected in plain_flows(old_house(), running) {
     expect (F64(flows.by_tap[tap].units) / 100.0).is_near(expected, 0.006)
   }

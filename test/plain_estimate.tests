@@ -1,5 +1,6 @@
-import /src/replacement { outcome_after }
+import /src/helpers { survey_of }
 import /src/known_houses { old_house }
+import /src/replacement { outcome_after }
 import ./random_houses { random_house }
 
 test "no combination outside a sample is likelier than one in it" (seed: u32, size: u8) {
@@ -17,7 +18,7 @@ test "no combination outside a sample is likelier than one in it" (seed: u32, si
 test "a sample's tally counts just its combinations, and owns up to unsettled ones" {
   size = each(1, 16, 21, 128)
   sample = likeliest(old_house(), size)
-  study = Survey.new(old_house(), 50) else panic("this shower has water")
+  study = survey_of(old_house(), 50)
   expect tally_some(study, sample, 50).settled == size
   expect tally_some(study, sample, 1).unsettled > 0
 }
