@@ -2,13 +2,14 @@
 # Names parts in a house with a million combinations, and in one with a hundred quotes, using the
 # built program, $PROGRAM.
 set -eu
+. "$(dirname "$0")/helpers.sh"
 
 examples="$(dirname "$0")/../examples"
 house="$examples/twenty-fixtures.txt"
 
 # By itself, one of these does harm, and the other is far from the shower.
 "$PROGRAM" "$house" --budget 5000 --include hot-shower --include cold-bath3 > advice
-sed -n 's/^Within.*, replace \(.*\)\. That.*/\1/p' advice | tr -d ' ' | tr , '\n' > chosen
+recommended < advice | tr '|' '\n' > chosen
 grep -x hot-shower chosen
 grep -x cold-bath3 chosen
 
@@ -17,8 +18,8 @@ sed '/^Within/,$d' "$examples/twenty-fixtures.reports.txt" > above
 sed '/^Within/,$d' advice | diff above -
 
 # The swing after the work is the one in the report on a house that has all of the new pipes.
-sed -E "/^pipe +($(paste -s -d '|' chosen)) /s/ bore=.*( bends=.*) new_(bore=[^ ]*).*/ material=copper\1 \2/" "$house" \
-  | sed 's/new_bore=.*//' | "$PROGRAM" | sed -n 's/.*average swing is \(.*\)\.$/\1/p' > swing
+renewed "$(recommended < advice)" < "$house" | without_quotes \
+  | "$PROGRAM" | sed -n 's/.*average swing is \(.*\)\.$/\1/p' > swing
 awk '$1 == "after" { print $2 }' advice | diff swing -
 
 # Eighty more quotes, at 1.00 each, and all of them named. They cost 80.00 and change nothing else.

@@ -2,14 +2,14 @@
 # Runs a house with a million combinations through the built program, $PROGRAM, with two budgets and
 # two lists of quotes. The expected reports came from solving every set that was tried in full.
 set -eu
+. "$(dirname "$0")/helpers.sh"
 
 examples="$(dirname "$0")/../examples"
 house="$examples/twenty-fixtures.txt"
 
 # Keeps the quotes for ten of the pipes that lead to the shower.
 ten_quotes() {
-  awk '$2 !~ /^(cellar|heater-feed|(cold|hot)-(trunk|riser|bath1|shower))$/ { sub(/new_bore=.*/, "") }
-    { print }' "$house"
+  with_quotes_for 'cellar|heater-feed|(cold|hot)-(trunk|riser|bath1|shower)' < "$house"
 }
 
 {
@@ -20,7 +20,6 @@ ten_quotes() {
 } | diff "$examples/twenty-fixtures.reports.txt" -
 
 # The weakest spray after the work is the one in the report on a house that has the new pipes.
-chosen=$(sed -n 's/^Within.*, replace \(.*\)\. That.*/\1/p' advice | sed 's/, /|/g')
-sed -E "/^pipe +($chosen) /s/ bore=.*( bends=.*) new_(bore=[^ ]*).*/ material=copper\1 \2/" "$house" \
+renewed "$(recommended < advice)" < "$house" \
   | "$PROGRAM" | awk '$1 == "weakest" { print $2 }' > weakest
 awk '$1 == "after" { print $6 }' advice | diff weakest -

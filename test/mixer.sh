@@ -2,10 +2,9 @@
 # Runs a house with a million combinations through the built program, $PROGRAM, with a thermostatic
 # mixer quoted and then fitted.
 set -eu
+. "$(dirname "$0")/helpers.sh"
 
 house="$(dirname "$0")/../examples/twenty-fixtures.txt"
-
-with_shower() { sed "/^shower /s/\$/ $1/"; }
 
 # Prints a report's swing, L/min, hottest, scalds and weakest.
 figures() {
@@ -20,13 +19,12 @@ with_shower 'new_valve=16 cost=500' < "$house" | "$PROGRAM" --budget 5000 > advi
 grep -F 'Within 5000.00, replace the mixer, ' advice
 
 # The figures after the work are those in the report on a house that has the new parts.
-chosen=$(sed -n 's/^Within.*, replace the mixer, \(.*\)\. That.*/\1/p' advice | sed 's/, /|/g')
-sed -E "/^pipe +($chosen) /s/ bore=.*( bends=.*) new_(bore=[^ ]*).*/ material=copper\1 \2/" "$house" \
-  | sed 's/new_bore=.*//' | with_shower 'mixer=thermostatic valve=16' | "$PROGRAM" | figures > rebuilt
+renewed "$(recommended < advice)" < "$house" | without_quotes \
+  | with_shower 'mixer=thermostatic valve=16' | "$PROGRAM" | figures > rebuilt
 awk '$1 == "after" { print $2, $3, $4, $5, $6 }' advice | diff rebuilt -
 
 # So are those in the mixer's own row. A few quotes keep this quick in a build that isn't optimized.
-awk '$2 !~ /^(cellar|cold-trunk|hot-trunk)$/ { sub(/new_bore=.*/, "") } { print }' "$house" \
+with_quotes_for 'cellar|cold-trunk|hot-trunk' < "$house" \
   | with_shower 'mixer=thermostatic valve=16' | "$PROGRAM" --budget 5000 > fitted
 figures < fitted | cut -d ' ' -f 2-4 > row
 awk '/^  the mixer/ { print $6, $7, $8 }' advice | diff row -

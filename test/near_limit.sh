@@ -2,6 +2,7 @@
 # Times the built program, $PROGRAM, on houses where thousands of sets do a harm too rare for a guess
 # to show. The expected advice came from solving each of those sets for every combination.
 set -eu
+. "$(dirname "$0")/helpers.sh"
 
 example="$(dirname "$0")/../examples/twenty-fixtures.txt"
 
@@ -22,21 +23,16 @@ expect_advice() {
     || { echo "that took $took s, and the example takes $usual s"; exit 1; }
 }
 
-# The example, with new copper for the pipes whose names match $1.
-with_done() {
-  sed -E "/^pipe ($1) /s/bore=.*(bends=.) new_(bore=[0-9]+).*/\2 material=copper \1/" "$example"
-}
-
 # One toilet causes nearly all of the scalds, and most sets add a few in a million.
 one_toilet() {
-  with_done 'service|cold-(trunk|riser|bath1)|hot-(riser|bath1)' | sed -E \
+  renewed 'service|cold-(trunk|riser|bath1)|hot-(riser|bath1)' < "$example" | sed -E \
     -e '/^pipe cold-shower/s/bore=10(.*) new_bore.*/bore=8\1/' \
     -e '/^fixture toilet1/s/cold-bath1/cold-shower/; s/pressure=3.5/pressure=4/'
 }
 
 # Its hottest is 43.7 °C, and most sets take that past 44.
 just_under() {
-  with_done 'service|cellar|cold-(trunk|riser|bath[12]|shower|attic)' \
+  renewed 'service|cellar|cold-(trunk|riser|bath[12]|shower|attic)' < "$example" \
     | sed '/^pipe hot-riser/s/ new_bore.*//; s/pressure=3.5/pressure=1.5/; s/flow=9.5/flow=15/'
 }
 
@@ -58,13 +54,12 @@ just_under | expect_advice 35 'replace heater-feed. That costs 150.00, and is 13
 with_limit_above() {
   cat > unlimited
   limit=$("$PROGRAM" unlimited | awk -v gap="$1" '$1 == "hottest" { print $4 + gap }')
-  sed "/^shower /s/\$/ scald=$limit/" unlimited
+  with_shower "scald=$limit" < unlimited
 }
 
 # Leaves few enough quotes for every set to be listed.
 ten_quotes() {
-  awk '$2 !~ /^(cellar|heater-feed|hot-(trunk|kitchen|laundry|cloak|shower|bath.))$/ { sub(/new_bore=.*/, "") }
-    { print }'
+  with_quotes_for 'cellar|heater-feed|hot-(trunk|kitchen|laundry|cloak|shower|bath.)'
 }
 
 # Others of both kinds. A limit that's under today's hottest leaves a shower that scalds a little.
