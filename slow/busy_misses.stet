@@ -4,9 +4,10 @@
 //     stet build slow/busy_misses.stet -o tmp/busy_misses && tmp/busy_misses
 import parallel
 import random
+import /src/harm { gain, objection }
 import /src/house { Budget, House, Money }
 import /src/plan
-import /src/replacement { cost_of, gain, objection, outcome_after, rank }
+import /src/replacement { cost_of, outcome_after, rank }
 import /src/sets
 import /src/terms { Terms }
 import /test/drawn

@@ -3,9 +3,10 @@
 //
 //     stet build slow/misses.stet -o tmp/misses && tmp/misses
 import parallel
+import /src/harm { gain, objection }
 import /src/house { Budget, House, Money }
 import /src/plan
-import /src/replacement { Outcome, Replacement, gain, objection, outcome_after }
+import /src/replacement { Outcome, Replacement, outcome_after }
 import /src/terms { Terms }
 import /test/drawn
 import /test/plain_estimate { estimate_after, likeliest }

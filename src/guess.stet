@@ -6,12 +6,13 @@
 import masks
 import parallel
 import ./gauge { Gauge, Sums }
+import ./harm { is_improvement, is_point_ahead, objection }
 import ./house { House, Money }
 import ./mixer
 import ./network { shower_cold, shower_hot }
 import ./quick_solver { QuickSolver, lane_count, max_passes, zeros }
 import ./refit { Refitter }
-import ./replacement { Outcome, cost_of, is_improvement, is_point_ahead, objection }
+import ./replacement { Outcome, cost_of }
 import ./sample { Draw, Sample }
 import ./sets { PartSet, has_no_repeats }
 import ./spray { Comfort, to_tenths }

@@ -4,12 +4,12 @@
 // cold one is wide too. So each set is judged as a whole, however badly its parts do.
 import parallel
 import ./guess { Guess, Guesser, hides_nothing }
+import ./harm { Objection, is_improvement, is_point_ahead, is_point_steadier, objection }
 import ./house { House, Money }
 import ./mixer
 import ./replacement {
-  Objection, Outcome, Replacement, bill, cost_of, has_each_quote_once, is_allowed_for,
-  is_improvement, is_point_ahead, is_point_steadier, is_solved_in_full, objection, outcome_after,
-  quick_outcome_after, quick_totals_for, renewed,
+  Outcome, Replacement, bill, cost_of, has_each_quote_once, is_allowed_for, is_solved_in_full,
+  outcome_after, quick_outcome_after, quick_totals_for, renewed,
 }
 import ./scout
 import ./screen { Screen }
@@ -188,7 +188,7 @@ fn search_all(
     not beats(without.parts, found.plan.outcome, home, today, max_passes)
   }
 
-  proof replacement.doing_nothing_is_not_ahead(today, found.plan.outcome)
+  proof harm.doing_nothing_is_not_ahead(today, found.plan.outcome)
 
   // Only a guess that's worse than the truth could have kept it from being chosen.
   if is_point_steadier(today, without.outcome, found.plan.outcome) {

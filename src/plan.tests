@@ -4,10 +4,11 @@ import /test/random_houses {
   Style, quoted_in, random_house, random_house_with_mixer_quote, thermostatic,
 }
 import /test/rivals
+import ./harm { gain }
 import ./helpers { budget_of, today_in }
 import ./house { Budget }
 import ./known_houses { large_house, old_house, one_toilet_house, three_baths, two_baths }
-import ./replacement { gain, rank }
+import ./replacement { rank }
 
 fn plan_for(home: House, budget: Budget, named: [Size] = []) -> Plan {
   today = today_in(home)

@@ -1,5 +1,6 @@
 // What replacing parts would do for the shower, and which single parts are the best value.
 import parallel
+import ./harm { gain, is_improvement, objection }
 import ./house { House, Money, Price, Shower }
 import ./network { has_each_once }
 import ./quick_survey { Totals, are_for_each }
@@ -10,13 +11,6 @@ import ./tally { Tally }
 
 // Below this average swing, there's nothing to steady, and rounding would decide the ranking.
 const negligible_swing = 0.005
-
-// A replacement may leave the shower dry for this much more of the time. A large house runs dry in
-// a few very unlikely combinations, and nearly any pipe moves those.
-pub const negligible_dry_chance = 0.001
-
-// Two swings are compared, and either may be out by about four `noise`s.
-const min_gain_in_noises = 8.0
 
 // With fewer fixtures, the quick solver has no time to make up for its start.
 const min_fixtures_for_quick = 14
@@ -375,110 +369,6 @@ pub fn cost_of(home: House, replaced: [Size]) -> Money {
 }
 
 pub fn Outcome.has_negligible_swing(self) -> Bool { @swing < negligible_swing }
-
-// The percentage of today's swing that would go. It's negative if the swing would grow.
-pub fn gain(today: Outcome, after: Outcome) -> F64 { 100.0 * (1.0 - after.swing / today.swing) }
-
-// These state rules 5 and 7 for the claims. They share nothing with the code below, so that a slip
-// in one can't change the other.
-pub spec fn percent_steadier(today: Outcome, after: Outcome) -> F64 {
-  100.0 * (1.0 - after.swing / today.swing)
-}
-
-pub spec fn is_improvement(today: Outcome, after: Outcome) -> Bool {
-  ends_scalds = today.can_scald and after.has_new_mixer
-  after.swing < today.swing
-    and percent_steadier(today, after) >= 1.0
-    and after.swing <= today.swing - 8.0 * today.noise
-    and (after.flow >= today.flow
-      or (ends_scalds and 10 * after.flow.units >= 9 * today.flow.units))
-    and after.scald_chance <= today.scald_chance
-    and (after.dry_chance <= today.dry_chance + 0.001
-      or (ends_scalds and after.dry_chance <= today.dry_chance + 0.001 + today.scald_chance))
-    and (after.hottest <= today.hottest or not after.can_scald)
-}
-
-pub spec fn is_point_ahead(today: Outcome, one: Outcome, other: Outcome) -> Bool {
-  (ahead, behind) = (percent_steadier(today, one), percent_steadier(today, other))
-  ahead > behind and ahead >= behind + 1.0
-}
-
-// Rounding never turns this round.
-pub proof fn less_swing_gains_more(today: Outcome, one: Outcome, other: Outcome) {
-  about percent_steadier(today, one), percent_steadier(today, other)
-
-  require today.swing > 0.0, one.swing.is_finite(), one.swing <= other.swing < today.swing
-
-  claim percent_steadier(today, one) >= percent_steadier(today, other)
-
-  prove other.swing.is_finite()
-  prove one.swing / today.swing <= other.swing / today.swing
-  prove 1.0 - one.swing / today.swing >= 1.0 - other.swing / today.swing
-}
-
-pub proof fn doing_nothing_is_not_ahead(today: Outcome, after: Outcome) {
-  require identical(after, today) or is_improvement(today, after)
-  claim not is_point_ahead(today, today, after)
-
-  prove not today.swing / today.swing < 1.0
-}
-
-// The first test only matters for a gain that's infinite.
-pub fn is_point_steadier(today: Outcome, one: Outcome, other: Outcome) -> Bool {
-  claim result == is_point_ahead(today, one, other)
-
-  // In plain degrees, that's a hundredth of today's swing. No swing can be over 110.
-  claim if 0.005 <= today.swing <= 110.0
-      and 0.0 <= one.swing <= 110.0
-      and 0.0 <= other.swing <= 110.0 {
-    if result {
-      other.swing - one.swing > 0.00999 * today.swing
-    } else {
-      other.swing - one.swing < 0.01001 * today.swing
-    }
-  }
-
-  gain(today, one) > gain(today, other) and gain(today, one) >= gain(today, other) + 1.0
-}
-
-pub table Objection | reason: Str {
-  weaker            | "weakens the shower"
-  hotter            | "scalds hotter"
-  more_often        | "scalds more often"
-  drier             | "runs dry more often"
-  no_gain           | "doesn't help"
-  too_slight        | "could be just rounding"
-}
-
-// Why this change isn't worth paying for, or none if it is.
-pub fn objection(today: Outcome, after: Outcome) -> Objection? {
-  claim (result is none) == is_improvement(today, after)
-
-  if after.flow < today.flow and not is_flow_excused(today, after) { return :weaker }
-  if after.can_scald and after.hottest > today.hottest { return :hotter }
-  if not after.scald_chance <= today.scald_chance { return :more_often }
-  if not after.dry_chance <= most_dry_chance(today, after) { return :drier }
-  if not (after.swing < today.swing and gain(today, after) >= 1.0) { return :no_gain }
-  if not after.swing <= today.swing - min_gain_in_noises * today.noise { return :too_slight }
-  none
-}
-
-// Ending scalds is worth a little flow.
-fn has_allowances(today: Outcome, after: Outcome) -> Bool {
-  today.can_scald and after.has_new_mixer
-}
-
-fn is_flow_excused(today: Outcome, after: Outcome) -> Bool {
-  has_allowances(today, after) and 10 * after.flow.units >= 9 * today.flow.units
-}
-
-// The most of the time for which this work may leave the shower dry. A new mixer may cut the water
-// off for as long as it scalds today.
-fn most_dry_chance(today: Outcome, after: Outcome) -> F64 {
-  usual = today.dry_chance + negligible_dry_chance
-  with_scalds = usual + today.scald_chance
-  if has_allowances(today, after) and with_scalds > usual { with_scalds } else { usual }
-}
 
 // One part, replaced by itself.
 pub data Replacement { part: Size, cost: Price, outcome: Outcome? }

@@ -1,5 +1,6 @@
 // Puts the results into words and tables.
 import unicode { Align }
+import ./harm
 import ./house { Budget, House, MixerKind }
 import ./network { Combination, shower_cold, shower_hot }
 import ./plan { Plan }
@@ -113,12 +114,12 @@ pub fn ranking(home: House, today: Outcome, ranked: [Replacement]) -> Text {
     var cells = row("  {home.name_of(each.part)}", ["{each.cost}"])
     if each.outcome is some(after) {
       cells.extend([
-        "{signless_zero(replacement.gain(today, after), 1)}%",
+        "{signless_zero(harm.gain(today, after), 1)}%",
         "{signless_zero(replacement.value_for_money(today, after, each.cost), 2)}%",
         "{after.flow}",
         "{after.hottest}",
         share_of_time(after.can_scald, after.scald_chance),
-        replacement.objection(today, after)?.reason else "",
+        harm.objection(today, after)?.reason else "",
       ])
     } else {
       cells.extend(["-", "-", "-", "-", "-", "dry by itself, or unsettled"])
@@ -162,7 +163,7 @@ pub fn recommendation(
   after: Tally?,
 ) -> Text {
   names = names_of(home, chosen.parts)
-  steadier = replacement.gain(today, chosen.outcome).to_fixed(1)
+  steadier = harm.gain(today, chosen.outcome).to_fixed(1)
   rows: List<List<Text>> = [
     ["", "swing", "L/min", "hottest", "scalds", "weakest", "dry"],
     row("  today", outcome_cells(today) + low_flow_cells(before)),

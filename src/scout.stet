@@ -5,10 +5,9 @@
 // leader are guessed at in turn, until there are no new leaders. Nothing here is trusted: plan.stet
 // judges whatever is proposed.
 import ./guess { Guess, Guesser }
+import ./harm { gain, negligible_dry_chance, objection }
 import ./house { House }
-import ./replacement {
-  Outcome, Replacement, gain, negligible_dry_chance, objection, quick_outcome_after,
-}
+import ./replacement { Outcome, Replacement, quick_outcome_after }
 import ./screen { Screen }
 import ./sets { PartSet, has_no_repeats }
 import ./solver { Passes }

@@ -6,12 +6,13 @@
 import masks
 import parallel
 import ./gauge { Gauge }
+import ./harm { Objection }
 import ./house { House }
 import ./mixer
 import ./network { Combination, shower_cold, shower_hot }
 import ./quick_solver { QuickSolver, lane_count, max_passes, tolerance }
 import ./refit { Refitter }
-import ./replacement { Objection, Outcome, tally_after }
+import ./replacement { Outcome, tally_after }
 import ./sample { likeliest }
 import ./sets { PartSet }
 import ./solver { Passes }

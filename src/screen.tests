@@ -1,8 +1,9 @@
 import random
 import /test/random_houses { Style, quoted_in, random_house, random_house_with_mixer_quote }
+import ./harm { objection }
 import ./helpers { today_in }
 import ./known_houses { large_house }
-import ./replacement { objection, outcome_after, quick_outcome_after }
+import ./replacement { outcome_after, quick_outcome_after }
 
 fn random_sets(home: House, count: Size, seed: Int) -> List<PartSet> {
   var rng = random.new(seed)

@@ -6,9 +6,10 @@
 // isn't that steady can't be taken. And one that's a point steadier than every cheaper guess is
 // taken whatever came before it, so nothing cheaper has to be solved.
 import ./guess { Guess, Guesser, are_same_sets }
+import ./harm { gain, is_point_ahead, is_point_steadier }
 import ./plan { Attempt, Plan }
 import ./quick_solver { lane_count }
-import ./replacement { Outcome, gain, is_point_ahead, is_point_steadier }
+import ./replacement { Outcome }
 import ./sets { PartSet, has_no_repeats }
 
 // `guesses` has every set that's been listed, in order of cost.
