@@ -7,7 +7,8 @@ import random
 import /src/harm { gain, objection }
 import /src/house { Budget, House, Money }
 import /src/plan
-import /src/replacement { cost_of, outcome_after, rank }
+import /src/ranking { rank }
+import /src/replacement { cost_of, outcome_after }
 import /src/sets
 import /src/terms { Terms }
 import /test/drawn

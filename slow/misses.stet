@@ -6,7 +6,8 @@ import parallel
 import /src/harm { gain, objection }
 import /src/house { Budget, House, Money }
 import /src/plan
-import /src/replacement { Outcome, Replacement, outcome_after }
+import /src/ranking { Replacement }
+import /src/replacement { Outcome, outcome_after }
 import /src/terms { Terms }
 import /test/drawn
 import /test/plain_estimate { estimate_after, likeliest }
@@ -46,7 +47,7 @@ fn main() {
 pub fn measure(home: House, edit score: Score, named: [Size] = []) -> Money {
   today = outcome_after(home, [], 100) else panic("an ordinary house settles")
   if today.has_negligible_swing() { panic("an ordinary house swings") }
-  ranked = replacement.rank(home, today, 100)
+  ranked = ranking.rank(home, today, 100)
   (masks, limit) = cheapest_sets(ranked, named)
   records = records_among(home, today, ranked, masks)
   var amounts = records.map(record => record.cost) + [limit]

@@ -9,6 +9,7 @@ import ./house { Amount, Budget }
 import ./house_file
 import ./network { Combination }
 import ./plan
+import ./ranking
 import ./replacement { Outcome }
 import ./report
 import ./solver { Passes }
@@ -113,13 +114,13 @@ fn advice(study: Survey, total: Tally, named: [Size], options: Options) -> Advic
   }
 
   home = study.home
-  ranked = replacement.rank(home, today, options.passes)
+  ranked = ranking.rank(home, today, options.passes)
   if ranked.is_empty() {
     return Advice { text: "To rank replacements, give some pipes new_bore= and cost=.\n" }
   }
 
-  ranking = report.ranking(home, today, ranked)
-  budget: Budget = options.budget?.money else return Advice { text: ranking }
+  rows = report.ranking(home, today, ranked)
+  budget: Budget = options.budget?.money else return Advice { text: rows }
   terms = Terms { budget, named }
   chosen = plan.best_within(home, today, ranked, terms, options.passes)
   conclusion = if chosen.parts.is_empty() {
@@ -129,7 +130,7 @@ fn advice(study: Survey, total: Tally, named: [Size], options: Options) -> Advic
     report.recommendation(home, today, budget, chosen, total, after)
   }
 
-  Advice { text: "{ranking}\n{conclusion}", is_doubtful: not chosen.doubts.is_empty() }
+  Advice { text: "{rows}\n{conclusion}", is_doubtful: not chosen.doubts.is_empty() }
 }
 
 fn show_combination(study: Survey, names: [Text]) -> u8 {

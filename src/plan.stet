@@ -7,9 +7,10 @@ import ./guess { Guess, Guesser, hides_nothing }
 import ./harm { Objection, is_improvement, is_point_ahead, is_point_steadier, objection }
 import ./house { House, Money }
 import ./mixer
+import ./ranking { Replacement, has_each_quote_once }
 import ./replacement {
-  Outcome, Replacement, bill, cost_of, has_each_quote_once, is_allowed_for, is_solved_in_full,
-  outcome_after, quick_outcome_after, quick_totals_for, renewed,
+  Outcome, bill, cost_of, is_allowed_for, is_solved_in_full, outcome_after, quick_outcome_after,
+  quick_totals_for, renewed,
 }
 import ./scout
 import ./screen { Screen }

@@ -8,7 +8,8 @@ import ./harm { gain }
 import ./helpers { budget_of, today_in }
 import ./house { Budget }
 import ./known_houses { large_house, old_house, one_toilet_house, three_baths, two_baths }
-import ./replacement { rank }
+import ./ranking { rank }
+import ./replacement
 
 fn plan_for(home: House, budget: Budget, named: [Size] = []) -> Plan {
   today = today_in(home)

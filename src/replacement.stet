@@ -1,4 +1,4 @@
-// What replacing parts would do for the shower, and which single parts are the best value.
+// What replacing some parts would cost, and what it would do for the shower.
 import parallel
 import ./harm { gain, is_improvement, objection }
 import ./house { House, Money, Price, Shower }
@@ -13,7 +13,7 @@ import ./tally { Tally }
 const negligible_swing = 0.005
 
 // With fewer fixtures, the quick solver has no time to make up for its start.
-const min_fixtures_for_quick = 14
+pub const min_fixtures_for_quick = 14
 
 // The quick solver is allowed only this fraction of the passes. So if they're scarce, it's
 // solver.stet that decides what settles.
@@ -167,7 +167,7 @@ pub fn quick_totals_for(
 // Has none for each set if they're better left to the first solver. They are if any has a
 // thermostatic mixer. Its figures are then just those of that house's own report, and the quick
 // survey would be no quicker, since every spray ties for hottest.
-fn quick_totals(
+pub fn quick_totals(
   home: House,
   today: Outcome,
   sets: [[Size]],
@@ -188,7 +188,7 @@ fn quick_totals(
 }
 
 // Judges several sets at once, which is quicker if those that are alike come together.
-fn quick_outcomes_after(
+pub fn quick_outcomes_after(
   home: House,
   today: Outcome,
   sets: [[Size]],
@@ -353,7 +353,7 @@ pub spec fn bill(home: House, parts: [Size]) -> Int {
   parts.sum(part => quoted_for(home, part)?.units else 0)
 }
 
-spec fn quoted_for(home: House, part: Size) -> Price? {
+pub spec fn quoted_for(home: House, part: Size) -> Price? {
   if part == home.pipes.size { home.shower.quote?.cost } else { home.pipes.get(part)?.quote?.cost }
 }
 
@@ -369,130 +369,3 @@ pub fn cost_of(home: House, replaced: [Size]) -> Money {
 }
 
 pub fn Outcome.has_negligible_swing(self) -> Bool { @swing < negligible_swing }
-
-// One part, replaced by itself.
-pub data Replacement { part: Size, cost: Price, outcome: Outcome? }
-
-// The gain for each 100 that's spent.
-pub fn value_for_money(today: Outcome, after: Outcome, cost: Price) -> F64 {
-  gain(today, after) * 10_000.0 / F64(cost.units)
-}
-
-// Whether there's one row for each part that has a quote, at that price, and no other row.
-pub spec fn has_each_quote_once(home: House, rows: [Replacement]) -> Bool {
-  rows.all_distinct(row => row.part)
-    and (every row in rows { quoted_for(home, row.part) == row.cost })
-    and every part in 0..=home.pipes.size {
-      if quoted_for(home, part) is not none {
-        any row in rows { row.part == part }
-      }
-    }
-}
-
-// The same, for just the pipes.
-spec fn has_each_pipe_once(home: House, rows: [Replacement]) -> Bool {
-  rows.all_distinct(row => row.part)
-    and (every row in rows { home.pipes.get(row.part)?.quote?.cost == row.cost })
-    and every position, pipe in home.pipes {
-      if pipe.quote is not none {
-        any row in rows { row.part == position }
-      }
-    }
-}
-
-// Those that are worth replacing come first, with the best value at the top.
-pub fn rank(home: House, today: Outcome, max_passes: Passes) -> List<Replacement> {
-  claim has_each_quote_once(home, result)
-
-  // A row's figures are those of its own part, and rounding doesn't pass harm off as help.
-  claim every row in result {
-    if row.part == home.mixer_part() {
-      identical(row.outcome, outcome_after(home, [row.part], max_passes))
-    } else {
-      any found in totals_of_each_pipe(home, today, max_passes) {
-        is_solved_in_full(row.outcome, home, [row.part], found, max_passes)
-          and is_confirmed(row.outcome, home, today, [row.part], found, max_passes)
-      }
-    }
-  }
-
-  claim every row in result {
-    if row.outcome is some(after) { after.has_new_mixer == (row.part == home.mixer_part()) }
-  }
-
-  // The pipes are solved apart from the mixer, so that its quote changes nothing in their rows.
-  var ranking = each_pipe_by_itself(home, today, max_passes)
-  if home.shower.quote is some(quote) {
-    mixer = home.mixer_part()
-    outcome = outcome_after(home, [mixer], max_passes)
-    ranking.push(Replacement { part: mixer, cost: quote.cost, outcome })
-  }
-
-  ranking.sort_by(each => {
-    after = each.outcome else return (2, 0.0, each.part)
-    (Int(objection(today, after) is not none), -value_for_money(today, after, each.cost), each.part)
-  })
-
-  ranking
-}
-
-fn each_pipe_by_itself(home: House, today: Outcome, max_passes: Passes) -> List<Replacement> {
-  claim has_each_pipe_once(home, result)
-  claim result.size == totals_of_each_pipe(home, today, max_passes).size
-    and every at, row in result {
-      is_solved_in_full(
-        row.outcome,
-        home,
-        [row.part],
-        totals_of_each_pipe(home, today, max_passes)[at],
-        max_passes,
-      )
-    }
-
-  claim every at, row in result {
-    is_confirmed(
-      row.outcome,
-      home,
-      today,
-      [row.part],
-      totals_of_each_pipe(home, today, max_passes)[at],
-      max_passes,
-    )
-  }
-
-  rows = unsolved_rows(home)
-  sets = rows.map(row => [row.part])
-  outcomes = quick_outcomes_after(home, today, sets.map(set => set[..]), max_passes, :every_digit)
-  List.filled_by(rows.size, at => Replacement { ..rows[at], outcome: outcomes[at] })
-}
-
-// What the ranking gets from the quick solver.
-fn totals_of_each_pipe(home: House, today: Outcome, max_passes: Passes) -> List<Totals?> {
-  sets = unsolved_rows(home).map(row => [row.part])
-  quick_totals(home, today, sets.map(set => set[..]), max_passes, :every_digit)
-}
-
-// The pipes that are off the shower's route come first, since they solve best together.
-fn unsolved_rows(home: House) -> List<Replacement> {
-  claim has_each_pipe_once(home, result)
-
-  var rows = List<Replacement>()
-  for position, pipe in home.pipes {
-    invariant rows.all_distinct(row => row.part)
-
-    // Each quoted pipe so far has its row.
-    invariant every earlier in 0..position {
-      if home.pipes[earlier].quote is not none {
-        any row in rows { row.part == earlier }
-      }
-    }
-
-    if pipe.quote is some(quote) {
-      rows.push(Replacement { part: position, cost: quote.cost, outcome: none })
-    }
-  }
-
-  route = home.shower_route()
-  rows.sort_by(row => route.has(row.part))
-  rows
-}

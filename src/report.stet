@@ -4,7 +4,8 @@ import ./harm
 import ./house { Budget, House, MixerKind }
 import ./network { Combination, shower_cold, shower_hot }
 import ./plan { Plan }
-import ./replacement { Outcome, Replacement }
+import ./ranking { Replacement }
+import ./replacement { Outcome }
 import ./spray { Comfort, Spray, to_tenths }
 import ./survey { Survey }
 import ./tally { Tally }
@@ -115,7 +116,7 @@ pub fn ranking(home: House, today: Outcome, ranked: [Replacement]) -> Text {
     if each.outcome is some(after) {
       cells.extend([
         "{signless_zero(harm.gain(today, after), 1)}%",
-        "{signless_zero(replacement.value_for_money(today, after, each.cost), 2)}%",
+        "{signless_zero(ranking.value_for_money(today, after, each.cost), 2)}%",
         "{after.flow}",
         "{after.hottest}",
         share_of_time(after.can_scald, after.scald_chance),

@@ -7,7 +7,8 @@
 import ./guess { Guess, Guesser }
 import ./harm { gain, negligible_dry_chance, objection }
 import ./house { House }
-import ./replacement { Outcome, Replacement, quick_outcome_after }
+import ./ranking { Replacement }
+import ./replacement { Outcome, quick_outcome_after }
 import ./screen { Screen }
 import ./sets { PartSet, has_no_repeats }
 import ./solver { Passes }

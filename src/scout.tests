@@ -2,7 +2,8 @@ import ./guess { made_up }
 import ./helpers { today_in }
 import ./house { Money }
 import ./known_houses { two_baths }
-import ./replacement { outcome_after, rank }
+import ./ranking { rank }
+import ./replacement { outcome_after }
 
 const today = Outcome { flow: 7.0, hottest: 50.0, scald_chance: 0.1, can_scald: true, swing: 4.0 }
 

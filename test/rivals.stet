@@ -6,9 +6,8 @@ import /src/guess { Guess, Guesser }
 import /src/house { Budget, House }
 import /src/plan
 import /src/quick_survey
-import /src/replacement {
-  Outcome, is_allowed_for, outcome_after, quick_outcome_after, rank, worst_case,
-}
+import /src/ranking { rank }
+import /src/replacement { Outcome, is_allowed_for, outcome_after, quick_outcome_after, worst_case }
 import /src/terms { Terms }
 import ./random_houses { quoted_in }
 
