@@ -8,16 +8,14 @@ import ./harm { Objection, is_improvement, is_point_ahead, is_point_steadier, ob
 import ./house { House, Money }
 import ./mixer
 import ./ranking { Replacement, has_each_quote_once }
-import ./replacement {
-  Outcome, bill, cost_of, is_allowed_for, is_solved_in_full, outcome_after, quick_outcome_after,
-  quick_totals_for, renewed,
-}
+import ./replacement { Outcome, bill, cost_of, outcome_after, renewed }
 import ./scout
 import ./screen { Screen }
 import ./sets { PartSet, has_no_repeats }
 import ./shortlist { Shortlist, falls_short, lists }
 import ./solver { Passes }
 import ./terms { Terms }
+import ./trust { is_allowed_for, is_solved_in_full, quick_totals_for, trusted_outcome_after }
 
 // With up to this many quotes besides those for the named parts, every affordable set is listed.
 const max_exhaustive = 10
@@ -64,7 +62,7 @@ pub fn best_within(
 
   // Those figures come from solving every combination, and not from an estimate.
   claim result.parts.is_empty()
-    or identical(quick_outcome_after(home, today, result.parts, max_passes), result.outcome)
+    or identical(trusted_outcome_after(home, today, result.parts, max_passes), result.outcome)
   claim result.parts.is_empty()
     or is_solved_in_full(
       result.outcome,
@@ -236,20 +234,20 @@ spec fn beats(
   max_passes: Passes,
 ) -> Bool {
   not parts.is_empty()
-    and quick_outcome_after(home, today, parts, max_passes) is some(after)
+    and trusted_outcome_after(home, today, parts, max_passes) is some(after)
     and is_improvement(today, after)
     and is_point_ahead(today, after, best)
 }
 
 // Whether this set leaves the shower with water, but some combination of it doesn't settle.
 spec fn fails_to_settle(home: House, today: Outcome, parts: PartSet, max_passes: Passes) -> Bool {
-  quick_outcome_after(home, today, parts, max_passes) is none
+  trusted_outcome_after(home, today, parts, max_passes) is none
     and mixer.adjust(renewed(home, parts)) is not none
 }
 
 spec fn are_hopeful(guesses: [Guess], home: House, today: Outcome, max_passes: Passes) -> Bool {
   every guess in guesses {
-    if quick_outcome_after(home, today, guess.parts, max_passes) is some(real) {
+    if trusted_outcome_after(home, today, guess.parts, max_passes) is some(real) {
       guess.is_hopeful(today, real)
     }
   }
@@ -395,13 +393,13 @@ proof fn no_winner_is_ruled_out(
   require not shortlist.today.has_negligible_swing(), shortlist.rules_out(guess, best)
   require is_faithful(shortlist.solved, home, shortlist.today, terms, max_passes)
   require terms.are_met(home, guess.parts)
-  require if quick_outcome_after(home, shortlist.today, guess.parts, max_passes) is some(real) {
+  require if trusted_outcome_after(home, shortlist.today, guess.parts, max_passes) is some(real) {
     guess.is_hopeful(shortlist.today, real)
   }
 
   claim not beats(guess.parts, best, home, shortlist.today, max_passes)
 
-  if quick_outcome_after(home, shortlist.today, guess.parts, max_passes) is some(real)
+  if trusted_outcome_after(home, shortlist.today, guess.parts, max_passes) is some(real)
       and is_improvement(shortlist.today, real) {
     // If the set really were a point ahead, its guess would be too.
     hides_nothing(guess, real, shortlist.today, best)
@@ -482,7 +480,7 @@ spec fn is_fair(
   max_passes: Passes,
 ) -> Bool {
   if not parts.is_empty() and terms.are_met(home, parts) {
-    if quick_outcome_after(home, today, parts, max_passes) is some(after) {
+    if trusted_outcome_after(home, today, parts, max_passes) is some(after) {
       not is_improvement(today, after)
         or (attempt is :worthwhile(plan) and identical(plan.outcome, after))
     } else {
@@ -529,7 +527,7 @@ spec fn is_sound(
     } else {
       sets.has_each(plan.parts, terms.named)
         and is_improvement(today, plan.outcome)
-        and identical(quick_outcome_after(home, today, plan.parts, max_passes), plan.outcome)
+        and identical(trusted_outcome_after(home, today, plan.parts, max_passes), plan.outcome)
     }
 }
 
@@ -551,7 +549,7 @@ fn appraise(
 
   if parts.is_empty() or not terms.allow(home, parts) { return :worthless(none) }
 
-  outcome = quick_outcome_after(home, today, parts, max_passes) else {
+  outcome = trusted_outcome_after(home, today, parts, max_passes) else {
     is_dry_by_itself = mixer.adjust(renewed(home, parts)) is none
     return if is_dry_by_itself { :worthless(:weaker) } else { :unsettled }
   }

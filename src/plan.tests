@@ -219,7 +219,7 @@ fn expect_hopeful_search(home: House, budget: Budget, named: [Size] = []) {
     Terms { budget, named },
     100,
   ).guesses {
-    real = quick_outcome_after(home, today, guess.parts, 100) else continue
+    real = trusted_outcome_after(home, today, guess.parts, 100) else continue
     expect guess.is_hopeful(today, real)
   }
 }

@@ -2,11 +2,9 @@
 import ./harm { gain, objection }
 import ./house { House, Price }
 import ./quick_survey { Totals }
-import ./replacement {
-  Outcome, is_confirmed, is_solved_in_full, outcome_after, quick_outcomes_after, quick_totals,
-  quoted_for,
-}
+import ./replacement { Outcome, outcome_after, quoted_for }
 import ./solver { Passes }
+import ./trust { is_confirmed, is_solved_in_full, quick_totals, trusted_outcomes_after }
 
 // One part, replaced by itself.
 pub data Replacement { part: Size, cost: Price, outcome: Outcome? }
@@ -78,7 +76,7 @@ fn each_pipe_by_itself(home: House, today: Outcome, max_passes: Passes) -> List<
 
   rows = unsolved_rows(home)
   sets = rows.map(row => [row.part])
-  outcomes = quick_outcomes_after(home, today, sets.map(set => set[..]), max_passes, :every_digit)
+  outcomes = trusted_outcomes_after(home, today, sets.map(set => set[..]), max_passes, :every_digit)
   List.filled_by(rows.size, at => Replacement { ..rows[at], outcome: outcomes[at] })
 }
 

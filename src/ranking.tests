@@ -3,7 +3,8 @@ import /test/random_houses { Style, random_house, random_thermostatic_house, the
 import ./helpers { today_in }
 import ./known_houses { bare_house_with, large_house }
 import ./plain_solver { plain_tally }
-import ./replacement { min_fixtures_for_quick, renewed }
+import ./replacement { renewed }
+import ./trust { min_fixtures_for_quick }
 
 test "the shared pipe ranks first, and one that feeds only the toilet makes things worse" {
   home = bare_house_with("""

@@ -8,12 +8,13 @@ import ./guess { Guess, Guesser }
 import ./harm { gain, negligible_dry_chance, objection }
 import ./house { House }
 import ./ranking { Replacement }
-import ./replacement { Outcome, quick_outcome_after }
+import ./replacement { Outcome }
 import ./screen { Screen }
 import ./sets { PartSet, has_no_repeats }
 import ./solver { Passes }
 import ./spray { to_tenths }
 import ./terms { Terms }
+import ./trust { trusted_outcome_after }
 
 // Each extra part doubles the first round. With 10, a long route to the shower led to misses.
 const core_size = 13
@@ -42,7 +43,7 @@ pub fn promising_sets(
   start = if least.is_empty() {
     some(today)
   } else {
-    quick_outcome_after(home, today, least, max_passes, :objection)
+    trusted_outcome_after(home, today, least, max_passes, :objection)
   }
 
   core = core_parts(home, today, ranked, terms.named)
@@ -83,7 +84,7 @@ pub fn promising_sets(
         return none
       }
 
-      outcome = quick_outcome_after(home, today, guess.parts, max_passes, :objection)
+      outcome = trusted_outcome_after(home, today, guess.parts, max_passes, :objection)
       if outcome is some(after) and objection(today, after) is some(reason) {
         screen.note(guess.parts, reason)
       }

@@ -3,7 +3,6 @@ import ./helpers { today_in }
 import ./house { Money }
 import ./known_houses { two_baths }
 import ./ranking { rank }
-import ./replacement { outcome_after }
 
 const today = Outcome { flow: 7.0, hottest: 50.0, scald_chance: 0.1, can_scald: true, swing: 4.0 }
 

@@ -3,7 +3,8 @@ import /test/random_houses { Style, quoted_in, random_house, random_house_with_m
 import ./harm { objection }
 import ./helpers { today_in }
 import ./known_houses { large_house }
-import ./replacement { outcome_after, quick_outcome_after }
+import ./replacement { outcome_after }
+import ./trust { trusted_outcome_after }
 
 fn random_sets(home: House, count: Size, seed: Int) -> List<PartSet> {
   var rng = random.new(seed)
@@ -78,7 +79,7 @@ fn harmful_and_solved(home: House) -> (Int, Int) {
   var screen = Screen.new(home, today, 100), harmful = 0, solved = 0
   for at, parts in sets {
     is_screened_out = screen.finds_harm(parts, () => sets[at..])
-    after = quick_outcome_after(home, today, parts, 100, :objection) else panic("this settles")
+    after = trusted_outcome_after(home, today, parts, 100, :objection) else panic("this settles")
     if objection(today, after) is some(reason) and reason is :hotter | :more_often {
       harmful += 1
       if not is_screened_out {

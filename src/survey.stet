@@ -2,7 +2,7 @@
 import parallel
 import ./gauge { Gauge }
 import ./gray
-import ./house { Fixture, House, max_fixtures }
+import ./house { House, max_fixtures }
 import ./mixer
 import ./network { Combination, Network, has_each_once, shower_cold, shower_hot }
 import ./solver { Batch, Passes, Solver, lane_count }

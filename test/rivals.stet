@@ -7,8 +7,9 @@ import /src/house { Budget, House }
 import /src/plan
 import /src/quick_survey
 import /src/ranking { rank }
-import /src/replacement { Outcome, is_allowed_for, outcome_after, quick_outcome_after, worst_case }
+import /src/replacement { Outcome, outcome_after }
 import /src/terms { Terms }
+import /src/trust { is_allowed_for, trusted_outcome_after, worst_case }
 import ./random_houses { quoted_in }
 
 // The two solvers' gains may differ by this many points.
@@ -95,7 +96,7 @@ pub fn check_guesses(home: House, seed: Int) {
     guesses.push(Guess.new(home, quoted_in(home).filter(part => picks[part])))
   }
 
-  outcomes = parallel.map(guesses, guess => quick_outcome_after(home, today, guess.parts, 100))
+  outcomes = parallel.map(guesses, guess => trusted_outcome_after(home, today, guess.parts, 100))
   for _ in 0..guesser.sample.max_depth() {
     guesser.deepen(edit guesses, List.filled_by(guesses.size, at => Size(at)))
     for at, guess in guesses {
