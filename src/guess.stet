@@ -15,7 +15,7 @@ import ./refit { Refitter }
 import ./replacement { Outcome, cost_of }
 import ./sample { Draw, Sample }
 import ./sets { PartSet, has_no_repeats }
-import ./spray { Comfort, to_tenths }
+import ./spray { Comfort, is_scalding, to_tenths }
 
 // The errors in a layer's flows, each times its chance, add up to no more than this many L/min.
 const max_layer_error = 2.0e-5
@@ -207,7 +207,7 @@ fn Guesser.add_finding(self, edit floor: Outcome, finding: Finding) {
 
   floor.flow = to_tenths(flow + 1.0e-9)
   floor.hottest = max(floor.hottest, to_tenths(max(finding.hottest - @margin, 0.0)))
-  floor.can_scald = F64(floor.hottest.units) >= 10.0 * @home.shower.scald_temperature
+  floor.can_scald = is_scalding(floor.hottest, @home.shower.scald_temperature)
   floor.scald_chance += finding.scald_chance
   floor.dry_chance += finding.dry_chance
   floor.swing += finding.swing

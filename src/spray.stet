@@ -55,10 +55,13 @@ pub inline fn Comfort.judge(self, cold_flow: F64, hot_flow: F64) -> Spray {
   Spray {
     flow: to_tenths(flow),
     temperature: shown,
-    scalds: F64(shown.units) >= 10.0 * @scald,
+    scalds: is_scalding(shown, @scald),
     swing: (temperature - @set).abs() + degrees_for_all_flow * (1.0 - flow / @full_flow).abs(),
   }
 }
+
+// Scalding is judged on the temperature as it's shown.
+pub inline fn is_scalding(shown: Tenths, limit: F64) -> Bool { F64(shown.units) >= 10.0 * limit }
 
 // Whether this spray is dry or at the set temperature, if the mixer is thermostatic.
 pub spec fn Comfort.is_held(self, spray: Spray) -> Bool {

@@ -10,7 +10,7 @@ import ./house { House, Money }
 import ./quick_survey { Totals, are_for_each }
 import ./replacement { Outcome, cost_of, outcome_after }
 import ./solver { Passes }
-import ./spray { degrees_for_all_flow, to_tenths }
+import ./spray { degrees_for_all_flow, is_scalding, to_tenths }
 
 // With fewer fixtures, the quick solver has no time to make up for its start.
 pub const min_fixtures_for_quick = 14
@@ -165,7 +165,7 @@ fn outcome_from(home: House, totals: Totals, lean: F64) -> Outcome {
     flow: to_tenths(totals.flow),
     hottest,
     scald_chance: totals.scald_chance + lean * scald_doubt,
-    can_scald: F64(hottest.units) >= 10.0 * home.shower.scald_temperature,
+    can_scald: is_scalding(hottest, home.shower.scald_temperature),
     dry_chance: totals.dry_chance + lean * dry_doubt,
     swing: totals.swing + lean * totals.noise,
     noise: totals.noise,
@@ -183,7 +183,7 @@ pub fn worst_case(home: House, totals: Totals) -> Outcome {
     flow: to_tenths(totals.flow - 1.0e-9),
     hottest,
     scald_chance: high.scald_chance,
-    can_scald: F64(hottest.units) >= 10.0 * home.shower.scald_temperature,
+    can_scald: is_scalding(hottest, home.shower.scald_temperature),
     dry_chance: high.dry_chance,
     swing: totals.swing + safe_noises * totals.noise + widest_swing * totals.borderline_chance,
   }
