@@ -8,14 +8,13 @@ import parallel
 import ./gauge { Gauge, Sums }
 import ./harm { is_improvement, is_point_ahead, objection }
 import ./house { House, Money }
-import ./mixer
 import ./network { shower_cold, shower_hot }
 import ./quick_solver { QuickSolver, lane_count, max_passes, zeros }
 import ./refit { Refitter }
 import ./replacement { Outcome, cost_of }
 import ./sample { Draw, Sample }
 import ./sets { PartSet, has_no_repeats }
-import ./spray { Comfort, is_scalding, to_tenths }
+import ./spray { is_scalding, to_tenths }
 
 // The errors in a layer's flows, each times its chance, add up to no more than this many L/min.
 const max_layer_error = 2.0e-5
@@ -115,9 +114,8 @@ pub type Guesser {
 }
 
 pub fn Guesser.new(home: House, today: Outcome) -> Guesser {
-  setting = mixer.adjust(home) else panic("today's shower has water")
-  (refitter, comfort) = (Refitter.new(home, setting), Comfort.new(home, setting))
-  gauge = Gauge.new(refitter.network, comfort)
+  refitter = Refitter.new(home)
+  gauge = refitter.gauge()
   Guesser { home, today, refitter, gauge, sample: Sample.new(home), margin: 100.0 * gauge.noise }
 }
 

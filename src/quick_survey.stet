@@ -142,17 +142,10 @@ fn side_by_side(home: House, sets: [[Size]], passes: Passes) -> List<Totals?> {
 
   own_bits = lane_bits - sets.size.trailing_zeros()
   arranged = House { ..home, fixtures: in_solving_order(home.fixtures, own_bits) }
-  setting = mixer.adjust(arranged) else panic("today's shower has water")
-  (refitter, comfort) = (Refitter.new(arranged, setting), Comfort.new(arranged, setting))
+  refitter = Refitter.new(arranged)
   busy = arranged.fixtures.map(fixture => fixture.busy)
   by_lane = List.filled_by(lane_count, lane => sets[lane >> own_bits])
-  layout = Layout {
-    refitter,
-    gauge: Gauge.new(refitter.network, comfort),
-    by_lane,
-    own_bits,
-    busy: busy[own_bits..],
-  }
+  layout = Layout { refitter, gauge: refitter.gauge(), by_lane, own_bits, busy: busy[own_bits..] }
 
   batches = 1 << layout.busy.size
   part_size = max(batches / max_parts, min(batches, min_batches_per_part))
@@ -173,8 +166,8 @@ fn side_by_side(home: House, sets: [[Size]], passes: Passes) -> List<Totals?> {
     flow = try parts[0]?.flows[first_lane]
 
     // The gauge's noise is for today's shower, and a weaker one has more.
-    noise = layout.gauge.noise * max(setting.flow / flow, 1.0).powi(2)
-    start = Totals { flow, hottest: comfort.cold, noise }
+    noise = layout.gauge.noise * max(refitter.comfort.full_flow / flow, 1.0).powi(2)
+    start = Totals { flow, hottest: refitter.comfort.cold, noise }
     layout.add_up(start, parts, part_size, first_lane, own_chances)
   })
 }

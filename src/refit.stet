@@ -1,10 +1,12 @@
 // Gives each of the quick solver's lanes the house with a different set of parts replaced. The
 // layout never changes, so this only has to add up losses that were worked out once.
 import ./friction { Loss }
+import ./gauge { Gauge }
 import ./house { House }
 import ./mixer { Approaches, Mixer }
 import ./network { Network, drag_of, shares_of, shower_bit, shower_cold, shower_hot }
 import ./quick_solver { Drags, QuickSolver, Thermostats, lane_count }
+import ./spray { Comfort }
 
 // Which of the shower's water a pipe carries.
 type Carries = neither | cold | hot | both
@@ -13,10 +15,12 @@ type Carries = neither | cold | hot | both
 // of, counting the taps' and then the junctions'.
 data Choice { link: Size, carries: Carries, kept: Loss, renewed: Loss }
 
-// `links` and `approaches` have just the losses that are the same for every set.
+// `network` and `comfort` are the house's as it is today. `links` and `approaches` have just the
+// losses that are the same for every set.
 pub type Refitter {
   home: read House,
   pub readonly network: Network,
+  pub readonly comfort: Comfort,
   links: List<Loss>,
   approaches: Approaches,
   choices: List<Choice>,
@@ -24,11 +28,11 @@ pub type Refitter {
 }
   claim @network.is_well_formed()
 
-// `setting` is the mixer's for the pipes as they are.
-pub fn Refitter.new(home: House, setting: Mixer) -> Refitter {
+pub fn Refitter.new(home: House) -> Refitter {
   from home
 
-  network = Network.new(home, setting)
+  setting = mixer.adjust(home) else panic("today's shower has water")
+  (network, comfort) = (Network.new(home, setting), Comfort.new(home, setting))
   var links = network.taps.map(tap => {
     if tap.bit == shower_bit { Loss {} } else { home.fixtures[tap.bit.trailing_zeros()].tap_loss() }
   })
@@ -49,8 +53,10 @@ pub fn Refitter.new(home: House, setting: Mixer) -> Refitter {
     }
   }
 
-  Refitter { home, network, links, approaches, choices, choice_of_pipe }
+  Refitter { home, network, comfort, links, approaches, choices, choice_of_pipe }
 }
+
+pub fn Refitter.gauge(self) -> Gauge { Gauge.new(@network, @comfort) }
 
 // A pipe that doesn't end in a junction is part of the one link that it feeds, if there is one.
 fn links_of_pipes(home: House, network: Network) -> List<Size?> {

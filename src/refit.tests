@@ -8,7 +8,7 @@ import ./replacement { renewed }
 
 // Fits random sets of a house's quotes, and runs its first four fixtures.
 fn expect_to_match_plain(home: House, seed: Int) {
-  refitter = Refitter.new(home, mixer.adjust(home) else panic("this shower has water"))
+  refitter = Refitter.new(home)
   quoted = quoted_in(home)
   var rng = random.new(seed), quick = QuickSolver.new(refitter.network)
   sets = List.filled_by(rng.between(1, lane_count), _ => quoted.filter(_ => rng.chance(0.5)))

@@ -8,7 +8,6 @@ import parallel
 import ./gauge { Gauge }
 import ./harm { Objection }
 import ./house { House }
-import ./mixer
 import ./network { Combination, shower_cold, shower_hot }
 import ./quick_solver { QuickSolver, lane_count, max_passes, tolerance }
 import ./refit { Refitter }
@@ -51,7 +50,6 @@ pub type Screen {
   today: Outcome,
   passes: Passes,
   refitter: Refitter,
-  comfort: Comfort,
 
   // The sets that were solved in vain, because they scald hotter or more often.
   hotter: List<PartSet> = [],
@@ -66,9 +64,7 @@ pub type Screen {
 }
 
 pub fn Screen.new(home: House, today: Outcome, passes: Passes) -> Screen {
-  setting = mixer.adjust(home) else panic("today's shower has water")
-  (refitter, comfort) = (Refitter.new(home, setting), Comfort.new(home, setting))
-  Screen { home, today, passes, refitter, comfort }
+  Screen { home, today, passes, refitter: Refitter.new(home) }
 }
 
 // Notes what solving a set found against it.
@@ -103,7 +99,7 @@ fn Screen.learn_scalds(edit self) {
 
   // No combination may be counted twice.
   known = Set.of(@scalds.map(scald => scald.running))
-  for at, lanes in @scan(@comfort, @more_often.last_items(lane_count), candidates) {
+  for at, lanes in @scan(@refitter.comfort, @more_often.last_items(lane_count), candidates) {
     running = candidates[at]
     if lanes != 0 and not known.has(running) {
       @scalds.push(Scald { running, chance: chance_of(busy, running) })
@@ -135,7 +131,7 @@ pub fn Screen.finds_harm(edit self, parts: PartSet, waiting: fn() -> List<PartSe
 // Whether one of the hottest combinations scalds, and is hotter than today's, for each set.
 fn Screen.scalding_hotter(self, sets: [PartSet]) -> List<Bool> {
   past_today = (F64(@today.hottest.units) + 0.5) / 10.0
-  comfort = Comfort { ..@comfort, scald: max(@comfort.scald, past_today) }
+  comfort = Comfort { ..@refitter.comfort, scald: max(@refitter.comfort.scald, past_today) }
   found = @scan_groups(comfort, sets, @hottest)
   List.filled_by(sets.size, at => found[at / lane_count].any(lanes => has_lane(lanes, at)))
 }
@@ -151,7 +147,8 @@ fn Screen.scalding_more_often(self, sets: [PartSet]) -> List<Bool> {
     // With too many lanes empty, it's quicker to solve the sets that remain.
     lanes_used = undecided.size.round_up(lane_count)
     if 2 * tried * lanes_used >= undecided.size * @combination_count() { break }
-    found = @scan_groups(@comfort, undecided.map(at => sets[at]), layer.map(scald => scald.running))
+    combinations = layer.map(scald => scald.running)
+    found = @scan_groups(@refitter.comfort, undecided.map(at => sets[at]), combinations)
     for place, at in undecided {
       for index, lanes in found[place / lane_count] {
         chances[at] += if has_lane(lanes, place) { layer[index].chance } else { 0.0 }
