@@ -9,7 +9,7 @@ import ./gauge { Gauge, Sums }
 import ./harm { is_improvement, is_point_ahead, objection }
 import ./house { House, Money }
 import ./network { shower_cold, shower_hot }
-import ./quick_solver { QuickSolver, lane_count, max_passes, zeros }
+import ./quick_solver { QuickSolver, lane_count, quick_pass_limit, zeros }
 import ./refit { Refitter }
 import ./replacement { Outcome, cost_of }
 import ./sample { Draw, Sample }
@@ -222,7 +222,7 @@ simd fn Guesser.run(self, job: Job, sets: [[Size]]) -> List<Finding> {
     quick.run(draw.running)
 
     // A combination that doesn't settle is left out, which only makes a guess more hopeful.
-    for _ in 0..max_passes {
+    for _ in 0..quick_pass_limit {
       error = quick.pass()
       (cold, hot) = (quick.flows(shower_cold), quick.flows(shower_hot))
       if masks.bitmask_x32(k => not gauge.can_judge(cold[k], hot[k], error[k], allowed)) == 0 {

@@ -21,8 +21,8 @@ pub const zeros: Row = [0.0; lane_count]
 // A lane has settled once its error is no more than this, in L/min.
 pub const tolerance: F32 = 0.007
 
-// A lane that hasn't settled by now is unlikely to.
-pub const max_passes = 25
+// A lane that hasn't settled by now is unlikely to, so `--passes` can't raise this.
+pub const quick_pass_limit = 25
 
 // Thirty fixtures and a shower have up to 62 taps, and no more junctions than taps. So a set of
 // either fits in a word.

@@ -9,7 +9,7 @@ const short = "length=0.5 bore=14 material=copper"
 
 // Returns the number of passes that it took for every lane to settle.
 fn settle(edit quick: QuickSolver) -> Int? {
-  for passes in 1..=25 {
+  for passes in 1..=quick_pass_limit {
     if quick.pass().all(error => error <= tolerance) { return passes }
   }
 
@@ -34,7 +34,7 @@ fn expect_to_match_plain(home: House, seed: Int) {
   for running in [u32(rng.below(all + 1)), all] {
     quick.run(running)
     var unsettled = List.filled_by(lane_count, lane => lane)
-    for _ in 0..25 {
+    for _ in 0..quick_pass_limit {
       error = quick.pass()
       for lane in unsettled.filter(each => error[each] <= tolerance) {
         expect_plain_flows(quick, home, running & ~idle[lane], lane)

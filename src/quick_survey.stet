@@ -14,7 +14,7 @@ import ./house { Fixture, House, max_fixtures }
 import ./mixer
 import ./network { Combination, Network, has_each_once, shower_cold, shower_hot }
 import ./quick_solver {
-  Batch, Effect, QuickSolver, Row, lane_bits, lane_count, max_passes, tolerance, zeros,
+  Batch, Effect, QuickSolver, Row, lane_bits, lane_count, quick_pass_limit, tolerance, zeros,
 }
 import ./refit { Refitter }
 import ./solver { Passes }
@@ -151,7 +151,7 @@ fn side_by_side(home: House, sets: [[Size]], passes: Passes) -> List<Totals?> {
   part_size = max(batches / max_parts, min(batches, min_batches_per_part))
   prove batches / part_size * part_size == batches
   parts = parallel.filled_by(batches / part_size, part => {
-    layout.solve(part * part_size, part_size, min(passes, max_passes))
+    layout.solve(part * part_size, part_size, min(passes, quick_pass_limit))
   })
 
   own_chances = chances_of(busy[..own_bits])

@@ -5,7 +5,7 @@ import ./replacement { renewed }
 import ./survey { Survey }
 
 fn expect_to_match_survey(home: House, sets: [List<Size>]) {
-  for at, found in totals(home, sets.map(set => set[..]), max_passes) {
+  for at, found in totals(home, sets.map(set => set[..]), quick_pass_limit) {
     study = Survey.new(renewed(home, sets[at]), 100) else {
       expect found is none
       continue
@@ -55,7 +55,8 @@ test "every combination is counted once, however the work is cut" {
   var idle_chance = 1.0
   for percent in busy { idle_chance *= 1.0 - percent / 100.0 }
   nothing = List<Size>()
-  found = totals(bare_house_with(lines.join("\n")), List.filled(set_count, nothing[..]), max_passes)
+  found =
+    totals(bare_house_with(lines.join("\n")), List.filled(set_count, nothing[..]), quick_pass_limit)
   expect found.size == set_count
   for one in found {
     expect one is some(quick) and quick.scald_chance.is_near(1.0 - idle_chance, 1.0e-12)
@@ -70,6 +71,6 @@ test "a set that chokes the shower has no totals, and the one beside it does" {
   var home = large_house(min_fixtures)
   home.pipes[0].quote = Quote { bore: 2.0, cost: 100 }
   home.pipes[0].length = 200.0
-  expect totals(home, [[0]], max_passes) is [none]
+  expect totals(home, [[0]], quick_pass_limit) is [none]
   expect_to_match_survey(home, [[0], [1]])
 }

@@ -9,7 +9,7 @@ import ./gauge { Gauge }
 import ./harm { Objection }
 import ./house { House }
 import ./network { Combination, shower_cold, shower_hot }
-import ./quick_solver { QuickSolver, lane_count, max_passes, tolerance }
+import ./quick_solver { QuickSolver, lane_count, quick_pass_limit, tolerance }
 import ./refit { Refitter }
 import ./replacement { Outcome, tally_after }
 import ./sample { likeliest }
@@ -48,7 +48,7 @@ type Lanes = u32
 pub type Screen {
   home: read House,
   today: Outcome,
-  passes: Passes,
+  max_passes: Passes,
   refitter: Refitter,
 
   // The sets that were solved in vain, because they scald hotter or more often.
@@ -63,8 +63,8 @@ pub type Screen {
   findings: Map<PartSet, Bool> = Map(),
 }
 
-pub fn Screen.new(home: House, today: Outcome, passes: Passes) -> Screen {
-  Screen { home, today, passes, refitter: Refitter.new(home) }
+pub fn Screen.new(home: House, today: Outcome, max_passes: Passes) -> Screen {
+  Screen { home, today, max_passes, refitter: Refitter.new(home) }
 }
 
 // Notes what solving a set found against it.
@@ -86,7 +86,7 @@ fn is_lesson_due(in_vain: Size, first: Size) -> Bool {
 }
 
 fn Screen.learn_hottest(edit self, parts: PartSet) {
-  case = tally_after(@home, parts, @passes)?.hottest.case else return
+  case = tally_after(@home, parts, @max_passes)?.hottest.case else return
   @hottest.push(case.running)
   @findings.retain((_, does_harm) => does_harm)
 }
@@ -198,7 +198,7 @@ simd fn Screen.run(self, gauge: Gauge, sets: [[Size]], combinations: [Combinatio
     quick.run(running)
 
     // A combination that doesn't settle shows nothing.
-    for _ in 0..max_passes {
+    for _ in 0..quick_pass_limit {
       error = quick.pass()
       (cold, hot) = (quick.flows(shower_cold), quick.flows(shower_hot))
       if masks.bitmask_x32(k => not gauge.can_judge(cold[k], hot[k], error[k], tolerance)) == 0 {

@@ -5,6 +5,7 @@ import random
 import /src/guess { Guess, Guesser }
 import /src/house { Budget, House }
 import /src/plan
+import /src/quick_solver { quick_pass_limit }
 import /src/quick_survey
 import /src/ranking { rank }
 import /src/replacement { Outcome, outcome_after }
@@ -111,7 +112,7 @@ pub fn check_guesses(home: House, seed: Int) {
 pub fn check_allowance(home: House, seed: Int) {
   var rng = random.new(seed), sets = quoted_in(home).map(pipe => List.filled(1, pipe))
   for _ in 0..2 { sets.push(quoted_in(home).filter(_ => rng.chance(0.5))) }
-  for at, found in quick_survey.totals(home, sets.map(set => set[..]), 25) {
+  for at, found in quick_survey.totals(home, sets.map(set => set[..]), quick_pass_limit) {
     first = outcome_after(home, sets[at], 100) else continue
     if found is some(totals) and not is_allowed_for(first, home, totals) {
       fail Broken {
