@@ -16,7 +16,8 @@ pub spec fn has_each_once(counted: [Combination], fixture_count: Int) -> Bool {
 }
 
 // The shower is in every combination. The solver gives it a bit that no fixture has.
-pub const shower_bit: Combination = 1 << 31
+pub const shower_bit_index = 31
+pub const shower_bit: Combination = 1 << shower_bit_index
 
 // The shower's valves are the first two taps.
 pub const shower_cold = 0

@@ -8,7 +8,9 @@
 part proofs/quick_solver
 
 import ./mixer
-import ./network { Combination, Drag, Network, Shares, shower_bit, shower_cold, shower_hot }
+import ./network {
+  Combination, Drag, Network, Shares, shower_bit, shower_bit_index, shower_cold, shower_hot,
+}
 
 // That's two vectors, so that the processor has one to work on while the other waits.
 pub const lane_bits = 5
@@ -151,7 +153,9 @@ fn Wiring.new(network: Network) -> Wiring {
       and wiring.has_junctions(network, network.junctions.size)
       and wiring.has_taps(network, index)
     invariant every used in wiring.used_by { used.is_whole(network) }
-    invariant every valve in 0..min(index, 2) { has_bit(wiring.used_by[31].taps, valve) }
+    invariant every valve in 0..min(index, 2) {
+      has_bit(wiring.used_by[shower_bit_index].taps, valve)
+    }
 
     wiring.junction_of_tap[index] = u8(tap.junction)
     wiring.fed_by[tap.junction].taps |= u64(1) << index
@@ -306,7 +310,7 @@ inline fn QuickSolver.pass_with(edit self, thermostats: Thermostats?) -> Row {
 }
 
 // The junctions that the shower's water passes.
-inline fn QuickSolver.route(self) -> Slots { @wiring.used_by[31].junctions }
+inline fn QuickSolver.route(self) -> Slots { @wiring.used_by[shower_bit_index].junctions }
 
 // Works out each junction's load from the taps' present flows, and returns the shower's coupling,
 // which solver.stet explains.

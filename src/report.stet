@@ -147,7 +147,9 @@ pub fn no_recommendation(home: House, ranked: [Replacement], terms: Terms) -> Te
     "Nothing within {terms.budget} can include {names}. That costs {cost}.\n"
   } else {
     line = "Nothing that helps and includes {names} was found within {terms.budget}.\n"
-    prove line[19] == 'a'
+
+    // For the claim, this is where the two lines part. The plain one goes on with "was".
+    prove line["Nothing that helps ".size] == 'a'
     line
   }
 }

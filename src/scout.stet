@@ -25,6 +25,19 @@ const max_seen_for_swaps = 50_000
 // With this many passes, a set is all but sure to settle if today's house has.
 const ample_passes = 50
 
+// Nothing is presumed unless a full guess has four fifths of the real swing. It can't have more
+// than all of it, but for rounding.
+const min_swing_factor = 0.999
+const max_swing_factor = 1.25
+
+// A set has to gain 1%, so it plainly doesn't help if it seems to gain under half of that.
+const plainly_no_gain = 0.5
+
+// The combinations that a guess leaves out may start or stop scalding for about this share of their
+// time. A guess's chances have single precision, so their sum may also be this far out.
+const left_out_scald_doubt = 0.1
+const chance_rounding = 1.0e-6
+
 // Returns the sets that lead or nearly do, in order of cost.
 pub fn promising_sets(
   home: House,
@@ -197,7 +210,7 @@ fn harmless_among(
 // they do with just the named parts. Returns none if that's no guide to whether the set helps and
 // does no harm.
 fn presume(home: House, today: Outcome, floor: Outcome, left_out: LeftOut) -> Outcome? {
-  if not 0.999 <= left_out.swing_factor <= 1.25 { return none }
+  if not min_swing_factor <= left_out.swing_factor <= max_swing_factor { return none }
 
   // A new mixer leaves so little swing that scaling it up wouldn't put the margin back, and the set
   // would hide those that are slightly steadier.
@@ -209,12 +222,17 @@ fn presume(home: House, today: Outcome, floor: Outcome, left_out: LeftOut) -> Ou
     swing: swing * left_out.swing_factor,
   }
 
+  if gain(today, likely) < plainly_no_gain { return likely }
+
   // One rare combination can be the hottest, unless today's is as hot as the water gets.
-  is_plainly_no_help = gain(today, likely) < 0.5
-  is_harm_plain = today.hottest == to_tenths(home.hot_temperature)
-    and (likely.scald_chance - today.scald_chance).abs() > 0.1 * left_out.chance + 1.0e-6
-    and likely.dry_chance + left_out.dry_chance < today.dry_chance + 0.5 * negligible_dry_chance
-  if is_plainly_no_help or is_harm_plain { likely } else { none }
+  is_heat_plain = today.hottest == to_tenths(home.hot_temperature)
+  are_scalds_plain = (likely.scald_chance - today.scald_chance).abs()
+    > left_out_scald_doubt * left_out.chance + chance_rounding
+
+  // Even if the dry spells that are left out double, they use under half of what's allowed.
+  is_dryness_plain =
+    likely.dry_chance + left_out.dry_chance < today.dry_chance + 0.5 * negligible_dry_chance
+  if is_heat_plain and are_scalds_plain and is_dryness_plain { likely } else { none }
 }
 
 // The parts that carry the shower's water matter most, even those that do harm or nothing by

@@ -6,8 +6,8 @@ part of quick_solver
 spec fn Wiring.follows(self, network: Network) -> Bool {
   @has_junctions(network, network.junctions.size)
     and @has_taps(network, network.taps.size)
-    and has_bit(@used_by[31].taps, shower_cold)
-    and has_bit(@used_by[31].taps, shower_hot)
+    and has_bit(@used_by[shower_bit_index].taps, shower_cold)
+    and has_bit(@used_by[shower_bit_index].taps, shower_hot)
     and every used in @used_by { used.is_whole(network) }
 }
 
