@@ -45,7 +45,7 @@ fn shortfalls(home: House, named: [Size]) -> List<F64> {
     best = offers.filter(offer => offer.0 <= budget).map(offer => offer.1).max() else 0.0
     best - gain(
       today,
-      plan.best_within(home, today, ranked, Terms { budget, named: copy named }, 100).outcome,
+      plan.best_within(home, today, ranked, Terms { budget, named: copy named }, 100).plan.outcome,
     )
   })
 }

@@ -64,7 +64,7 @@ pub fn measure(home: House, edit score: Score, named: [Size] = []) -> Money {
     budget = Budget.of(amount) else panic("that's in range")
     found = gain(
       today,
-      plan.best_within(home, today, ranked, Terms { budget, named: copy named }, 100).outcome,
+      plan.best_within(home, today, ranked, Terms { budget, named: copy named }, 100).plan.outcome,
     )
     score.budgets += 1
 

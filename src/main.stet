@@ -97,8 +97,8 @@ fn advice(study: Survey, total: Tally, named: [Size], options: Options) -> Advic
   claim before report.no_recommendation(_, _, asked) { asked.named == named }
 
   // No doubt about a plan is dropped.
-  claim every plan.best_within(_, _, _, _, _) returned chosen {
-    result.is_doubtful != chosen.doubts.is_empty()
+  claim every plan.best_within(_, _, _, _, _) returned choice {
+    result.is_doubtful != choice.doubts.is_empty()
   }
 
   // The weakest sprays and the dry spells are today's, and those with just the chosen work done.
@@ -122,7 +122,8 @@ fn advice(study: Survey, total: Tally, named: [Size], options: Options) -> Advic
   rows = report.ranking(home, today, ranked)
   budget: Budget = options.budget?.money else return Advice { text: rows }
   terms = Terms { budget, named }
-  chosen = plan.best_within(home, today, ranked, terms, options.passes)
+  choice = plan.best_within(home, today, ranked, terms, options.passes)
+  chosen = choice.plan
   conclusion = if chosen.parts.is_empty() {
     report.no_recommendation(home, ranked, terms)
   } else {
@@ -130,7 +131,7 @@ fn advice(study: Survey, total: Tally, named: [Size], options: Options) -> Advic
     report.recommendation(home, today, budget, chosen, total, after)
   }
 
-  Advice { text: "{rows}\n{conclusion}", is_doubtful: not chosen.doubts.is_empty() }
+  Advice { text: "{rows}\n{conclusion}", is_doubtful: not choice.doubts.is_empty() }
 }
 
 fn show_combination(study: Survey, names: [Text]) -> u8 {

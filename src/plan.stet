@@ -20,8 +20,7 @@ import ./trust { is_allowed_for, is_solved_in_full, quick_totals_for, trusted_ou
 // With up to this many quotes besides those for the named parts, every affordable set is listed.
 const max_exhaustive = 10
 
-// `doubts` is empty unless a set that didn't settle could have changed the choice.
-pub data Plan { parts: PartSet, cost: Money, outcome: Outcome, doubts: List<PartSet> = [] }
+pub data Plan { parts: PartSet, cost: Money, outcome: Outcome }
 
 // What solving a set came to. One that didn't settle can't be bought, but may have been the best.
 // One that's worthless has an objection, unless it's empty or doesn't meet the terms.
@@ -31,8 +30,10 @@ pub fn Attempt.plan(self) -> Plan? {
   if self is :worthwhile(plan) { plan } else { none }
 }
 
-// `guesses` has every set that was listed, and the last guess that was made at it.
-data Search { plan: Plan, guesses: List<Guess> }
+// What a search came to. `doubts` has the sets that didn't settle, if any of them could have
+// changed the plan. `guesses` has every set that was listed, with the last guess that was made at
+// it.
+pub data Choice { plan: Plan, doubts: List<PartSet>, guesses: List<Guess> }
 
 // The plan is empty if no set that meets the terms is worth doing.
 pub fn best_within(
@@ -41,84 +42,33 @@ pub fn best_within(
   ranked: [Replacement],
   terms: Terms,
   max_passes: Passes,
-) -> Plan {
+) -> Choice {
   proved require has_each_quote_once(home, ranked)
   proved require not today.has_negligible_swing()
 
-  // The plan names no part twice. Their quotes add up to what it says, and that's within the
-  // budget.
-  claim has_no_repeats(result.parts)
-  claim bill(home, result.parts) == result.cost.units and result.cost <= terms.budget
+  // The plan is within the budget, has the named parts, and helps without doing harm.
+  claim is_sound(home, today, result.plan, terms, max_passes)
 
-  // If there's anything to buy, it has every part that was named.
-  claim result.parts.is_empty() or every part in terms.named { result.parts.has(part) }
+  // Its figures come from solving every combination, and rounding doesn't hide any harm.
+  claim result.plan.parts.is_empty() or has_true_figures(home, today, result.plan, max_passes)
 
-  // Nobody pays to make their shower worse.
-  claim if result.parts.is_empty() {
-    identical(result.outcome, today)
-  } else {
-    is_improvement(today, result.outcome)
-  }
-
-  // Those figures come from solving every combination, and not from an estimate.
-  claim result.parts.is_empty()
-    or identical(trusted_outcome_after(home, today, result.parts, max_passes), result.outcome)
-  claim result.parts.is_empty()
-    or is_solved_in_full(
-      result.outcome,
-      home,
-      result.parts,
-      quick_totals_for(home, today, result.parts, max_passes),
-      max_passes,
-    )
-
-  // Only work that includes the mixer gets its allowances, and its figures are the first solver's
-  // for the house with that work done.
-  claim result.parts.is_empty()
-    or result.outcome.has_new_mixer == result.parts.has(home.mixer_part())
-  claim if result.parts.has(home.mixer_part()) {
-    identical(outcome_after(home, result.parts, max_passes), result.outcome)
-  }
-
-  // So long as the allowance for rounding holds, the first solver finds no harm in the plan either.
-  claim if not result.parts.is_empty()
-      and outcome_after(home, result.parts, max_passes) is some(first) {
-    if is_allowed_for(first, home, quick_totals_for(home, today, result.parts, max_passes)) {
-      is_improvement(today, first)
-    }
-  }
-
-  // So long as no set is really better than the guess that was made at it, no rival that's
-  // affordable and harmless, and has the named parts, is a whole point steadier.
-  claim if are_hopeful(
-    search_all(home, today, ranked, terms, max_passes).guesses,
-    home,
-    today,
-    max_passes,
-  ) {
+  // So long as no set is really better than the guess that was made at it, no rival is a whole
+  // point steadier.
+  claim if are_hopeful(result.guesses, home, today, max_passes) {
     every rival: PartSet {
-      if is_rival(rival, result.parts, ranked.map(each => each.part), terms.named)
-          and terms.are_met(home, rival) {
-        not beats(rival, result.outcome, home, today, max_passes)
+      if is_rival(rival, result.plan.parts, ranked, home, terms) {
+        not beats(rival, result.plan.outcome, home, today, max_passes)
       }
     }
   }
 
-  // Unless the plan has doubts, a rival that didn't settle wouldn't be a point steadier with any
-  // other number of passes either.
-  claim if result.doubts.is_empty()
-      and are_hopeful(
-        search_all(home, today, ranked, terms, max_passes).guesses,
-        home,
-        today,
-        max_passes,
-      ) {
+  // Unless there are doubts, a rival that didn't settle wouldn't be with more passes either.
+  claim if result.doubts.is_empty() and are_hopeful(result.guesses, home, today, max_passes) {
     every more: Passes, rival: PartSet {
-      if are_hopeful(search_all(home, today, ranked, terms, max_passes).guesses, home, today, more)
-          and is_rival(rival, result.parts, ranked.map(each => each.part), terms.named)
-          and terms.are_met(home, rival)
+      if are_hopeful(result.guesses, home, today, more)
+          and is_rival(rival, result.plan.parts, ranked, home, terms)
           and fails_to_settle(home, today, rival, max_passes) {
-        not beats(rival, result.outcome, home, today, more)
+        not beats(rival, result.plan.outcome, home, today, more)
       }
     }
   }
@@ -128,50 +78,7 @@ pub fn best_within(
   claim if home.shower.quote is not none and not terms.named.has(home.mixer_part()) {
     not is_point_ahead(
       today,
-      best_of_pipes(home, today, ranked, terms, max_passes).outcome,
-      result.outcome,
-    )
-  }
-
-  search_all(home, today, ranked, terms, max_passes).plan
-}
-
-// A mixer's quote changes where the search looks, so it could miss what it finds without one. So
-// that plan is found first, and is then listed with the rest, as are its doubts.
-fn search_all(
-  home: House,
-  today: Outcome,
-  ranked: [Replacement],
-  terms: Terms,
-  max_passes: Passes,
-) -> Search {
-  proved require has_each_quote_once(home, ranked)
-  proved require not today.has_negligible_swing()
-  claim is_sound(home, today, result.plan, terms, max_passes)
-  claim if are_hopeful(result.guesses, home, today, max_passes) {
-    every rival: PartSet {
-      if is_rival(rival, result.plan.parts, ranked.map(each => each.part), terms.named)
-          and terms.are_met(home, rival) {
-        not beats(rival, result.plan.outcome, home, today, max_passes)
-      }
-    }
-  }
-
-  claim if result.plan.doubts.is_empty() and are_hopeful(result.guesses, home, today, max_passes) {
-    every more: Passes, rival: PartSet {
-      if are_hopeful(result.guesses, home, today, more)
-          and is_rival(rival, result.plan.parts, ranked.map(each => each.part), terms.named)
-          and terms.are_met(home, rival)
-          and fails_to_settle(home, today, rival, max_passes) {
-        not beats(rival, result.plan.outcome, home, today, more)
-      }
-    }
-  }
-
-  claim if home.shower.quote is not none and not terms.named.has(home.mixer_part()) {
-    not is_point_ahead(
-      today,
-      best_of_pipes(home, today, ranked, terms, max_passes).outcome,
+      best_of_pipes(home, today, ranked, terms, max_passes).plan.outcome,
       result.plan.outcome,
     )
   }
@@ -180,49 +87,105 @@ fn search_all(
     return search(home, today, ranked, terms, max_passes, [])
   }
 
+  // A mixer's quote changes where the search looks, so it could miss what it finds without one. So
+  // that plan is found first, and is then listed with the rest, as are its doubts.
   without = best_of_pipes(home, today, ranked, terms, max_passes)
-  var found = search(home, today, ranked, terms, max_passes, [without.parts] + without.doubts)
+  var found = search(home, today, ranked, terms, max_passes, [without.plan.parts] + without.doubts)
 
   prove if are_hopeful(found.guesses, home, today, max_passes) {
-    not beats(without.parts, found.plan.outcome, home, today, max_passes)
+    not beats(without.plan.parts, found.plan.outcome, home, today, max_passes)
   }
 
   proof harm.doing_nothing_is_not_ahead(today, found.plan.outcome)
 
   // Only a guess that's worse than the truth could have kept it from being chosen.
-  if is_point_steadier(today, without.outcome, found.plan.outcome) {
-    found.plan = Plan { ..without, doubts: without.doubts + found.plan.doubts }
+  if is_point_steadier(today, without.plan.outcome, found.plan.outcome) {
+    found.plan = without.plan
+    found.doubts = without.doubts + found.doubts
   }
 
   found
 }
 
-// The plan that this house would get if it had no quote for a mixer.
+// The choice that this house would get if it had no quote for a mixer.
 fn best_of_pipes(
   home: House,
   today: Outcome,
   ranked: [Replacement],
   terms: Terms,
   max_passes: Passes,
-) -> Plan {
+) -> Choice {
   proved require has_each_quote_once(home, ranked)
   proved require not today.has_negligible_swing()
-  claim is_sound(home, today, result, terms, max_passes)
+  claim is_sound(home, today, result.plan, terms, max_passes)
   claim every parts in result.doubts { has_no_repeats(parts) }
 
   pipes = ranked.filter(each => each.part != home.mixer_part())
-  search(home, today, pipes, terms, max_passes, []).plan
+  search(home, today, pipes, terms, max_passes, [])
 }
 
-// With up to ten quotes besides the named ones, every set is a rival. With more, those that are one
-// part away are. If nothing is chosen, so are the named parts by themselves, or with one more.
-spec fn is_rival(other: [Size], chosen: [Size], quoted: [Size], named: [Size]) -> Bool {
+spec fn is_sound(
+  home: House,
+  today: Outcome,
+  plan: Plan,
+  terms: Terms,
+  max_passes: Passes,
+) -> Bool {
+  // The plan names no part twice. Their quotes add up to what it says, and that's within the
+  // budget.
+  is_affordable = has_no_repeats(plan.parts)
+    and bill(home, plan.parts) == plan.cost.units
+    and plan.cost <= terms.budget
+
+  // If there's anything to buy, it has every part that was named, and nobody pays to make their
+  // shower worse.
+  is_affordable
+    and if plan.parts.is_empty() {
+      identical(plan.outcome, today)
+    } else {
+      sets.has_each(plan.parts, terms.named)
+        and is_improvement(today, plan.outcome)
+        and identical(trusted_outcome_after(home, today, plan.parts, max_passes), plan.outcome)
+    }
+}
+
+spec fn has_true_figures(home: House, today: Outcome, plan: Plan, max_passes: Passes) -> Bool {
+  quick = quick_totals_for(home, today, plan.parts, max_passes)
+  first = outcome_after(home, plan.parts, max_passes)
+  has_mixer = plan.parts.has(home.mixer_part())
+
+  // Only work that includes the mixer gets its allowances, and its figures are the first solver's.
+  is_mixer_right =
+    plan.outcome.has_new_mixer == has_mixer and (not has_mixer or identical(first, plan.outcome))
+
+  // So long as the allowance for rounding holds, the first solver finds no harm in the plan either.
+  is_confirmed = first is not some(after)
+    or not is_allowed_for(after, home, quick)
+    or is_improvement(today, after)
+
+  is_solved_in_full(plan.outcome, home, plan.parts, quick, max_passes)
+    and is_mixer_right
+    and is_confirmed
+}
+
+// A rival is affordable and has the named parts. With up to ten other quotes, every such set is
+// one. With more, those that are one part away are. If nothing is chosen, so are the named parts by
+// themselves, or with one more.
+spec fn is_rival(
+  other: [Size],
+  chosen: [Size],
+  ranked: [Replacement],
+  home: House,
+  terms: Terms,
+) -> Bool {
+  (quoted, named) = (ranked.map(each => each.part), terms.named)
   just_named = quoted.filter(part => named.has(part))
-  (quoted.filter(part => not named.has(part)).size <= 10 and sets.is_subset(other, quoted))
-    or sets.is_neighbor(other, chosen, quoted)
-    or (chosen.is_empty()
-      and not named.is_empty()
-      and (other == just_named or sets.is_neighbor(other, just_named, quoted)))
+  terms.are_met(home, other)
+    and ((quoted.filter(part => not named.has(part)).size <= 10 and sets.is_subset(other, quoted))
+      or sets.is_neighbor(other, chosen, quoted)
+      or (chosen.is_empty()
+        and not named.is_empty()
+        and (other == just_named or sets.is_neighbor(other, just_named, quoted))))
 }
 
 // Whether solving this set for every combination shows it to be harmless, and a point ahead.
@@ -261,16 +224,13 @@ fn search(
   terms: Terms,
   max_passes: Passes,
   known: [PartSet],
-) -> Search {
+) -> Choice {
   proved require ranked.all_distinct(each => each.part)
   proved require every parts in known { has_no_repeats(parts) }
   proved require not today.has_negligible_swing()
   claim is_sound(home, today, result.plan, terms, max_passes)
   claim every rival: PartSet {
-    if is_rival(rival, result.plan.parts, ranked.map(each => each.part), terms.named)
-        and terms.are_met(home, rival) {
-      lists(result.guesses, rival)
-    }
+    if is_rival(rival, result.plan.parts, ranked, home, terms) { lists(result.guesses, rival) }
   }
 
   claim every parts in known {
@@ -285,8 +245,8 @@ fn search(
     }
   }
 
-  claim every parts in result.plan.doubts { has_no_repeats(parts) }
-  claim if result.plan.doubts.is_empty() {
+  claim every parts in result.doubts { has_no_repeats(parts) }
+  claim if result.doubts.is_empty() {
     every guess in result.guesses {
       if terms.are_met(home, guess.parts)
           and not guess.parts.is_empty()
@@ -357,13 +317,11 @@ fn search(
       }
 
       prove every rival: PartSet {
-        if is_rival(rival, best.parts, quoted, terms.named) and terms.are_met(home, rival) {
-          lists(shortlist.guesses, rival)
-        }
+        if is_rival(rival, best.parts, ranked, home, terms) { lists(shortlist.guesses, rival) }
       }
 
       doubts = shortlist.doubts(guesser, best)
-      return Search { plan: Plan { ..best, doubts }, guesses: shortlist.guesses }
+      return Choice { plan: best, doubts, guesses: shortlist.guesses }
     }
   }
 }
@@ -510,25 +468,6 @@ fn allowed(home: House, all: [PartSet], terms: Terms) -> List<Guess> {
   }
 
   all.filter(parts => terms.allow(home, parts)).map(parts => Guess.new(home, parts))
-}
-
-spec fn is_sound(
-  home: House,
-  today: Outcome,
-  plan: Plan,
-  terms: Terms,
-  max_passes: Passes,
-) -> Bool {
-  has_no_repeats(plan.parts)
-    and bill(home, plan.parts) == plan.cost.units
-    and plan.cost <= terms.budget
-    and if plan.parts.is_empty() {
-      identical(plan.outcome, today)
-    } else {
-      sets.has_each(plan.parts, terms.named)
-        and is_improvement(today, plan.outcome)
-        and identical(trusted_outcome_after(home, today, plan.parts, max_passes), plan.outcome)
-    }
 }
 
 // Solves a set for every combination. It's worthwhile if it meets the terms, helps and does no

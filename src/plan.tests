@@ -11,9 +11,16 @@ import ./known_houses { large_house, old_house, one_toilet_house, three_baths, t
 import ./ranking { rank }
 import ./replacement
 
-fn plan_for(home: House, budget: Budget, named: [Size] = []) -> Plan {
+fn choice_for(home: House, budget: Budget, named: [Size] = []) -> Choice {
   today = today_in(home)
   best_within(home, today, rank(home, today, 100), Terms { budget, named }, 100)
+}
+
+// An ordinary house leaves no doubts.
+fn plan_for(home: House, budget: Budget, named: [Size] = []) -> Plan {
+  choice = choice_for(home, budget, named)
+  expect choice.doubts.is_empty()
+  choice.plan
 }
 
 fn names_for(budget: Budget) -> Text {
@@ -212,13 +219,7 @@ test "finds pipes that only help together" {
 fn expect_hopeful_search(home: House, budget: Budget, named: [Size] = []) {
   today = outcome_after(home, [], 100) else return
   if today.has_negligible_swing() { return }
-  for guess in search_all(
-    home,
-    today,
-    rank(home, today, 100),
-    Terms { budget, named },
-    100,
-  ).guesses {
+  for guess in choice_for(home, budget, named).guesses {
     real = trusted_outcome_after(home, today, guess.parts, 100) else continue
     expect guess.is_hopeful(today, real)
   }
@@ -250,9 +251,7 @@ test "and when the screen rules sets out" {
   set_time_limit(120s)
   var rng = random.new(1)
   home = rivals.with_quotes(one_toilet_house(14), 8, edit rng)
-  today = today_in(home)
-  found = search_all(home, today, rank(home, today, 100), Terms { budget: 2000 }, 100)
-  expect found.guesses.any(guess => guess.does_harm)
+  expect choice_for(home, 2000).guesses.any(guess => guess.does_harm)
   expect_hopeful_search(home, 2000)
   _ = rivals.check_plan(home, 2000)
 }
@@ -284,8 +283,8 @@ fn expect_no_loss_from_quote(home: House, seed: Int, budget: Budget, named: [Siz
   (today, quoted) = (today_in(home), drawn.with_mixer_quote(home, seed))
   if today.has_negligible_swing() { return }
   without = plan_for(home, budget, named)
-  expect best_of_pipes(quoted, today, rank(quoted, today, 100), Terms { budget, named }, 100)
-    == without
+  of_pipes = best_of_pipes(quoted, today, rank(quoted, today, 100), Terms { budget, named }, 100)
+  expect of_pipes.plan == without and of_pipes.doubts.is_empty()
   expect gain(today, plan_for(quoted, budget, named).outcome) > gain(today, without.outcome) - 1.0
 }
 

@@ -11,8 +11,11 @@ fn gaining(points: F64) -> Outcome { Outcome { ..today, swing: 100.0 - points } 
 // A made-up set. `real` is none if it turns out to do harm.
 data Offer { cost: Int, hope: F64, real: F64?, settles: Bool = true }
 
-// Set i is pipe i by itself. Returns the plan, and the sets that had to be solved.
-fn plan_among(offers: [Offer]) -> (Plan, List<Size>) {
+// `asked` has the sets that had to be solved.
+data Found { plan: Plan, doubts: List<PartSet>, asked: List<Size> }
+
+// Set i is pipe i by itself.
+fn plan_among(offers: [Offer]) -> Found {
   home = large_house(0)
   var guesser = Guesser.new(home, today), shortlist = Shortlist.new(today), asked = List<Size>()
   shortlist.guesses = List.filled_by(offers.size, at => {
@@ -22,7 +25,7 @@ fn plan_among(offers: [Offer]) -> (Plan, List<Size>) {
   loop {
     match shortlist.next_step(edit guesser) {
       :choose(plan) => {
-        return (Plan { ..plan, doubts: shortlist.doubts(guesser, plan) }, asked.sorted())
+        return Found { plan, doubts: shortlist.doubts(guesser, plan), asked: asked.sorted() }
       }
       :solve(due) => for pipes in due {
         offer = offers[pipes[0]]
@@ -35,8 +38,8 @@ fn plan_among(offers: [Offer]) -> (Plan, List<Size>) {
 }
 
 fn choose_among(offers: [Offer]) -> (PartSet, List<Size>) {
-  (plan, asked) = plan_among(offers)
-  (plan.parts, asked)
+  found = plan_among(offers)
+  (found.plan.parts, found.asked)
 }
 
 fn Offer.attempt(self, take parts: PartSet) -> Attempt {
@@ -96,7 +99,7 @@ test "the plan is the one that solving every set gives" (seed: u32, count: u8) {
 
 fn unsettled(cost: Int, hope: F64) -> Offer { Offer { cost, hope, real: hope, settles: false } }
 
-fn doubts_among(offers: [Offer]) -> List<PartSet> { plan_among(offers).0.doubts }
+fn doubts_among(offers: [Offer]) -> List<PartSet> { plan_among(offers).doubts }
 
 test "an unsettled set is a doubt if it might be a point ahead, or as good for less" {
   expect doubts_among([unsettled(1, 5.0)]) == [[0]]
@@ -110,8 +113,8 @@ test "it isn't if it's far behind, or dearer and only a sliver ahead" {
 }
 
 test "nor is one that was tried, and only then turned out not to matter" {
-  (plan, asked) = plan_among([offer(1, 5.0, 4.0), offer(2, 5.7, 5.7), unsettled(3, 6.2)])
-  expect asked == [0, 1, 2] and plan.parts == [1] and plan.doubts.is_empty()
+  found = plan_among([offer(1, 5.0, 4.0), offer(2, 5.7, 5.7), unsettled(3, 6.2)])
+  expect found.asked == [0, 1, 2] and found.plan.parts == [1] and found.doubts.is_empty()
 }
 
 test "a plan with no doubts is the one that it would be if every set settled" (
@@ -120,8 +123,10 @@ test "a plan with no doubts is the one that it would be if every set settled" (
 ) {
   var rng = random.new(seed)
   offers = random_offers(edit rng, count % 16)
-  (plan, _) = plan_among(offers.map(each => Offer { ..each, settles: rng.chance(0.8) }))
-  expect not plan.doubts.is_empty() or plan == plan_among(offers).0
+  hurried = plan_among(offers.map(each => Offer { ..each, settles: rng.chance(0.8) }))
+  patient = plan_among(offers)
+  expect patient.doubts.is_empty()
+    and (not hurried.doubts.is_empty() or hurried.plan == patient.plan)
 }
 
 // In this house, a guess is full at depth 5, and can go on to 6.

@@ -24,7 +24,6 @@ const patience = 20
 
 pub type Batch = [Combination; lane_count]
 
-
 // A limit on the passes that a combination gets, which comes from the user's `--passes`.
 pub type Passes = Int where it >= 1
 

@@ -32,7 +32,7 @@ pub fn with_quotes(take home: House, count: Size, edit rng: random.Rng) -> House
 pub fn check_plan(home: House, budget: Budget, named: [Size] = []) -> Bool {
   today = outcome_after(home, [], 100) else panic("an ordinary house settles")
   if today.has_negligible_swing() { return false }
-  chosen = plan.best_within(home, today, rank(home, today, 100), Terms { budget, named }, 100)
+  chosen = plan.best_within(home, today, rank(home, today, 100), Terms { budget, named }, 100).plan
   real = outcome_after(home, chosen.parts, 100) else fail Broken { why: "the plan doesn't settle" }
   if cents_for(home, chosen.parts) > budget.units or not is_harmless(today, real) {
     fail Broken { why: "{chosen.parts} is too dear, or does harm" }
