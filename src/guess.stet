@@ -6,9 +6,10 @@
 import masks
 import parallel
 import ./gauge { Gauge, Sums }
-import ./harm { is_improvement, is_point_ahead, objection }
+import ./harm { Objection, is_improvement, is_point_ahead, objection }
 import ./house { House, Money }
 import ./network { shower_cold, shower_hot }
+import ./plan { Plan }
 import ./quick_solver { QuickSolver, lane_count, quick_pass_limit, zeros }
 import ./refit { Refitter }
 import ./replacement { Outcome, cost_of }
@@ -25,24 +26,36 @@ const benefit_of_doubt = 0.4
 // A larger layer is shared among the cores.
 const draws_per_job = 256
 
-// `depth` is the number of layers that `floor` has counted. `is_ruled_out` means that solving
-// every combination has found something against the set. `is_solved` is for the shortlist,
-// and saves it looking the set up. `does_harm` means that the screen has found a scald that `floor`
-// leaves out.
+// What a closer look at a set has shown.
+pub type Verdict =
+  | untried
+
+  // The scout has gone by the guess, to spare solving the set. No plan rests on these.
+  | presumed_worthwhile(swing: F64)
+  | presumed_worthless
+
+  // The screen has found a scald that the guess leaves out.
+  | screened_out
+
+  // These come from solving every combination. A worthless set has an objection, unless it's empty
+  // or doesn't meet the terms. An unsettled one can't be bought, but may have been the best.
+  | worthwhile(Frozen<Plan>)
+  | worthless(Objection?)
+  | unsettled
+
+// All that's known about a set. `depth` is the number of layers that `floor` has counted.
 pub type Guess {
   pub readonly parts: PartSet,
   pub readonly cost: Money,
   pub readonly floor: Outcome,
   pub readonly depth: u8,
-  pub is_ruled_out: Bool,
-  pub is_solved: Bool = false,
-  pub does_harm: Bool = false,
+  pub readonly verdict: Verdict = :untried,
 }
   claim has_no_repeats(@parts)
 
 pub fn Guess.new(home: House, take parts: PartSet) -> Guess {
   proved require has_no_repeats(parts)
-  claim result.parts == old parts
+  claim result.parts == old parts and result.verdict is :untried
 
   floor = Outcome {
     flow: 0,
@@ -53,24 +66,24 @@ pub fn Guess.new(home: House, take parts: PartSet) -> Guess {
     has_new_mixer: parts.has(home.mixer_part()),
   }
 
-  Guess { cost: cost_of(home, parts), parts, floor, depth: 0, is_ruled_out: false }
+  Guess { cost: cost_of(home, parts), parts, floor, depth: 0 }
 }
 
-// False if the set is sure to meet an objection.
+// The same guess, with no verdict.
+pub fn Guess.untried(self) -> Guess { Guess { ..self, verdict: :untried } }
+
+pub fn Guess.record(edit self, take verdict: Verdict) { @verdict = verdict }
+
+// False if the set is known to meet an objection without solving it. A guess adds up its chances in
+// another order, so one that equals today's may seem higher.
 pub fn Guess.might_help(self, today: Outcome) -> Bool {
-  not @is_ruled_out and @seems_helpful(today)
-}
-
-// The same, by the guess alone. It adds up its chances in another order, so one that equals today's
-// may seem higher.
-pub fn Guess.seems_helpful(self, today: Outcome) -> Bool {
   hopeful = Outcome {
     ..@floor,
     scald_chance: 0.999 * @floor.scald_chance,
     dry_chance: 0.999 * @floor.dry_chance,
   }
 
-  not @does_harm and (@depth == 0 or objection(today, hopeful) is none)
+  @verdict is not :screened_out and (@depth == 0 or objection(today, hopeful) is none)
 }
 
 // Whether a set's real figures are no better than this guess at them. That rests on floating point,
@@ -78,7 +91,7 @@ pub fn Guess.seems_helpful(self, today: Outcome) -> Bool {
 pub fn Guess.is_hopeful(self, today: Outcome, real: Outcome) -> Bool {
   @floor.swing.is_finite()
     and @floor.swing <= real.swing
-    and not (@does_harm and objection(today, real) is none)
+    and not (@verdict is :screened_out and objection(today, real) is none)
     and @floor.has_new_mixer == real.has_new_mixer
     and (@depth == 0
       or (@floor.flow >= real.flow
@@ -93,13 +106,15 @@ pub proof fn hides_nothing(guess: Guess, real: Outcome, today: Outcome, best: Ou
   require not today.has_negligible_swing(),
     guess.is_hopeful(today, real),
     is_improvement(today, real)
-  claim guess.seems_helpful(today)
+  claim guess.might_help(today)
   claim if is_point_ahead(today, real, best) { is_point_ahead(today, guess.floor, best) }
 }
 
-// Whether these are guesses at the same sets, in the same order.
+// Whether these are guesses at the same sets, in the same order and with the same verdicts.
 pub spec fn are_same_sets(one: [Guess], other: [Guess]) -> Bool {
-  one.size == other.size and every at, guess in one { guess.parts == other[at].parts }
+  one.size == other.size and every at, guess in one {
+    guess.parts == other[at].parts and identical(guess.verdict, other[at].verdict)
+  }
 }
 
 pub type Guesser {
@@ -125,9 +140,9 @@ pub fn Guesser.is_full(self, guess: Guess) -> Bool { guess.depth >= @sample.full
 pub fn Guesser.chance_left_out(self) -> F64 { 1.0 - @sample.layers[@sample.full_depth - 1].chance }
 
 // Of guesses that are in order of cost, one *leads* if it's steadier than all those before it, or
-// than all of those that might help. This deepens guesses until each is full or is very unlikely
-// to lead.
-pub fn Guesser.sharpen(edit self, edit guesses: [Guess]) {
+// than all of those that are in the running. This deepens guesses until each is full or is very
+// unlikely to lead.
+pub fn Guesser.sharpen(edit self, edit guesses: [Guess], is_in_the_running: fn(Guess) -> Bool) {
   claim are_same_sets(guesses, old guesses)
 
   @sample.extend_to(@sample.full_depth)
@@ -135,7 +150,7 @@ pub fn Guesser.sharpen(edit self, edit guesses: [Guess]) {
     var due = List<Size>(), to_beat = F64.infinity(), helpful_to_beat = @today.swing
     for at, guess in guesses {
       if guess.floor.swing >= max(to_beat, helpful_to_beat) { continue }
-      (is_helpful, likely) = (guess.might_help(@today), @likely_swing(guess))
+      (is_helpful, likely) = (is_in_the_running(guess), @likely_swing(guess))
       hopeful = if guess.depth == 0 {
         0.0
       } else {

@@ -16,7 +16,7 @@ fn random_guesses(home: House, count: Size, seed: Int) -> List<Guess> {
 
 // For other modules' tests.
 pub fn made_up(take pipes: PartSet, cost: Money, floor: Outcome, depth: u8) -> Guess {
-  Guess { parts: pipes, cost, floor, depth, is_ruled_out: false }
+  Guess { parts: pipes, cost, floor, depth }
 }
 
 fn all_of(guesses: [Guess]) -> List<Size> { List.filled_by(guesses.size, at => Size(at)) }
@@ -78,8 +78,8 @@ fn expect_every_leader_full(home: House, head_start: Size) -> Int {
   var full = copy guesses
   while not guesser.is_full(full[0]) { guesser.deepen(edit full, all_of(full)) }
 
-  guesser.sharpen(edit guesses[..head_start])
-  guesser.sharpen(edit guesses)
+  guesser.sharpen(edit guesses[..head_start], guess => guess.might_help(today))
+  guesser.sharpen(edit guesses, guess => guess.might_help(today))
   for at, guess in full {
     steadier = full[..at].filter(cheaper => cheaper.floor.swing < guess.floor.swing + 0.001)
     leads = steadier.is_empty()

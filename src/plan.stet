@@ -2,15 +2,14 @@
 //
 // Gains don't add up, since one narrow pipe can hide another, and a hot pipe may do harm until a
 // cold one is wide too. So each set is judged as a whole, however badly its parts do.
-import parallel
+import ./examiner { Examiner, is_fair }
 import ./guess { Guess, Guesser, hides_nothing }
-import ./harm { Objection, is_improvement, is_point_ahead, is_point_steadier, objection }
+import ./harm { is_improvement, is_point_ahead, is_point_steadier }
 import ./house { House, Money }
 import ./mixer
 import ./ranking { Replacement, has_each_quote_once }
-import ./replacement { Outcome, bill, cost_of, outcome_after, renewed }
+import ./replacement { Outcome, bill, outcome_after, renewed }
 import ./scout
-import ./screen { Screen }
 import ./sets { PartSet, has_no_repeats }
 import ./shortlist { Shortlist, falls_short, lists }
 import ./solver { Passes }
@@ -21,14 +20,6 @@ import ./trust { is_allowed_for, is_solved_in_full, quick_totals_for, trusted_ou
 const max_exhaustive = 10
 
 pub data Plan { parts: PartSet, cost: Money, outcome: Outcome }
-
-// What solving a set came to. One that didn't settle can't be bought, but may have been the best.
-// One that's worthless has an objection, unless it's empty or doesn't meet the terms.
-pub type Attempt = worthwhile(Plan) | worthless(Objection?) | unsettled
-
-pub fn Attempt.plan(self) -> Plan? {
-  if self is :worthwhile(plan) { plan } else { none }
-}
 
 // What a search came to. `doubts` has the sets that didn't settle, if any of them could have
 // changed the plan. `guesses` has every set that was listed, with the last guess that was made at
@@ -124,7 +115,7 @@ fn best_of_pipes(
   search(home, today, pipes, terms, max_passes, [])
 }
 
-spec fn is_sound(
+pub spec fn is_sound(
   home: House,
   today: Outcome,
   plan: Plan,
@@ -203,7 +194,12 @@ spec fn beats(
 }
 
 // Whether this set leaves the shower with water, but some combination of it doesn't settle.
-spec fn fails_to_settle(home: House, today: Outcome, parts: PartSet, max_passes: Passes) -> Bool {
+pub spec fn fails_to_settle(
+  home: House,
+  today: Outcome,
+  parts: PartSet,
+  max_passes: Passes,
+) -> Bool {
   trusted_outcome_after(home, today, parts, max_passes) is none
     and mixer.adjust(renewed(home, parts)) is not none
 }
@@ -258,17 +254,17 @@ fn search(
 
   quoted = ranked.map(each => each.part)
   var guesser = Guesser.new(home, today), shortlist = Shortlist.new(today)
-  var screen = Screen.new(home, today, max_passes)
+  var examiner = Examiner.new(home, today, terms, max_passes)
   is_exhaustive = terms.optional(quoted).size <= max_exhaustive
   var fresh = if is_exhaustive {
     allowed(home, sets.subsets(quoted, terms.named), terms)
   } else {
-    scout.promising_sets(home, today, ranked, terms, max_passes, edit guesser, edit screen)
+    scout.promising_sets(ranked, edit guesser, edit examiner)
   }
 
   loop {
-    invariant identical(shortlist.today, today)
-      and is_faithful(shortlist.solved, home, today, terms, max_passes)
+    invariant identical(shortlist.today, today) and examiner.stands_by(shortlist.guesses)
+    invariant every guess in fresh { guess.verdict is :untried }
     invariant every parts: PartSet {
       if is_exhaustive and sets.is_subset(parts, quoted) and terms.are_met(home, parts) {
         lists(shortlist.guesses, parts) or lists(fresh, parts)
@@ -276,7 +272,7 @@ fn search(
     }
 
     shortlist.add(edit guesser, fresh)
-    best = decide(edit shortlist, edit guesser, edit screen, home, terms, max_passes)
+    best = decide(edit shortlist, edit guesser, edit examiner)
     prove every parts: PartSet {
       if is_exhaustive and sets.is_subset(parts, quoted) and terms.are_met(home, parts) {
         lists(shortlist.guesses, parts)
@@ -349,7 +345,7 @@ proof fn no_winner_is_ruled_out(
   max_passes: Passes,
 ) {
   require not shortlist.today.has_negligible_swing(), shortlist.rules_out(guess, best)
-  require is_faithful(shortlist.solved, home, shortlist.today, terms, max_passes)
+  require is_fair(guess.verdict, guess.parts, home, shortlist.today, terms, max_passes)
   require terms.are_met(home, guess.parts)
   require if trusted_outcome_after(home, shortlist.today, guess.parts, max_passes) is some(real) {
     guess.is_hopeful(shortlist.today, real)
@@ -364,18 +360,10 @@ proof fn no_winner_is_ruled_out(
   }
 }
 
-// Solves the sets that the shortlist asks for, unless the screen rules them out, until it can
-// choose.
-fn decide(
-  edit shortlist: Shortlist,
-  edit guesser: Guesser,
-  edit screen: Screen,
-  home: House,
-  terms: Terms,
-  max_passes: Passes,
-) -> Plan {
-  proved require is_faithful(shortlist.solved, home, shortlist.today, terms, max_passes)
-  claim is_faithful(shortlist.solved, home, shortlist.today, terms, max_passes)
+// Examines the sets that the shortlist asks for, until it can choose.
+fn decide(edit shortlist: Shortlist, edit guesser: Guesser, edit examiner: Examiner) -> Plan {
+  proved require examiner.stands_by(shortlist.guesses)
+  claim examiner.stands_by(shortlist.guesses)
   claim every parts: PartSet {
     if lists(old shortlist.guesses, parts) { lists(shortlist.guesses, parts) }
   }
@@ -383,8 +371,8 @@ fn decide(
   claim shortlist.offers(result)
     and every guess in shortlist.guesses { shortlist.rules_out(guess, result.outcome) }
 
-  today = shortlist.today
   loop {
+    invariant examiner.stands_by(shortlist.guesses)
     invariant every parts: PartSet {
       if lists(old shortlist.guesses, parts) { lists(shortlist.guesses, parts) }
     }
@@ -394,56 +382,10 @@ fn decide(
       :solve(due) => due
     }
 
-    harmful = due.filter(parts => screen.finds_harm(parts, () => shortlist.waiting()))
-    if not harmful.is_empty() {
-      shortlist.strike(harmful)
-      continue
-    }
+    for at, verdict in examiner.examine(due, :every_digit, () => shortlist.waiting()) {
+      invariant examiner.stands_by(shortlist.guesses)
 
-    attempts = parallel.map(due, parts => appraise(home, today, parts, terms, max_passes))
-    for at, parts in due {
-      // Each set is recorded with its own attempt.
-      invariant is_faithful(shortlist.solved, home, today, terms, max_passes)
-
-      shortlist.record(parts, attempts[at])
-      if attempts[at] is :worthless(some(reason)) { screen.note(parts, reason) }
-    }
-  }
-}
-
-// Whether what's recorded for each set is what appraising it gives.
-spec fn is_faithful(
-  solved: Map<PartSet, Attempt>,
-  home: House,
-  today: Outcome,
-  terms: Terms,
-  max_passes: Passes,
-) -> Bool {
-  every parts, attempt in solved {
-    has_no_repeats(parts)
-      and identical(attempt, appraise(home, today, parts, terms, max_passes))
-      and is_fair(attempt, parts, home, today, terms, max_passes)
-      and (attempt is not :worthwhile(plan) or is_sound(home, today, plan, terms, max_passes))
-  }
-}
-
-// Whether there's a plan for this set, if it meets the terms, helps and does no harm. If it
-// doesn't settle, the attempt has to say so.
-spec fn is_fair(
-  attempt: Attempt,
-  parts: PartSet,
-  home: House,
-  today: Outcome,
-  terms: Terms,
-  max_passes: Passes,
-) -> Bool {
-  if not parts.is_empty() and terms.are_met(home, parts) {
-    if trusted_outcome_after(home, today, parts, max_passes) is some(after) {
-      not is_improvement(today, after)
-        or (attempt is :worthwhile(plan) and identical(plan.outcome, after))
-    } else {
-      (attempt is :unsettled) == fails_to_settle(home, today, parts, max_passes)
-        and attempt is not :worthwhile(_)
+      if verdict is not :untried { shortlist.record(due[at], verdict) }
     }
   }
 }
@@ -468,31 +410,4 @@ fn allowed(home: House, all: [PartSet], terms: Terms) -> List<Guess> {
   }
 
   all.filter(parts => terms.allow(home, parts)).map(parts => Guess.new(home, parts))
-}
-
-// Solves a set for every combination. It's worthwhile if it meets the terms, helps and does no
-// harm.
-fn appraise(
-  home: House,
-  today: Outcome,
-  parts: PartSet,
-  terms: Terms,
-  max_passes: Passes,
-) -> Attempt {
-  claim if has_no_repeats(parts) and result is :worthwhile(plan) {
-    is_sound(home, today, plan, terms, max_passes)
-  }
-
-  // Nothing is passed over for any other reason.
-  claim is_fair(result, parts, home, today, terms, max_passes)
-
-  if parts.is_empty() or not terms.allow(home, parts) { return :worthless(none) }
-
-  outcome = trusted_outcome_after(home, today, parts, max_passes) else {
-    is_dry_by_itself = mixer.adjust(renewed(home, parts)) is none
-    return if is_dry_by_itself { :worthless(:weaker) } else { :unsettled }
-  }
-
-  if objection(today, outcome) is some(reason) { return :worthless(reason) }
-  :worthwhile(Plan { parts, cost: cost_of(home, parts), outcome })
 }

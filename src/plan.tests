@@ -4,12 +4,12 @@ import /test/random_houses {
   Style, quoted_in, random_house, random_house_with_mixer_quote, thermostatic,
 }
 import /test/rivals
-import ./harm { gain }
+import ./harm { gain, objection }
 import ./helpers { budget_of, today_in }
 import ./house { Budget }
 import ./known_houses { large_house, old_house, one_toilet_house, three_baths, two_baths }
 import ./ranking { rank }
-import ./replacement
+import ./replacement { cost_of }
 
 fn choice_for(home: House, budget: Budget, named: [Size] = []) -> Choice {
   today = today_in(home)
@@ -251,7 +251,7 @@ test "and when the screen rules sets out" {
   set_time_limit(120s)
   var rng = random.new(1)
   home = rivals.with_quotes(one_toilet_house(14), 8, edit rng)
-  expect choice_for(home, 2000).guesses.any(guess => guess.does_harm)
+  expect choice_for(home, 2000).guesses.any(guess => guess.verdict is :screened_out)
   expect_hopeful_search(home, 2000)
   _ = rivals.check_plan(home, 2000)
 }

@@ -5,19 +5,15 @@
 // point steadier than the last one taken. So nobody opens a wall for a sliver. A set whose guess
 // isn't that steady can't be taken. And one that's a point steadier than every cheaper guess is
 // taken whatever came before it, so nothing cheaper has to be solved.
-import ./guess { Guess, Guesser, are_same_sets }
+import ./guess { Guess, Guesser, Verdict }
 import ./harm { gain, is_point_ahead, is_point_steadier }
-import ./plan { Attempt, Plan }
+import ./plan { Plan }
 import ./quick_solver { lane_count }
 import ./replacement { Outcome }
 import ./sets { PartSet, has_no_repeats }
 
 // `guesses` has every set that's been listed, in order of cost.
-pub type Shortlist {
-  pub readonly today: Outcome,
-  pub readonly guesses: List<Guess> = [],
-  pub readonly solved: Map<PartSet, Attempt> = Map(),
-}
+pub type Shortlist { pub readonly today: Outcome, pub readonly guesses: List<Guess> = [] }
 
 pub type Step = solve(List<PartSet>) | choose(Plan)
 
@@ -31,59 +27,70 @@ pub spec fn lists(guesses: [Guess], parts: [Size]) -> Bool {
   any guess in guesses { guess.parts == parts }
 }
 
+// Whether each of these guesses is untried, or has a verdict that its set had earlier.
+pub spec fn has_no_new_verdict(guesses: [Guess], earlier: [Guess]) -> Bool {
+  every guess in guesses {
+    guess.verdict is :untried or any was in earlier {
+      was.parts == guess.parts and identical(was.verdict, guess.verdict)
+    }
+  }
+}
+
 // Whether this is to do nothing, or is one of the solved sets' plans.
 pub spec fn Shortlist.offers(self, plan: Plan) -> Bool {
   (plan.parts.is_empty() and plan.cost == 0 and identical(plan.outcome, @today))
-    or any _, attempt in @solved { identical(attempt.plan(), plan) }
+    or any guess in @guesses { guess.verdict is :worthwhile(own) and identical(own, plan) }
 }
 
 // Whether this guess shows, by itself, that its set isn't a point ahead of `best`.
 pub spec fn falls_short(guess: Guess, today: Outcome, best: Outcome) -> Bool {
-  not guess.seems_helpful(today) or not is_point_ahead(today, guess.floor, best)
+  not guess.might_help(today) or not is_point_ahead(today, guess.floor, best)
 }
 
 // Whether this set's guess falls short, or solving it gave no plan that's a point ahead of `best`.
 pub spec fn Shortlist.rules_out(self, guess: Guess, best: Outcome) -> Bool {
   falls_short(guess, @today, best)
-    or (@solved.get(guess.parts) is some(attempt)
-      and (attempt is not :worthwhile(plan) or not is_point_ahead(@today, plan.outcome, best)))
+    or (guess.verdict is not :untried
+      and (guess.verdict is not :worthwhile(plan)
+        or not is_point_ahead(@today, plan.outcome, best)))
 }
 
 pub fn Shortlist.add(edit self, edit guesser: Guesser, take more: List<Guess>) {
+  proved require every guess in more { guess.verdict is :untried }
+  claim has_no_new_verdict(@guesses, old @guesses)
   claim every parts: PartSet {
     if lists(old @guesses, parts) or lists(old more, parts) { lists(@guesses, parts) }
   }
 
+  today = @today
   @guesses.append(more)
   @guesses.sort_by_int(guess => guess.cost.units)
-  guesser.sharpen(edit @guesses)
+  guesser.sharpen(edit @guesses, guess => guess.might_help(today))
 }
 
-pub fn Shortlist.record(edit self, parts: PartSet, take attempt: Attempt) {
-  claim are_same_sets(@guesses, old @guesses)
+pub fn Shortlist.record(edit self, parts: PartSet, verdict: Verdict) {
+  claim @guesses.size == (old @guesses).size and every at, was in old @guesses {
+    @guesses[at].parts == was.parts
+      and identical(@guesses[at].verdict, if was.parts == parts { verdict } else { was.verdict })
+  }
 
-  for edit guess in @guesses { guess.is_solved |= guess.parts == parts }
-  @solved[parts] = attempt
-}
-
-// Marks the guesses at sets that the screen has found to do harm.
-pub fn Shortlist.strike(edit self, harmful: [PartSet]) {
-  claim are_same_sets(@guesses, old @guesses)
-
-  for edit guess in @guesses { guess.does_harm |= harmful.has(guess.parts) }
+  for edit guess in @guesses {
+    if guess.parts == parts { guess.record(verdict) }
+  }
 }
 
 // The sets that may yet have to be solved. The steadiest are usually asked for first.
 pub fn Shortlist.waiting(self) -> List<PartSet> {
   @guesses
-    .filter(guess => not guess.is_solved and guess.seems_helpful(@today))
+    .filter(guess => guess.verdict is :untried and guess.might_help(@today))
     .sorted_by(guess => guess.floor.swing)
     .map(guess => guess.parts)
 }
 
 // Deepens guesses until some sets have to be solved, or those that have been decide the plan.
 pub fn Shortlist.next_step(edit self, edit guesser: Guesser) -> Step {
-  // No set is forgotten.
+  // No set is forgotten, and no verdict is made up.
+  claim has_no_new_verdict(@guesses, old @guesses)
   claim every parts: PartSet {
     if lists(old @guesses, parts) { lists(@guesses, parts) }
   }
@@ -98,12 +105,13 @@ pub fn Shortlist.next_step(edit self, edit guesser: Guesser) -> Step {
   }
 
   loop {
+    invariant has_no_new_verdict(@guesses, old @guesses)
     invariant every parts: PartSet {
       if lists(old @guesses, parts) { lists(@guesses, parts) }
     }
 
     @guesses.sort_by(guess => {
-      hope = best_case(@today, @solved, guess) else guess.floor
+      hope = best_case(@today, guess) else guess.floor
       (guess.cost, hope.swing, guess.parts[..])
     })
 
@@ -123,38 +131,28 @@ pub fn Shortlist.doubts(self, guesser: Guesser, best: Plan) -> List<PartSet> {
   claim every parts in result { has_no_repeats(parts) }
   claim if result.is_empty() {
     every guess in @guesses {
-      if @solved.get(guess.parts) is some(:unsettled) { falls_short(guess, @today, best.outcome) }
+      if guess.verdict is :unsettled { falls_short(guess, @today, best.outcome) }
     }
   }
 
-  unsettled = @guesses.filter(guess => @solved.get(guess.parts) is some(:unsettled))
+  unsettled = @guesses.filter(guess => guess.verdict is :unsettled)
   if unsettled.is_empty() { return [] }
 
   // All that's known of them is their guesses, as if they'd never been tried.
   var untried = copy self
-  untried.solved.retain((_, attempt) => attempt is not :unsettled)
-  again = untried.review(guesser)
-  if again.open.is_empty() and again.best == best {
-    prove every guess in @guesses {
-      if @solved.get(guess.parts) is some(:unsettled) { not untried.solved.has(guess.parts) }
-    }
-
-    prove every guess in @guesses {
-      if @solved.get(guess.parts) is some(:unsettled) {
-        falls_short(guess, @today, again.best.outcome)
-      }
-    }
-
-    return []
+  for edit guess in untried.guesses {
+    if guess.verdict is :unsettled { guess.record(:untried) }
   }
 
+  again = untried.review(guesser)
+  if again.open.is_empty() and again.best == best { return [] }
   unsettled.map(guess => guess.parts)
 }
 
 // A set's real figures, or its guess until it's solved. Returns none if it can't be chosen.
-fn best_case(today: Outcome, solved: Map<PartSet, Attempt>, guess: Guess) -> Outcome? {
-  if guess.is_solved and solved.get(guess.parts) is some(attempt) { return attempt.plan()?.outcome }
-  if guess.seems_helpful(today) { guess.floor } else { none }
+fn best_case(today: Outcome, guess: Guess) -> Outcome? {
+  if guess.verdict is :worthwhile(plan) { return plan.outcome }
+  if guess.verdict is :untried and guess.might_help(today) { guess.floor } else { none }
 }
 
 // A spare lane is free. It goes to a guess that's about as steady, and so may well be due next.
@@ -162,7 +160,7 @@ fn Shortlist.with_spare_lanes_filled(self, due: [Size]) -> List<Size> {
   first = @guesses[due[0]]
   var peers = List<Size>()
   for at, guess in @guesses {
-    if guess.depth == first.depth and guess.seems_helpful(@today) and not due.has(at) {
+    if guess.depth == first.depth and guess.might_help(@today) and not due.has(at) {
       peers.push(at)
     }
   }
@@ -184,24 +182,21 @@ fn Shortlist.review(self, guesser: Guesser) -> Review {
     // it.
     invariant if open.is_empty() { identical(taken, best.outcome) }
     invariant every cheaper in @guesses[..at] {
-      if best_case(@today, @solved, cheaper) is some(hope) {
+      if best_case(@today, cheaper) is some(hope) {
         not gain(@today, hope) > gain(@today, steadiest)
       }
     }
 
     invariant if open.is_empty() {
       every cheaper in @guesses[..at] {
-        if best_case(@today, @solved, cheaper) is some(hope) {
-          not is_point_ahead(@today, hope, taken)
-        }
+        if best_case(@today, cheaper) is some(hope) { not is_point_ahead(@today, hope, taken) }
       }
     }
 
-    hope = best_case(@today, @solved, guess) else continue
-    solved = if guess.is_solved { @solved.get(guess.parts)?.plan() } else { none }
+    hope = best_case(@today, guess) else continue
     if is_point_steadier(@today, hope, taken) {
       // A shallow guess is too hopeful to stand in the way of dearer sets.
-      if solved is not none or guesser.is_full(guess) {
+      if guess.verdict is :worthwhile(_) or guesser.is_full(guess) {
         if is_point_steadier(@today, hope, steadiest) { open.clear() }
 
         // With a closer look, those that seem nearly as steady as this one may not be.
@@ -213,8 +208,8 @@ fn Shortlist.review(self, guesser: Guesser) -> Review {
         taken = hope
       }
 
-      if solved is some(plan) { best = plan } else { open.push(at) }
-    } else if solved is none and guess.depth < guesser.sample.max_depth() {
+      if guess.verdict is :worthwhile(plan) { best = plan } else { open.push(at) }
+    } else if guess.verdict is :untried and guess.depth < guesser.sample.max_depth() {
       passed_over.push(at)
     }
 

@@ -31,7 +31,7 @@ fn plan_among(offers: [Offer]) -> Found {
         offer = offers[pipes[0]]
         expect not asked.has(pipes[0])
         asked.push(pipes[0])
-        shortlist.record(pipes, offer.attempt(pipes))
+        shortlist.record(pipes, offer.verdict(pipes))
       }
     }
   }
@@ -42,10 +42,10 @@ fn choose_among(offers: [Offer]) -> (PartSet, List<Size>) {
   (found.plan.parts, found.asked)
 }
 
-fn Offer.attempt(self, take parts: PartSet) -> Attempt {
+fn Offer.verdict(self, take parts: PartSet) -> Verdict {
   if not @settles { return :unsettled }
   points = @real else return :worthless(:hotter)
-  :worthwhile(Plan { parts, cost: Money.units(@cost), outcome: gaining(points) })
+  :worthwhile(Frozen.of(Plan { parts, cost: Money.units(@cost), outcome: gaining(points) }))
 }
 
 fn offer(cost: Int, hope: F64, real: F64?) -> Offer { Offer { cost, hope, real } }
