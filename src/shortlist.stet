@@ -145,7 +145,22 @@ pub fn Shortlist.doubts(self, guesser: Guesser, best: Plan) -> List<PartSet> {
   }
 
   again = untried.review(guesser)
-  if again.open.is_empty() and again.best == best { return [] }
+  if again.open.is_empty() and again.best == best {
+    prove every at, guess in @guesses {
+      if guess.verdict is :unsettled {
+        identical(untried.guesses[at].floor, guess.floor)
+          and untried.guesses[at].depth == guess.depth
+          and untried.guesses[at].verdict is :untried
+      }
+    }
+
+    prove every guess in @guesses {
+      if guess.verdict is :unsettled { falls_short(guess, @today, again.best.outcome) }
+    }
+
+    return []
+  }
+
   unsettled.map(guess => guess.parts)
 }
 
