@@ -10,6 +10,7 @@ import /src/plan
 import /src/ranking { rank }
 import /src/replacement { cost_of, outcome_after }
 import /src/sets
+import /src/steady { has_negligible_swing }
 import /src/terms { Terms }
 import /test/drawn
 import /test/random_houses { quoted_in }
@@ -30,7 +31,7 @@ fn busy_house(seed: Int, busy: F64, quotes: Size) -> House {
 // they cost is added to the budget.
 fn shortfalls(home: House, named: [Size]) -> List<F64> {
   today = outcome_after(home, [], 100) else panic("an ordinary house settles")
-  if today.has_negligible_swing() { return [] }
+  if has_negligible_swing(today) { return [] }
   ranked = rank(home, today, 100)
   extra = cost_of(home, named)
   all = sets.subsets(ranked.map(each => each.part), named)

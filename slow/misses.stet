@@ -8,6 +8,7 @@ import /src/house { Budget, House, Money }
 import /src/plan
 import /src/ranking { Replacement }
 import /src/replacement { Outcome, outcome_after }
+import /src/steady { has_negligible_swing }
 import /src/terms { Terms }
 import /test/drawn
 import /test/plain_estimate { estimate_after, likeliest }
@@ -46,7 +47,7 @@ fn main() {
 // Returns the highest budget.
 pub fn measure(home: House, edit score: Score, named: [Size] = []) -> Money {
   today = outcome_after(home, [], 100) else panic("an ordinary house settles")
-  if today.has_negligible_swing() { panic("an ordinary house swings") }
+  if has_negligible_swing(today) { panic("an ordinary house swings") }
   ranked = ranking.rank(home, today, 100)
   (masks, limit) = cheapest_sets(ranked, named)
   records = records_among(home, today, ranked, masks)

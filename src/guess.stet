@@ -16,6 +16,7 @@ import ./replacement { Outcome, cost_of }
 import ./sample { Draw, Sample }
 import ./sets { PartSet, has_no_repeats }
 import ./spray { is_scalding, to_tenths }
+import ./steady { has_negligible_swing }
 
 // The errors in a layer's flows, each times its chance, add up to no more than this many L/min.
 const max_layer_error = 2.0e-5
@@ -103,7 +104,7 @@ pub fn Guess.is_hopeful(self, today: Outcome, real: Outcome) -> Bool {
 
 // A hopeful guess never hides a set's worth.
 pub proof fn hides_nothing(guess: Guess, real: Outcome, today: Outcome, best: Outcome) {
-  require not today.has_negligible_swing(),
+  require not has_negligible_swing(today),
     guess.is_hopeful(today, real),
     is_improvement(today, real)
   claim guess.might_help(today)

@@ -13,6 +13,7 @@ import ./ranking
 import ./replacement { Outcome }
 import ./report
 import ./solver { Passes }
+import ./steady { is_steady, is_unfelt }
 import ./survey { Survey }
 import ./tally { Tally }
 import ./terms { Terms }
@@ -84,7 +85,7 @@ data Advice { text: Text, is_doubtful: Bool = false }
 fn advice(study: Survey, total: Tally, named: [Size], options: Options) -> Advice {
   // A shower that's steady already gets this line, and nothing to buy.
   claim if Outcome.of(study, total) is not none
-      and (total.average_swing < 0.005 or total.is_unfelt(study.comfort)) {
+      and (total.average_swing < 0.005 or is_unfelt(total, study.comfort)) {
     result.text == "The shower is steady already, so no replacements are ranked.\n"
   }
 
@@ -109,7 +110,7 @@ fn advice(study: Survey, total: Tally, named: [Size], options: Options) -> Advic
 
   today = Outcome.of(study, total)
     else return Advice { text: "No replacements are ranked until every combination settles.\n" }
-  if today.has_negligible_swing() or total.is_unfelt(study.comfort) {
+  if is_steady(today, total, study.comfort) {
     return Advice { text: "The shower is steady already, so no replacements are ranked.\n" }
   }
 

@@ -10,6 +10,7 @@ import ./scout
 import ./search { search }
 import ./sets { PartSet, has_no_repeats }
 import ./solver { Passes }
+import ./steady { has_negligible_swing }
 import ./terms { Terms }
 import ./trust { is_allowed_for, is_solved_in_full, quick_totals_for, trusted_outcome_after }
 
@@ -29,7 +30,7 @@ pub fn best_within(
   max_passes: Passes,
 ) -> Choice {
   proved require has_each_quote_once(home, ranked)
-  proved require not today.has_negligible_swing()
+  proved require not has_negligible_swing(today)
 
   // The plan is within the budget, has the named parts, and helps without doing harm.
   claim is_sound(home, today, result.plan, terms, max_passes)
@@ -101,7 +102,7 @@ fn best_of_pipes(
   max_passes: Passes,
 ) -> Choice {
   proved require has_each_quote_once(home, ranked)
-  proved require not today.has_negligible_swing()
+  proved require not has_negligible_swing(today)
   claim is_sound(home, today, result.plan, terms, max_passes)
   claim every parts in result.doubts { has_no_repeats(parts) }
 

@@ -10,6 +10,7 @@ import ./house { Budget }
 import ./known_houses { large_house, old_house, one_toilet_house, three_baths, two_baths }
 import ./ranking { rank }
 import ./replacement { cost_of }
+import ./steady { has_negligible_swing }
 
 fn choice_for(home: House, budget: Budget, named: [Size] = []) -> Choice {
   today = today_in(home)
@@ -218,7 +219,7 @@ test "finds pipes that only help together" {
 // This is what the claim for rule 7 supposes.
 fn expect_hopeful_search(home: House, budget: Budget, named: [Size] = []) {
   today = outcome_after(home, [], 100) else return
-  if today.has_negligible_swing() { return }
+  if has_negligible_swing(today) { return }
   for guess in choice_for(home, budget, named).guesses {
     real = trusted_outcome_after(home, today, guess.parts, 100) else continue
     expect guess.is_hopeful(today, real)
@@ -281,7 +282,7 @@ test "a house whose taps run half of the time gets the best set" {
 
 fn expect_no_loss_from_quote(home: House, seed: Int, budget: Budget, named: [Size] = []) {
   (today, quoted) = (today_in(home), drawn.with_mixer_quote(home, seed))
-  if today.has_negligible_swing() { return }
+  if has_negligible_swing(today) { return }
   without = plan_for(home, budget, named)
   of_pipes = best_of_pipes(quoted, today, rank(quoted, today, 100), Terms { budget, named }, 100)
   expect of_pipes.plan == without and of_pipes.doubts.is_empty()

@@ -4,6 +4,7 @@ import ./helpers { today_in }
 import ./known_houses { bare_house_with, large_house }
 import ./plain_solver { plain_tally }
 import ./replacement { renewed }
+import ./steady { has_negligible_swing }
 import ./trust { min_fixtures_for_quick }
 
 test "the shared pipe ranks first, and one that feeds only the toilet makes things worse" {
@@ -73,7 +74,7 @@ fn expect_real_help(take home: House, seed: Int) {
   swing = outcome_after(home, [], 100)?.swing else return
   for edit fixture in home.fixtures { fixture.busy *= min(0.01 / swing, 1.0) }
   today = today_in(home)
-  if today.has_negligible_swing() { return }
+  if has_negligible_swing(today) { return }
   for row in rank(home, today, 100) {
     if row.outcome is some(after) and objection(today, after) is none {
       expect plain_tally(renewed(home, [row.part])).swing < plain_tally(home).swing

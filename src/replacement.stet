@@ -6,9 +6,6 @@ import ./spray { Tenths, to_tenths }
 import ./survey { Survey }
 import ./tally { Tally }
 
-// Below this average swing, there's nothing to steady, and rounding would decide the ranking.
-const negligible_swing = 0.005
-
 // How a shower behaves over all combinations. `flow` is what it gives by itself, and `noise` is
 // about how far rounding can move its swing. `has_new_mixer` means that it comes from work that
 // includes the mixer.
@@ -109,5 +106,3 @@ pub fn cost_of(home: House, replaced: [Size]) -> Money {
 
   total
 }
-
-pub fn Outcome.has_negligible_swing(self) -> Bool { @swing < negligible_swing }

@@ -22,6 +22,7 @@ import ./scout
 import ./sets { PartSet, has_no_repeats }
 import ./shortlist { Shortlist, falls_short, lists }
 import ./solver { Passes }
+import ./steady { has_negligible_swing }
 import ./terms { Terms }
 import ./trust { trusted_outcome_after }
 
@@ -39,7 +40,7 @@ pub fn search(
 ) -> Choice {
   proved require ranked.all_distinct(each => each.part)
   proved require every parts in known { has_no_repeats(parts) }
-  proved require not today.has_negligible_swing()
+  proved require not has_negligible_swing(today)
   claim is_sound(home, today, result.plan, terms, max_passes)
   claim every parts in result.doubts { has_no_repeats(parts) }
 

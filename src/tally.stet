@@ -1,10 +1,6 @@
 // Adds up what happens to the shower over many combinations.
 import ./network { Combination }
-import ./spray { Comfort, Spray, Tenths, to_tenths }
-
-// Nobody could feel a change of this many degrees, or the loss of this percentage of the flow.
-const unfelt_degrees: Tenths = 0.9
-const unfelt_percent = 9
+import ./spray { Spray }
 
 // A settled combination, and the chance that it's the one running at any moment.
 pub data Case { running: Combination, chance: F64, spray: Spray }
@@ -105,26 +101,4 @@ pub fn Tally.merge(edit self, other: Tally) {
   @coldest.merge(other.coldest)
   @weakest.merge(other.weakest)
   @likeliest_scald.merge(other.likeliest_scald)
-}
-
-// Whether nobody could feel even the worst cases, going by the changes that the report shows.
-pub fn Tally.is_unfelt(self, comfort: Comfort) -> Bool {
-  // The same limits, in tenths of a degree and of a liter.
-  claim result
-    == (@hottest.case?.spray.temperature is some(high)
-      and @coldest.case?.spray.temperature is some(low)
-      and @weakest.case?.spray is some(weak)
-      and high.units <= to_tenths(comfort.set).units + 9
-      and low.units >= to_tenths(comfort.set).units - 9
-      and 1000 * weak.flow.units > 905 * to_tenths(comfort.full_flow).units
-      and weak.temperature is not none)
-
-  (some(hottest), some(coldest), some(weakest)) =
-    (@hottest.case, @coldest.case, @weakest.case) else return false
-  (some(most), some(least)) =
-    (comfort.warming(hottest.spray), comfort.warming(coldest.spray)) else return false
-  most <= unfelt_degrees
-    and least >= -unfelt_degrees
-    and comfort.flow_change(weakest.spray) >= -unfelt_percent
-    and weakest.spray.temperature is not none
 }

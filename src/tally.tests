@@ -1,8 +1,8 @@
 import ./spray { Comfort }
 
-const comfort = Comfort { cold: 10.0, hot: 60.0, set: 35.0, scald: 44.0, full_flow: 8.0 }
+pub const comfort = Comfort { cold: 10.0, hot: 60.0, set: 35.0, scald: 44.0, full_flow: 8.0 }
 
-fn case_of(running: Combination, chance: F64, cold_flow: F64, hot_flow: F64) -> Case {
+pub fn case_of(running: Combination, chance: F64, cold_flow: F64, hot_flow: F64) -> Case {
   Case { running, chance, spray: comfort.judge(cold_flow, hot_flow) }
 }
 
@@ -17,7 +17,7 @@ fn cases() -> List<Case> {
   ]
 }
 
-fn tally_of(settled: [Case], unsettled: Int) -> Tally {
+pub fn tally_of(settled: [Case], unsettled: Int) -> Tally {
   var total = Tally.new()
   for case in settled { total.add_settled(case) }
   for _ in 0..unsettled { total.add_unsettled(0) }
@@ -49,32 +49,4 @@ fn figures_of(total: Tally) -> (List<Int>, List<F64>, List<Worst>, List<Case>) {
     [total.hottest, total.coldest, total.weakest, total.likeliest_scald],
     total.singles,
   )
-}
-
-fn is_unfelt_with(full_flow: F64, flow: F64, temperature: F64) -> Bool {
-  (own, hot_share) = (Comfort { ..comfort, full_flow }, (temperature - 10.0) / 50.0)
-  alone = Case { running: 0, chance: 1.0, spray: own.judge(full_flow / 2.0, full_flow / 2.0) }
-  spray = own.judge(flow * (1.0 - hot_share), flow * hot_share)
-  tally_of([alone, Case { running: 1, chance: 0.0, spray }], 0).is_unfelt(own)
-}
-
-// The limits go by the figures as they're shown. In the last row, the dry spray only ties for
-// weakest.
-test is_unfelt_with {
-  8.0, 8.0, 35.94   => true
-  8.0, 8.0, 35.96   => false
-  8.0, 8.0, 34.06   => true
-  8.0, 8.0, 34.04   => false
-  10.04, 9.06, 35.0 => true
-  9.96, 9.04, 35.0  => false
-  20.1, 18.2, 35.0  => true
-  20.0, 18.1, 35.0  => false
-  0.56, 0.49, 35.0  => false
-  0.52, 0.49, 35.0  => true
-}
-
-test "a weakest spray that's dry is felt, however little flow it has lost" {
-  total = tally_of([case_of(0, 0.5, 0.249, 0.249), case_of(1, 0.5, 0.25, 0.25)], 0)
-  expect not total.is_unfelt(Comfort { ..comfort, full_flow: 0.5 })
-  expect not Tally.new().is_unfelt(comfort)
 }

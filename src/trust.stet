@@ -11,6 +11,7 @@ import ./quick_survey { Totals, are_for_each }
 import ./replacement { Outcome, cost_of, outcome_after }
 import ./solver { Passes }
 import ./spray { degrees_for_all_flow, is_scalding, to_tenths }
+import ./steady { has_negligible_swing }
 
 // With fewer fixtures, the quick solver has no time to make up for its start.
 pub const min_fixtures_for_quick = 14
@@ -247,7 +248,7 @@ pub spec fn is_confirmed(
   found: Totals?,
   max_passes: Passes,
 ) -> Bool {
-  if outcome is some(after) and is_improvement(today, after) and not today.has_negligible_swing() {
+  if outcome is some(after) and is_improvement(today, after) and not has_negligible_swing(today) {
     if outcome_after(home, set, max_passes) is some(first) and is_allowed_for(first, home, found) {
       is_improvement(today, first)
     }

@@ -9,6 +9,7 @@ import /src/quick_solver { quick_pass_limit }
 import /src/quick_survey
 import /src/ranking { rank }
 import /src/replacement { Outcome, outcome_after }
+import /src/steady { has_negligible_swing }
 import /src/terms { Terms }
 import /src/trust { is_allowed_for, trusted_outcome_after, worst_case }
 import ./random_houses { quoted_in }
@@ -31,7 +32,7 @@ pub fn with_quotes(take home: House, count: Size, edit rng: random.Rng) -> House
 // Checks rules 4, 5, 7 and 14. Returns whether the plan's figures came from the quick solver.
 pub fn check_plan(home: House, budget: Budget, named: [Size] = []) -> Bool {
   today = outcome_after(home, [], 100) else panic("an ordinary house settles")
-  if today.has_negligible_swing() { return false }
+  if has_negligible_swing(today) { return false }
   chosen = plan.best_within(home, today, rank(home, today, 100), Terms { budget, named }, 100).plan
   real = outcome_after(home, chosen.parts, 100) else fail Broken { why: "the plan doesn't settle" }
   if cents_for(home, chosen.parts) > budget.units or not is_harmless(today, real) {

@@ -2,7 +2,7 @@
 part of search
 
 proof fn choice_stands(shortlist: Shortlist, examiner: Examiner, best: Plan) {
-  require identical(shortlist.today, examiner.today), not examiner.today.has_negligible_swing()
+  require identical(shortlist.today, examiner.today), not has_negligible_swing(examiner.today)
   require examiner.stands_by(shortlist.guesses)
   require every guess in shortlist.guesses { shortlist.rules_out(guess, best.outcome) }
   claim has_no_winner(

@@ -1,0 +1,29 @@
+import ./tally { Case, case_of, comfort, tally_of }
+
+fn is_unfelt_with(full_flow: F64, flow: F64, temperature: F64) -> Bool {
+  (own, hot_share) = (Comfort { ..comfort, full_flow }, (temperature - 10.0) / 50.0)
+  alone = Case { running: 0, chance: 1.0, spray: own.judge(full_flow / 2.0, full_flow / 2.0) }
+  spray = own.judge(flow * (1.0 - hot_share), flow * hot_share)
+  is_unfelt(tally_of([alone, Case { running: 1, chance: 0.0, spray }], 0), own)
+}
+
+// The limits go by the figures as they're shown. In the last row, the dry spray only ties for
+// weakest.
+test is_unfelt_with {
+  8.0, 8.0, 35.94   => true
+  8.0, 8.0, 35.96   => false
+  8.0, 8.0, 34.06   => true
+  8.0, 8.0, 34.04   => false
+  10.04, 9.06, 35.0 => true
+  9.96, 9.04, 35.0  => false
+  20.1, 18.2, 35.0  => true
+  20.0, 18.1, 35.0  => false
+  0.56, 0.49, 35.0  => false
+  0.52, 0.49, 35.0  => true
+}
+
+test "a weakest spray that's dry is felt, however little flow it has lost" {
+  total = tally_of([case_of(0, 0.5, 0.249, 0.249), case_of(1, 0.5, 0.25, 0.25)], 0)
+  expect not is_unfelt(total, Comfort { ..comfort, full_flow: 0.5 })
+  expect not is_unfelt(Tally.new(), comfort)
+}
