@@ -4,18 +4,15 @@
 import cli
 import io
 import system
+import ./advice { advise }
 import ./entry { Mistake }
 import ./house { Amount, Budget }
 import ./house_file
 import ./network { Combination }
-import ./plan
-import ./ranking
-import ./replacement { Outcome }
+import ./replacement
 import ./report
 import ./solver { Passes }
-import ./steady { is_steady, is_unfelt }
 import ./survey { Survey }
-import ./tally { Tally }
 import ./terms { Terms }
 
 // Finds how far the shower weakens or heats up when other taps run, and which pipes to replace.
@@ -66,27 +63,15 @@ fn run(options: Options) -> u8 {
     else return refuse("the shower is dry even with nothing else running")
   if not options.running.is_empty() { return show_combination(study, options.running) }
 
-  total = study.tally_all()
-  io.write_stdout(report.behavior(study, total))
-  advised = advice(study, total, named, options)
-  io.write_stdout("\n{advised.text}")
-  if advised.is_doubtful {
-    io.write_stdout(
-      "Some sets didn't settle, so a better one may have been missed. Try more --passes.\n"
-    )
-  }
-
-  if total.unsettled > 0 or advised.is_doubtful { 1 } else { 0 }
+  // Each name that was given is that of a named part.
+  prove every at, name in options.include { study.home.name_of(named[at]) == name }
+  show_report(study, named, options)
 }
 
-// Advice is doubtful if a set that could have changed it didn't settle.
-data Advice { text: Text, is_doubtful: Bool = false }
-
-fn advice(study: Survey, total: Tally, named: [Size], options: Options) -> Advice {
-  // A shower that's steady already gets this line, and nothing to buy.
-  claim if Outcome.of(study, total) is not none
-      and (total.average_swing < 0.005 or is_unfelt(total, study.comfort)) {
-    result.text == "The shower is steady already, so no replacements are ranked.\n"
+fn show_report(study: Survey, named: [Size], options: Options) -> u8 {
+  // The advice that's worded is the one that was decided.
+  claim before report.advice(_, _, worded) {
+    any advise(_, _, _, _) returned decided { identical(worded, decided) }
   }
 
   // Whatever is recommended has every named part.
@@ -97,42 +82,19 @@ fn advice(study: Survey, total: Tally, named: [Size], options: Options) -> Advic
   // If nothing is, the reason that's given knows of them too.
   claim before report.no_recommendation(_, _, asked) { asked.named == named }
 
-  // No doubt about a plan is dropped.
-  claim every plan.best_within(_, _, _, _, _) returned choice {
-    result.is_doubtful != choice.doubts.is_empty()
-  }
-
   // The weakest sprays and the dry spells are today's, and those with just the chosen work done.
   claim before report.recommendation(_, _, _, work, without_work, with_work) {
-    identical(without_work, total)
+    identical(without_work, study.tally_all())
       and identical(with_work, replacement.tally_after(study.home, work.parts, options.passes))
   }
 
-  today = Outcome.of(study, total)
-    else return Advice { text: "No replacements are ranked until every combination settles.\n" }
-  if is_steady(today, total, study.comfort) {
-    return Advice { text: "The shower is steady already, so no replacements are ranked.\n" }
-  }
+  total = study.tally_all()
+  io.write_stdout(report.behavior(study, total))
 
-  home = study.home
-  ranked = ranking.rank(home, today, options.passes)
-  if ranked.is_empty() {
-    return Advice { text: "To rank replacements, give some pipes new_bore= and cost=.\n" }
-  }
-
-  rows = report.ranking(home, today, ranked)
-  budget: Budget = options.budget?.money else return Advice { text: rows }
-  terms = Terms { budget, named }
-  choice = plan.best_within(home, today, ranked, terms, options.passes)
-  chosen = choice.plan
-  conclusion = if chosen.parts.is_empty() {
-    report.no_recommendation(home, ranked, terms)
-  } else {
-    after = replacement.tally_after(home, chosen.parts, options.passes)
-    report.recommendation(home, today, budget, chosen, total, after)
-  }
-
-  Advice { text: "{rows}\n{conclusion}", is_doubtful: not choice.doubts.is_empty() }
+  terms = options.budget.map(amount => Terms { budget: amount.money, named })
+  advice = advise(study, total, terms, options.passes)
+  io.write_stdout("\n{report.advice(study.home, total, advice)}")
+  if total.unsettled > 0 or advice.is_doubtful() { 1 } else { 0 }
 }
 
 fn show_combination(study: Survey, names: [Text]) -> u8 {

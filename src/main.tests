@@ -280,17 +280,13 @@ test "advice warns if the work leaves a trickle, whatever today's verdict is" wi
   })
 }
 
-fn advice_on(home: House, budget: Budget, named: [Size] = [], passes: Passes = 100) -> Advice {
-  study = survey_of(home, passes)
-  options = Options {
-    file: none,
-    budget: Amount { money: budget },
-    include: [],
-    running: [],
-    passes,
-  }
+data Advised { text: Text, is_doubtful: Bool }
 
-  advice(study, study.tally_all(), named, options)
+fn advice_on(home: House, budget: Budget, named: [Size] = [], passes: Passes = 100) -> Advised {
+  study = survey_of(home, passes)
+  total = study.tally_all()
+  advised = advise(study, total, Terms { budget, named }, passes)
+  Advised { text: report.advice(home, total, advised), is_doubtful: advised.is_doubtful() }
 }
 
 // The parts that this advice says to replace.

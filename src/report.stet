@@ -1,5 +1,6 @@
 // Puts the results into words and tables.
 import unicode { Align }
+import ./advice { Advice, Spending }
 import ./harm
 import ./house { Budget, House, MixerKind }
 import ./network { Combination, shower_cold, shower_hot }
@@ -103,6 +104,43 @@ fn has_unsafe_trickle(mixer: MixerKind, total: Tally) -> Bool {
 fn share_of_time(is_possible: Bool, chance: F64) -> Text {
   if not is_possible { return "0%" }
   if chance < 0.001 { "<0.1%" } else { "{to_tenths(100.0 * chance)}%" }
+}
+
+// What follows the shower's behavior. `total` is the house's tally as it is today.
+pub fn advice(home: House, total: Tally, advised: Advice) -> Text {
+  claim if advised is :steady {
+    result == "The shower is steady already, so no replacements are ranked.\n"
+  }
+
+  match advised {
+    :unsettled => "No replacements are ranked until every combination settles.\n"
+    :steady => "The shower is steady already, so no replacements are ranked.\n"
+    :unquoted => "To rank replacements, give some pipes new_bore= and cost=.\n"
+    :ranked(today, rows, none) => ranking(home, today, rows)
+    :ranked(today, rows, some(spending)) => {
+      "{ranking(home, today, rows)}\n{conclusion(home, total, today, rows, spending)}"
+    }
+  }
+}
+
+fn conclusion(
+  home: House,
+  total: Tally,
+  today: Outcome,
+  ranked: [Replacement],
+  spending: Spending,
+) -> Text {
+  var text = if spending.plan.parts.is_empty() {
+    no_recommendation(home, ranked, spending.terms)
+  } else {
+    recommendation(home, today, spending.terms.budget, spending.plan, total, spending.after)
+  }
+
+  if spending.is_doubtful {
+    text.add("Some sets didn't settle, so a better one may have been missed. Try more --passes.\n")
+  }
+
+  text
 }
 
 pub fn ranking(home: House, today: Outcome, ranked: [Replacement]) -> Text {
