@@ -9,6 +9,10 @@ const twenty_fixtures_bytes: [u8] = embed "../examples/twenty-fixtures.txt"
 
 pub fn old_house_text() -> Text { old_house_bytes.utf8_lossy() }
 
+pub fn old_house_with(shower_settings: Str) -> Text {
+  old_house_text().replace("temperature=38", "temperature=38 {shower_settings}")
+}
+
 pub fn old_house() -> House { house_file.parse(old_house_text()) }
 
 pub fn two_baths_text() -> Text { two_baths_bytes.utf8_lossy() }
