@@ -190,7 +190,7 @@ test "a better set that didn't settle isn't passed over in silence" with scenari
   })
 }
 
-test "there's no such warning with enough passes, or if those sets are too dear" with scenarios {
+test "unsettled sets bring no warning if they're too dear, or with enough passes" with scenarios {
   with_tool(() => {
     patient = run_command("--budget 2000", input: from_houses("slow-to-settle.txt"))
     expect patient.stdout.contains("1635.00, and is 89.6% steadier.\n")
@@ -200,7 +200,7 @@ test "there's no such warning with enough passes, or if those sets are too dear"
   })
 }
 
-test "nor is a set that would choke the shower taken for an unsettled one" with scenarios {
+test "a set that would choke the shower isn't taken for an unsettled one" with scenarios {
   choked = old_house_text().replace("length=14", "length=40").replace("new_bore=25", "new_bore=2")
   with_tool(() => {
     shown = run_command("--budget 9000 {each("", "--include service")}", input: choked)
@@ -238,7 +238,7 @@ test "however few the passes, the advice is the same, or says that a set didn't 
   expect 10 <= warned <= 150
 }
 
-test "so it is with too many quotes to list every set" {
+test "with many quotes and few passes, the advice is the same, or says that a set didn't settle" {
   set_time_limit(120s)
   var warned = 0
   for seed in 0..240 {

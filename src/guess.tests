@@ -42,17 +42,25 @@ test "a set is never better than its guess, at any depth" (seed: u32, style: Sty
   expect_hopeful_guesses(random_house(seed, style, size % 10), seed)
 }
 
-test "nor is it with a thermostatic mixer" (seed: u32, style: Style, size: u8) {
+test "a set is never better than its guess, with a thermostatic mixer fitted" (
+  seed: u32,
+  style: Style,
+  size: u8,
+) {
   set_time_limit(120s)
   expect_hopeful_guesses(random_thermostatic_house(seed, style, size % 10), seed)
 }
 
-test "nor with a new one" (seed: u32, style: Style, size: u8) {
+test "a set is never better than its guess, with a new mixer quoted" (
+  seed: u32,
+  style: Style,
+  size: u8,
+) {
   set_time_limit(120s)
   expect_hopeful_guesses(random_house_with_mixer_quote(seed, style, size % 10), seed)
 }
 
-test "nor is it in a large house" (seed: u32, style: Style, size: u8) {
+test "a set is never better than its guess, in a large house" (seed: u32, style: Style, size: u8) {
   set_time_limit(120s)
   expect rivals.check_guesses(random_house(seed, style, 10 + size % 6), seed) succeeds
 }
@@ -95,7 +103,7 @@ test "sharpening makes every leader full, and leaves most other guesses shallow"
   expect expect_every_leader_full(two_baths(), 0) < 75
 }
 
-test "it makes every leader full however little of the time a full guess covers" {
+test "sharpening makes every leader full however little of the time a full guess covers" {
   set_time_limit(120s)
   var home = three_baths()
   busy = each(0.2, 0.3, 0.4, 0.5, 0.7, 0.9)

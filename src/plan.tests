@@ -172,7 +172,7 @@ test "named parts aren't bought if they cost too much, do harm or don't help" {
     == Plan { parts: [], cost: 0, outcome: today_in(home) }
 }
 
-test "nor is one that would choke the shower" {
+test "a named part that would choke the shower isn't bought" {
   var home = each(old_house(), two_baths())
   (home.pipes[0].length, home.pipes[0].quote) = (40.0, house.Quote { bore: 2.0, cost: 100 })
   expect outcome_after(home, [0], 100) is none
@@ -219,7 +219,10 @@ test "with up to ten quotes, the plan is the one that trying every set gives" (s
 
 // With nine fixtures, a guess has a third of the combinations. The busier they are, the more it
 // misses.
-test "so it is when the guesses leave a lot out" (seed: u32, busier: u8) {
+test "the plan is the one that every set gives, even if the guesses leave a lot out" (
+  seed: u32,
+  busier: u8,
+) {
   set_time_limit(120s)
   var rng = random.new(seed), home = drawn.house_with(seed, 3, 22)
   home = with_fixtures(home, 9, seed)
@@ -232,7 +235,10 @@ test "so it is when the guesses leave a lot out" (seed: u32, busier: u8) {
   expect_what_every_set_gives(home, 6, edit rng)
 }
 
-test "and when one of the quotes is for a mixer" (seed: u32, is_fitted: Bool) {
+test "the plan is the one that every set gives, with a mixer among the quotes" (
+  seed: u32,
+  is_fitted: Bool,
+) {
   set_time_limit(120s)
   var rng = random.new(seed), home = with_fixtures(drawn.house_with(seed, 2, 16), 5, seed)
   if is_fitted { home = thermostatic(home) }
@@ -261,7 +267,7 @@ test "in a large house with few quotes, no set at all gains a whole point" {
 
 // With many, it's near the best.
 
-test "with more, no pipe added, dropped or swapped gains a whole point" (seed: u32) {
+test "with many quotes, no pipe added, dropped or swapped gains a whole point" (seed: u32) {
   set_time_limit(120s)
   var rng = random.new(seed)
   home = with_fixtures(drawn.house_with(seed, 3, rng.between(18, 26)), 4, seed)
@@ -283,13 +289,13 @@ test "with more, no pipe added, dropped or swapped gains a whole point" (seed: u
   }
 }
 
-test "with many, no pipe added, dropped or swapped does" {
+test "in a large house with many quotes, no pipe added, dropped or swapped gains a whole point" {
   set_time_limit(120s)
   var rng = random.new(1)
   expect rivals.check_plan(rivals.with_quotes(large_house(14), 13, edit rng), 1500)
 }
 
-test "with more, no rival that has the named parts gains a whole point" (seed: u32) {
+test "with many quotes, no rival that has the named parts gains a whole point" (seed: u32) {
   set_time_limit(120s)
   var rng = random.new(seed), home = with_fixtures(drawn.house_with(seed, 3, 22), 4, seed)
   if rng.chance(0.5) { home = drawn.with_mixer_quote(home, seed) }
@@ -307,7 +313,7 @@ test "in ordinary houses with many quotes, no set at all gains a whole point" {
 }
 
 // The seeds are fixed, since the search is allowed a rare miss.
-test "in ordinary houses, no set at all that has them does" {
+test "in ordinary houses, no set at all that has the named parts gains a whole point" {
   set_time_limit(120s)
   seed = each(0..8)
   var rng = random.new(seed)
@@ -362,7 +368,7 @@ test "a quote for a mixer never costs the plan a whole point" (seed: u32) {
 }
 
 // One search of all the parts falls 6.7 points short of the pipes' own plan here.
-test "not even where it leads the search astray" {
+test "a quote for a mixer costs no whole point, even where it leads the search astray" {
   set_time_limit(120s)
   var home = with_fixtures(drawn.house_with(6, 3, 24), 10, 6)
   for edit fixture in home.fixtures { fixture.busy = 0.4 }
@@ -394,7 +400,7 @@ test "no set is better than the guess that the search made at it" (seed: u32, st
   expect_hopeful_search(random_house(seed, style, 7), 1200)
 }
 
-test "nor is one with a new mixer" (seed: u32, style: Style) {
+test "no set with a new mixer is better than the search's guess at it" (seed: u32, style: Style) {
   set_time_limit(120s)
   expect_hopeful_search(random_house_with_mixer_quote(seed, style, 7), 1200)
 }
@@ -407,7 +413,7 @@ test "no set with named parts is better than the guess at it" (seed: u32, style:
   expect_hopeful_search(home, budget_beyond(home, named, 800), named)
 }
 
-test "so it is when the quick solver judges the replacements" {
+test "no set is better than the search's guess when the quick solver judges the sets" {
   set_time_limit(120s)
   var home = large_house(14)
   for edit pipe in home.pipes {
@@ -419,7 +425,7 @@ test "so it is when the quick solver judges the replacements" {
   expect chosen.parts.size == 2 and chosen.outcome != outcome_after(home, chosen.parts, 100)
 }
 
-test "and when the screen rules sets out" {
+test "no set is better than the search's guess when the screen rules sets out" {
   set_time_limit(120s)
   var rng = random.new(1)
   home = rivals.with_quotes(one_toilet_house(14), 8, edit rng)

@@ -52,7 +52,7 @@ test "a random house settles, at the plain solver's flows" (seed: u32, style: St
   expect_to_match_plain(random_house(seed, style, size % 7), seed)
 }
 
-test "so does a large one" (seed: u32, is_weak: Bool, size: u8) {
+test "a large house settles, at the plain solver's flows" (seed: u32, is_weak: Bool, size: u8) {
   set_time_limit(120s)
   expect_to_match_plain(
     random_house(seed, if is_weak { :weak } else { :ordinary }, 14 + size % 17),
@@ -60,18 +60,22 @@ test "so does a large one" (seed: u32, is_weak: Bool, size: u8) {
   )
 }
 
-test "so does one with a thermostatic mixer" (seed: u32, style: Style, size: u8) {
+test "a house with a thermostatic mixer settles, at the plain solver's flows" (
+  seed: u32,
+  style: Style,
+  size: u8,
+) {
   set_time_limit(120s)
   expect_to_match_plain(random_thermostatic_house(seed, style, size % 7), seed)
 }
 
-test "and a large one with a thermostatic mixer" {
+test "a large house with a thermostatic mixer settles, at the plain solver's flows" {
   set_time_limit(120s)
   (size, style) = (each(14, 22, 30), each(Style.ordinary, Style.weak))
   expect_to_match_plain(random_thermostatic_house(size, style, size), size)
 }
 
-test "so does one with the most taps and junctions that a house can have" {
+test "a house with the most taps and junctions settles, at the plain solver's flows" {
   set_time_limit(120s)
   var lines = "pipe c0 from=cold {short}\npipe h0 from=hot {short}\n"
   for i in 1..=30 {

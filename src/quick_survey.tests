@@ -32,7 +32,7 @@ fn each_quote(home: House) -> List<List<Size>> {
 
 test "the example's totals are the survey's" { expect_to_match_survey(three_baths(), [[], [3, 4]]) }
 
-test "so are each set's, however they share the lanes" {
+test "each set's totals are the survey's, however the sets share the lanes" {
   set_time_limit(120s)
   home = large_house(min_fixtures)
   sets = each_quote(home) + each_quote(home)[2..].map(set => set + [1])

@@ -87,7 +87,10 @@ test "a pipe that's said to help does so by the plain solver too" (seed: u32, st
   expect_real_help(random_house(seed, style, 2), seed)
 }
 
-test "so it does with a thermostatic mixer" (seed: u32, style: Style) {
+test "a pipe that's said to help a thermostatic shower does so by the plain solver too" (
+  seed: u32,
+  style: Style,
+) {
   set_time_limit(120s)
   expect_real_help(random_thermostatic_house(seed, style, 2), seed)
 }

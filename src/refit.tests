@@ -37,7 +37,10 @@ test "each lane has the flows of the house with its own set replaced" (seed: u32
   expect_to_match_plain(random_house(seed, style, 4), seed)
 }
 
-test "so it does when only some lanes have a new mixer" (seed: u32, style: Style) {
+test "each lane has its own house's flows when only some have a new mixer" (
+  seed: u32,
+  style: Style,
+) {
   set_time_limit(120s)
   expect_to_match_plain(random_house_with_mixer_quote(seed, style, 4), seed)
 }

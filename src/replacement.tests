@@ -10,7 +10,7 @@ test "replacing a pipe is the same as describing the house with the new one" {
   expect outcome_after(old_house(), [3], 100) != today_in(old_house())
 }
 
-test "so is replacing the mixer, whichever kind it was" {
+test "replacing either kind of mixer is the same as describing the house with the new one" {
   shower_with = old_house_text().cut_text("temperature=38")
   (head, tail) = (shower_with.0, shower_with.1 else panic("the example has a shower"))
   kind = each("ordinary", "thermostatic")

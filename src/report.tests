@@ -77,7 +77,8 @@ test "a trickle rules out a plain no" with scenarios {
   with_tool(() => expect_report("hot-trickle"))
 }
 
-test "so it does however unlikely it is, with the house's own limit" with scenarios {
+test "even an unlikely trickle rules out a plain no, and the house's own limit is shown"
+    with scenarios {
   unused_washer = from_houses("hot-trickle.txt")
     .replace("busy=10", "busy=0")
     .replace("valve=", "scald=60.5 valve=")

@@ -107,12 +107,12 @@ test "an unsettled set is a doubt if it might be a point ahead, or as good for l
   expect doubts_among([unsettled(1, 5.0), offer(2, 5.5, 5.5)]) == [[0]]
 }
 
-test "it isn't if it's far behind, or dearer and only a sliver ahead" {
+test "an unsettled set is no doubt if it's far behind, or dearer and only a sliver ahead" {
   expect doubts_among([unsettled(1, 5.0), offer(2, 20.0, 20.0)]).is_empty()
   expect doubts_among([offer(1, 5.0, 5.0), unsettled(2, 5.9)]).is_empty()
 }
 
-test "nor is one that was tried, and only then turned out not to matter" {
+test "an unsettled set is no doubt if it was tried, and only then turned out not to matter" {
   found = plan_among([offer(1, 5.0, 4.0), offer(2, 5.7, 5.7), unsettled(3, 6.2)])
   expect found.asked == [0, 1, 2] and found.plan.parts == [1] and found.doubts.is_empty()
 }

@@ -45,7 +45,11 @@ test "a random house settles, at the plain solver's flows" (seed: u32, style: St
   expect_to_match_plain(random_house(seed, style, size % 7), seed)
 }
 
-test "so does a large one, up to the most fixtures" (seed: u32, is_weak: Bool, size: u8) {
+test "a large house settles, at the plain solver's flows, up to the most fixtures" (
+  seed: u32,
+  is_weak: Bool,
+  size: u8,
+) {
   set_time_limit(120s)
   expect_to_match_plain(
     random_house(seed, if is_weak { :weak } else { :ordinary }, 14 + size % 17),
@@ -53,12 +57,16 @@ test "so does a large one, up to the most fixtures" (seed: u32, is_weak: Bool, s
   )
 }
 
-test "so does one with a thermostatic mixer" (seed: u32, style: Style, size: u8) {
+test "a house with a thermostatic mixer settles, at the plain solver's flows" (
+  seed: u32,
+  style: Style,
+  size: u8,
+) {
   set_time_limit(120s)
   expect_to_match_plain(random_thermostatic_house(seed, style, size % 7), seed)
 }
 
-test "and a large one with a thermostatic mixer" {
+test "a large house with a thermostatic mixer settles, at the plain solver's flows" {
   set_time_limit(120s)
   (size, style) = (each(14, 22, 30), each(Style.ordinary, Style.weak))
   expect_to_match_plain(random_thermostatic_house(size, style, size), size)

@@ -48,7 +48,7 @@ test "a shower whose changes nobody could feel gets no advice" with scenarios {
   })
 }
 
-test "one that's just past any of the three limits still does" with scenarios {
+test "a shower that's just past any of the three limits gets advice" with scenarios {
   with_tool(() => {
     expect_report("a-degree-hotter", "--budget 4000")
     expect_report("a-degree-colder")

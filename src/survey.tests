@@ -30,7 +30,7 @@ test "a random house's tally is the plain one" (seed: u32, is_weak: Bool, size: 
   expect_to_match_plain(random_house(seed, if is_weak { :weak } else { :ordinary }, size % 7))
 }
 
-test "so is a thermostatic one's, and it never leaves the set temperature" (
+test "a thermostatic shower's tally is the plain one, and it never leaves the set temperature" (
   seed: u32,
   is_weak: Bool,
 ) {

@@ -100,7 +100,7 @@ test "named parts that cost too much are given as the reason" with scenarios {
   })
 }
 
-test "so are affordable ones that nothing helpful includes" with scenarios {
+test "affordable named parts that nothing helpful includes are given as the reason" with scenarios {
   with_tool(() => {
     expect_no_work(
       "--budget 1000 --include shower-hot --include shower-cold --include shower-hot",

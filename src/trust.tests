@@ -31,7 +31,7 @@ test "a large house's quick figures read the same as the full ones" {
     != outcome_after(home, [pipe], 100)
 }
 
-test "so do a random house's" (seed: u32, is_weak: Bool) {
+test "a random house's quick figures read the same as the full ones" (seed: u32, is_weak: Bool) {
   set_time_limit(120s)
   home = random_house(seed, if is_weak { :weak } else { :ordinary }, min_fixtures_for_quick)
   if home.pipes.find_where(pipe => pipe.quote is not none) is some(pipe) {
@@ -46,14 +46,14 @@ test "the first solver's figures are within the allowance for rounding" (seed: u
 
 // The first has a scalding spray of just half a liter, which the quick solver took for dry. In the
 // second, its hottest spray was a little too cool. In the last, its swing was six noises out.
-test "so they are in the houses where the solvers have differed most" {
+test "the allowance for rounding holds in the houses where the solvers have differed most" {
   set_time_limit(120s)
   (seed, style) = each((2262, Style.wild), (2430, Style.weak), (1324, Style.weak))
   expect rivals.check_allowance(random_house(seed, style, min_fixtures_for_quick), seed) succeeds
 }
 
 // One spray of 1.5 L/min scalds by the first solver, and just doesn't by the quick one.
-test "and where a weak spray is on the edge of scalding" {
+test "the allowance for rounding holds where a weak spray is on the edge of scalding" {
   set_time_limit(120s)
   expect rivals.check_allowance(random_house(4161, :ordinary, 15), 4161) succeeds
 }
@@ -83,7 +83,7 @@ test "a large house with a thermostatic mixer gets just the first solver's figur
   expect trusted_outcome_after(home, today_in(home), [4], 100) == outcome_after(home, [4], 100)
 }
 
-test "with few passes, the same replacements are unsettled" {
+test "with few passes, a replacement is unsettled just when the first solver says so" {
   set_time_limit(120s)
   expect_same_words(large_house(min_fixtures_for_quick), 4, each(3, 6, 12))
 }
