@@ -2,7 +2,7 @@
 //
 // The other combinations can only add to the swing, the scalds and the dry spells. So a guess is
 // the best that its set could be, and a few dozen combinations are enough to rule out most sets. A
-// guess is for choosing what to solve, and is never shown.
+// guess is for choosing what to solve, and is never shown. It also keeps the verdict on its set.
 import masks
 import parallel
 import ./gauge { Gauge, Sums }

@@ -6,7 +6,6 @@ import ./house { House, Money }
 import ./mixer
 import ./ranking { Replacement, has_each_quote_once }
 import ./replacement { Outcome, bill, outcome_after, renewed }
-import ./scout
 import ./search { search }
 import ./sets { PartSet, has_no_repeats }
 import ./solver { Passes }
@@ -17,8 +16,7 @@ import ./trust { is_allowed_for, is_solved_in_full, quick_totals_for, trusted_ou
 pub data Plan { parts: PartSet, cost: Money, outcome: Outcome }
 
 // What a search came to. `doubts` has the sets that didn't settle, if any of them could have
-// changed the plan. `guesses` has every set that was listed, with the last guess that was made at
-// it.
+// changed the plan. `guesses` has the last guess at each set that was listed.
 pub data Choice { plan: Plan, doubts: List<PartSet>, guesses: List<Guess> }
 
 // The plan is empty if no set that meets the terms is worth doing.
@@ -48,7 +46,7 @@ pub fn best_within(
     }
   }
 
-  // Unless there are doubts, a rival that didn't settle wouldn't be with more passes either.
+  // Unless there are doubts, a rival that didn't settle wouldn't beat it with more passes either.
   claim if result.doubts.is_empty() and are_hopeful(result.guesses, home, today, max_passes) {
     every more: Passes, rival: PartSet {
       if are_hopeful(result.guesses, home, today, more)

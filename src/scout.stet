@@ -2,8 +2,8 @@
 //
 // It guesses at every set of the parts that matter most, each with the named parts added. A set
 // *leads* if it's steadier than all the cheaper ones, and the sets that are one part away from each
-// leader are guessed at in turn, until there are no new leaders. Nothing here is trusted: plan.stet
-// judges whatever is proposed.
+// leader are guessed at in turn, until there are no new leaders. Nothing here is trusted, so the
+// scout's verdicts stay here, and search.stet judges afresh whatever is proposed.
 import ./examiner { Examiner }
 import ./guess { Guess, Guesser, Verdict }
 import ./harm { gain, negligible_dry_chance, objection }
@@ -13,7 +13,6 @@ import ./replacement { Outcome }
 import ./sets { PartSet, has_no_repeats }
 import ./solver { Passes }
 import ./spray { to_tenths }
-import ./terms
 import ./trust { trusted_outcome_after }
 
 // Each extra part doubles the first round. With 10, a long route to the shower led to misses.
