@@ -1,7 +1,18 @@
-// Measures how often the budget search misses, against every set in drawn houses. README.md has the
-// result. It takes about forty minutes on four cores:
+// Measures how often the budget search misses, against every set in drawn houses. It takes about
+// forty minutes on four cores:
 //
 //     stet build slow/misses.stet -o tmp/misses && tmp/misses
+//
+// A *miss* is a recommendation that's a whole point or more short of the best set. The houses have
+// two to four bathrooms, and about 93% of their pipes quoted. This is what it found:
+//
+//     Quotes     Houses  Highest budget  Budgets tried  Misses  Most points short
+//     15 to 20      144  every pipe              8,334       1  1.9
+//     21 and 22      16  every pipe              1,201       2  1.1
+//     23 to 30       24  2,600 to 5,400            964       0  under 1
+//
+// Every other recommendation was as steady as the one that trying every set gives. Houses with over
+// 30 quotes weren't measured. One with 19 that was tuned by hand was 7 points short.
 import parallel
 import /src/harm { gain, objection }
 import /src/house { Budget, House, Money }

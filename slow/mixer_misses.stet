@@ -1,7 +1,16 @@
-// Measures how often the budget search misses when one of the quotes is for a mixer. README.md has
-// the result. It takes about ten minutes on four cores:
+// Measures how often the budget search misses when one of the quotes is for a mixer, rated at 8 to
+// 30 L/min. It takes about ten minutes on four cores:
 //
 //     stet build slow/mixer_misses.stet -o tmp/mixer_misses && tmp/mixer_misses
+//
+// This is what it found, counting the mixer among the quotes, with budgets up to every part:
+//
+//     Quotes     Houses  Budgets tried  Misses  Most points short
+//     11 to 20      240         15,545       1  1.05
+//     21 and 22      16          1,353       0  under 1
+//
+// Three more recommendations weren't the one that trying every set gives, but were within a point
+// of the best. A mixer in a house with busy fixtures wasn't measured.
 import random
 import /src/house { House }
 import /test/drawn

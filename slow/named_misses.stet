@@ -1,7 +1,9 @@
 // Measures how often the budget search misses when some parts are named, against every set that has
-// them. README.md has the result. It takes about five minutes on four cores:
+// them. It takes about five minutes on four cores:
 //
 //     stet build slow/named_misses.stet -o tmp/named_misses && tmp/named_misses
+//
+// It found no miss in 13,056 budgets, in 240 houses with 11 to 21 quotes besides the named ones.
 import random
 import /test/drawn
 import /test/random_houses { quoted_in }
