@@ -67,7 +67,9 @@ fn measure(percent: Int, named_count: Size) {
   label = "busy={percent}, {named_count} named"
   Console.print("{label}: {misses} misses in {all.size}, at most {most.round_to(1)} points")
   _ = Stdout.flush()
-  if most > 3.0 { panic("README.md says that no plan here is over 3 points short") }
+  if most > 3.0 {
+    panic("README.md says that no plan here is over 3 points short")
+  }
 }
 
 fn main() {

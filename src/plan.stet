@@ -1,5 +1,5 @@
 // Chooses a set of replacements within a budget. The claims on `best_within` are what's promised
-// of that choice, and search.stet finds it.
+// of that choice, by the rules in NOTES.md, and search.stet finds it.
 import ./guess { Guess }
 import ./harm { is_improvement, is_point_ahead, is_point_steadier }
 import ./house { House, Money }
@@ -30,14 +30,14 @@ pub fn best_within(
   proved require has_each_quote_once(home, ranked)
   proved require not has_negligible_swing(today)
 
-  // The plan is within the budget, has the named parts, and helps without doing harm.
+  // Rules 4, 5 and 13: the plan is within the budget, helps without harm, and has the named parts.
   claim is_sound(home, today, result.plan, terms, max_passes)
 
   // Its figures come from solving every combination, and rounding doesn't hide any harm.
   claim result.plan.parts.is_empty() or has_true_figures(home, today, result.plan, max_passes)
 
-  // So long as no set is really better than the guess that was made at it, no rival is a whole
-  // point steadier.
+  // Rule 7: so long as no set is really better than the guess that was made at it, no rival is a
+  // whole point steadier.
   claim if are_hopeful(result.guesses, home, today, max_passes) {
     every rival: PartSet {
       if is_rival(rival, result.plan.parts, ranked, home, terms) {
@@ -57,8 +57,8 @@ pub fn best_within(
     }
   }
 
-  // A quote for a mixer never leaves the plan a whole point behind the one for the pipes alone.
-  // There's no such plan if the mixer is named.
+  // Rule 12: a quote for a mixer never leaves the plan a whole point behind the one for the pipes
+  // alone. There's no such plan if the mixer is named.
   claim if home.shower.quote is not none and not terms.named.has(home.mixer_part()) {
     not is_point_ahead(
       today,

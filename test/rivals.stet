@@ -29,7 +29,7 @@ pub fn with_quotes(take home: House, count: Size, edit rng: random.Rng) -> House
   home
 }
 
-// Checks rules 4, 5, 7 and 14. Returns whether the plan's figures came from the quick solver.
+// Checks rules 4, 5, 7 and 13. Returns whether the plan's figures came from the quick solver.
 pub fn check_plan(home: House, budget: Budget, named: [Size] = []) -> Bool {
   today = outcome_after(home, [], 100) else panic("an ordinary house settles")
   if has_negligible_swing(today) { return false }
