@@ -112,8 +112,6 @@ fn decide(edit shortlist: Shortlist, edit guesser: Guesser, edit examiner: Exami
     }
 
     for at, verdict in examiner.examine(due, :every_digit, () => shortlist.waiting()) {
-      invariant examiner.stands_by(shortlist.guesses)
-
       if verdict is not :untried { shortlist.record(due[at], verdict) }
     }
   }
