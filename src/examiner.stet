@@ -35,18 +35,14 @@ pub fn Examiner.examine(
 ) -> List<Verdict> {
   claim result.size == due.size
   claim if need is :every_digit {
-    every at, parts in due {
-      if has_no_repeats(parts) {
-        is_fair(result[at], parts, @home, @today, @terms, @max_passes)
-      }
-    }
+    every at, parts in due { @is_faithful(result[at], parts) }
   }
 
-  screened = due.map(parts => {
-    if @screen.finds_harm(parts, waiting) { Verdict.screened_out } else { :untried }
-  })
+  harms = due.map(parts => @screen.finds_harm(parts, waiting))
+  if harms.has(true) {
+    return harms.map(does_harm => if does_harm { Verdict.screened_out } else { :untried })
+  }
 
-  if screened.any(verdict => verdict is :screened_out) { return screened }
   verdicts = parallel.map(due, parts => appraise(@home, @today, parts, @terms, @max_passes, need))
   for at, parts in due {
     if verdicts[at] is :worthless(some(reason)) { @screen.note(parts, reason) }
@@ -64,9 +60,7 @@ fn appraise(
   max_passes: Passes,
   need: Need,
 ) -> Verdict {
-  claim if need is :every_digit and has_no_repeats(parts) {
-    is_fair(result, parts, home, today, terms, max_passes)
-  }
+  claim if need is :every_digit { is_fair(result, parts, home, today, terms, max_passes) }
 
   // Every set that's solved gets an answer.
   claim result is :worthwhile(_) | :worthless(_) | :unsettled
@@ -85,7 +79,7 @@ fn appraise(
 // Whether a plan may rest on this verdict, which it can't if that's only presumed. A set that's
 // been solved has a sound plan if it meets the terms, helps and does no harm. If it doesn't settle,
 // the verdict has to say so.
-pub spec fn is_fair(
+spec fn is_fair(
   verdict: Verdict,
   parts: PartSet,
   home: House,
@@ -95,7 +89,9 @@ pub spec fn is_fair(
 ) -> Bool {
   if verdict is :untried | :screened_out { return true }
   if verdict is :presumed_worthwhile(_) | :presumed_worthless { return false }
-  if verdict is :worthwhile(plan) and not is_sound(home, today, plan, terms, max_passes) {
+  if verdict is :worthwhile(plan)
+      and has_no_repeats(parts)
+      and not is_sound(home, today, plan, terms, max_passes) {
     return false
   }
 
@@ -109,8 +105,13 @@ pub spec fn is_fair(
   }
 }
 
+// Whether this verdict is fair, and is what appraising that set gives if it's been solved.
+spec fn Examiner.is_faithful(self, verdict: Verdict, parts: PartSet) -> Bool {
+  is_fair(verdict, parts, @home, @today, @terms, @max_passes)
+    and (verdict is :untried | :screened_out
+      or identical(verdict, appraise(@home, @today, parts, @terms, @max_passes, :every_digit)))
+}
+
 pub spec fn Examiner.stands_by(self, guesses: [Guess]) -> Bool {
-  every guess in guesses {
-    is_fair(guess.verdict, guess.parts, @home, @today, @terms, @max_passes)
-  }
+  every guess in guesses { @is_faithful(guess.verdict, guess.parts) }
 }
