@@ -106,7 +106,7 @@ Treat the figures as a comparison of replacements, and not as a promise that a s
 - **A combination can fail to settle,** and the report then says so. With the default `--passes`, that
   has only been seen where the sizes in a house are extremely uneven.
 
-Each fixture doubles the time. All of these times are from one machine, with four cores and AVX-512.
+Each fixture doubles the time. These rough times are all from one machine, with four cores and AVX-512.
 With a budget of 5000, [the twenty-fixture example](examples/twenty-fixtures.txt) takes half a second, or
 2.5 s with a thermostatic mixer fitted. A house with 30 fixtures, the most, takes 30 s with no quotes.
 Two kinds of house are slow to advise, since their likeliest combinations say too little about them:
